@@ -1,0 +1,67 @@
+// A wallpaper, as its label describes it.
+import json { Json }
+import ./room { Limits }
+
+pub const roll_widths = Limits { least: 200, most: 1500 }
+pub const roll_lengths = Limits { least: 1000, most: 100_000 }
+pub const repeats = Limits { least: 20, most: 3000 }
+pub const trims = Limits { least: 0, most: 300 }
+
+pub type RollWidth = Int where roll_widths.least <= it <= roll_widths.most
+pub type RollLength = Int where roll_lengths.least <= it <= roll_lengths.most
+pub type Repeat = Int where repeats.least <= it <= repeats.most
+pub type Trim = Int where trims.least <= it <= trims.most
+
+// How one strip's pattern meets the next. In a half drop, alternate strips are shifted by half a
+// repeat. A free match has nothing to line up.
+pub type Match = straight | half_drop | free
+
+// The main motif is either in the middle of the roll, or in two halves along its edges.
+pub type MotifPlace = middle | edge
+
+// `trim` is the extra paper that's left at each end of a strip, to be cut off on the wall.
+pub data Paper {
+  width: RollWidth,
+  length: RollLength,
+  repeat: Repeat,
+  matching: Match,
+  trim: Trim,
+  motif_place: MotifPlace = :middle,
+}
+
+pub Match is Json
+pub MotifPlace is Json
+pub Paper is Json
+
+// The distance down the roll after which the pattern is the same again. Any millimeter of a free
+// match is as good as any other, so the same arithmetic serves for it.
+pub fn Paper.period(self) -> Int {
+  claim result >= 1
+
+  if @matching == :free { 1 } else { @repeat }
+}
+
+// How much lower the pattern hangs on alternate strips.
+pub fn Paper.stagger(self) -> Int {
+  if @matching == :half_drop { @repeat / 2 } else { 0 }
+}
+
+// How far the center of the motif is from the roll's left edge.
+pub fn Paper.motif_inset(self) -> Int {
+  if @motif_place == :middle { @width / 2 } else { 0 }
+}
+
+// Nobody knows where in the pattern a roll will begin until it's unwrapped. So this much of each
+// one is set aside for reaching the place where its first strip has to start.
+pub fn Paper.lead_in(self) -> Int {
+  if @matching == :free { 0 } else { @repeat }
+}
+
+pub fn Paper.usable_length(self) -> Int { @length - @lead_in() }
+
+test "a free match wastes nothing on its repeat" {
+  paper = Paper { width: 530, length: 10_050, repeat: 640, matching: :half_drop, trim: 50 }
+  expect (paper.period(), paper.stagger(), paper.usable_length()) == (640, 320, 9410)
+  plain = Paper { ..paper, matching: :free }
+  expect (plain.period(), plain.stagger(), plain.usable_length()) == (1, 0, 10_050)
+}

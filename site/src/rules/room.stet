@@ -1,0 +1,98 @@
+// A room is a ring of walls, listed from left to right as someone standing inside would see them.
+// Every length in this program is a whole number of millimeters. A position is a distance round
+// the ring from the left end of the first wall, and a height is measured up from the baseboard.
+import json { Json }
+
+// The lengths that a measurement may have. The page's fields refuse any other.
+pub data Limits { least: Int, most: Int }
+
+pub const max_walls = 24
+pub const max_openings = 8
+pub const room_heights = Limits { least: 300, most: 6000 }
+pub const wall_widths = Limits { least: 50, most: 20_000 }
+pub const offsets = Limits { least: 0, most: 20_000 }
+
+pub type RoomHeight = Int where room_heights.least <= it <= room_heights.most
+pub type Extent = Int where wall_widths.least <= it <= wall_widths.most
+pub type Offset = Int where offsets.least <= it <= offsets.most
+
+// An outside corner sticks out into the room, as the edge of a chimney breast does.
+pub type Corner = inside | outside
+pub type OpeningKind = door | window | fireplace
+
+// `left` is measured from the left end of the opening's wall, to the outside of its frame.
+pub data Opening { kind: OpeningKind, left: Offset, width: Extent, bottom: Offset, height: Extent }
+
+// `corner` is the one at the wall's right end.
+pub data Wall { name: Text, width: Extent, corner: Corner = :inside, openings: List<Opening> = [] }
+  where openings.size <= max_openings
+
+pub data Room { height: RoomHeight, walls: List<Wall> } where 1 <= walls.size <= max_walls
+
+// A place on a wall. Unlike a position, it stays where it is when another wall is measured again.
+pub data Spot { wall: Size, along: Offset }
+
+// An opening as it lies in the unrolled room, where `left` and `right` are positions.
+pub data Hole { kind: OpeningKind, wall: Size, left: Int, right: Int, bottom: Int, top: Int }
+
+pub Corner is Json
+pub OpeningKind is Json
+pub Opening is Json
+pub Wall is Json
+pub Room is Json
+pub Spot is Json
+
+pub fn Room.perimeter(self) -> Int {
+  claim result > 0
+
+  @walls.sum(wall => wall.width)
+}
+
+// The position of a wall's left end.
+pub fn Room.start_of(self, wall: Size) -> Int { @walls[..wall].sum(before => before.width) }
+
+// A spot that's past the end of its wall, because the wall was shortened, is at that end.
+pub fn Room.position_of(self, spot: Spot) -> Int {
+  claim 0 <= result < @perimeter()
+
+  (@start_of(spot.wall) + min(spot.along, @walls[spot.wall].width)).floor_mod(@perimeter())
+}
+
+// Any position will do, since going past the last wall leads back to the first.
+pub fn Room.spot_at(self, position: Int) -> Spot {
+  var along = position.floor_mod(@perimeter())
+  for index, wall in @walls {
+    if along < wall.width { return Spot { wall: index, along } }
+    along -= wall.width
+  }
+
+  panic("the walls add up to the perimeter")
+}
+
+pub fn Room.has_space_for(self, wall: Wall, opening: Opening) -> Bool {
+  opening.left + opening.width <= wall.width and opening.bottom + opening.height <= @height
+}
+
+// An opening that doesn't fit on its wall must have been measured wrongly. It's left out, so that
+// the mistake can't make anyone buy too little paper.
+pub fn Room.holes(self) -> List<Hole> {
+  var holes = List<Hole>()
+  for index, wall in @walls {
+    for opening in wall.openings {
+      if not @has_space_for(wall, opening) { continue }
+      left = @start_of(index) + opening.left
+      holes.push(Hole {
+        kind: opening.kind,
+        wall: index,
+        left,
+        right: left + opening.width,
+        bottom: opening.bottom,
+        top: opening.bottom + opening.height,
+      })
+    }
+  }
+
+  holes
+}
+
+pub fn Hole.center(self) -> Int { (@left + @right) / 2 }

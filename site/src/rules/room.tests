@@ -1,0 +1,44 @@
+fn study() -> Room {
+  door = Opening { kind: :door, left: 100, width: 800, bottom: 0, height: 2000 }
+  Room {
+    height: 2400,
+    walls: [
+      Wall { name: "North", width: 3000 },
+      Wall { name: "East", width: 2000, openings: [door] },
+      Wall { name: "South", width: 3100 },
+    ],
+  }
+}
+
+test "positions run round the room, and start again at the first wall" {
+  room = study()
+  expect room.perimeter() == 8100
+  expect room.position_of(Spot { wall: 2, along: 40 }) == 5040
+  expect room.spot_at(3000) == Spot { wall: 1, along: 0 }
+  expect room.spot_at(8100) == Spot { wall: 0, along: 0 }
+  expect room.spot_at(-1) == Spot { wall: 2, along: 3099 }
+}
+
+test "a spot past the end of its wall is in that wall's corner" {
+  expect study().position_of(Spot { wall: 1, along: 2500 }) == 5000
+  expect study().position_of(Spot { wall: 2, along: 9000 }) == 0
+}
+
+test "a position's spot is at that position" (room: Room, position: i32) {
+  expect room.position_of(room.spot_at(position)) == Int(position).floor_mod(room.perimeter())
+}
+
+test "an opening is placed by the walls that come before it" {
+  expect study().holes()
+    == [Hole { kind: :door, wall: 1, left: 3100, right: 3900, bottom: 0, top: 2000 }]
+}
+
+test "an opening counts if it just fits, and not if it sticks out" {
+  var room = study()
+  room.walls[1].width = 900
+  room.height = 2000
+  expect room.holes().size == 1
+  expect Room { ..room, height: 1999 }.holes().is_empty()
+  room.walls[1].width = 899
+  expect room.holes().is_empty()
+}
