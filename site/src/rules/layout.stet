@@ -1,0 +1,92 @@
+// Divides the room into columns, each as wide as the roll, outward from the starting strip.
+//
+// Here the ring of walls is cut open at the finishing seam, and distances run to the right from
+// that cut. So the seam is at both 0 and the perimeter, and every join in between has to match.
+import ./paper { Paper }
+
+// The place where one width of the roll hangs.
+pub data Column {
+  // The starting column's step is 0. Those to its right count up, and those to its left down.
+  step: Int,
+  // Where the roll's left edge falls. For the first column, that may be beyond the seam.
+  edge: Int,
+  // The stretch of wall that it covers. The seam makes the first and the last one narrower.
+  from: Int,
+  to: Int,
+  // A height at which this column shows the center of a motif.
+  motif_height: Int,
+}
+
+// What it means for the pattern to match across a join, given the height of a motif on each side.
+// Half of an odd repeat isn't a whole millimeter, so it may be rounded either way.
+pub spec fn patterns_match(paper: Paper, left: Int, right: Int) -> Bool {
+  shift = (right - left).floor_mod(paper.repeat)
+  match paper.matching {
+    :straight => shift == 0
+    :half_drop => -1 <= 2 * shift - paper.repeat <= 1
+    :free => true
+  }
+}
+
+// Two columns meet at the roll's own edges, with no gap or overlap, and their patterns match.
+pub spec fn joins_perfectly(paper: Paper, left: Column, right: Column) -> Bool {
+  right.step == left.step + 1
+    and left.to == left.edge + paper.width
+    and right.edge == left.to
+    and right.from == right.edge
+    and patterns_match(paper, left.motif_height, right.motif_height)
+}
+
+// Lays the columns from left to right, so that a motif is centered `motif_at` from the seam and
+// `motif_height` up the wall.
+pub fn lay_columns(paper: Paper, perimeter: Int, motif_at: Int, motif_height: Int) -> List<Column> {
+  require 0 <= motif_at < perimeter
+
+  // The columns go all the way round, and each is a real piece of the roll's width.
+  claim result.size > 0 and result[0].from == 0 and result[result.size - 1].to == perimeter
+  claim every column in result {
+    column.edge <= column.from < column.to <= column.edge + paper.width
+  }
+
+  claim every i in 1..result.size { joins_perfectly(paper, result[i - 1], result[i]) }
+
+  // The motif is just where it was asked for.
+  claim result[0].step <= 0 <= result[result.size - 1].step
+  claim every column in result {
+    if column.step == 0 {
+      column.edge + paper.motif_inset() == motif_at and column.motif_height == motif_height
+    }
+  }
+
+  start = motif_at - paper.motif_inset()
+  var step = (-start).floor_div(paper.width)
+  var columns = List<Column>()
+  while start + step * paper.width < perimeter {
+    edge = start + step * paper.width
+    columns.push(Column {
+      step,
+      edge,
+      from: max(edge, 0),
+      to: min(edge + paper.width, perimeter),
+      motif_height: if step % 2 == 0 { motif_height } else { motif_height - paper.stagger() },
+    })
+
+    step += 1
+  }
+
+  columns
+}
+
+// How far the pattern is out at the finishing seam, across the wall and up it.
+pub data Mismatch { sideways: Int, vertical: Int }
+
+// Only the perimeter and the paper decide the mismatch. Moving the strips can hide it, but can't
+// make it smaller.
+pub fn mismatch(paper: Paper, perimeter: Int) -> Mismatch {
+  if paper.matching == :free { return Mismatch { sideways: 0, vertical: 0 } }
+  nearest_count = (perimeter + paper.width / 2) / paper.width
+  Mismatch {
+    sideways: (perimeter - nearest_count * paper.width).abs(),
+    vertical: if nearest_count % 2 == 0 { 0 } else { paper.stagger() },
+  }
+}
