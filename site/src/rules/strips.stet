@@ -1,0 +1,100 @@
+// Turns columns into the strips that are cut and hung. A column usually takes one strip, but one
+// that lies wholly within a window's width takes a short strip above it and another below.
+// Distances run from the finishing seam, as they do in layout.stet.
+import ./layout { Column }
+import ./paper { Paper }
+import ./room { Hole }
+
+pub data Strip {
+  // Its place in the hanging order, from 1.
+  number: Int,
+  column: Column,
+  // The heights between which it shows, once it's been trimmed.
+  bottom: Int,
+  top: Int,
+  // How long it's cut, with the trimming allowance at both ends.
+  length: Int,
+  // The distance from its cut top edge down to the center of the first motif.
+  to_motif: Int,
+}
+
+// The height of that first motif, when the strip is hung with its allowance overlapping at the top.
+pub spec fn hung_motif_height(paper: Paper, strip: Strip) -> Int {
+  strip.top + paper.trim - strip.to_motif
+}
+
+// The strip has its whole allowance, and puts its motifs where its column has them.
+pub spec fn is_true_to_column(paper: Paper, strip: Strip) -> Bool {
+  strip.bottom < strip.top
+    and strip.length == strip.top - strip.bottom + 2 * paper.trim
+    and 0 <= strip.to_motif < paper.period()
+    and (hung_motif_height(paper, strip) - strip.column.motif_height).floor_mod(paper.period()) == 0
+}
+
+// At height y, an opening takes up the column's whole width.
+pub spec fn is_open(holes: [Hole], column: Column, y: Int) -> Bool {
+  any hole in holes {
+    hole.left <= column.from and column.to <= hole.right and hole.bottom <= y < hole.top
+  }
+}
+
+// Some strip covers each height of the column, unless there's no wall there.
+pub spec fn is_papered(height: Int, column: Column, holes: [Hole], strips: [Strip]) -> Bool {
+  every y in 0..height {
+    is_open(holes, column, y)
+      or any strip in strips { strip.column == column and strip.bottom <= y < strip.top }
+  }
+}
+
+// Returns the strips in the order in which they're hung: from the starting column rightward to the
+// seam, and then leftward to it. So each goes up against one that's already on the wall.
+pub fn plan_strips(paper: Paper, height: Int, columns: [Column], holes: [Hole]) -> List<Strip> {
+  claim every i, strip in result { strip.number == i + 1 }
+  claim every strip in result {
+    columns.has(strip.column) and is_true_to_column(paper, strip)
+  }
+
+  claim every column in columns { is_papered(height, column, holes, result) }
+
+  in_order = columns.sorted_by(column => (column.step < 0, column.step.abs()))
+  var strips = List<Strip>()
+  for done, column in in_order {
+    invariant every earlier in in_order[..done] { is_papered(height, earlier, holes, strips) }
+
+    strips.append(strips_for(paper, strips.size + 1, column, spans_to_paper(height, column, holes)))
+  }
+
+  strips
+}
+
+data Span { bottom: Int, top: Int }
+
+fn strips_for(paper: Paper, first_number: Int, column: Column, spans: [Span]) -> List<Strip> {
+  List.filled_by(spans.size, i => Strip {
+    number: first_number + i,
+    column,
+    bottom: spans[i].bottom,
+    top: spans[i].top,
+    length: spans[i].top - spans[i].bottom + 2 * paper.trim,
+    to_motif: (spans[i].top + paper.trim - column.motif_height).floor_mod(paper.period()),
+  })
+}
+
+// The stretches of a column that need paper, from the ceiling down. An opening that only takes up
+// part of its width saves nothing, since the strip is hung whole and then trimmed round it.
+fn spans_to_paper(height: Int, column: Column, holes: [Hole]) -> List<Span> {
+  claim every span in result { span.bottom < span.top }
+  claim every y in 0..height {
+    is_open(holes, column, y) or any span in result { span.bottom <= y < span.top }
+  }
+
+  var spans = List<Span>(), top = height
+  for hole in holes.sorted_by(hole => -hole.top) {
+    if column.from < hole.left or hole.right < column.to { continue }
+    if hole.top < top { spans.push(Span { bottom: hole.top, top }) }
+    top = min(top, hole.bottom)
+  }
+
+  if top > 0 { spans.push(Span { bottom: 0, top }) }
+  spans
+}

@@ -1,0 +1,48 @@
+const half_drop = Paper { width: 500, length: 10_000, repeat: 600, matching: :half_drop, trim: 50 }
+
+// There are four columns, from 0, 500, 1000 and 1500, and the third is the starting one.
+fn strips_around(holes: [Hole]) -> List<Strip> {
+  plan_strips(half_drop, 2400, layout.lay_columns(half_drop, 2000, 1250, 1500), holes)
+}
+
+fn hole(left: Int, right: Int, bottom: Int, top: Int) -> Hole {
+  Hole { kind: :window, wall: 0, left, right, bottom, top }
+}
+
+fn heights_at(from: Int, strips: [Strip]) -> List<(Int, Int)> {
+  strips.filter(strip => strip.column.from == from).map(strip => (strip.bottom, strip.top))
+}
+
+test "strips are hung to the right of the start, and then to its left" {
+  expect strips_around([]).map(strip => (strip.number, strip.column.from))
+    == [(1, 1000), (2, 1500), (3, 500), (4, 0)]
+}
+
+test "a strip has its allowance at both ends, and starts at its own place in the pattern" {
+  // The top edge is at 2450. The motifs are at 1500 and 2100, or at 1200, 1800 and 2400.
+  expect strips_around([]).map(strip => (strip.length, strip.to_motif))
+    == [(2500, 350), (2500, 50), (2500, 50), (2500, 350)]
+}
+
+test "a column within a window has a short strip above it, and then one below" {
+  strips = strips_around([hole(1000, 1500, 900, 2000)])
+  expect heights_at(1000, strips) == [(2000, 2400), (0, 900)]
+  expect (strips[1].length, strips[1].to_motif) == (1000, 50)
+}
+
+test "a column with even a millimeter of wall beside the window takes a whole strip" {
+  expect heights_at(1000, strips_around([hole(1001, 1500, 900, 2000)])) == [(0, 2400)]
+  expect heights_at(1000, strips_around([hole(1000, 1499, 900, 2000)])) == [(0, 2400)]
+}
+
+test "a door needs nothing below it, and a full-height opening needs nothing at all" {
+  expect heights_at(500, strips_around([hole(400, 1200, 0, 2000)])) == [(2000, 2400)]
+  expect heights_at(500, strips_around([hole(400, 1200, 0, 2400)])).is_empty()
+}
+
+test "openings may be stacked, or overlap" {
+  stacked = [hole(400, 1200, 0, 1000), hole(400, 1200, 1500, 2000)]
+  expect heights_at(500, strips_around(stacked)) == [(2000, 2400), (1000, 1500)]
+  nested = [hole(400, 1200, 800, 1000), hole(400, 1200, 500, 2000)]
+  expect heights_at(500, strips_around(nested)) == [(2000, 2400), (0, 500)]
+}
