@@ -1,0 +1,105 @@
+// Assigns the strips to rolls. `thrifty_order` only chooses an order, so however badly it chooses,
+// `cut_in_order` makes a list that can really be cut.
+import ./paper { Paper }
+import ./strips { Strip }
+
+// Rolls are numbered from 1. `from` is measured down the roll from the top of its first strip, and
+// `skip` is the waste just before this strip, which brings the pattern round to the right place.
+pub data Cut { strip: Strip, roll: Int, from: Int, skip: Int }
+
+// A strip is this long, which is more than a roll can be relied on to give.
+pub data RollTooShort { needed: Int }
+
+pub fn Cut.end(self) -> Int { @from + @strip.length }
+
+// A cut either starts the very next roll, or goes further down the same one, to the first place
+// where the printed motifs fall as its strip needs them.
+pub spec fn follows(paper: Paper, before: Cut, cut: Cut) -> Bool {
+  between_motifs = cut.from + cut.strip.to_motif - (before.from + before.strip.to_motif)
+  if cut.roll == before.roll {
+    cut.from == before.from + before.strip.length + cut.skip
+      and 0 <= cut.skip < paper.period()
+      and between_motifs.floor_mod(paper.period()) == 0
+  } else {
+    cut.roll == before.roll + 1 and cut.from == 0 and cut.skip == 0
+  }
+}
+
+pub spec fn can_be_cut(paper: Paper, cuts: [Cut]) -> Bool {
+  (cuts.is_empty() or (cuts[0].roll == 1 and cuts[0].from == 0))
+    and (every i in 1..cuts.size { follows(paper, cuts[i - 1], cuts[i]) })
+    and every cut in cuts {
+      cut.from >= 0 and paper.lead_in() + cut.from + cut.strip.length <= paper.length
+    }
+}
+
+// Returns the cuts in the order in which they're made.
+pub fn plan_cuts(paper: Paper, strips: [Strip]) -> List<Cut> {
+  proved require every strip in strips { strip.length > 0 }
+  claim fails == strips.any(strip => strip.length > paper.usable_length())
+  claim if succeeds { can_be_cut(paper, result) }
+  claim if succeeds { is_permutation(result.map(cut => cut.strip), strips) }
+
+  if strips.any(strip => strip.length > paper.usable_length()) {
+    fail RollTooShort { needed: strips.map(strip => strip.length).max() else panic("it's one") }
+  }
+
+  longest_first = cut_in_order(paper, thrifty_order(paper, strips, :longest))
+  closest_first = cut_in_order(paper, thrifty_order(paper, strips, :closest))
+  if rolls_used(closest_first) < rolls_used(longest_first) { closest_first } else { longest_first }
+}
+
+pub fn rolls_used(cuts: [Cut]) -> Int { cuts.last()?.roll else 0 }
+
+fn cut_in_order(paper: Paper, strips: [Strip]) -> List<Cut> {
+  proved require every strip in strips { 0 < strip.length <= paper.usable_length() }
+  claim can_be_cut(paper, result)
+  claim result.map(cut => cut.strip) == strips
+
+  var cuts = List<Cut>()
+  for strip in strips { cuts.push(next_cut(paper, cuts.last(), strip)) }
+  cuts
+}
+
+fn next_cut(paper: Paper, before: Cut?, strip: Strip) -> Cut {
+  last = before else return Cut { strip, roll: 1, from: 0, skip: 0 }
+  skip = (last.strip.to_motif - last.strip.length - strip.to_motif).floor_mod(paper.period())
+  from = last.end() + skip
+  if from + strip.length <= paper.usable_length() {
+    Cut { strip, roll: last.roll, from, skip }
+  } else {
+    Cut { strip, roll: last.roll + 1, from: 0, skip: 0 }
+  }
+}
+
+// Which strip to cut next, of those that still fit on the roll: the longest, or the one that skips
+// the least paper. Each sometimes saves a roll over the other.
+type Preference = longest | closest
+
+fn thrifty_order(paper: Paper, strips: [Strip], preference: Preference) -> List<Strip> {
+  claim is_permutation(result, strips)
+
+  var waiting: List<Strip> = strips, order = List<Strip>(), last: Cut? = none
+  while not waiting.is_empty() {
+    invariant is_permutation(order + waiting, strips)
+
+    strip = waiting.remove(best_to_cut(paper, last, waiting, preference))
+    last = next_cut(paper, last, strip)
+    order.push(strip)
+  }
+
+  order
+}
+
+// A tie goes to the earliest, which keeps the cutting order close to the hanging order.
+fn best_to_cut(paper: Paper, last: Cut?, waiting: [Strip], preference: Preference) -> Size {
+  ranks = waiting.map(strip => {
+    cut = next_cut(paper, last, strip)
+    match preference {
+      :longest => (cut.roll, -strip.length, cut.skip)
+      :closest => (cut.roll, cut.skip, -strip.length)
+    }
+  })
+
+  ranks.find(ranks.min() else panic("a strip is waiting")) else panic("the least is among them")
+}
