@@ -33,11 +33,29 @@ pub spec fn can_be_cut(paper: Paper, cuts: [Cut]) -> Bool {
     }
 }
 
+// The cuts use each roll from the first to the last, and no other.
+pub spec fn uses_rolls(cuts: [Cut], count: Int) -> Bool {
+  (every cut in cuts { 1 <= cut.roll <= count }) and every roll in 1..count + 1 {
+    any cut in cuts { cut.roll == roll }
+  }
+}
+
+pub spec fn never_overlap(cuts: [Cut]) -> Bool {
+  every later in 0..cuts.size {
+    every earlier in 0..later {
+      cuts[earlier].roll < cuts[later].roll
+        or (cuts[earlier].roll == cuts[later].roll
+          and cuts[earlier].from + cuts[earlier].strip.length <= cuts[later].from)
+    }
+  }
+}
+
 // Returns the cuts in the order in which they're made.
 pub fn plan_cuts(paper: Paper, strips: [Strip]) -> List<Cut> {
   proved require every strip in strips { strip.length > 0 }
   claim fails == strips.any(strip => strip.length > paper.usable_length())
-  claim if succeeds { can_be_cut(paper, result) }
+  claim if succeeds { can_be_cut(paper, result) and never_overlap(result) }
+  claim if succeeds { uses_rolls(result, rolls_used(result)) }
   claim if succeeds { is_permutation(result.map(cut => cut.strip), strips) }
 
   if strips.any(strip => strip.length > paper.usable_length()) {
@@ -53,7 +71,8 @@ pub fn rolls_used(cuts: [Cut]) -> Int { cuts.last()?.roll else 0 }
 
 fn cut_in_order(paper: Paper, strips: [Strip]) -> List<Cut> {
   proved require every strip in strips { 0 < strip.length <= paper.usable_length() }
-  claim can_be_cut(paper, result)
+  claim can_be_cut(paper, result) and never_overlap(result)
+  claim uses_rolls(result, rolls_used(result))
   claim result.map(cut => cut.strip) == strips
 
   var cuts = List<Cut>()

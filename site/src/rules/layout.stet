@@ -49,6 +49,11 @@ pub fn lay_columns(paper: Paper, perimeter: Int, motif_at: Int, motif_height: In
   }
 
   claim every i in 1..result.size { joins_perfectly(paper, result[i - 1], result[i]) }
+  claim every left in result {
+    every right in result {
+      if left.to == right.from { joins_perfectly(paper, left, right) }
+    }
+  }
 
   // The motif is just where it was asked for.
   claim result[0].step <= 0 <= result[result.size - 1].step

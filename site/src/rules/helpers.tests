@@ -1,0 +1,59 @@
+// Small jobs for the tests of the rules.
+import random
+import ./job { Job }
+import ./paper { Match, MotifPlace, Paper }
+import ./room { Corner, Opening, OpeningKind, Room, Spot, Wall }
+
+// Two walls of 2 m and 1.7 m, with the seam in the corner at 0. The joins are at the multiples of
+// 500, plus `slide`. The second wall has a door from 2300 to 3200.
+pub fn two_walls(slide: Int) -> Job {
+  door = Opening { kind: :door, left: 300, width: 900, bottom: 0, height: 2000 }
+  Job {
+    name: "",
+    room: Room {
+      height: 2400,
+      walls: [Wall { name: "A", width: 2000 }, Wall { name: "B", width: 1700, openings: [door] }],
+    },
+    paper: Paper { width: 500, length: 10_000, repeat: 600, matching: :straight, trim: 50 },
+    motif: Spot { wall: 0, along: 1250 + slide },
+    motif_height: 1500,
+    seam: Spot { wall: 0, along: 0 },
+  }
+}
+
+// A room of a likely size, whose openings may overlap or stick out. Its lengths are on a coarse
+// grid, so that joins, corners and frames often fall in the very same place.
+pub fn random_job(seed: Int) -> Job {
+  var rng = random.new(seed), walls = List<Wall>()
+  for _ in 0..=rng.below(5) {
+    openings = List.filled_by(rng.below(3), _ => Opening {
+      kind: OpeningKind.all[rng.below(3)],
+      left: 50 * rng.below(20),
+      width: 50 + 50 * rng.below(30),
+      bottom: 500 * rng.below(3),
+      height: 500 + 500 * rng.below(4),
+    })
+
+    corner = Corner.all[rng.below(2)]
+    walls.push(Wall { name: "", width: 50 + 50 * rng.below(60), corner, openings })
+  }
+
+  room = Room { height: 2000 + 100 * rng.below(10), walls }
+  paper = Paper {
+    width: 400 + 100 * rng.below(4),
+    length: 5000 + rng.below(6000),
+    repeat: 20 + rng.below(900),
+    matching: Match.all[rng.below(3)],
+    trim: rng.below(100),
+    motif_place: MotifPlace.all[rng.below(2)],
+  }
+
+  Job {
+    name: "",
+    room,
+    paper,
+    motif: room.spot_at(50 * rng.below(400)),
+    motif_height: rng.below(2000),
+    seam: room.spot_at(50 * rng.below(400)),
+  }
+}

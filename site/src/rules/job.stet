@@ -1,0 +1,37 @@
+// All that the decorator has measured and chosen. Everything else is worked out from this.
+import json { Json }
+import ./paper { Paper }
+import ./room { Limits, Offset, Room, Spot }
+
+pub const sliver_widths = Limits { least: 0, most: 300 }
+
+pub type SliverWidth = Int where sliver_widths.least <= it <= sliver_widths.most
+
+pub data Job {
+  name: Text,
+  room: Room,
+  paper: Paper,
+  // Where the starting strip has the center of its main motif.
+  motif: Spot,
+  motif_height: Offset,
+  // The finishing seam, where the pattern doesn't have to match.
+  seam: Spot,
+  // A piece of paper that's narrower than this is awkward to hang.
+  sliver_width: SliverWidth = 80,
+} where motif.wall < room.walls.size and seam.wall < room.walls.size
+
+pub Job is Json
+
+pub fn Job.motif_position(self) -> Int { @room.position_of(@motif) }
+pub fn Job.seam_position(self) -> Int { @room.position_of(@seam) }
+
+// How far a position is to the right of the finishing seam.
+pub fn Job.from_seam(self, position: Int) -> Int {
+  (position - @seam_position()).floor_mod(@room.perimeter())
+}
+
+pub fn Job.with_motif(self, position: Int, height: Int) -> Job {
+  Job { ..self, motif: @room.spot_at(position), motif_height: height.clamp(0, @room.height) }
+}
+
+pub fn Job.with_seam(self, position: Int) -> Job { Job { ..self, seam: @room.spot_at(position) } }

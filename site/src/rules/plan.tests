@@ -1,0 +1,84 @@
+import ./examples
+import ./helpers { random_job, two_walls }
+
+test "a small room, worked out by hand" {
+  // There are eight columns. Only the one from 2500 to 3000 is wholly over the door.
+  plan = Plan(two_walls(0))
+  expect plan.strips.map(strip => (strip.column.from, strip.length)) == [
+    (1000, 2500), (1500, 2500), (2000, 2500), (2500, 500),
+    (3000, 2500), (3500, 2500), (500, 2500), (0, 2500),
+  ]
+
+  expect plan.rolls_to_buy == 3
+}
+
+test "a seam over the door has a short strip on each side" {
+  // The run to the right has a join at 2500. The run to the left wraps round to one at 3200.
+  plan = Plan(two_walls(0).with_seam(2800))
+  expect plan.strips.filter(strip => strip.bottom == 2000).map(s => (s.column.from, s.column.to))
+    == [(3400, 3700), (0, 400)]
+}
+
+test "a roll that's too short gives a layout, but no cutting list" {
+  var job = two_walls(0)
+  job.paper.length = 3099
+  expect Plan(job).cuts is none and Plan(job).strips.size == 8
+  job.paper.length = 3100
+  expect Plan(job).rolls_to_buy == 8
+}
+
+test "the examples can be cut" {
+  expect Plan(examples.sitting_room()).cuts is not none
+  expect Plan(examples.bare_room()).rolls_to_buy == 9
+}
+
+// This does what a decorator would do with the printed list. `first_motif` is how far down each
+// real roll its first motif happens to be.
+test "following the list works, wherever in the pattern the rolls begin" (
+  seed: Int,
+  first_motif: u16,
+) {
+  plan = Plan(random_job(seed))
+  paper = plan.job.paper
+  var roll = 0, unrolled = 0
+  for cut in plan.cuts else panic("these rolls are long enough") {
+    if cut.roll != roll {
+      (roll, unrolled) = (roll + 1, 0)
+      while (first_motif - unrolled - cut.strip.to_motif) % paper.period() != 0 { unrolled += 1 }
+    }
+
+    unrolled += cut.skip
+    motif_on_wall = cut.strip.top + paper.trim - (first_motif - unrolled)
+    is_shifted = paper.matching == :half_drop and cut.strip.column.step % 2 != 0
+    wanted = plan.job.motif_height - if is_shifted { paper.repeat / 2 } else { 0 }
+    expect paper.matching == :free or (motif_on_wall - wanted) % paper.repeat == 0
+    unrolled += cut.strip.length
+    expect unrolled <= paper.length
+  }
+
+  expect plan.rolls_to_buy == roll
+}
+
+// This reads the walls as they were entered, and shares no arithmetic with the planner.
+test "each point of bare wall is under just one strip" (seed: Int) {
+  plan = Plan(random_job(seed))
+  room = plan.job.room
+  var x = plan.job.from_seam(0)
+  for wall in room.walls {
+    for along in 25..wall.width by 50 {
+      from_seam = (x + along) % room.perimeter()
+      here = plan.strips.filter(strip => strip.column.from <= from_seam < strip.column.to)
+      for y in 50..room.height by 250 {
+        is_opening = wall.openings.any(opening => {
+          opening.left <= along < opening.left + opening.width
+            and opening.bottom <= y < opening.bottom + opening.height
+        })
+
+        layers = here.count(strip => strip.bottom <= y < strip.top)
+        expect layers == 1 or (layers == 0 and is_opening)
+      }
+    }
+
+    x += wall.width
+  }
+}
