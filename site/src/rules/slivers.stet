@@ -1,0 +1,114 @@
+// Finds the places where a strip leaves a piece that's too narrow to hang well.
+import ./job { Job }
+import ./layout { Column }
+import ./plan
+import ./room { Corner, OpeningKind }
+
+pub type Cause = corner(Corner) | frame(OpeningKind) | seam
+pub type Side = left | right
+
+// A line on the wall where the paper is folded or cut, seen from one side. `reach` is how far
+// `wall` goes on to that side, and `bottom` and `top` are the heights between which the line runs.
+pub data Obstacle {
+  cause: Cause,
+  position: Int,
+  side: Side,
+  wall: Size,
+  reach: Int,
+  bottom: Int,
+  top: Int,
+}
+
+// A piece of `column` that's only `width` wide, between an obstacle and the column's own edge.
+pub data Sliver { obstacle: Obstacle, column: Column, width: Int }
+
+// The position of its left edge.
+pub fn Sliver.left(self, job: Job) -> Int {
+  left = if @obstacle.side == :left { @obstacle.position - @width } else { @obstacle.position }
+  left.floor_mod(job.room.perimeter())
+}
+
+// They're listed from left to right. A piece that two obstacles both bound is listed once.
+pub fn find_slivers(job: Job) -> List<Sliver> {
+  columns = plan.columns_for(job)
+  var found = Map<(Int, Int), Sliver>()
+  for obstacle in corners(job) + frames(job) + seam_sides(job) {
+    sliver = sliver_at(job, columns, obstacle) else continue
+    _ = found.get_or_insert((sliver.left(job), sliver.width), sliver)
+  }
+
+  found.values().sorted_by(sliver => sliver.left(job))
+}
+
+fn sliver_at(job: Job, columns: [Column], obstacle: Obstacle) -> Sliver? {
+  // Seen from the left, the seam is at the far end of the run.
+  at = match obstacle.side {
+    :left => job.from_seam(obstacle.position - 1) + 1
+    :right => job.from_seam(obstacle.position)
+  }
+
+  inside = if obstacle.side == :left { at - 1 } else { at }
+  column = columns[columns.partition_point(column => column.to <= inside)]
+  width = if obstacle.side == :left { at - column.from } else { column.to - at }
+
+  // If the wall ends before the column does, it's for the next corner to report.
+  if width < job.sliver_width and width <= obstacle.reach {
+    return Sliver { obstacle, column, width }
+  }
+
+  // A join right on an outside corner leaves nothing to wrap round it, and would soon fray.
+  is_on_corner = obstacle.cause == :corner(:outside) and at == column.from
+  if is_on_corner and job.sliver_width > 0 { Sliver { obstacle, column, width: 0 } } else { none }
+}
+
+fn corners(job: Job) -> List<Obstacle> {
+  var found = List<Obstacle>()
+  for index, wall in job.room.walls {
+    before = job.room.walls[(index - 1).floor_mod(job.room.walls.size)]
+    start = job.room.start_of(index)
+    end = (start + wall.width) % job.room.perimeter()
+    found.push(full_height(job, :corner(before.corner), start, :right, index, wall.width))
+    found.push(full_height(job, :corner(wall.corner), end, :left, index, wall.width))
+  }
+
+  found
+}
+
+fn frames(job: Job) -> List<Obstacle> {
+  job.room.holes().flat_map(hole => {
+    start = job.room.start_of(hole.wall)
+    end = start + job.room.walls[hole.wall].width
+    left = Obstacle {
+      cause: :frame(hole.kind),
+      position: hole.left,
+      side: :left,
+      wall: hole.wall,
+      reach: hole.left - start,
+      bottom: hole.bottom,
+      top: hole.top,
+    }
+
+    [left, Obstacle { ..left, position: hole.right, side: :right, reach: end - hole.right }]
+  })
+}
+
+fn seam_sides(job: Job) -> List<Obstacle> {
+  position = job.seam_position()
+  spot = job.room.spot_at(position)
+  rest_of_wall = job.room.walls[spot.wall].width - spot.along
+  [
+    full_height(job, :seam, position, :left, spot.wall, spot.along),
+    full_height(job, :seam, position, :right, spot.wall, rest_of_wall),
+  ]
+}
+
+fn full_height(
+  job: Job,
+  cause: Cause,
+  position: Int,
+  side: Side,
+  wall: Size,
+  reach: Int,
+) -> Obstacle {
+  Obstacle { cause, position, side, wall, reach, bottom: 0, top: job.room.height }
+}
