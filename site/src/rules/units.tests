@@ -1,0 +1,36 @@
+test "centimeters show their millimeters only if there are any" {
+  expect [0, 5, 530, 2455].map(length => Units.metric.show(length))
+    == ["0 cm", "0.5 cm", "53 cm", "245.5 cm"]
+  expect Units.metric.show_long(10_050) == "10.05 m"
+}
+
+test "inches are shown as a tape marks them" {
+  expect [0, 3, 521, 2438, 2443].map(length => Units.imperial.show(length))
+    == ["0 in", "1/8 in", "20 1/2 in", "96 in", "96 3/16 in"]
+  expect Units.imperial.show_long(10_058) == "33.0 ft"
+}
+
+test "a bare number is in the chosen units" {
+  expect Units.metric.read(" 53,5 ") == 535
+  expect Units.imperial.read("20.5") == 521 and Units.imperial.read("20 1/2") == 521
+}
+
+test "a length that names its units is the same in either" (units: Units) {
+  expect units.read("10.05 M") == 10_050 and units.read("530mm") == 530
+  expect units.read("2m45") == 2450 and units.read("11 yd") == 10_058
+  expect units.read(`8' 6"`) == 2591 and units.read("8 ft 6 1/2") == 2604
+}
+
+test "anything doubtful is refused" {
+  text = each("", " ", "wide", "cm", "-5", "2 450", "1,200", "1.2.3", "1/0", "201/2", "1e3", "inf")
+  expect Units.metric.read(text) is none
+}
+
+test "what's shown reads back" (length: u16) {
+  expect Units.metric.read(Units.metric.show(length)) == Int(length)
+  in_inches = Units.imperial.read(Units.imperial.show(length)) else panic("it doesn't read")
+  expect (in_inches - length).abs() <= 1
+  expect Units.imperial.show(in_inches) == Units.imperial.show(length)
+}
+
+test "no text makes it panic" (units: Units, text: Text) { expect (units.read(text) else 0) >= 0 }
