@@ -1,7 +1,9 @@
 // All that the decorator has measured and chosen. Everything else is worked out from this.
 import json { Json }
+import ./look { Colorway, Design }
 import ./paper { Paper }
 import ./room { Limits, Offset, Room, Spot }
+import ./units { Units }
 
 pub const sliver_widths = Limits { least: 0, most: 300 }
 
@@ -18,6 +20,9 @@ pub data Job {
   seam: Spot,
   // A piece of paper that's narrower than this is awkward to hang.
   sliver_width: SliverWidth = 80,
+  units: Units = :metric,
+  design: Design = :pomegranate,
+  colorway: Colorway = :forest,
 } where motif.wall < room.walls.size and seam.wall < room.walls.size
 
 pub Job is Json

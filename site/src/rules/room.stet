@@ -48,6 +48,10 @@ pub fn Room.perimeter(self) -> Int {
   @walls.sum(wall => wall.width)
 }
 
+pub fn Room.name_of(self, wall: Size) -> Text {
+  if @walls[wall].name.is_blank() { "Wall {wall + 1}" } else { @walls[wall].name }
+}
+
 // The position of a wall's left end.
 pub fn Room.start_of(self, wall: Size) -> Int { @walls[..wall].sum(before => before.width) }
 

@@ -1,0 +1,90 @@
+// The papered walls, with their doors, windows and fireplaces. These views draw inside an SVG whose
+// units are millimeters, with the ceiling at 0.
+import ../rules/plan { Plan }
+import ../rules/room { Hole, Room }
+import ../rules/unrolled { Placed }
+
+pub view Scene(plan: Plan) {
+  room = plan.job.room
+
+  <rect class="plaster" width={room.perimeter()} height={room.height}/>
+  for i, placed in unrolled.place_strips(plan) key i {
+    <PaperStrip placed={placed} ceiling={room.height}/>
+  }
+
+  <Corners room={room}/>
+  for i, hole in room.holes() key i {
+    <svg
+      class="opening {hole.kind.name}"
+      x={hole.left}
+      y={room.height - hole.top}
+      width={hole.right - hole.left}
+      height={hole.top - hole.bottom}
+      viewBox="0 0 100 100"
+      preserveAspectRatio="none"
+    >
+      match hole.kind {
+        :door => <Door/>
+        :window => <Sash/>
+        :fireplace => <Fireplace/>
+      }
+    </svg>
+  }
+}
+
+// The pattern starts from the origin, so the strip is drawn from one of its own motifs.
+view PaperStrip(placed: Placed, ceiling: Int) {
+  (x, y) = (placed.left - placed.motif_position, placed.motif_height - placed.strip.top)
+  height = placed.strip.top - placed.strip.bottom
+
+  <g
+    class="strip"
+    data-number={placed.strip.number}
+    transform="translate({placed.motif_position} {ceiling - placed.motif_height})"
+  >
+    <rect class="papered" x={x} y={y} width={placed.width} height={height}/>
+    <path class="join" d="M{x} {y}v{height}"/>
+  </g>
+}
+
+// Walls are shaded in turn, as if lit from one side, so that the folds between them show.
+view Corners(room: Room) {
+  for index, wall in room.walls key index {
+    (left, right) = (room.start_of(index), room.start_of(index) + wall.width)
+    if index % 2 == 0 {
+      <rect class="shade" x={left} width={wall.width} height={room.height}/>
+    }
+    <path class="corner {wall.corner.name}" d="M{right} 0v{room.height}"/>
+  }
+}
+
+view Door() {
+  <rect class="woodwork" width="100" height="100"/>
+  <rect class="panel" x="8" y="3.5" width="84" height="97"/>
+  for x in [18, 54] {
+    <rect class="panel" x={x} y="9" width="28" height="41"/>
+    <rect class="panel" x={x} y="60" width="28" height="32"/>
+  }
+
+  <ellipse class="brass" cx="85" cy="55" rx="3.6" ry="1.6"/>
+}
+
+view Sash() {
+  <rect class="woodwork" width="100" height="100"/>
+  <rect class="sky" x="5" y="5" width="90" height="87"/>
+  <path class="garden" d="M5 72Q20 58 36 70Q52 52 70 68Q84 60 95 70V92H5Z"/>
+  <path class="woodwork" d="M34 4h2v90h-2zM64 4h2v90h-2zM4 47h92v3H4z"/>
+  <rect class="panel" y="95" width="100" height="5"/>
+}
+
+view Fireplace() {
+  <rect class="woodwork" width="100" height="100"/>
+  <rect class="panel" width="100" height="8"/>
+  <path class="panel" d="M5 14h11v86H5zM84 14h11v86H84zM22 14h56v10H22z"/>
+  <path class="hearth" d="M22 100V52Q22 31 50 31T78 52V100Z"/>
+  <path
+    class="flame"
+    d="M50 58Q66 76 63 87Q61 96 50 96T37 87Q36 79 43 72Q44 79 47 80Q45 68 50 58Z"
+  />
+  <path class="brass" d="M50 78Q57 87 55 92Q54 96 50 96T45 92Q44 86 50 78Z"/>
+}
