@@ -4,6 +4,7 @@
 
 :root {
   --font-heading: "Iowan Old Style", "Palatino Linotype", Palatino, Georgia, "Liberation Serif", serif;
+  --gutter: clamp(1rem, 4vw, 2.4rem);
   --page: light-dark(#f8f4ec, #171614);
   --sheet: light-dark(#fffefb, #211f1c);
 
@@ -14,6 +15,8 @@
 }
 
 html, body { background: var(--page) }
+
+main { padding: 0; max-width: none }
 
 .colorway-forest { --ground: #1f4a40; --leaf: #6fa184; --bloom: #e88f70; --gilt: #f0d595; --join: #fff8 }
 .colorway-midnight { --ground: #1d2a48; --leaf: #5f83ad; --bloom: #e9cd8b; --gilt: #f5ead0; --join: #fff8 }

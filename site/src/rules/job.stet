@@ -40,3 +40,9 @@ pub fn Job.with_motif(self, position: Int, height: Int) -> Job {
 }
 
 pub fn Job.with_seam(self, position: Int) -> Job { Job { ..self, seam: @room.spot_at(position) } }
+
+// Gives a place such as "49 cm along Chimney breast".
+pub fn Job.describe(self, position: Int) -> Text {
+  spot = @room.spot_at(position)
+  "{@units.show(spot.along)} along {@room.name_of(spot.wall)}"
+}

@@ -55,6 +55,8 @@ pub fn Room.name_of(self, wall: Size) -> Text {
 // The position of a wall's left end.
 pub fn Room.start_of(self, wall: Size) -> Int { @walls[..wall].sum(before => before.width) }
 
+pub fn Room.middle_of(self, wall: Size) -> Int { @start_of(wall) + @walls[wall].width / 2 }
+
 // A spot that's past the end of its wall, because the wall was shortened, is at that end.
 pub fn Room.position_of(self, spot: Spot) -> Int {
   claim 0 <= result < @perimeter()

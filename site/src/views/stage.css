@@ -1,4 +1,4 @@
-.scroller { overflow-x: auto; padding: 0 1rem }
+.scroller { overflow-x: auto; padding: 2.1rem 2.4rem 0.25rem }
 
 /* The room fills the width, unless that would make it too low to read or too tall for the screen. */
 .stage {
@@ -6,7 +6,8 @@
   margin-inline: auto;
 }
 
-.walls { position: relative; outline: 1px solid #0003 }
+.walls { position: relative; outline: 1px solid #0003; user-select: none }
+.walls.dragging { cursor: grabbing }
 .walls > svg { display: block; width: 100% }
 
 .strip-number {
@@ -27,7 +28,7 @@
 .strip-number.first { background: var(--start) }
 .strip-number.lowered { margin-top: 1.25rem }
 
-.wall-labels { display: flex; border-top: 0.5rem solid #e9e0cc }
+.wall-labels { display: flex; border-top: 0.7rem solid #e9e0cc }
 
 .wall-label {
   container-type: inline-size;

@@ -3,6 +3,8 @@
 import ../rules/plan { Plan }
 import ../rules/room { Room }
 import ../rules/unrolled
+import ../state
+import ./handles { Seam, StartingStrip }
 import ./scene { Scene }
 
 pub view Stage(plan: Plan) {
@@ -10,7 +12,15 @@ pub view Stage(plan: Plan) {
 
   <div class="scroller">
     <div class="stage" style.--aspect={F64(room.perimeter()) / F64(room.height)}>
-      <div class="walls">
+      // With a handler for the press as well, it follows the pointer even outside its edges.
+      <div
+        class="walls"
+        class.dragging={state.held is not none}
+        on.pointerdown={}
+        on.pointermove={state.drag_to(event)}
+        on.pointerup={state.drop(event)}
+        on.pointercancel={state.cancel_drag()}
+      >
         <svg
           viewBox="0 0 {room.perimeter()} {room.height}"
           role="img"
@@ -18,6 +28,8 @@ pub view Stage(plan: Plan) {
         >
           <Scene plan={plan}/>
         </svg>
+        <Seam plan={plan}/>
+        <StartingStrip plan={plan}/>
         <StripNumbers plan={plan}/>
       </div>
       <WallLabels plan={plan}/>

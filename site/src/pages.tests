@@ -1,0 +1,18 @@
+// What the page tests share.
+import json
+import test_tabs { BrowserTab, css, open_blank_tab }
+import ./rules/helpers
+import ./rules/job { Job }
+
+pub fn open_with(job: Job) -> BrowserTab {
+  tab = open_blank_tab()
+  tab.store(:local, "job", json.encode(job))
+  tab.visit("/")
+  tab
+}
+
+// See `two_walls` for its measurements. Its motif is 125 cm along wall A.
+pub fn open_small_room() -> BrowserTab { open_with(helpers.two_walls(0)) }
+
+pub fn start_of(tab: BrowserTab) -> Text? { tab.attribute("Starting strip", "aria-valuetext") }
+pub fn seam_of(tab: BrowserTab) -> Text? { tab.attribute("Finishing seam", "aria-valuetext") }

@@ -1,0 +1,48 @@
+// What dragging the starting strip, its motif or the finishing seam does to a job.
+import ./job { Job }
+import ./room { Room }
+
+// The strip only slides sideways. Its motif can go up and down as well.
+pub type Handle = strip | motif | seam
+
+// Moves a handle to the right and upward. It snaps to any landmark that's within `pull` of there.
+pub fn moved(job: Job, handle: Handle, right: Int, up: Int, pull: Int) -> Job {
+  room = job.room
+  if handle == :seam {
+    return job.with_seam(snap(room, job.seam_position() + right, hiding_marks(room), pull))
+  }
+
+  position = snap(room, job.motif_position() + right, middles(room), pull)
+  rise = if handle == :motif and up.abs() > pull { up } else { 0 }
+  job.with_motif(position, job.motif_height + rise)
+}
+
+// The shorter way round the room from one position to another, which is negative if it's leftward.
+pub fn way_to(room: Room, from: Int, to: Int) -> Int {
+  half = room.perimeter() / 2
+  (to - from + half).floor_mod(room.perimeter()) - half
+}
+
+// The landmarks come in tiers, so that a fireplace wins over the middle of the wall that it's on.
+fn snap(room: Room, position: Int, tiers: [List<Int>], pull: Int) -> Int {
+  for marks in tiers {
+    nearest = marks.min_by(mark => way_to(room, position, mark).abs()) else continue
+    if way_to(room, position, nearest).abs() <= pull { return nearest }
+  }
+
+  position
+}
+
+fn middles(room: Room) -> List<List<Int>> {
+  [
+    room.holes().map(hole => hole.center()),
+    List.filled_by(room.walls.size, wall => room.middle_of(wall)),
+  ]
+}
+
+fn hiding_marks(room: Room) -> List<List<Int>> {
+  [
+    List.filled_by(room.walls.size, wall => room.start_of(wall)),
+    room.holes().flat_map(hole => [hole.left, hole.center(), hole.right]),
+  ]
+}

@@ -1,0 +1,84 @@
+// The things on the unrolled room that can be dragged, or moved by the arrow keys.
+import icons { Icon }
+import ../rules/moves { Handle }
+import ../rules/plan { Plan }
+import ../rules/unrolled
+import ../state
+import ./stage { across, upward }
+
+pub view StartingStrip(plan: Plan) {
+  job = plan.job
+  room = job.room
+  column = plan.columns.first_where(column => column.step == 0) else return
+  width = column.to - column.from
+
+  <div class="clip">
+    for i, left in unrolled.left_edges(job.seam_position() + column.from, width, room.perimeter())
+        key i {
+      <div
+        class="starting-strip"
+        style.left="{across(room, left)}%"
+        style.width="{across(room, width)}%"
+        on.pointerdown={state.grab(:strip, event)}
+      ></div>
+    }
+  </div>
+  <Flag handle={:strip} label="Starting strip" plan={plan} position={job.motif_position()}>
+    "Start"
+  </Flag>
+  <div
+    class="motif"
+    title="Drag the main motif"
+    style.left="{across(room, job.motif_position())}%"
+    style.bottom="{upward(room, min(job.motif_height, room.height))}%"
+    on.pointerdown={state.grab(:motif, event)}
+  ></div>
+}
+
+pub view Seam(plan: Plan) {
+  position = plan.job.seam_position()
+
+  <div
+    class="seam"
+    style.left="{across(plan.job.room, position)}%"
+    on.pointerdown={state.grab(:seam, event)}
+  ></div>
+  <Flag handle={:seam} label="Finishing seam" plan={plan} position={position}>"Finish"</Flag>
+}
+
+// The start's flag hangs below the walls, and the seam's stands above them, so that neither can
+// cover the other.
+view Flag(handle: Handle, label: Str, plan: Plan, position: Int, children: view()) {
+  <div
+    class="flag flag-{handle.name}"
+    role="slider"
+    tabindex="0"
+    aria-label={label}
+    aria-valuemin={0}
+    aria-valuemax={plan.job.room.perimeter()}
+    aria-valuenow={position}
+    aria-valuetext={plan.job.describe(position)}
+    style.left="{across(plan.job.room, position)}%"
+    on.pointerdown={state.grab(handle, event)}
+    on.keydown={nudge(handle, event)}
+  >
+    <Icon name={icons.move_horizontal}/>
+    children()
+  </div>
+}
+
+fn nudge(handle: Handle, event: KeyEvent) {
+  if event.ctrl or event.meta or event.alt { return }
+  step = if event.shift { 100 } else { 10 }
+  (right, up) = match event.key {
+    "ArrowLeft" => (-step, 0)
+    "ArrowRight" => (step, 0)
+    "ArrowUp" => (0, step)
+    "ArrowDown" => (0, -step)
+    else => return
+  }
+
+  event.prevent_default()
+  moving = if handle == :strip { Handle.motif } else { handle }
+  state.set_job(moves.moved(state.saved_job, moving, right, up, 0))
+}

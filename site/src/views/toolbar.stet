@@ -1,0 +1,36 @@
+// The page's title, and the buttons that act on the whole job.
+import icons { Icon }
+import ../state
+import ./wallpaper { Motif }
+
+pub view Toolbar() {
+  <header class="toolbar">
+    <svg class="logo" viewBox="-60 -60 120 120" aria-hidden="true">
+      <Motif design={state.saved_job.design}/>
+    </svg>
+    <hgroup>
+      <h1>"Wallpaper Drop Planner"</h1>
+      <p>"Center the motif, hide the mismatch and count the rolls."</p>
+    </hgroup>
+    <div class="row end">
+      <button
+        class="ghost icon"
+        aria-label="Undo"
+        title="Undo"
+        disabled={not state.can_undo}
+        on.click={state.undo_change()}
+      >
+        <Icon name={icons.undo_2}/>
+      </button>
+      <button
+        class="ghost icon"
+        aria-label="Redo"
+        title="Redo"
+        disabled={not state.can_redo}
+        on.click={state.redo_change()}
+      >
+        <Icon name={icons.redo_2}/>
+      </button>
+    </div>
+  </header>
+}
