@@ -67,6 +67,12 @@ pub fn plan_strips(paper: Paper, height: Int, columns: [Column], holes: [Hole]) 
   strips
 }
 
+// How much of an upright line at `x` is on the wall, and not in an opening or along its frame.
+pub fn wall_height_at(height: Int, x: Int, holes: [Hole]) -> Int {
+  line = Column { step: 0, edge: x, from: x, to: x, motif_height: 0 }
+  spans_to_paper(height, line, holes).sum(span => span.top - span.bottom)
+}
+
 data Span { bottom: Int, top: Int }
 
 fn strips_for(paper: Paper, first_number: Int, column: Column, spans: [Span]) -> List<Strip> {

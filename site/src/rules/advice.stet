@@ -1,0 +1,101 @@
+// What an experienced decorator would suggest: what to center on, where to finish, and how far to
+// slide the strips to be rid of slivers.
+import ./job { Job }
+import ./room { Hole, Room }
+import ./slivers
+import ./strips
+
+// Something to center the motif on, such as "the fireplace".
+pub data Focus { name: Text, position: Int }
+
+// An opening is called by its kind, and by its wall too if there are others like it.
+fn name_of(room: Room, hole: Hole) -> Text {
+  is_only = room.holes().count(other => other.kind == hole.kind) == 1
+  if is_only { "the {hole.kind.name}" } else { "the {hole.kind.name} on {room.name_of(hole.wall)}" }
+}
+
+fn focus_on(room: Room, hole: Hole) -> Focus {
+  Focus { name: name_of(room, hole), position: hole.center() }
+}
+
+fn focus_on_own_wall(job: Job) -> Focus {
+  Focus { name: job.room.name_of(job.motif.wall), position: job.room.middle_of(job.motif.wall) }
+}
+
+// The fireplaces, then the windows, and then the wall that the motif is on now.
+pub fn focuses(job: Job) -> List<Focus> {
+  features = job.room.holes().filter(hole => hole.kind != :door)
+  features.sorted_by(hole => hole.kind != :fireplace).map(hole => focus_on(job.room, hole))
+    + [focus_on_own_wall(job)]
+}
+
+// What the motif seems to be aimed at: the opening that it's over, or else its wall.
+pub fn nearest_focus(job: Job) -> Focus {
+  (position, own_wall) = (job.motif_position(), focus_on_own_wall(job))
+  hole =
+    job.room.holes().first_where(hole => hole.left <= position <= hole.right) else return own_wall
+
+  if position == own_wall.position and position != hole.center() {
+    own_wall
+  } else {
+    focus_on(job.room, hole)
+  }
+}
+
+// A place for the finishing seam, of which `showing` would be on the wall.
+pub data Hideout { name: Text, position: Int, showing: Int }
+
+// Doors and windows, and inside corners, with the shortest seam first. A fireplace is what people
+// look at, and a join on an outside corner frays, so neither is offered.
+pub fn hideouts(room: Room) -> List<Hideout> {
+  holes = room.holes()
+  var places = holes
+    .filter(hole => hole.kind != :fireplace)
+    .map(hole => ("Over {name_of(room, hole)}", hole.center()))
+  for index, wall in room.walls {
+    if wall.corner == :outside { continue }
+    next = (index + 1) % room.walls.size
+    places.push(("Corner of {room.name_of(index)} and {room.name_of(next)}", room.start_of(next)))
+  }
+
+  places
+    .map(((name, position)) => {
+      Hideout { name, position, showing: strips.wall_height_at(room.height, position, holes) }
+    })
+    .sorted_by(hideout => hideout.showing)
+}
+
+pub fn seam_showing(job: Job) -> Int {
+  strips.wall_height_at(job.room.height, job.seam_position(), job.room.holes())
+}
+
+// Sliding every strip this far to the right leaves this many slivers.
+pub data Slide { right: Int, slivers: Int }
+
+const slide_step = 5
+
+// Finds the shortest slide that leaves the fewest slivers, if that's fewer than there are now.
+// Half a width each way reaches every arrangement of the joins.
+pub fn best_slide(job: Job) -> Slide? {
+  count_now = slivers.find_slivers(job).size
+  if count_now == 0 { return none }
+  most_steps = job.paper.width / 2 / slide_step + 1
+  slides = List.filled_by(2 * most_steps + 1, i => {
+    right = (i - most_steps) * slide_step
+    Slide { right, slivers: slivers.find_slivers(slid(job, right)).size }
+  })
+
+  // No wall is measured or plumbed exactly, so a slide is judged by the steps beside it too.
+  var best: Slide? = none, best_rank = (count_now, 0)
+  for i in 1..slides.size - 1 {
+    worst = max(slides[i].slivers, max(slides[i - 1].slivers, slides[i + 1].slivers))
+    rank = (worst, slides[i].right.abs())
+    if rank < best_rank { (best, best_rank) = (slides[i], rank) }
+  }
+
+  best
+}
+
+pub fn slid(job: Job, right: Int) -> Job {
+  Job { ..job, motif: job.room.spot_at(job.motif_position() + right) }
+}

@@ -1,0 +1,38 @@
+import ./examples
+import ./helpers { random_job, two_walls }
+
+test "the motif can be centered on a fireplace, a window or its own wall" {
+  expect focuses(examples.sitting_room()).map(focus => (focus.name, focus.position))
+    == [("the fireplace", 5420), ("the window", 9240), ("Chimney breast", 5420)]
+}
+
+test "the motif is judged against the opening below it, unless it's centered on the wall" {
+  expect nearest_focus(two_walls(0)).name == "A"
+  expect nearest_focus(two_walls(0).with_motif(2400, 0)).name == "the door"
+  expect nearest_focus(two_walls(0).with_motif(2850, 0)).name == "B"
+}
+
+test "the shortest hideout comes first, and an outside corner isn't one" {
+  var room = two_walls(0).room
+  room.walls[0].corner = :outside
+  expect hideouts(room).map(hideout => (hideout.name, hideout.position, hideout.showing))
+    == [("Over the door", 2750, 400), ("Corner of B and A", 0, 2400)]
+}
+
+test "a seam that runs up from the side of a door is short too" {
+  expect [2299, 2300, 3200].map(at => seam_showing(two_walls(0).with_seam(at))) == [2400, 400, 400]
+}
+
+test "a slide clears the slivers with a step to spare, and doesn't rely on a perfect corner" {
+  // Sliding 30 to the left would put the joins exactly in the corners.
+  expect best_slide(two_walls(30)) == Slide { right: 55, slivers: 0 }
+  expect best_slide(two_walls(100)) is none
+}
+
+test "a slide leaves the slivers that it says, which are fewer than before" (seed: u8) {
+  job = random_job(seed)
+  if best_slide(job) is some(slide) {
+    expect slivers.find_slivers(slid(job, slide.right)).size == slide.slivers
+    expect slide.slivers < slivers.find_slivers(job).size
+  }
+}
