@@ -24,3 +24,18 @@ main { padding: 0; max-width: none }
 .colorway-china { --ground: #eef0ea; --leaf: #8fb0cf; --bloom: #27508f; --gilt: #c9a14d; --join: #0007 }
 
 .papered { fill: url(#wallpaper) }
+
+h2 { margin: 0; font-family: var(--font-heading); font-size: 1.2rem }
+
+.sheet { border: 1px solid var(--border); border-radius: 0.8rem; background: var(--sheet); padding: 1rem 1.25rem 1.25rem }
+
+.panels { display: grid; grid-template-columns: repeat(auto-fit, minmax(min(15rem, 100%), 1fr)); gap: 1.5rem 2rem }
+.panels > section { display: grid; align-content: start; gap: 0.7rem; min-width: 0 }
+
+.fields { display: grid; grid-template-columns: repeat(auto-fill, minmax(7.2rem, 1fr)); align-items: start; gap: 0.7rem }
+.fields input { min-width: 0; width: 100% }
+
+.keyed::before { content: ""; display: inline-block; width: 0.65em; height: 0.65em; margin-inline-end: 0.4em; border-radius: 50%; background: var(--key) }
+.key-start { --key: var(--start) }
+.key-seam { --key: var(--seam) }
+.key-sliver { --key: var(--sliver) }

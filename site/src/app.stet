@@ -1,6 +1,7 @@
 // The Wallpaper Drop Planner. Its rules are in rules/, and the parts of the page are in views/.
 import widgets/shortcuts { Command }
 import ./state
+import ./views/placing { Placing }
 import ./views/stage { Stage }
 import ./views/toolbar { Toolbar }
 import ./views/wallpaper { Wallpaper }
@@ -34,6 +35,7 @@ view Page() {
     <Toolbar/>
     <main>
       <Stage plan={state.current_plan}/>
+      <div class="workbench sheet"><Placing/></div>
     </main>
   </div>
 }

@@ -5,6 +5,7 @@ import ./rules/examples
 import ./rules/job { Job }
 import ./rules/moves { Handle }
 import ./rules/plan { Plan }
+import ./rules/slivers
 
 // How near, in pixels, a handle has to come to a landmark to snap to it.
 const snap_pixels = 5.0
@@ -21,6 +22,7 @@ var drag: Drag? = none
 pub live saved_job = @store.value
 pub live current_job = @drag?.job else @saved_job
 pub live current_plan = Plan(@current_job)
+pub live current_slivers = slivers.find_slivers(@current_job)
 pub live held = @drag?.handle
 pub live can_undo = @history.can_undo()
 pub live can_redo = @history.can_redo()

@@ -32,7 +32,7 @@ pub fn sitting_room() -> Job {
       ],
     },
     paper: standard_roll,
-    motif: Spot { wall: 3, along: 490 },
+    motif: Spot { wall: 3, along: 340 },
     motif_height: 1600,
     seam: Spot { wall: 0, along: 680 },
   }

@@ -20,13 +20,15 @@
   cursor: move;
 }
 
-/* The seam is a thin line in a wider box, which is easier to take hold of. */
+/* The scene draws the seam. This is its flag's pole, in a wider box that's easy to take hold of. */
 .seam {
   inset-block: -0.5rem 0;
   width: 14px;
   translate: -50%;
-  background: linear-gradient(var(--seam) 0 0) center / 3px no-repeat;
+  background: linear-gradient(var(--seam) 0 0) top / 3px 0.5rem no-repeat;
 }
+
+.seam:hover { background-color: #d6338a40 }
 
 .flag {
   z-index: 1;

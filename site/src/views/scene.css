@@ -1,11 +1,13 @@
 .plaster { fill: #e6ddcf }
 .shade { fill: #000; opacity: 0.09 }
 
-.join, .corner, .panel { vector-effect: non-scaling-stroke }
+.join, .corner, .sliver, .seam-line, .panel { vector-effect: non-scaling-stroke }
 .join { stroke: var(--join); stroke-dasharray: 3 3 }
 .corner { stroke-width: 2 }
 .corner.inside { stroke: #0009 }
 .corner.outside { stroke: #fffc }
+.sliver { fill: var(--sliver); stroke: var(--sliver); stroke-width: 2 }
+.seam-line { stroke: var(--seam); stroke-width: 3 }
 
 .woodwork { fill: #f7f2e7 }
 .panel { fill: #f1eadb; stroke: #cbbfa6 }

@@ -2,9 +2,10 @@
 // units are millimeters, with the ceiling at 0.
 import ../rules/plan { Plan }
 import ../rules/room { Hole, Room }
+import ../rules/slivers { Sliver }
 import ../rules/unrolled { Placed }
 
-pub view Scene(plan: Plan) {
+pub view Scene(plan: Plan, slivers: [Sliver]) {
   room = plan.job.room
 
   <rect class="plaster" width={room.perimeter()} height={room.height}/>
@@ -13,6 +14,17 @@ pub view Scene(plan: Plan) {
   }
 
   <Corners room={room}/>
+  for i, sliver in slivers key i {
+    <rect
+      class="sliver"
+      x={sliver.left(plan.job)}
+      y={room.height - sliver.obstacle.top}
+      width={max(sliver.width, 1)}
+      height={sliver.obstacle.top - sliver.obstacle.bottom}
+    />
+  }
+
+  <path class="seam-line" d="M{plan.job.seam_position()} 0v{room.height}"/>
   for i, hole in room.holes() key i {
     <svg
       class="opening {hole.kind.name}"

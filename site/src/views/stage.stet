@@ -26,7 +26,7 @@ pub view Stage(plan: Plan) {
           role="img"
           aria-label="The unrolled room, with {plan.strips.size.with_noun("strip", "strips")}"
         >
-          <Scene plan={plan}/>
+          <Scene plan={plan} slivers={state.current_slivers}/>
         </svg>
         <Seam plan={plan}/>
         <StartingStrip plan={plan}/>

@@ -1,0 +1,1 @@
+.workbench { margin: 0.75rem var(--gutter) 2rem }

@@ -1,0 +1,177 @@
+// The three choices that make a room look right: the motif, the finishing seam and the slivers.
+import ../rules/advice
+import ../rules/job { Job, sliver_widths }
+import ../rules/layout { Column }
+import ../rules/moves
+import ../rules/plan { Plan }
+import ../rules/room { Limits }
+import ../rules/slivers { Sliver }
+import ../state
+import ./length_field { LengthField }
+
+pub view Placing() {
+  <div class="panels">
+    <MotifPanel job={state.current_job}/>
+    <SeamPanel plan={state.current_plan}/>
+    <SliverPanel job={state.current_job}/>
+  </div>
+}
+
+fn sideways(job: Job, right: Int) -> Text {
+  "{job.units.show(right.abs())} {if right < 0 { "left" } else { "right" }}"
+}
+
+view MotifPanel(job: Job) {
+  aim = advice.nearest_focus(job)
+  off_center = moves.way_to(job.room, aim.position, job.motif_position())
+  wall_width = job.room.walls[job.motif.wall].width
+
+  <section>
+    <h2 class="keyed key-start">"Main motif"</h2>
+    <p id="motif-status">
+      if off_center == 0 {
+        "It's centered on {aim.name}."
+      } else {
+        "It's {sideways(job, off_center)} of the middle of {aim.name}."
+      }
+      " Drag the yellow strip to slide it, or the ring to raise it."
+    </p>
+    <div class="choices">
+      for i, focus in advice.focuses(job) key i {
+        <button
+          class="plain choice"
+          aria-pressed={focus.position == job.motif_position()}
+          on.click={state.change(it => it.motif = it.room.spot_at(focus.position))}
+        >
+          "Center on {focus.name}"
+        </button>
+      }
+    </div>
+    <div class="fields">
+      <LengthField
+        label="Along its wall"
+        length={min(job.motif.along, wall_width)}
+        limits={Limits { least: 0, most: wall_width }}
+        on.change={state.change(it => it.motif.along = value)}
+      />
+      <LengthField
+        label="Up the wall"
+        length={job.motif_height}
+        limits={Limits { least: 0, most: job.room.height }}
+        on.change={state.change(it => it.motif_height = value)}
+      />
+    </div>
+  </section>
+}
+
+pub fn describe_mismatch(job: Job) -> Text {
+  miss = layout.mismatch(job.paper, job.room.perimeter())
+  (across, up) = (job.units.show(miss.sideways), job.units.show(miss.vertical))
+  match (miss.sideways > 0, miss.vertical > 0) {
+    _ if job.paper.matching == :free => "A free match has no motif to line up."
+    (false, false) => "By luck, the pattern meets itself."
+    (true, false) => "The pattern misses by {across} sideways."
+    (false, true) => "The pattern misses by {up} in height."
+    (true, true) => "The pattern misses by {across} sideways and {up} in height."
+  }
+}
+
+view SeamPanel(plan: Plan) {
+  job = plan.job
+
+  <section>
+    <h2 class="keyed key-seam">"Finishing seam"</h2>
+    <div class="seam-report">
+      <SeamCloseUp plan={plan}/>
+      <p id="seam-status">
+        "{describe_mismatch(job)} The seam is {job.units.show(advice.seam_showing(job))} long here."
+      </p>
+    </div>
+    <div class="choices">
+      for i, hideout in advice.hideouts(job.room) key i {
+        <button
+          class="plain choice hideout"
+          aria-label={hideout.name}
+          aria-pressed={hideout.position == job.seam_position()}
+          on.click={state.set_job(state.saved_job.with_seam(hideout.position))}
+        >
+          <span>{hideout.name}</span>
+          <small>{job.units.show(hideout.showing)}</small>
+        </button>
+      }
+    </div>
+  </section>
+}
+
+// The paper just below the ceiling, on both sides of the seam, which is at 0.
+view SeamCloseUp(plan: Plan) {
+  job = plan.job
+  size = job.paper.width
+  last = plan.columns[plan.columns.size - 1]
+
+  <svg viewBox="{-size} 0 {2 * size} {size * 3 / 2}" role="img" aria-label="A close-up of the seam">
+    <SeamSide job={job} column={last} seam={job.room.perimeter()} left={-size}/>
+    <SeamSide job={job} column={plan.columns[0]} seam={0} left={0}/>
+    <path d="M0 0v{2 * size}"/>
+  </svg>
+}
+
+view SeamSide(job: Job, column: Column, seam: Int, left: Int) {
+  (x, y) = (column.edge + job.paper.motif_inset() - seam, job.room.height - column.motif_height)
+
+  <rect
+    class="papered"
+    transform="translate({x} {y})"
+    x={left - x}
+    y={-y}
+    width={job.paper.width}
+    height={2 * job.paper.width}
+  />
+}
+
+pub fn describe_sliver(job: Job, sliver: Sliver) -> Text {
+  obstacle = sliver.obstacle
+  (width, wall) = (job.units.show(sliver.width), job.room.name_of(obstacle.wall))
+  end = if obstacle.side == :left { "right" } else { "left" }
+  match obstacle.cause {
+    :corner(_) if sliver.width == 0 => "A join right on the outside corner at the left of {wall}"
+    :corner(corner) => "{width} by the {corner.name} corner at the {end} of {wall}"
+    :frame(kind) => "{width} to the {obstacle.side.name} of the {kind.name} on {wall}"
+    :seam => "{width} to the {obstacle.side.name} of the finishing seam"
+  }
+}
+
+view SliverPanel(job: Job) {
+  live slide = advice.best_slide(state.saved_job)
+
+  <section>
+    <h2 class="keyed key-sliver">"Slivers"</h2>
+    if state.current_slivers.is_empty() {
+      <p>"There are none. No strip leaves a narrow piece at a corner, a frame or the seam."</p>
+    } else {
+      <ul class="slivers">
+        for i, sliver in state.current_slivers key i { <li>{describe_sliver(job, sliver)}</li> }
+      </ul>
+      if @slide is some(best) {
+        <button
+          disabled={state.held is not none}
+          on.click={state.set_job(advice.slid(state.saved_job, best.right))}
+        >
+          "Slide {sideways(job, best.right)} to leave "
+          if best.slivers == 0 { "none" } else { "{best.slivers}" }
+        </button>
+      } else if state.held is none {
+        <p>"Sliding the strips won't safely leave fewer. Moving the seam might."</p>
+      }
+    }
+
+    <div class="fields">
+      <LengthField
+        label="Too narrow under"
+        length={job.sliver_width}
+        limits={sliver_widths}
+        on.change={state.change(it => it.sliver_width = value)}
+      />
+    </div>
+  </section>
+}

@@ -1,0 +1,64 @@
+import test_tabs { css, open_tab, role }
+import ../pages { open_small_room, open_with, seam_of, start_of }
+import ../rules/helpers { two_walls }
+
+with test_tabs
+
+test "centering the motif on the fireplace clears the example's slivers" {
+  tab = open_tab("/")
+  expect tab.has_text(css("#motif-status"), "It's 36 cm left of the middle of the fireplace.")
+  expect tab.count(css(".slivers li")) > 0
+  tab.click("Center on the fireplace")
+  expect tab.has_text(css("#motif-status"), "It's centered on the fireplace.")
+  expect start_of(tab) == "70 cm along Chimney breast"
+  expect tab.count(css(".slivers li")) == 0 and tab.count(css(".sliver")) == 0
+}
+
+test "the seam is hidden over the door, where less of it shows" {
+  tab = open_small_room()
+
+  // 370 cm is 20 more than seven widths.
+  expect tab.texts(css("#seam-status"))
+    == ["The pattern misses by 20 cm sideways. The seam is 240 cm long here."]
+  expect tab.texts(css(".hideout small")) == ["40 cm", "240 cm", "240 cm"]
+  tab.click("Over the door")
+  expect seam_of(tab) == "75 cm along B" and tab.has_text(css("#seam-status"), "is 40 cm long")
+}
+
+test "the close-up shows the last motif of the run, and then the first" {
+  tab = open_small_room()
+
+  // They're at 3750 and at 250, and both are 900 below the ceiling.
+  expect tab.attribute(css(".seam-report rect:nth-of-type(1)"), "transform") == "translate(50 900)"
+  expect tab.attribute(css(".seam-report rect:nth-of-type(2)"), "transform") == "translate(250 900)"
+}
+
+test "slivers are listed and marked, and the suggested slide clears them" {
+  tab = open_with(two_walls(30))
+  expect tab.texts(css(".slivers li"))
+    == ["3 cm by the inside corner at the left of A", "3 cm by the inside corner at the left of B"]
+
+  expect tab.count(css(".sliver")) == 2
+  expect tab.attribute(css(`.sliver[x="2000"]`), "width") == "30"
+  tab.click("Slide 5.5 cm right to leave none")
+  expect start_of(tab) == "133.5 cm along A" and tab.count(css(".sliver")) == 0
+}
+
+test "what counts as a sliver can be changed" {
+  tab = open_with(two_walls(250))
+  expect tab.texts(css(".slivers li"))
+    == ["5 cm to the left of the door on B", "5 cm to the right of the door on B"]
+  tab.type("Too narrow under", "5")
+  tab.press("enter")
+  expect tab.count(css(".slivers li")) == 0
+}
+
+test "a length that won't do is explained, and the last good one is kept" {
+  tab = open_small_room()
+  tab.type("Up the wall", "241")
+  tab.press("enter")
+  expect tab.texts(role(:alert)) == ["“241” won't do. Enter 0 to 240 cm."]
+  expect tab.value("Up the wall") == "150" and tab.is_disabled("Undo")
+  tab.press_in("Starting strip", "up")
+  expect tab.value("Up the wall") == "151" and tab.count(role(:alert)) == 0
+}
