@@ -39,3 +39,12 @@ h2 { margin: 0; font-family: var(--font-heading); font-size: 1.2rem }
 .key-start { --key: var(--start) }
 .key-seam { --key: var(--seam) }
 .key-sliver { --key: var(--sliver) }
+
+.worksheet { display: grid; grid-template-columns: minmax(0, 1fr); gap: 0.6rem; margin: 0 var(--gutter) 2.5rem }
+.worksheet > h2 { font-size: 1.5rem }
+.worksheet > p { max-width: 62rem; margin: 0; color: var(--muted-foreground); font-size: 0.88rem }
+
+.hanging .sheet { --row-background: var(--sheet); padding-block: 0.4rem }
+.hanging table { font-size: 0.88rem }
+.hanging td { height: auto; padding-block: 0.35rem }
+.hanging td:first-child { font-weight: 700 }

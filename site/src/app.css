@@ -1,1 +1,5 @@
-.workbench { margin: 0.75rem var(--gutter) 2rem }
+.workbench { display: grid; grid-template-columns: minmax(0, 1fr) 16rem; gap: 0.75rem; margin: 0.5rem var(--gutter) 2rem }
+
+@media screen and (width < 50rem) {
+  .workbench { grid-template-columns: minmax(0, 1fr) }
+}

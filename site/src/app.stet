@@ -1,8 +1,12 @@
 // The Wallpaper Drop Planner. Its rules are in rules/, and the parts of the page are in views/.
 import widgets/shortcuts { Command }
+import ./rules/hanging
 import ./state
+import ./views/cutting_list { CuttingList }
+import ./views/hanging_order { HangingOrder }
 import ./views/placing { Placing }
 import ./views/stage { Stage }
+import ./views/summary { Summary }
 import ./views/toolbar { Toolbar }
 import ./views/wallpaper { Wallpaper }
 
@@ -35,7 +39,14 @@ view Page() {
     <Toolbar/>
     <main>
       <Stage plan={state.current_plan}/>
-      <div class="workbench sheet"><Placing/></div>
+      <div class="workbench">
+        <div class="sheet"><Placing/></div>
+        <Summary plan={state.current_plan}/>
+      </div>
+      if state.current_plan.cuts is some(cuts) {
+        <CuttingList plan={state.current_plan} cuts={cuts}/>
+        <HangingOrder steps={hanging.steps(state.current_plan, state.current_slivers)}/>
+      }
     </main>
   </div>
 }

@@ -88,7 +88,7 @@ pub fn columns_for(job: Job) -> List<Column> {
 
 // Each opening is listed a second time, one lap further on. So one that the seam passes through is
 // found at both ends of the run.
-fn holes_from_seam(job: Job) -> List<Hole> {
+pub fn holes_from_seam(job: Job) -> List<Hole> {
   shifts = [-job.seam_position(), job.room.perimeter() - job.seam_position()]
   job.room.holes().flat_map(hole => shifts.map(shift => {
     Hole { ..hole, left: hole.left + shift, right: hole.right + shift }

@@ -1,0 +1,101 @@
+// The instructions for hanging each strip.
+import fields
+import ./job { Job }
+import ./plan { Plan, holes_from_seam }
+import ./room { Hole }
+import ./slivers { Sliver }
+import ./strips { Strip }
+
+// `place` is where the strip's left edge goes.
+pub data Step { strip: Int, roll: Int, length: Text, place: Text, how: Text, has_sliver: Bool }
+
+pub Step is fields.Fields
+
+// There are none if the strips can't be cut.
+pub fn steps(plan: Plan, slivers: [Sliver]) -> List<Step> {
+  job = plan.job
+  holes = holes_from_seam(job)
+  (plan.cuts else []).sorted_by(cut => cut.strip.number).map(cut => {
+    strip = cut.strip
+    notes = [starting_note(plan, strip)]
+      + opening_notes(holes, strip)
+      + corner_notes(plan, strip)
+      + seam_notes(plan, strip)
+    Step {
+      strip: strip.number,
+      roll: cut.roll,
+      length: job.units.show(strip.length),
+      place: job.describe(job.seam_position() + strip.column.from),
+      how: notes.join(" "),
+      has_sliver: slivers.any(sliver => is_part_of(sliver, strip)),
+    }
+  })
+}
+
+fn is_part_of(sliver: Sliver, strip: Strip) -> Bool {
+  sliver.column == strip.column
+    and sliver.obstacle.bottom < strip.top
+    and strip.bottom < sliver.obstacle.top
+}
+
+// A strip goes against one that's nearer the start, unless an opening leaves it none to touch.
+fn starting_note(plan: Plan, strip: Strip) -> Text {
+  step = strip.column.step
+  neighbor = plan.strips.first_where(other => {
+    step != 0
+      and other.column.step == (if step > 0 { step - 1 } else { step + 1 })
+      and other.bottom < strip.top
+      and strip.bottom < other.top
+  })
+
+  match neighbor {
+    some(other) => "Hang to the {if step > 0 { "right" } else { "left" }} of strip {other.number}."
+    none => {
+      overlap = plan.job.units.show(plan.job.paper.trim)
+      "Hang to a plumb line, with {overlap} overlapping at the top."
+    }
+  }
+}
+
+fn opening_notes(holes: [Hole], strip: Strip) -> List<Text> {
+  column = strip.column
+  holes.filter_map(hole => {
+    if hole.right <= column.from or column.to <= hole.left { return none }
+    if hole.bottom < strip.top and strip.bottom < hole.top {
+      return "Trim round the {hole.kind.name}."
+    }
+
+    if hole.top == strip.bottom { return "It goes above the {hole.kind.name}." }
+    if hole.bottom == strip.top { "It goes below the {hole.kind.name}." } else { none }
+  })
+}
+
+fn corner_notes(plan: Plan, strip: Strip) -> List<Text> {
+  (job, column) = (plan.job, strip.column)
+  List
+    .filled_by(
+      job.room.walls.size,
+      i => (job.from_seam(job.room.start_of(i + 1)), job.room.walls[i].corner),
+    )
+    .filter(((at, _)) => column.from < at < column.to)
+    .sorted_by(((at, _)) => at)
+    .map(((at, corner)) => {
+      "It turns an {corner.name} corner {job.units.show(at - column.edge)} from its left edge."
+    })
+}
+
+fn seam_notes(plan: Plan, strip: Strip) -> List<Text> {
+  (job, column) = (plan.job, strip.column)
+  var notes = List<Text>()
+  if column.from == 0 { notes.push(seam_note(job, "left", -column.edge)) }
+  if column.to == job.room.perimeter() {
+    notes.push(seam_note(job, "right", column.edge + job.paper.width - column.to))
+  }
+
+  notes
+}
+
+fn seam_note(job: Job, side: Str, excess: Int) -> Text {
+  if excess == 0 { return "Its {side} edge is the finishing seam." }
+  "Trim {job.units.show(excess)} off its {side} side at the finishing seam."
+}

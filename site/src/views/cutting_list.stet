@@ -1,0 +1,78 @@
+// What to cut from each roll, in order.
+import ../rules/cutting { Cut }
+import ../rules/job { Job }
+import ../rules/paper { Paper }
+import ../rules/plan { Plan }
+
+pub view CuttingList(plan: Plan, cuts: [Cut]) {
+  job = plan.job
+
+  <section class="worksheet" aria-label="Cutting order">
+    <h2>"Cutting order"</h2>
+    <p>
+      "Each length includes {job.units.show(job.paper.trim)} for trimming at both ends. "
+      if job.paper.matching != :free {
+        "Start each strip so that the center of a main motif is the given distance below its top"
+        if job.paper.motif_place == :edge { ", on its left edge. " } else { ". " }
+        "A roll can begin anywhere in the pattern, so one repeat of each is set aside for that. "
+      }
+
+      "Write each strip's number on its back, at the top."
+    </p>
+    <div class="rolls">
+      for roll in 1..=plan.rolls_to_buy {
+        <Roll
+          job={job}
+          number={roll}
+          cuts={cuts.filter(cut => cut.roll == roll)}
+          cuts_before={cuts.count(cut => cut.roll < roll)}
+        />
+      }
+    </div>
+  </section>
+}
+
+view Roll(job: Job, number: Int, cuts: List<Cut>, cuts_before: Int) {
+  spare = job.paper.usable_length() - (cuts.last()?.end() else 0)
+
+  <article class="roll sheet">
+    <header>
+      <h3>"Roll {number}"</h3>
+      <small class="spare">
+        if spare == 0 { "perhaps nothing left" } else { "at least {job.units.show(spare)} left" }
+      </small>
+    </header>
+    <RollBar paper={job.paper} cuts={cuts}/>
+    <ol start={cuts_before + 1}>
+      for i, cut in cuts key i {
+        <li>
+          <b>"Strip {cut.strip.number}"</b> " "
+          <span class="length">{job.units.show(cut.strip.length)}</span> " "
+          if job.paper.matching != :free {
+            <small>
+              if cut.skip > 0 { "Skip {job.units.show(cut.skip)}. " }
+              "Motif {job.units.show(cut.strip.to_motif)} down."
+            </small>
+          }
+        </li>
+      }
+    </ol>
+  </article>
+}
+
+// The roll runs from left to right, so its pattern is turned on its side.
+view RollBar(paper: Paper, cuts: [Cut]) {
+  <svg viewBox="0 0 {paper.length} {paper.width}" aria-hidden="true">
+    for i, cut in cuts key i {
+      motif = paper.lead_in() + cut.from + cut.strip.to_motif
+      <rect
+        class="papered"
+        transform="translate({motif} {paper.width - paper.motif_inset()}) rotate(-90)"
+        x={-paper.motif_inset()}
+        y={-cut.strip.to_motif}
+        width={paper.width}
+        height={cut.strip.length}
+      />
+    }
+  </svg>
+}

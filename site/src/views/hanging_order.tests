@@ -1,0 +1,59 @@
+import test_tabs { BrowserTab, css }
+import ../pages { open_with }
+import ../rules/helpers { two_walls }
+import ../rules/room
+
+with test_tabs
+
+fn column_of(tab: BrowserTab, number: Int) -> List<Text> {
+  tab.texts(css(".hanging tbody td:nth-child({number})"))
+}
+
+// The joins are at 30, 530, 1030 and so on, and the door is from 2300 to 3200.
+test "the small room's hanging order, worked out by hand" {
+  tab = open_with(two_walls(30))
+  expect column_of(tab, 1) == ["1", "2", "3", "4", "5", "6", "7", "8", "9"]
+  expect column_of(tab, 2) == ["1", "1", "1", "3", "2", "2", "2", "3", "3"]
+  expect column_of(tab, 3)[2..5] == ["250 cm", "50 cm", "250 cm"]
+  expect column_of(tab, 4) == [
+    "103 cm along A", "153 cm along A", "3 cm along B", "53 cm along B", "103 cm along B",
+    "153 cm along B", "53 cm along A", "3 cm along A", "0 cm along A",
+  ]
+
+  expect column_of(tab, 5) == [
+    "Hang to a plumb line, with 5 cm overlapping at the top.",
+    "Sliver Hang to the right of strip 1. It turns an inside corner 47 cm from its left edge.",
+    "Hang to the right of strip 2. Trim round the door.",
+    "Hang to the right of strip 3. It goes above the door.",
+    "Hang to the right of strip 4. Trim round the door.",
+    "Hang to the right of strip 5. Trim 33 cm off its right side at the finishing seam.",
+    "Hang to the left of strip 1.",
+    "Hang to the left of strip 7.",
+    "Sliver Hang to the left of strip 8. Trim 47 cm off its left side at the finishing seam.",
+  ]
+}
+
+test "a strip under a window follows the one under the window before it" {
+  var job = two_walls(0)
+  job.room.walls[1].openings[0] = room.Opening {
+    kind: :window,
+    left: 0,
+    width: 1000,
+    bottom: 900,
+    height: 1000,
+  }
+
+  expect column_of(open_with(job), 5)[2..6] == [
+    "Hang to the right of strip 2. It goes above the window.",
+    "Hang to the right of strip 2. It goes below the window.",
+    "Hang to the right of strip 3. It goes above the window.",
+    "Hang to the right of strip 4. It goes below the window.",
+  ]
+}
+
+test "a long order isn't cut off at the end of a page" {
+  var job = two_walls(0)
+  (job.room.walls[0].width, job.room.walls[1].width, job.paper.width) = (20_000, 20_000, 250)
+  tab = open_with(job)
+  expect column_of(tab, 1).size == 161
+}

@@ -1,0 +1,30 @@
+// The answer: how many rolls to buy.
+import ../rules/plan { Plan }
+import ../state
+
+pub view Summary(plan: Plan) {
+  job = plan.job
+
+  <aside class="summary sheet" aria-label="Summary">
+    if plan.cuts is none {
+      <p class="alert danger" role="alert">{describe_shortage(plan)}</p>
+    } else {
+      <p class="to-buy">
+        <strong>"{plan.rolls_to_buy}"</strong>
+        if plan.rolls_to_buy == 1 { " roll to buy" } else { " rolls to buy" }
+      </p>
+    }
+
+    <dl>
+      <div><dt>"Strips"</dt><dd>"{plan.strips.size}"</dd></div>
+      <div><dt>"Slivers"</dt><dd>"{state.current_slivers.size}"</dd></div>
+      <div><dt>"Round the room"</dt><dd>{job.units.show_long(job.room.perimeter())}</dd></div>
+    </dl>
+  </aside>
+}
+
+fn describe_shortage(plan: Plan) -> Text {
+  (paper, units) = (plan.job.paper, plan.job.units)
+  longest = plan.strips.map(strip => strip.length).max() else panic("some strip is too long")
+  "These rolls are too short. A strip has to come whole from one roll, which takes a roll of {units.show(longest + paper.lead_in())}."
+}
