@@ -48,3 +48,24 @@ h2 { margin: 0; font-family: var(--font-heading); font-size: 1.2rem }
 .hanging table { font-size: 0.88rem }
 .hanging td { height: auto; padding-block: 0.35rem }
 .hanging td:first-child { font-weight: 700 }
+
+.choices { display: grid; grid-auto-rows: max-content; gap: 0.25rem; max-height: 9.6rem; overflow-y: auto; padding: 2px; margin: -2px }
+
+.choice {
+  display: flex;
+  justify-content: space-between;
+  align-items: baseline;
+  gap: 0.75rem;
+  padding: 0.3rem 0.6rem;
+  border: 1px solid var(--border);
+  border-radius: 0.4rem;
+  font-size: 0.85rem;
+  text-align: start;
+}
+
+.choice:hover { background: var(--muted) }
+.choice[aria-pressed="true"] { border-color: var(--primary-text); background: var(--accent); font-weight: 600 }
+.choice small { color: var(--muted-foreground); white-space: nowrap }
+.choices.tall { max-height: 17rem }
+
+[role="tablist"] { margin-top: -0.5rem }

@@ -3,3 +3,5 @@
 @media screen and (width < 50rem) {
   .workbench { grid-template-columns: minmax(0, 1fr) }
 }
+
+.alert { margin: 0.5rem var(--gutter) }

@@ -4,11 +4,11 @@ import ./rules/hanging
 import ./state
 import ./views/cutting_list { CuttingList }
 import ./views/hanging_order { HangingOrder }
-import ./views/placing { Placing }
 import ./views/stage { Stage }
 import ./views/summary { Summary }
 import ./views/toolbar { Toolbar }
 import ./views/wallpaper { Wallpaper }
+import ./views/workbench { Workbench }
 
 type Shortcut = undo | redo | cancel_drag
 
@@ -39,8 +39,11 @@ view Page() {
     <Toolbar/>
     <main>
       <Stage plan={state.current_plan}/>
+      for i, misfit in job.room.misfits() key i {
+        <p class="alert warning" role="alert">{misfit}</p>
+      }
       <div class="workbench">
-        <div class="sheet"><Placing/></div>
+        <Workbench/>
         <Summary plan={state.current_plan}/>
       </div>
       if state.current_plan.cuts is some(cuts) {

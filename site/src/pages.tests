@@ -16,3 +16,11 @@ pub fn open_small_room() -> BrowserTab { open_with(helpers.two_walls(0)) }
 
 pub fn start_of(tab: BrowserTab) -> Text? { tab.attribute("Starting strip", "aria-valuetext") }
 pub fn seam_of(tab: BrowserTab) -> Text? { tab.attribute("Finishing seam", "aria-valuetext") }
+
+// Types in a field, and presses Enter.
+pub fn enter(tab: BrowserTab, field: Str, text: Str) {
+  tab.type(field, text)
+  tab.press("enter")
+}
+
+pub fn rolls_to_buy(tab: BrowserTab) -> Text { tab.texts(css(".to-buy strong")).join("") }

@@ -2,7 +2,7 @@
 import json { Json }
 import ./look { Colorway, Design }
 import ./paper { Paper }
-import ./room { Limits, Offset, Room, Spot }
+import ./room { Limits, Offset, Room, Spot, Wall, max_walls }
 import ./units { Units }
 
 pub const sliver_widths = Limits { least: 0, most: 300 }
@@ -45,4 +45,26 @@ pub fn Job.with_seam(self, position: Int) -> Job { Job { ..self, seam: @room.spo
 pub fn Job.describe(self, position: Int) -> Text {
   spot = @room.spot_at(position)
   "{@units.show(spot.along)} along {@room.name_of(spot.wall)}"
+}
+
+// Adds a wall at this place in the ring. The motif and the seam stay on their own walls.
+pub fn Job.with_new_wall(self, index: Size) -> Job {
+  require index <= @room.walls.size < max_walls
+
+  var room = copy @room
+  room.walls.insert(index, Wall { name: "", width: 2000 })
+  Job { ..self, room, motif: @motif.after_adding(index), seam: @seam.after_adding(index) }
+}
+
+pub fn Job.without_wall(self, index: Size) -> Job {
+  require index < @room.walls.size and @room.walls.size > 1
+
+  var room = copy @room
+  _ = room.walls.remove(index)
+  Job {
+    ..self,
+    room,
+    motif: @motif.after_removing(index, room),
+    seam: @seam.after_removing(index, room),
+  }
 }

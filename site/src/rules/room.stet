@@ -102,3 +102,52 @@ pub fn Room.holes(self) -> List<Hole> {
 }
 
 pub fn Hole.center(self) -> Int { (@left + @right) / 2 }
+
+pub fn Spot.after_adding(self, wall: Size) -> Spot {
+  if @wall >= wall { Spot { ..self, wall: @wall + 1 } } else { self }
+}
+
+// A spot on the wall that has gone moves to the corner where that wall was.
+pub fn Spot.after_removing(self, wall: Size, remaining: Room) -> Spot {
+  if @wall == wall { return Spot { wall: wall % remaining.walls.size, along: 0 } }
+  if @wall > wall { Spot { ..self, wall: @wall - 1 } } else { self }
+}
+
+// An opening of the usual size, in the middle of a wall. It's made smaller if it wouldn't fit.
+pub fn Room.usual_opening(self, wall: Size, kind: OpeningKind) -> Opening {
+  (width, bottom, height) = match kind {
+    :door => (860, 0, 1980)
+    :window => (1200, min(800, @height / 3), 1200)
+    :fireplace => (1100, 0, 1050)
+  }
+
+  space = @walls[wall].width
+  Opening {
+    kind,
+    left: max(space - width, 0) / 2,
+    width: min(width, space),
+    bottom,
+    height: min(height, @height - bottom),
+  }
+}
+
+// Says what's wrong with each opening that `holes` leaves out.
+pub fn Room.misfits(self) -> List<Text> {
+  var problems = List<Text>()
+  for index, wall in @walls {
+    for opening in wall.openings {
+      if @has_space_for(wall, opening) { continue }
+      excess = if opening.left + opening.width > wall.width {
+        "runs past the corner"
+      } else {
+        "goes above the ceiling"
+      }
+
+      problems.push(
+        "A {opening.kind.name} on {@name_of(index)} {excess}, so it's left out of the plan."
+      )
+    }
+  }
+
+  problems
+}

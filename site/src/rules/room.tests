@@ -42,3 +42,7 @@ test "an opening counts if it just fits, and not if it sticks out" {
   room.walls[1].width = 899
   expect room.holes().is_empty()
 }
+
+test "a new opening always fits" (room: Room, kind: OpeningKind) {
+  expect room.has_space_for(room.walls[0], room.usual_opening(0, kind))
+}

@@ -32,12 +32,17 @@
 
 .wall-label {
   container-type: inline-size;
-  padding-block: 0.4rem;
-  border-inline: 1px solid var(--border);
+  display: block;
+  flex: none;
+  min-width: 0;
+  padding: 0.4rem 0;
+  border-radius: 0;
+  box-shadow: 1px 0 var(--border), -1px 0 var(--border);
   line-height: 1.25;
   text-align: center;
 }
 
+.wall-label:hover, .wall-label[aria-pressed="true"] { background: var(--accent) }
 .wall-label > * { display: block; overflow: hidden; text-overflow: ellipsis; white-space: nowrap }
 .wall-label b { font-size: 0.8rem; font-weight: 600 }
 .wall-label small { color: var(--muted-foreground); font-size: 0.75rem }

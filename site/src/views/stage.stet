@@ -6,6 +6,7 @@ import ../rules/unrolled
 import ../state
 import ./handles { Seam, StartingStrip }
 import ./scene { Scene }
+import ./workbench
 
 pub view Stage(plan: Plan) {
   room = plan.job.room
@@ -72,10 +73,16 @@ view WallLabels(plan: Plan) {
 
   <div class="wall-labels">
     for index, wall in room.walls key index {
-      <div class="wall-label" style.width="{across(room, wall.width)}%">
+      <button
+        class="plain wall-label"
+        aria-label="Measure {room.name_of(index)}"
+        aria-pressed={workbench.tab == :room and workbench.wall == index}
+        style.width="{across(room, wall.width)}%"
+        on.click={workbench.measure_wall(index)}
+      >
         <b>{room.name_of(index)}</b>
         <small>{plan.job.units.number(wall.width)}<span>" {plan.job.units.symbol}"</span></small>
-      </div>
+      </button>
     }
   </div>
 }

@@ -1,0 +1,93 @@
+import test_tabs { BrowserTab, css, role }
+import ../pages { enter, open_small_room, rolls_to_buy, seam_of, start_of }
+
+with test_tabs
+
+fn wall_names(tab: BrowserTab) -> List<Text> { tab.texts(css(".wall-label b")) }
+
+test "a wider wall and a higher ceiling take more rolls" {
+  tab = open_small_room()
+  tab.click("Measure A")
+  enter(tab, "Wall's width", "4 m")
+
+  // There are now eleven full strips, at three to a roll, and then at two.
+  expect tab.value("Wall's width") == "400" and rolls_to_buy(tab) == "4"
+  enter(tab, "Height to paper", "330")
+  expect rolls_to_buy(tab) == "6"
+}
+
+test "a wall is added after the chosen one, named, removed and brought back" {
+  tab = open_small_room()
+  tab.click("Measure A")
+  tab.click("Add the next wall")
+  expect wall_names(tab) == ["A", "Wall 2", "B"]
+  enter(tab, "Wall's name", " Bay ")
+  tab.click("Remove this wall")
+  expect wall_names(tab) == ["A", "B"]
+  tab.click("Undo")
+  expect wall_names(tab) == ["A", "Bay", "B"]
+}
+
+test "the last wall can't be removed, and the start survives losing its own" {
+  tab = open_small_room()
+  tab.click("Measure A")
+  tab.click("Remove this wall")
+  expect tab.is_disabled("Remove this wall")
+  expect (start_of(tab), seam_of(tab)) == ("0 cm along B", "0 cm along B")
+}
+
+test "undoing the wall that's being measured leaves another chosen" {
+  tab = open_small_room()
+  tab.click("Measure B")
+  tab.click("Add the next wall")
+  tab.click("Undo")
+  expect tab.value("Wall's name") == "B"
+}
+
+test "a width that's typed but not entered goes to its own wall when another is chosen" {
+  tab = open_small_room()
+  tab.click("Measure A")
+  tab.type("Wall's width", "210")
+  tab.click("Choose B")
+  expect tab.texts(css(".wall-label small")) == ["210 cm", "170 cm"]
+}
+
+test "a window is drawn where it's measured" {
+  tab = open_small_room()
+  tab.click("Measure A")
+  tab.click("Add a window")
+  for (field, text) in [
+    ("From the left", "45"), ("Width", "110"), ("From the bottom", "90"), ("Height", "100"),
+  ] {
+    enter(tab, field, text)
+  }
+
+  window = css(".opening.window")
+  expect ["x", "y", "width", "height"].map(name => tab.attribute(window, name) else "").join(" ")
+    == "450 500 1100 1000"
+  expect tab.count(css(".strip")) == 10
+  tab.click("Remove the window")
+  expect tab.count(window) == 0 and tab.count(css(".strip")) == 8
+}
+
+test "a door that no longer fits is pointed out, and papered over until it does" {
+  tab = open_small_room()
+  tab.click("Measure B")
+  enter(tab, "Wall's width", "110")
+  expect tab.texts(role(:alert))
+    == ["A door on B runs past the corner, so it's left out of the plan."]
+  expect tab.texts(css(".roll .length")).all(length => length == "250 cm")
+  enter(tab, "From the left", "20")
+  expect tab.count(role(:alert)) == 0 and tab.count(css(".opening.door")) == 1
+}
+
+test "switching to inches and back changes no measurement" {
+  tab = open_small_room()
+  tab.click("Measure A")
+  tab.type("Measure in", "Inches")
+  expect tab.value("Wall's width") == "78 3/4"
+    and tab.texts(css(".roll .length"))[0] == "98 7/16 in"
+  enter(tab, "Height to paper", "8'")
+  tab.type("Measure in", "Centimeters")
+  expect (tab.value("Wall's width"), tab.value("Height to paper")) == ("200", "243.8")
+}
