@@ -66,6 +66,6 @@ h2 { margin: 0; font-family: var(--font-heading); font-size: 1.2rem }
 .choice:hover { background: var(--muted) }
 .choice[aria-pressed="true"] { border-color: var(--primary-text); background: var(--accent); font-weight: 600 }
 .choice small { color: var(--muted-foreground); white-space: nowrap }
-.choices.tall { max-height: 17rem }
+.choices.tall { max-height: 18.6rem }
 
-[role="tablist"] { margin-top: -0.5rem }
+[role="tablist"] { margin-block: -0.5rem 0.9rem }

@@ -1,11 +1,13 @@
 // The tabs below the picture, and which wall is being measured.
 import widgets/tabs
 import ../state
+import ./paper_form { PaperForm }
 import ./placing { Placing }
 import ./room_form { RoomForm }
 
 pub table Tab | label: Str {
   room        | "Room"
+  paper       | "Paper"
   placing     | "Motif & seam"
 }
 
@@ -31,6 +33,7 @@ pub view Workbench() {
     <tabs.Panel id="bench">
       match @tab {
         :room => <RoomForm job={state.saved_job} wall={@wall}/>
+        :paper => <PaperForm job={state.saved_job}/>
         :placing => <Placing/>
       }
     </tabs.Panel>

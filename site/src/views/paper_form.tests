@@ -1,0 +1,66 @@
+import test_tabs { BrowserTab, css }
+import ../pages { enter, open_small_room, rolls_to_buy }
+
+with test_tabs
+
+fn open_paper() -> BrowserTab {
+  tab = open_small_room()
+  tab.click("Paper")
+  tab
+}
+
+fn placing_of(tab: BrowserTab, strip: Int) -> Text? {
+  tab.attribute(css(`.strip[data-number="` + "{strip}" + `"]`), "transform")
+}
+
+test "a half drop shifts alternate strips, in the picture and in the cutting list" {
+  tab = open_paper()
+  expect placing_of(tab, 1) == "translate(1250 300)" and placing_of(tab, 2) == "translate(1750 300)"
+  tab.type("Match", "Half drop")
+  expect placing_of(tab, 1) == "translate(1250 300)" and placing_of(tab, 2) == "translate(1750 0)"
+  expect tab.texts(css(".roll li"))[..2]
+    == ["Strip 1 250 cm Motif 35 cm down.", "Strip 2 250 cm Skip 20 cm. Motif 5 cm down."]
+}
+
+test "a free match has no repeat to enter, and fits four strips on a roll" {
+  tab = open_paper()
+  expect tab.is_visible("Pattern repeat")
+  tab.type("Match", "Free match")
+  expect not tab.is_visible("Pattern repeat") and rolls_to_buy(tab) == "2"
+  expect tab.texts(css(".roll li"))[1] == "Strip 2 250 cm"
+}
+
+test "the allowance is added at both ends" {
+  tab = open_paper()
+  enter(tab, "Trimming allowance", "7.5")
+  expect tab.texts(css(".roll .length"))[0] == "255 cm"
+}
+
+test "a usual roll sets the width and the length together" {
+  tab = open_paper()
+  tab.click("American double roll")
+  expect (tab.value("Roll width"), tab.value("Roll length")) == ("68.6", "823")
+  tab.click("Undo")
+  expect (tab.value("Roll width"), tab.value("Roll length")) == ("50", "1000")
+}
+
+test "a roll length in meters with no unit is refused, and isn't taken for centimeters" {
+  tab = open_paper()
+  enter(tab, "Roll length", "10.05")
+  expect tab.is_visible("“10.05” won't do. Enter 100 to 10000 cm.") and rolls_to_buy(tab) == "3"
+}
+
+test "a motif on the roll's edges stays where it is, and the joins move" {
+  tab = open_paper()
+  tab.type("The main motif is", "Split along the roll's edges")
+  expect placing_of(tab, 1) == "translate(1250 300)"
+  expect tab.texts(css(".hanging td:nth-child(4)"))[0] == "125 cm along A"
+}
+
+test "the design and its colors change nothing in the plan" {
+  tab = open_paper()
+  before = tab.texts(css(".roll li"))
+  tab.click("Fan")
+  tab.click("Clay")
+  expect tab.count(css(".planner.colorway-clay")) == 1 and tab.texts(css(".roll li")) == before
+}
