@@ -1,6 +1,7 @@
 // The answer: how many rolls to buy.
 import ../rules/plan { Plan }
 import ../state
+import ./floor_plan { FloorPlan }
 
 pub view Summary(plan: Plan) {
   job = plan.job
@@ -20,6 +21,7 @@ pub view Summary(plan: Plan) {
       <div><dt>"Slivers"</dt><dd>"{state.current_slivers.size}"</dd></div>
       <div><dt>"Round the room"</dt><dd>{job.units.show_long(job.room.perimeter())}</dd></div>
     </dl>
+    <FloorPlan job={job}/>
   </aside>
 }
 

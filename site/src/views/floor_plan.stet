@@ -1,0 +1,49 @@
+// The room from above, which shows where the start and the finish really are.
+import ../rules/floor
+import ../rules/job { Job }
+import ../rules/room { Room }
+
+// Few rooms are quite square, so a smaller gap than this isn't worth a mention.
+const noticeable_gap = 50
+
+fn view_box(room: Room) -> (Int, Int, Int, Int) {
+  var left = 0, top = 0, right = 0, bottom = 0
+  for point in floor.outline(room) {
+    (left, top) = (min(left, point.x), min(top, point.y))
+    (right, bottom) = (max(right, point.x), max(bottom, point.y))
+  }
+
+  margin = max(right - left, bottom - top) / 14
+  (left - margin, top - margin, right - left + 2 * margin, bottom - top + 2 * margin)
+}
+
+pub view FloorPlan(job: Job) {
+  room = job.room
+  (left, top, width, height) = view_box(room)
+
+  <svg viewBox="{left} {top} {width} {height}" role="img" aria-label="The room from above">
+    <polyline points={floor.outline(room).map(point => "{point.x},{point.y}").join(" ")}/>
+    for i, hole in room.holes() key i {
+      start = room.start_of(hole.wall)
+      from = floor.point_on(room, hole.wall, hole.left - start)
+      to = floor.point_on(room, hole.wall, hole.right - start)
+      <path class="mark-{hole.kind.name}" d="M{from.x} {from.y}L{to.x} {to.y}"/>
+    }
+
+    <Dot point={floor.point_at(room, job.seam_position())} class="key-seam"/>
+    <Dot point={floor.point_at(room, job.motif_position())} class="key-start"/>
+  </svg>
+  if room.walls.size >= 4 and floor.gap(room) > noticeable_gap {
+    <p class="gap">
+      "If the corners are square, these walls miss meeting by {job.units.show(floor.gap(room))}. Check the measurements."
+    </p>
+  }
+}
+
+// A line of no length with round ends is a dot, and keeps its size whatever the scale.
+view Dot(point: floor.Point, ...g) {
+  <g ...>
+    <path class="halo" d="M{point.x} {point.y}h0"/>
+    <path class="dot" d="M{point.x} {point.y}h0"/>
+  </g>
+}
