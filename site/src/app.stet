@@ -1,5 +1,6 @@
 // The Wallpaper Drop Planner. Its rules are in rules/, and the parts of the page are in views/.
 import widgets/shortcuts { Command }
+import widgets/toasts
 import ./rules/hanging
 import ./state
 import ./views/cutting_list { CuttingList }
@@ -51,5 +52,6 @@ view Page() {
         <HangingOrder steps={hanging.steps(state.current_plan, state.current_slivers)}/>
       }
     </main>
+    <toasts.ToastList/>
   </div>
 }

@@ -1,6 +1,7 @@
 // The page's title, and the buttons that act on the whole job.
 import icons { Icon }
 import ../state
+import ./job_menu { JobMenu }
 import ./wallpaper { Motif }
 
 pub view Toolbar() {
@@ -31,6 +32,7 @@ pub view Toolbar() {
       >
         <Icon name={icons.redo_2}/>
       </button>
+      <JobMenu/>
     </div>
   </header>
 }
