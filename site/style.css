@@ -69,3 +69,17 @@ h2 { margin: 0; font-family: var(--font-heading); font-size: 1.2rem }
 .choices.tall { max-height: 18.6rem }
 
 [role="tablist"] { margin-block: -0.5rem 0.9rem }
+
+@page { size: landscape; margin: 12mm }
+
+@media print {
+  :root { --gutter: 0; --page: #fff; --sheet: #fff; font-size: 13px; print-color-adjust: exact }
+  .worksheet { display: block; margin-block: 1rem 0 }
+  .worksheet > h2, .worksheet > p { margin-bottom: 0.5rem; break-after: avoid }
+  .hanging { break-before: page }
+  .hanging .sheet { margin: 0; border: 0; padding: 0 }
+  .hanging tr { break-inside: avoid }
+
+  /* Each strip gets a box, to tick when it's up. */
+  .hanging td:first-child::before { content: "☐"; float: left; margin-inline-end: 0.5em; font-weight: 400 }
+}

@@ -5,3 +5,5 @@
 }
 
 .alert { margin: 0.5rem var(--gutter) }
+
+@media print { .workbench { display: none } }

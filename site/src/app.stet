@@ -5,6 +5,7 @@ import ./rules/hanging
 import ./state
 import ./views/cutting_list { CuttingList }
 import ./views/hanging_order { HangingOrder }
+import ./views/print_heading { PrintHeading }
 import ./views/stage { Stage }
 import ./views/summary { Summary }
 import ./views/toolbar { Toolbar }
@@ -39,6 +40,7 @@ view Page() {
     <Wallpaper paper={job.paper} design={job.design}/>
     <Toolbar/>
     <main>
+      <PrintHeading plan={state.current_plan}/>
       <Stage plan={state.current_plan}/>
       for i, misfit in job.room.misfits() key i {
         <p class="alert warning" role="alert">{misfit}</p>

@@ -51,3 +51,8 @@
   .wall-label b { visibility: hidden }
   .wall-label span { display: none }
 }
+
+@media print {
+  .scroller { overflow: visible; padding-inline: 2.2rem }
+  .stage { width: min(100%, var(--aspect) * 20rem) }
+}

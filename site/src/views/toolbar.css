@@ -5,3 +5,5 @@
 
 h1 { font-size: clamp(1.15rem, 4vw, 1.5rem); line-height: 1.15 }
 hgroup p { margin: 0; color: var(--muted-foreground); font-size: 0.85rem }
+
+@media print { .toolbar { display: none } }

@@ -33,6 +33,9 @@ pub view Toolbar() {
         <Icon name={icons.redo_2}/>
       </button>
       <JobMenu/>
+      <button class="primary" disabled={state.current_plan.cuts is none} on.click={Window.print()}>
+        <Icon name={icons.printer}/>"Print"
+      </button>
     </div>
   </header>
 }

@@ -1,0 +1,41 @@
+// The top of the printout. It says in words what the forms and panels say on the screen.
+import ../rules/plan { Plan }
+import ../state
+import ./paper_form { describe_match }
+import ./placing { describe_mismatch, describe_sliver }
+
+pub view PrintHeading(plan: Plan) {
+  job = plan.job
+  (paper, units) = (job.paper, job.units)
+
+  <header class="print-heading">
+    <h2>
+      if not job.name.is_blank() { "{job.name}: " }
+      if plan.cuts is none {
+        "the rolls are too short"
+      } else {
+        "buy {plan.rolls_to_buy.with_noun("roll", "rolls")}"
+      }
+    </h2>
+    <dl>
+      <dt>"Paper"</dt>
+      <dd>
+        "{units.show(paper.width)} × {units.show_long(paper.length)}. {describe_match(paper.matching)}"
+        if paper.matching == :free { "." } else { ", with a repeat of {units.show(paper.repeat)}." }
+      </dd>
+      <dt>"Walls"</dt>
+      <dd>
+        "{units.show(job.room.height)} high, and {units.show_long(job.room.perimeter())} round."
+      </dd>
+      <dt>"Main motif"</dt>
+      <dd>"{job.describe(job.motif_position())}, and {units.show(job.motif_height)} up."</dd>
+      <dt>"Finishing seam"</dt>
+      <dd>"{job.describe(job.seam_position())}. {describe_mismatch(job)}"</dd>
+      <dt>"Slivers"</dt>
+      <dd>
+        if state.current_slivers.is_empty() { "None" }
+        "{state.current_slivers.map(sliver => describe_sliver(job, sliver)).join("; ")}."
+      </dd>
+    </dl>
+  </header>
+}
