@@ -60,7 +60,8 @@ fn start_afresh() {
 }
 
 pub fn grab(handle: Handle, event: PointerEvent) {
-  if event.button != 0 or @drag is not none { return }
+  // On a Mac, a press with Ctrl opens a menu, and is never let go.
+  if event.button != 0 or event.ctrl or @drag is not none { return }
   @drag = Drag { handle, pointer: event.id, x: event.client_x, y: event.client_y, job: @saved_job }
 }
 

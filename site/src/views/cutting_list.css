@@ -18,5 +18,6 @@ rect { stroke: var(--sheet); stroke-width: 2; vector-effect: non-scaling-stroke 
 ol { margin: 0; padding-inline-start: 1.8rem; font-size: 0.88rem; font-variant-numeric: tabular-nums }
 li { margin: 0; padding-block: 0.1rem }
 li::marker { color: var(--muted-foreground); font-size: 0.8rem }
-li b { display: inline-block; min-width: 4.4em }
-.length { display: inline-block; min-width: 4.6em; margin-inline-end: 0.3em }
+li small { display: inline-block }
+li b { display: inline-block; min-width: 4em }
+.length { display: inline-block; min-width: 3.8em }

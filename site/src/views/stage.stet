@@ -1,5 +1,6 @@
 // The unrolled room. The scene is an SVG, and its labels are laid over it, so that they stay the
 // same size however long the room is.
+import page
 import ../rules/plan { Plan }
 import ../rules/room { Room }
 import ../rules/unrolled
@@ -9,9 +10,23 @@ import ./scene { Scene }
 import ./workbench
 
 pub view Stage(plan: Plan) {
+  // On a narrow screen the room scrolls sideways, and follows whichever flag has just moved. The
+  // start comes second, so that it's the one in view when the page opens.
+  task follow_seam {
+    restart on state.saved_job.seam
+    await next_draw()
+    bring_into_view(".flag-seam")
+  }
+
+  task follow_start {
+    restart on state.saved_job.motif
+    await next_draw()
+    bring_into_view(".flag-strip")
+  }
+
   room = plan.job.room
 
-  <div class="scroller">
+  <div id="scroller" class="scroller">
     <div class="stage" style.--aspect={F64(room.perimeter()) / F64(room.height)}>
       // With a handler for the press as well, it follows the pointer even outside its edges.
       <div
@@ -36,6 +51,14 @@ pub view Stage(plan: Plan) {
       <WallLabels plan={plan}/>
     </div>
   </div>
+}
+
+fn bring_into_view(selector: Str) {
+  (some(flag), some(frame), some(stage)) =
+    (page.rect(selector), page.rect("#scroller"), page.rect(".stage")) else return
+  if frame.x <= flag.x and flag.x + flag.width <= frame.x + frame.width { return }
+  left = flag.x + flag.width - stage.x - frame.width / 2.0
+  Window.scroll("scroller", left.to_int_clamped(0, 1_000_000), 0)
 }
 
 // A position or a width, as a percentage of the picture's width.

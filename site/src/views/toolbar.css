@@ -3,6 +3,7 @@
 
 .logo { width: 2.9rem; border-radius: 0.6rem; background: var(--ground) }
 
+hgroup { flex: 1 1 14rem }
 h1 { font-size: clamp(1.15rem, 4vw, 1.5rem); line-height: 1.15 }
 hgroup p { margin: 0; color: var(--muted-foreground); font-size: 0.85rem }
 
