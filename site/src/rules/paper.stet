@@ -36,7 +36,7 @@ pub Paper is Json
 // The distance down the roll after which the pattern is the same again. Any millimeter of a free
 // match is as good as any other, so the same arithmetic serves for it.
 pub fn Paper.period(self) -> Int {
-  claim result >= 1
+  claim result >= 1 and (@matching == :free or result == @repeat)
 
   if @matching == :free { 1 } else { @repeat }
 }
@@ -54,6 +54,8 @@ pub fn Paper.motif_inset(self) -> Int {
 // Nobody knows where in the pattern a roll will begin until it's unwrapped. So this much of each
 // one is set aside for reaching the place where its first strip has to start.
 pub fn Paper.lead_in(self) -> Int {
+  claim @period() - 1 <= result <= @period()
+
   if @matching == :free { 0 } else { @repeat }
 }
 

@@ -1,5 +1,5 @@
-// A whole job, worked out. The page's rules are the claims on Plan, and the page draws and prints
-// nothing but a Plan.
+// A whole job, worked out. The page's rules are the claims on Plan, and every strip that it draws
+// or lists comes from one.
 import ./cutting { Cut }
 import ./job { Job }
 import ./layout { Column }
@@ -35,7 +35,15 @@ pub type Plan {
   claim if @cuts is some(cuts) { cutting.uses_rolls(cuts, @rolls_to_buy) }
   // Nobody is told to cut the same paper twice.
   claim if @cuts is some(cuts) { cutting.never_overlap(cuts) }
-  // Nobody runs out with some of the wall still bare.
+  // No roll runs out early, however far into it the first strip's place in the pattern comes.
+  claim if @cuts is some(cuts) {
+    every cut in cuts {
+      every unrolled in 0..(if @job.paper.matching == :free { 1 } else { @job.paper.repeat }) {
+        unrolled + cut.from + cut.strip.length <= @job.paper.length
+      }
+    }
+  }
+  // No wall is left bare.
   claim every x in 0..@job.room.perimeter() {
     any column in @columns { column.from <= x < column.to }
   }
