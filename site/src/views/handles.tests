@@ -90,3 +90,15 @@ test "the strip still moves when the browser can't save" {
   tab.press_in("Starting strip", "right")
   expect start_of(tab) == "126 cm along A"
 }
+
+test "dragging the ring upward raises the pattern" {
+  tab = open_small_room()
+  move_to(tab, 1250.0, 1500.0)
+  tab.pointer_down()
+  move_to(tab, 1250.0, 1800.0)
+  tab.pointer_up()
+
+  // A pixel is 7.5 mm.
+  expect ((tab.value("Up the wall").to_float() else 0.0) - 180.0).abs() <= 0.8
+  expect start_of(tab) == "125 cm along A"
+}

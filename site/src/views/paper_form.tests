@@ -64,3 +64,10 @@ test "the design and its colors change nothing in the plan" {
   tab.click("Clay")
   expect tab.count(css(".planner.colorway-clay")) == 1 and tab.texts(css(".roll li")) == before
 }
+
+test "a repeat that divides the strip's length leaves nothing to skip" {
+  tab = open_paper()
+  enter(tab, "Pattern repeat", "50")
+  expect tab.texts(css(".roll li"))[1] == "Strip 2 250 cm Motif 45 cm down."
+  expect tab.attribute(css("#wallpaper"), "height") == "500"
+}

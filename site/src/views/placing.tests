@@ -62,3 +62,8 @@ test "a length that won't do is explained, and the last good one is kept" {
   tab.press_in("Starting strip", "up")
   expect tab.value("Up the wall") == "151" and tab.count(role(:alert)) == 0
 }
+
+// 1440 cm is 9 more than 27 widths, and an odd number of widths leaves a half drop out of step.
+test "the example misses both ways" {
+  expect open_tab("/").has_text(css("#seam-status"), "by 9 cm sideways and 32 cm in height.")
+}

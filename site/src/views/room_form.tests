@@ -91,3 +91,10 @@ test "switching to inches and back changes no measurement" {
   tab.type("Measure in", "Centimeters")
   expect (tab.value("Wall's width"), tab.value("Height to paper")) == ("200", "243.8")
 }
+
+test "a corner is changed on the wall that's chosen" {
+  tab = open_small_room()
+  tab.click("Measure B")
+  tab.type("The corner at its right", "An outside corner, which sticks out")
+  expect tab.attribute(css(".corner.outside"), "d") == "M3700 0v2400"
+}
