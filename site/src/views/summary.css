@@ -9,8 +9,13 @@ dt { color: var(--muted-foreground); font-weight: 400 }
 dd { margin: 0; font-weight: 600; font-variant-numeric: tabular-nums }
 
 /* On a narrow screen this goes right below the picture, with the floor plan beside the figures. */
-@media screen and (width < 50rem) {
+@media screen and (width < 74rem) {
   .summary { order: -1; grid-template-columns: minmax(0, 1fr) 7rem; gap: 0.3rem 1.25rem; padding-block: 0.75rem }
   .summary > :global(svg) { grid-area: 1 / 2 / 3 / 3; align-self: center; max-height: 7.5rem }
   .to-buy strong { font-size: 2.4rem }
+}
+
+@media screen and (44rem <= width < 74rem) {
+  .summary { grid-template-columns: minmax(0, 1fr) 16rem 5rem; align-items: center; column-gap: 2rem }
+  .summary > :global(svg) { grid-area: 1 / 3; max-height: 4.5rem }
 }
