@@ -1,5 +1,6 @@
 // Writes lengths for people, and reads what they type.
 import json { Json }
+import ./room { Limits }
 
 pub table Units | label: Str    | symbol: Str {
   metric        | "Centimeters" | "cm"
@@ -59,6 +60,13 @@ pub fn Units.read(self, text: Str) -> Int? {
   }
 
   (total + (amount else 0.0) * usual_unit).round().to_int()
+}
+
+// A limit that's shown in inches has been rounded, so what's shown for it counts as that limit.
+pub fn Units.read_within(self, text: Str, limits: Limits) -> Int? {
+  length = try @read(text)
+  allowed = length.clamp(limits.least, limits.most)
+  if length == allowed or length == @read(@number(allowed)) { allowed } else { none }
 }
 
 table millimeters_in(word: Str) -> F64? {

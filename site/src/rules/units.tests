@@ -34,3 +34,11 @@ test "what's shown reads back" (length: u16) {
 }
 
 test "no text makes it panic" (units: Units, text: Text) { expect (units.read(text) else 0) >= 0 }
+
+test "a limit can be typed just as it's shown, and nothing beyond it can" {
+  limits = Limits { least: 50, most: 2400 }
+  expect Units.imperial.read_within(Units.imperial.number(50), limits) == 50
+  expect Units.imperial.read_within("1 7/8", limits) is none
+  expect Units.metric.read_within("240", limits) == 2400
+  expect Units.metric.read_within(each("4.9", "240.1", "99999999999999999"), limits) is none
+}

@@ -13,7 +13,7 @@ pub view LengthField(label: Str, length: Int, limits: Limits, hint: Str = "", on
   }
 
   fn enter(text: Str) {
-    if @units.read(text) is some(entered) and limits.least <= entered <= limits.most {
+    if @units.read_within(text, limits) is some(entered) {
       @refused = none
       on.change(entered)
     } else {
