@@ -1,6 +1,7 @@
 // All that the decorator has measured and chosen. Everything else is worked out from this.
 import json { Json }
 import ./look { Colorway, Design }
+import ./measured
 import ./paper { Paper }
 import ./room { Limits, Offset, Room, Spot, Wall, max_walls }
 import ./units { Units }
@@ -36,10 +37,19 @@ pub fn Job.from_seam(self, position: Int) -> Int {
 }
 
 pub fn Job.with_motif(self, position: Int, height: Int) -> Job {
+  claim measured.way_to_spot(@room, result.motif) == position.floor_mod(@room.perimeter())
+  claim if 0 <= height <= @room.height { result.motif_height == height }
+  claim result == Job { ..self, motif: result.motif, motif_height: result.motif_height }
+
   Job { ..self, motif: @room.spot_at(position), motif_height: height.clamp(0, @room.height) }
 }
 
-pub fn Job.with_seam(self, position: Int) -> Job { Job { ..self, seam: @room.spot_at(position) } }
+pub fn Job.with_seam(self, position: Int) -> Job {
+  claim measured.way_to_spot(@room, result.seam) == position.floor_mod(@room.perimeter())
+  claim result == Job { ..self, seam: result.seam }
+
+  Job { ..self, seam: @room.spot_at(position) }
+}
 
 // Gives a place such as "49 cm along Chimney breast".
 pub fn Job.describe(self, position: Int) -> Text {

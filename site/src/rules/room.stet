@@ -2,6 +2,7 @@
 // Every length in this program is a whole number of millimeters. A position is a distance round
 // the ring from the left end of the first wall, and a height is measured up from the baseboard.
 import json { Json }
+import ./measured
 
 // The lengths that a measurement may have. The page's fields refuse any other.
 pub data Limits { least: Int, most: Int }
@@ -43,7 +44,7 @@ pub Room is Json
 pub Spot is Json
 
 pub fn Room.perimeter(self) -> Int {
-  claim result > 0
+  claim result > 0 and result == measured.whole_way_round(self)
 
   @walls.sum(wall => wall.width)
 }
@@ -59,13 +60,17 @@ pub fn Room.middle_of(self, wall: Size) -> Int { @start_of(wall) + @walls[wall].
 
 // A spot that's past the end of its wall, because the wall was shortened, is at that end.
 pub fn Room.position_of(self, spot: Spot) -> Int {
-  claim 0 <= result < @perimeter()
+  claim 0 <= result < @perimeter() and result == measured.way_to_spot(self, spot)
 
   (@start_of(spot.wall) + min(spot.along, @walls[spot.wall].width)).floor_mod(@perimeter())
 }
 
 // Any position will do, since going past the last wall leads back to the first.
 pub fn Room.spot_at(self, position: Int) -> Spot {
+  claim result.wall < @walls.size and result.along < @walls[result.wall].width
+  claim measured.way_round(self, result.wall, result.along)
+    == position.floor_mod(measured.whole_way_round(self))
+
   var along = position.floor_mod(@perimeter())
   for index, wall in @walls {
     if along < wall.width { return Spot { wall: index, along } }
@@ -82,6 +87,10 @@ pub fn Room.has_space_for(self, wall: Wall, opening: Opening) -> Bool {
 // An opening that doesn't fit on its wall must have been measured wrongly. It's left out, so that
 // the mistake can't make anyone buy too little paper.
 pub fn Room.holes(self) -> List<Hole> {
+  // The holes are the openings that fit, and nothing else.
+  claim every hole in result { measured.was_measured(self, hole) }
+  claim every index, wall in @walls { measured.are_found(self, index, wall.openings, result) }
+
   var holes = List<Hole>()
   for index, wall in @walls {
     for opening in wall.openings {
