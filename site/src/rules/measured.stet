@@ -1,5 +1,6 @@
 // The room as the decorator measured it, in the terms that the claims use. None of this is built,
 // and it calls none of the planner's functions, so a slip there can't change what a claim means.
+import ./job { Job }
 import ./room { Hole, Opening, Room, Spot, Wall }
 
 pub spec fn whole_way_round(room: Room) -> Int { room.walls.sum(wall => wall.width) }
@@ -42,4 +43,20 @@ pub spec fn are_found(room: Room, wall: Size, openings: [Opening], holes: [Hole]
       any hole in holes { is_hole_of(room, wall, opening, hole) }
     }
   }
+}
+
+// The square millimeter that's `along` this wall and `up` it is in an opening, and needs no paper.
+pub spec fn is_in_opening(room: Room, wall: Wall, along: Int, up: Int) -> Bool {
+  any opening in wall.openings {
+    fits(room, wall, opening)
+      and opening.left <= along < opening.left + opening.width
+      and opening.bottom <= up < opening.bottom + opening.height
+  }
+}
+
+// How far a place on a wall is to the right of the seam that she chose.
+pub spec fn past_seam(job: Job, wall: Size, along: Int) -> Int {
+  (way_round(job.room, wall, along) - way_to_spot(job.room, job.seam)).floor_mod(
+    whole_way_round(job.room)
+  )
 }

@@ -3,9 +3,12 @@
 import ./cutting { Cut }
 import ./job { Job }
 import ./layout { Column }
+import ./measured
 import ./paper { Paper }
-import ./room { Hole }
+import ./room { Hole, Room }
 import ./strips { Strip }
+
+part proofs/plan
 
 pub type Plan {
   pub readonly job: Job,
@@ -50,6 +53,25 @@ pub type Plan {
   claim every column in @columns {
     strips.is_papered(@job.room.height, column, holes_from_seam(@job), @strips)
   }
+  // That holds for each millimeter of the walls as she measured them, whatever holes were found.
+  claim leaves_nothing_bare(@job, @strips)
+
+// Once it's hung and trimmed, the strip covers the square millimeter `along` this wall and `up` it.
+spec fn covers(job: Job, strip: Strip, wall: Size, along: Int, up: Int) -> Bool {
+  strip.column.from <= measured.past_seam(job, wall, along) < strip.column.to
+    and strip.bottom <= up < strip.top
+}
+
+spec fn leaves_nothing_bare(job: Job, hung: [Strip]) -> Bool {
+  every index, wall in job.room.walls {
+    every along in 0..wall.width {
+      every up in 0..job.room.height {
+        measured.is_in_opening(job.room, wall, along, up)
+          or any strip in hung { covers(job, strip, index, along, up) }
+      }
+    }
+  }
+}
 
 // This goes by how each strip is cut, and not by where its column meant the pattern to be.
 spec fn strips_match(paper: Paper, left: Strip, right: Strip) -> Bool {
@@ -59,14 +81,6 @@ spec fn strips_match(paper: Paper, left: Strip, right: Strip) -> Bool {
       strips.hung_motif_height(paper, left),
       strips.hung_motif_height(paper, right),
     )
-}
-
-// Strips that are true to two matching columns match each other too.
-proof fn match_carries_over(paper: Paper, left: Strip, right: Strip) {
-  require strips.is_true_to_column(paper, left) and strips.is_true_to_column(paper, right)
-  claim if layout.joins_perfectly(paper, left.column, right.column) {
-    strips_match(paper, left, right)
-  }
 }
 
 pub fn Plan.new(job: Job) -> Plan {
@@ -81,6 +95,8 @@ pub fn Plan.new(job: Job) -> Plan {
   } by {
     match_carries_over(job.paper, left, right)
   }
+
+  proof walls_are_papered(job, columns, holes_from_seam(job), all_strips)
 
   cuts = cutting.plan_cuts(job.paper, all_strips) catch _ {
     return Plan { job, columns, strips: all_strips, cuts: none, rolls_to_buy: 0 }
@@ -97,8 +113,24 @@ pub fn columns_for(job: Job) -> List<Column> {
 // Each opening is listed a second time, one lap further on. So one that the seam passes through is
 // found at both ends of the run.
 pub fn holes_from_seam(job: Job) -> List<Hole> {
+  claim every hole in result { is_lap_of_opening(job, hole) }
+
   shifts = [-job.seam_position(), job.room.perimeter() - job.seam_position()]
   job.room.holes().flat_map(hole => shifts.map(shift => {
     Hole { ..hole, left: hole.left + shift, right: hole.right + shift }
   }))
+}
+
+// The hole is an opening that was measured, as it lies from the seam on the first lap or the
+// second.
+spec fn is_lap_of_opening(job: Job, hole: Hole) -> Bool {
+  hole.wall < job.room.walls.size and any opening in job.room.walls[hole.wall].openings {
+    left = measured.way_round(job.room, hole.wall, opening.left)
+      - measured.way_to_spot(job.room, job.seam)
+    measured.fits(job.room, job.room.walls[hole.wall], opening)
+      and (hole.left == left or hole.left == left + measured.whole_way_round(job.room))
+      and hole.right == hole.left + opening.width
+      and hole.bottom == opening.bottom
+      and hole.top == hole.bottom + opening.height
+  }
 }

@@ -1,0 +1,88 @@
+// The steps by which the claims on Plan are proved.
+part of plan
+
+// Strips that are true to two matching columns match each other too.
+proof fn match_carries_over(paper: Paper, left: Strip, right: Strip) {
+  require strips.is_true_to_column(paper, left) and strips.is_true_to_column(paper, right)
+  claim if layout.joins_perfectly(paper, left.column, right.column) {
+    strips_match(paper, left, right)
+  }
+}
+
+// A wall ends before any later one begins, and within one lap of the room.
+proof fn walls_come_in_order(room: Room, wall: Size, later: Size) {
+  require wall < later <= room.walls.size
+  claim 0 <= measured.way_round(room, wall, 0)
+  claim measured.way_round(room, wall, room.walls[wall].width) <= measured.way_round(room, later, 0)
+  claim measured.way_round(room, later, 0) <= measured.whole_way_round(room)
+}
+
+// A place that's in a hole, on either lap from the seam, is in an opening of its own wall.
+proof fn hole_is_an_opening(job: Job, hole: Hole, wall: Size, along: Int, up: Int) {
+  require wall < job.room.walls.size and 0 <= along < job.room.walls[wall].width
+  require is_lap_of_opening(job, hole)
+  require hole.left <= measured.past_seam(job, wall, along) < hole.right
+  require hole.bottom <= up < hole.top
+  claim measured.is_in_opening(job.room, job.room.walls[wall], along, up)
+
+  walls_come_in_order(job.room, wall, wall + 1)
+  walls_come_in_order(job.room, hole.wall, hole.wall + 1)
+  if wall < hole.wall { walls_come_in_order(job.room, wall, hole.wall) }
+  if hole.wall < wall { walls_come_in_order(job.room, hole.wall, wall) }
+  spec seam = measured.way_to_spot(job.room, job.seam)
+  spec way = measured.way_round(job.room, wall, along)
+  prove measured.past_seam(job, wall, along)
+    == if way >= seam { way - seam } else { way - seam + measured.whole_way_round(job.room) }
+  prove wall == hole.wall
+}
+
+proof fn place_is_papered(
+  job: Job,
+  columns: [Column],
+  holes: [Hole],
+  hung: [Strip],
+  wall: Size,
+  along: Int,
+  up: Int,
+) {
+  require wall < job.room.walls.size and 0 <= along < job.room.walls[wall].width
+  require 0 <= up < job.room.height
+  require every hole in holes { is_lap_of_opening(job, hole) }
+  require every column in columns { strips.is_papered(job.room.height, column, holes, hung) }
+  require any column in columns {
+    column.from <= measured.past_seam(job, wall, along) < column.to
+  }
+
+  claim measured.is_in_opening(job.room, job.room.walls[wall], along, up)
+    or any strip in hung { covers(job, strip, wall, along, up) }
+
+  spec x = measured.past_seam(job, wall, along)
+  prove every hole in holes {
+    if hole.left <= x < hole.right and hole.bottom <= up < hole.top {
+      measured.is_in_opening(job.room, job.room.walls[wall], along, up)
+    }
+  } by {
+    hole_is_an_opening(job, hole, wall, along, up)
+  }
+}
+
+proof fn walls_are_papered(job: Job, columns: [Column], holes: [Hole], hung: [Strip]) {
+  require every hole in holes { is_lap_of_opening(job, hole) }
+  require every column in columns { strips.is_papered(job.room.height, column, holes, hung) }
+  require every x in 0..measured.whole_way_round(job.room) {
+    any column in columns { column.from <= x < column.to }
+  }
+
+  claim leaves_nothing_bare(job, hung)
+
+  prove every index, wall in job.room.walls {
+    every along in 0..wall.width {
+      every up in 0..job.room.height {
+        measured.is_in_opening(job.room, wall, along, up)
+          or any strip in hung { covers(job, strip, index, along, up) }
+      }
+    }
+  } by {
+    place_is_papered(job, columns, holes, hung, index, along, up)
+  }
+}
