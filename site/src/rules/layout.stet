@@ -55,12 +55,24 @@ pub fn lay_columns(paper: Paper, perimeter: Int, motif_at: Int, motif_height: In
     }
   }
 
+  // No two of them overlap.
+  claim every later in 0..result.size {
+    every earlier in 0..later { result[earlier].to <= result[later].from }
+  }
+
   // The motif is just where it was asked for.
   claim result[0].step <= 0 <= result[result.size - 1].step
   claim every column in result {
     if column.step == 0 {
       column.edge + paper.motif_inset() == motif_at and column.motif_height == motif_height
     }
+  }
+
+  // The others carry on from it, a whole width at each step, and are staggered at the odd ones.
+  claim every column in result {
+    drop = if column.step % 2 == 0 { 0 } else { paper.stagger() }
+    column.edge + paper.motif_inset() == motif_at + column.step * paper.width
+      and column.motif_height == motif_height - drop
   }
 
   start = motif_at - paper.motif_inset()

@@ -26,6 +26,10 @@ pub type Plan {
       if left.column.to == right.column.from { strips_match(@job.paper, left, right) }
     }
   }
+  // The one line on the walls where they may not match is the seam that she chose.
+  claim misses_only_at_seam(@job, @strips)
+  // The main motif is centered where she put it, and every strip carries on that one pattern.
+  claim every strip in @strips { keeps_to_motif(@job, strip) }
   // Every strip has its trimming allowance, and comes whole from one roll.
   claim every strip in @strips {
     strip.length == strip.top - strip.bottom + 2 * @job.paper.trim
@@ -58,8 +62,11 @@ pub type Plan {
 
 // Once it's hung and trimmed, the strip covers the square millimeter `along` this wall and `up` it.
 spec fn covers(job: Job, strip: Strip, wall: Size, along: Int, up: Int) -> Bool {
+  is_over(job, strip, wall, along) and strip.bottom <= up < strip.top
+}
+
+spec fn is_over(job: Job, strip: Strip, wall: Size, along: Int) -> Bool {
   strip.column.from <= measured.past_seam(job, wall, along) < strip.column.to
-    and strip.bottom <= up < strip.top
 }
 
 spec fn leaves_nothing_bare(job: Job, hung: [Strip]) -> Bool {
@@ -71,6 +78,38 @@ spec fn leaves_nothing_bare(job: Job, hung: [Strip]) -> Bool {
       }
     }
   }
+}
+
+// Wherever two strips lie side by side, they match, unless that line is the chosen seam. One
+// millimeter to the left of a wall's left end is the end of the wall before it.
+spec fn misses_only_at_seam(job: Job, hung: [Strip]) -> Bool {
+  every index, wall in job.room.walls {
+    every along in 0..wall.width {
+      every left in hung {
+        every right in hung {
+          if is_over(job, left, index, along - 1) and is_over(job, right, index, along) {
+            left.column == right.column
+              or strips_match(job.paper, left, right)
+              or measured.way_round(job.room, index, along)
+                == measured.way_to_spot(job.room, job.seam)
+          }
+        }
+      }
+    }
+  }
+}
+
+// A strip's own motif is `step` whole widths from the main one, and level with it. In a half drop,
+// it's half a repeat lower at each odd step. The strip that hangs at the main motif is at step 0.
+spec fn keeps_to_motif(job: Job, strip: Strip) -> Bool {
+  (paper, column) = (job.paper, strip.column)
+  main_motif = measured.past_seam(job, 0, measured.way_to_spot(job.room, job.motif))
+  own_motif = if paper.motif_place == :edge { column.edge } else { column.edge + paper.width / 2 }
+  drop = if paper.matching == :half_drop and column.step % 2 != 0 { paper.repeat / 2 } else { 0 }
+  rise = strips.hung_motif_height(paper, strip) + drop - job.motif_height
+  own_motif == main_motif + column.step * paper.width
+    and (column.step == 0) == (column.from <= main_motif < column.to)
+    and (paper.matching == :free or rise.floor_mod(paper.repeat) == 0)
 }
 
 // This goes by how each strip is cut, and not by where its column meant the pattern to be.
@@ -96,6 +135,7 @@ pub fn Plan.new(job: Job) -> Plan {
     match_carries_over(job.paper, left, right)
   }
 
+  proof seam_is_only_miss(job, all_strips)
   proof walls_are_papered(job, columns, holes_from_seam(job), all_strips)
 
   cuts = cutting.plan_cuts(job.paper, all_strips) catch _ {

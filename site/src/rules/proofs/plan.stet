@@ -86,3 +86,34 @@ proof fn walls_are_papered(job: Job, columns: [Column], holes: [Hole], hung: [St
     place_is_papered(job, columns, holes, hung, index, along, up)
   }
 }
+
+// Distances only start again at the seam, so anywhere else the next millimeter is one further on.
+proof fn is_next_unless_seam(job: Job, wall: Size, along: Int) {
+  require wall < job.room.walls.size and 0 <= along < job.room.walls[wall].width
+  claim measured.past_seam(job, wall, along) == measured.past_seam(job, wall, along - 1) + 1
+    or measured.way_round(job.room, wall, along) == measured.way_to_spot(job.room, job.seam)
+
+  walls_come_in_order(job.room, wall, wall + 1)
+}
+
+proof fn seam_is_only_miss(job: Job, hung: [Strip]) {
+  require every left in hung {
+    every right in hung {
+      (left.column == right.column
+          or left.column.to <= right.column.from
+          or right.column.to <= left.column.from)
+        and (left.column.to != right.column.from or strips_match(job.paper, left, right))
+    }
+  }
+
+  claim misses_only_at_seam(job, hung)
+
+  prove every index, wall in job.room.walls {
+    every along in 0..wall.width {
+      measured.past_seam(job, index, along) == measured.past_seam(job, index, along - 1) + 1
+        or measured.way_round(job.room, index, along) == measured.way_to_spot(job.room, job.seam)
+    }
+  } by {
+    is_next_unless_seam(job, index, along)
+  }
+}
