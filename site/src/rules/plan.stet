@@ -59,6 +59,13 @@ pub type Plan {
   }
   // That holds for each millimeter of the walls as she measured them, whatever holes were found.
   claim leaves_nothing_bare(@job, @strips)
+  // No wall is papered twice: no two strips overlap, and all of them are within one lap of the
+  // room.
+  claim strips.are_apart(@strips)
+  claim every strip in @strips {
+    0 <= strip.column.from < strip.column.to <= measured.whole_way_round(@job.room)
+      and 0 <= strip.bottom < strip.top <= @job.room.height
+  }
 
 // Once it's hung and trimmed, the strip covers the square millimeter `along` this wall and `up` it.
 spec fn covers(job: Job, strip: Strip, wall: Size, along: Int, up: Int) -> Bool {

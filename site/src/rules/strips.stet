@@ -46,9 +46,30 @@ pub spec fn is_papered(height: Int, column: Column, holes: [Hole], strips: [Stri
   }
 }
 
+// Of any two strips, one is wholly to the side of the other, or wholly above it.
+pub spec fn are_apart(strips: [Strip]) -> Bool {
+  every later in 0..strips.size {
+    every earlier in 0..later {
+      are_side_by_side(strips[earlier].column, strips[later].column)
+        or strips[later].top <= strips[earlier].bottom
+    }
+  }
+}
+
+pub spec fn are_side_by_side(one: Column, other: Column) -> Bool {
+  one.to <= other.from or other.to <= one.from
+}
+
 // Returns the strips in the order in which they're hung: from the starting column rightward to the
 // seam, and then leftward to it. So each goes up against one that's already on the wall.
 pub fn plan_strips(paper: Paper, height: Int, columns: [Column], holes: [Hole]) -> List<Strip> {
+  proved require every later in 0..columns.size {
+    every earlier in 0..later { are_side_by_side(columns[earlier], columns[later]) }
+  }
+
+  proved require every hole in holes { 0 <= hole.bottom < hole.top }
+  claim are_apart(result)
+  claim every strip in result { 0 <= strip.bottom and strip.top <= height }
   claim every i, strip in result { strip.number == i + 1 }
   claim every strip in result {
     columns.has(strip.column) and is_true_to_column(paper, strip)
@@ -57,9 +78,17 @@ pub fn plan_strips(paper: Paper, height: Int, columns: [Column], holes: [Hole]) 
   claim every column in columns { is_papered(height, column, holes, result) }
 
   in_order = columns.sorted_by(column => (column.step < 0, column.step.abs()))
+  prove every later in 0..in_order.size {
+    every earlier in 0..later { are_side_by_side(in_order[earlier], in_order[later]) }
+  }
+
   var strips = List<Strip>()
   for done, column in in_order {
     invariant every earlier in in_order[..done] { is_papered(height, earlier, holes, strips) }
+    invariant are_apart(strips)
+    invariant every strip in strips {
+      every later in done..in_order.size { are_side_by_side(strip.column, in_order[later]) }
+    }
 
     strips.append(strips_for(paper, strips.size + 1, column, spans_to_paper(height, column, holes)))
   }
@@ -89,7 +118,13 @@ fn strips_for(paper: Paper, first_number: Int, column: Column, spans: [Span]) ->
 // The stretches of a column that need paper, from the ceiling down. An opening that only takes up
 // part of its width saves nothing, since the strip is hung whole and then trimmed round it.
 fn spans_to_paper(height: Int, column: Column, holes: [Hole]) -> List<Span> {
-  claim every span in result { span.bottom < span.top }
+  claim every span in result { span.bottom < span.top <= height }
+  claim if every hole in holes { 0 <= hole.bottom < hole.top } {
+    (every span in result { 0 <= span.bottom }) and every later in 0..result.size {
+      every earlier in 0..later { result[later].top <= result[earlier].bottom }
+    }
+  }
+
   claim every y in 0..height {
     is_open(holes, column, y) or any span in result { span.bottom <= y < span.top }
   }
