@@ -38,6 +38,17 @@ pub type Plan {
     is_permutation(cuts.map(cut => cut.strip), @strips) and cutting.can_be_cut(@job.paper, cuts)
   }
   claim (@cuts is none) == @strips.any(strip => strip.length > @job.paper.usable_length())
+  // That's only when a strip is longer than the label's length, less a repeat if there's a match.
+  claim (@cuts is none) == any strip in @strips {
+    set_aside = if @job.paper.matching == :free { 0 } else { @job.paper.repeat }
+    strip.length > @job.paper.length - set_aside
+  }
+  // No strip has to cover more wall than the roll is wide, and no two have the same number.
+  claim every strip in @strips {
+    column = strip.column
+    column.edge <= column.from and column.to <= column.edge + @job.paper.width
+  }
+  claim every i, strip in @strips { strip.number == i + 1 }
   // The rolls to buy are exactly those that the cutting list uses.
   claim if @cuts is some(cuts) { cutting.uses_rolls(cuts, @rolls_to_buy) }
   // Nobody is told to cut the same paper twice.
