@@ -1,11 +1,11 @@
 // Assigns the strips to rolls. `thrifty_order` only chooses an order, so however badly it chooses,
 // `cut_in_order` makes a list that can really be cut.
-import ./paper { Paper }
+import ./paper { Paper, PaperLength }
 import ./strips { Strip }
 
 // Rolls are numbered from 1. `from` is measured down the roll from the top of its first strip, and
 // `skip` is the waste just before this strip, which brings the pattern round to the right place.
-pub data Cut { strip: Strip, roll: Int, from: Int, skip: Int }
+pub data Cut { strip: Strip, roll: Int, from: PaperLength, skip: Int }
 
 // A strip is this long, which is more than a roll can be relied on to give.
 pub data RollTooShort { needed: Int }

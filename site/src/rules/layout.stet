@@ -3,18 +3,21 @@
 // Here the ring of walls is cut open at the finishing seam, and distances run to the right from
 // that cut. So the seam is at both 0 and the perimeter, and every join in between has to match.
 import ./paper { Paper }
+import ./room { Distance, longest_lap }
+
+pub type StepCount = Int where -longest_lap <= it <= longest_lap
 
 // The place where one width of the roll hangs.
 pub data Column {
   // The starting column's step is 0. Those to its right count up, and those to its left down.
-  step: Int,
+  step: StepCount,
   // Where the roll's left edge falls. For the first column, that may be beyond the seam.
-  edge: Int,
+  edge: Distance,
   // The stretch of wall that it covers. The seam makes the first and the last one narrower.
-  from: Int,
-  to: Int,
+  from: Distance,
+  to: Distance,
   // A height at which this column shows the center of a motif.
-  motif_height: Int,
+  motif_height: Distance,
 }
 
 // What it means for the pattern to match across a join, given the height of a motif on each side.

@@ -12,6 +12,9 @@ pub type RollLength = Int where roll_lengths.least <= it <= roll_lengths.most
 pub type Repeat = Int where repeats.least <= it <= repeats.most
 pub type Trim = Int where trims.least <= it <= trims.most
 
+// A length down a roll.
+pub type PaperLength = Int where 0 <= it <= roll_lengths.most
+
 // How one strip's pattern meets the next. In a half drop, alternate strips are shifted by half a
 // repeat. A free match has nothing to line up.
 pub type Match = straight | half_drop | free

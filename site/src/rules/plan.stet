@@ -143,8 +143,13 @@ spec fn strips_match(paper: Paper, left: Strip, right: Strip) -> Bool {
 pub fn Plan.new(job: Job) -> Plan {
   claim result.job == job
 
+  // The other claims are about a plan that's been made, and every job gets one.
+  claim never panics
+  claim terminates
+
   columns = columns_for(job)
-  all_strips = strips.plan_strips(job.paper, job.room.height, columns, holes_from_seam(job))
+  holes = holes_from_seam(job)
+  all_strips = strips.plan_strips(job.paper, job.room.height, columns, holes)
   prove every left in all_strips {
     every right in all_strips {
       if left.column.to == right.column.from { strips_match(job.paper, left, right) }
@@ -154,7 +159,7 @@ pub fn Plan.new(job: Job) -> Plan {
   }
 
   proof seam_is_only_miss(job, all_strips)
-  proof walls_are_papered(job, columns, holes_from_seam(job), all_strips)
+  proof walls_are_papered(job, columns, holes, all_strips)
 
   cuts = cutting.plan_cuts(job.paper, all_strips) catch _ {
     return Plan { job, columns, strips: all_strips, cuts: none, rolls_to_buy: 0 }
@@ -171,6 +176,7 @@ pub fn columns_for(job: Job) -> List<Column> {
 // Each opening is listed a second time, one lap further on. So one that the seam passes through is
 // found at both ends of the run.
 pub fn holes_from_seam(job: Job) -> List<Hole> {
+  claim never panics
   claim every hole in result { is_lap_of_opening(job, hole) }
 
   shifts = [-job.seam_position(), job.room.perimeter() - job.seam_position()]

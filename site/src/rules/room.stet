@@ -17,6 +17,11 @@ pub type RoomHeight = Int where room_heights.least <= it <= room_heights.most
 pub type Extent = Int where wall_widths.least <= it <= wall_widths.most
 pub type Offset = Int where offsets.least <= it <= offsets.most
 
+pub const longest_lap = max_walls * wall_widths.most
+
+// Anything that a plan measures, in either direction, is within two laps of the largest room.
+pub type Distance = Int where -2 * longest_lap <= it <= 2 * longest_lap
+
 // An outside corner sticks out into the room, as the edge of a chimney breast does.
 pub type Corner = inside | outside
 pub type OpeningKind = door | window | fireplace
@@ -34,7 +39,14 @@ pub data Room { height: RoomHeight, walls: List<Wall> } where 1 <= walls.size <=
 pub data Spot { wall: Size, along: Offset }
 
 // An opening as it lies in the unrolled room, where `left` and `right` are positions.
-pub data Hole { kind: OpeningKind, wall: Size, left: Int, right: Int, bottom: Int, top: Int }
+pub data Hole {
+  kind: OpeningKind,
+  wall: Size,
+  left: Distance,
+  right: Distance,
+  bottom: Offset,
+  top: Offset,
+}
 
 pub Corner is Json
 pub OpeningKind is Json
@@ -44,7 +56,7 @@ pub Room is Json
 pub Spot is Json
 
 pub fn Room.perimeter(self) -> Int {
-  claim result > 0 and result == measured.whole_way_round(self)
+  claim 0 < result <= longest_lap and result == measured.whole_way_round(self)
 
   @walls.sum(wall => wall.width)
 }
@@ -87,6 +99,8 @@ pub fn Room.has_space_for(self, wall: Wall, opening: Opening) -> Bool {
 // An opening that doesn't fit on its wall must have been measured wrongly. It's left out, so that
 // the mistake can't make anyone buy too little paper.
 pub fn Room.holes(self) -> List<Hole> {
+  claim every hole in result { 0 <= hole.left < hole.right <= longest_lap }
+
   // The holes are the openings that fit, and nothing else.
   claim every hole in result { measured.was_measured(self, hole) }
   claim every index, wall in @walls { measured.are_found(self, index, wall.openings, result) }

@@ -2,8 +2,8 @@
 // that lies wholly within a window's width takes a short strip above it and another below.
 // Distances run from the finishing seam, as they do in layout.stet.
 import ./layout { Column }
-import ./paper { Paper }
-import ./room { Hole }
+import ./paper { Paper, PaperLength }
+import ./room { Hole, Offset }
 
 pub data Strip {
   // Its place in the hanging order, from 1.
@@ -13,9 +13,9 @@ pub data Strip {
   bottom: Int,
   top: Int,
   // How long it's cut, with the trimming allowance at both ends.
-  length: Int,
+  length: PaperLength,
   // The distance from its cut top edge down to the center of the first motif.
-  to_motif: Int,
+  to_motif: PaperLength,
 }
 
 // The height of that first motif, when the strip is hung with its allowance overlapping at the top.
@@ -62,12 +62,12 @@ pub spec fn are_side_by_side(one: Column, other: Column) -> Bool {
 
 // Returns the strips in the order in which they're hung: from the starting column rightward to the
 // seam, and then leftward to it. So each goes up against one that's already on the wall.
-pub fn plan_strips(paper: Paper, height: Int, columns: [Column], holes: [Hole]) -> List<Strip> {
+pub fn plan_strips(paper: Paper, height: Offset, columns: [Column], holes: [Hole]) -> List<Strip> {
   proved require every later in 0..columns.size {
     every earlier in 0..later { are_side_by_side(columns[earlier], columns[later]) }
   }
 
-  proved require every hole in holes { 0 <= hole.bottom < hole.top }
+  proved require every hole in holes { hole.bottom < hole.top }
   claim are_apart(result)
   claim every strip in result { 0 <= strip.bottom and strip.top <= height }
   claim every i, strip in result { strip.number == i + 1 }
@@ -97,14 +97,14 @@ pub fn plan_strips(paper: Paper, height: Int, columns: [Column], holes: [Hole]) 
 }
 
 // How much of an upright line at `x` is on the wall, and not in an opening or along its frame.
-pub fn wall_height_at(height: Int, x: Int, holes: [Hole]) -> Int {
+pub fn wall_height_at(height: Offset, x: Int, holes: [Hole]) -> Int {
   line = Column { step: 0, edge: x, from: x, to: x, motif_height: 0 }
   spans_to_paper(height, line, holes).sum(span => span.top - span.bottom)
 }
 
-data Span { bottom: Int, top: Int }
+data Span { bottom: Offset, top: Offset }
 
-fn strips_for(paper: Paper, first_number: Int, column: Column, spans: [Span]) -> List<Strip> {
+fn strips_for(paper: Paper, first_number: Size, column: Column, spans: [Span]) -> List<Strip> {
   List.filled_by(spans.size, i => Strip {
     number: first_number + i,
     column,
@@ -117,10 +117,10 @@ fn strips_for(paper: Paper, first_number: Int, column: Column, spans: [Span]) ->
 
 // The stretches of a column that need paper, from the ceiling down. An opening that only takes up
 // part of its width saves nothing, since the strip is hung whole and then trimmed round it.
-fn spans_to_paper(height: Int, column: Column, holes: [Hole]) -> List<Span> {
+fn spans_to_paper(height: Offset, column: Column, holes: [Hole]) -> List<Span> {
   claim every span in result { span.bottom < span.top <= height }
-  claim if every hole in holes { 0 <= hole.bottom < hole.top } {
-    (every span in result { 0 <= span.bottom }) and every later in 0..result.size {
+  claim if every hole in holes { hole.bottom < hole.top } {
+    every later in 0..result.size {
       every earlier in 0..later { result[later].top <= result[earlier].bottom }
     }
   }
@@ -129,7 +129,7 @@ fn spans_to_paper(height: Int, column: Column, holes: [Hole]) -> List<Span> {
     is_open(holes, column, y) or any span in result { span.bottom <= y < span.top }
   }
 
-  var spans = List<Span>(), top = height
+  var spans = List<Span>(), top: Int = height
   for hole in holes.sorted_by(hole => -hole.top) {
     if column.from < hole.left or hole.right < column.to { continue }
     if hole.top < top { spans.push(Span { bottom: hole.top, top }) }
