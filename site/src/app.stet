@@ -49,8 +49,8 @@ view Page() {
         <Workbench/>
         <Summary plan={state.current_plan}/>
       </div>
-      if state.current_plan.cuts is some(cuts) {
-        <CuttingList plan={state.current_plan} cuts={cuts}/>
+      if state.current_plan.cuts is not none {
+        <CuttingList plan={state.current_plan}/>
         <HangingOrder steps={hanging.steps(state.current_plan, state.current_slivers)}/>
       }
     </main>

@@ -1,10 +1,11 @@
 // What to cut from each roll, in order.
 import ../rules/cutting { Cut }
+import ../rules/cutting_order { Roll }
 import ../rules/job { Job }
 import ../rules/paper { Paper }
 import ../rules/plan { Plan }
 
-pub view CuttingList(plan: Plan, cuts: [Cut]) {
+pub view CuttingList(plan: Plan) {
   job = plan.job
 
   <section class="worksheet" aria-label="Cutting order">
@@ -20,31 +21,26 @@ pub view CuttingList(plan: Plan, cuts: [Cut]) {
       "Write each strip's number on its back, at the top."
     </p>
     <div class="rolls">
-      for roll in 1..=plan.rolls_to_buy {
-        <Roll
-          job={job}
-          number={roll}
-          cuts={cuts.filter(cut => cut.roll == roll)}
-          cuts_before={cuts.count(cut => cut.roll < roll)}
-        />
-      }
+      for roll in cutting_order.rolls(plan) key roll.number { <RollCard job={job} roll={roll}/> }
     </div>
   </section>
 }
 
-view Roll(job: Job, number: Int, cuts: List<Cut>, cuts_before: Int) {
-  spare = job.paper.usable_length() - (cuts.last()?.end() else 0)
-
+view RollCard(job: Job, roll: Roll) {
   <article class="roll sheet">
     <header>
-      <h3>"Roll {number}"</h3>
+      <h3>"Roll {roll.number}"</h3>
       <small class="spare">
-        if spare == 0 { "perhaps nothing left" } else { "at least {job.units.show(spare)} left" }
+        if roll.spare == 0 {
+          "perhaps nothing left"
+        } else {
+          "at least {job.units.show(roll.spare)} left"
+        }
       </small>
     </header>
-    <RollBar paper={job.paper} cuts={cuts}/>
-    <ol start={cuts_before + 1}>
-      for i, cut in cuts key i {
+    <RollBar paper={job.paper} cuts={roll.cuts}/>
+    <ol start={roll.cuts_before + 1}>
+      for i, cut in roll.cuts key i {
         <li>
           <b>"Strip {cut.strip.number}"</b> " "
           <span class="length">{job.units.show(cut.strip.length)}</span> " "
