@@ -57,3 +57,39 @@ pub fn random_job(seed: Int) -> Job {
     seam: room.spot_at(50 * rng.below(400)),
   }
 }
+
+// The same room with its lengths taken off the grid, so that an error of a millimeter shows.
+pub fn uneven_job(seed: Int) -> Job {
+  var rng = random.new(seed), job = random_job(seed)
+  for edit wall in job.room.walls {
+    wall.width += rng.below(50)
+    for edit opening in wall.openings {
+      opening.left += rng.below(50)
+      opening.width += rng.below(50)
+      opening.height += rng.below(50)
+      if opening.bottom > 0 { opening.bottom += rng.below(50) }
+    }
+  }
+
+  job.paper.width += rng.below(50)
+  job.motif.along += rng.below(50)
+  job.seam.along += rng.below(50)
+  job
+}
+
+// Reads a length such as "53.5 cm" or "20 1/2 in" in millimeters, without the page's own reader.
+pub fn read_length(text: Str) -> F64 {
+  if text.strip_suffix(" cm") is some(number) { return (read_number(number) * 10.0).round() }
+  inches = text.strip_suffix(" in") else panic("“{text}” has no unit")
+  inches.words().list().sum(read_number) * 25.4
+}
+
+fn read_number(text: Str) -> F64 {
+  if text.cut('/') is (above, some(below)) { return read_number(above) / read_number(below) }
+  text.to_float() else panic("“{text}” isn't a number")
+}
+
+// Centimeters have to be exact, and inches within half a sixteenth, which is just under 0.8 mm.
+pub fn reads_as(text: Str, length: Int) -> Bool {
+  (read_length(text) - F64(length)).abs() < 0.8
+}

@@ -1,3 +1,5 @@
+import ./helpers { reads_as }
+
 test "centimeters show their millimeters only if there are any" {
   expect [0, 5, 530, 2455].map(length => Units.metric.show(length))
     == ["0 cm", "0.5 cm", "53 cm", "245.5 cm"]
@@ -41,4 +43,12 @@ test "a limit can be typed just as it's shown, and nothing beyond it can" {
   expect Units.imperial.read_within("1 7/8", limits) is none
   expect Units.metric.read_within("240", limits) == 2400
   expect Units.metric.read_within(each("4.9", "240.1", "99999999999999999"), limits) is none
+}
+
+test "every length up to the longest roll is written as a tape would read it" {
+  units = each(Units.metric, :imperial)
+  expect List
+      .filled_by(100_001, i => i)
+      .first_where(length => not reads_as(units.show(length), length))
+    is none
 }

@@ -1,6 +1,8 @@
-import test_tabs { css, open_tab, role }
+import test_tabs { BrowserTab, css, open_tab, role }
 import ../pages { open_small_room, open_with }
-import ../rules/helpers { two_walls }
+import ../rules/examples
+import ../rules/helpers { read_length, reads_as, two_walls, uneven_job }
+import ../rules/units { Units }
 
 with test_tabs
 
@@ -49,4 +51,103 @@ test "a roll that's too short for a strip is explained, and nothing is listed" {
   tab = open_with(job)
   expect tab.has_text(role(:alert), "takes a roll of 310 cm")
   expect tab.count(css(".to-buy")) == 0 and tab.count(css(".roll")) == 0
+}
+
+test "a skip of a single millimeter is listed" {
+  // Three repeats are 250.2 cm, and the strips are a millimeter shorter than that.
+  var job = two_walls(0)
+  (job.paper.repeat, job.room.height) = (834, 2401)
+  expect open_with(job).texts(css(".roll li"))[1]
+    == "Strip 2 250.1 cm Skip 0.1 cm. Motif 11.7 cm down."
+}
+
+// A line of the cutting order, split into its figures.
+data Line { strip: Int, length: Text, skip: Text?, motif: Text? }
+
+fn read_line(text: Str) -> Line {
+  (start, motif) = text.cut_text(" Motif ")
+  (name_and_length, skip) = start.cut_text(" Skip ")
+  (number, length) = name_and_length.replace("Strip ", "").cut(' ')
+  Line {
+    strip: number.to_int() else panic("“{text}” has no strip"),
+    length: length else panic("“{text}” has no length"),
+    skip: skip.map(it => it.replace("cm.", "cm").replace("in.", "in")),
+    motif: motif.map(it => it.replace(" down.", "")),
+  }
+}
+
+fn lines_of(tab: BrowserTab, roll: Int) -> List<Line> {
+  tab.texts(css(".roll:nth-of-type({roll}) li")).map(text => read_line(text))
+}
+
+fn spare_of(tab: BrowserTab, roll: Int) -> Text {
+  text = tab.texts(css(".roll:nth-of-type({roll}) .spare"))[0]
+  if text == "perhaps nothing left" { return "0 cm" }
+  text.replace("at least ", "").replace(" left", "")
+}
+
+// The example room has many short skips. The others have every kind of match.
+fn sample_job(index: Int) -> Job {
+  if index == 0 { examples.sitting_room() } else { uneven_job(index) }
+}
+
+test "the printed cutting order has each figure of the plan that was proved" {
+  set_time_limit(120s)
+  job = Job { ..sample_job(each(0..10)), units: each(Units.metric, :imperial) }
+  planned = Plan(job)
+  cuts = planned.cuts else panic("these rolls are long enough")
+  tab = open_with(job)
+  tab.set_printing(true)
+  expect tab.texts(css(".roll h3")) == List.filled_by(planned.rolls_to_buy, i => "Roll {i + 1}")
+
+  var done = 0
+  for roll in 1..=planned.rolls_to_buy {
+    expect tab.attribute(css(".roll:nth-of-type({roll}) ol"), "start") == "{done + 1}"
+    for line in lines_of(tab, roll) {
+      cut = cuts[done]
+      expect (roll, line.strip) == (cut.roll, cut.strip.number)
+      expect reads_as(line.length, cut.strip.length)
+      expect (line.skip is none) == (cut.skip == 0) and reads_as(line.skip else "0 cm", cut.skip)
+      expect (line.motif is none) == (job.paper.matching == :free)
+      expect reads_as(line.motif else "0 cm", cut.strip.to_motif)
+      done += 1
+    }
+  }
+
+  expect done == cuts.size
+}
+
+// This has only the page and the roll's label to go by, as the decorator has.
+test "cutting just as the page says keeps to the pattern, and leaves what it says" {
+  set_time_limit(120s)
+  job = sample_job(each(0..10))
+  repeat = F64(job.paper.repeat)
+  tab = open_with(job)
+  for roll in 1..=tab.count(css(".roll")) {
+    lines = lines_of(tab, roll)
+
+    // At worst she unrolls a whole repeat to reach the place where the first strip starts.
+    var unrolled = if lines[0].motif is none { 0.0 } else { repeat }
+    first_motif = unrolled + read_length(lines[0].motif else "0 cm")
+    for line in lines {
+      unrolled += read_length(line.skip else "0 cm")
+      if line.motif is some(motif) {
+        repeats = (unrolled + read_length(motif) - first_motif) / repeat
+        expect repeats == repeats.round()
+      }
+
+      unrolled += read_length(line.length)
+    }
+
+    expect unrolled + read_length(spare_of(tab, roll)) == F64(job.paper.length)
+  }
+}
+
+test "the note above the rolls gives the allowance, and says where to find the motif" {
+  var job = two_walls(0)
+  (job.paper.trim, job.paper.motif_place) = (65, :edge)
+  note = css(`[aria-label="Cutting order"] > p`)
+  expect open_with(job).has_text(note, "Each length includes 6.5 cm for trimming at both ends.")
+  expect open_with(job).has_text(note, "the given distance below its top, on its left edge.")
+  expect open_small_room().has_text(note, "the given distance below its top. A roll can begin")
 }
