@@ -1,4 +1,6 @@
-import ./helpers { random_job, two_walls }
+import ./helpers { random_job, two_walls, uneven_job }
+import ./job { SliverWidth }
+import ./room { Opening }
 
 // Gives each sliver's cause, the position of its left edge, and its width.
 fn found_in(job: Job) -> List<(Cause, Int, Int)> {
@@ -34,6 +36,24 @@ test "a ribbon of paper beside a frame is a sliver, but a small notch in a strip
   // The joins are at 2250 and 3250, and then at 2350 and 3350.
   expect found_in(two_walls(250)) == [(:frame(:door), 2250, 50), (:frame(:door), 3200, 50)]
   expect found_in(two_walls(350)).is_empty()
+}
+
+test "a sliver beside a window or a fireplace runs just the height of its frame" {
+  kind = each(OpeningKind.window, :fireplace)
+  var job = two_walls(0)
+
+  // The joins are at 500 and 1500.
+  job.room.walls[0].openings.push(Opening {
+    kind,
+    left: 530,
+    width: 910,
+    bottom: 800,
+    height: 1200,
+  })
+
+  expect found_in(job) == [(:frame(kind), 500, 30), (:frame(kind), 1440, 60)]
+  expect find_slivers(job).map(it => (it.obstacle.side, it.obstacle.bottom, it.obstacle.top))
+    == [(:left, 800, 2000), (:right, 800, 2000)]
 }
 
 test "the finishing seam can cut a sliver in the middle of a wall" {
@@ -79,4 +99,80 @@ test "the slivers at corners are those that a tape measure finds" (seed: Int) {
   at_corners = found_in(job).filter(found => found.0 is :corner(_) and found.2 > 0)
   expect Set.of(at_corners.map(found => (found.1, found.2))) == Set.of(measured)
   expect Set.of(at_corners.map(found => (found.1, found.2))).size == at_corners.size
+}
+
+// A narrow piece as the tape finds it, with the line on the wall that it was measured from.
+data Piece { left: Int, width: Int, cause: Cause, side: Side, wall: Int, bottom: Int, top: Int }
+
+// Each line on a wall that paper is cut or folded at: its cause, how far along it is, the side that
+// the paper is on, and the heights between which it runs.
+fn lines_on(job: Job, index: Int) -> List<(Cause, Int, Side, Int, Int)> {
+  (walls, height) = (job.room.walls, job.room.height)
+  wall = walls[index]
+  var lines: List<(Cause, Int, Side, Int, Int)> = [
+    (:corner(walls[(index + walls.size - 1) % walls.size].corner), 0, :right, 0, height),
+    (:corner(wall.corner), wall.width, :left, 0, height),
+  ]
+
+  for opening in wall.openings {
+    (right, top) = (opening.left + opening.width, opening.bottom + opening.height)
+    if right > wall.width or top > height { continue }
+    lines.push((:frame(opening.kind), opening.left, :left, opening.bottom, top))
+    lines.push((:frame(opening.kind), right, :right, opening.bottom, top))
+  }
+
+  if job.seam.wall == index {
+    for side in Side.all {
+      lines.push((:seam, min(job.seam.along, wall.width), side, 0, height))
+    }
+  }
+
+  lines
+}
+
+// Walks out from each line a millimeter at a time, until it meets a join or the end of the wall.
+fn measure_pieces(job: Job) -> List<Piece> {
+  perimeter = job.room.perimeter()
+  joins = Set.of(plan.columns_for(job).map(it => (job.seam_position() + it.from) % perimeter))
+  var pieces = List<Piece>(), start = 0
+  for index, wall in job.room.walls {
+    for (cause, along, side, bottom, top) in lines_on(job, index) {
+      found = List.filled_by(max(job.sliver_width - 1, 0), i => i + 1).first_where(gap => {
+        reached = if side == :left { along - gap } else { along + gap }
+        0 <= reached <= wall.width and joins.has((start + reached) % perimeter)
+      })
+
+      is_on_corner = cause == :corner(:outside) and side == :right and joins.has(start)
+      if found is none and not (is_on_corner and job.sliver_width > 0) { continue }
+      width = found else 0
+      left = if side == :left { along - width } else { along }
+      pieces.push(Piece { left: start + left, width, cause, side, wall: index, bottom, top })
+    }
+
+    start += wall.width
+  }
+
+  pieces
+}
+
+test "the slivers at corners, frames and the seam are those that a tape measure finds" (
+  seed: Int,
+  is_on_grid: Bool,
+  sliver_width: SliverWidth,
+) {
+  room = if is_on_grid { random_job(seed) } else { uneven_job(seed) }
+  job = Job { ..room, sliver_width }
+  (measured, slivers) = (measure_pieces(job), find_slivers(job))
+  places = measured.map(piece => (piece.left, piece.width))
+  expect slivers.map(sliver => (sliver.left(job), sliver.width)).sorted()
+    == Set.of(places).keys().sorted()
+  expect slivers.map(sliver => sliver.left(job)).is_sorted()
+
+  for sliver in slivers {
+    Obstacle { cause, side, wall, bottom, top, .. } = sliver.obstacle
+    (left, width) = (sliver.left(job), sliver.width)
+    expect measured.has(Piece { left, width, cause, side, wall, bottom, top })
+    expect sliver.column.from <= job.from_seam(left)
+      and job.from_seam(left) + width <= sliver.column.to
+  }
 }
