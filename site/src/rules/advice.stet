@@ -48,8 +48,8 @@ pub data Hideout { name: Text, position: Int, showing: Int }
 // Doors and windows, and inside corners, with the shortest seam first. A fireplace is what people
 // look at, and a join on an outside corner frays, so neither is offered.
 pub fn hideouts(room: Room) -> List<Hideout> {
-  holes = room.holes()
-  var places = holes
+  holes = frames_to_hide_by(room)
+  var places = room.holes()
     .filter(hole => hole.kind != :fireplace)
     .map(hole => ("Over {name_of(room, hole)}", hole.center()))
   for index, wall in room.walls {
@@ -66,7 +66,14 @@ pub fn hideouts(room: Room) -> List<Hideout> {
 }
 
 pub fn seam_showing(job: Job) -> Int {
-  strips.wall_height_at(job.room.height, job.seam_position(), job.room.holes())
+  strips.wall_height_at(job.room.height, job.seam_position(), frames_to_hide_by(job.room))
+}
+
+// A frame at the very end of the last wall is also at position 0, where the first wall begins.
+fn frames_to_hide_by(room: Room) -> List<Hole> {
+  (holes, perimeter) = (room.holes(), room.perimeter())
+  at_end = holes.filter(hole => hole.right == perimeter)
+  holes + at_end.map(hole => Hole { ..hole, left: hole.left - perimeter, right: 0 })
 }
 
 // Sliding every strip this far to the right leaves this many slivers.

@@ -23,6 +23,14 @@ test "a seam that runs up from the side of a door is short too" {
   expect [2299, 2300, 3200].map(at => seam_showing(two_walls(0).with_seam(at))) == [2400, 400, 400]
 }
 
+test "a door that's tight in the corner shortens the seam there, even on the last wall" {
+  var job = two_walls(0)
+  job.room.walls[1].openings[0].left = 800
+  expect seam_showing(job) == 400
+  expect hideouts(job.room).map(hideout => (hideout.name, hideout.showing))
+    == [("Over the door", 400), ("Corner of B and A", 400), ("Corner of A and B", 2400)]
+}
+
 test "a slide clears the slivers with a step to spare, and doesn't rely on a perfect corner" {
   // Sliding 30 to the left would put the joins exactly in the corners.
   expect best_slide(two_walls(30)) == Slide { right: 55, slivers: 0 }

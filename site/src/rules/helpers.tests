@@ -90,6 +90,4 @@ fn read_number(text: Str) -> F64 {
 }
 
 // Centimeters have to be exact, and inches within half a sixteenth, which is just under 0.8 mm.
-pub fn reads_as(text: Str, length: Int) -> Bool {
-  (read_length(text) - F64(length)).abs() < 0.8
-}
+pub fn reads_as(text: Str, length: Int) -> Bool { (read_length(text) - F64(length)).abs() < 0.8 }

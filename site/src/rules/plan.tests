@@ -1,5 +1,8 @@
 import ./examples
-import ./helpers { random_job, two_walls }
+import ./advice
+import ./helpers { random_job, two_walls, uneven_job }
+import ./room { Spot }
+import ./slivers
 
 test "a small room, worked out by hand" {
   // There are eight columns. Only the one from 2500 to 3000 is wholly over the door.
@@ -81,4 +84,45 @@ test "each point of bare wall is under just one strip" (seed: Int) {
 
     x += wall.width
   }
+}
+
+test "no strip is hung where one opening takes up its whole width" (seed: Int) {
+  plan = Plan(each(random_job(seed), uneven_job(seed)))
+  var start = 0
+  for wall in plan.job.room.walls {
+    for opening in wall.openings.filter(it => plan.job.room.has_space_for(wall, it)) {
+      left = plan.job.from_seam(start + opening.left)
+      for at in [left, left - plan.job.room.perimeter()] {
+        within =
+          plan.strips.filter(it => at <= it.column.from and it.column.to <= at + opening.width)
+        expect within.all(
+          it => it.top <= opening.bottom or opening.bottom + opening.height <= it.bottom
+        )
+      }
+    }
+
+    start += wall.width
+  }
+}
+
+// The same room, measured from its second wall.
+fn turned(job: Job) -> Job {
+  walls = job.room.walls
+  Job {
+    ..job,
+    room: Room { ..job.room, walls: walls[1..] + walls[..1] },
+    motif: Spot { ..job.motif, wall: (job.motif.wall - 1).floor_mod(walls.size) },
+    seam: Spot { ..job.seam, wall: (job.seam.wall - 1).floor_mod(walls.size) },
+  }
+}
+
+test "it doesn't matter which wall she measures first" (seed: Int) {
+  job = each(random_job(seed), uneven_job(seed))
+  other = turned(job)
+  expect Plan(other).cuts == Plan(job).cuts
+  expect slivers.find_slivers(other).map(it => (other.from_seam(it.left(other)), it.width)).sorted()
+    == slivers.find_slivers(job).map(it => (job.from_seam(it.left(job)), it.width)).sorted()
+  expect advice.seam_showing(other) == advice.seam_showing(job)
+  expect advice.hideouts(other.room).map(it => it.showing)
+    == advice.hideouts(job.room).map(it => it.showing)
 }

@@ -2,7 +2,7 @@
 import ./job { Job }
 import ./layout { Column }
 import ./plan
-import ./room { Corner, OpeningKind }
+import ./room { Corner, Hole, OpeningKind }
 
 pub type Cause = corner(Corner) | frame(OpeningKind) | seam
 pub type Side = left | right
@@ -30,10 +30,11 @@ pub fn Sliver.left(self, job: Job) -> Int {
 
 // They're listed from left to right. A piece that two obstacles both bound is listed once.
 pub fn find_slivers(job: Job) -> List<Sliver> {
-  columns = plan.columns_for(job)
+  (columns, holes) = (plan.columns_for(job), job.room.holes())
   var found = Map<(Int, Int), Sliver>()
-  for obstacle in corners(job) + frames(job) + seam_sides(job) {
+  for obstacle in corners(job) + frames(job, holes) + seam_sides(job) {
     sliver = sliver_at(job, columns, obstacle) else continue
+    if is_in_opening(job, holes, sliver) { continue }
     _ = found.get_or_insert((sliver.left(job), sliver.width), sliver)
   }
 
@@ -61,6 +62,17 @@ fn sliver_at(job: Job, columns: [Column], obstacle: Obstacle) -> Sliver? {
   if is_on_corner and job.sliver_width > 0 { Sliver { obstacle, column, width: 0 } } else { none }
 }
 
+// No paper hangs there, as when the seam is hidden in an archway that goes up to the ceiling.
+fn is_in_opening(job: Job, holes: [Hole], sliver: Sliver) -> Bool {
+  left = sliver.left(job)
+  sliver.width > 0 and holes.any(hole => {
+    hole.left <= left
+      and left + sliver.width <= hole.right
+      and hole.bottom <= sliver.obstacle.bottom
+      and sliver.obstacle.top <= hole.top
+  })
+}
+
 fn corners(job: Job) -> List<Obstacle> {
   var found = List<Obstacle>()
   for index, wall in job.room.walls {
@@ -74,8 +86,8 @@ fn corners(job: Job) -> List<Obstacle> {
   found
 }
 
-fn frames(job: Job) -> List<Obstacle> {
-  job.room.holes().flat_map(hole => {
+fn frames(job: Job, holes: [Hole]) -> List<Obstacle> {
+  holes.flat_map(hole => {
     start = job.room.start_of(hole.wall)
     end = start + job.room.walls[hole.wall].width
     left = Obstacle {

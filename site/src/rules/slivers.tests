@@ -96,6 +96,12 @@ test "the slivers at corners are those that a tape measure finds" (seed: Int) {
     start = end
   }
 
+  // There's no paper in an opening that runs from the floor to the ceiling.
+  archways = job.room.holes().filter(hole => hole.bottom == 0 and hole.top == job.room.height)
+  measured.retain(
+    ((left, gap)) => not archways.any(it => it.left <= left and left + gap <= it.right)
+  )
+
   at_corners = found_in(job).filter(found => found.0 is :corner(_) and found.2 > 0)
   expect Set.of(at_corners.map(found => (found.1, found.2))) == Set.of(measured)
   expect Set.of(at_corners.map(found => (found.1, found.2))).size == at_corners.size
@@ -146,6 +152,13 @@ fn measure_pieces(job: Job) -> List<Piece> {
       if found is none and not (is_on_corner and job.sliver_width > 0) { continue }
       width = found else 0
       left = if side == :left { along - width } else { along }
+      is_air = wall.openings.any(it => {
+        job.room.has_space_for(wall, it)
+          and it.left <= left < left + width <= it.left + it.width
+          and it.bottom <= bottom < top <= it.bottom + it.height
+      })
+
+      if is_air { continue }
       pieces.push(Piece { left: start + left, width, cause, side, wall: index, bottom, top })
     }
 
@@ -175,4 +188,25 @@ test "the slivers at corners, frames and the seam are those that a tape measure 
     expect sliver.column.from <= job.from_seam(left)
       and job.from_seam(left) + width <= sliver.column.to
   }
+}
+
+test "a narrow piece of thin air, inside an opening, isn't a sliver" {
+  // The seam is 3 cm past the join at 2500, in an archway that goes right up to the ceiling.
+  var arch = two_walls(0).with_seam(2530)
+  expect found_in(arch) == [(:seam, 2500, 30)]
+  arch.room.walls[1].openings[0].height = 2400
+  expect found_in(arch).is_empty()
+
+  // The join at 2250 is 5 cm from the door, and then a window of the door's height fills that gap.
+  var glazed = two_walls(250)
+  window = Opening { kind: :window, left: 0, width: 300, bottom: 0, height: 2000 }
+  glazed.room.walls[1].openings.push(window)
+  expect found_in(glazed) == [(:frame(:door), 3200, 50)]
+  glazed.room.walls[1].openings[1].height = 1999
+  expect found_in(glazed).size == 2
+
+  // The join at 2030 is just past a corner, and then the archway is moved right up to that corner.
+  var tight = two_walls(30)
+  tight.room.walls[1].openings[0] = Opening { ..arch.room.walls[1].openings[0], left: 0 }
+  expect found_in(tight) == [(:corner(:inside), 0, 30)]
 }

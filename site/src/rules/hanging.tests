@@ -1,0 +1,136 @@
+import ./helpers { random_job, reads_as, uneven_job }
+
+fn job_for(seed: Int, is_on_grid: Bool) -> Job {
+  var job = if is_on_grid { random_job(seed) } else { uneven_job(seed) }
+  for index in 0..job.room.walls.size { job.room.walls[index].name = "{index}" }
+  job
+}
+
+// Reads a place such as "49 cm along 2" as a distance round the room.
+fn read_place(job: Job, text: Str) -> Int {
+  (length, some(name)) = text.cut_text(" along ") else panic("“{text}” has no wall")
+  wall = name.to_int() else panic("the walls are named by their numbers")
+  along = helpers.read_length(length).to_int() else panic("it's a real number")
+  expect 0 <= along < job.room.walls[wall].width
+  job.room.walls[..wall].sum(before => before.width) + along
+}
+
+// Gives what comes between each `before` in the text and the `after` that follows it.
+fn figures(text: Str, before: Str, after: Str) -> List<Text> {
+  text.split_text(before).list()[1..].filter_map(rest => {
+    (figure, some(_)) = rest.cut_text(after) else return none
+    Text(figure)
+  })
+}
+
+test "each strip is hung once, from its own roll, at its own length and place" (
+  seed: Int,
+  is_on_grid: Bool,
+) {
+  job = job_for(seed, is_on_grid)
+  planned = Plan(job)
+  order = steps(planned, [])
+  expect order.map(step => step.strip) == planned.strips.map(strip => strip.number)
+  for cut in planned.cuts else panic("these rolls are long enough") {
+    step = order[cut.strip.number - 1]
+    expect step.roll == cut.roll and reads_as(step.length, cut.strip.length)
+    expect job.from_seam(read_place(job, step.place)) == cut.strip.column.from
+  }
+}
+
+fn share_a_height(one: Strip, other: Strip) -> Bool {
+  max(one.bottom, other.bottom) < min(one.top, other.top)
+}
+
+test "a strip goes against one that's already up and matches it, or else to a plumb line" (
+  seed: Int,
+  is_on_grid: Bool,
+) {
+  planned = Plan(job_for(seed, is_on_grid))
+  for i, step in steps(planned, []) {
+    strip = planned.strips[i]
+
+    // Two strips that meet at the seam aren't counted, since distances start again there.
+    beside = planned.strips[..i].filter(other => share_a_height(other, strip))
+    can_follow = beside.filter_map(other => {
+      if other.column.to == strip.column.from { return "right of strip {other.number}" }
+      if strip.column.to == other.column.from { "left of strip {other.number}" } else { none }
+    })
+
+    if can_follow.is_empty() {
+      expect reads_as(
+        figures(step.how, "plumb line, with ", " overlapping")[0],
+        planned.job.paper.trim,
+      )
+    } else {
+      expect can_follow.has(figures(step.how, "Hang to the ", ".")[0])
+    }
+  }
+}
+
+test "what's trimmed off at the seam leaves just the width that the wall needs" (
+  seed: Int,
+  is_on_grid: Bool,
+) {
+  planned = Plan(job_for(seed, is_on_grid))
+  for i, step in steps(planned, []) {
+    column = planned.strips[i].column
+    for (side, excess, is_at_seam) in [
+      ("left", column.from - column.edge, column.from == 0),
+      (
+        "right",
+        column.edge + planned.job.paper.width - column.to,
+        column.to == planned.job.room.perimeter(),
+      ),
+    ] {
+      trimmed = figures(step.how, "Trim ", " off its {side} side")
+      expect trimmed.size == (if excess > 0 { 1 } else { 0 })
+        and trimmed.all(it => reads_as(it, excess))
+      expect step.how.contains("Its {side} edge is the finishing seam.")
+        == (is_at_seam and excess == 0)
+    }
+  }
+}
+
+test "each corner and each opening that a strip meets is mentioned" (seed: Int, is_on_grid: Bool) {
+  job = job_for(seed, is_on_grid)
+  planned = Plan(job)
+  for i, step in steps(planned, []) {
+    strip = planned.strips[i]
+    var corners = List<(Int, Str)>(), trims = List<Text>(), start = 0
+    for wall in job.room.walls {
+      corner = job.from_seam(start + wall.width)
+      if strip.column.from < corner < strip.column.to {
+        corners.push((corner - strip.column.edge, wall.corner.name))
+      }
+
+      for opening in wall.openings {
+        left = job.from_seam(start + opening.left)
+        laps = [left, left - job.room.perimeter()]
+        is_met = job.room.has_space_for(wall, opening)
+          and laps.any(at => at < strip.column.to and strip.column.from < at + opening.width)
+          and opening.bottom < strip.top
+          and strip.bottom < opening.bottom + opening.height
+        if is_met { trims.push(opening.kind.name) }
+      }
+
+      start += wall.width
+    }
+
+    expect figures(step.how, "It turns an ", " from its left edge")
+      == corners.sorted().map(((at, corner)) => "{corner} corner {job.units.show(at)}")
+    expect Set.of(figures(step.how, "Trim round the ", ".")) == Set.of(trims)
+  }
+}
+
+test "a strip is flagged just when a sliver is part of it" (seed: Int, is_on_grid: Bool) {
+  job = job_for(seed, is_on_grid)
+  (planned, found) = (Plan(job), slivers.find_slivers(job))
+  order = steps(planned, found)
+  for i, strip in planned.strips {
+    expect order[i].has_sliver == found.any(sliver => {
+      strip.column.from <= job.from_seam(sliver.left(job)) < strip.column.to
+        and max(strip.bottom, sliver.obstacle.bottom) < min(strip.top, sliver.obstacle.top)
+    })
+  }
+}
