@@ -58,6 +58,13 @@ pub fn plan_cuts(paper: Paper, strips: [Strip]) -> List<Cut> {
   claim if succeeds { uses_rolls(result, rolls_used(result)) }
   claim if succeeds { is_permutation(result.map(cut => cut.strip), strips) }
 
+  // However large the job, it takes no more rolls than either way of choosing would.
+  claim if succeeds {
+    every preference: Preference {
+      rolls_used(result) <= rolls_used(cut_in_order(paper, thrifty_order(paper, strips, preference)))
+    }
+  }
+
   if strips.any(strip => strip.length > paper.usable_length()) {
     fail RollTooShort { needed: strips.map(strip => strip.length).max() else panic("it's one") }
   }
