@@ -1,5 +1,5 @@
 import ./examples
-import ./helpers { random_job, two_walls }
+import ./helpers { random_job, two_walls, uneven_job }
 
 test "the motif can be centered on a fireplace, a window or its own wall" {
   expect focuses(examples.sitting_room()).map(focus => (focus.name, focus.position))
@@ -43,4 +43,23 @@ test "a slide leaves the slivers that it says, which are fewer than before" (see
     expect slivers.find_slivers(slid(job, slide.right)).size == slide.slivers
     expect slide.slivers < slivers.find_slivers(job).size
   }
+}
+
+test "a slide is offered if any would do with half a centimeter to spare, and none is better" (
+  seed: u8,
+) {
+  job = uneven_job(seed)
+  reach = job.paper.width / 10
+  tried =
+    List.filled_by(2 * reach + 1, i => (worst_near(job, 5 * (i - reach)), 5 * (i - reach).abs()))
+  best = tried.min() else panic("some were tried")
+  match best_slide(job) {
+    some(slide) => expect (worst_near(job, slide.right), slide.right.abs()) == best
+    none => expect best.0 >= slivers.find_slivers(job).size
+  }
+}
+
+fn worst_near(job: Job, right: Int) -> Int {
+  counts = [-5, 0, 5].map(error => slivers.find_slivers(slid(job, right + error)).size)
+  counts.max() else panic("there are three")
 }

@@ -61,7 +61,8 @@ pub fn plan_cuts(paper: Paper, strips: [Strip]) -> List<Cut> {
   // However large the job, it takes no more rolls than either way of choosing would.
   claim if succeeds {
     every preference: Preference {
-      rolls_used(result) <= rolls_used(cut_in_order(paper, thrifty_order(paper, strips, preference)))
+      rolls_used(result)
+        <= rolls_used(cut_in_order(paper, thrifty_order(paper, strips, preference)))
     }
   }
 

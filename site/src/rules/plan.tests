@@ -126,3 +126,20 @@ test "it doesn't matter which wall she measures first" (seed: Int) {
   expect advice.hideouts(other.room).map(it => it.showing)
     == advice.hideouts(job.room).map(it => it.showing)
 }
+
+test "the mismatch that's reported is the one between the strips at the seam" (seed: Int) {
+  job = each(random_job(seed), uneven_job(seed))
+  (paper, columns) = (job.paper, Plan(job).columns)
+  (first, last) = (columns[0], columns[columns.size - 1])
+
+  // The last column's pattern is carried on past the seam, to its width that's nearest the first's.
+  gap = first.edge + job.room.perimeter() - last.edge
+  widths =
+    [1, 0, -1].min_by(count => (gap - count * paper.width).abs()) else panic("there are three")
+  is_level = (first.motif_height == last.motif_height) == (widths % 2 == 0)
+  miss = layout.mismatch(paper, job.room.perimeter())
+  expect miss.sideways
+    == if paper.matching == :free { 0 } else { (gap - widths * paper.width).abs() }
+  expect miss.vertical
+    == if paper.matching == :half_drop and not is_level { paper.repeat / 2 } else { 0 }
+}

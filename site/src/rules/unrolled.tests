@@ -1,4 +1,4 @@
-import ./helpers { two_walls }
+import ./helpers { random_job, two_walls, uneven_job }
 
 test "a strip that wraps past the last wall shows at both ends" {
   // Strips 1 and 2 reach the seam. Then 3 starts at 630, 4 at 130, and 5 wraps round to 3330.
@@ -11,4 +11,20 @@ test "a strip that wraps past the last wall shows at both ends" {
 test "a strip that the seam cuts short keeps its pattern where the whole width would have it" {
   first = place_strips(Plan(two_walls(130))).first_where(it => it.left == 0) else panic("none")
   expect (first.width, first.motif_position, first.motif_height) == (130, -120, 2100)
+}
+
+test "the picture has all of each strip, where it hangs and with its own pattern" (seed: Int) {
+  job = each(random_job(seed), uneven_job(seed))
+  (planned, perimeter) = (Plan(job), job.room.perimeter())
+  picture = place_strips(planned)
+  for strip in planned.strips {
+    (column, parts) = (strip.column, picture.filter(it => it.strip == strip))
+    expect parts.sum(it => it.visible_part(perimeter).1) == column.to - column.from
+    for part in parts {
+      expect job.from_seam(part.left) == column.from
+      from_main = part.motif_position - job.motif_position()
+      expect (from_main - column.step * job.paper.width) % perimeter == 0
+      expect (part.motif_height - column.motif_height) % job.paper.period() == 0
+    }
+  }
 }

@@ -1,0 +1,76 @@
+// A saved job is opened again at each visit, so one that made the page panic would go on doing so.
+// Making the Plan is proved not to. These try the rest of what the page works out.
+import ./advice
+import ./cutting_order
+import ./examples
+import ./floor
+import ./hanging
+import ./job { Job }
+import ./moves { Handle }
+import ./paper { Paper }
+import ./plan { Plan }
+import ./room { Offset, Opening, Room, Spot, Wall }
+import ./slivers
+import ./unrolled
+
+fn work_out(job: Job) {
+  (planned, found) = (Plan(job), slivers.find_slivers(job))
+  listed = if planned.cuts is none { 0 } else { planned.strips.size }
+  expect hanging.steps(planned, found).size == listed
+  expect cutting_order.rolls(planned).sum(roll => roll.cuts.size) == listed
+  expect unrolled.place_strips(planned).size >= planned.strips.size
+  expect (advice.focuses(job) + [advice.nearest_focus(job)]).all(
+    it => 0 <= it.position < job.room.perimeter()
+  )
+  expect advice.hideouts(job.room).all(it => 0 <= it.showing <= job.room.height)
+  expect 0 <= advice.seam_showing(job) <= job.room.height
+  expect floor.gap(job.room) <= job.room.perimeter()
+  if advice.best_slide(job) is some(slide) { expect slide.slivers < found.size }
+  for handle in Handle.all {
+    expect moves.moved(job, handle, -1_000_000, 1_000_000, 50).room == job.room
+  }
+}
+
+test "any job that a file can hold is worked out" (
+  room: Room,
+  paper: Paper,
+  motif: Spot,
+  seam: Spot,
+  motif_height: Offset,
+) {
+  set_time_limit(120s)
+  work_out(Job {
+    name: "",
+    room,
+    paper,
+    motif: Spot { ..motif, wall: motif.wall % room.walls.size },
+    motif_height,
+    seam: Spot { ..seam, wall: seam.wall % room.walls.size },
+  })
+}
+
+test "the largest room is worked out, in the narrowest paper" {
+  set_time_limit(120s)
+  openings = List.filled_by(room.max_openings, i => {
+    Opening { kind: :window, left: 2500 * i + 30, width: 2400, bottom: 900, height: 1200 }
+  })
+
+  var job = examples.bare_room()
+  job.room.walls = List.filled(room.max_walls, Wall { name: "", width: 20_000, openings })
+  (job.room.height, job.paper.width) = (6000, 200)
+  work_out(job)
+}
+
+test "a room that's all doorway needs no paper" {
+  door = Opening { kind: :door, left: 0, width: 50, bottom: 0, height: 300 }
+  corner = Spot { wall: 0, along: 0 }
+  job = Job {
+    ..examples.bare_room(),
+    room: Room { height: 300, walls: [Wall { name: "", width: 50, openings: [door] }] },
+    motif: corner,
+    seam: corner,
+  }
+
+  work_out(job)
+  expect Plan(job).rolls_to_buy == 0 and slivers.find_slivers(job).is_empty()
+}
