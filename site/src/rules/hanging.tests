@@ -1,4 +1,5 @@
-import ./helpers { random_job, reads_as, uneven_job }
+import ./helpers { random_job, reads_as, two_walls, uneven_job }
+import ./room { Opening, OpeningKind }
 
 fn job_for(seed: Int, is_on_grid: Bool) -> Job {
   var job = if is_on_grid { random_job(seed) } else { uneven_job(seed) }
@@ -133,4 +134,21 @@ test "a strip is flagged just when a sliver is part of it" (seed: Int, is_on_gri
         and max(strip.bottom, sliver.obstacle.bottom) < min(strip.top, sliver.obstacle.top)
     })
   }
+}
+
+test "a short strip says which opening it goes above or below" {
+  kind = each(OpeningKind.door, :window, :fireplace)
+  var job = two_walls(0)
+
+  // It takes up the whole of the starting column, from 1000 to 1500.
+  job.room.walls[0].openings.push(Opening {
+    kind,
+    left: 1000,
+    width: 500,
+    bottom: 900,
+    height: 1000,
+  })
+
+  expect steps(Plan(job), [])[..2].map(step => figures(step.how, "It goes ", "."))
+    == [["above the {kind.name}"], ["below the {kind.name}"]]
 }
