@@ -56,6 +56,13 @@ test "a sliver beside a window or a fireplace runs just the height of its frame"
     == [(:left, 800, 2000), (:right, 800, 2000)]
 }
 
+test "a join in a corner leaves a sliver between there and a frame that's close by" {
+  var job = two_walls(0)
+  window = Opening { kind: :window, left: 40, width: 1900, bottom: 800, height: 1200 }
+  job.room.walls[0].openings.push(window)
+  expect found_in(job) == [(:frame(:window), 0, 40), (:frame(:window), 1940, 60)]
+}
+
 test "the finishing seam can cut a sliver in the middle of a wall" {
   expect found_in(two_walls(0).with_seam(1540)) == [(:seam, 1500, 40)]
 }
