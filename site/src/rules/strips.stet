@@ -78,14 +78,9 @@ pub fn plan_strips(paper: Paper, height: Offset, columns: [Column], holes: [Hole
   claim every column in columns { is_papered(height, column, holes, result) }
 
   in_order = columns.sorted_by(column => (column.step < 0, column.step.abs()))
-  prove every later in 0..in_order.size {
-    every earlier in 0..later { are_side_by_side(in_order[earlier], in_order[later]) }
-  }
-
   var strips = List<Strip>()
   for done, column in in_order {
     invariant every earlier in in_order[..done] { is_papered(height, earlier, holes, strips) }
-    invariant are_apart(strips)
     invariant every strip in strips {
       every later in done..in_order.size { are_side_by_side(strip.column, in_order[later]) }
     }

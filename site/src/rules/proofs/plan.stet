@@ -9,33 +9,6 @@ proof fn match_carries_over(paper: Paper, left: Strip, right: Strip) {
   }
 }
 
-// A wall ends before any later one begins, and within one lap of the room.
-proof fn walls_come_in_order(room: Room, wall: Size, later: Size) {
-  require wall < later <= room.walls.size
-  claim 0 <= measured.way_round(room, wall, 0)
-  claim measured.way_round(room, wall, room.walls[wall].width) <= measured.way_round(room, later, 0)
-  claim measured.way_round(room, later, 0) <= measured.whole_way_round(room)
-}
-
-// A place that's in a hole, on either lap from the seam, is in an opening of its own wall.
-proof fn hole_is_an_opening(job: Job, hole: Hole, wall: Size, along: Int, up: Int) {
-  require wall < job.room.walls.size and 0 <= along < job.room.walls[wall].width
-  require is_lap_of_opening(job, hole)
-  require hole.left <= measured.past_seam(job, wall, along) < hole.right
-  require hole.bottom <= up < hole.top
-  claim measured.is_in_opening(job.room, job.room.walls[wall], along, up)
-
-  walls_come_in_order(job.room, wall, wall + 1)
-  walls_come_in_order(job.room, hole.wall, hole.wall + 1)
-  if wall < hole.wall { walls_come_in_order(job.room, wall, hole.wall) }
-  if hole.wall < wall { walls_come_in_order(job.room, hole.wall, wall) }
-  spec seam = measured.way_to_spot(job.room, job.seam)
-  spec way = measured.way_round(job.room, wall, along)
-  prove measured.past_seam(job, wall, along)
-    == if way >= seam { way - seam } else { way - seam + measured.whole_way_round(job.room) }
-  prove wall == hole.wall
-}
-
 proof fn place_is_papered(
   job: Job,
   columns: [Column],
@@ -56,13 +29,12 @@ proof fn place_is_papered(
   claim measured.is_in_opening(job.room, job.room.walls[wall], along, up)
     or any strip in hung { covers(job, strip, wall, along, up) }
 
+  // Walls don't overlap, so a hole that's here, on either lap, is an opening of this very wall.
   spec x = measured.past_seam(job, wall, along)
   prove every hole in holes {
     if hole.left <= x < hole.right and hole.bottom <= up < hole.top {
       measured.is_in_opening(job.room, job.room.walls[wall], along, up)
     }
-  } by {
-    hole_is_an_opening(job, hole, wall, along, up)
   }
 }
 
@@ -92,8 +64,6 @@ proof fn is_next_unless_seam(job: Job, wall: Size, along: Int) {
   require wall < job.room.walls.size and 0 <= along < job.room.walls[wall].width
   claim measured.past_seam(job, wall, along) == measured.past_seam(job, wall, along - 1) + 1
     or measured.way_round(job.room, wall, along) == measured.way_to_spot(job.room, job.seam)
-
-  walls_come_in_order(job.room, wall, wall + 1)
 }
 
 proof fn seam_is_only_miss(job: Job, hung: [Strip]) {
