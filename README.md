@@ -24,27 +24,51 @@ It's written in Stet, whose pages are experimental. It has only been tried in Ch
 
 ## The rules that it keeps
 
-These are proved for every job that the page accepts. They're the claims on `Plan`, in
-[site/src/rules/plan.stet](site/src/rules/plan.stet).
+### Proved
 
-- **Neighboring strips match in pattern everywhere except at the finishing seam.** They meet at the
-  roll's edges, and each is cut so that its motifs are level with its neighbor's, or half a repeat
-  off in a half drop, to the nearest millimeter.
-- **Every strip comes whole from one roll, with its trimming allowance at both ends.** Each is in
-  the cutting list once, at a place on the roll where the pattern is right for it, and no two share
-  any paper. They fit wherever in the pattern a roll begins. There's a list unless some strip is
-  longer than a roll, less one repeat if the paper has a pattern to match.
-- **The number of rolls to buy is exactly the number that the cutting list uses.**
-- **No wall is left bare,** apart from the openings that were found. Working out where the openings
-  lie is only tested.
+These hold for every job that the page accepts, and making its plan never panics or loops forever.
+They're the claims on `Plan`, in [plan.stet](site/src/rules/plan.stet). Places on the walls are
+defined from the measurements as you entered them, in [measured.stet](site/src/rules/measured.stet),
+which calls none of the planner's functions.
 
-The rest is only tested:
+- **Neighboring strips match in pattern everywhere except at the finishing seam that you chose.**
+  They meet at the roll's edges, and each is cut so that its motifs are level with its neighbor's,
+  or half a repeat off in a half drop, to the nearest millimeter.
+- **The main motif is centered where you put it,** and every strip carries on that one pattern, even
+  past an opening that reaches the ceiling. A free match has no height to keep to.
+- **Every strip comes whole from one roll, with its trimming allowance at both ends.** None has to
+  be wider than the roll. Each is in the cutting list once, at a place on the roll where the pattern
+  is right for it, and no two share any paper. They fit wherever in the pattern a roll begins.
+  There's a list unless some strip is longer than a roll, less one repeat if the paper has a pattern
+  to match.
+- **The number of rolls to buy is exactly the number that the cutting list uses.** Each cut is
+  listed under its own roll, no roll is listed empty, and what's said to be left on one isn't needed
+  for a strip ([cutting_order.stet](site/src/rules/cutting_order.stet)).
+- **No wall is left bare.** Each square millimeter is under a strip, or in an opening that you
+  measured and that fits its wall.
+- **No wall is papered twice,** once the strips are trimmed.
 
-- That the motif and the seam land where you put them, and that no wall is papered twice.
-- Finding slivers, the size of the mismatch, the suggestions and the hanging instructions.
-- That few rolls are used. On 100 small jobs, a test compares the list with every possible order,
-  and allows an extra roll in at most two. It isn't always the fewest.
-- Reading and writing lengths, and all that the page draws, saves and does when it's used.
+### Where the proofs stop
+
+They begin with the job and end with the plan's numbers, in whole millimeters. Turning what you type
+or drag into the job is only tested, and so is turning the plan into words and pictures. A length
+that's shown in inches has been rounded, by up to 0.8 mm. The limits on each measurement are checked
+at run time, when it's typed or a saved job is read.
+
+### Only tested
+
+- **The printed cutting order.** On ten jobs, each figure is read back from the page, in both units,
+  and compared with the plan. Another test cuts the rolls by the page alone.
+- **The hanging order, the size of the mismatch, and where the picture has each strip,** on hundreds
+  of generated rooms.
+- **Finding slivers.** On generated rooms, they're compared with those found by walking out from
+  each corner, frame and the seam, a millimeter at a time.
+- **That no strip is wasted over an opening** that takes up its whole width.
+- **That few rolls are used. It isn't always the fewest.** A test tries every order on 1,000
+  ordinary rooms, each with a chimney breast, a door and a window. The list takes one roll more than
+  the fewest in 27 of them, and never two more. Other rooms can fare worse: a separate sample had 6
+  in 119. All that's proved is that it takes the better of the two orders that it tries.
+- The suggestions, reading and writing lengths, and all else that the page draws, saves and does.
 
 ## What it takes for granted
 
@@ -56,7 +80,8 @@ The rest is only tested:
   strip is only made shorter where one opening takes up its whole width.
 - An opening that doesn't fit on its wall is pointed out and papered over.
 - A sliver is a piece under 8 cm wide beside a corner, a frame or the seam, and you can change that
-  width. A join right on an outside corner counts too.
+  width. A join right on an outside corner counts too. A piece that lies wholly inside one opening
+  doesn't, since no paper hangs there.
 - Lengths are kept in whole millimeters, and inches are shown to the nearest sixteenth.
 - A room has up to 24 walls of up to 20 m, with 8 openings in each. The very largest take a few
   seconds to plan.
@@ -65,6 +90,7 @@ The rest is only tested:
 
 - site/src/rules has the types and plain functions, with no page in them. A `Job` is laid out in
   columns (layout.stet), which become strips (strips.stet), which are cut from rolls (cutting.stet).
+  The lemmas for `Plan` are in its proofs folder.
 - site/src/state.stet has the open job, its history and the drag that's under way.
 - site/src/views has the parts of the page, with their styles and tests beside them.
 
