@@ -39,3 +39,11 @@ test "a file that isn't a sound job is refused" {
 
   expect tab.is_visible("That isn't a job that this page saved.") and tab.is_disabled("Undo")
 }
+
+test "a measured room isn't lost to New and a reload" {
+  tab = open_small_room()
+  tab.click("New")
+  tab.click("Four bare walls")
+  tab.reload()
+  expect tab.texts(css(".wall-label b")) == ["A", "B"]
+}
