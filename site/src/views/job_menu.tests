@@ -1,6 +1,6 @@
 import json
-import test_tabs { BrowserTab, css, open_tab }
-import ../pages { open_small_room, rolls_to_buy }
+import test_tabs { BrowserTab, css, open_tab, role }
+import ../pages { enter, open_small_room, rolls_to_buy }
 import ../rules/helpers { two_walls }
 
 with test_tabs
@@ -46,4 +46,35 @@ test "a measured room isn't lost to New and a reload" {
   tab.click("Four bare walls")
   tab.reload()
   expect tab.texts(css(".wall-label b")) == ["A", "B"]
+}
+
+type Deed = measure | save | new_room | example | open_file | reload
+
+fn stored_job(tab: BrowserTab) -> Text { tab.stored(:local, "job") else "" }
+
+// She never agrees to lose anything. Undo doesn't count, since its history doesn't last.
+test "whatever she does, her latest work is in the browser or in a file" {
+  set_time_limit(120s)
+  deeds = [Deed.save, each(Deed.all), :measure, each(Deed.new_room, :example, :open_file)]
+  tab = open_small_room()
+  var work = stored_job(tab)
+  for i, deed in deeds {
+    match deed {
+      :measure => {
+        tab.click("Room")
+        enter(tab, "Height to paper", "{250 + i}")
+        work = stored_job(tab)
+      }
+      :save => tab.click("Save")
+      :new_room | :example => {
+        tab.click("New")
+        tab.click(if deed == :example { "The example room" } else { "Four bare walls" })
+      }
+      :open_file => open_text(tab, json.encode(two_walls(100)))
+      :reload => tab.reload()
+    }
+
+    if tab.count(role(:dialog)) > 0 { tab.press("escape") }
+    expect stored_job(tab) == work or tab.downloads().any(file => file.text() == work)
+  }
 }
