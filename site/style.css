@@ -26,6 +26,7 @@ main { padding: 0; max-width: none }
 .papered { fill: url(#wallpaper) }
 
 h2 { margin: 0; font-family: var(--font-heading); font-size: 1.2rem }
+dialog.confirm h2 { margin-bottom: 1rem }
 
 .sheet { border: 1px solid var(--border); border-radius: 0.8rem; background: var(--sheet); padding: 1rem 1.25rem 1.25rem }
 

@@ -1,4 +1,5 @@
 // The Wallpaper Drop Planner. Its rules are in rules/, and the parts of the page are in views/.
+import widgets/dialog
 import widgets/shortcuts { Command }
 import widgets/toasts
 import ./rules/hanging
@@ -55,5 +56,6 @@ view Page() {
       }
     </main>
     <toasts.ToastList/>
+    <dialog.ConfirmDialog/>
   </div>
 }

@@ -14,6 +14,7 @@ test "a new room is ready to be measured, and Undo brings back the old one" {
   tab = open_small_room()
   tab.click("New")
   tab.click("Four bare walls")
+  tab.click("Replace")
   expect tab.value("Wall's width") == "400" and rolls_to_buy(tab) == "9"
   tab.click("Undo")
   expect tab.texts(css(".wall-label b")) == ["A", "B"]
@@ -77,4 +78,22 @@ test "whatever she does, her latest work is in the browser or in a file" {
     if tab.count(role(:dialog)) > 0 { tab.press("escape") }
     expect stored_job(tab) == work or tab.downloads().any(file => file.text() == work)
   }
+}
+
+test "she's only asked about a job that can't be had again" {
+  tab = open_tab("/")
+  open_text(tab, json.encode(two_walls(0)))
+  expect tab.texts(css(".wall-label b")) == ["A", "B"]
+  tab.click("New")
+  tab.click("Four bare walls")
+  enter(tab, "Wall's width", "410")
+  tab.click("New")
+  tab.click("The example room")
+  expect tab.has_text(role(:dialog), "Replace this job?")
+  tab.click("Cancel")
+  expect tab.value("Wall's width") == "410"
+  tab.click("Save")
+  tab.click("New")
+  tab.click("The example room")
+  expect tab.count(css(".wall-label")) == 8
 }
