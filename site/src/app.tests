@@ -1,4 +1,4 @@
-import test_tabs { css, open_blank_tab, open_tab }
+import test_tabs { css, open_blank_tab, open_tab, role }
 import ./pages { open_with, rolls_to_buy }
 import ./rules/helpers { random_job }
 
@@ -10,11 +10,13 @@ test "the first visit shows a sitting room, unrolled" {
   expect tab.attribute(css(".opening.fireplace"), "x") == "4910"
 }
 
-test "a saved job that's damaged gives way to the example" {
+test "a saved job that's damaged gives way to the example, and she's told" {
   tab = open_blank_tab()
   tab.store(:local, "job", `{"name":"Half a job"}`)
   tab.visit("/")
   expect tab.count(css(".wall-label")) == 8
+  expect tab.texts(role(:alert))
+    == ["The job that this browser kept couldn't be read, so this is the example room."]
 }
 
 test "on a phone, nothing sticks out, and the picture follows the flag that moves" {
