@@ -41,6 +41,11 @@ view Page() {
     <Wallpaper paper={job.paper} design={job.design}/>
     <Toolbar/>
     <main>
+      if state.is_unreadable {
+        <p class="alert warning" role="alert">
+          "The job that this browser kept couldn't be read, so this is the example room."
+        </p>
+      }
       <PrintHeading plan={state.current_plan}/>
       <Stage plan={state.current_plan}/>
       for i, misfit in job.room.misfits() key i {

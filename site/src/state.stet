@@ -18,6 +18,8 @@ live store = storage.slot("job", examples.sitting_room(), on.outside_change: sta
 var history = undo.History<Job>.new(max_steps: 200)
 var drag: Drag? = none
 
+pub live is_unreadable = @store.is_unreadable
+
 // The job without the drag that's under way, for whatever is too slow to follow the pointer.
 pub live saved_job = @store.value
 pub live current_job = @drag?.job else @saved_job
