@@ -1,5 +1,5 @@
 import test_tabs { BrowserTab, css, open_tab }
-import ../pages { open_small_room, seam_of, start_of }
+import ../pages { enter, open_small_room, seam_of, start_of }
 
 with test_tabs
 
@@ -101,4 +101,17 @@ test "dragging the ring upward raises the pattern" {
   // A pixel is 7.5 mm.
   expect ((tab.value("Up the wall").to_float() else 0.0) - 180.0).abs() <= 0.8
   expect start_of(tab) == "125 cm along A"
+}
+
+test "under a ceiling that's been lowered past the motif, the ring is on a motif, which stays level" {
+  tab = open_small_room()
+  tab.click("Room")
+  enter(tab, "Height to paper", "100")
+  tab.click("Motif & seam")
+  expect tab.value("Up the wall") == "100"
+
+  // The ring is at the ceiling, which is 5 cm below a strip's cut edge.
+  expect tab.texts(css(".roll li"))[0] == "Strip 1 110 cm Motif 5 cm down."
+  tab.press_in("Starting strip", "right")
+  expect tab.texts(css(".roll li"))[0] == "Strip 1 110 cm Motif 5 cm down."
 }
