@@ -1,4 +1,6 @@
 import ./helpers { two_walls }
+import ./plan
+import ./room { Offset }
 
 test "the motif snaps to the middle of a wall or an opening, once it's near" {
   job = two_walls(0)
@@ -23,4 +25,18 @@ test "the seam snaps to corners and frames, and goes round from one end to the o
   expect [1990, 2310, -20, -100, 3800].map(right => moved(job, :seam, right, 0, 30).seam_position())
     == [2000, 2300, 0, 3600, 100]
   expect moved(job, :seam, 500, 500, 30).motif == job.motif
+}
+
+fn main_motif_height(job: Job) -> Int {
+  start = plan.columns_for(job).first_where(it => it.step == 0) else panic("there's always one")
+  start.motif_height
+}
+
+test "a move that's only sideways never raises or lowers the pattern" (
+  motif_height: Offset,
+  handle: Handle,
+  right: i16,
+) {
+  job = Job { ..two_walls(0), motif_height }
+  expect main_motif_height(moved(job, handle, right, 0, 30)) == main_motif_height(job)
 }

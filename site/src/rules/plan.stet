@@ -30,6 +30,10 @@ pub type Plan {
   claim misses_only_at_seam(@job, @strips)
   // The main motif is centered where she put it, and every strip carries on that one pattern.
   claim every strip in @strips { keeps_to_motif(@job, strip) }
+  // It's at a height that the wall has, even if the ceiling has been lowered since.
+  claim every column in @columns {
+    if column.step == 0 { 0 <= column.motif_height <= @job.room.height }
+  }
   // Every strip has its trimming allowance, and comes whole from one roll.
   claim every strip in @strips {
     strip.length == strip.top - strip.bottom + 2 * @job.paper.trim
