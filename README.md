@@ -36,7 +36,8 @@ which calls none of the planner's functions.
   They meet at the roll's edges, and each is cut so that its motifs are level with its neighbor's,
   or half a repeat off in a half drop, to the nearest millimeter.
 - **The main motif is centered where you put it,** and every strip carries on that one pattern, even
-  past an opening that reaches the ceiling. A free match has no height to keep to.
+  past an opening that reaches the ceiling. A free match has no height to keep to. If you lower the
+  ceiling past the motif, or shorten its wall, it's at the ceiling or at the wall's end.
 - **Every strip comes whole from one roll, with its trimming allowance at both ends.** None has to
   be wider than the roll. Each is in the cutting list once, at a place on the roll where the pattern
   is right for it, and no two share any paper. They fit wherever in the pattern a roll begins.

@@ -31,6 +31,9 @@ pub Job is Json
 pub fn Job.motif_position(self) -> Int { @room.position_of(@motif) }
 pub fn Job.seam_position(self) -> Int { @room.position_of(@seam) }
 
+// A motif that's above the ceiling, because the ceiling was lowered, is at the ceiling.
+pub fn Job.motif_level(self) -> Int { min(@motif_height, @room.height) }
+
 // How far a position is to the right of the finishing seam.
 pub fn Job.from_seam(self, position: Int) -> Int {
   (position - @seam_position()).floor_mod(@room.perimeter())

@@ -14,7 +14,7 @@ pub fn moved(job: Job, handle: Handle, right: Int, up: Int, pull: Int) -> Job {
 
   position = snap(room, job.motif_position() + right, middles(room), pull)
   rise = if handle == :motif and up.abs() > pull { up } else { 0 }
-  job.with_motif(position, job.motif_height + rise)
+  job.with_motif(position, job.motif_level() + rise)
 }
 
 // The shorter way round the room from one position to another, which is negative if it's leftward.

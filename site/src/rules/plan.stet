@@ -128,7 +128,7 @@ spec fn keeps_to_motif(job: Job, strip: Strip) -> Bool {
   main_motif = measured.past_seam(job, 0, measured.way_to_spot(job.room, job.motif))
   own_motif = if paper.motif_place == :edge { column.edge } else { column.edge + paper.width / 2 }
   drop = if paper.matching == :half_drop and column.step % 2 != 0 { paper.repeat / 2 } else { 0 }
-  rise = strips.hung_motif_height(paper, strip) + drop - job.motif_height
+  rise = strips.hung_motif_height(paper, strip) + drop - min(job.motif_height, job.room.height)
   own_motif == main_motif + column.step * paper.width
     and (column.step == 0) == (column.from <= main_motif < column.to)
     and (paper.matching == :free or rise.floor_mod(paper.repeat) == 0)
@@ -174,7 +174,7 @@ pub fn Plan.new(job: Job) -> Plan {
 
 pub fn columns_for(job: Job) -> List<Column> {
   motif_at = job.from_seam(job.motif_position())
-  layout.lay_columns(job.paper, job.room.perimeter(), motif_at, job.motif_height)
+  layout.lay_columns(job.paper, job.room.perimeter(), motif_at, job.motif_level())
 }
 
 // Each opening is listed a second time, one lap further on. So one that the seam passes through is

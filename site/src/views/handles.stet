@@ -30,7 +30,7 @@ pub view StartingStrip(plan: Plan) {
     class="motif"
     title="Drag the main motif"
     style.left="{across(room, job.motif_position())}%"
-    style.bottom="{upward(room, min(job.motif_height, room.height))}%"
+    style.bottom="{upward(room, job.motif_level())}%"
     on.pointerdown={state.grab(:motif, event)}
   ></div>
 }

@@ -56,7 +56,7 @@ view MotifPanel(job: Job) {
       />
       <LengthField
         label="Up the wall"
-        length={job.motif_height}
+        length={job.motif_level()}
         limits={Limits { least: 0, most: job.room.height }}
         on.change={state.change(it => it.motif_height = value)}
       />
