@@ -98,3 +98,19 @@ test "a corner is changed on the wall that's chosen" {
   tab.type("The corner at its right", "An outside corner, which sticks out")
   expect tab.attribute(css(".corner.outside"), "d") == "M3700 0v2400"
 }
+
+fn open_window_in_inches() -> BrowserTab {
+  tab = open_small_room()
+  tab.click("Measure A")
+  tab.type("Measure in", "Inches")
+  tab.click("Add a window")
+  tab
+}
+
+test "a window that's measured in inches right up to the ceiling fits" {
+  tab = open_window_in_inches()
+  enter(tab, "Height to paper", "96")
+  enter(tab, "From the bottom", "32")
+  enter(tab, "Height", "64")
+  expect tab.texts(role(:alert)).is_empty() and tab.count(css(".opening.window")) == 1
+}
