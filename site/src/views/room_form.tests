@@ -1,5 +1,9 @@
+import json
+import random
 import test_tabs { BrowserTab, css, role }
 import ../pages { enter, open_small_room, rolls_to_buy, seam_of, start_of }
+import ../rules/job { Job }
+import ../rules/units { Units }
 
 with test_tabs
 
@@ -113,4 +117,39 @@ test "a window that's measured in inches right up to the ceiling fits" {
   enter(tab, "From the bottom", "32")
   enter(tab, "Height", "64")
   expect tab.texts(role(:alert)).is_empty() and tab.count(css(".opening.window")) == 1
+}
+
+fn inches(sixteenths: Int) -> Text { "{sixteenths / 16} {sixteenths % 16}/16" }
+
+// A millimeter over would leave the opening out, and one short would ask for a strip above it.
+test "inches that add up to the wall's on the tape do so in the plan, in any order" {
+  set_time_limit(120s)
+  is_upright = each(true, false)
+  fields = if is_upright {
+    ["From the bottom", "Height", "Height to paper"]
+  } else {
+    ["From the left", "Width", "Wall's width"]
+  }
+
+  tab = open_window_in_inches()
+  var rng = random.new(1)
+  for _ in 0..12 {
+    (offset, size) = (rng.below(800), 800 + rng.below(800))
+    var typed = [(fields[0], offset), (fields[1], size), (fields[2], offset + size)]
+    rng.shuffle(edit typed)
+    for (field, length) in typed { enter(tab, field, inches(length)) }
+
+    room = json.decode<Job>(tab.stored(:local, "job") else "").room
+    window = room.walls[0].openings[0]
+    if is_upright {
+      expect window.bottom + window.height == room.height
+    } else {
+      expect window.left + window.width == room.walls[0].width
+    }
+
+    // Each field still shows what she typed.
+    for (field, length) in typed {
+      expect Units.imperial.read(tab.value(field)) == Units.imperial.read(inches(length))
+    }
+  }
 }
