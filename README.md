@@ -84,7 +84,9 @@ at run time, when it's typed or a saved job is read.
 - A sliver is a piece under 8 cm wide beside a corner, a frame or the seam, and you can change that
   width. A join right on an outside corner counts too. A piece that lies wholly inside one opening
   doesn't, since no paper hangs there.
-- Lengths are kept in whole millimeters, and inches are shown to the nearest sixteenth.
+- Lengths are kept in whole millimeters, and inches are shown to the nearest sixteenth. While you
+  measure in inches, an opening that reaches the corner or the ceiling by the tape is moved or
+  resized by up to 2 mm, so that it does in the plan too.
 - A room has up to 24 walls of up to 20 m, with 8 openings in each. The very largest take a few
   seconds to plan.
 

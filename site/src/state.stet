@@ -2,6 +2,7 @@
 import storage
 import extra/undo
 import ./rules/examples
+import ./rules/inches
 import ./rules/job { Job }
 import ./rules/moves { Handle }
 import ./rules/plan { Plan }
@@ -39,6 +40,12 @@ pub fn set_job(job: Job) {
 pub fn change(make_change: fn(edit Job)) {
   var job = copy @saved_job
   make_change(edit job)
+
+  // Only measuring does this, so that switching units or choosing a paper changes no length.
+  if job.units == :imperial and job.room != @saved_job.room {
+    job.room = inches.with_flush_openings(job.room)
+  }
+
   set_job(job)
 }
 

@@ -31,12 +31,14 @@ pub fn Units.number(self, length: Int) -> Text {
 }
 
 // Rounds to a sixteenth of an inch, which is the finest mark on most tapes.
+pub fn sixteenths(length: Int) -> Int { (length * 160 + 127) / 254 }
+
 fn tape_inches(length: Int) -> Text {
-  sixteenths = (length * 160 + 127) / 254
-  var above = sixteenths % 16, below = 16
-  if above == 0 { return "{sixteenths / 16}" }
+  marks = sixteenths(length)
+  var above = marks % 16, below = 16
+  if above == 0 { return "{marks / 16}" }
   while above % 2 == 0 { (above, below) = (above / 2, below / 2) }
-  if sixteenths < 16 { "{above}/{below}" } else { "{sixteenths / 16} {above}/{below}" }
+  if marks < 16 { "{above}/{below}" } else { "{marks / 16} {above}/{below}" }
 }
 
 // Reads a length such as "245", "2.45 m", "20 1/2" or `8' 6"`, to the nearest millimeter.
