@@ -77,6 +77,19 @@ test "a sliver that a frame and the seam both bound is reported once" {
   expect found_in(two_walls(250).with_seam(2300)).count(found => found.1 == 2250) == 1
 }
 
+test "a sliver is marked for all of its height, where two lines bound it" {
+  // The seam runs up the door's frame, and on to the ceiling.
+  beside_door =
+    find_slivers(two_walls(250).with_seam(2300)).filter(it => it.obstacle.position == 2300)
+  expect beside_door.map(it => (it.obstacle.bottom, it.obstacle.top)) == [(0, 2400)]
+
+  var job = two_walls(0)
+  lower = Opening { kind: :window, left: 530, width: 700, bottom: 300, height: 500 }
+  job.room.walls[0].openings = [lower, Opening { ..lower, bottom: 1500 }]
+  expect find_slivers(job).map(it => (it.obstacle.bottom, it.obstacle.top))
+    == [(300, 800), (1500, 2000)]
+}
+
 test "a sliver between a corner and the seam is put down to the corner" {
   var job = two_walls(0).with_seam(2050)
   job.room.walls[0].corner = :outside
