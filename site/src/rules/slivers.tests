@@ -201,6 +201,15 @@ test "the slivers at corners, frames and the seam are those that a tape measure 
     == Set.of(places).keys().sorted()
   expect slivers.map(sliver => sliver.left(job)).is_sorted()
 
+  // Each piece is marked from its bottom to its top.
+  for piece in measured {
+    expect slivers.any(it => {
+      (it.left(job), it.width) == (piece.left, piece.width)
+        and it.obstacle.bottom <= piece.bottom
+        and piece.top <= it.obstacle.top
+    })
+  }
+
   for sliver in slivers {
     Obstacle { cause, side, wall, bottom, top, .. } = sliver.obstacle
     (left, width) = (sliver.left(job), sliver.width)
