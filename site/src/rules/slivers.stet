@@ -28,17 +28,23 @@ pub fn Sliver.left(self, job: Job) -> Int {
   left.floor_mod(job.room.perimeter())
 }
 
-// They're listed from left to right. A piece that two obstacles both bound is listed once.
+// They're listed from left to right. A piece that's part of a taller one isn't listed again.
 pub fn find_slivers(job: Job) -> List<Sliver> {
   (columns, holes) = (plan.columns_for(job), job.room.holes())
-  var found = Map<(Int, Int), Sliver>()
-  for obstacle in corners(job) + frames(job, holes) + seam_sides(job) {
+  obstacles = corners(job) + frames(job, holes) + seam_sides(job)
+  var found = Map<(Int, Int), List<Sliver>>()
+  for obstacle in obstacles.sorted_by(it => it.bottom - it.top) {
     sliver = sliver_at(job, columns, obstacle) else continue
     if is_in_opening(job, holes, sliver) { continue }
-    _ = found.get_or_insert((sliver.left(job), sliver.width), sliver)
+    edit taller = found.get_or_insert((sliver.left(job), sliver.width), [])
+    if taller.any(it => it.obstacle.bottom <= obstacle.bottom and obstacle.top <= it.obstacle.top) {
+      continue
+    }
+
+    taller.push(sliver)
   }
 
-  found.values().sorted_by(sliver => sliver.left(job))
+  found.values().flat_map(slivers => slivers).sorted_by(sliver => sliver.left(job))
 }
 
 fn sliver_at(job: Job, columns: [Column], obstacle: Obstacle) -> Sliver? {

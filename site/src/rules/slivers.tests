@@ -188,6 +188,12 @@ fn measure_pieces(job: Job) -> List<Piece> {
   pieces
 }
 
+fn marks(job: Job, sliver: Sliver, piece: Piece) -> Bool {
+  (sliver.left(job), sliver.width) == (piece.left, piece.width)
+    and sliver.obstacle.bottom <= piece.bottom
+    and piece.top <= sliver.obstacle.top
+}
+
 test "the slivers at corners, frames and the seam are those that a tape measure finds" (
   seed: Int,
   is_on_grid: Bool,
@@ -196,24 +202,16 @@ test "the slivers at corners, frames and the seam are those that a tape measure 
   room = if is_on_grid { random_job(seed) } else { uneven_job(seed) }
   job = Job { ..room, sliver_width }
   (measured, slivers) = (measure_pieces(job), find_slivers(job))
-  places = measured.map(piece => (piece.left, piece.width))
-  expect slivers.map(sliver => (sliver.left(job), sliver.width)).sorted()
-    == Set.of(places).keys().sorted()
   expect slivers.map(sliver => sliver.left(job)).is_sorted()
 
   // Each piece is marked from its bottom to its top.
-  for piece in measured {
-    expect slivers.any(it => {
-      (it.left(job), it.width) == (piece.left, piece.width)
-        and it.obstacle.bottom <= piece.bottom
-        and piece.top <= it.obstacle.top
-    })
-  }
+  for piece in measured { expect slivers.any(it => marks(job, it, piece)) }
 
   for sliver in slivers {
     Obstacle { cause, side, wall, bottom, top, .. } = sliver.obstacle
     (left, width) = (sliver.left(job), sliver.width)
-    expect measured.has(Piece { left, width, cause, side, wall, bottom, top })
+    piece = Piece { left, width, cause, side, wall, bottom, top }
+    expect measured.has(piece) and slivers.count(it => marks(job, it, piece)) == 1
     expect sliver.column.from <= job.from_seam(left)
       and job.from_seam(left) + width <= sliver.column.to
   }
