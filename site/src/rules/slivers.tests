@@ -63,6 +63,13 @@ test "a join in a corner leaves a sliver between there and a frame that's close 
   expect found_in(job) == [(:frame(:window), 0, 40), (:frame(:window), 1940, 60)]
 }
 
+test "a strip that turns a corner and meets a frame leaves the same sliver" {
+  // The joins are at 1750 and 2250, and the door is 3 cm past the corner at 2000.
+  var job = two_walls(250)
+  job.room.walls[1].openings[0].left = 30
+  expect found_in(job) == [(:frame(:door), 2000, 30)]
+}
+
 test "the finishing seam can cut a sliver in the middle of a wall" {
   expect found_in(two_walls(0).with_seam(1540)) == [(:seam, 1500, 40)]
 }
