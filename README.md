@@ -81,9 +81,10 @@ at run time, when it's typed or a saved job is read.
 - Every strip is cut at the roll's full width, and a piece that's trimmed off isn't used again. A
   strip is only made shorter where one opening takes up its whole width.
 - An opening that doesn't fit on its wall is pointed out and papered over.
-- A sliver is a piece under 8 cm wide beside a corner, a frame or the seam, and you can change that
-  width. A join right on an outside corner counts too. A piece that lies wholly inside one opening
-  doesn't, since no paper hangs there.
+- A sliver is a piece under 8 cm wide, between a join and a corner, a frame or the seam, or between
+  a frame and a corner. You can change that width. A join right on an outside corner counts too. A
+  piece that lies wholly inside one opening doesn't, since no paper hangs there. Nor does one
+  between two frames or two corners, unless a join bounds it.
 - Lengths are kept in whole millimeters, and inches are shown to the nearest sixteenth. While you
   measure in inches, an opening that reaches the corner or the ceiling by the tape is moved or
   resized by up to 2 mm, so that it does in the plan too.

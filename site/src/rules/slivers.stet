@@ -19,7 +19,8 @@ pub data Obstacle {
   top: Int,
 }
 
-// A piece of `column` that's only `width` wide, between an obstacle and the column's own edge.
+// A piece of `column` that's only `width` wide, between an obstacle and the column's own edge,
+// or between a frame and a corner.
 pub data Sliver { obstacle: Obstacle, column: Column, width: Int }
 
 // The position of its left edge.
@@ -56,7 +57,10 @@ fn sliver_at(job: Job, columns: [Column], obstacle: Obstacle) -> Sliver? {
 
   inside = if obstacle.side == :left { at - 1 } else { at }
   column = columns[columns.partition_point(column => column.to <= inside)]
-  width = if obstacle.side == :left { at - column.from } else { column.to - at }
+  var width = if obstacle.side == :left { at - column.from } else { column.to - at }
+
+  // A frame that's close to a corner leaves a ribbon between them, wherever the joins fall.
+  if obstacle.cause is :frame(_) and obstacle.reach > 0 { width = min(width, obstacle.reach) }
 
   // If the wall ends before the column does, it's for the next corner to report.
   if width < job.sliver_width and width <= obstacle.reach {
