@@ -60,6 +60,8 @@ test "a long order isn't cut off at the end of a page" {
 
 test "a corner is measured from the strip's own edge, before the seam has trimmed it" {
   // The last strip to the left runs from 1700, and is trimmed at 1900.
-  expect column_of(open_with(two_walls(0).with_seam(1900)), 5).last()
-    == "Hang to the left of strip 7. It turns an inside corner 30 cm from its left edge. Trim 20 cm off its left side at the finishing seam."
+  tab = open_with(two_walls(0).with_seam(1900))
+  expect column_of(tab, 4).last() == "190 cm along A, once trimmed"
+  expect column_of(tab, 5).last()
+    == "Hang to the left of strip 7. It turns an inside corner 30 cm from its left edge, before trimming. Trim 20 cm off its left side at the finishing seam."
 }
