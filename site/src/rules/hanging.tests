@@ -7,11 +7,15 @@ fn job_for(seed: Int, is_on_grid: Bool) -> Job {
   job
 }
 
+fn read_millimeters(text: Str) -> Int {
+  helpers.read_length(text).to_int() else panic("it's a real number")
+}
+
 // Reads a place such as "49 cm along 2" as a distance round the room.
 fn read_place(job: Job, text: Str) -> Int {
   (length, some(name)) = text.cut_text(" along ") else panic("“{text}” has no wall")
-  wall = name.to_int() else panic("the walls are named by their numbers")
-  along = helpers.read_length(length).to_int() else panic("it's a real number")
+  wall = name.cut(',').0.to_int() else panic("the walls are named by their numbers")
+  along = read_millimeters(length)
   expect 0 <= along < job.room.walls[wall].width
   job.room.walls[..wall].sum(before => before.width) + along
 }
@@ -121,6 +125,27 @@ test "each corner and each opening that a strip meets is mentioned" (seed: Int, 
     expect figures(step.how, "It turns an ", " from its left edge")
       == corners.sorted().map(((at, corner)) => "{corner} corner {job.units.show(at)}")
     expect Set.of(figures(step.how, "Trim round the ", ".")) == Set.of(trims)
+  }
+}
+
+// This has only the strip's own row to go by, as the decorator has.
+test "a strip that's placed as its row says has its motif and its corners where they belong" (
+  seed: Int,
+  is_on_grid: Bool,
+) {
+  job = job_for(seed, is_on_grid)
+  planned = Plan(job)
+  for i, step in steps(planned, []) {
+    trimmed = figures(step.how, "Trim ", " off its left side").sum(read_millimeters)
+    given = read_place(job, step.place)
+    roll_edge = if step.place.ends_with(", once trimmed") { given - trimmed } else { given }
+    expect job.from_seam(roll_edge) == planned.strips[i].column.edge.floor_mod(job.room.perimeter())
+
+    for note in step.how.split_text(". ") {
+      distance = figures(note, " corner ", " from its left edge").first() else continue
+      edge = if note.contains("before trimming") { roll_edge } else { given }
+      expect job.room.spot_at(edge + read_millimeters(distance)).along == 0
+    }
   }
 }
 
