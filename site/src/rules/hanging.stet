@@ -1,12 +1,13 @@
 // The instructions for hanging each strip.
 import fields
 import ./job { Job }
+import ./layout { Column }
 import ./plan { Plan, holes_from_seam }
 import ./room { Hole }
 import ./slivers { Sliver }
 import ./strips { Strip }
 
-// `place` is where the strip's left edge goes.
+// `place` is where the strip's left edge goes. If the seam trims that edge, the row says so.
 pub data Step { strip: Int, roll: Int, length: Text, place: Text, how: Text, has_sliver: Bool }
 
 pub Step is fields.Fields
@@ -25,11 +26,16 @@ pub fn steps(plan: Plan, slivers: [Sliver]) -> List<Step> {
       strip: strip.number,
       roll: cut.roll,
       length: job.units.show(strip.length),
-      place: job.describe(job.seam_position() + strip.column.from),
+      place: place_of(job, strip.column),
       how: notes.join(" "),
       has_sliver: slivers.any(sliver => is_part_of(sliver, strip)),
     }
   })
+}
+
+fn place_of(job: Job, column: Column) -> Text {
+  place = job.describe(job.seam_position() + column.from)
+  if column.edge < column.from { "{place}, once trimmed" } else { place }
 }
 
 fn is_part_of(sliver: Sliver, strip: Strip) -> Bool {
@@ -72,6 +78,7 @@ fn opening_notes(holes: [Hole], strip: Strip) -> List<Text> {
 
 fn corner_notes(plan: Plan, strip: Strip) -> List<Text> {
   (job, column) = (plan.job, strip.column)
+  edge = if column.edge < column.from { "its left edge, before trimming" } else { "its left edge" }
   List
     .filled_by(
       job.room.walls.size,
@@ -80,7 +87,7 @@ fn corner_notes(plan: Plan, strip: Strip) -> List<Text> {
     .filter(((at, _)) => column.from < at < column.to)
     .sorted_by(((at, _)) => at)
     .map(((at, corner)) => {
-      "It turns an {corner.name} corner {job.units.show(at - column.edge)} from its left edge."
+      "It turns an {corner.name} corner {job.units.show(at - column.edge)} from {edge}."
     })
 }
 

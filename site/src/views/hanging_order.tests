@@ -17,7 +17,7 @@ test "the small room's hanging order, worked out by hand" {
   expect column_of(tab, 3)[2..5] == ["250 cm", "50 cm", "250 cm"]
   expect column_of(tab, 4) == [
     "103 cm along A", "153 cm along A", "3 cm along B", "53 cm along B", "103 cm along B",
-    "153 cm along B", "53 cm along A", "3 cm along A", "0 cm along A",
+    "153 cm along B", "53 cm along A", "3 cm along A", "0 cm along A, once trimmed",
   ]
 
   expect column_of(tab, 5) == [
