@@ -28,6 +28,10 @@ test "anything doubtful is refused" {
   expect Units.metric.read(text) is none
 }
 
+test "a second part that can't be meant as it would be read is refused" {
+  expect Units.metric.read(each("53cm5", "2m450", "53 cm 53 cm", `6" 8'`)) is none
+}
+
 test "what's shown reads back" (length: u16) {
   expect Units.metric.read(Units.metric.show(length)) == Int(length)
   in_inches = Units.imperial.read(Units.imperial.show(length)) else panic("it doesn't read")
