@@ -32,6 +32,17 @@ test "a second part that can't be meant as it would be read is refused" {
   expect Units.metric.read(each("53cm5", "2m450", "53 cm 53 cm", `6" 8'`)) is none
 }
 
+test "whatever follows a whole number of some unit, the length is within one more of it" (
+  units: Units,
+  count: u8,
+  rest: u8,
+) {
+  (unit, size) = each(("mm", 1.0), ("cm", 10.0), ("m", 1000.0), ("in", 25.4), ("ft", 304.8))
+  if units.read("{count} {unit} {rest} {each("", "mm", "cm", "m", "in", "ft")}") is some(length) {
+    expect (F64(count) * size).floor() <= F64(length) <= ((F64(count) + 1.0) * size).ceil()
+  }
+}
+
 test "what's shown reads back" (length: u16) {
   expect Units.metric.read(Units.metric.show(length)) == Int(length)
   in_inches = Units.imperial.read(Units.imperial.show(length)) else panic("it doesn't read")
