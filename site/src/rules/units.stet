@@ -41,15 +41,17 @@ fn tape_inches(length: Int) -> Text {
   if marks < 16 { "{above}/{below}" } else { "{marks / 16} {above}/{below}" }
 }
 
-// Reads a length such as "245", "2.45 m", "20 1/2" or `8' 6"`, to the nearest millimeter.
+// Reads a length such as "245", "2.45 m", "20 1/2" or `8' 6"`, to the nearest millimeter. Each
+// part has to be less than one of the unit before it, since nobody means 58 cm by "53cm5".
 pub fn Units.read(self, text: Str) -> Int? {
-  var total = 0.0, amount: F64? = none
+  var total = 0.0, amount: F64? = none, last_unit: F64? = none
   var usual_unit = if self == :metric { 10.0 } else { millimeters_per_inch }
   pieces = split_numbers_from_words(text.lower_ascii())
   if pieces.is_empty() { return none }
   for piece in pieces {
     if millimeters_in(piece) is some(unit) {
-      total += (try amount.take()) * unit
+      total += try part_of(try amount.take(), unit, last_unit)
+      last_unit = unit
 
       // A bare number after meters is in centimeters, and one after feet is in inches.
       usual_unit = if piece.ends_with("m") { 10.0 } else { millimeters_per_inch }
@@ -61,7 +63,12 @@ pub fn Units.read(self, text: Str) -> Int? {
     }
   }
 
-  (total + (amount else 0.0) * usual_unit).round().to_int()
+  total += try part_of(amount else 0.0, usual_unit, last_unit)
+  total.round().to_int()
+}
+
+fn part_of(amount: F64, unit: F64, last_unit: F64?) -> F64? {
+  if last_unit is some(limit) and amount * unit >= limit { none } else { amount * unit }
 }
 
 // A limit that's shown in inches has been rounded, so what's shown for it counts as that limit.
