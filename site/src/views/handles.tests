@@ -1,5 +1,6 @@
 import test_tabs { BrowserTab, css, open_tab }
-import ../pages { enter, open_small_room, seam_of, start_of }
+import ../pages { enter, open_small_room, open_with, seam_of, start_of }
+import ../rules/helpers { two_walls }
 
 with test_tabs
 
@@ -75,6 +76,16 @@ test "the arrow keys take the seam round past the first wall" {
   tab = open_small_room()
   tab.press_in("Finishing seam", "left")
   expect seam_of(tab) == "169 cm along B"
+}
+
+test "the arrow keys stop the seam at a frame, as a drag does" {
+  var job = two_walls(0).with_seam(2290)
+  job.room.walls[1].openings[0].left = 303
+  tab = open_with(job)
+  tab.press_in("Finishing seam", "right")
+  expect seam_of(tab) == "30.3 cm along B"
+  tab.press("right")
+  expect seam_of(tab) == "31.3 cm along B"
 }
 
 test "a change in another tab shows here, and can't be wiped out by Undo" {
