@@ -17,6 +17,13 @@ pub fn moved(job: Job, handle: Handle, right: Int, up: Int, pull: Int) -> Job {
   job.with_motif(position, job.motif_level() + rise)
 }
 
+pub const key_step = 10
+
+// Moves a flag by the arrow keys. The starting strip's flag raises and lowers its motif too.
+pub fn nudged(job: Job, handle: Handle, right: Int, up: Int) -> Job {
+  moved(job, if handle == :strip { :motif } else { handle }, right, up, 0)
+}
+
 // The shorter way round the room from one position to another, which is negative if it's leftward.
 pub fn way_to(room: Room, from: Int, to: Int) -> Int {
   half = room.perimeter() / 2

@@ -1,4 +1,4 @@
-import ./helpers { two_walls }
+import ./helpers { two_walls, uneven_job }
 import ./plan
 import ./room { Offset }
 
@@ -39,4 +39,28 @@ test "a move that's only sideways never raises or lowers the pattern" (
 ) {
   job = Job { ..two_walls(0), motif_height }
   expect main_motif_height(moved(job, handle, right, 0, 30)) == main_motif_height(job)
+}
+
+// A mark that's within a step of another is left out, since a drag can't tell those apart either.
+test "the arrow keys take the seam to each place that a drag snaps it to, and never back" (
+  seed: Int,
+  is_leftward: Bool,
+) {
+  var job = uneven_job(seed), stops = Set<Int>(), traveled = 0
+  room = copy job.room
+  step = if is_leftward { -key_step } else { key_step }
+  while traveled < room.perimeter() + key_step {
+    next = nudged(job, :seam, step, 0)
+    way = way_to(room, job.seam_position(), next.seam_position())
+    expect (way - step).abs() <= key_step / 2
+    stops.add(next.seam_position())
+    (job, traveled) = (next, traveled + way.abs())
+  }
+
+  marks = hiding_marks(room).flat_map(tier => tier.map(mark => mark % room.perimeter()))
+  for mark in marks {
+    expect stops.has(mark) or marks.any(other => 0 < way_to(room, mark, other).abs() <= key_step)
+  }
+
+  expect nudged(job, :seam, 0, key_step).seam_position() == job.seam_position()
 }

@@ -69,7 +69,7 @@ view Flag(handle: Handle, label: Str, plan: Plan, position: Int, children: view(
 
 fn nudge(handle: Handle, event: KeyEvent) {
   if event.ctrl or event.meta or event.alt { return }
-  step = if event.shift { 100 } else { 10 }
+  step = if event.shift { 10 * moves.key_step } else { moves.key_step }
   (right, up) = match event.key {
     "ArrowLeft" => (-step, 0)
     "ArrowRight" => (step, 0)
@@ -79,6 +79,5 @@ fn nudge(handle: Handle, event: KeyEvent) {
   }
 
   event.prevent_default()
-  moving = if handle == :strip { Handle.motif } else { handle }
-  state.set_job(moves.moved(state.saved_job, moving, right, up, 0))
+  state.set_job(moves.nudged(state.saved_job, handle, right, up))
 }
