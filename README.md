@@ -12,7 +12,8 @@ runs in the browser, with no server.
 4. **Print** the picture, with the numbered cutting and hanging orders.
 
 A drag snaps to middles, corners and frames unless Alt is held, and Escape abandons it. The arrow
-keys move either flag by 1 cm, or by 10 with Shift. Lengths may be typed as `245`, `2.45 m`,
+keys move either flag by 1 cm, or by 10 with Shift, and the seam snaps to a corner or a frame
+that it comes within 5 mm of. Lengths may be typed as `245`, `2.45 m`,
 `20 1/2` or `8' 6"`. The job is kept in the browser, and **Save** and **Open** keep others in files.
 **New** and **Open** ask first, unless the job is as it was last saved or opened, or is an example.
 

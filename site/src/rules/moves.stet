@@ -21,7 +21,10 @@ pub const key_step = 10
 
 // Moves a flag by the arrow keys. The starting strip's flag raises and lowers its motif too.
 pub fn nudged(job: Job, handle: Handle, right: Int, up: Int) -> Job {
-  moved(job, if handle == :strip { :motif } else { handle }, right, up, 0)
+  if handle != :seam { return moved(job, :motif, right, up, 0) }
+
+  // The seam has no field to type in, so it mustn't step over a corner or a frame.
+  if right == 0 { job } else { moved(job, :seam, right, 0, key_step / 2) }
 }
 
 // The shorter way round the room from one position to another, which is negative if it's leftward.
