@@ -71,3 +71,12 @@ test "a repeat that divides the strip's length leaves nothing to skip" {
   expect tab.texts(css(".roll li"))[1] == "Strip 2 250 cm Motif 45 cm down."
   expect tab.attribute(css("#wallpaper"), "height") == "500"
 }
+
+test "a free match that starts at the roll's edge can be put back in the middle" {
+  tab = open_paper()
+  tab.type("The main motif is", "Split along the roll's edges")
+  tab.type("Match", "Free match")
+  expect tab.is_visible("The main motif is")
+  tab.type("The main motif is", "In the middle of the roll")
+  expect tab.texts(css(".hanging td:nth-child(4)"))[0] == "100 cm along A"
+}
