@@ -1,5 +1,8 @@
 import test_tabs { BrowserTab, css }
-import ../pages { enter, open_small_room, rolls_to_buy }
+import ../pages { enter, open_small_room, open_with, rolls_to_buy }
+import ../rules/helpers { two_walls }
+import ../rules/paper { Paper }
+import ../rules/plan { Plan }
 
 with test_tabs
 
@@ -79,4 +82,20 @@ test "a free match that starts at the roll's edge can be put back in the middle"
   expect tab.is_visible("The main motif is")
   tab.type("The main motif is", "In the middle of the roll")
   expect tab.texts(css(".hanging td:nth-child(4)"))[0] == "100 cm along A"
+}
+
+test "whatever about the paper changes the plan has a field that shows" {
+  var job = two_walls(0)
+  job.paper.matching = each(Match.all)
+  tab = open_with(job)
+  tab.click("Paper")
+  for (field, changed) in [
+    ("Roll width", Paper { ..job.paper, width: 600 }),
+    ("Roll length", Paper { ..job.paper, length: 4000 }),
+    ("Trimming allowance", Paper { ..job.paper, trim: 70 }),
+    ("Pattern repeat", Paper { ..job.paper, repeat: 430 }),
+    ("The main motif is", Paper { ..job.paper, motif_place: :edge }),
+  ] {
+    expect tab.is_visible(field) == (Plan(Job { ..job, paper: changed }).cuts != Plan(job).cuts)
+  }
 }
