@@ -98,17 +98,17 @@ view PatternForm(job: Job) {
         hint="From one motif to the next, straight down the roll. If the label has two numbers, such as 64/32, it's the larger."
         on.change={state.change(it => it.paper.repeat = value)}
       />
-      <label>
-        "The main motif is"
-        <select
-          value={job.paper.motif_place}
-          on.change={state.change(it => it.paper.motif_place = value)}
-        >
-          <option value="middle">"In the middle of the roll"</option>
-          <option value="edge">"Split along the roll's edges"</option>
-        </select>
-      </label>
     }
+    <label>
+      "The main motif is"
+      <select
+        value={job.paper.motif_place}
+        on.change={state.change(it => it.paper.motif_place = value)}
+      >
+        <option value="middle">"In the middle of the roll"</option>
+        <option value="edge">"Split along the roll's edges"</option>
+      </select>
+    </label>
   </section>
 }
 
