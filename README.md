@@ -44,6 +44,8 @@ which calls none of the planner's functions.
   is right for it, and no two share any paper. They fit wherever in the pattern a roll begins.
   There's a list unless some strip is longer than a roll, less one repeat if the paper has a pattern
   to match.
+- **No drop is pieced together.** Each end of a strip is at the ceiling, at the baseboard, or at an
+  opening that takes up its whole width.
 - **The number of rolls to buy is exactly the number that the cutting list uses.** Each cut is
   listed under its own roll, no roll is listed empty, and what's said to be left on one isn't needed
   for a strip ([cutting_order.stet](site/src/rules/cutting_order.stet)).

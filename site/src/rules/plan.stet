@@ -38,6 +38,10 @@ pub type Plan {
   claim every strip in @strips {
     strip.length == strip.top - strip.bottom + 2 * @job.paper.trim
   }
+  // No drop is pieced together from two shorter strips, with a join across the wall.
+  claim every strip in @strips {
+    strips.is_whole_drop(@job.room.height, holes_from_seam(@job), strip)
+  }
   claim if @cuts is some(cuts) {
     is_permutation(cuts.map(cut => cut.strip), @strips) and cutting.can_be_cut(@job.paper, cuts)
   }

@@ -46,6 +46,12 @@ pub spec fn is_papered(height: Int, column: Column, holes: [Hole], strips: [Stri
   }
 }
 
+// Each end of the strip is at the ceiling, the baseboard or an opening that takes its whole width.
+pub spec fn is_whole_drop(height: Int, holes: [Hole], strip: Strip) -> Bool {
+  (strip.top == height or is_open(holes, strip.column, strip.top))
+    and (strip.bottom == 0 or is_open(holes, strip.column, strip.bottom - 1))
+}
+
 // Of any two strips, one is wholly to the side of the other, or wholly above it.
 pub spec fn are_apart(strips: [Strip]) -> Bool {
   every later in 0..strips.size {
@@ -70,6 +76,7 @@ pub fn plan_strips(paper: Paper, height: Offset, columns: [Column], holes: [Hole
   proved require every hole in holes { hole.bottom < hole.top }
   claim are_apart(result)
   claim every strip in result { 0 <= strip.bottom and strip.top <= height }
+  claim every strip in result { is_whole_drop(height, holes, strip) }
   claim every i, strip in result { strip.number == i + 1 }
   claim every strip in result {
     columns.has(strip.column) and is_true_to_column(paper, strip)
@@ -117,6 +124,13 @@ fn spans_to_paper(height: Offset, column: Column, holes: [Hole]) -> List<Span> {
   claim if every hole in holes { hole.bottom < hole.top } {
     every later in 0..result.size {
       every earlier in 0..later { result[later].top <= result[earlier].bottom }
+    }
+  }
+
+  claim if every hole in holes { hole.bottom < hole.top } {
+    every span in result {
+      (span.top == height or is_open(holes, column, span.top))
+        and (span.bottom == 0 or is_open(holes, column, span.bottom - 1))
     }
   }
 
