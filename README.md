@@ -12,10 +12,11 @@ runs in the browser, with no server.
 4. **Print** the picture, with the numbered cutting and hanging orders.
 
 A drag snaps to middles, corners and frames unless Alt is held, and Escape abandons it. The arrow
-keys move either flag by 1 cm, or by 10 with Shift, and the seam snaps to a corner or a frame
-that it comes within 5 mm of. Lengths may be typed as `245`, `2.45 m`,
-`20 1/2` or `8' 6"`. The job is kept in the browser, and **Save** and **Open** keep others in files.
-**New** and **Open** ask first, unless the job is as it was last saved or opened, or is an example.
+keys move either flag by 1 cm, or by 10 with Shift, and then the seam snaps from within 5 mm.
+Lengths may be typed as `245`, `2.45 m`, `20 1/2` or `8' 6"`.
+
+The job is kept in the browser, and **Save** and **Open** keep others in files. **New** and **Open**
+ask before they replace it, unless it's an untouched example or has just been saved or opened.
 
 It's written in Stet, whose pages are experimental. It has only been tried in Chromium.
 
@@ -23,6 +24,19 @@ It's written in Stet, whose pages are experimental. It has only been tried in Ch
     stet prove
     stet test
     stet release        # writes the site to site/dist
+
+## Open questions for the owner
+
+- **Should lengths be kept more finely than in millimeters?** Each that's typed in inches is rounded
+  by up to 0.5 mm, and that can cost rolls. A 104 in wall with 2 in allowances is just three repeats
+  of 36 in, but comes out 2 mm over, so a repeat is skipped after each strip. Four bare walls then
+  take 14 rolls, where an allowance of 1 15/16 in gives 9. The error in a roll's width adds up too:
+  with 21 in, the 28th join is 11 mm from where it's listed. A unit of 1/80 mm would be exact for
+  both, but would change every saved job and file.
+- **Should it search for the fewest rolls?** It takes one too many in about 3 to 5 rooms in 100.
+- **Should it allow for an overlap at inside corners,** or use a trimmed-off piece again? It does
+  neither, and adds no spare, so a roll may be planned to its last centimeter.
+- **Should a narrow piece between two frames be a sliver?** It's only one if a join bounds it.
 
 ## The rules that it keeps
 
@@ -91,8 +105,11 @@ at run time, when it's typed or a saved job is read.
 - Lengths are kept in whole millimeters, and inches are shown to the nearest sixteenth. While you
   measure in inches, an opening that reaches the corner or the ceiling by the tape is moved or
   resized by up to 2 mm, so that it does in the plan too.
-- A room has up to 24 walls of up to 20 m, with 8 openings in each. The very largest take a few
-  seconds to plan.
+- A room has up to 24 walls of up to 20 m, with 8 openings in each. The time to plan it grows with
+  the square of the number of strips. A few thousand take some seconds. The most, about 21,000, keep
+  the page from opening for over half a minute, at each visit.
+- A measurement is kept once it's entered or its field is left. A browser that crashes may lose the
+  last minute's changes.
 
 ## The code
 
@@ -102,8 +119,8 @@ at run time, when it's typed or a saved job is read.
 - site/src/state.stet has the open job, its history and the drag that's under way.
 - site/src/views has the parts of the page, with their styles and tests beside them.
 
-It uses Stet's look, icons, tabs, menus, toasts, shortcuts, file button, data table and undo. It
-leaves out three parts that might have fitted:
+It uses Stet's look, icons, tabs, menus, dialog, toasts, shortcuts, file button, data table and undo.
+It leaves out three parts that might have fitted:
 
 - extra/zoomable pans by dragging and by the arrow keys, which here move the strips. A long room
   scrolls sideways instead.
