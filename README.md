@@ -119,8 +119,8 @@ at run time, when it's typed or a saved job is read.
 - site/src/state.stet has the open job, its history and the drag that's under way.
 - site/src/views has the parts of the page, with their styles and tests beside them.
 
-It uses Stet's look, icons, tabs, menus, dialog, toasts, shortcuts, file button, data table and undo.
-It leaves out three parts that might have fitted:
+It uses Stet's look, icons, tabs, menus, dialog, toasts, shortcuts, file button, data table and
+undo. It leaves out three parts that might have fitted:
 
 - extra/zoomable pans by dragging and by the arrow keys, which here move the strips. A long room
   scrolls sideways instead.
