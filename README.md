@@ -33,10 +33,6 @@ It's written in Stet, whose pages are experimental. It has only been tried in Ch
   take 14 rolls, where an allowance of 1 15/16 in gives 9. The error in a roll's width adds up too:
   with 21 in, the 28th join is 11 mm from where it's listed. A unit of 1/80 mm would be exact for
   both, but would change every saved job and file.
-- **Should it search for the fewest rolls?** It takes one too many in about 3 to 5 rooms in 100.
-- **Should it allow for an overlap at inside corners,** or use a trimmed-off piece again? It does
-  neither, and adds no spare, so a roll may be planned to its last centimeter.
-- **Should a narrow piece between two frames be a sliver?** It's only one if a join bounds it.
 
 ## The rules that it keeps
 
@@ -89,10 +85,19 @@ at run time, when it's typed or a saved job is read.
   in 119. All that's proved is that it takes the better of the two orders that it tries.
 - The suggestions, reading and writing lengths, and all else that the page draws, saves and does.
 
+## The fewest rolls
+
+- The cutting list takes the fewest rolls that the rules for cutting allow, for the strips as you've
+  placed them. One repeat of each roll is still set aside, and the motif and the seam aren't moved.
+- Two quick orders are tried first, and the better one is kept unless a search saves a roll.
+- If a job is too large to settle promptly, it keeps that quick order, and the page says "Fewer rolls
+  may be possible." beside the count and in print.
+- The same job always gives the same list, however fast the computer is.
+
 ## What it takes for granted
 
 - Nobody knows where in the pattern a roll begins, so one repeat of each is set aside. No spare roll
-  is added for mistakes.
+  is added for mistakes, so a roll may be planned to its last centimeter.
 - The walls form a closed ring and have one height. The pattern carries on round each corner, so the
   small overlap that a crooked corner needs isn't counted. Nor is paper for a window's reveals.
 - Every strip is cut at the roll's full width, and a piece that's trimmed off isn't used again. A
