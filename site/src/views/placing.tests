@@ -1,6 +1,8 @@
 import test_tabs { css, open_tab, role }
 import ../pages { open_small_room, open_with, seam_of, start_of }
+import ../rules/examples
 import ../rules/helpers { two_walls }
+import ../rules/room { Opening }
 
 with test_tabs
 
@@ -66,4 +68,34 @@ test "a length that won't do is explained, and the last good one is kept" {
 // 1440 cm is 9 more than 27 widths, and an odd number of widths leaves a half drop out of step.
 test "the example misses both ways" {
   expect open_tab("/").has_text(css("#seam-status"), "by 9 cm sideways and 32 cm in height.")
+}
+
+// The window on the right was entered first.
+fn two_windows() -> Job {
+  var job = examples.bare_room()
+  window = Opening { kind: :window, left: 2400, width: 1000, bottom: 800, height: 1200 }
+  job.room.walls[0].openings = [window, Opening { ..window, left: 600 }]
+  job
+}
+
+test "two windows on one wall are numbered from the left, until one is removed" {
+  tab = open_with(two_windows())
+  tab.click("Center on window 1 on Wall 1")
+  expect start_of(tab) == "110 cm along Wall 1"
+  expect tab.has_text(css("#motif-status"), "It's centered on window 1 on Wall 1.")
+  tab.click("Over window 2 on Wall 1")
+  expect seam_of(tab) == "290 cm along Wall 1"
+  tab.click("Measure Wall 1")
+  tab.click(css(`[aria-label="Opening 1"] button`))
+  tab.click("Motif & seam")
+  expect tab.is_visible("Center on the window") and tab.is_visible("Over the window")
+}
+
+test "a sliver says which of two windows it's beside, on the screen and in print" {
+  // There are joins at 2360 and 3420.
+  tab = open_with(two_windows().with_motif(2625, 1600))
+  beside_second = "4 cm to the left of window 2 on Wall 1"
+  expect tab.texts(css(".slivers li")).has(beside_second)
+  tab.set_printing(true)
+  expect tab.has_text(css(".print-heading"), beside_second)
 }
