@@ -1,8 +1,9 @@
+import random
 import test_tabs { css, open_tab, role }
 import ../pages { open_small_room, open_with, seam_of, start_of }
 import ../rules/examples
 import ../rules/helpers { two_walls }
-import ../rules/room { Opening }
+import ../rules/room { Opening, OpeningKind }
 
 with test_tabs
 
@@ -98,4 +99,75 @@ test "a sliver says which of two windows it's beside, on the screen and in print
   expect tab.texts(css(".slivers li")).has(beside_second)
   tab.set_printing(true)
   expect tab.has_text(css(".print-heading"), beside_second)
+}
+
+// There are few places for an opening, so that edges often tie. The widest don't always fit.
+fn crowded_job(seed: Int) -> Job {
+  var rng = random.new(seed), job = examples.bare_room()
+  for edit wall in job.room.walls {
+    wall.openings = List.filled_by(rng.below(5), _ => Opening {
+      kind: OpeningKind.all[rng.below(3)],
+      left: 200 + 700 * rng.below(3),
+      width: 600 + 700 * rng.below(3),
+      bottom: 1200 * rng.below(2),
+      height: 1000,
+    })
+  }
+
+  Job { ..job, sliver_width: 300 }
+}
+
+// An opening with what it should be called on a button, and in the list of slivers.
+data Named { kind: OpeningKind, left: Int, right: Int, bottom: Int, name: Text, full_name: Text }
+
+fn name_openings(job: Job) -> List<Named> {
+  var named = List<Named>()
+  for index, wall in job.room.walls {
+    for kind in OpeningKind.all {
+      alike = wall.openings.filter(it => it.kind == kind and job.room.has_space_for(wall, it))
+      is_only = job.room.holes().count(it => it.kind == kind) == 1
+      for i, opening in alike.sorted_by(it => (it.left, it.bottom)) {
+        left = job.room.start_of(index) + opening.left
+        which = if alike.size > 1 { "{kind.name} {i + 1}" } else { "the {kind.name}" }
+        full_name = "{which} on Wall {index + 1}"
+        name = if is_only { which } else { full_name }
+        (right, bottom) = (left + opening.width, opening.bottom)
+        named.push(Named { kind, left, right, bottom, name, full_name })
+      }
+    }
+  }
+
+  named
+}
+
+test "each opening has a name of its own, which is used wherever it's mentioned" (seed: Int) {
+  job = crowded_job(seed)
+  named = name_openings(job)
+  expect Set.of(named.map(it => it.name)).size == named.size
+
+  focuses = advice.focuses(job).filter(it => not it.name.starts_with("Wall"))
+  expect focuses.map(it => (it.name, it.position)).sorted()
+    == named.filter(it => it.kind != :door).map(it => (it.name, (it.left + it.right) / 2)).sorted()
+
+  hideouts = advice.hideouts(job.room).filter(it => it.name.starts_with("Over"))
+  expect hideouts.map(it => (it.name, it.position)).sorted()
+    == named
+      .filter(it => it.kind != :fireplace)
+      .map(it => ("Over {it.name}", (it.left + it.right) / 2))
+      .sorted()
+
+  for opening in named {
+    aim = advice.nearest_focus(job.with_motif(opening.left, 0))
+    expect aim.name.starts_with("Wall")
+      or named.any(it => (it.name, (it.left + it.right) / 2) == (aim.name, aim.position))
+  }
+
+  for sliver in slivers.find_slivers(job).filter(it => it.obstacle.cause is :frame(_)) {
+    line = sliver.obstacle
+    expect named.any(it => {
+      describe_sliver(job, sliver).ends_with(" of {it.full_name}")
+        and it.bottom == line.bottom
+        and line.position == if line.side == :left { it.left } else { it.right }
+    })
+  }
 }
