@@ -15,6 +15,9 @@ A drag snaps to middles, corners and frames unless Alt is held, and Escape aband
 keys move either flag by 1 cm, or by 10 with Shift, and then the seam snaps from within 5 mm.
 Lengths may be typed as `245`, `2.45 m`, `20 1/2` or `8' 6"`.
 
+Where a wall has several openings of one kind that fit, they're numbered from the left, as in
+"window 2 on Wall 1". If left edges tie, the lower comes first, and then the one entered first.
+
 The job is kept in the browser, and **Save** and **Open** keep others in files. **New** and **Open**
 ask before they replace it, unless it's an untouched example or has just been saved or opened.
 

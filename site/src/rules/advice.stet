@@ -11,7 +11,7 @@ pub data Focus { name: Text, position: Int }
 // An opening is called by its kind, and by its wall too if there are others like it.
 fn name_of(room: Room, hole: Hole) -> Text {
   is_only = room.holes().count(other => other.kind == hole.kind) == 1
-  if is_only { "the {hole.kind.name}" } else { "the {hole.kind.name} on {room.name_of(hole.wall)}" }
+  if is_only { "the {hole.kind.name}" } else { room.name_opening(hole.wall, hole.kind, hole.number) }
 }
 
 fn focus_on(room: Room, hole: Hole) -> Focus {

@@ -42,6 +42,8 @@ pub data Spot { wall: Size, along: Offset }
 pub data Hole {
   kind: OpeningKind,
   wall: Size,
+  // It only has one if its wall has others of its kind that fit.
+  number: Int? = none,
   left: Distance,
   right: Distance,
   bottom: Offset,
@@ -107,12 +109,13 @@ pub fn Room.holes(self) -> List<Hole> {
 
   var holes = List<Hole>()
   for index, wall in @walls {
-    for opening in wall.openings {
+    for at, opening in wall.openings {
       if not @has_space_for(wall, opening) { continue }
       left = @start_of(index) + opening.left
       holes.push(Hole {
         kind: opening.kind,
         wall: index,
+        number: @number_of(wall, at),
         left,
         right: left + opening.width,
         bottom: opening.bottom,
@@ -122,6 +125,25 @@ pub fn Room.holes(self) -> List<Hole> {
   }
 
   holes
+}
+
+// Openings are numbered from the left. A tie goes to the lower, and then to the one entered first.
+fn Room.number_of(self, wall: Wall, at: Size) -> Int? {
+  own = wall.openings[at]
+  var alike = 0, earlier = 0
+  for i, other in wall.openings {
+    if other.kind != own.kind or not @has_space_for(wall, other) { continue }
+    alike += 1
+    if (other.left, other.bottom, i) < (own.left, own.bottom, at) { earlier += 1 }
+  }
+
+  if alike > 1 { earlier + 1 } else { none }
+}
+
+// Gives a name such as "the door on Wall 1" or "window 2 on Wall 1".
+pub fn Room.name_opening(self, wall: Size, kind: OpeningKind, number: Int?) -> Text {
+  which = if number is some(it) { "{kind.name} {it}" } else { "the {kind.name}" }
+  "{which} on {@name_of(wall)}"
 }
 
 pub fn Hole.center(self) -> Int { (@left + @right) / 2 }

@@ -11,6 +11,8 @@ pub type Side = left | right
 // `wall` goes on to that side, and `bottom` and `top` are the heights between which the line runs.
 pub data Obstacle {
   cause: Cause,
+  // For a frame, the number that its opening has.
+  number: Int? = none,
   position: Int,
   side: Side,
   wall: Size,
@@ -102,6 +104,7 @@ fn frames(job: Job, holes: [Hole]) -> List<Obstacle> {
     end = start + job.room.walls[hole.wall].width
     left = Obstacle {
       cause: :frame(hole.kind),
+      number: hole.number,
       position: hole.left,
       side: :left,
       wall: hole.wall,

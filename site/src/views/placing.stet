@@ -136,7 +136,10 @@ pub fn describe_sliver(job: Job, sliver: Sliver) -> Text {
   match obstacle.cause {
     :corner(_) if sliver.width == 0 => "A join right on the outside corner at the left of {wall}"
     :corner(corner) => "{width} by the {corner.name} corner at the {end} of {wall}"
-    :frame(kind) => "{width} to the {obstacle.side.name} of the {kind.name} on {wall}"
+    :frame(kind) => {
+      opening = job.room.name_opening(obstacle.wall, kind, obstacle.number)
+      "{width} to the {obstacle.side.name} of {opening}"
+    }
     :seam => "{width} to the {obstacle.side.name} of the finishing seam"
   }
 }
