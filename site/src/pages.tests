@@ -23,4 +23,10 @@ pub fn enter(tab: BrowserTab, field: Str, text: Str) {
   tab.press("enter")
 }
 
+// Opens a file that has this text.
+pub fn open_text(tab: BrowserTab, text: Str) {
+  tab.add_file("job.json", "application/json", text.bytes)
+  tab.type(css("input[type=file]"), "job.json")
+}
+
 pub fn rolls_to_buy(tab: BrowserTab) -> Text { tab.texts(css(".to-buy strong")).join("") }

@@ -1,14 +1,9 @@
 import json
 import test_tabs { BrowserTab, css, open_tab, role }
-import ../pages { enter, open_small_room, rolls_to_buy }
+import ../pages { enter, open_small_room, open_text, rolls_to_buy }
 import ../rules/helpers { two_walls }
 
 with test_tabs
-
-fn open_text(tab: BrowserTab, text: Str) {
-  tab.add_file("job.json", "application/json", text.bytes)
-  tab.type(css("input[type=file]"), "job.json")
-}
 
 test "a new room is ready to be measured, and Undo brings back the old one" {
   tab = open_small_room()

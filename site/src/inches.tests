@@ -1,0 +1,91 @@
+// Rooms that are measured in inches, typed in as a decorator would and read back from the page.
+import test_tabs { BrowserTab, css, open_tab }
+import ./pages { enter, open_text, rolls_to_buy }
+
+with test_tabs
+
+// Four bare walls, with the motif centered on the first, and a straight match of 36 in.
+fn type_room(long: Str, short: Str, height: Str, roll_width: Str) -> BrowserTab {
+  tab = open_tab("/")
+  tab.click("New")
+  tab.click("Four bare walls")
+  tab.type("Measure in", "Inches")
+  enter(tab, "Height to paper", height)
+  for i, width in [long, short, long, short] {
+    tab.click("Choose Wall {i + 1}")
+    enter(tab, "Wall's width", width)
+  }
+
+  tab.click("Paper")
+  tab.type("Match", "Straight match")
+  enter(tab, "Roll width", roll_width)
+  enter(tab, "Roll length", "33'")
+  enter(tab, "Pattern repeat", "36")
+  enter(tab, "Trimming allowance", "2")
+  tab.click("Motif & seam")
+
+  // The motif starts 2 m along Wall 3, and this takes it to Wall 1.
+  for _ in 0..70 { tab.press_in("Starting strip", "shift+left") }
+  tab.click("Center on Wall 1")
+  tab
+}
+
+fn place_of(tab: BrowserTab, strip: Int) -> Text {
+  tab.texts(css(".hanging td:nth-child(4)"))[strip - 1]
+}
+
+fn how_to_hang(tab: BrowserTab, strip: Int) -> Text {
+  tab.texts(css(".hanging td:nth-child(5)"))[strip - 1]
+}
+
+fn skips(tab: BrowserTab) -> List<Text> {
+  tab.texts(css(".roll li small")).filter_map(it => it.cut_text(" Motif").1.map(_ => it.cut('.').0))
+}
+
+fn expect_three_repeats(tab: BrowserTab) {
+  expect tab.texts(css(".roll .length")) == List.filled(26, Text("108 in"))
+  expect skips(tab).is_empty() and rolls_to_buy(tab) == "9"
+  expect place_of(tab, 1) == "61 1/2 in along Wall 1"
+  expect place_of(tab, 23) == "115 1/2 in along Wall 4"
+  expect how_to_hang(tab, 23).contains("Trim 16 1/2 in off its right side")
+  expect tab.has_text(css("#seam-status"), "The pattern misses by 3 in sideways.")
+}
+
+test "a strip of just three repeats needs no skip, after switching units, a reload or a file" {
+  set_time_limit(120s)
+  tab = type_room("144", "120", "104", "21")
+  expect_three_repeats(tab)
+  tab.click("Room")
+  tab.type("Measure in", "Centimeters")
+  tab.type("Measure in", "Inches")
+  tab.click("Motif & seam")
+  expect_three_repeats(tab)
+  tab.reload()
+  expect_three_repeats(tab)
+  tab.click("Save")
+  other = open_tab("/", browser: "other")
+  open_text(other, tab.downloads()[0].text())
+  expect_three_repeats(other)
+}
+
+test "the last quarter inch of a room takes a strip, and a roll" {
+  set_time_limit(120s)
+  tab = type_room("153", "116", "97", "20 1/2")
+  expect tab.texts(css(".roll .length")) == List.filled(28, Text("101 in"))
+  expect skips(tab) == List.filled(18, Text("Skip 7 in")) and rolls_to_buy(tab) == "10"
+  expect place_of(tab, 24) == "115 3/4 in along Wall 4"
+  expect how_to_hang(tab, 24).starts_with("Sliver")
+  expect tab.texts(css(".slivers li")).has("1/4 in by the inside corner at the right of Wall 4")
+}
+
+test "three strips of 9 ft use up an American double roll exactly" {
+  set_time_limit(120s)
+  tab = type_room("144", "120", "104", "21")
+  tab.click("Paper")
+  tab.click("American double roll")
+  tab.type("Match", "Free match")
+  expect (tab.value("Roll width"), tab.value("Roll length")) == ("27", "324")
+  expect tab.texts(css(".roll .length")) == List.filled(21, Text("108 in"))
+  expect tab.texts(css(".spare")) == List.filled(7, Text("perhaps nothing left"))
+  expect rolls_to_buy(tab) == "7"
+}
