@@ -67,3 +67,16 @@ test "every length up to the longest roll is written as a tape would read it" {
       .first_where(length => not reads_as(units.show(length), length))
     is none
 }
+
+// Eighty sixteenths of an inch are 127 mm.
+test "whole sixteenths and whole millimeters count as exactly that" (units: Units, count: u16) {
+  one_mm = units.read("1 mm") else panic("it's a length")
+  expect units.read("{count} mm") == count * one_mm
+  for text in [
+    "{count / 16} {count % 16}/16 in",
+    "{count / 192}' {count % 192 / 16} {count % 16}/16",
+    "{(F64(count) / 16.0).to_fixed(4)} in",
+  ] {
+    expect units.read(text).map(length => 80 * length) == 127 * one_mm * count
+  }
+}
