@@ -6,6 +6,7 @@ import ./rules/inches
 import ./rules/job { Job }
 import ./rules/moves { Handle }
 import ./rules/plan { Plan }
+import ./rules/scale { in_mm, mm }
 import ./rules/slivers
 
 // How near, in pixels, a handle has to come to a landmark to snap to it.
@@ -78,14 +79,15 @@ pub fn grab(handle: Handle, event: PointerEvent) {
 pub fn drag_to(event: PointerEvent) {
   some(Drag { handle, pointer, x, y, .. }) = @drag else return
   if pointer != event.id { return }
-  scale = F64(@saved_job.room.perimeter()) / event.width
-  right = millimeters((event.client_x - x) * scale)
-  up = millimeters((y - event.client_y) * scale)
-  pull = if event.alt { 0 } else { millimeters(snap_pixels * scale) }
+  per_pixel = in_mm(@saved_job.room.perimeter()) / event.width
+  right = millimeters((event.client_x - x) * per_pixel)
+  up = millimeters((y - event.client_y) * per_pixel)
+  pull = if event.alt { 0 } else { millimeters(snap_pixels * per_pixel) }
   @drag = Drag { handle, pointer, x, y, job: moves.moved(@saved_job, handle, right, up, pull) }
 }
 
-fn millimeters(length: F64) -> Int { length.round().to_int_clamped(-1_000_000, 1_000_000) }
+// A drag moves things by whole millimeters.
+fn millimeters(count: F64) -> Int { count.round().to_int_clamped(-1_000_000, 1_000_000) * mm }
 
 pub fn drop(event: PointerEvent) {
   if @drag?.pointer == event.id { set_job(@current_job) }

@@ -2,6 +2,7 @@
 // slide the strips to be rid of slivers.
 import ./job { Job }
 import ./room { Hole, Room }
+import ./scale { mm }
 import ./slivers
 import ./strips
 
@@ -11,7 +12,11 @@ pub data Focus { name: Text, position: Int }
 // An opening is called by its kind, and by its wall too if there are others like it.
 fn name_of(room: Room, hole: Hole) -> Text {
   is_only = room.holes().count(other => other.kind == hole.kind) == 1
-  if is_only { "the {hole.kind.name}" } else { room.name_opening(hole.wall, hole.kind, hole.number) }
+  if is_only {
+    "the {hole.kind.name}"
+  } else {
+    room.name_opening(hole.wall, hole.kind, hole.number)
+  }
 }
 
 fn focus_on(room: Room, hole: Hole) -> Focus {
@@ -79,7 +84,7 @@ fn frames_to_hide_by(room: Room) -> List<Hole> {
 // Sliding every strip this far to the right leaves this many slivers.
 pub data Slide { right: Int, slivers: Int }
 
-const slide_step = 5
+const slide_step = 5 * mm
 
 // Finds the shortest slide that leaves the fewest slivers, if that's fewer than there are now.
 // Half a width each way reaches every arrangement of the joins.

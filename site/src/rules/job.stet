@@ -4,9 +4,10 @@ import ./look { Colorway, Design }
 import ./measured
 import ./paper { Paper }
 import ./room { Limits, Offset, Room, Spot, Wall, max_walls }
+import ./scale { mm }
 import ./units { Units }
 
-pub const sliver_widths = Limits { least: 0, most: 300 }
+pub const sliver_widths = Limits { least: 0, most: 300 * mm }
 
 pub type SliverWidth = Int where sliver_widths.least <= it <= sliver_widths.most
 
@@ -20,7 +21,7 @@ pub data Job {
   // The finishing seam, where the pattern doesn't have to match.
   seam: Spot,
   // A piece of paper that's narrower than this is awkward to hang.
-  sliver_width: SliverWidth = 80,
+  sliver_width: SliverWidth = 80 * mm,
   units: Units = :metric,
   design: Design = :pomegranate,
   colorway: Colorway = :forest,
@@ -65,7 +66,7 @@ pub fn Job.with_new_wall(self, index: Size) -> Job {
   require index <= @room.walls.size < max_walls
 
   var room = copy @room
-  room.walls.insert(index, Wall { name: "", width: 2000 })
+  room.walls.insert(index, Wall { name: "", width: 2000 * mm })
   Job { ..self, room, motif: @motif.after_adding(index), seam: @seam.after_adding(index) }
 }
 

@@ -1,6 +1,7 @@
 // What dragging the starting strip, its motif or the finishing seam does to a job.
 import ./job { Job }
 import ./room { Room }
+import ./scale { mm }
 
 // The strip only slides sideways. Its motif can go up and down as well.
 pub type Handle = strip | motif | seam
@@ -17,7 +18,7 @@ pub fn moved(job: Job, handle: Handle, right: Int, up: Int, pull: Int) -> Job {
   job.with_motif(position, job.motif_level() + rise)
 }
 
-pub const key_step = 10
+pub const key_step = 10 * mm
 
 // Moves a flag by the arrow keys. The starting strip's flag raises and lowers its motif too.
 pub fn nudged(job: Job, handle: Handle, right: Int, up: Int) -> Job {

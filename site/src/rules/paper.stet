@@ -1,11 +1,12 @@
 // A wallpaper, as its label describes it.
 import json { Json }
 import ./room { Limits }
+import ./scale { mm }
 
-pub const roll_widths = Limits { least: 200, most: 1500 }
-pub const roll_lengths = Limits { least: 1000, most: 100_000 }
-pub const repeats = Limits { least: 20, most: 3000 }
-pub const trims = Limits { least: 0, most: 300 }
+pub const roll_widths = Limits { least: 200 * mm, most: 1500 * mm }
+pub const roll_lengths = Limits { least: 1000 * mm, most: 100_000 * mm }
+pub const repeats = Limits { least: 20 * mm, most: 3000 * mm }
+pub const trims = Limits { least: 0, most: 300 * mm }
 
 pub type RollWidth = Int where roll_widths.least <= it <= roll_widths.most
 pub type RollLength = Int where roll_lengths.least <= it <= roll_lengths.most
@@ -65,8 +66,15 @@ pub fn Paper.lead_in(self) -> Int {
 pub fn Paper.usable_length(self) -> Int { @length - @lead_in() }
 
 test "a free match wastes nothing on its repeat" {
-  paper = Paper { width: 530, length: 10_050, repeat: 640, matching: :half_drop, trim: 50 }
-  expect (paper.period(), paper.stagger(), paper.usable_length()) == (640, 320, 9410)
+  paper = Paper {
+    width: 530 * mm,
+    length: 10_050 * mm,
+    repeat: 640 * mm,
+    matching: :half_drop,
+    trim: 50 * mm,
+  }
+
+  expect (paper.period(), paper.stagger(), paper.usable_length()) == (640 * mm, 320 * mm, 9410 * mm)
   plain = Paper { ..paper, matching: :free }
-  expect (plain.period(), plain.stagger(), plain.usable_length()) == (1, 0, 10_050)
+  expect (plain.period(), plain.stagger(), plain.usable_length()) == (1, 0, 10_050 * mm)
 }

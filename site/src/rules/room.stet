@@ -3,15 +3,16 @@
 // the ring from the left end of the first wall, and a height is measured up from the baseboard.
 import json { Json }
 import ./measured
+import ./scale { mm }
 
 // The lengths that a measurement may have. The page's fields refuse any other.
 pub data Limits { least: Int, most: Int }
 
 pub const max_walls = 24
 pub const max_openings = 8
-pub const room_heights = Limits { least: 300, most: 6000 }
-pub const wall_widths = Limits { least: 50, most: 20_000 }
-pub const offsets = Limits { least: 0, most: 20_000 }
+pub const room_heights = Limits { least: 300 * mm, most: 6000 * mm }
+pub const wall_widths = Limits { least: 50 * mm, most: 20_000 * mm }
+pub const offsets = Limits { least: 0, most: 20_000 * mm }
 
 pub type RoomHeight = Int where room_heights.least <= it <= room_heights.most
 pub type Extent = Int where wall_widths.least <= it <= wall_widths.most
@@ -161,9 +162,9 @@ pub fn Spot.after_removing(self, wall: Size, remaining: Room) -> Spot {
 // An opening of the usual size, in the middle of a wall. It's made smaller if it wouldn't fit.
 pub fn Room.usual_opening(self, wall: Size, kind: OpeningKind) -> Opening {
   (width, bottom, height) = match kind {
-    :door => (860, 0, 1980)
-    :window => (1200, min(800, @height / 3), 1200)
-    :fireplace => (1100, 0, 1050)
+    :door => (860 * mm, 0, 1980 * mm)
+    :window => (1200 * mm, min(800 * mm, @height / 3), 1200 * mm)
+    :fireplace => (1100 * mm, 0, 1050 * mm)
   }
 
   space = @walls[wall].width

@@ -4,6 +4,7 @@ import ../rules/cutting_order { Roll }
 import ../rules/job { Job }
 import ../rules/paper { Paper }
 import ../rules/plan { Plan }
+import ../rules/scale { in_mm }
 
 pub view CuttingList(plan: Plan) {
   job = plan.job
@@ -58,16 +59,16 @@ view RollCard(job: Job, roll: Roll) {
 
 // The roll runs from left to right, so its pattern is turned on its side.
 view RollBar(paper: Paper, cuts: [Cut]) {
-  <svg viewBox="0 0 {paper.length} {paper.width}" aria-hidden="true">
+  <svg viewBox="0 0 {in_mm(paper.length)} {in_mm(paper.width)}" aria-hidden="true">
     for i, cut in cuts key i {
-      motif = paper.lead_in() + cut.from + cut.strip.to_motif
+      motif = in_mm(paper.lead_in() + cut.from + cut.strip.to_motif)
       <rect
         class="papered"
-        transform="translate({motif} {paper.width - paper.motif_inset()}) rotate(-90)"
-        x={-paper.motif_inset()}
-        y={-cut.strip.to_motif}
-        width={paper.width}
-        height={cut.strip.length}
+        transform="translate({motif} {in_mm(paper.width - paper.motif_inset())}) rotate(-90)"
+        x={in_mm(-paper.motif_inset())}
+        y={in_mm(-cut.strip.to_motif)}
+        width={in_mm(paper.width)}
+        height={in_mm(cut.strip.length)}
       />
     }
   </svg>

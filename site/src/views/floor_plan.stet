@@ -2,11 +2,12 @@
 import ../rules/floor
 import ../rules/job { Job }
 import ../rules/room { Room }
+import ../rules/scale { in_mm, mm }
 
 // Few rooms are quite square, so a smaller gap than this isn't worth a mention.
-const noticeable_gap = 50
+const noticeable_gap = 50 * mm
 
-fn view_box(room: Room) -> (Int, Int, Int, Int) {
+fn view_box(room: Room) -> Text {
   var left = 0, top = 0, right = 0, bottom = 0
   for point in floor.outline(room) {
     (left, top) = (min(left, point.x), min(top, point.y))
@@ -14,20 +15,22 @@ fn view_box(room: Room) -> (Int, Int, Int, Int) {
   }
 
   margin = max(right - left, bottom - top) / 14
-  (left - margin, top - margin, right - left + 2 * margin, bottom - top + 2 * margin)
+  box = [left - margin, top - margin, right - left + 2 * margin, bottom - top + 2 * margin]
+  box.map(length => "{in_mm(length)}").join(" ")
 }
+
+fn coordinates(point: floor.Point) -> Text { "{in_mm(point.x)} {in_mm(point.y)}" }
 
 pub view FloorPlan(job: Job) {
   room = job.room
-  (left, top, width, height) = view_box(room)
 
-  <svg viewBox="{left} {top} {width} {height}" role="img" aria-label="The room from above">
-    <polyline points={floor.outline(room).map(point => "{point.x},{point.y}").join(" ")}/>
+  <svg viewBox={view_box(room)} role="img" aria-label="The room from above">
+    <polyline points={floor.outline(room).map(coordinates).join(" ")}/>
     for i, hole in room.holes() key i {
       start = room.start_of(hole.wall)
       from = floor.point_on(room, hole.wall, hole.left - start)
       to = floor.point_on(room, hole.wall, hole.right - start)
-      <path class="mark-{hole.kind.name}" d="M{from.x} {from.y}L{to.x} {to.y}"/>
+      <path class="mark-{hole.kind.name}" d="M{coordinates(from)}L{coordinates(to)}"/>
     }
 
     <Dot point={floor.point_at(room, job.seam_position())} class="key-seam"/>
@@ -43,7 +46,7 @@ pub view FloorPlan(job: Job) {
 // A line of no length with round ends is a dot, and keeps its size whatever the scale.
 view Dot(point: floor.Point, ...g) {
   <g ...>
-    <path class="halo" d="M{point.x} {point.y}h0"/>
-    <path class="dot" d="M{point.x} {point.y}h0"/>
+    <path class="halo" d="M{coordinates(point)}h0"/>
+    <path class="dot" d="M{coordinates(point)}h0"/>
   </g>
 }

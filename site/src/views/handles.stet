@@ -2,6 +2,7 @@
 import icons { Icon }
 import ../rules/moves { Handle }
 import ../rules/plan { Plan }
+import ../rules/scale { in_mm }
 import ../rules/unrolled
 import ../state
 import ./stage { across, upward }
@@ -55,8 +56,8 @@ view Flag(handle: Handle, label: Str, plan: Plan, position: Int, children: view(
     tabindex="0"
     aria-label={label}
     aria-valuemin={0}
-    aria-valuemax={plan.job.room.perimeter()}
-    aria-valuenow={position}
+    aria-valuemax={in_mm(plan.job.room.perimeter())}
+    aria-valuenow={in_mm(position)}
     aria-valuetext={plan.job.describe(position)}
     style.left="{across(plan.job.room, position)}%"
     on.pointerdown={state.grab(handle, event)}

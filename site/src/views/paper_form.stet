@@ -2,14 +2,15 @@
 import ../rules/job { Job }
 import ../rules/look { Colorway, Design }
 import ../rules/paper { Match, RollLength, RollWidth }
+import ../rules/scale { mm }
 import ../state
 import ./length_field { LengthField }
 import ./wallpaper { Motif }
 
 table UsualRoll | label: Str             | width: RollWidth | length: RollLength {
-  european      | "European standard"    | 530              | 10_050
-  wide          | "European wide"        | 700              | 10_050
-  american      | "American double roll" | 686              | 8230
+  european      | "European standard"    | 530 * mm         | 10_050 * mm
+  wide          | "European wide"        | 700 * mm         | 10_050 * mm
+  american      | "American double roll" | 686 * mm         | 8230 * mm
 }
 
 pub table describe_match(matching: Match) -> Str {

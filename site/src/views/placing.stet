@@ -5,6 +5,7 @@ import ../rules/layout { Column }
 import ../rules/moves
 import ../rules/plan { Plan }
 import ../rules/room { Limits }
+import ../rules/scale { in_mm }
 import ../rules/slivers { Sliver }
 import ../state
 import ./length_field { LengthField }
@@ -106,26 +107,27 @@ view SeamPanel(plan: Plan) {
 // The paper just below the ceiling, on both sides of the seam, which is at 0.
 view SeamCloseUp(plan: Plan) {
   job = plan.job
-  size = job.paper.width
+  size = in_mm(job.paper.width)
   last = plan.columns[plan.columns.size - 1]
 
-  <svg viewBox="{-size} 0 {2 * size} {size * 3 / 2}" role="img" aria-label="A close-up of the seam">
+  <svg viewBox="{-size} 0 {2.0 * size} {1.5 * size}" role="img" aria-label="A close-up of the seam">
     <SeamSide job={job} column={last} seam={job.room.perimeter()} left={-size}/>
-    <SeamSide job={job} column={plan.columns[0]} seam={0} left={0}/>
-    <path d="M0 0v{2 * size}"/>
+    <SeamSide job={job} column={plan.columns[0]} seam={0} left={0.0}/>
+    <path d="M0 0v{2.0 * size}"/>
   </svg>
 }
 
-view SeamSide(job: Job, column: Column, seam: Int, left: Int) {
-  (x, y) = (column.edge + job.paper.motif_inset() - seam, job.room.height - column.motif_height)
+view SeamSide(job: Job, column: Column, seam: Int, left: F64) {
+  x = in_mm(column.edge + job.paper.motif_inset() - seam)
+  y = in_mm(job.room.height - column.motif_height)
 
   <rect
     class="papered"
     transform="translate({x} {y})"
     x={left - x}
     y={-y}
-    width={job.paper.width}
-    height={2 * job.paper.width}
+    width={in_mm(job.paper.width)}
+    height={in_mm(2 * job.paper.width)}
   />
 }
 

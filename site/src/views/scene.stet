@@ -2,13 +2,15 @@
 // units are millimeters, with the ceiling at 0.
 import ../rules/plan { Plan }
 import ../rules/room { Hole, Room }
+import ../rules/scale { in_mm }
 import ../rules/slivers { Sliver }
 import ../rules/unrolled { Placed }
 
 pub view Scene(plan: Plan, slivers: [Sliver]) {
   room = plan.job.room
+  height = in_mm(room.height)
 
-  <rect class="plaster" width={room.perimeter()} height={room.height}/>
+  <rect class="plaster" width={in_mm(room.perimeter())} height={height}/>
   for i, placed in unrolled.place_strips(plan) key i {
     <PaperStrip placed={placed} ceiling={room.height}/>
   }
@@ -17,21 +19,21 @@ pub view Scene(plan: Plan, slivers: [Sliver]) {
   for i, sliver in slivers key i {
     <rect
       class="sliver"
-      x={sliver.left(plan.job)}
-      y={room.height - sliver.obstacle.top}
-      width={max(sliver.width, 1)}
-      height={sliver.obstacle.top - sliver.obstacle.bottom}
+      x={in_mm(sliver.left(plan.job))}
+      y={in_mm(room.height - sliver.obstacle.top)}
+      width={max(in_mm(sliver.width), 1.0)}
+      height={in_mm(sliver.obstacle.top - sliver.obstacle.bottom)}
     />
   }
 
-  <path class="seam-line" d="M{plan.job.seam_position()} 0v{room.height}"/>
+  <path class="seam-line" d="M{in_mm(plan.job.seam_position())} 0v{height}"/>
   for i, hole in room.holes() key i {
     <svg
       class="opening {hole.kind.name}"
-      x={hole.left}
-      y={room.height - hole.top}
-      width={hole.right - hole.left}
-      height={hole.top - hole.bottom}
+      x={in_mm(hole.left)}
+      y={in_mm(room.height - hole.top)}
+      width={in_mm(hole.right - hole.left)}
+      height={in_mm(hole.top - hole.bottom)}
       viewBox="0 0 100 100"
       preserveAspectRatio="none"
     >
@@ -46,15 +48,16 @@ pub view Scene(plan: Plan, slivers: [Sliver]) {
 
 // The pattern starts from the origin, so the strip is drawn from one of its own motifs.
 view PaperStrip(placed: Placed, ceiling: Int) {
-  (x, y) = (placed.left - placed.motif_position, placed.motif_height - placed.strip.top)
-  height = placed.strip.top - placed.strip.bottom
+  x = in_mm(placed.left - placed.motif_position)
+  y = in_mm(placed.motif_height - placed.strip.top)
+  height = in_mm(placed.strip.top - placed.strip.bottom)
 
   <g
     class="strip"
     data-number={placed.strip.number}
-    transform="translate({placed.motif_position} {ceiling - placed.motif_height})"
+    transform="translate({in_mm(placed.motif_position)} {in_mm(ceiling - placed.motif_height)})"
   >
-    <rect class="papered" x={x} y={y} width={placed.width} height={height}/>
+    <rect class="papered" x={x} y={y} width={in_mm(placed.width)} height={height}/>
     <path class="join" d="M{x} {y}v{height}"/>
   </g>
 }
@@ -64,9 +67,9 @@ view Corners(room: Room) {
   for index, wall in room.walls key index {
     (left, right) = (room.start_of(index), room.start_of(index) + wall.width)
     if index % 2 == 0 {
-      <rect class="shade" x={left} width={wall.width} height={room.height}/>
+      <rect class="shade" x={in_mm(left)} width={in_mm(wall.width)} height={in_mm(room.height)}/>
     }
-    <path class="corner {wall.corner.name}" d="M{right} 0v{room.height}"/>
+    <path class="corner {wall.corner.name}" d="M{in_mm(right)} 0v{in_mm(room.height)}"/>
   }
 }
 

@@ -3,6 +3,7 @@
 import page
 import ../rules/plan { Plan }
 import ../rules/room { Room }
+import ../rules/scale { in_mm }
 import ../rules/unrolled
 import ../state
 import ./handles { Seam, StartingStrip }
@@ -38,7 +39,7 @@ pub view Stage(plan: Plan) {
         on.pointercancel={state.cancel_drag()}
       >
         <svg
-          viewBox="0 0 {room.perimeter()} {room.height}"
+          viewBox="0 0 {in_mm(room.perimeter())} {in_mm(room.height)}"
           role="img"
           aria-label="The unrolled room, with {plan.strips.size.with_noun("strip", "strips")}"
         >

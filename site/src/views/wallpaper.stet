@@ -1,25 +1,23 @@
 // The wallpaper's artwork, as an SVG pattern whose origin is the center of a main motif.
 import ../rules/look { Design }
 import ../rules/paper { Paper }
+import ../rules/scale { in_mm }
 
 // Draw this once on the page. Any shape with the class `papered` is then filled with it.
 pub view Wallpaper(paper: Paper, design: Design) {
+  (width, repeat) = (in_mm(paper.width), in_mm(paper.repeat))
+
   // Two widths are needed before a half drop repeats itself.
   <svg class="wallpaper-source" aria-hidden="true">
-    <pattern
-      id="wallpaper"
-      patternUnits="userSpaceOnUse"
-      width={2 * paper.width}
-      height={paper.repeat}
-    >
-      <rect class="ground" x="-10" y="-10" width={2 * paper.width + 20} height={paper.repeat + 20}/>
+    <pattern id="wallpaper" patternUnits="userSpaceOnUse" width={2.0 * width} height={repeat}>
+      <rect class="ground" x="-10" y="-10" width={2.0 * width + 20.0} height={repeat + 20.0}/>
       if paper.matching == :free {
         <Stripes paper={paper}/>
       } else {
         for across in 0..=2 {
           for down in -1..=1 {
-            y = down * paper.repeat + across % 2 * paper.stagger()
-            <g transform="translate({across * paper.width} {y})">
+            y = in_mm(down * paper.repeat + across % 2 * paper.stagger())
+            <g transform="translate({in_mm(across * paper.width)} {y})">
               <Cell paper={paper} design={design}/>
             </g>
           }
@@ -30,8 +28,10 @@ pub view Wallpaper(paper: Paper, design: Design) {
 }
 
 view Stripes(paper: Paper) {
+  (width, repeat) = (in_mm(paper.width), in_mm(paper.repeat))
+
   for stripe in 0..=8 {
-    <g transform="translate({stripe * paper.width / 4} -10) scale({paper.width} {paper.repeat + 20})">
+    <g transform="translate({F64(stripe) * width / 4.0} -10) scale({width} {repeat + 20.0})">
       <rect class="leaf" x="-0.04" width="0.08" height="1" opacity="0.55"/>
       <rect class="gilt" x="0.119" width="0.012" height="1" opacity="0.7"/>
     </g>
@@ -40,7 +40,7 @@ view Stripes(paper: Paper) {
 
 // One repeat of one width: the main motif, a small flower below it, and a vine down each side.
 view Cell(paper: Paper, design: Design) {
-  (width, repeat) = (F64(paper.width), F64(paper.repeat))
+  (width, repeat) = (in_mm(paper.width), in_mm(paper.repeat))
   scale = min(width * 0.95, repeat * 0.8) / 100.0
   sway = min(width, repeat) * 0.17
   (near, far) = (width / 2.0 - sway, width / 2.0 + sway)
