@@ -1,14 +1,15 @@
 // Rooms that are measured in inches, typed in as a decorator would and read back from the page.
 import test_tabs { BrowserTab, css, open_tab }
-import ./pages { enter, open_text, rolls_to_buy }
+import ./pages { enter, open_text, open_with, rolls_to_buy }
+import ./rules/examples
+import ./rules/scale { mm }
 
 with test_tabs
 
 // Four bare walls, with the motif centered on the first, and a straight match of 36 in.
 fn type_room(long: Str, short: Str, height: Str, roll_width: Str) -> BrowserTab {
-  tab = open_tab("/")
-  tab.click("New")
-  tab.click("Four bare walls")
+  tab = open_with(examples.bare_room().with_motif(0, 1600 * mm))
+  tab.click("Room")
   tab.type("Measure in", "Inches")
   enter(tab, "Height to paper", height)
   for i, width in [long, short, long, short] {
@@ -23,9 +24,6 @@ fn type_room(long: Str, short: Str, height: Str, roll_width: Str) -> BrowserTab 
   enter(tab, "Pattern repeat", "36")
   enter(tab, "Trimming allowance", "2")
   tab.click("Motif & seam")
-
-  // The motif starts 2 m along Wall 3, and this takes it to Wall 1.
-  for _ in 0..70 { tab.press_in("Starting strip", "shift+left") }
   tab.click("Center on Wall 1")
   tab
 }

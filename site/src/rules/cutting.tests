@@ -1,20 +1,28 @@
 import random
+import ./helpers { whole_mm }
 import ./layout { Column }
+import ./scale { mm }
 
-const straight = Paper { width: 500, length: 10_000, repeat: 600, matching: :straight, trim: 50 }
+const straight = Paper {
+  width: 500 * mm,
+  length: 10_000 * mm,
+  repeat: 600 * mm,
+  matching: :straight,
+  trim: 50 * mm,
+}
 
-// Each piece is a length, and the distance from its top edge to its first motif.
+// Each piece is a length, and the distance from its top edge to its first motif, in millimeters.
 fn strips_of(pieces: [(Int, Int)]) -> List<Strip> {
-  column = Column { step: 0, edge: 0, from: 0, to: 500, motif_height: 0 }
+  column = Column { step: 0, edge: 0, from: 0, to: 500 * mm, motif_height: 0 }
   List.filled_by(pieces.size, i => {
-    (length, to_motif) = pieces[i]
-    Strip { number: i + 1, column, bottom: 0, top: length - 100, length, to_motif }
+    (length, to_motif) = (pieces[i].0 * mm, pieces[i].1 * mm)
+    Strip { number: i + 1, column, bottom: 0, top: length - 100 * mm, length, to_motif }
   })
 }
 
 // Gives each cut's strip, roll and distance down the roll.
 fn cut_up(paper: Paper, pieces: [(Int, Int)]) -> List<(Int, Int, Int)> {
-  plan_cuts(paper, strips_of(pieces)).map(cut => (cut.strip.number, cut.roll, cut.from))
+  plan_cuts(paper, strips_of(pieces)).map(cut => (cut.strip.number, cut.roll, whole_mm(cut.from)))
 }
 
 test "strips of a straight match start a whole number of repeats apart" {
@@ -33,8 +41,10 @@ test "a short strip uses up the end of a roll" {
 }
 
 test "a repeat is set aside on each roll, to the millimeter" {
-  expect rolls_used(plan_cuts(Paper { ..straight, length: 10_200 }, strips_of([(2400, 0); 4]))) == 1
-  expect rolls_used(plan_cuts(Paper { ..straight, length: 10_199 }, strips_of([(2400, 0); 4]))) == 2
+  expect rolls_used(plan_cuts(Paper { ..straight, length: 10_200 * mm }, strips_of([(2400, 0); 4])))
+    == 1
+  expect rolls_used(plan_cuts(Paper { ..straight, length: 10_199 * mm }, strips_of([(2400, 0); 4])))
+    == 2
 }
 
 test "a free match uses the whole roll" {
@@ -44,7 +54,7 @@ test "a free match uses the whole roll" {
 
 test "a strip is never pieced together from two rolls" {
   expect cut_up(straight, [(9400, 0)]) == [(1, 1, 0)]
-  expect cut_up(straight, [(500, 0), (9401, 0)]) fails RollTooShort { needed: 9401 }
+  expect cut_up(straight, [(500, 0), (9401, 0)]) fails RollTooShort { needed: 9401 * mm }
 }
 
 test "no strips need no rolls" { expect rolls_used(plan_cuts(straight, [])) == 0 }
@@ -62,10 +72,11 @@ fn fewest_rolls(paper: Paper, last: Cut?, waiting: [Strip]) -> Int {
 test "on small jobs, the list nearly always takes the fewest rolls that any order could" {
   var rng = random.new(1), extra_rolls = List<Int>()
   for _ in 0..100 {
-    paper = Paper { ..straight, repeat: 200 + 2 * rng.below(250) }
-    (length, to_motif) = (2200 + rng.below(800), rng.below(paper.repeat / 2))
-    var pieces = List.filled_by(5, i => (length, to_motif + i % 2 * paper.repeat / 2))
-    for _ in 0..2 { pieces.push((300 + rng.below(900), rng.below(paper.repeat))) }
+    repeat = 200 + 2 * rng.below(250)
+    paper = Paper { ..straight, repeat: repeat * mm }
+    (length, to_motif) = (2200 + rng.below(800), rng.below(repeat / 2))
+    var pieces = List.filled_by(5, i => (length, to_motif + i % 2 * repeat / 2))
+    for _ in 0..2 { pieces.push((300 + rng.below(900), rng.below(repeat))) }
     strips = strips_of(pieces)
     extra_rolls.push(rolls_used(plan_cuts(paper, strips)) - fewest_rolls(paper, none, strips))
   }

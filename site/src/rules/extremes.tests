@@ -10,6 +10,7 @@ import ./moves { Handle }
 import ./paper { Paper }
 import ./plan { Plan }
 import ./room { Offset, Opening, Room, Spot, Wall }
+import ./scale { mm }
 import ./slivers
 import ./unrolled
 
@@ -27,7 +28,7 @@ fn work_out(job: Job) {
   expect floor.gap(job.room) <= job.room.perimeter()
   if advice.best_slide(job) is some(slide) { expect slide.slivers < found.size }
   for handle in Handle.all {
-    expect moves.moved(job, handle, -1_000_000, 1_000_000, 50).room == job.room
+    expect moves.moved(job, handle, -1_000_000 * mm, 1_000_000 * mm, 50 * mm).room == job.room
   }
 }
 
@@ -52,21 +53,27 @@ test "any job that a file can hold is worked out" (
 test "the largest room is worked out, in the narrowest paper" {
   set_time_limit(120s)
   openings = List.filled_by(room.max_openings, i => {
-    Opening { kind: :window, left: 2500 * i + 30, width: 2400, bottom: 900, height: 1200 }
+    Opening {
+      kind: :window,
+      left: (2500 * i + 30) * mm,
+      width: 2400 * mm,
+      bottom: 900 * mm,
+      height: 1200 * mm,
+    }
   })
 
   var job = examples.bare_room()
-  job.room.walls = List.filled(room.max_walls, Wall { name: "", width: 20_000, openings })
-  (job.room.height, job.paper.width) = (6000, 200)
+  job.room.walls = List.filled(room.max_walls, Wall { name: "", width: 20_000 * mm, openings })
+  (job.room.height, job.paper.width) = (6000 * mm, 200 * mm)
   work_out(job)
 }
 
 test "a room that's all doorway needs no paper" {
-  door = Opening { kind: :door, left: 0, width: 50, bottom: 0, height: 300 }
+  door = Opening { kind: :door, left: 0, width: 50 * mm, bottom: 0, height: 300 * mm }
   corner = Spot { wall: 0, along: 0 }
   job = Job {
     ..examples.bare_room(),
-    room: Room { height: 300, walls: [Wall { name: "", width: 50, openings: [door] }] },
+    room: Room { height: 300 * mm, walls: [Wall { name: "", width: 50 * mm, openings: [door] }] },
     motif: corner,
     seam: corner,
   }

@@ -1,5 +1,6 @@
 import ./helpers { random_job, reads_as, two_walls, uneven_job }
 import ./room { Opening, OpeningKind }
+import ./scale { mm }
 
 fn job_for(seed: Int, is_on_grid: Bool) -> Job {
   var job = if is_on_grid { random_job(seed) } else { uneven_job(seed) }
@@ -7,15 +8,15 @@ fn job_for(seed: Int, is_on_grid: Bool) -> Job {
   job
 }
 
-fn read_millimeters(text: Str) -> Int {
-  helpers.read_length(text).to_int() else panic("it's a real number")
+fn read_distance(text: Str) -> Int {
+  (helpers.read_length(text).to_int() else panic("it's a real number")) * mm
 }
 
 // Reads a place such as "49 cm along 2" as a distance round the room.
 fn read_place(job: Job, text: Str) -> Int {
   (length, some(name)) = text.cut_text(" along ") else panic("“{text}” has no wall")
   wall = name.cut(',').0.to_int() else panic("the walls are named by their numbers")
-  along = read_millimeters(length)
+  along = read_distance(length)
   expect 0 <= along < job.room.walls[wall].width
   job.room.walls[..wall].sum(before => before.width) + along
 }
@@ -136,7 +137,7 @@ test "a strip that's placed as its row says has its motif and its corners where 
   job = job_for(seed, is_on_grid)
   planned = Plan(job)
   for i, step in steps(planned, []) {
-    trimmed = figures(step.how, "Trim ", " off its left side").sum(read_millimeters)
+    trimmed = figures(step.how, "Trim ", " off its left side").sum(read_distance)
     given = read_place(job, step.place)
     roll_edge = if step.place.ends_with(", once trimmed") { given - trimmed } else { given }
     expect job.from_seam(roll_edge) == planned.strips[i].column.edge.floor_mod(job.room.perimeter())
@@ -144,7 +145,7 @@ test "a strip that's placed as its row says has its motif and its corners where 
     for note in step.how.split_text(". ") {
       distance = figures(note, " corner ", " from its left edge").first() else continue
       edge = if note.contains("before trimming") { roll_edge } else { given }
-      expect job.room.spot_at(edge + read_millimeters(distance)).along == 0
+      expect job.room.spot_at(edge + read_distance(distance)).along == 0
     }
   }
 }
@@ -168,10 +169,10 @@ test "a short strip says which opening it goes above or below" {
   // It takes up the whole of the starting column, from 1000 to 1500.
   job.room.walls[0].openings.push(Opening {
     kind,
-    left: 1000,
-    width: 500,
-    bottom: 900,
-    height: 1000,
+    left: 1000 * mm,
+    width: 500 * mm,
+    bottom: 900 * mm,
+    height: 1000 * mm,
   })
 
   expect steps(Plan(job), [])[..2].map(step => figures(step.how, "It goes ", "."))

@@ -3,20 +3,30 @@ import random
 import ./job { Job }
 import ./paper { Match, MotifPlace, Paper }
 import ./room { Corner, Opening, OpeningKind, Room, Spot, Wall }
+import ./scale { in_mm, mm }
 
 // Two walls of 2 m and 1.7 m, with the seam in the corner at 0. The joins are at the multiples of
-// 500, plus `slide`. The second wall has a door from 2300 to 3200.
+// 500 mm, plus `slide` mm. The second wall has a door from 2300 to 3200.
 pub fn two_walls(slide: Int) -> Job {
-  door = Opening { kind: :door, left: 300, width: 900, bottom: 0, height: 2000 }
+  door = Opening { kind: :door, left: 300 * mm, width: 900 * mm, bottom: 0, height: 2000 * mm }
   Job {
     name: "",
     room: Room {
-      height: 2400,
-      walls: [Wall { name: "A", width: 2000 }, Wall { name: "B", width: 1700, openings: [door] }],
+      height: 2400 * mm,
+      walls: [
+        Wall { name: "A", width: 2000 * mm },
+        Wall { name: "B", width: 1700 * mm, openings: [door] },
+      ],
     },
-    paper: Paper { width: 500, length: 10_000, repeat: 600, matching: :straight, trim: 50 },
-    motif: Spot { wall: 0, along: 1250 + slide },
-    motif_height: 1500,
+    paper: Paper {
+      width: 500 * mm,
+      length: 10_000 * mm,
+      repeat: 600 * mm,
+      matching: :straight,
+      trim: 50 * mm,
+    },
+    motif: Spot { wall: 0, along: (1250 + slide) * mm },
+    motif_height: 1500 * mm,
     seam: Spot { wall: 0, along: 0 },
   }
 }
@@ -28,23 +38,23 @@ pub fn random_job(seed: Int) -> Job {
   for _ in 0..=rng.below(5) {
     openings = List.filled_by(rng.below(3), _ => Opening {
       kind: OpeningKind.all[rng.below(3)],
-      left: 50 * rng.below(20),
-      width: 50 + 50 * rng.below(30),
-      bottom: 500 * rng.below(3),
-      height: 500 + 500 * rng.below(4),
+      left: 50 * rng.below(20) * mm,
+      width: (50 + 50 * rng.below(30)) * mm,
+      bottom: 500 * rng.below(3) * mm,
+      height: (500 + 500 * rng.below(4)) * mm,
     })
 
     corner = Corner.all[rng.below(2)]
-    walls.push(Wall { name: "", width: 50 + 50 * rng.below(60), corner, openings })
+    walls.push(Wall { name: "", width: (50 + 50 * rng.below(60)) * mm, corner, openings })
   }
 
-  room = Room { height: 2000 + 100 * rng.below(10), walls }
+  room = Room { height: (2000 + 100 * rng.below(10)) * mm, walls }
   paper = Paper {
-    width: 400 + 100 * rng.below(4),
-    length: 5000 + rng.below(6000),
-    repeat: 20 + rng.below(900),
+    width: (400 + 100 * rng.below(4)) * mm,
+    length: (5000 + rng.below(6000)) * mm,
+    repeat: (20 + rng.below(900)) * mm,
     matching: Match.all[rng.below(3)],
-    trim: rng.below(100),
+    trim: rng.below(100) * mm,
     motif_place: MotifPlace.all[rng.below(2)],
   }
 
@@ -52,9 +62,9 @@ pub fn random_job(seed: Int) -> Job {
     name: "",
     room,
     paper,
-    motif: room.spot_at(50 * rng.below(400)),
-    motif_height: rng.below(2000),
-    seam: room.spot_at(50 * rng.below(400)),
+    motif: room.spot_at(50 * rng.below(400) * mm),
+    motif_height: rng.below(2000) * mm,
+    seam: room.spot_at(50 * rng.below(400) * mm),
   }
 }
 
@@ -62,19 +72,24 @@ pub fn random_job(seed: Int) -> Job {
 pub fn uneven_job(seed: Int) -> Job {
   var rng = random.new(seed), job = random_job(seed)
   for edit wall in job.room.walls {
-    wall.width += rng.below(50)
+    wall.width += rng.below(50) * mm
     for edit opening in wall.openings {
-      opening.left += rng.below(50)
-      opening.width += rng.below(50)
-      opening.height += rng.below(50)
-      if opening.bottom > 0 { opening.bottom += rng.below(50) }
+      opening.left += rng.below(50) * mm
+      opening.width += rng.below(50) * mm
+      opening.height += rng.below(50) * mm
+      if opening.bottom > 0 { opening.bottom += rng.below(50) * mm }
     }
   }
 
-  job.paper.width += rng.below(50)
-  job.motif.along += rng.below(50)
-  job.seam.along += rng.below(50)
+  job.paper.width += rng.below(50) * mm
+  job.motif.along += rng.below(50) * mm
+  job.seam.along += rng.below(50) * mm
   job
+}
+
+// For comparing a list of lengths with figures that were worked out by hand.
+pub fn whole_mm(length: Int) -> Int {
+  if length % mm == 0 { length / mm } else { panic("{in_mm(length)} mm isn't whole") }
 }
 
 // Reads a length such as "53.5 cm" or "20 1/2 in" in millimeters, without the page's own reader.
@@ -90,4 +105,4 @@ fn read_number(text: Str) -> F64 {
 }
 
 // Centimeters have to be exact, and inches within half a sixteenth, which is just under 0.8 mm.
-pub fn reads_as(text: Str, length: Int) -> Bool { (read_length(text) - F64(length)).abs() < 0.8 }
+pub fn reads_as(text: Str, length: Int) -> Bool { (read_length(text) - in_mm(length)).abs() < 0.8 }

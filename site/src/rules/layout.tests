@@ -1,36 +1,52 @@
-const half_drop = Paper { width: 500, length: 10_000, repeat: 600, matching: :half_drop, trim: 50 }
+import ./helpers { whole_mm }
+import ./scale { mm }
+
+const half_drop = Paper {
+  width: 500 * mm,
+  length: 10_000 * mm,
+  repeat: 600 * mm,
+  matching: :half_drop,
+  trim: 50 * mm,
+}
+
+// Gives a column's step, and then its edge, its two sides and its motif's height in millimeters.
+fn figures(column: Column) -> (Int, Int, Int, Int, Int) {
+  Column { step, edge, from, to, motif_height } = column
+  (step, whole_mm(edge), whole_mm(from), whole_mm(to), whole_mm(motif_height))
+}
 
 test "columns spread both ways from the motif, and are cut short at the seam" {
-  expect lay_columns(half_drop, 1700, 900, 1500) == [
-    Column { step: -2, edge: -350, from: 0, to: 150, motif_height: 1500 },
-    Column { step: -1, edge: 150, from: 150, to: 650, motif_height: 1200 },
-    Column { step: 0, edge: 650, from: 650, to: 1150, motif_height: 1500 },
-    Column { step: 1, edge: 1150, from: 1150, to: 1650, motif_height: 1200 },
-    Column { step: 2, edge: 1650, from: 1650, to: 1700, motif_height: 1500 },
+  expect lay_columns(half_drop, 1700 * mm, 900 * mm, 1500 * mm).map(figures) == [
+    (-2, -350, 0, 150, 1500),
+    (-1, 150, 150, 650, 1200),
+    (0, 650, 650, 1150, 1500),
+    (1, 1150, 1150, 1650, 1200),
+    (2, 1650, 1650, 1700, 1500),
   ]
 }
 
 test "a motif on the roll's edge puts a join at the chosen place" {
-  columns = lay_columns(Paper { ..half_drop, motif_place: :edge }, 1000, 500, 0)
+  columns = lay_columns(Paper { ..half_drop, motif_place: :edge }, 1000 * mm, 500 * mm, 0)
   expect columns.map(column => (column.step, column.from, column.to))
-    == [(-1, 0, 500), (0, 500, 1000)]
+    == [(-1, 0, 500 * mm), (0, 500 * mm, 1000 * mm)]
 }
 
 test "a room that's narrower than the roll has one column" {
-  expect lay_columns(half_drop, 100, 50, 0).map(column => (column.from, column.to)) == [(0, 100)]
+  expect lay_columns(half_drop, 100 * mm, 50 * mm, 0).map(column => (column.from, column.to))
+    == [(0, 100 * mm)]
 }
 
 test "the mismatch is the distance to the nearest whole number of widths" {
   straight = Paper { ..half_drop, matching: :straight }
-  expect mismatch(straight, 1500) == Mismatch { sideways: 0, vertical: 0 }
-  expect mismatch(straight, 1620) == Mismatch { sideways: 120, vertical: 0 }
-  expect mismatch(straight, 1920) == Mismatch { sideways: 80, vertical: 0 }
-  expect mismatch(Paper { ..half_drop, matching: :free }, 1620)
+  expect mismatch(straight, 1500 * mm) == Mismatch { sideways: 0, vertical: 0 }
+  expect mismatch(straight, 1620 * mm) == Mismatch { sideways: 120 * mm, vertical: 0 }
+  expect mismatch(straight, 1920 * mm) == Mismatch { sideways: 80 * mm, vertical: 0 }
+  expect mismatch(Paper { ..half_drop, matching: :free }, 1620 * mm)
     == Mismatch { sideways: 0, vertical: 0 }
 }
 
 test "a half drop only meets itself after an even number of widths" {
-  expect mismatch(half_drop, 1500) == Mismatch { sideways: 0, vertical: 300 }
-  expect mismatch(half_drop, 1920) == Mismatch { sideways: 80, vertical: 0 }
-  expect mismatch(half_drop, 2000) == Mismatch { sideways: 0, vertical: 0 }
+  expect mismatch(half_drop, 1500 * mm) == Mismatch { sideways: 0, vertical: 300 * mm }
+  expect mismatch(half_drop, 1920 * mm) == Mismatch { sideways: 80 * mm, vertical: 0 }
+  expect mismatch(half_drop, 2000 * mm) == Mismatch { sideways: 0, vertical: 0 }
 }

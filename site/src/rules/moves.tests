@@ -4,27 +4,28 @@ import ./room { Offset }
 
 test "the motif snaps to the middle of a wall or an opening, once it's near" {
   job = two_walls(0)
-  expect moved(job, :strip, -220, 0, 30).motif_position() == 1000
-  expect moved(job, :strip, -219, 0, 30).motif_position() == 1031
-  expect moved(job, :strip, 1480, 0, 30).motif_position() == 2750
+  expect moved(job, :strip, -220 * mm, 0, 30 * mm).motif_position() == 1000 * mm
+  expect moved(job, :strip, -219 * mm, 0, 30 * mm).motif_position() == 1031 * mm
+  expect moved(job, :strip, 1480 * mm, 0, 30 * mm).motif_position() == 2750 * mm
 }
 
 test "an opening's middle wins over its wall's, even if that's nearer" {
-  expect moved(two_walls(0), :strip, 1570, 0, 80).motif_position() == 2750
+  expect moved(two_walls(0), :strip, 1570 * mm, 0, 80 * mm).motif_position() == 2750 * mm
 }
 
 test "only the motif rises, and not for a wobble, nor past the ceiling or the floor" {
   job = two_walls(0)
-  expect moved(job, :strip, 0, 200, 30).motif_height == 1500
-  expect [30, 200, 5000, -5000].map(up => moved(job, :motif, 0, up, 30).motif_height)
-    == [1500, 1700, 2400, 0]
+  expect moved(job, :strip, 0, 200 * mm, 30 * mm).motif_height == 1500 * mm
+  expect [30, 200, 5000, -5000].map(up => moved(job, :motif, 0, up * mm, 30 * mm).motif_height)
+    == [1500 * mm, 1700 * mm, 2400 * mm, 0]
 }
 
 test "the seam snaps to corners and frames, and goes round from one end to the other" {
   job = two_walls(0)
-  expect [1990, 2310, -20, -100, 3800].map(right => moved(job, :seam, right, 0, 30).seam_position())
-    == [2000, 2300, 0, 3600, 100]
-  expect moved(job, :seam, 500, 500, 30).motif == job.motif
+  expect [1990, 2310, -20, -100, 3800].map(
+    right => moved(job, :seam, right * mm, 0, 30 * mm).seam_position()
+  ) == [2000 * mm, 2300 * mm, 0, 3600 * mm, 100 * mm]
+  expect moved(job, :seam, 500 * mm, 500 * mm, 30 * mm).motif == job.motif
 }
 
 fn main_motif_height(job: Job) -> Int {
@@ -38,7 +39,8 @@ test "a move that's only sideways never raises or lowers the pattern" (
   right: i16,
 ) {
   job = Job { ..two_walls(0), motif_height }
-  expect main_motif_height(moved(job, handle, right, 0, 30)) == main_motif_height(job)
+  expect main_motif_height(moved(job, handle, Int(right) * mm, 0, 30 * mm))
+    == main_motif_height(job)
 }
 
 // A mark that's within a step of another is left out, since a drag can't tell those apart either.

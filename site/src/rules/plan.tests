@@ -1,14 +1,15 @@
 import ./examples
 import ./advice
-import ./helpers { random_job, two_walls, uneven_job }
+import ./helpers { random_job, two_walls, uneven_job, whole_mm }
 import ./room { Spot }
+import ./scale { mm }
 import ./slivers
 import ./units { Units }
 
 test "a small room, worked out by hand" {
   // There are eight columns. Only the one from 2500 to 3000 is wholly over the door.
   plan = Plan(two_walls(0))
-  expect plan.strips.map(strip => (strip.column.from, strip.length)) == [
+  expect plan.strips.map(strip => (whole_mm(strip.column.from), whole_mm(strip.length))) == [
     (1000, 2500), (1500, 2500), (2000, 2500), (2500, 500),
     (3000, 2500), (3500, 2500), (500, 2500), (0, 2500),
   ]
@@ -18,16 +19,18 @@ test "a small room, worked out by hand" {
 
 test "a seam over the door has a short strip on each side" {
   // The run to the right has a join at 2500. The run to the left wraps round to one at 3200.
-  plan = Plan(two_walls(0).with_seam(2800))
-  expect plan.strips.filter(strip => strip.bottom == 2000).map(s => (s.column.from, s.column.to))
-    == [(3400, 3700), (0, 400)]
+  plan = Plan(two_walls(0).with_seam(2800 * mm))
+  expect plan.strips
+      .filter(strip => strip.bottom == 2000 * mm)
+      .map(s => (s.column.from, s.column.to))
+    == [(3400 * mm, 3700 * mm), (0, 400 * mm)]
 }
 
 test "a roll that's too short gives a layout, but no cutting list" {
   var job = two_walls(0)
-  job.paper.length = 3099
+  job.paper.length = 3099 * mm
   expect Plan(job).cuts is none and Plan(job).strips.size == 8
-  job.paper.length = 3100
+  job.paper.length = 3100 * mm
   expect Plan(job).rolls_to_buy == 8
 }
 
@@ -48,11 +51,13 @@ test "following the list works, wherever in the pattern the rolls begin" (
   for cut in plan.cuts else panic("these rolls are long enough") {
     if cut.roll != roll {
       (roll, unrolled) = (roll + 1, 0)
-      while (first_motif - unrolled - cut.strip.to_motif) % paper.period() != 0 { unrolled += 1 }
+      while (Int(first_motif) * mm - unrolled - cut.strip.to_motif) % paper.period() != 0 {
+        unrolled += 1
+      }
     }
 
     unrolled += cut.skip
-    motif_on_wall = cut.strip.top + paper.trim - (first_motif - unrolled)
+    motif_on_wall = cut.strip.top + paper.trim - (Int(first_motif) * mm - unrolled)
     is_shifted = paper.matching == :half_drop and cut.strip.column.step % 2 != 0
     wanted = plan.job.motif_height - if is_shifted { paper.repeat / 2 } else { 0 }
     expect paper.matching == :free or (motif_on_wall - wanted) % paper.repeat == 0
@@ -69,10 +74,10 @@ test "each point of bare wall is under just one strip" (seed: Int) {
   room = plan.job.room
   var x = plan.job.from_seam(0)
   for wall in room.walls {
-    for along in 25..wall.width by 50 {
+    for along in (25 * mm)..wall.width by 50 * mm {
       from_seam = (x + along) % room.perimeter()
       here = plan.strips.filter(strip => strip.column.from <= from_seam < strip.column.to)
-      for y in 50..room.height by 250 {
+      for y in (50 * mm)..room.height by 250 * mm {
         is_opening = wall.openings.any(opening => {
           opening.left <= along < opening.left + opening.width
             and opening.bottom <= y < opening.bottom + opening.height
@@ -147,7 +152,7 @@ test "the mismatch that's reported is the one between the strips at the seam" (s
 
 // Types a length's number of millimeters as that many sixteenths of an inch.
 fn retyped(length: Int) -> Int {
-  count = length / (Units.metric.read("1 mm") else panic("it's a length"))
+  count = whole_mm(length)
   Units.imperial.read("{count / 16} {count % 16}/16") else panic("it's a length")
 }
 

@@ -1,27 +1,27 @@
 fn study() -> Room {
-  door = Opening { kind: :door, left: 100, width: 800, bottom: 0, height: 2000 }
+  door = Opening { kind: :door, left: 100 * mm, width: 800 * mm, bottom: 0, height: 2000 * mm }
   Room {
-    height: 2400,
+    height: 2400 * mm,
     walls: [
-      Wall { name: "North", width: 3000 },
-      Wall { name: "East", width: 2000, openings: [door] },
-      Wall { name: "South", width: 3100 },
+      Wall { name: "North", width: 3000 * mm },
+      Wall { name: "East", width: 2000 * mm, openings: [door] },
+      Wall { name: "South", width: 3100 * mm },
     ],
   }
 }
 
 test "positions run round the room, and start again at the first wall" {
   room = study()
-  expect room.perimeter() == 8100
-  expect room.position_of(Spot { wall: 2, along: 40 }) == 5040
-  expect room.spot_at(3000) == Spot { wall: 1, along: 0 }
-  expect room.spot_at(8100) == Spot { wall: 0, along: 0 }
-  expect room.spot_at(-1) == Spot { wall: 2, along: 3099 }
+  expect room.perimeter() == 8100 * mm
+  expect room.position_of(Spot { wall: 2, along: 40 * mm }) == 5040 * mm
+  expect room.spot_at(3000 * mm) == Spot { wall: 1, along: 0 }
+  expect room.spot_at(8100 * mm) == Spot { wall: 0, along: 0 }
+  expect room.spot_at(-mm) == Spot { wall: 2, along: 3099 * mm }
 }
 
 test "a spot past the end of its wall is in that wall's corner" {
-  expect study().position_of(Spot { wall: 1, along: 2500 }) == 5000
-  expect study().position_of(Spot { wall: 2, along: 9000 }) == 0
+  expect study().position_of(Spot { wall: 1, along: 2500 * mm }) == 5000 * mm
+  expect study().position_of(Spot { wall: 2, along: 9000 * mm }) == 0
 }
 
 test "a position's spot is at that position" (room: Room, position: i32) {
@@ -30,16 +30,16 @@ test "a position's spot is at that position" (room: Room, position: i32) {
 
 test "an opening is placed by the walls that come before it" {
   expect study().holes()
-    == [Hole { kind: :door, wall: 1, left: 3100, right: 3900, bottom: 0, top: 2000 }]
+    == [Hole { kind: :door, wall: 1, left: 3100 * mm, right: 3900 * mm, bottom: 0, top: 2000 * mm }]
 }
 
 test "an opening counts if it just fits, and not if it sticks out" {
   var room = study()
-  room.walls[1].width = 900
-  room.height = 2000
+  room.walls[1].width = 900 * mm
+  room.height = 2000 * mm
   expect room.holes().size == 1
-  expect Room { ..room, height: 1999 }.holes().is_empty()
-  room.walls[1].width = 899
+  expect Room { ..room, height: 1999 * mm }.holes().is_empty()
+  room.walls[1].width = 899 * mm
   expect room.holes().is_empty()
 }
 

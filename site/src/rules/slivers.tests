@@ -1,10 +1,12 @@
-import ./helpers { random_job, two_walls, uneven_job }
+import ./helpers { random_job, two_walls, uneven_job, whole_mm }
 import ./job { SliverWidth }
 import ./room { Opening }
+import ./scale { mm }
 
-// Gives each sliver's cause, the position of its left edge, and its width.
+// Gives each sliver's cause, the position of its left edge, and its width, in millimeters.
 fn found_in(job: Job) -> List<(Cause, Int, Int)> {
-  find_slivers(job).map(sliver => (sliver.obstacle.cause, sliver.left(job), sliver.width))
+  find_slivers(job)
+    .map(sliver => (sliver.obstacle.cause, whole_mm(sliver.left(job)), whole_mm(sliver.width)))
 }
 
 fn without_door(take job: Job) -> Job {
@@ -45,20 +47,28 @@ test "a sliver beside a window or a fireplace runs just the height of its frame"
   // The joins are at 500 and 1500.
   job.room.walls[0].openings.push(Opening {
     kind,
-    left: 530,
-    width: 910,
-    bottom: 800,
-    height: 1200,
+    left: 530 * mm,
+    width: 910 * mm,
+    bottom: 800 * mm,
+    height: 1200 * mm,
   })
 
   expect found_in(job) == [(:frame(kind), 500, 30), (:frame(kind), 1440, 60)]
-  expect find_slivers(job).map(it => (it.obstacle.side, it.obstacle.bottom, it.obstacle.top))
+  expect find_slivers(job)
+      .map(it => (it.obstacle.side, whole_mm(it.obstacle.bottom), whole_mm(it.obstacle.top)))
     == [(:left, 800, 2000), (:right, 800, 2000)]
 }
 
 test "a join in a corner leaves a sliver between there and a frame that's close by" {
   var job = two_walls(0)
-  window = Opening { kind: :window, left: 40, width: 1900, bottom: 800, height: 1200 }
+  window = Opening {
+    kind: :window,
+    left: 40 * mm,
+    width: 1900 * mm,
+    bottom: 800 * mm,
+    height: 1200 * mm,
+  }
+
   job.room.walls[0].openings.push(window)
   expect found_in(job) == [(:frame(:window), 0, 40), (:frame(:window), 1940, 60)]
 }
@@ -66,12 +76,12 @@ test "a join in a corner leaves a sliver between there and a frame that's close 
 test "a strip that turns a corner and meets a frame leaves the same sliver" {
   // The joins are at 1750 and 2250, and the door is 3 cm past the corner at 2000.
   var job = two_walls(250)
-  job.room.walls[1].openings[0].left = 30
+  job.room.walls[1].openings[0].left = 30 * mm
   expect found_in(job) == [(:frame(:door), 2000, 30)]
 }
 
 test "the finishing seam can cut a sliver in the middle of a wall" {
-  expect found_in(two_walls(0).with_seam(1540)) == [(:seam, 1500, 40)]
+  expect found_in(two_walls(0).with_seam(1540 * mm)) == [(:seam, 1500, 40)]
 }
 
 test "a join right on an outside corner is reported" {
@@ -81,24 +91,32 @@ test "a join right on an outside corner is reported" {
 }
 
 test "a sliver that a frame and the seam both bound is reported once" {
-  expect found_in(two_walls(250).with_seam(2300)).count(found => found.1 == 2250) == 1
+  expect found_in(two_walls(250).with_seam(2300 * mm)).count(found => found.1 == 2250) == 1
 }
 
 test "a sliver is marked for all of its height, where two lines bound it" {
   // The seam runs up the door's frame, and on to the ceiling.
-  beside_door =
-    find_slivers(two_walls(250).with_seam(2300)).filter(it => it.obstacle.position == 2300)
-  expect beside_door.map(it => (it.obstacle.bottom, it.obstacle.top)) == [(0, 2400)]
+  beside_door = find_slivers(two_walls(250).with_seam(2300 * mm))
+    .filter(it => it.obstacle.position == 2300 * mm)
+  expect beside_door.map(it => (whole_mm(it.obstacle.bottom), whole_mm(it.obstacle.top)))
+    == [(0, 2400)]
 
   var job = two_walls(0)
-  lower = Opening { kind: :window, left: 530, width: 700, bottom: 300, height: 500 }
-  job.room.walls[0].openings = [lower, Opening { ..lower, bottom: 1500 }]
-  expect find_slivers(job).map(it => (it.obstacle.bottom, it.obstacle.top))
+  lower = Opening {
+    kind: :window,
+    left: 530 * mm,
+    width: 700 * mm,
+    bottom: 300 * mm,
+    height: 500 * mm,
+  }
+
+  job.room.walls[0].openings = [lower, Opening { ..lower, bottom: 1500 * mm }]
+  expect find_slivers(job).map(it => (whole_mm(it.obstacle.bottom), whole_mm(it.obstacle.top)))
     == [(300, 800), (1500, 2000)]
 }
 
 test "a sliver between a corner and the seam is put down to the corner" {
-  var job = two_walls(0).with_seam(2050)
+  var job = two_walls(0).with_seam(2050 * mm)
   job.room.walls[0].corner = :outside
   expect found_in(job) == [(:corner(:outside), 2000, 50)]
 }
@@ -111,7 +129,7 @@ test "the slivers at corners are those that a tape measure finds" (seed: Int) {
   var measured = List<(Int, Int)>(), start = 0
   for wall in job.room.walls {
     end = start + wall.width
-    reach = List.filled_by(min(wall.width, job.sliver_width - 1), i => i + 1)
+    reach = List.filled_by(min(wall.width, job.sliver_width - mm) / mm, i => (i + 1) * mm)
     if reach.first_where(gap => joins.has((start + gap) % perimeter)) is some(gap) {
       measured.push((start, gap))
     }
@@ -130,7 +148,8 @@ test "the slivers at corners are those that a tape measure finds" (seed: Int) {
   )
 
   at_corners = found_in(job).filter(found => found.0 is :corner(_) and found.2 > 0)
-  expect Set.of(at_corners.map(found => (found.1, found.2))) == Set.of(measured)
+  expect Set.of(at_corners.map(found => (found.1, found.2)))
+    == Set.of(measured.map(it => (whole_mm(it.0), whole_mm(it.1))))
   expect Set.of(at_corners.map(found => (found.1, found.2))).size == at_corners.size
 }
 
@@ -228,17 +247,17 @@ test "the slivers at corners, frames and the seam are those that a tape measure 
 
 test "a narrow piece of thin air, inside an opening, isn't a sliver" {
   // The seam is 3 cm past the join at 2500, in an archway that goes right up to the ceiling.
-  var arch = two_walls(0).with_seam(2530)
+  var arch = two_walls(0).with_seam(2530 * mm)
   expect found_in(arch) == [(:seam, 2500, 30)]
-  arch.room.walls[1].openings[0].height = 2400
+  arch.room.walls[1].openings[0].height = 2400 * mm
   expect found_in(arch).is_empty()
 
   // The join at 2250 is 5 cm from the door, and then a window of the door's height fills that gap.
   var glazed = two_walls(250)
-  window = Opening { kind: :window, left: 0, width: 300, bottom: 0, height: 2000 }
+  window = Opening { kind: :window, left: 0, width: 300 * mm, bottom: 0, height: 2000 * mm }
   glazed.room.walls[1].openings.push(window)
   expect found_in(glazed) == [(:frame(:door), 3200, 50)]
-  glazed.room.walls[1].openings[1].height = 1999
+  glazed.room.walls[1].openings[1].height = 1999 * mm
   expect found_in(glazed).size == 2
 
   // The join at 2030 is just past a corner, and then the archway is moved right up to that corner.

@@ -1,33 +1,56 @@
-const half_drop = Paper { width: 500, length: 10_000, repeat: 600, matching: :half_drop, trim: 50 }
+import ./helpers { whole_mm }
+import ./scale { mm }
 
-// There are four columns, from 0, 500, 1000 and 1500, and the third is the starting one.
+const half_drop = Paper {
+  width: 500 * mm,
+  length: 10_000 * mm,
+  repeat: 600 * mm,
+  matching: :half_drop,
+  trim: 50 * mm,
+}
+
+// There are four columns, from 0, 500, 1000 and 1500 mm, and the third is the starting one.
 fn strips_around(holes: [Hole]) -> List<Strip> {
-  plan_strips(half_drop, 2400, layout.lay_columns(half_drop, 2000, 1250, 1500), holes)
+  plan_strips(
+    half_drop,
+    2400 * mm,
+    layout.lay_columns(half_drop, 2000 * mm, 1250 * mm, 1500 * mm),
+    holes,
+  )
 }
 
 fn hole(left: Int, right: Int, bottom: Int, top: Int) -> Hole {
-  Hole { kind: :window, wall: 0, left, right, bottom, top }
+  Hole {
+    kind: :window,
+    wall: 0,
+    left: left * mm,
+    right: right * mm,
+    bottom: bottom * mm,
+    top: top * mm,
+  }
 }
 
 fn heights_at(from: Int, strips: [Strip]) -> List<(Int, Int)> {
-  strips.filter(strip => strip.column.from == from).map(strip => (strip.bottom, strip.top))
+  strips
+    .filter(strip => strip.column.from == from * mm)
+    .map(strip => (whole_mm(strip.bottom), whole_mm(strip.top)))
 }
 
 test "strips are hung to the right of the start, and then to its left" {
-  expect strips_around([]).map(strip => (strip.number, strip.column.from))
+  expect strips_around([]).map(strip => (strip.number, whole_mm(strip.column.from)))
     == [(1, 1000), (2, 1500), (3, 500), (4, 0)]
 }
 
 test "a strip has its allowance at both ends, and starts at its own place in the pattern" {
   // The top edge is at 2450. The motifs are at 1500 and 2100, or at 1200, 1800 and 2400.
-  expect strips_around([]).map(strip => (strip.length, strip.to_motif))
+  expect strips_around([]).map(strip => (whole_mm(strip.length), whole_mm(strip.to_motif)))
     == [(2500, 350), (2500, 50), (2500, 50), (2500, 350)]
 }
 
 test "a column within a window has a short strip above it, and then one below" {
   strips = strips_around([hole(1000, 1500, 900, 2000)])
   expect heights_at(1000, strips) == [(2000, 2400), (0, 900)]
-  expect (strips[1].length, strips[1].to_motif) == (1000, 50)
+  expect (strips[1].length, strips[1].to_motif) == (1000 * mm, 50 * mm)
 }
 
 test "a column with even a millimeter of wall beside the window takes a whole strip" {

@@ -6,33 +6,41 @@ import ./layout { Column }
 import ./paper { Paper }
 import ./plan { Plan }
 import ./room { Opening, Room, Wall }
+import ./scale { mm }
 import ./strips { Strip }
 
 // A room with a chimney breast, a door and a window, in a standard roll.
 fn ordinary_room(seed: Int) -> Job {
   var rng = random.new(seed)
-  (width, depth) = (2800 + rng.below(1800), 3000 + rng.below(2000))
-  (breast, returns) = (1300 + rng.below(400), 250 + rng.below(200))
-  alcove = (depth - breast) / 2
-  door = Opening { kind: :door, left: 100 + rng.below(1500), width: 860, bottom: 0, height: 1980 }
+  (width, depth) = ((2800 + rng.below(1800)) * mm, (3000 + rng.below(2000)) * mm)
+  (breast, returns) = ((1300 + rng.below(400)) * mm, (250 + rng.below(200)) * mm)
+  alcove = (depth - breast) / mm / 2 * mm
+  door = Opening {
+    kind: :door,
+    left: (100 + rng.below(1500)) * mm,
+    width: 860 * mm,
+    bottom: 0,
+    height: 1980 * mm,
+  }
+
   fireplace = Opening {
     kind: :fireplace,
-    left: (breast - 1020) / 2,
-    width: 1020,
+    left: (breast - 1020 * mm) / mm / 2 * mm,
+    width: 1020 * mm,
     bottom: 0,
-    height: 1020,
+    height: 1020 * mm,
   }
 
   window = Opening {
     kind: :window,
-    left: 300 + rng.below(600),
-    width: 1000 + rng.below(800),
-    bottom: 700 + rng.below(200),
-    height: 1100 + rng.below(200),
+    left: (300 + rng.below(600)) * mm,
+    width: (1000 + rng.below(800)) * mm,
+    bottom: (700 + rng.below(200)) * mm,
+    height: (1100 + rng.below(200)) * mm,
   }
 
   room = Room {
-    height: 2300 + rng.below(600),
+    height: (2300 + rng.below(600)) * mm,
     walls: [
       Wall { name: "", width, openings: [door] },
       Wall { name: "", width: alcove },
@@ -46,11 +54,11 @@ fn ordinary_room(seed: Int) -> Job {
   }
 
   paper = Paper {
-    width: 530,
-    length: 10_050,
-    repeat: [130, 265, 320, 530, 610, 640, 760][rng.below(7)],
+    width: 530 * mm,
+    length: 10_050 * mm,
+    repeat: [130, 265, 320, 530, 610, 640, 760][rng.below(7)] * mm,
     matching: if rng.below(2) == 0 { :straight } else { :half_drop },
-    trim: 50,
+    trim: 50 * mm,
   }
 
   Job {
@@ -58,8 +66,8 @@ fn ordinary_room(seed: Int) -> Job {
     room,
     paper,
     motif: room.spot_at(room.middle_of(3)),
-    motif_height: 1400 + rng.below(400),
-    seam: room.spot_at(door.left + 430),
+    motif_height: (1400 + rng.below(400)) * mm,
+    seam: room.spot_at(door.left + 430 * mm),
   }
 }
 
@@ -117,13 +125,20 @@ test "the rooms that the page starts from take the fewest rolls" {
 
 // The best cut here is two pairs of a long strip and a short one, and the long ones don't pair.
 test "the search finds the fewest on a job that's worked out by hand" {
-  paper = Paper { width: 500, length: 5100, repeat: 100, matching: :straight, trim: 50 }
-  column = Column { step: 0, edge: 0, from: 0, to: 500, motif_height: 0 }
-  long = Strip { number: 1, column, bottom: 0, top: 2900, length: 3000, to_motif: 0 }
-  short = Strip { ..long, top: 1900, length: 2000 }
+  paper = Paper {
+    width: 500 * mm,
+    length: 5100 * mm,
+    repeat: 100 * mm,
+    matching: :straight,
+    trim: 50 * mm,
+  }
+
+  column = Column { step: 0, edge: 0, from: 0, to: 500 * mm, motif_height: 0 }
+  long = Strip { number: 1, column, bottom: 0, top: 2900 * mm, length: 3000 * mm, to_motif: 0 }
+  short = Strip { ..long, top: 1900 * mm, length: 2000 * mm }
   expect fewest_rolls(paper, [short, short, long, long]) == 2
 
   // Now the pattern wastes a millimeter or more between them, whichever is cut first.
-  shifted = Strip { ..short, to_motif: 1 }
+  shifted = Strip { ..short, to_motif: mm }
   expect fewest_rolls(paper, [shifted, shifted, long, long]) == 3
 }

@@ -2,6 +2,7 @@ import test_tabs { BrowserTab, css, open_tab, role }
 import ../pages { open_small_room, open_with }
 import ../rules/examples
 import ../rules/helpers { read_length, reads_as, two_walls, uneven_job }
+import ../rules/scale { in_mm, mm }
 import ../rules/units { Units }
 
 with test_tabs
@@ -47,7 +48,7 @@ test "the rolls to buy are the rolls listed, and each strip is listed once, as t
 
 test "a roll that's too short for a strip is explained, and nothing is listed" {
   var job = two_walls(0)
-  job.paper.length = 3000
+  job.paper.length = 3000 * mm
   tab = open_with(job)
   expect tab.has_text(role(:alert), "takes a roll of 310 cm")
   expect tab.count(css(".to-buy")) == 0 and tab.count(css(".roll")) == 0
@@ -56,7 +57,7 @@ test "a roll that's too short for a strip is explained, and nothing is listed" {
 test "a skip of a single millimeter is listed" {
   // Three repeats are 250.2 cm, and the strips are a millimeter shorter than that.
   var job = two_walls(0)
-  (job.paper.repeat, job.room.height) = (834, 2401)
+  (job.paper.repeat, job.room.height) = (834 * mm, 2401 * mm)
   expect open_with(job).texts(css(".roll li"))[1]
     == "Strip 2 250.1 cm Skip 0.1 cm. Motif 11.7 cm down."
 }
@@ -121,7 +122,7 @@ test "the printed cutting order has each figure of the plan that was proved" {
 test "cutting just as the page says keeps to the pattern, and leaves what it says" {
   set_time_limit(120s)
   job = sample_job(each(0..10))
-  repeat = F64(job.paper.repeat)
+  repeat = in_mm(job.paper.repeat)
   tab = open_with(job)
   for roll in 1..=tab.count(css(".roll")) {
     lines = lines_of(tab, roll)
@@ -139,13 +140,13 @@ test "cutting just as the page says keeps to the pattern, and leaves what it say
       unrolled += read_length(line.length)
     }
 
-    expect unrolled + read_length(spare_of(tab, roll)) == F64(job.paper.length)
+    expect unrolled + read_length(spare_of(tab, roll)) == in_mm(job.paper.length)
   }
 }
 
 test "the note above the rolls gives the allowance, and says where to find the motif" {
   var job = two_walls(0)
-  (job.paper.trim, job.paper.motif_place) = (65, :edge)
+  (job.paper.trim, job.paper.motif_place) = (65 * mm, :edge)
   note = css(`[aria-label="Cutting order"] > p`)
   expect open_with(job).has_text(note, "Each length includes 6.5 cm for trimming at both ends.")
   expect open_with(job).has_text(note, "the given distance below its top, on its left edge.")

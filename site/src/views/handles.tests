@@ -1,6 +1,7 @@
 import test_tabs { BrowserTab, css, open_tab }
 import ../pages { enter, open_small_room, open_with, seam_of, start_of }
 import ../rules/helpers { two_walls }
+import ../rules/scale { mm }
 
 with test_tabs
 
@@ -27,7 +28,7 @@ test "the starting strip follows the pointer, snaps to the middle, and is one st
   hold_near_middle(tab)
   expect start_of(tab) == "100 cm along A"
   tab.pointer_up()
-  expect (tab.stored(:local, "job") else "").contains(`"motif_height":1500`)
+  expect (tab.stored(:local, "job") else "").contains(`"motif_height":` + "{1500 * mm}")
   tab.click("Undo")
   expect start_of(tab) == "125 cm along A" and tab.is_disabled("Undo")
   tab.press("ctrl+shift+z")
@@ -79,8 +80,8 @@ test "the arrow keys take the seam round past the first wall" {
 }
 
 test "the arrow keys stop the seam at a frame, as a drag does" {
-  var job = two_walls(0).with_seam(2290)
-  job.room.walls[1].openings[0].left = 303
+  var job = two_walls(0).with_seam(2290 * mm)
+  job.room.walls[1].openings[0].left = 303 * mm
   tab = open_with(job)
   tab.press_in("Finishing seam", "right")
   expect seam_of(tab) == "30.3 cm along B"

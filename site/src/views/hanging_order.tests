@@ -2,6 +2,7 @@ import test_tabs { BrowserTab, css }
 import ../pages { open_with }
 import ../rules/helpers { two_walls }
 import ../rules/room
+import ../rules/scale { mm }
 
 with test_tabs
 
@@ -38,9 +39,9 @@ test "a strip under a window follows the one under the window before it" {
   job.room.walls[1].openings[0] = room.Opening {
     kind: :window,
     left: 0,
-    width: 1000,
-    bottom: 900,
-    height: 1000,
+    width: 1000 * mm,
+    bottom: 900 * mm,
+    height: 1000 * mm,
   }
 
   expect column_of(open_with(job), 5)[2..6] == [
@@ -53,14 +54,15 @@ test "a strip under a window follows the one under the window before it" {
 
 test "a long order isn't cut off at the end of a page" {
   var job = two_walls(0)
-  (job.room.walls[0].width, job.room.walls[1].width, job.paper.width) = (20_000, 20_000, 250)
+  (job.room.walls[0].width, job.room.walls[1].width, job.paper.width) =
+    (20_000 * mm, 20_000 * mm, 250 * mm)
   tab = open_with(job)
   expect column_of(tab, 1).size == 161
 }
 
 test "a corner is measured from the strip's own edge, before the seam has trimmed it" {
   // The last strip to the left runs from 1700, and is trimmed at 1900.
-  tab = open_with(two_walls(0).with_seam(1900))
+  tab = open_with(two_walls(0).with_seam(1900 * mm))
   expect column_of(tab, 4).last() == "190 cm along A, once trimmed"
   expect column_of(tab, 5).last()
     == "Hang to the left of strip 7. It turns an inside corner 30 cm from its left edge, before trimming. Trim 20 cm off its left side at the finishing seam."

@@ -2,6 +2,7 @@ import json
 import test_tabs { BrowserTab, css, open_tab, role }
 import ../pages { enter, open_small_room, open_text, rolls_to_buy }
 import ../rules/helpers { two_walls }
+import ../rules/scale { mm }
 
 with test_tabs
 
@@ -30,7 +31,11 @@ test "a file that isn't a sound job is refused" {
   tab = open_tab("/")
   open_text(
     tab,
-    each("hello", good.replace(`"width":500`, `"width":0`), good.replace(`"wall":0`, `"wall":2`)),
+    each(
+      "hello",
+      good.replace(`"width":` + "{500 * mm}", `"width":0`),
+      good.replace(`"wall":0`, `"wall":2`),
+    ),
   )
 
   expect tab.is_visible("That isn't a job that this page saved.") and tab.is_disabled("Undo")

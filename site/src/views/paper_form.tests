@@ -3,6 +3,7 @@ import ../pages { enter, open_small_room, open_with, rolls_to_buy }
 import ../rules/helpers { two_walls }
 import ../rules/paper { Paper }
 import ../rules/plan { Plan }
+import ../rules/scale { mm }
 
 with test_tabs
 
@@ -90,10 +91,10 @@ test "whatever about the paper changes the plan has a field that shows" {
   tab = open_with(job)
   tab.click("Paper")
   for (field, changed) in [
-    ("Roll width", Paper { ..job.paper, width: 600 }),
-    ("Roll length", Paper { ..job.paper, length: 4000 }),
-    ("Trimming allowance", Paper { ..job.paper, trim: 70 }),
-    ("Pattern repeat", Paper { ..job.paper, repeat: 430 }),
+    ("Roll width", Paper { ..job.paper, width: 600 * mm }),
+    ("Roll length", Paper { ..job.paper, length: 4000 * mm }),
+    ("Trimming allowance", Paper { ..job.paper, trim: 70 * mm }),
+    ("Pattern repeat", Paper { ..job.paper, repeat: 430 * mm }),
     ("The main motif is", Paper { ..job.paper, motif_place: :edge }),
   ] {
     expect tab.is_visible(field) == (Plan(Job { ..job, paper: changed }).cuts != Plan(job).cuts)

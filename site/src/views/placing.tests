@@ -4,6 +4,7 @@ import ../pages { open_small_room, open_with, seam_of, start_of }
 import ../rules/examples
 import ../rules/helpers { two_walls }
 import ../rules/room { Opening, OpeningKind }
+import ../rules/scale { mm }
 
 with test_tabs
 
@@ -74,8 +75,15 @@ test "the example misses both ways" {
 // The window on the right was entered first.
 fn two_windows() -> Job {
   var job = examples.bare_room()
-  window = Opening { kind: :window, left: 2400, width: 1000, bottom: 800, height: 1200 }
-  job.room.walls[0].openings = [window, Opening { ..window, left: 600 }]
+  window = Opening {
+    kind: :window,
+    left: 2400 * mm,
+    width: 1000 * mm,
+    bottom: 800 * mm,
+    height: 1200 * mm,
+  }
+
+  job.room.walls[0].openings = [window, Opening { ..window, left: 600 * mm }]
   job
 }
 
@@ -94,7 +102,7 @@ test "two windows on one wall are numbered from the left, until one is removed" 
 
 test "a sliver says which of two windows it's beside, on the screen and in print" {
   // There are joins at 2360 and 3420.
-  tab = open_with(two_windows().with_motif(2625, 1600))
+  tab = open_with(two_windows().with_motif(2625 * mm, 1600 * mm))
   beside_second = "4 cm to the left of window 2 on Wall 1"
   expect tab.texts(css(".slivers li")).has(beside_second)
   tab.set_printing(true)
@@ -107,14 +115,14 @@ fn crowded_job(seed: Int) -> Job {
   for edit wall in job.room.walls {
     wall.openings = List.filled_by(rng.below(5), _ => Opening {
       kind: OpeningKind.all[rng.below(3)],
-      left: 200 + 700 * rng.below(3),
-      width: 600 + 700 * rng.below(3),
-      bottom: 1200 * rng.below(2),
-      height: 1000,
+      left: (200 + 700 * rng.below(3)) * mm,
+      width: (600 + 700 * rng.below(3)) * mm,
+      bottom: 1200 * rng.below(2) * mm,
+      height: 1000 * mm,
     })
   }
 
-  Job { ..job, sliver_width: 300 }
+  Job { ..job, sliver_width: 300 * mm }
 }
 
 // An opening with what it should be called on a button, and in the list of slivers.

@@ -2,14 +2,22 @@ import test_tabs { BrowserTab, css }
 import ../pages { open_with }
 import ../rules/helpers { two_walls }
 import ../rules/room { Opening }
+import ../rules/scale { mm }
 
 with test_tabs
 
 // The seam is at 2000, and a window from 500 to 1500 splits the starting column, and the one to its
 // left, into short strips.
 fn open_with_window() -> BrowserTab {
-  var job = two_walls(0).with_seam(2000)
-  window = Opening { kind: :window, left: 500, width: 1000, bottom: 900, height: 1000 }
+  var job = two_walls(0).with_seam(2000 * mm)
+  window = Opening {
+    kind: :window,
+    left: 500 * mm,
+    width: 1000 * mm,
+    bottom: 900 * mm,
+    height: 1000 * mm,
+  }
+
   job.room.walls[0].openings.push(window)
   open_with(job)
 }
