@@ -28,14 +28,17 @@ It's written in Stet, whose pages are experimental. It has only been tried in Ch
     stet test
     stet release        # writes the site to site/dist
 
-## Open questions for the owner
+## Lengths
 
-- **Should lengths be kept more finely than in millimeters?** Each that's typed in inches is rounded
-  by up to 0.5 mm, and that can cost rolls. A 104 in wall with 2 in allowances is just three repeats
-  of 36 in, but comes out 2 mm over, so a repeat is skipped after each strip. Four bare walls then
-  take 14 rolls, where an allowance of 1 15/16 in gives 9. The error in a roll's width adds up too:
-  with 21 in, the 28th join is 11 mm from where it's listed. A unit of 1/80 mm would be exact for
-  both, but would change every saved job and file.
+- A length that's typed in whole millimeters or whole sixteenths of an inch counts as exactly that,
+  also in a job that mixes the two. So does half of one, for a middle or a half drop. Lengths are
+  kept in ticks of 1/160 mm, and a finer one, such as 32.1 in, is rounded to a tick. If that leaves
+  an opening a tick short of the corner or the ceiling, or a tick past it, it's made flush.
+- Figures are shown to the nearest millimeter or sixteenth. Showing them, switching units, saving
+  and opening change no length.
+- **Jobs that were saved before lengths were exact still open,** from the browser or a file, with
+  the whole millimeters that they hold. The page doesn't guess what was typed, so a wall that was
+  typed as 104 in is still 2642 mm.
 
 ## The rules that it keeps
 
@@ -48,7 +51,7 @@ which calls none of the planner's functions.
 
 - **Neighboring strips match in pattern everywhere except at the finishing seam that you chose.**
   They meet at the roll's edges, and each is cut so that its motifs are level with its neighbor's,
-  or half a repeat off in a half drop, to the nearest millimeter.
+  or half a repeat off in a half drop, to the nearest tick.
 - **The main motif is centered where you put it,** and every strip carries on that one pattern, even
   past an opening that reaches the ceiling. A free match has no height to keep to. If you lower the
   ceiling past the motif, or shorten its wall, it's at the ceiling or at the wall's end.
@@ -62,15 +65,15 @@ which calls none of the planner's functions.
 - **The number of rolls to buy is exactly the number that the cutting list uses.** Each cut is
   listed under its own roll, no roll is listed empty, and what's said to be left on one isn't needed
   for a strip ([cutting_order.stet](site/src/rules/cutting_order.stet)).
-- **No wall is left bare.** Each square millimeter is under a strip, or in an opening that you
+- **No wall is left bare.** Each point of it is under a strip, or in an opening that you
   measured and that fits its wall.
 - **No wall is papered twice,** once the strips are trimmed.
 
 ### Where the proofs stop
 
-They begin with the job and end with the plan's numbers, in whole millimeters. Turning what you type
-or drag into the job is only tested, and so is turning the plan into words and pictures. A length
-that's shown in inches has been rounded, by up to 0.8 mm. The limits on each measurement are checked
+They begin with the job and end with the plan's numbers, in ticks. Turning what you type or drag
+into the job is only tested, and so is turning the plan into words and pictures. A length that's
+shown has been rounded, by up to 0.5 mm, or 0.8 mm in inches. The limits on each measurement are checked
 at run time, when it's typed or a saved job is read.
 
 ### Only tested
@@ -80,7 +83,7 @@ at run time, when it's typed or a saved job is read.
 - **The hanging order, the size of the mismatch, and where the picture has each strip,** on hundreds
   of generated rooms.
 - **Finding slivers.** On generated rooms, they're compared with those found by walking out from
-  each corner, frame and the seam, a millimeter at a time.
+  each corner, frame and the seam, half a millimeter at a time.
 - **That no strip is wasted over an opening** that takes up its whole width.
 - **That few rolls are used. It isn't always the fewest.** A test tries every order on 1,000
   ordinary rooms, each with a chimney breast, a door and a window. The list takes one roll more than
@@ -110,9 +113,6 @@ at run time, when it's typed or a saved job is read.
   a frame and a corner. You can change that width. A join right on an outside corner counts too. A
   piece that lies wholly inside one opening doesn't, since no paper hangs there. Nor does one
   between two frames or two corners, unless a join bounds it.
-- Lengths are kept in whole millimeters, and inches are shown to the nearest sixteenth. While you
-  measure in inches, an opening that reaches the corner or the ceiling by the tape is moved or
-  resized by up to 2 mm, so that it does in the plan too.
 - A room has up to 24 walls of up to 20 m, with 8 openings in each. The time to plan it grows with
   the square of the number of strips. A few thousand take some seconds. The most, about 21,000, keep
   the page from opening for over half a minute, at each visit.

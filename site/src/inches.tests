@@ -1,5 +1,5 @@
 // Rooms that are measured in inches, typed in as a decorator would and read back from the page.
-import test_tabs { BrowserTab, css, open_tab }
+import test_tabs { BrowserTab, css, open_blank_tab, open_tab }
 import ./pages { enter, open_text, open_with, rolls_to_buy }
 import ./rules/examples
 import ./rules/scale { mm }
@@ -86,4 +86,35 @@ test "three strips of 9 ft use up an American double roll exactly" {
   expect tab.texts(css(".roll .length")) == List.filled(21, Text("108 in"))
   expect tab.texts(css(".spare")) == List.filled(7, Text("perhaps nothing left"))
   expect rolls_to_buy(tab) == "7"
+}
+
+// This is what the page used to save for the room of three repeats.
+const saved_in_millimeters = """
+  \{"name":"New room","room":\{"height":2642,"walls":[
+  \{"name":"","width":3658,"corner":"inside","openings":[]},
+  \{"name":"","width":3048,"corner":"inside","openings":[]},
+  \{"name":"","width":3658,"corner":"inside","openings":[]},
+  \{"name":"","width":3048,"corner":"inside","openings":[]}]},
+  "paper":\{"width":533,"length":10058,"repeat":914,"matching":"straight","trim":51,
+  "motif_place":"middle"},"motif":\{"wall":0,"along":1829},"motif_height":1600,
+  "seam":\{"wall":0,"along":0},"sliver_width":80,"units":"imperial","design":"pomegranate",
+  "colorway":"forest"}
+  """
+
+test "a job that was saved in whole millimeters keeps them, from the browser or a file" {
+  tab = open_blank_tab()
+  is_in_file = each(false, true)
+  if not is_in_file { tab.store(:local, "job", saved_in_millimeters) }
+  tab.visit("/")
+  if is_in_file { open_text(tab, saved_in_millimeters) }
+  expect rolls_to_buy(tab) == "13" and tab.texts(css(".roll .length"))[0] == "108 1/16 in"
+
+  // This saves it again, in ticks.
+  tab.click("Room")
+  tab.type("Measure in", "Centimeters")
+  tab.reload()
+  tab.click("Room")
+  expect tab.value("Height to paper") == "264.2" and rolls_to_buy(tab) == "13"
+  tab.click("Paper")
+  expect (tab.value("Trimming allowance"), tab.value("Pattern repeat")) == ("5.1", "91.4")
 }

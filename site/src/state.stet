@@ -43,9 +43,7 @@ pub fn change(make_change: fn(edit Job)) {
   make_change(edit job)
 
   // Only measuring does this, so that switching units or choosing a paper changes no length.
-  if job.units == :imperial and job.room != @saved_job.room {
-    job.room = inches.with_flush_openings(job.room)
-  }
+  if job.room != @saved_job.room { job.room = inches.with_flush_openings(job.room) }
 
   set_job(job)
 }

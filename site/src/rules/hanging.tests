@@ -12,12 +12,16 @@ fn read_distance(text: Str) -> Int {
   (helpers.read_length(text).to_int() else panic("it's a real number")) * mm
 }
 
+// A roll whose width is an odd number of millimeters has its joins on half ones, and those are
+// shown rounded up. Any other's are exact.
+fn rounding(job: Job) -> Int { job.paper.motif_inset() % mm }
+
 // Reads a place such as "49 cm along 2" as a distance round the room.
 fn read_place(job: Job, text: Str) -> Int {
   (length, some(name)) = text.cut_text(" along ") else panic("“{text}” has no wall")
   wall = name.cut(',').0.to_int() else panic("the walls are named by their numbers")
   along = read_distance(length)
-  expect 0 <= along < job.room.walls[wall].width
+  expect 0 <= along < job.room.walls[wall].width + rounding(job)
   job.room.walls[..wall].sum(before => before.width) + along
 }
 
@@ -40,7 +44,9 @@ test "each strip is hung once, from its own roll, at its own length and place" (
   for cut in planned.cuts else panic("these rolls are long enough") {
     step = order[cut.strip.number - 1]
     expect step.roll == cut.roll and reads_as(step.length, cut.strip.length)
-    expect job.from_seam(read_place(job, step.place)) == cut.strip.column.from
+    column = cut.strip.column
+    error = if column.from == 0 { 0 } else { rounding(job) }
+    expect job.from_seam(read_place(job, step.place) - error) == column.from
   }
 }
 
@@ -137,15 +143,16 @@ test "a strip that's placed as its row says has its motif and its corners where 
   job = job_for(seed, is_on_grid)
   planned = Plan(job)
   for i, step in steps(planned, []) {
-    trimmed = figures(step.how, "Trim ", " off its left side").sum(read_distance)
-    given = read_place(job, step.place)
-    roll_edge = if step.place.ends_with(", once trimmed") { given - trimmed } else { given }
+    is_trimmed = step.place.ends_with(", once trimmed")
+    trimmed = figures(step.how, "Trim ", " off its left side").sum(read_distance) - rounding(job)
+    given = read_place(job, step.place) - if is_trimmed { 0 } else { rounding(job) }
+    roll_edge = if is_trimmed { given - trimmed } else { given }
     expect job.from_seam(roll_edge) == planned.strips[i].column.edge.floor_mod(job.room.perimeter())
 
     for note in step.how.split_text(". ") {
       distance = figures(note, " corner ", " from its left edge").first() else continue
       edge = if note.contains("before trimming") { roll_edge } else { given }
-      expect job.room.spot_at(edge + read_distance(distance)).along == 0
+      expect job.room.spot_at(edge + read_distance(distance) - rounding(job)).along == 0
     }
   }
 }

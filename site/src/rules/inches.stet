@@ -1,7 +1,7 @@
-// Lengths that are typed in inches are each rounded to a millimeter. So an opening that runs right
-// to the corner or the ceiling, by the tape, could come out just past it or just short of it.
-import ./room { Extent, Offset, Room, wall_widths }
-import ./units { sixteenths }
+// A length such as 32.1 in is rounded to a tick. So an opening that runs right to the corner or the
+// ceiling, by the tape, could come out a tick past it or a tick short of it.
+import ./room { Extent, Offset, Room }
+import ./scale { mm, sixteenth }
 
 // Makes each such opening end just where its wall does.
 pub fn with_flush_openings(take room: Room) -> Room {
@@ -17,23 +17,23 @@ pub fn with_flush_openings(take room: Room) -> Room {
   room
 }
 
-// Returns the offset and the size. It's the size that gives, unless it would then read differently.
+// Returns the offset and the size.
 fn flush(offset: Offset, size: Extent, space: Extent) -> (Offset, Extent) {
   claim never panics
-  claim if sixteenths(offset) + sixteenths(size) == sixteenths(space) {
+  claim if (offset + size - space).abs() <= 1 and not (is_whole(offset) and is_whole(size)) {
     result.0 + result.1 == space
   } else {
     result == (offset, size)
   }
 
-  // It never hides a real mistake in her measurements.
-  claim (result.0 - offset).abs() + (result.1 - size).abs() <= 2
+  // It never changes whole millimeters or sixteenths, nor hides a real mistake in her measurements.
+  claim if offset % mm == 0 or offset % sixteenth == 0 { result.0 == offset }
+  claim if size % mm == 0 or size % sixteenth == 0 { result.1 == size }
+  claim (result.0 - offset).abs() + (result.1 - size).abs() <= 1
 
-  if sixteenths(offset) + sixteenths(size) != sixteenths(space) { return (offset, size) }
-  rest = space - offset
-  if rest >= wall_widths.least and sixteenths(rest) == sixteenths(size) {
-    (offset, rest)
-  } else {
-    (space - size, size)
-  }
+  if (offset + size - space).abs() > 1 { return (offset, size) }
+  if not is_whole(size) { return (offset, space - offset) }
+  if is_whole(offset) { (offset, size) } else { (space - size, size) }
 }
+
+fn is_whole(length: Int) -> Bool { length % mm == 0 or length % sixteenth == 0 }

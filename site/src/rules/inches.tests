@@ -1,17 +1,23 @@
 import ./units { Units }
 
-fn typed(marks: Int) -> Int {
-  Units.imperial.read("{marks / 16} {marks % 16}/16") else panic("it's a length")
+fn typed(count: Int, parts: Int) -> Int {
+  Units.imperial.read("{count / parts} {count % parts}/{parts}") else panic("it's a length")
 }
 
-// Every 127 mm is just 80 sixteenths, so these are all the ways that two lengths can be rounded.
-test "lengths that were typed in inches read the same once they're flush" {
-  for offset in 0..80 {
-    for size in 32..112 {
-      (new_offset, new_size) = flush(typed(offset), typed(size), typed(offset + size))
-      expect (sixteenths(new_offset), sixteenths(new_size)) == (offset, size)
+// Roundings repeat with each inch, so these are all the ways that two such lengths can be rounded.
+test "lengths that add up on the tape are flush, and read the same" {
+  parts = each(3, 10, 16, 32, 64, 100)
+  for offset in 0..parts {
+    for size in 2 * parts..3 * parts {
+      (left, width, space) = (typed(offset, parts), typed(size, parts), typed(offset + size, parts))
+      after = flush(left, width, space)
+      expect after.0 + after.1 == space
+      expect Units.imperial.show(after.0) == Units.imperial.show(left)
+      expect Units.imperial.show(after.1) == Units.imperial.show(width)
     }
   }
 }
 
-test "an opening of the least size stays that size" { expect flush(3, 50, 52) == (2, 50) }
+test "an opening of the least size stays that size" {
+  expect flush(3, 49 * mm, 49 * mm + 2) == (2, 49 * mm)
+}

@@ -1,15 +1,16 @@
 // All that the decorator has measured and chosen. Everything else is worked out from this.
 import json { Json }
+import ./job_v1 { JobV1 }
 import ./look { Colorway, Design }
 import ./measured
 import ./paper { Paper }
-import ./room { Limits, Offset, Room, Spot, Wall, max_walls }
+import ./room { Limits, Offset, Room, Spot, Wall, leeway, max_walls }
 import ./scale { mm }
 import ./units { Units }
 
 pub const sliver_widths = Limits { least: 0, most: 300 * mm }
 
-pub type SliverWidth = Int where sliver_widths.least <= it <= sliver_widths.most
+pub type SliverWidth = Int where sliver_widths.least <= it <= sliver_widths.most + leeway
 
 pub data Job {
   name: Text,
@@ -27,7 +28,11 @@ pub data Job {
   colorway: Colorway = :forest,
 } where motif.wall < room.walls.size and seam.wall < room.walls.size
 
-pub Job is Json
+pub Job is Json {
+  is_saved = true
+  version = 2
+  fn upgrade(take old: JobV1) -> Job { old.in_ticks() }
+}
 
 pub fn Job.motif_position(self) -> Int { @room.position_of(@motif) }
 pub fn Job.seam_position(self) -> Int { @room.position_of(@seam) }

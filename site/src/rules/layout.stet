@@ -21,7 +21,7 @@ pub data Column {
 }
 
 // What it means for the pattern to match across a join, given the height of a motif on each side.
-// Half of an odd repeat isn't a whole millimeter, so it may be rounded either way.
+// Half of an odd repeat isn't a whole tick, so it may be rounded either way.
 pub spec fn patterns_match(paper: Paper, left: Int, right: Int) -> Bool {
   shift = (right - left).floor_mod(paper.repeat)
   match paper.matching {

@@ -45,7 +45,7 @@ pub spec fn are_found(room: Room, wall: Size, openings: [Opening], holes: [Hole]
   }
 }
 
-// The square millimeter that's `along` this wall and `up` it is in an opening, and needs no paper.
+// The square tick that's `along` this wall and `up` it is in an opening, and needs no paper.
 pub spec fn is_in_opening(room: Room, wall: Wall, along: Int, up: Int) -> Bool {
   any opening in wall.openings {
     fits(room, wall, opening)

@@ -1,6 +1,6 @@
 // A wallpaper, as its label describes it.
 import json { Json }
-import ./room { Limits }
+import ./room { Limits, leeway }
 import ./scale { mm }
 
 pub const roll_widths = Limits { least: 200 * mm, most: 1500 * mm }
@@ -8,10 +8,10 @@ pub const roll_lengths = Limits { least: 1000 * mm, most: 100_000 * mm }
 pub const repeats = Limits { least: 20 * mm, most: 3000 * mm }
 pub const trims = Limits { least: 0, most: 300 * mm }
 
-pub type RollWidth = Int where roll_widths.least <= it <= roll_widths.most
+pub type RollWidth = Int where roll_widths.least <= it <= roll_widths.most + leeway
 pub type RollLength = Int where roll_lengths.least <= it <= roll_lengths.most
-pub type Repeat = Int where repeats.least <= it <= repeats.most
-pub type Trim = Int where trims.least <= it <= trims.most
+pub type Repeat = Int where repeats.least <= it <= repeats.most + leeway
+pub type Trim = Int where trims.least <= it <= trims.most + leeway
 
 // A length down a roll.
 pub type PaperLength = Int where 0 <= it <= roll_lengths.most
@@ -37,7 +37,7 @@ pub Match is Json
 pub MotifPlace is Json
 pub Paper is Json
 
-// The distance down the roll after which the pattern is the same again. Any millimeter of a free
+// The distance down the roll after which the pattern is the same again. Any place on a free
 // match is as good as any other, so the same arithmetic serves for it.
 pub fn Paper.period(self) -> Int {
   claim result >= 1 and (@matching == :free or result == @repeat)

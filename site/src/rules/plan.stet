@@ -76,7 +76,7 @@ pub type Plan {
   claim every column in @columns {
     strips.is_papered(@job.room.height, column, holes_from_seam(@job), @strips)
   }
-  // That holds for each millimeter of the walls as she measured them, whatever holes were found.
+  // That holds for each tick of the walls as she measured them, whatever holes were found.
   claim leaves_nothing_bare(@job, @strips)
   // No wall is papered twice: no two strips overlap, and all of them are within one lap of the
   // room.
@@ -86,7 +86,7 @@ pub type Plan {
       and 0 <= strip.bottom < strip.top <= @job.room.height
   }
 
-// Once it's hung and trimmed, the strip covers the square millimeter `along` this wall and `up` it.
+// Once it's hung and trimmed, the strip covers the square tick `along` this wall and `up` it.
 spec fn covers(job: Job, strip: Strip, wall: Size, along: Int, up: Int) -> Bool {
   is_over(job, strip, wall, along) and strip.bottom <= up < strip.top
 }
@@ -107,7 +107,7 @@ spec fn leaves_nothing_bare(job: Job, hung: [Strip]) -> Bool {
 }
 
 // Wherever two strips lie side by side, they match, unless that line is the chosen seam. One
-// millimeter to the left of a wall's left end is the end of the wall before it.
+// tick to the left of a wall's left end is the end of the wall before it.
 spec fn misses_only_at_seam(job: Job, hung: [Strip]) -> Bool {
   every index, wall in job.room.walls {
     every along in 0..wall.width {

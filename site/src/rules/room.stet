@@ -1,6 +1,7 @@
 // A room is a ring of walls, listed from left to right as someone standing inside would see them.
-// Every length in this program is a whole number of millimeters. A position is a distance round
-// the ring from the left end of the first wall, and a height is measured up from the baseboard.
+// Every length in this program is a whole number of ticks (scale.stet). A position is a distance
+// round the ring from the left end of the first wall, and a height is measured up from the
+// baseboard.
 import json { Json }
 import ./measured
 import ./scale { mm }
@@ -8,14 +9,18 @@ import ./scale { mm }
 // The lengths that a measurement may have. The page's fields refuse any other.
 pub data Limits { least: Int, most: Int }
 
+// A limit is shown to the nearest sixteenth, and can be typed as it's shown. Where that's just
+// outside the limit, its type has this much to spare.
+pub const leeway = mm
+
 pub const max_walls = 24
 pub const max_openings = 8
 pub const room_heights = Limits { least: 300 * mm, most: 6000 * mm }
 pub const wall_widths = Limits { least: 50 * mm, most: 20_000 * mm }
 pub const offsets = Limits { least: 0, most: 20_000 * mm }
 
-pub type RoomHeight = Int where room_heights.least <= it <= room_heights.most
-pub type Extent = Int where wall_widths.least <= it <= wall_widths.most
+pub type RoomHeight = Int where room_heights.least <= it <= room_heights.most + leeway
+pub type Extent = Int where wall_widths.least - leeway <= it <= wall_widths.most
 pub type Offset = Int where offsets.least <= it <= offsets.most
 
 pub const longest_lap = max_walls * wall_widths.most
@@ -160,17 +165,18 @@ pub fn Spot.after_removing(self, wall: Size, remaining: Room) -> Spot {
 }
 
 // An opening of the usual size, in the middle of a wall. It's made smaller if it wouldn't fit.
+// Its place is rounded down to whole millimeters, so that it's just where its fields say.
 pub fn Room.usual_opening(self, wall: Size, kind: OpeningKind) -> Opening {
   (width, bottom, height) = match kind {
     :door => (860 * mm, 0, 1980 * mm)
-    :window => (1200 * mm, min(800 * mm, @height / 3), 1200 * mm)
+    :window => (1200 * mm, min(800 * mm, @height / 3 / mm * mm), 1200 * mm)
     :fireplace => (1100 * mm, 0, 1050 * mm)
   }
 
   space = @walls[wall].width
   Opening {
     kind,
-    left: max(space - width, 0) / 2,
+    left: max(space - width, 0) / 2 / mm * mm,
     width: min(width, space),
     bottom,
     height: min(height, @height - bottom),

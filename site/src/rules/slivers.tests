@@ -182,15 +182,16 @@ fn lines_on(job: Job, index: Int) -> List<(Cause, Int, Side, Int, Int)> {
   lines
 }
 
-// Walks out from each line a millimeter at a time, until it meets a join or the end of the wall.
+// Walks out from each line by half millimeters, until it meets a join or the end of the wall.
 // Paper ends at a frame, so a piece between there and a corner is as awkward as one at a join.
 fn measure_pieces(job: Job) -> List<Piece> {
   perimeter = job.room.perimeter()
   joins = Set.of(plan.columns_for(job).map(it => (job.seam_position() + it.from) % perimeter))
+  gaps = List.filled_by(max(job.sliver_width - 1, 0) / (mm / 2), i => (i + 1) * mm / 2)
   var pieces = List<Piece>(), start = 0
   for index, wall in job.room.walls {
     for (cause, along, side, bottom, top) in lines_on(job, index) {
-      found = List.filled_by(max(job.sliver_width - 1, 0), i => i + 1).first_where(gap => {
+      found = gaps.first_where(gap => {
         reached = if side == :left { along - gap } else { along + gap }
         is_in_corner = cause is :frame(_) and (reached == 0 or reached == wall.width)
         is_in_corner or (0 <= reached <= wall.width and joins.has((start + reached) % perimeter))

@@ -1,6 +1,7 @@
 // Writes lengths for people, and reads what they type.
 import json { Json }
 import ./room { Limits }
+import ./scale { foot, inch, mm, sixteenth }
 
 pub table Units | label: Str    | symbol: Str {
   metric        | "Centimeters" | "cm"
@@ -9,7 +10,8 @@ pub table Units | label: Str    | symbol: Str {
 
 pub Units is Json
 
-const millimeters_per_inch = 25.4
+const cm = 10 * mm
+const meter = 1000 * mm
 
 // Gives a length such as "53.5 cm" or "20 1/2 in".
 pub fn Units.show(self, length: Int) -> Text { "{@number(length)} {@symbol}" }
@@ -17,44 +19,48 @@ pub fn Units.show(self, length: Int) -> Text { "{@number(length)} {@symbol}" }
 // Gives a long one, such as "10.05 m" or "33.0 ft".
 pub fn Units.show_long(self, length: Int) -> Text {
   match self {
-    :metric => "{(F64(length) / 1000.0).to_fixed(2)} m"
-    :imperial => "{(F64(length) / millimeters_per_inch / 12.0).to_fixed(1)} ft"
+    :metric => "{(F64(length) / F64(meter)).to_fixed(2)} m"
+    :imperial => "{(F64(length) / F64(foot)).to_fixed(1)} ft"
   }
 }
 
 // The same as `show`, without the unit.
 pub fn Units.number(self, length: Int) -> Text {
   match self {
-    :metric => if length % 10 == 0 { "{length / 10}" } else { "{length / 10}.{length % 10}" }
+    :metric => tape_centimeters(length)
     :imperial => tape_inches(length)
   }
 }
 
-// Rounds to a sixteenth of an inch, which is the finest mark on most tapes.
-pub fn sixteenths(length: Int) -> Int { (length * 160 + 127) / 254 }
+// Rounds to a millimeter.
+fn tape_centimeters(length: Int) -> Text {
+  marks = (length + mm / 2) / mm
+  if marks % 10 == 0 { "{marks / 10}" } else { "{marks / 10}.{marks % 10}" }
+}
 
+// Rounds to a sixteenth of an inch, which is the finest mark on most tapes.
 fn tape_inches(length: Int) -> Text {
-  marks = sixteenths(length)
+  marks = (length + sixteenth / 2) / sixteenth
   var above = marks % 16, below = 16
   if above == 0 { return "{marks / 16}" }
   while above % 2 == 0 { (above, below) = (above / 2, below / 2) }
   if marks < 16 { "{above}/{below}" } else { "{marks / 16} {above}/{below}" }
 }
 
-// Reads a length such as "245", "2.45 m", "20 1/2" or `8' 6"`, to the nearest millimeter. Each
-// part has to be less than one of the unit before it, since nobody means 58 cm by "53cm5".
+// Reads a length such as "245", "2.45 m", "20 1/2" or `8' 6"`, to the nearest tick. Each part
+// has to be less than one of the unit before it, since nobody means 58 cm by "53cm5".
 pub fn Units.read(self, text: Str) -> Int? {
-  var total = 0.0, amount: F64? = none, last_unit: F64? = none
-  var usual_unit = if self == :metric { 10.0 } else { millimeters_per_inch }
+  var total = 0.0, amount: F64? = none, last_unit: Int? = none
+  var usual_unit = if self == :metric { cm } else { inch }
   pieces = split_numbers_from_words(text.lower_ascii())
   if pieces.is_empty() { return none }
   for piece in pieces {
-    if millimeters_in(piece) is some(unit) {
+    if ticks_in(piece) is some(unit) {
       total += try part_of(try amount.take(), unit, last_unit)
       last_unit = unit
 
       // A bare number after meters is in centimeters, and one after feet is in inches.
-      usual_unit = if piece.ends_with("m") { 10.0 } else { millimeters_per_inch }
+      usual_unit = if piece.ends_with("m") { cm } else { inch }
     } else if piece.has('/') {
       amount = (amount else 0.0) + try read_fraction(piece)
     } else {
@@ -67,24 +73,25 @@ pub fn Units.read(self, text: Str) -> Int? {
   total.round().to_int()
 }
 
-fn part_of(amount: F64, unit: F64, last_unit: F64?) -> F64? {
-  if last_unit is some(limit) and amount * unit >= limit { none } else { amount * unit }
+fn part_of(amount: F64, unit: Int, last_unit: Int?) -> F64? {
+  part = amount * F64(unit)
+  if last_unit is some(limit) and part >= F64(limit) { none } else { part }
 }
 
-// A limit that's shown in inches has been rounded, so what's shown for it counts as that limit.
+// A limit is rounded when it's shown, so what's shown for it is let in too.
 pub fn Units.read_within(self, text: Str, limits: Limits) -> Int? {
   length = try @read(text)
-  allowed = length.clamp(limits.least, limits.most)
-  if length == allowed or length == @read(@number(allowed)) { allowed } else { none }
+  nearest = length.clamp(limits.least, limits.most)
+  if length == nearest or length == @read(@number(nearest)) { length } else { none }
 }
 
-table millimeters_in(word: Str) -> F64? {
-  "mm"                              => 1.0
-  "cm"                              => 10.0
-  "m"                               => 1000.0
-  "in" or "\"" or "”" or "\u{2033}" => 25.4
-  "ft" or "'" or "’" or "′"         => 304.8
-  "yd"                              => 914.4
+table ticks_in(word: Str) -> Int? {
+  "mm"                              => mm
+  "cm"                              => cm
+  "m"                               => meter
+  "in" or "\"" or "”" or "\u{2033}" => inch
+  "ft" or "'" or "’" or "′"         => foot
+  "yd"                              => 3 * foot
   else                              => none
 }
 

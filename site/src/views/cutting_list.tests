@@ -123,6 +123,9 @@ test "cutting just as the page says keeps to the pattern, and leaves what it say
   set_time_limit(120s)
   job = sample_job(each(0..10))
   repeat = in_mm(job.paper.repeat)
+
+  // In a half drop with an odd repeat, a figure may be on a half millimeter, and is rounded.
+  rounding = in_mm(job.paper.stagger() % mm)
   tab = open_with(job)
   for roll in 1..=tab.count(css(".roll")) {
     lines = lines_of(tab, roll)
@@ -130,17 +133,18 @@ test "cutting just as the page says keeps to the pattern, and leaves what it say
     // At worst she unrolls a whole repeat to reach the place where the first strip starts.
     var unrolled = if lines[0].motif is none { 0.0 } else { repeat }
     first_motif = unrolled + read_length(lines[0].motif else "0 cm")
-    for line in lines {
+    for skips, line in lines {
       unrolled += read_length(line.skip else "0 cm")
       if line.motif is some(motif) {
-        repeats = (unrolled + read_length(motif) - first_motif) / repeat
-        expect repeats == repeats.round()
+        distance = unrolled + read_length(motif) - first_motif
+        expect (distance - (distance / repeat).round() * repeat).abs() <= F64(skips + 1) * rounding
       }
 
       unrolled += read_length(line.length)
     }
 
-    expect unrolled + read_length(spare_of(tab, roll)) == in_mm(job.paper.length)
+    excess = unrolled + read_length(spare_of(tab, roll)) - in_mm(job.paper.length)
+    expect 0.0 <= excess <= F64(lines.size) * rounding
   }
 }
 

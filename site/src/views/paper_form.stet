@@ -2,7 +2,7 @@
 import ../rules/job { Job }
 import ../rules/look { Colorway, Design }
 import ../rules/paper { Match, RollLength, RollWidth }
-import ../rules/scale { mm }
+import ../rules/scale { foot, inch, mm }
 import ../state
 import ./length_field { LengthField }
 import ./wallpaper { Motif }
@@ -10,7 +10,7 @@ import ./wallpaper { Motif }
 table UsualRoll | label: Str             | width: RollWidth | length: RollLength {
   european      | "European standard"    | 530 * mm         | 10_050 * mm
   wide          | "European wide"        | 700 * mm         | 10_050 * mm
-  american      | "American double roll" | 686 * mm         | 8230 * mm
+  american      | "American double roll" | 27 * inch        | 27 * foot
 }
 
 pub table describe_match(matching: Match) -> Str {

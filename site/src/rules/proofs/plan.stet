@@ -59,7 +59,7 @@ proof fn walls_are_papered(job: Job, columns: [Column], holes: [Hole], hung: [St
   }
 }
 
-// Distances only start again at the seam, so anywhere else the next millimeter is one further on.
+// Distances only start again at the seam, so anywhere else the next tick is one further on.
 proof fn is_next_unless_seam(job: Job, wall: Size, along: Int) {
   require wall < job.room.walls.size and 0 <= along < job.room.walls[wall].width
   claim measured.past_seam(job, wall, along) == measured.past_seam(job, wall, along - 1) + 1
