@@ -118,3 +118,29 @@ test "a job that was saved in whole millimeters keeps them, from the browser or 
   tab.click("Paper")
   expect (tab.value("Trimming allowance"), tab.value("Pattern repeat")) == ("5.1", "91.4")
 }
+
+// Each of these already shows what she types, so a browser reports no change.
+test "a length that's typed over a rounded one counts, when it's entered or left" {
+  tab = open_blank_tab()
+  tab.store(:local, "job", saved_in_millimeters)
+  tab.visit("/")
+  key = each("enter", "tab")
+  for (step, field, text) in [
+    ("Room", "Height to paper", "104"),
+    ("Paper", "Trimming allowance", "2"),
+    ("Paper", "Pattern repeat", "36"),
+  ] {
+    tab.click(step)
+    expect tab.value(field) == text
+
+    // Asking where the field is moves this test to Chromium.
+    expect tab.bounding_box(field).width > 0.0
+    before = tab.stored(:local, "job")
+    tab.press_in(field, key)
+    expect tab.stored(:local, "job") == before
+    tab.type(field, text)
+    tab.press(key)
+  }
+
+  expect rolls_to_buy(tab) == "9"
+}
