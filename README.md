@@ -38,7 +38,9 @@ It's written in Stet, whose pages are experimental. It has only been tried in Ch
   and opening change no length.
 - **Jobs that were saved before lengths were exact still open,** from the browser or a file, with
   the whole millimeters that they hold. The page doesn't guess what was typed, so a wall that was
-  typed as 104 in is still 2642 mm.
+  typed as 104 in is still 2642 mm. To make such a job exact, type each length again, even where it
+  looks right. An opening that reaches the ceiling or a corner may not fit until you've typed its
+  own lengths too.
 
 ## The rules that it keeps
 

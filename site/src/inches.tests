@@ -1,8 +1,11 @@
 // Rooms that are measured in inches, typed in as a decorator would and read back from the page.
-import test_tabs { BrowserTab, css, open_blank_tab, open_tab }
-import ./pages { enter, open_text, open_with, rolls_to_buy }
+import json
+import test_tabs { BrowserTab, css, open_blank_tab, open_tab, role }
+import ./pages { enter, open_small_room, open_text, open_with, rolls_to_buy }
 import ./rules/examples
-import ./rules/scale { mm }
+import ./rules/helpers { two_walls }
+import ./rules/job { Job }
+import ./rules/scale { inch, mm, sixteenth }
 
 with test_tabs
 
@@ -27,6 +30,8 @@ fn type_room(long: Str, short: Str, height: Str, roll_width: Str) -> BrowserTab 
   tab.click("Center on Wall 1")
   tab
 }
+
+fn stored_job(tab: BrowserTab) -> Job { json.decode<Job>(tab.stored(:local, "job") else "") }
 
 fn place_of(tab: BrowserTab, strip: Int) -> Text {
   tab.texts(css(".hanging td:nth-child(4)"))[strip - 1]
@@ -143,4 +148,55 @@ test "a length that's typed over a rounded one counts, when it's entered or left
   }
 
   expect rolls_to_buy(tab) == "9"
+}
+
+test "a length that's finer than its field shows isn't replaced by what's shown" {
+  tab = open_small_room()
+  tab.click("Room")
+  expect tab.bounding_box("Height to paper").width > 0.0
+  enter(tab, "Height to paper", "104 in")
+  expect tab.value("Height to paper") == "264.2"
+  tab.press("enter")
+  tab.press("tab")
+  expect stored_job(tab).room.height == 104 * inch
+}
+
+test "each limit can be typed as it's shown in inches, and counts as what's typed" {
+  set_time_limit(120s)
+  tab = open_with(Job { ..two_walls(0), units: :imperial })
+  tab.click("Measure A")
+  enter(tab, "Height to paper", "236 1/4")
+  enter(tab, "Wall's width", "1 15/16")
+  tab.click("Paper")
+  enter(tab, "Roll width", "59 1/16")
+  enter(tab, "Pattern repeat", "118 1/8")
+  enter(tab, "Trimming allowance", "11 13/16")
+  tab.click("Motif & seam")
+  enter(tab, "Too narrow under", "11 13/16")
+  Job { room, paper, sliver_width, .. } = stored_job(tab)
+  expect [room.height, room.walls[0].width, paper.width, paper.repeat, paper.trim, sliver_width]
+    == [3780, 31, 945, 1890, 189, 189].map(marks => marks * sixteenth)
+}
+
+test "an opening that's typed in millimeters is measured exactly against a wall in inches" {
+  tab = open_with(Job { ..two_walls(0), units: :imperial })
+  tab.click("Measure B")
+  enter(tab, "Height to paper", "96")
+  enter(tab, "Height", "2438 mm")
+  expect tab.count(role(:alert)) == 0
+  expect stored_job(tab).room.walls[1].openings[0].height == 2438 * mm
+  enter(tab, "Height", "2439 mm")
+  expect tab.has_text(role(:alert), "goes above the ceiling")
+}
+
+test "an opening that reaches the ceiling in tenths of an inch fits, with no strip above it" {
+  tab = open_with(Job { ..two_walls(0), units: :imperial })
+  tab.click("Measure B")
+  (height, bottom, size) = each(("95.2", "32.1", "63.1"), ("95.8", "32.4", "63.4"))
+  enter(tab, "Height to paper", height)
+  enter(tab, "From the bottom", bottom)
+  enter(tab, "Height", size)
+  expect tab.count(role(:alert)) == 0
+  notes = tab.texts(css(".hanging td:nth-child(5)")).join(" ")
+  expect notes.contains("It goes below the door.") and not notes.contains("It goes above")
 }

@@ -5,20 +5,27 @@ import ../state
 // `on.change` only hears lengths that are within the limits.
 pub view LengthField(label: Str, length: Int, limits: Limits, hint: Str = "", on.change: Int) {
   var refused: Text? = none
+  var draft: Text? = none
   live units = state.saved_job.units
 
-  task forget_refusal {
+  task start_afresh {
     restart on length
-    @refused = none
+    (@refused, @draft) = (none, none)
   }
 
   fn enter(text: Str) {
+    @draft = none
     if @units.read_within(text, limits) is some(entered) {
       @refused = none
       on.change(entered)
     } else {
       @refused = text.trim()
     }
+  }
+
+  // A browser reports no change if she types just what was shown, but that may have been rounded.
+  fn finish_typing() {
+    if @draft.take() is some(text) { enter(text) }
   }
 
   <label>
@@ -28,8 +35,11 @@ pub view LengthField(label: Str, length: Int, limits: Limits, hint: Str = "", on
         aria-label={label}
         inputmode={if @units == :metric { "decimal" } else { "text" }}
         autocomplete="off"
-        value={@units.number(length)}
+        value={@draft else @units.number(length)}
+        on.input={@draft = value}
         on.change={enter(value)}
+        on.keyup.enter={finish_typing()}
+        on.blur={finish_typing()}
       />
       <span class="muted">{@units.symbol}</span>
     </span>
