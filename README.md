@@ -35,7 +35,8 @@ It's written in Stet, whose pages are experimental. It has only been tried in Ch
   kept in ticks of 1/160 mm, and a finer one, such as 32.1 in, is rounded to a tick. If that leaves
   an opening a tick short of the corner or the ceiling, or a tick past it, it's made flush.
 - Figures are shown to the nearest millimeter or sixteenth. Showing them, switching units, saving
-  and opening change no length.
+  and opening change no length. A skip, a trim or a mismatch that would be shown as 0 isn't
+  mentioned, and a motif that's within 1/32 in of a middle is said to be centered.
 - **Jobs that were saved before lengths were exact still open,** from the browser or a file, with
   the whole millimeters that they hold. The page doesn't guess what was typed, so a wall that was
   typed as 104 in is still 2642 mm. To make such a job exact, type each length again, even where it

@@ -200,3 +200,28 @@ test "an opening that reaches the ceiling in tenths of an inch fits, with no str
   notes = tab.texts(css(".hanging td:nth-child(5)")).join(" ")
   expect notes.contains("It goes below the door.") and not notes.contains("It goes above")
 }
+
+// A strip is 2438.4 + 100 mm, which is 0.6 mm short of the repeat. The room is 0.4 mm more
+// than seven widths round, and the seam takes 0.2 mm off the first strip.
+test "she isn't told to skip, trim or mind a length that's shown as nothing" {
+  var job = Job { ..two_walls(0), units: :imperial }
+  (job.room.height, job.room.walls[1].openings) = (96 * inch, [])
+  job.room.walls[1].width = 1500 * mm + 2 * mm / 5
+  (job.paper.repeat, job.paper.length) = (2539 * mm, 7617 * mm)
+  job.seam.along = mm / 5
+  tab = open_with(job)
+  expect skips(tab).is_empty() and tab.texts(css(".roll li")).size == 8
+  expect tab.texts(css(".spare"))[0] == "perhaps nothing left"
+  expect how_to_hang(tab, 8).ends_with("Its left edge is the finishing seam.")
+  expect tab.has_text(css("#seam-status"), "By luck, the pattern meets itself.")
+}
+
+// The middle of a wall of 3657 mm used to be rounded down.
+test "a motif that was centered in whole millimeters is still said to be" {
+  tab = open_blank_tab()
+  text = saved_in_millimeters.replace("3658", "3657").replace("1829", "1828")
+  tab.store(:local, "job", text.replace("imperial", each("imperial", "metric")))
+  tab.visit("/")
+  expect tab.has_text(css("#motif-status"), "It's centered on Wall 1.")
+  expect tab.attribute("Center on Wall 1", "aria-pressed") == "true"
+}

@@ -2,12 +2,15 @@
 // slide the strips to be rid of slivers.
 import ./job { Job }
 import ./room { Hole, Room }
-import ./scale { mm }
+import ./scale { mm, sixteenth }
 import ./slivers
 import ./strips
 
 // Something to center the motif on, such as "the fireplace".
 pub data Focus { name: Text, position: Int }
+
+// A middle may be on a half millimeter, which is too little for a tape to tell from the whole one.
+pub fn is_at(position: Int, mark: Int) -> Bool { (position - mark).abs() < sixteenth / 2 }
 
 // An opening is called by its kind, and by its wall too if there are others like it.
 fn name_of(room: Room, hole: Hole) -> Text {
@@ -40,7 +43,7 @@ pub fn nearest_focus(job: Job) -> Focus {
   hole =
     job.room.holes().first_where(hole => hole.left <= position <= hole.right) else return own_wall
 
-  if position == own_wall.position and position != hole.center() {
+  if is_at(position, own_wall.position) and not is_at(position, hole.center()) {
     own_wall
   } else {
     focus_on(job.room, hole)

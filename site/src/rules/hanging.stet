@@ -103,6 +103,6 @@ fn seam_notes(plan: Plan, strip: Strip) -> List<Text> {
 }
 
 fn seam_note(job: Job, side: Str, excess: Int) -> Text {
-  if excess == 0 { return "Its {side} edge is the finishing seam." }
+  if not job.units.can_show(excess) { return "Its {side} edge is the finishing seam." }
   "Trim {job.units.show(excess)} off its {side} side at the finishing seam."
 }

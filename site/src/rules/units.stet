@@ -32,6 +32,9 @@ pub fn Units.number(self, length: Int) -> Text {
   }
 }
 
+// A length that would be shown as 0 is nothing that she could measure or cut.
+pub fn Units.can_show(self, length: Int) -> Bool { @number(length) != "0" }
+
 // Rounds to a millimeter.
 fn tape_centimeters(length: Int) -> Text {
   marks = (length + mm / 2) / mm

@@ -32,7 +32,7 @@ view RollCard(job: Job, roll: Roll) {
     <header>
       <h3>"Roll {roll.number}"</h3>
       <small class="spare">
-        if roll.spare == 0 {
+        if not job.units.can_show(roll.spare) {
           "perhaps nothing left"
         } else {
           "at least {job.units.show(roll.spare)} left"
@@ -47,7 +47,7 @@ view RollCard(job: Job, roll: Roll) {
           <span class="length">{job.units.show(cut.strip.length)}</span> " "
           if job.paper.matching != :free {
             <small>
-              if cut.skip > 0 { "Skip {job.units.show(cut.skip)}. " }
+              if job.units.can_show(cut.skip) { "Skip {job.units.show(cut.skip)}. " }
               "Motif {job.units.show(cut.strip.to_motif)} down."
             </small>
           }

@@ -30,7 +30,7 @@ view MotifPanel(job: Job) {
   <section>
     <h2 class="keyed key-start">"Main motif"</h2>
     <p id="motif-status">
-      if off_center == 0 {
+      if advice.is_at(job.motif_position(), aim.position) {
         "It's centered on {aim.name}."
       } else {
         "It's {sideways(job, off_center)} of the middle of {aim.name}."
@@ -41,7 +41,7 @@ view MotifPanel(job: Job) {
       for i, focus in advice.focuses(job) key i {
         <button
           class="plain choice"
-          aria-pressed={focus.position == job.motif_position()}
+          aria-pressed={advice.is_at(job.motif_position(), focus.position)}
           on.click={state.change(it => it.motif = it.room.spot_at(focus.position))}
         >
           "Center on {focus.name}"
@@ -68,7 +68,7 @@ view MotifPanel(job: Job) {
 pub fn describe_mismatch(job: Job) -> Text {
   miss = layout.mismatch(job.paper, job.room.perimeter())
   (across, up) = (job.units.show(miss.sideways), job.units.show(miss.vertical))
-  match (miss.sideways > 0, miss.vertical > 0) {
+  match (job.units.can_show(miss.sideways), job.units.can_show(miss.vertical)) {
     _ if job.paper.matching == :free => "A free match has no motif to line up."
     (false, false) => "By luck, the pattern meets itself."
     (true, false) => "The pattern misses by {across} sideways."
@@ -93,7 +93,7 @@ view SeamPanel(plan: Plan) {
         <button
           class="plain choice hideout"
           aria-label={hideout.name}
-          aria-pressed={hideout.position == job.seam_position()}
+          aria-pressed={advice.is_at(job.seam_position(), hideout.position)}
           on.click={state.set_job(state.saved_job.with_seam(hideout.position))}
         >
           <span>{hideout.name}</span>
