@@ -1,6 +1,7 @@
-// Assigns the strips to rolls. `thrifty_order` only chooses an order, so however badly it chooses,
-// `cut_in_order` makes a list that can really be cut.
+// Assigns the strips to rolls. `thrifty_order` and the search only choose an order, so however
+// badly they choose, `cut_in_order` makes a list that can really be cut.
 import ./paper { Paper, PaperLength }
+import ./search
 import ./strips { Strip }
 
 // Rolls are numbered from 1. `from` is measured down the roll from the top of its first strip, and
@@ -50,7 +51,7 @@ pub spec fn never_overlap(cuts: [Cut]) -> Bool {
   }
 }
 
-// Returns the cuts in the order in which they're made.
+// Returns the cuts in the order in which they're made. It's quick, but may take a roll too many.
 pub fn plan_cuts(paper: Paper, strips: [Strip]) -> List<Cut> {
   proved require every strip in strips { strip.length > 0 }
   claim fails == strips.any(strip => strip.length > paper.usable_length())
@@ -73,6 +74,40 @@ pub fn plan_cuts(paper: Paper, strips: [Strip]) -> List<Cut> {
   longest_first = cut_in_order(paper, thrifty_order(paper, strips, :longest))
   closest_first = cut_in_order(paper, thrifty_order(paper, strips, :closest))
   if rolls_used(closest_first) < rolls_used(longest_first) { closest_first } else { longest_first }
+}
+
+// The search is limited by its steps and not by the clock, so a job always gets the same list. This
+// is enough for an ordinary room, with a door, a window and a fireplace, and takes some 30 ms.
+pub const max_steps = 12_000_000
+const max_steps_for_part = 1_000_000
+
+// If `is_fewest` is false, the job was too large to settle.
+pub data Settled { cuts: List<Cut>, is_fewest: Bool }
+
+// Keeps the `quick` list unless a search saves a roll.
+pub fn with_fewest_rolls(paper: Paper, strips: [Strip], take quick: List<Cut>) -> Settled {
+  rolls = rolls_used(quick)
+  if longer_strips_need(paper, strips, rolls) { return Settled { cuts: quick, is_fewest: true } }
+  if search.try_every_order(paper, strips, max_steps) is some(found) {
+    fewest = found.fewest_rolls()
+    if fewest >= rolls { return Settled { cuts: quick, is_fewest: true } }
+    cuts = cut_in_order(paper, found.best_order())
+    if rolls_used(cuts) == fewest { return Settled { cuts, is_fewest: true } }
+  }
+
+  Settled { cuts: quick, is_fewest: false }
+}
+
+// The shortest strips usually go in the ends of the rolls. Then the others alone need all of them,
+// which is far quicker to find.
+fn longer_strips_need(paper: Paper, strips: [Strip], rolls: Int) -> Bool {
+  for shortest in Set.of(strips.map(strip => strip.length)).keys().sorted().reversed() {
+    longer = strips.filter(strip => strip.length > shortest)
+    found = search.try_every_order(paper, longer, max_steps_for_part) else return false
+    if found.fewest_rolls() >= rolls { return true }
+  }
+
+  false
 }
 
 pub fn rolls_used(cuts: [Cut]) -> Int { cuts.last()?.roll else 0 }

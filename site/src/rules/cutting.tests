@@ -69,8 +69,8 @@ fn fewest_rolls(paper: Paper, last: Cut?, waiting: [Strip]) -> Int {
   counts.min() else (last?.roll else 0)
 }
 
-test "on small jobs, the list nearly always takes the fewest rolls that any order could" {
-  var rng = random.new(1), extra_rolls = List<Int>()
+test "on small jobs, the list takes the fewest rolls that any order could" {
+  var rng = random.new(1)
   for _ in 0..100 {
     repeat = 200 + 2 * rng.below(250)
     paper = Paper { ..straight, repeat: repeat * mm }
@@ -78,8 +78,7 @@ test "on small jobs, the list nearly always takes the fewest rolls that any orde
     var pieces = List.filled_by(5, i => (length, to_motif + i % 2 * repeat / 2))
     for _ in 0..2 { pieces.push((300 + rng.below(900), rng.below(repeat))) }
     strips = strips_of(pieces)
-    extra_rolls.push(rolls_used(plan_cuts(paper, strips)) - fewest_rolls(paper, none, strips))
+    Settled { cuts, is_fewest } = with_fewest_rolls(paper, strips, plan_cuts(paper, strips))
+    expect is_fewest and rolls_used(cuts) == fewest_rolls(paper, none, strips)
   }
-
-  expect extra_rolls.all(extra => 0 <= extra <= 1) and extra_rolls.sum() <= 2
 }

@@ -1,6 +1,6 @@
 // A whole job, worked out. The page's rules are the claims on Plan, and every strip that it draws
 // or lists comes from one.
-import ./cutting { Cut }
+import ./cutting { Cut, Settled }
 import ./job { Job }
 import ./layout { Column }
 import ./measured
@@ -19,6 +19,8 @@ pub type Plan {
   // In the cutting order. It's none if some strip is too long for a roll.
   pub readonly cuts: List<Cut>?,
   pub readonly rolls_to_buy: Int,
+  // The job was too large to settle, so there may be a list that takes fewer rolls.
+  pub readonly may_take_fewer: Bool,
 }
   // Neighboring strips match everywhere except at the finishing seam, where distances start again.
   claim every left in @strips {
@@ -169,11 +171,20 @@ pub fn Plan.new(job: Job) -> Plan {
   proof seam_is_only_miss(job, all_strips)
   proof walls_are_papered(job, columns, holes, all_strips)
 
-  cuts = cutting.plan_cuts(job.paper, all_strips) catch _ {
-    return Plan { job, columns, strips: all_strips, cuts: none, rolls_to_buy: 0 }
+  quick = cutting.plan_cuts(job.paper, all_strips) catch _ {
+    return Plan {
+      job,
+      columns,
+      strips: all_strips,
+      cuts: none,
+      rolls_to_buy: 0,
+      may_take_fewer: false,
+    }
   }
 
-  Plan { job, columns, strips: all_strips, cuts, rolls_to_buy: cutting.rolls_used(cuts) }
+  Settled { cuts, is_fewest } = cutting.with_fewest_rolls(job.paper, all_strips, quick)
+  rolls_to_buy = cutting.rolls_used(cuts)
+  Plan { job, columns, strips: all_strips, cuts, rolls_to_buy, may_take_fewer: not is_fewest }
 }
 
 pub fn columns_for(job: Job) -> List<Column> {

@@ -1,6 +1,8 @@
 // Compares the number of rolls with the fewest that could do, on rooms of a real size.
 import random
+import ./cutting
 import ./examples
+import ./helpers { random_job, uneven_job }
 import ./job { Job }
 import ./layout { Column }
 import ./paper { Paper }
@@ -85,7 +87,8 @@ fn fewest_rolls(paper: Paper, strips: [Strip]) -> Int {
     states *= count + 1
   }
 
-  usable = paper.length - paper.repeat
+  repeat = if paper.matching == :free { 1 } else { paper.repeat }
+  usable = if paper.matching == :free { paper.length } else { paper.length - paper.repeat }
   var least = List.filled(states * kinds.size, Int.max_value())
   for index, kind in kinds { least[kind.place_value * kinds.size + index] = kind.length }
   for state in 1..states {
@@ -96,7 +99,7 @@ fn fewest_rolls(paper: Paper, strips: [Strip]) -> Int {
       motif = taken - last.length + last.to_motif
       for index, kind in kinds {
         if state / kind.place_value % (kind.count + 1) == kind.count { continue }
-        end = taken + (motif - kind.to_motif - taken).floor_mod(paper.repeat) + kind.length
+        end = taken + (motif - kind.to_motif - taken).floor_mod(repeat) + kind.length
         edit next = least[(state + kind.place_value) * kinds.size + index]
         next = min(next, if end <= roll_end { end } else { roll_end + kind.length })
       }
@@ -106,21 +109,57 @@ fn fewest_rolls(paper: Paper, strips: [Strip]) -> Int {
   (least[(states - 1) * kinds.size..].min() else 0).ceil_div(usable)
 }
 
-fn extra_rolls(job: Job) -> Int {
-  planned = Plan(job)
-  planned.rolls_to_buy - fewest_rolls(job.paper, planned.strips)
+fn expect_fewest(planned: Plan) {
+  expect planned.rolls_to_buy == fewest_rolls(planned.job.paper, planned.strips)
+  expect not planned.may_take_fewer
 }
 
-// README.md quotes this figure. Lower it in both places if the planner gets better.
-test "of 1,000 ordinary rooms, at most 27 take a roll more than the fewest, and none takes two" {
+test "each of 1,000 ordinary rooms takes the fewest rolls, and keeps a quick list that does" {
   set_time_limit(120s)
-  extras = List.filled_by(1000, seed => extra_rolls(ordinary_room(seed)))
-  expect extras.all(extra => 0 <= extra <= 1)
-  expect extras.sum() <= 27
+  var saved = 0
+  for seed in 0..1000 {
+    planned = Plan(ordinary_room(seed))
+    expect_fewest(planned)
+    quick = cutting.plan_cuts(planned.job.paper, planned.strips)
+    if cutting.rolls_used(quick) == planned.rolls_to_buy {
+      expect planned.cuts == quick
+    } else {
+      saved += 1
+    }
+  }
+
+  expect saved == 27
+}
+
+test "an ordinary room takes the fewest wherever she puts the motif and the seam" (
+  seed: Int,
+  motif: u16,
+  seam: u16,
+) {
+  set_time_limit(120s)
+  job = ordinary_room(seed).with_motif(Int(motif) * mm, 1500 * mm).with_seam(Int(seam) * mm)
+  expect_fewest(Plan(job))
+}
+
+// This is how README.md gives the limit.
+fn steps_to_search(strips: [Strip]) -> Int {
+  var counts = Map<(Int, Int), Int>()
+  for strip in strips { counts.get_or_insert((strip.length, strip.to_motif), 0) += 1 }
+  var steps = counts.size * counts.size
+  for _, count in counts { steps *= count + 1 }
+  steps
+}
+
+test "an odd room takes the fewest too, with any kind of match" (seed: Int) {
+  set_time_limit(120s)
+  planned = Plan(each(random_job(seed), uneven_job(seed)))
+  if steps_to_search(planned.strips) <= cutting.max_steps { expect_fewest(planned) }
+  expect planned.rolls_to_buy
+    <= cutting.rolls_used(cutting.plan_cuts(planned.job.paper, planned.strips))
 }
 
 test "the rooms that the page starts from take the fewest rolls" {
-  expect extra_rolls(each(examples.sitting_room(), examples.bare_room())) == 0
+  expect_fewest(Plan(each(examples.sitting_room(), examples.bare_room())))
 }
 
 // The best cut here is two pairs of a long strip and a short one, and the long ones don't pair.
