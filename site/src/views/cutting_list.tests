@@ -1,7 +1,8 @@
 import test_tabs { BrowserTab, css, open_tab, role }
-import ../pages { open_small_room, open_with }
+import ../pages { enter, open_small_room, open_with, rolls_to_buy }
 import ../rules/examples
 import ../rules/helpers { read_length, reads_as, two_walls, uneven_job }
+import ../rules/room { Opening, Wall }
 import ../rules/scale { in_mm, mm }
 import ../rules/units { Units }
 
@@ -155,4 +156,60 @@ test "the note above the rolls gives the allowance, and says where to find the m
   expect open_with(job).has_text(note, "Each length includes 6.5 cm for trimming at both ends.")
   expect open_with(job).has_text(note, "the given distance below its top, on its left edge.")
   expect open_small_room().has_text(note, "the given distance below its top. A roll can begin")
+}
+
+const caveat = "Fewer rolls may be possible."
+
+fn expect_eight_rolls(tab: BrowserTab) {
+  expect tab.texts(css(".to-buy")) == ["8 rolls to buy"] and tab.count(css(".roll")) == 8
+  expect tab.texts(css(".roll li b")).sorted() == List.filled_by(30, i => "Strip {i + 1}").sorted()
+  expect not tab.has_text(css("body"), caveat)
+}
+
+test "the example takes eight rolls with a straight match of 70 cm, where the quick way takes nine" {
+  tab = open_tab("/")
+  tab.click("Paper")
+  tab.type("Match", "Straight match")
+  enter(tab, "Pattern repeat", "70")
+  expect_eight_rolls(tab)
+}
+
+test "the example takes eight rolls with 260 cm to paper" {
+  tab = open_tab("/")
+  tab.click("Room")
+  enter(tab, "Height to paper", "260")
+  expect_eight_rolls(tab)
+  tab.set_printing(true)
+  expect tab.texts(css(".print-heading h2")) == ["Sitting room: buy 8 rolls"]
+  expect not tab.has_text(css("body"), caveat)
+}
+
+test "twenty-four long bare walls take 303 rolls" {
+  set_time_limit(120s)
+  var job = examples.bare_room()
+  job.room.walls = List.filled(24, Wall { name: "", width: 20_000 * mm })
+  tab = open_with(job.with_motif(10_000 * mm, 1600 * mm))
+  expect tab.texts(css(".to-buy")) == ["303 rolls to buy"]
+  expect tab.texts(css(".summary dd"))[0] == "907" and not tab.has_text(css("body"), caveat)
+}
+
+test "a job that's too large to settle says so, beside the count and in print" {
+  var job = examples.bare_room()
+  for index in 0..4 {
+    window = Opening {
+      kind: :window,
+      left: 200 * mm,
+      width: 2600 * mm,
+      bottom: (900 + 70 * index) * mm,
+      height: 500 * mm,
+    }
+
+    job.room.walls[index].openings = [window]
+  }
+
+  tab = open_with(job)
+  expect tab.is_visible(css(".summary p", text: caveat))
+  expect rolls_to_buy(tab) == "{cutting.rolls_used(cutting.plan_cuts(job.paper, Plan(job).strips))}"
+  tab.set_printing(true)
+  expect tab.is_visible(css(".print-heading p", text: caveat))
 }

@@ -17,6 +17,7 @@ pub view PrintHeading(plan: Plan) {
         "buy {plan.rolls_to_buy.with_noun("roll", "rolls")}"
       }
     </h2>
+    if plan.may_take_fewer { <p>"Fewer rolls may be possible."</p> }
     <dl>
       <dt>"Paper"</dt>
       <dd>

@@ -2,6 +2,7 @@
 
 .to-buy { margin: 0; font-family: var(--font-heading); font-size: 1.25rem }
 .to-buy strong { color: var(--primary-text); font-size: 3.2rem; line-height: 1 }
+.caveat { margin: 0.2rem 0 0; color: var(--muted-foreground); font-size: 0.88rem }
 
 dl { display: grid; gap: 0.15rem; margin: 0; font-size: 0.88rem }
 dl div { display: flex; justify-content: space-between }

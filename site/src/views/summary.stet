@@ -10,10 +10,13 @@ pub view Summary(plan: Plan) {
     if plan.cuts is none {
       <p class="alert danger" role="alert">{describe_shortage(plan)}</p>
     } else {
-      <p class="to-buy">
-        <strong>"{plan.rolls_to_buy}"</strong>
-        if plan.rolls_to_buy == 1 { " roll to buy" } else { " rolls to buy" }
-      </p>
+      <div>
+        <p class="to-buy">
+          <strong>"{plan.rolls_to_buy}"</strong>
+          if plan.rolls_to_buy == 1 { " roll to buy" } else { " rolls to buy" }
+        </p>
+        if plan.may_take_fewer { <p class="caveat">"Fewer rolls may be possible."</p> }
+      </div>
     }
 
     <dl>
