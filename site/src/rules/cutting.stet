@@ -4,6 +4,8 @@ import ./paper { Paper, PaperLength }
 import ./search
 import ./strips { Strip }
 
+part proofs/cutting
+
 // Rolls are numbered from 1. `from` is measured down the roll from the top of its first strip, and
 // `skip` is the waste just before this strip, which brings the pattern round to the right place.
 pub data Cut { strip: Strip, roll: Int, from: PaperLength, skip: Int }
@@ -51,6 +53,39 @@ pub spec fn never_overlap(cuts: [Cut]) -> Bool {
   }
 }
 
+spec fn is_cutting_list(paper: Paper, strips: [Strip], cuts: [Cut]) -> Bool {
+  can_be_cut(paper, cuts)
+    and never_overlap(cuts)
+    and uses_rolls(cuts, rolls_used(cuts))
+    and is_permutation(cuts.map(cut => cut.strip), strips)
+}
+
+// No list that cuts these strips by the rules takes fewer than `count` rolls.
+pub spec fn need_rolls(paper: Paper, strips: [Strip], count: Int) -> Bool {
+  every cuts: List<Cut> {
+    if can_be_cut(paper, cuts) and is_permutation(cuts.map(cut => cut.strip), strips) {
+      rolls_used(cuts) >= count
+    }
+  }
+}
+
+// What's still true of a list that can be cut, once some of its strips are left out.
+pub spec fn are_spaced(paper: Paper, cuts: [Cut]) -> Bool {
+  (every cut in cuts {
+    cut.roll >= 1 and 0 < cut.strip.length and cut.from + cut.strip.length <= paper.usable_length()
+  })
+    and every later in 0..cuts.size {
+      every earlier in 0..later { leaves_room(paper, cuts[earlier], cuts[later]) }
+    }
+}
+
+pub spec fn leaves_room(paper: Paper, before: Cut, cut: Cut) -> Bool {
+  skip =
+    (before.strip.to_motif - before.strip.length - cut.strip.to_motif).floor_mod(paper.period())
+  before.roll < cut.roll
+    or (before.roll == cut.roll and before.from + before.strip.length + skip <= cut.from)
+}
+
 // Returns the cuts in the order in which they're made. It's quick, but may take a roll too many.
 pub fn plan_cuts(paper: Paper, strips: [Strip]) -> List<Cut> {
   proved require every strip in strips { strip.length > 0 }
@@ -86,10 +121,18 @@ pub data Settled { cuts: List<Cut>, is_fewest: Bool }
 
 // Keeps the `quick` list unless a search saves a roll.
 pub fn with_fewest_rolls(paper: Paper, strips: [Strip], take quick: List<Cut>) -> Settled {
+  proved require every strip in strips { 0 < strip.length <= paper.usable_length() }
+  proved require is_cutting_list(paper, strips, quick)
+  claim is_cutting_list(paper, strips, result.cuts)
+  claim result.cuts == old quick or rolls_used(result.cuts) < rolls_used(old quick)
+  claim if result.is_fewest { need_rolls(paper, strips, rolls_used(result.cuts)) }
+
   rolls = rolls_used(quick)
   if longer_strips_need(paper, strips, rolls) { return Settled { cuts: quick, is_fewest: true } }
   if search.try_every_order(paper, strips, max_steps) is some(found) {
     fewest = found.fewest_rolls()
+    prove strips.filter(strip => strip.length > 0) == strips
+    proof leaving_out_saves(paper, strips, 0, fewest)
     if fewest >= rolls { return Settled { cuts: quick, is_fewest: true } }
     cuts = cut_in_order(paper, found.best_order())
     if rolls_used(cuts) == fewest { return Settled { cuts, is_fewest: true } }
@@ -101,10 +144,16 @@ pub fn with_fewest_rolls(paper: Paper, strips: [Strip], take quick: List<Cut>) -
 // The shortest strips usually go in the ends of the rolls. Then the others alone need all of them,
 // which is far quicker to find.
 fn longer_strips_need(paper: Paper, strips: [Strip], rolls: Int) -> Bool {
+  proved require every strip in strips { strip.length > 0 }
+  claim if result { need_rolls(paper, strips, rolls) }
+
   for shortest in Set.of(strips.map(strip => strip.length)).keys().sorted().reversed() {
     longer = strips.filter(strip => strip.length > shortest)
     found = search.try_every_order(paper, longer, max_steps_for_part) else return false
-    if found.fewest_rolls() >= rolls { return true }
+    if found.fewest_rolls() >= rolls {
+      proof leaving_out_saves(paper, strips, shortest, rolls)
+      return true
+    }
   }
 
   false

@@ -61,6 +61,10 @@ pub type Plan {
   claim every i, strip in @strips { strip.number == i + 1 }
   // The rolls to buy are exactly those that the cutting list uses.
   claim if @cuts is some(cuts) { cutting.uses_rolls(cuts, @rolls_to_buy) }
+  // Unless she's told that fewer may be possible, no way of cutting these strips takes fewer.
+  claim if @cuts is not none and not @may_take_fewer {
+    cutting.need_rolls(@job.paper, @strips, @rolls_to_buy)
+  }
   // Nobody is told to cut the same paper twice.
   claim if @cuts is some(cuts) { cutting.never_overlap(cuts) }
   // No roll runs out early, however far into it the first strip's place in the pattern comes.
@@ -152,6 +156,13 @@ spec fn strips_match(paper: Paper, left: Strip, right: Strip) -> Bool {
 
 pub fn Plan.new(job: Job) -> Plan {
   claim result.job == job
+
+  // The search only changes the quick list to save a roll.
+  claim if result.cuts is some(cuts) {
+    if cutting.plan_cuts(job.paper, result.strips) returns quick {
+      cuts == quick or result.rolls_to_buy < cutting.rolls_used(quick)
+    }
+  }
 
   // The other claims are about a plan that's been made, and every job gets one.
   claim never panics

@@ -4,8 +4,11 @@
 // they're one kind. A selection is some number of each kind. For each selection, and each kind that
 // could be cut last, all that matters is how little paper it can take. That follows from the same
 // figures for the selection with one strip less.
+import ./cutting { Cut, are_spaced }
 import ./paper { Paper, PaperLength }
 import ./strips { Strip }
+
+part proofs/search
 
 // A selection is numbered with a digit for each kind, which runs from 0 to `count`. `place` is what
 // one more strip of this kind adds to that number.
@@ -25,16 +28,22 @@ const unreached = 1 << 48
 type Progress = Int where 0 <= it <= 2 * unreached
 
 pub type Search {
-  paper: Paper,
-  strips: List<Strip>,
+  pub readonly paper: Paper,
+  pub readonly strips: List<Strip>,
   kinds: List<Kind>,
   // It has a row for each selection, with an entry for each kind that could be cut last.
   least: List<Progress>,
 }
+  claim are_kinds(@kinds, @strips) and have_kinds(@kinds, @strips)
+  claim @least.size == selections_in(@kinds, @kinds.size) * @kinds.size
+  claim is_filled(@paper, @kinds, @least, selections_in(@kinds, @kinds.size))
 
 // It takes a step for each selection and each pair of kinds, and is none if that's over
 // `max_steps`.
 pub fn try_every_order(paper: Paper, strips: [Strip], max_steps: u32) -> Search? {
+  claim never panics
+  claim if result is some(found) { found.paper == paper and found.strips == strips }
+
   (kinds, selections) = try sort_into_kinds(strips, max_steps)
   skips = kinds.map(next => kinds.map(last => skip_between(paper, last, next.to_motif)))
   usable = paper.usable_length()
@@ -42,7 +51,13 @@ pub fn try_every_order(paper: Paper, strips: [Strip], max_steps: u32) -> Search?
   // Before anything is cut, it's as if a roll 0 had been used up.
   var least = List.filled(kinds.size, Progress(max(usable, 0)))
   for selection in 1..selections {
+    invariant least.size == selection * kinds.size and is_filled(paper, kinds, least, selection)
+
     for index, kind in kinds {
+      invariant least.size == selection * kinds.size + index
+        and is_filled(paper, kinds, least, selection)
+      invariant every own in 0..index { is_least(paper, kinds, least, selection, own) }
+
       if kind.is_in(selection) {
         start = earliest_start(least, (selection - kind.place) * kinds.size, skips[index])
         least.push(cut_from(start, kind.length, usable))
@@ -57,6 +72,14 @@ pub fn try_every_order(paper: Paper, strips: [Strip], max_steps: u32) -> Search?
 
 // Returns the number of selections too.
 fn sort_into_kinds(strips: [Strip], max_steps: u32) -> (List<Kind>, Size)? {
+  claim never panics
+  claim if result is some((kinds, selections)) {
+    are_kinds(kinds, strips)
+      and have_kinds(kinds, strips)
+      and selections == selections_in(kinds, kinds.size)
+      and selections * kinds.size <= max_steps
+  }
+
   var kinds = List<Kind>(), selections = 1
   for strip in strips {
     if kinds.any(kind => kind.includes(strip)) { continue }
@@ -75,6 +98,10 @@ fn skip_between(paper: Paper, last: Kind, to_motif: PaperLength) -> PaperLength 
 }
 
 fn earliest_start(least: [Progress], row: Size, skips: [PaperLength]) -> Int {
+  require row + skips.size <= least.size
+  claim 0 <= result <= unreached
+  claim every last, skip in skips { result <= least[row + last] + skip }
+
   var start = unreached
   for last, skip in skips { start = min(start, least[row + last] + skip) }
   start
@@ -87,15 +114,31 @@ fn cut_from(start: Int, length: PaperLength, usable: Int) -> Int {
 }
 
 pub fn Search.fewest_rolls(self) -> Int {
+  claim never panics
+  claim every cuts: List<Cut> {
+    if are_spaced(@paper, cuts) and is_permutation(cuts.map(cut => cut.strip), @strips) {
+      result <= cutting.rolls_used(cuts)
+    }
+  } by {
+    last_row_keeps_up(self, cuts)
+  }
+
   (@least[@least.size - @kinds.size..].min() else 0) / roll_span
 }
 
 // Works back from the end, each time taking the strip that's best cut just before those after it.
 // A tie goes to the latest, which keeps the cutting order close to the hanging order.
 pub fn Search.best_order(self) -> List<Strip> {
+  claim never panics
+  claim is_permutation(result, @strips)
+
   var waiting = copy @strips, backward = List<Strip>()
   while not waiting.is_empty() {
-    selection = @kinds.sum(kind => kind.place * waiting.count(strip => kind.includes(strip)))
+    invariant is_permutation(backward + waiting, @strips)
+
+    proof selection_is_in_range(@kinds, @strips, waiting, @kinds.size)
+    prove have_kinds(@kinds, waiting)
+    selection = number_selection(@kinds, waiting)
     ranks = waiting.map(strip => @progress_after(selection, strip, backward.last()))
     best = ranks.min() else panic("a strip is waiting")
     backward.push(waiting.remove(ranks.find_last_where(it => it == best) else panic("it's one")))
@@ -104,8 +147,27 @@ pub fn Search.best_order(self) -> List<Strip> {
   backward.reversed()
 }
 
+fn number_selection(kinds: [Kind], chosen: [Strip]) -> Size {
+  proved require selection_of(kinds, chosen) <= 1 << 56
+  claim never panics
+  claim result == selection_of(kinds, chosen)
+
+  var selection = 0
+  for done, kind in kinds {
+    invariant 0 <= selection == selection_of(kinds[..done], chosen)
+
+    selection += kind.place * chosen.count(strip => kind.includes(strip))
+  }
+
+  selection
+}
+
 // Where `next` could start, if `last` is the last of this selection to be cut.
 fn Search.progress_after(self, selection: Size, last: Strip, next: Strip?) -> Int {
+  proved require selection < selections_in(@kinds, @kinds.size)
+    and any kind in @kinds { kind.includes(last) }
+  claim never panics
+
   index = @kinds.find_where(kind => kind.includes(last)) else panic("every strip has a kind")
   skip = if next is some(strip) { skip_between(@paper, @kinds[index], strip.to_motif) } else { 0 }
   @least[selection * @kinds.size + index] + skip
