@@ -131,7 +131,8 @@ pub fn with_fewest_rolls(paper: Paper, strips: [Strip], take quick: List<Cut>) -
   if longer_strips_need(paper, strips, rolls) { return Settled { cuts: quick, is_fewest: true } }
   if search.try_every_order(paper, strips, max_steps) is some(found) {
     fewest = found.fewest_rolls()
-    prove strips.filter(strip => strip.length > 0) == strips
+
+    // Every strip is longer than 0, so here none is left out.
     proof leaving_out_saves(paper, strips, 0, fewest)
     if fewest >= rolls { return Settled { cuts: quick, is_fewest: true } }
     cuts = cut_in_order(paper, found.best_order())

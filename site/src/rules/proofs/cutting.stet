@@ -7,18 +7,11 @@ proof fn room_carries_over(paper: Paper, first: Cut, between: Cut, cut: Cut) {
   claim leaves_room(paper, first, cut)
 }
 
-proof fn next_has_room(paper: Paper, before: Cut, cut: Cut) {
-  require follows(paper, before, cut)
-  claim leaves_room(paper, before, cut)
-}
-
 proof fn later_has_room(paper: Paper, cuts: [Cut], earlier: Size, later: Size) {
   require can_be_cut(paper, cuts) and earlier < later < cuts.size
   claim leaves_room(paper, cuts[earlier], cuts[later])
 
-  if later == earlier + 1 {
-    next_has_room(paper, cuts[earlier], cuts[later])
-  } else {
+  if later > earlier + 1 {
     later_has_room(paper, cuts, earlier, later - 1)
     room_carries_over(paper, cuts[earlier], cuts[later - 1], cuts[later])
   }
@@ -40,10 +33,6 @@ proof fn longer_are_spaced(paper: Paper, strips: [Strip], shortest: Int, cuts: [
   } by {
     later_has_room(paper, cuts, earlier, later)
   }
-
-  prove every cut in cuts { 1 <= cut.roll <= rolls_used(cuts) }
-  prove longer.map(cut => cut.strip)
-    == cuts.map(cut => cut.strip).filter(strip => strip.length > shortest)
 }
 
 // However many rolls the longer strips need, all of the strips need as many.

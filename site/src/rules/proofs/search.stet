@@ -38,6 +38,7 @@ spec fn is_selection(kinds: [Kind], chosen: [Strip]) -> Bool {
   every kind in kinds { count_of_kind(kind, chosen) <= kind.count }
 }
 
+// Selections are numbered from 0, and the last is the one that has every strip.
 proof fn selection_is_in_range(kinds: [Kind], all: [Strip], chosen: [Strip], n: Size) {
   require are_kinds(kinds, all) and is_selection(kinds, chosen) and n <= kinds.size
   claim 0 <= selection_of(kinds[..n], chosen) < selections_in(kinds, n)
@@ -58,9 +59,7 @@ proof fn higher_digits(kinds: [Kind], all: [Strip], chosen: [Strip], own: Size, 
   selection_is_in_range(kinds, all, chosen, n)
   if n > own + 1 {
     higher_digits(kinds, all, chosen, own, n - 1)
-    selection_is_in_range(kinds, all, chosen, n - 1)
     (kind, next_place) = (kinds[n - 1], selections_in(kinds, own + 1))
-    adding_multiples(0, kind.place, kind.count + 1, next_place)
     adding_multiples(
       selection_of(kinds[..n - 1], chosen),
       kind.place,
@@ -75,6 +74,7 @@ proof fn adding_multiples(start: Int, step: Int, times: Int, divisor: Int) {
   claim (start + step * times) % divisor == start % divisor
 }
 
+// One more strip adds just its own kind's place.
 proof fn one_more(kinds: [Kind], all: [Strip], chosen: [Strip], strip: Strip, own: Size, n: Size) {
   require are_kinds(kinds, all) and own < kinds.size and kinds[own].includes(strip)
   require n <= kinds.size
@@ -116,13 +116,6 @@ spec fn is_filled(paper: Paper, kinds: [Kind], least: [Progress], selections: In
     }
 }
 
-// A strip that's cut at some place would fit at any earlier one, or else at the top of a roll.
-proof fn earlier_ends_no_later(start: Int, cut: Cut, usable: Int) {
-  require 0 <= start <= cut.roll * roll_span + cut.from
-    and cut.from + cut.strip.length <= usable < roll_span
-  claim end_from(start, cut.strip.length, usable) <= progress_of(cut)
-}
-
 spec fn progress_of(cut: Cut) -> Int { cut.roll * roll_span + cut.from + cut.strip.length }
 
 spec fn entry(found: Search, chosen: [Strip], last: Size) -> Int {
@@ -147,19 +140,14 @@ proof fn follows_entry(found: Search, chosen: [Strip], last: Size, cut: Cut, own
   }
 
   (kinds, more) = (found.kinds, chosen + [cut.strip])
-  prove is_selection(kinds, chosen)
   one_more(kinds, found.strips, chosen, cut.strip, own, kinds.size)
   selection_is_in_range(kinds, found.strips, more, kinds.size)
-  selection_is_in_range(kinds, found.strips, chosen, kinds.size)
   selection_is_in_range(kinds, found.strips, more, own)
   higher_digits(kinds, found.strips, more, own, kinds.size)
   prove kinds[own].is_in(selection_of(kinds, more))
   prove is_least(found.paper, kinds, found.least, selection_of(kinds, more), own)
   start = entry(found, chosen, last) + skip_between(found.paper, kinds[last], cut.strip.to_motif)
   prove entry(found, more, own) <= end_from(start, cut.strip.length, found.paper.usable_length())
-  if start <= cut.roll * roll_span + cut.from {
-    earlier_ends_no_later(start, cut, found.paper.usable_length())
-  }
 }
 
 // After each cut of any list, the search's entry for the strips so far is no further on.
@@ -175,10 +163,8 @@ proof fn keeps_up(found: Search, cuts: [Cut], n: Size, own: Size) {
   prove is_selection(kinds, order[..n])
   if n == 1 {
     prove selection_of(kinds, order[..0]) == 0
-    prove entry(found, order[..0], own) <= found.paper.usable_length()
     follows_entry(found, order[..0], own, cuts[0], own)
   } else {
-    prove any kind in kinds { kind.includes(order[n - 2]) }
     if kinds.find_where(kind => kind.includes(order[n - 2])) is some(last) {
       keeps_up(found, cuts, n - 1, last)
       prove cutting.leaves_room(found.paper, cuts[n - 2], cuts[n - 1])
@@ -187,6 +173,7 @@ proof fn keeps_up(found: Search, cuts: [Cut], n: Size, own: Size) {
   }
 }
 
+// Any list ends with all of the strips, so some entry in the last row is on no later a roll.
 proof fn last_row_keeps_up(found: Search, cuts: [Cut]) {
   require are_spaced(found.paper, cuts) and is_permutation(cuts.map(cut => cut.strip), found.strips)
   claim if cuts.is_empty() {
@@ -199,13 +186,10 @@ proof fn last_row_keeps_up(found: Search, cuts: [Cut]) {
 
   (kinds, order) = (found.kinds, cuts.map(cut => cut.strip))
   if cuts.last() is some(cut) {
-    prove any kind in kinds { kind.includes(order[cuts.size - 1]) }
     if kinds.find_where(kind => kind.includes(cut.strip)) is some(own) {
       keeps_up(found, cuts, cuts.size, own)
       prove every kind in kinds { count_of_kind(kind, order) == kind.count }
       selection_is_in_range(kinds, found.strips, order, kinds.size)
-      prove entry(found, order, own) == found.least[found.least.size - kinds.size + own]
-      prove found.least[found.least.size - kinds.size + own] / roll_span <= cut.roll
     }
   }
 }
