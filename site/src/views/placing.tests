@@ -165,6 +165,8 @@ test "each opening has a name of its own, which is used wherever it's mentioned"
       .sorted()
 
   for opening in named {
+    middle = (opening.left + opening.right) / 2
+    expect advice.nearest_focus(job.with_motif(middle, 0)).position == middle
     aim = advice.nearest_focus(job.with_motif(opening.left, 0))
     expect aim.name.starts_with("Wall")
       or named.any(it => (it.name, (it.left + it.right) / 2) == (aim.name, aim.position))
@@ -177,5 +179,17 @@ test "each opening has a name of its own, which is used wherever it's mentioned"
         and it.bottom == line.bottom
         and line.position == if line.side == :left { it.left } else { it.right }
     })
+  }
+}
+
+test "of two windows one above the other, the motif is said to be on the one it's centered on" {
+  var job = examples.bare_room()
+  lower = Opening { kind: :window, left: 600 * mm, width: 1400 * mm, bottom: 0, height: 900 * mm }
+  job.room.walls[0].openings = [Opening { ..lower, width: 1000 * mm, bottom: 1200 * mm }, lower]
+  tab = open_with(job)
+  for (name, place) in [("window 1", "130 cm"), ("window 2", "110 cm")] {
+    tab.click("Center on {name} on Wall 1")
+    expect start_of(tab) == "{place} along Wall 1"
+    expect tab.has_text(css("#motif-status"), "It's centered on {name} on Wall 1.")
   }
 }
