@@ -37,12 +37,12 @@ pub fn focuses(job: Job) -> List<Focus> {
     + [focus_on_own_wall(job)]
 }
 
-// What the motif seems to be aimed at: the opening that it's over, or else its wall.
+// What the motif seems to be aimed at: the opening that it's over, or else its wall. If there are
+// several, one that it's centered on comes first.
 pub fn nearest_focus(job: Job) -> Focus {
   (position, own_wall) = (job.motif_position(), focus_on_own_wall(job))
-  hole =
-    job.room.holes().first_where(hole => hole.left <= position <= hole.right) else return own_wall
-
+  in_line = job.room.holes().filter(hole => hole.left <= position <= hole.right)
+  hole = in_line.min_by(hole => not is_at(position, hole.center())) else return own_wall
   if is_at(position, own_wall.position) and not is_at(position, hole.center()) {
     own_wall
   } else {
