@@ -31,9 +31,10 @@ It's written in Stet, whose pages are experimental. It has only been tried in Ch
 ## Lengths
 
 - A length that's typed in whole millimeters or whole sixteenths of an inch counts as exactly that,
-  also in a job that mixes the two. So does half of one, for a middle or a half drop. Lengths are
-  kept in ticks of 1/160 mm, and a finer one, such as 32.1 in, is rounded to a tick. If that leaves
-  an opening a tick short of the corner or the ceiling, or a tick past it, it's made flush.
+  also in a job that mixes the two. Middles and half drops are exact too, so a roll of 68.5 cm has
+  its joins on half millimeters.
+- Lengths are kept in ticks of 1/160 mm, and one such as 32.1 in is rounded to a tick. If that
+  leaves an opening a tick short of the corner or the ceiling, or a tick past it, it's made flush.
 - Figures are shown to the nearest millimeter or sixteenth. Showing them, switching units, saving
   and opening change no length. A skip, a trim or a mismatch that would be shown as 0 isn't
   mentioned, and a motif that's within 1/32 in of a middle is said to be centered.
@@ -42,6 +43,22 @@ It's written in Stet, whose pages are experimental. It has only been tried in Ch
   typed as 104 in is still 2642 mm. To make such a job exact, type each length again, even where it
   looks right. An opening that reaches the ceiling or a corner may not fit until you've typed its
   own lengths too.
+
+## The fewest rolls
+
+- The cutting list takes the fewest rolls that the rules for cutting allow, for the strips as you've
+  placed them. One repeat of each roll is still set aside, and the motif and the seam aren't moved.
+- Two quick orders are tried first, and the better one is kept unless a search saves a roll.
+- **The search has a limit of 12 million steps.** Strips of one length that start at one place in
+  the pattern are one kind. Add 1 to the number of strips of each kind, multiply those together, and
+  multiply by the square of the number of kinds. That's enough for a room of about 5 m by 4.5 with a
+  chimney breast, a door and a window, in a standard roll. A half drop with two windows at different
+  heights may be over it.
+- A larger job is still settled if its longer strips alone need every roll, and it takes at most a
+  million steps to find that. Otherwise it keeps the quick order, and the page says "Fewer rolls may
+  be possible." beside the count and in print.
+- No clock is used, so the same job always gives the same list, in the middle of a drag too. Most
+  rooms are settled in under a millisecond. A search at the limit took about 30 ms in Chromium.
 
 ## The rules that it keeps
 
@@ -68,16 +85,20 @@ which calls none of the planner's functions.
 - **The number of rolls to buy is exactly the number that the cutting list uses.** Each cut is
   listed under its own roll, no roll is listed empty, and what's said to be left on one isn't needed
   for a strip ([cutting_order.stet](site/src/rules/cutting_order.stet)).
-- **No wall is left bare.** Each point of it is under a strip, or in an opening that you
-  measured and that fits its wall.
+- **Unless the page says that fewer may be possible, no way of cutting your strips by these rules
+  takes fewer rolls.** The list is the quick one, or else takes fewer than that. That the search's
+  order takes as few as it worked out is checked on every call, and otherwise the job would be left
+  unsettled.
+- **No wall is left bare.** Each point of it is under a strip, or in an opening that you measured
+  and that fits its wall.
 - **No wall is papered twice,** once the strips are trimmed.
 
 ### Where the proofs stop
 
 They begin with the job and end with the plan's numbers, in ticks. Turning what you type or drag
 into the job is only tested, and so is turning the plan into words and pictures. A length that's
-shown has been rounded, by up to 0.5 mm, or 0.8 mm in inches. The limits on each measurement are checked
-at run time, when it's typed or a saved job is read.
+shown has been rounded, by up to 0.5 mm, or 0.8 mm in inches. The limits on each measurement are
+checked at run time, when it's typed or a saved job is read.
 
 ### Only tested
 
@@ -88,20 +109,12 @@ at run time, when it's typed or a saved job is read.
 - **Finding slivers.** On generated rooms, they're compared with those found by walking out from
   each corner, frame and the seam, half a millimeter at a time.
 - **That no strip is wasted over an opening** that takes up its whole width.
-- **That few rolls are used. It isn't always the fewest.** A test tries every order on 1,000
-  ordinary rooms, each with a chimney breast, a door and a window. The list takes one roll more than
-  the fewest in 27 of them, and never two more. Other rooms can fare worse: a separate sample had 6
-  in 119. All that's proved is that it takes the better of the two orders that it tries.
-- The suggestions, reading and writing lengths, and all else that the page draws, saves and does.
-
-## The fewest rolls
-
-- The cutting list takes the fewest rolls that the rules for cutting allow, for the strips as you've
-  placed them. One repeat of each roll is still set aside, and the motif and the seam aren't moved.
-- Two quick orders are tried first, and the better one is kept unless a search saves a roll.
-- If a job is too large to settle promptly, it keeps that quick order, and the page says "Fewer rolls
-  may be possible." beside the count and in print.
-- The same job always gives the same list, however fast the computer is.
+- **That ordinary rooms are settled,** with no word that fewer may be possible. A test has 1,000 of
+  them, each with a chimney breast, a door and a window, and counts their fewest rolls by a search
+  of its own. Others move the motif and the seam about.
+- **That typed lengths are exact,** and that jobs that were saved in millimeters keep them.
+- The suggestions, the openings' names, writing lengths, and all else that the page draws, saves and
+  does.
 
 ## What it takes for granted
 
@@ -126,7 +139,8 @@ at run time, when it's typed or a saved job is read.
 
 - site/src/rules has the types and plain functions, with no page in them. A `Job` is laid out in
   columns (layout.stet), which become strips (strips.stet), which are cut from rolls (cutting.stet).
-  The lemmas for `Plan` are in its proofs folder.
+  search.stet finds the fewest rolls, and job_v1.stet reads the jobs that were saved in millimeters.
+  The lemmas are in the proofs folder.
 - site/src/state.stet has the open job, its history and the drag that's under way.
 - site/src/views has the parts of the page, with their styles and tests beside them.
 
