@@ -5,6 +5,7 @@ lets you slide the strips about on it, and tells you how many rolls to buy and h
 runs in the browser, with no server.
 
 1. Under **Room**, enter the walls from left to right, with their doors, windows and fireplaces.
+   Untick **Paper this wall** on any that you're leaving out, or press **Paper only this wall**.
 2. Under **Paper**, copy the roll's size, repeat and match from its label.
 3. Drag the yellow **Start** strip to center a motif, and its ring to raise or lower the pattern.
    Drag the pink **Finish** seam to where the mismatch won't be seen. Slivers show in orange, and
@@ -12,7 +13,7 @@ runs in the browser, with no server.
 4. **Print** the picture, with the numbered cutting and hanging orders.
 
 A drag snaps to middles, corners and frames unless Alt is held, and Escape abandons it. The arrow
-keys move either flag by 1 cm, or by 10 with Shift, and then the seam snaps from within 5 mm.
+keys move any flag by 1 cm, or by 10 with Shift, and then the seam snaps from within 5 mm.
 Lengths may be typed as `245`, `2.45 m`, `20 1/2` or `8' 6"`.
 
 Where a wall has several openings of one kind that fit, they're numbered from the left, as in
@@ -27,6 +28,42 @@ It's written in Stet, whose pages are experimental. It has only been tried in Ch
     stet prove
     stet test
     stet release        # writes the site to site/dist
+
+## Papering only some of the walls
+
+- At least one wall stays papered, so the last one can't be left out or removed. A new wall is
+  papered if the one before it is. A wall that's left out keeps its measurements, and is drawn plain.
+- Once any wall is left out, neighboring papered walls form a **run**, which may go on from the last
+  wall to the first. The pattern carries round the corners within a run, and strips are trimmed at
+  its ends. There's no finishing seam until every wall is papered again, when it's where it was.
+- Runs are hung in the order of their leftmost walls' numbers. Each begins at a plumb line with its
+  starting strip, and goes right and then left. Strip numbers carry on from run to run, and all the
+  runs share one cutting list.
+- Slivers are only found on papered walls. A run's end isn't a join, even if no trimming is needed.
+- While a wall is left out, "Round the room" is "Width to paper", which adds up the papered walls,
+  and the printout gives each run's walls and where its motif is.
+- Jobs that were saved before walls could be left out open with every wall papered.
+
+### Each run's Start
+
+- Each run has its own Start, which moves only that run's strips and stops at its ends. The motif's
+  height is shared by all of them.
+- If the motif is split along the roll's edges, and a Start is at its run's right end, the starting
+  strip is the one to the left of it.
+- A suggested slide counts that run's slivers, and keeps the Start at least 5 mm inside the run.
+  Near one end, it looks further the other way.
+- A Start is dropped when its wall is left out, or is removed from a run. A run with none gets one,
+  centered on its widest wall. When runs merge, the oldest Start stays. Either tie goes to the
+  lower-numbered wall. Starts that one change made are the same age, and moving one doesn't make it
+  any younger.
+
+### Centering a join
+
+- Where the motif is in the middle of the roll, each "Center on" button has a twin, such as "Center
+  a join on Wall 1", in whole rooms too. It puts the motif half a roll's width to the right of that
+  middle, and isn't offered if that's past the run's end.
+- In a whole room, the finishing seam may lie between that middle and the motif. Then no join falls
+  there, and the page says that the seam is in the way.
 
 ## Lengths
 
