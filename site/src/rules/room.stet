@@ -36,8 +36,13 @@ pub type OpeningKind = door | window | fireplace
 pub data Opening { kind: OpeningKind, left: Offset, width: Extent, bottom: Offset, height: Extent }
 
 // `corner` is the one at the wall's right end.
-pub data Wall { name: Text, width: Extent, corner: Corner = :inside, openings: List<Opening> = [] }
-  where openings.size <= max_openings
+pub data Wall {
+  name: Text,
+  width: Extent,
+  corner: Corner = :inside,
+  openings: List<Opening> = [],
+  is_papered: Bool = true,
+} where openings.size <= max_openings
 
 pub data Room { height: RoomHeight, walls: List<Wall> } where 1 <= walls.size <= max_walls
 
@@ -67,6 +72,13 @@ pub fn Room.perimeter(self) -> Int {
   claim 0 < result <= longest_lap and result == measured.whole_way_round(self)
 
   @walls.sum(wall => wall.width)
+}
+
+// With every wall papered, the paper goes all the way round and meets itself.
+pub fn Room.is_all_papered(self) -> Bool { @walls.all(wall => wall.is_papered) }
+
+pub fn Room.width_to_paper(self) -> Int {
+  @walls.sum(wall => if wall.is_papered { wall.width } else { 0 })
 }
 
 pub fn Room.name_of(self, wall: Size) -> Text {
