@@ -11,7 +11,7 @@ with test_tabs
 
 // Four bare walls, with the motif centered on the first, and a straight match of 36 in.
 fn type_room(long: Str, short: Str, height: Str, roll_width: Str) -> BrowserTab {
-  tab = open_with(examples.bare_room().with_motif(0, 1600 * mm))
+  tab = open_with(examples.bare_room().with_motif(0, 0, 1600 * mm))
   tab.click("Room")
   tab.type("Measure in", "Inches")
   enter(tab, "Height to paper", height)

@@ -27,7 +27,10 @@ fn focus_on(room: Room, hole: Hole) -> Focus {
 }
 
 fn focus_on_own_wall(job: Job) -> Focus {
-  Focus { name: job.room.name_of(job.motif.wall), position: job.room.middle_of(job.motif.wall) }
+  Focus {
+    name: job.room.name_of(job.starts[0].spot.wall),
+    position: job.room.middle_of(job.starts[0].spot.wall),
+  }
 }
 
 // The fireplaces, then the windows, and then the wall that the motif is on now.
@@ -40,7 +43,7 @@ pub fn focuses(job: Job) -> List<Focus> {
 // What the motif seems to be aimed at: the opening that it's over, or else its wall. If there are
 // several, one that it's centered on comes first.
 pub fn nearest_focus(job: Job) -> Focus {
-  (position, own_wall) = (job.motif_position(), focus_on_own_wall(job))
+  (position, own_wall) = (job.motif_position(0), focus_on_own_wall(job))
   in_line = job.room.holes().filter(hole => hole.left <= position <= hole.right)
   hole = in_line.min_by(hole => not is_at(position, hole.center())) else return own_wall
   if is_at(position, own_wall.position) and not is_at(position, hole.center()) {
@@ -111,6 +114,4 @@ pub fn best_slide(job: Job) -> Slide? {
   best
 }
 
-pub fn slid(job: Job, right: Int) -> Job {
-  Job { ..job, motif: job.room.spot_at(job.motif_position() + right) }
-}
+pub fn slid(job: Job, right: Int) -> Job { job.with_start(0, job.motif_position(0) + right) }

@@ -8,8 +8,8 @@ test "the motif can be centered on a fireplace, a window or its own wall" {
 
 test "the motif is judged against the opening below it, unless it's centered on the wall" {
   expect nearest_focus(two_walls(0)).name == "A"
-  expect nearest_focus(two_walls(0).with_motif(2400 * mm, 0)).name == "the door"
-  expect nearest_focus(two_walls(0).with_motif(2850 * mm, 0)).name == "B"
+  expect nearest_focus(two_walls(0).with_motif(0, 2400 * mm, 0)).name == "the door"
+  expect nearest_focus(two_walls(0).with_motif(0, 2850 * mm, 0)).name == "B"
 }
 
 test "the shortest hideout comes first, and an outside corner isn't one" {

@@ -3,6 +3,7 @@ import ./job { Job }
 import ./paper { Paper }
 import ./room { Opening, Room, Spot, Wall }
 import ./scale { mm }
+import ./starts { Start }
 
 const standard_roll = Paper {
   width: 530 * mm,
@@ -47,7 +48,7 @@ pub fn sitting_room() -> Job {
       ],
     },
     paper: standard_roll,
-    motif: Spot { wall: 3, along: 340 * mm },
+    starts: [Start { spot: Spot { wall: 3, along: 340 * mm } }],
     motif_height: 1600 * mm,
     seam: Spot { wall: 0, along: 680 * mm },
   }
@@ -64,7 +65,7 @@ pub fn bare_room() -> Job {
       }),
     },
     paper: standard_roll,
-    motif: Spot { wall: 2, along: 2000 * mm },
+    starts: [Start { spot: Spot { wall: 2, along: 2000 * mm } }],
     motif_height: 1600 * mm,
     seam: Spot { wall: 0, along: 0 },
   }

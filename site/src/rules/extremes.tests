@@ -11,6 +11,7 @@ import ./paper { Paper }
 import ./plan { Plan }
 import ./room { Offset, Opening, Room, Spot, Wall }
 import ./scale { mm }
+import ./starts { Start }
 import ./slivers
 import ./unrolled
 
@@ -42,9 +43,9 @@ test "any job that a file can hold is worked out" (
   set_time_limit(120s)
   work_out(Job {
     name: "",
-    room,
+    room: Room { ..room, walls: room.walls.map(wall => Wall { ..wall, is_papered: true }) },
     paper,
-    motif: Spot { ..motif, wall: motif.wall % room.walls.size },
+    starts: [Start { spot: Spot { ..motif, wall: motif.wall % room.walls.size } }],
     motif_height,
     seam: Spot { ..seam, wall: seam.wall % room.walls.size },
   })
@@ -74,7 +75,7 @@ test "a room that's all doorway needs no paper" {
   job = Job {
     ..examples.bare_room(),
     room: Room { height: 300 * mm, walls: [Wall { name: "", width: 50 * mm, openings: [door] }] },
-    motif: corner,
+    starts: [Start { spot: corner }],
     seam: corner,
   }
 

@@ -4,6 +4,7 @@ import ./job { Job }
 import ./paper { Match, MotifPlace, Paper }
 import ./room { Corner, Opening, OpeningKind, Room, Spot, Wall }
 import ./scale { in_mm, mm }
+import ./starts { Start }
 
 // Two walls of 2 m and 1.7 m, with the seam in the corner at 0. The joins are at the multiples of
 // 500 mm, plus `slide` mm. The second wall has a door from 2300 to 3200.
@@ -25,7 +26,7 @@ pub fn two_walls(slide: Int) -> Job {
       matching: :straight,
       trim: 50 * mm,
     },
-    motif: Spot { wall: 0, along: (1250 + slide) * mm },
+    starts: [Start { spot: Spot { wall: 0, along: (1250 + slide) * mm } }],
     motif_height: 1500 * mm,
     seam: Spot { wall: 0, along: 0 },
   }
@@ -62,7 +63,7 @@ pub fn random_job(seed: Int) -> Job {
     name: "",
     room,
     paper,
-    motif: room.spot_at(50 * rng.below(400) * mm),
+    starts: [Start { spot: room.spot_at(50 * rng.below(400) * mm) }],
     motif_height: rng.below(2000) * mm,
     seam: room.spot_at(50 * rng.below(400) * mm),
   }
@@ -82,10 +83,56 @@ pub fn uneven_job(seed: Int) -> Job {
   }
 
   job.paper.width += rng.below(50) * mm
-  job.motif.along += rng.below(50) * mm
+  job.starts[0].spot.along += rng.below(50) * mm
   job.seam.along += rng.below(50) * mm
   job
 }
+
+// Leaves out every wall but these, one at a time from the first.
+pub fn keeping(take job: Job, walls: [Int]) -> Job {
+  for index in 0..job.room.walls.size {
+    if not walls.has(index) { job = job.with_wall_papered(index, false) }
+  }
+
+  job
+}
+
+// Leaves out about a third of the walls, and puts each Start anywhere in its run, or at an end.
+pub fn partly_papered(take job: Job, seed: Int) -> Job {
+  var rng = random.new(seed ^ 0x5eed)
+  count = job.room.walls.size
+  for _ in 0..=count / 3 {
+    index = rng.below(count)
+    if job.can_do_without(index) { job = job.with_wall_papered(index, false) }
+  }
+
+  for i, run in job.runs() {
+    steps = rng.below(run.width(job.room) / (50 * mm) + 20) - 10
+    job = job.with_start(i, run.left(job.room) + 50 * steps * mm)
+  }
+
+  job
+}
+
+// The example room, just as the page saved it before walls could be left out.
+pub const example_in_version_2 = """
+  \{"stet_version":2,"name":"Sitting room","room":\{"height":392000,"walls":[
+  \{"name":"Door wall","width":528000,"corner":"inside","openings":[
+  \{"kind":"door","left":40000,"width":137600,"bottom":0,"height":316800}]},
+  \{"name":"Left alcove","width":172800,"corner":"inside","openings":[]},
+  \{"name":"Left return","width":54400,"corner":"outside","openings":[]},
+  \{"name":"Chimney breast","width":224000,"corner":"outside","openings":[
+  \{"kind":"fireplace","left":30400,"width":163200,"bottom":0,"height":163200}]},
+  \{"name":"Right return","width":54400,"corner":"inside","openings":[]},
+  \{"name":"Right alcove","width":172800,"corner":"inside","openings":[]},
+  \{"name":"Window wall","width":528000,"corner":"inside","openings":[
+  \{"kind":"window","left":152000,"width":240000,"bottom":124800,"height":211200}]},
+  \{"name":"Sofa wall","width":569600,"corner":"inside","openings":[]}]},
+  "paper":\{"width":84800,"length":1608000,"repeat":102400,"matching":"half_drop","trim":8000,
+  "motif_place":"middle"},"motif":\{"wall":3,"along":54400},"motif_height":256000,
+  "seam":\{"wall":0,"along":108800},"sliver_width":12800,"units":"metric","design":"pomegranate",
+  "colorway":"forest"}
+  """
 
 // For comparing a list of lengths with figures that were worked out by hand.
 pub fn whole_mm(length: Int) -> Int {

@@ -1,11 +1,13 @@
 // All that the decorator has measured and chosen. Everything else is worked out from this.
 import json { Json }
-import ./job_v1 { JobV1 }
+import ./job_v2 { JobV2 }
 import ./look { Colorway, Design }
 import ./measured
 import ./paper { Paper }
 import ./room { Limits, Offset, Room, Spot, Wall, leeway, max_walls }
+import ./runs { Run, runs_of }
 import ./scale { mm }
+import ./starts { Start, has_one_for_each_run, settle }
 import ./units { Units }
 
 pub const sliver_widths = Limits { least: 0, most: 300 * mm }
@@ -16,25 +18,31 @@ pub data Job {
   name: Text,
   room: Room,
   paper: Paper,
-  // Where the starting strip has the center of its main motif.
-  motif: Spot,
+  // There's one for each run, and a run is known by its place in this list.
+  starts: List<Start>,
   motif_height: Offset,
-  // The finishing seam, where the pattern doesn't have to match.
+  // The finishing seam, where the pattern doesn't have to match. It's unused, but keeps its place,
+  // while any wall is left out.
   seam: Spot,
   // A piece of paper that's narrower than this is awkward to hang.
   sliver_width: SliverWidth = 80 * mm,
   units: Units = :metric,
   design: Design = :pomegranate,
   colorway: Colorway = :forest,
-} where motif.wall < room.walls.size and seam.wall < room.walls.size
+} where has_one_for_each_run(room, starts) and seam.wall < room.walls.size
 
 pub Job is Json {
   is_saved = true
-  version = 2
-  fn upgrade(take old: JobV1) -> Job { old.in_ticks() }
+  version = 3
+  fn upgrade(take old: JobV2) -> Job { old.all_papered() }
 }
 
-pub fn Job.motif_position(self) -> Int { @room.position_of(@motif) }
+pub fn Job.runs(self) -> List<Run> { runs_of(@room) }
+
+pub fn Job.motif_position(self, run: Size) -> Int {
+  @runs()[run].position_of(@room, @starts[run].spot)
+}
+
 pub fn Job.seam_position(self) -> Int { @room.position_of(@seam) }
 
 // A motif that's above the ceiling, because the ceiling was lowered, is at the ceiling.
@@ -45,12 +53,22 @@ pub fn Job.from_seam(self, position: Int) -> Int {
   (position - @seam_position()).floor_mod(@room.perimeter())
 }
 
-pub fn Job.with_motif(self, position: Int, height: Int) -> Job {
-  claim measured.way_to_spot(@room, result.motif) == position.floor_mod(@room.perimeter())
-  claim if 0 <= height <= @room.height { result.motif_height == height }
-  claim result == Job { ..self, motif: result.motif, motif_height: result.motif_height }
+// The Start stops at its run's ends.
+pub fn Job.with_start(self, run: Size, position: Int) -> Job {
+  var starts = copy @starts
+  starts[run].spot = @runs()[run].spot_at(@room, position)
+  Job { ..self, starts }
+}
 
-  Job { ..self, motif: @room.spot_at(position), motif_height: height.clamp(0, @room.height) }
+pub fn Job.with_motif(self, run: Size, position: Int, height: Int) -> Job {
+  claim if @room.is_all_papered() {
+    measured.way_to_spot(@room, result.starts[run].spot) == position.floor_mod(@room.perimeter())
+  }
+
+  claim if 0 <= height <= @room.height { result.motif_height == height }
+  claim result == Job { ..self, starts: result.starts, motif_height: result.motif_height }
+
+  Job { ..@with_start(run, position), motif_height: height.clamp(0, @room.height) }
 }
 
 pub fn Job.with_seam(self, position: Int) -> Job {
@@ -66,24 +84,46 @@ pub fn Job.describe(self, position: Int) -> Text {
   "{@units.show(spot.along)} along {@room.name_of(spot.wall)}"
 }
 
-// Adds a wall at this place in the ring. The motif and the seam stay on their own walls.
+// At least one wall stays papered, so the only one that is can't be left out or removed.
+pub fn Job.can_do_without(self, index: Size) -> Bool {
+  @room.walls.count(wall => wall.is_papered) > if @room.walls[index].is_papered { 1 } else { 0 }
+}
+
+pub fn Job.with_wall_papered(self, index: Size, is_papered: Bool) -> Job {
+  require index < @room.walls.size and (is_papered or @can_do_without(index))
+
+  var room = copy @room
+  room.walls[index].is_papered = is_papered
+  Job { ..self, room, starts: settle(room, @starts) }
+}
+
+pub fn Job.with_only_wall_papered(self, index: Size) -> Job {
+  require index < @room.walls.size
+
+  var room = copy @room
+  for i in 0..room.walls.size { room.walls[i].is_papered = i == index }
+  Job { ..self, room, starts: settle(room, @starts) }
+}
+
+// Adds a wall at this place in the ring. The Starts and the seam stay on their own walls.
 pub fn Job.with_new_wall(self, index: Size) -> Job {
   require index <= @room.walls.size < max_walls
 
   var room = copy @room
-  room.walls.insert(index, Wall { name: "", width: 2000 * mm })
-  Job { ..self, room, motif: @motif.after_adding(index), seam: @seam.after_adding(index) }
+  before = @room.walls[(index - 1).floor_mod(@room.walls.size)]
+  room.walls.insert(index, Wall { name: "", width: 2000 * mm, is_papered: before.is_papered })
+  moved = @starts.map(start => Start { ..start, spot: start.spot.after_adding(index) })
+  Job { ..self, room, starts: settle(room, moved), seam: @seam.after_adding(index) }
 }
 
+// A Start on that wall is dropped, unless every wall is papered. Then it goes to the corner.
 pub fn Job.without_wall(self, index: Size) -> Job {
-  require index < @room.walls.size and @room.walls.size > 1
+  require index < @room.walls.size and @can_do_without(index)
 
   var room = copy @room
   _ = room.walls.remove(index)
-  Job {
-    ..self,
-    room,
-    motif: @motif.after_removing(index, room),
-    seam: @seam.after_removing(index, room),
-  }
+  moved = @starts
+    .filter(start => start.spot.wall != index or @room.is_all_papered())
+    .map(start => Start { ..start, spot: start.spot.after_removing(index, room) })
+  Job { ..self, room, starts: settle(room, moved), seam: @seam.after_removing(index, room) }
 }

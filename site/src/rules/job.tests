@@ -4,7 +4,7 @@ import ./scale { mm }
 test "the motif and the seam stay on their walls as others come and go" {
   job = two_walls(0).with_seam(2750 * mm)
   added = job.with_new_wall(1)
-  expect (added.motif_position(), added.seam_position()) == (1250 * mm, 4750 * mm)
+  expect (added.motif_position(0), added.seam_position()) == (1250 * mm, 4750 * mm)
   expect added.without_wall(1) == job
 }
 

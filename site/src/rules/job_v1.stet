@@ -1,10 +1,10 @@
 // A job as it was saved when lengths were whole millimeters. Browsers and files still hold these,
 // so none of the types here can change.
 import json { Json }
-import ./job { Job }
+import ./job_v2 { JobV2, RoomV2, WallV2 }
 import ./look { Colorway, Design }
 import ./paper { Match, MotifPlace, Paper }
-import ./room { Corner, Opening, OpeningKind, Room, Spot, Wall }
+import ./room { Corner, Opening, OpeningKind, Spot }
 import ./scale { mm }
 import ./units { Units }
 
@@ -55,10 +55,10 @@ pub PaperV1 is Json
 pub JobV1 is Json
 
 // Each length stays the millimeters that it is, whatever was typed to give it.
-pub fn JobV1.in_ticks(self) -> Job {
-  Job {
+pub fn JobV1.in_ticks(self) -> JobV2 {
+  JobV2 {
     name: @name,
-    room: Room { height: @room.height * mm, walls: @room.walls.map(wall => wall.in_ticks()) },
+    room: RoomV2 { height: @room.height * mm, walls: @room.walls.map(wall => wall.in_ticks()) },
     paper: @paper.in_ticks(),
     motif: Spot { wall: @motif.wall, along: @motif.along * mm },
     motif_height: @motif_height * mm,
@@ -70,7 +70,7 @@ pub fn JobV1.in_ticks(self) -> Job {
   }
 }
 
-fn WallV1.in_ticks(self) -> Wall {
+fn WallV1.in_ticks(self) -> WallV2 {
   openings = @openings.map(opening => Opening {
     kind: opening.kind,
     left: opening.left * mm,
@@ -79,7 +79,7 @@ fn WallV1.in_ticks(self) -> Wall {
     height: opening.height * mm,
   })
 
-  Wall { name: @name, width: @width * mm, corner: @corner, openings }
+  WallV2 { name: @name, width: @width * mm, corner: @corner, openings }
 }
 
 fn PaperV1.in_ticks(self) -> Paper {

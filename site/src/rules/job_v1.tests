@@ -1,5 +1,6 @@
 import json
 import ./examples
+import ./job { Job }
 
 // This is the example room as the page used to save it, with no choice left at its default.
 const saved_example = """

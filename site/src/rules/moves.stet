@@ -13,9 +13,9 @@ pub fn moved(job: Job, handle: Handle, right: Int, up: Int, pull: Int) -> Job {
     return job.with_seam(snap(room, job.seam_position() + right, hiding_marks(room), pull))
   }
 
-  position = snap(room, job.motif_position() + right, middles(room), pull)
+  position = snap(room, job.motif_position(0) + right, middles(room), pull)
   rise = if handle == :motif and up.abs() > pull { up } else { 0 }
-  job.with_motif(position, job.motif_level() + rise)
+  job.with_motif(0, position, job.motif_level() + rise)
 }
 
 pub const key_step = 10 * mm

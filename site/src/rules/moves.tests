@@ -4,13 +4,13 @@ import ./room { Offset }
 
 test "the motif snaps to the middle of a wall or an opening, once it's near" {
   job = two_walls(0)
-  expect moved(job, :strip, -220 * mm, 0, 30 * mm).motif_position() == 1000 * mm
-  expect moved(job, :strip, -219 * mm, 0, 30 * mm).motif_position() == 1031 * mm
-  expect moved(job, :strip, 1480 * mm, 0, 30 * mm).motif_position() == 2750 * mm
+  expect moved(job, :strip, -220 * mm, 0, 30 * mm).motif_position(0) == 1000 * mm
+  expect moved(job, :strip, -219 * mm, 0, 30 * mm).motif_position(0) == 1031 * mm
+  expect moved(job, :strip, 1480 * mm, 0, 30 * mm).motif_position(0) == 2750 * mm
 }
 
 test "an opening's middle wins over its wall's, even if that's nearer" {
-  expect moved(two_walls(0), :strip, 1570 * mm, 0, 80 * mm).motif_position() == 2750 * mm
+  expect moved(two_walls(0), :strip, 1570 * mm, 0, 80 * mm).motif_position(0) == 2750 * mm
 }
 
 test "only the motif rises, and not for a wobble, nor past the ceiling or the floor" {
@@ -25,7 +25,7 @@ test "the seam snaps to corners and frames, and goes round from one end to the o
   expect [1990, 2310, -20, -100, 3800].map(
     right => moved(job, :seam, right * mm, 0, 30 * mm).seam_position()
   ) == [2000 * mm, 2300 * mm, 0, 3600 * mm, 100 * mm]
-  expect moved(job, :seam, 500 * mm, 500 * mm, 30 * mm).motif == job.motif
+  expect moved(job, :seam, 500 * mm, 500 * mm, 30 * mm).starts == job.starts
 }
 
 fn main_motif_height(job: Job) -> Int {

@@ -135,7 +135,7 @@ spec fn misses_only_at_seam(job: Job, hung: [Strip]) -> Bool {
 // it's half a repeat lower at each odd step. The strip that hangs at the main motif is at step 0.
 spec fn keeps_to_motif(job: Job, strip: Strip) -> Bool {
   (paper, column) = (job.paper, strip.column)
-  main_motif = measured.past_seam(job, 0, measured.way_to_spot(job.room, job.motif))
+  main_motif = measured.past_seam(job, 0, measured.way_to_spot(job.room, job.starts[0].spot))
   own_motif = if paper.motif_place == :edge { column.edge } else { column.edge + paper.width / 2 }
   drop = if paper.matching == :half_drop and column.step % 2 != 0 { paper.repeat / 2 } else { 0 }
   rise = strips.hung_motif_height(paper, strip) + drop - min(job.motif_height, job.room.height)
@@ -199,7 +199,7 @@ pub fn Plan.new(job: Job) -> Plan {
 }
 
 pub fn columns_for(job: Job) -> List<Column> {
-  motif_at = job.from_seam(job.motif_position())
+  motif_at = job.from_seam(job.motif_position(0))
   layout.lay_columns(job.paper, job.room.perimeter(), motif_at, job.motif_level())
 }
 

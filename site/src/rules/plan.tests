@@ -3,6 +3,7 @@ import ./advice
 import ./helpers { random_job, two_walls, uneven_job, whole_mm }
 import ./room { Spot }
 import ./scale { mm }
+import ./starts { Start }
 import ./slivers
 import ./units { Units }
 
@@ -117,7 +118,14 @@ fn turned(job: Job) -> Job {
   Job {
     ..job,
     room: Room { ..job.room, walls: walls[1..] + walls[..1] },
-    motif: Spot { ..job.motif, wall: (job.motif.wall - 1).floor_mod(walls.size) },
+    starts: [
+      Start {
+        spot: Spot {
+          ..job.starts[0].spot,
+          wall: (job.starts[0].spot.wall - 1).floor_mod(walls.size),
+        },
+      },
+    ],
     seam: Spot { ..job.seam, wall: (job.seam.wall - 1).floor_mod(walls.size) },
   }
 }
@@ -169,7 +177,8 @@ fn in_sixteenths(take job: Job) -> Job {
   (paper.width, paper.length) = (retyped(paper.width), retyped(paper.length))
   (paper.repeat, paper.trim) = (retyped(paper.repeat), retyped(paper.trim))
   (job.room.height, job.motif_height) = (retyped(job.room.height), retyped(job.motif_height))
-  (job.motif.along, job.seam.along) = (retyped(job.motif.along), retyped(job.seam.along))
+  (job.starts[0].spot.along, job.seam.along) =
+    (retyped(job.starts[0].spot.along), retyped(job.seam.along))
   job
 }
 

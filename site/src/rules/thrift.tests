@@ -9,6 +9,7 @@ import ./paper { Paper }
 import ./plan { Plan }
 import ./room { Opening, Room, Wall }
 import ./scale { mm }
+import ./starts { Start }
 import ./strips { Strip }
 
 // A room with a chimney breast, a door and a window, in a standard roll.
@@ -67,7 +68,7 @@ fn ordinary_room(seed: Int) -> Job {
     name: "",
     room,
     paper,
-    motif: room.spot_at(room.middle_of(3)),
+    starts: [Start { spot: room.spot_at(room.middle_of(3)) }],
     motif_height: (1400 + rng.below(400)) * mm,
     seam: room.spot_at(door.left + 430 * mm),
   }
@@ -137,7 +138,7 @@ test "an ordinary room takes the fewest wherever she puts the motif and the seam
   seam: u16,
 ) {
   set_time_limit(120s)
-  job = ordinary_room(seed).with_motif(Int(motif) * mm, 1500 * mm).with_seam(Int(seam) * mm)
+  job = ordinary_room(seed).with_motif(0, Int(motif) * mm, 1500 * mm).with_seam(Int(seam) * mm)
   expect_fewest(Plan(job))
 }
 

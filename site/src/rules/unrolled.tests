@@ -23,7 +23,7 @@ test "the picture has all of each strip, where it hangs and with its own pattern
     expect parts.sum(it => it.visible_part(perimeter).1) == column.to - column.from
     for part in parts {
       expect job.from_seam(part.left) == column.from
-      from_main = part.motif_position - job.motif_position()
+      from_main = part.motif_position - job.motif_position(0)
       expect (from_main - column.step * job.paper.width) % perimeter == 0
       expect (part.motif_height - column.motif_height) % job.paper.period() == 0
     }

@@ -188,7 +188,7 @@ test "twenty-four long bare walls take 303 rolls" {
   set_time_limit(120s)
   var job = examples.bare_room()
   job.room.walls = List.filled(24, Wall { name: "", width: 20_000 * mm })
-  tab = open_with(job.with_motif(10_000 * mm, 1600 * mm))
+  tab = open_with(job.with_motif(0, 10_000 * mm, 1600 * mm))
   expect tab.texts(css(".to-buy")) == ["303 rolls to buy"]
   expect tab.texts(css(".summary dd"))[0] == "907" and not tab.has_text(css("body"), caveat)
 }

@@ -34,7 +34,7 @@ pub view FloorPlan(job: Job) {
     }
 
     <Dot point={floor.point_at(room, job.seam_position())} class="key-seam"/>
-    <Dot point={floor.point_at(room, job.motif_position())} class="key-start"/>
+    <Dot point={floor.point_at(room, job.motif_position(0))} class="key-start"/>
   </svg>
   if room.walls.size >= 4 and floor.gap(room) > noticeable_gap {
     <p class="gap">

@@ -24,13 +24,13 @@ pub view StartingStrip(plan: Plan) {
       ></div>
     }
   </div>
-  <Flag handle={:strip} label="Starting strip" plan={plan} position={job.motif_position()}>
+  <Flag handle={:strip} label="Starting strip" plan={plan} position={job.motif_position(0)}>
     "Start"
   </Flag>
   <div
     class="motif"
     title="Drag the main motif"
-    style.left="{across(room, job.motif_position())}%"
+    style.left="{across(room, job.motif_position(0))}%"
     style.bottom="{upward(room, job.motif_level())}%"
     on.pointerdown={state.grab(:motif, event)}
   ></div>

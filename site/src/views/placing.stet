@@ -24,13 +24,13 @@ fn sideways(job: Job, right: Int) -> Text {
 
 view MotifPanel(job: Job) {
   aim = advice.nearest_focus(job)
-  off_center = moves.way_to(job.room, aim.position, job.motif_position())
-  wall_width = job.room.walls[job.motif.wall].width
+  off_center = moves.way_to(job.room, aim.position, job.motif_position(0))
+  wall_width = job.room.walls[job.starts[0].spot.wall].width
 
   <section>
     <h2 class="keyed key-start">"Main motif"</h2>
     <p id="motif-status">
-      if advice.is_at(job.motif_position(), aim.position) {
+      if advice.is_at(job.motif_position(0), aim.position) {
         "It's centered on {aim.name}."
       } else {
         "It's {sideways(job, off_center)} of the middle of {aim.name}."
@@ -41,8 +41,8 @@ view MotifPanel(job: Job) {
       for i, focus in advice.focuses(job) key i {
         <button
           class="plain choice"
-          aria-pressed={advice.is_at(job.motif_position(), focus.position)}
-          on.click={state.change(it => it.motif = it.room.spot_at(focus.position))}
+          aria-pressed={advice.is_at(job.motif_position(0), focus.position)}
+          on.click={state.change(it => it.starts[0].spot = it.room.spot_at(focus.position))}
         >
           "Center on {focus.name}"
         </button>
@@ -51,9 +51,9 @@ view MotifPanel(job: Job) {
     <div class="fields">
       <LengthField
         label="Along its wall"
-        length={min(job.motif.along, wall_width)}
+        length={min(job.starts[0].spot.along, wall_width)}
         limits={Limits { least: 0, most: wall_width }}
-        on.change={state.change(it => it.motif.along = value)}
+        on.change={state.change(it => it.starts[0].spot.along = value)}
       />
       <LengthField
         label="Up the wall"

@@ -102,7 +102,7 @@ test "two windows on one wall are numbered from the left, until one is removed" 
 
 test "a sliver says which of two windows it's beside, on the screen and in print" {
   // There are joins at 2360 and 3420.
-  tab = open_with(two_windows().with_motif(2625 * mm, 1600 * mm))
+  tab = open_with(two_windows().with_motif(0, 2625 * mm, 1600 * mm))
   beside_second = "4 cm to the left of window 2 on Wall 1"
   expect tab.texts(css(".slivers li")).has(beside_second)
   tab.set_printing(true)
@@ -166,8 +166,8 @@ test "each opening has a name of its own, which is used wherever it's mentioned"
 
   for opening in named {
     middle = (opening.left + opening.right) / 2
-    expect advice.nearest_focus(job.with_motif(middle, 0)).position == middle
-    aim = advice.nearest_focus(job.with_motif(opening.left, 0))
+    expect advice.nearest_focus(job.with_motif(0, middle, 0)).position == middle
+    aim = advice.nearest_focus(job.with_motif(0, opening.left, 0))
     expect aim.name.starts_with("Wall")
       or named.any(it => (it.name, (it.left + it.right) / 2) == (aim.name, aim.position))
   }

@@ -29,7 +29,7 @@ pub view PrintHeading(plan: Plan) {
         "{units.show(job.room.height)} high, and {units.show_long(job.room.perimeter())} round."
       </dd>
       <dt>"Main motif"</dt>
-      <dd>"{job.describe(job.motif_position())}, and {units.show(job.motif_level())} up."</dd>
+      <dd>"{job.describe(job.motif_position(0))}, and {units.show(job.motif_level())} up."</dd>
       <dt>"Finishing seam"</dt>
       <dd>"{job.describe(job.seam_position())}. {describe_mismatch(job)}"</dd>
       <dt>"Slivers"</dt>

@@ -70,7 +70,7 @@ view WallList(job: Job, chosen: Size) {
       </button>
       <button
         class="small ghost"
-        disabled={job.room.walls.size == 1}
+        disabled={not job.can_do_without(chosen)}
         on.click={state.set_job(state.saved_job.without_wall(chosen))}
       >
         "Remove this wall"

@@ -20,7 +20,7 @@ pub view Stage(plan: Plan) {
   }
 
   task follow_start {
-    restart on state.saved_job.motif
+    restart on state.saved_job.starts[0].spot
     await next_draw()
     bring_into_view(".flag-strip")
   }
