@@ -13,7 +13,7 @@ const straight = Paper {
 
 // Each piece is a length, and the distance from its top edge to its first motif, in millimeters.
 fn strips_of(pieces: [(Int, Int)]) -> List<Strip> {
-  column = Column { step: 0, edge: 0, from: 0, to: 500 * mm, motif_height: 0 }
+  column = Column { run: 0, step: 0, edge: 0, from: 0, to: 500 * mm, motif_height: 0 }
   List.filled_by(pieces.size, i => {
     (length, to_motif) = (pieces[i].0 * mm, pieces[i].1 * mm)
     Strip { number: i + 1, column, bottom: 0, top: length - 100 * mm, length, to_motif }

@@ -2,12 +2,12 @@
 import fields
 import ./job { Job }
 import ./layout { Column }
-import ./plan { Plan, holes_from_seam }
+import ./plan { Plan, holes_by_run }
 import ./room { Hole }
 import ./slivers { Sliver }
 import ./strips { Strip }
 
-// `place` is where the strip's left edge goes. If the seam trims that edge, the row says so.
+// `place` is where the strip's left edge goes. If that edge is trimmed, the row says so.
 pub data Step { strip: Int, roll: Int, length: Text, place: Text, how: Text, has_sliver: Bool }
 
 pub Step is fields.Fields
@@ -15,13 +15,13 @@ pub Step is fields.Fields
 // There are none if the strips can't be cut.
 pub fn steps(plan: Plan, slivers: [Sliver]) -> List<Step> {
   job = plan.job
-  holes = holes_from_seam(job)
+  holes = holes_by_run(job)
   (plan.cuts else []).sorted_by(cut => cut.strip.number).map(cut => {
     strip = cut.strip
     notes = [starting_note(plan, strip)]
-      + opening_notes(holes, strip)
+      + opening_notes(holes[strip.column.run], strip)
       + corner_notes(plan, strip)
-      + seam_notes(plan, strip)
+      + end_notes(plan, strip)
     Step {
       strip: strip.number,
       roll: cut.roll,
@@ -34,7 +34,7 @@ pub fn steps(plan: Plan, slivers: [Sliver]) -> List<Step> {
 }
 
 fn place_of(job: Job, column: Column) -> Text {
-  place = job.describe(job.seam_position() + column.from)
+  place = job.describe(job.origin(column.run) + column.from)
   if column.edge < column.from { "{place}, once trimmed" } else { place }
 }
 
@@ -49,6 +49,7 @@ fn starting_note(plan: Plan, strip: Strip) -> Text {
   step = strip.column.step
   neighbor = plan.strips.first_where(other => {
     step != 0
+      and other.column.run == strip.column.run
       and other.column.step == (if step > 0 { step - 1 } else { step + 1 })
       and other.bottom < strip.top
       and strip.bottom < other.top
@@ -82,7 +83,7 @@ fn corner_notes(plan: Plan, strip: Strip) -> List<Text> {
   List
     .filled_by(
       job.room.walls.size,
-      i => (job.from_seam(job.room.start_of(i + 1)), job.room.walls[i].corner),
+      i => (job.from_origin(column.run, job.room.start_of(i + 1)), job.room.walls[i].corner),
     )
     .filter(((at, _)) => column.from < at < column.to)
     .sorted_by(((at, _)) => at)
@@ -91,18 +92,23 @@ fn corner_notes(plan: Plan, strip: Strip) -> List<Text> {
     })
 }
 
-fn seam_notes(plan: Plan, strip: Strip) -> List<Text> {
+fn end_notes(plan: Plan, strip: Strip) -> List<Text> {
   (job, column) = (plan.job, strip.column)
   var notes = List<Text>()
-  if column.from == 0 { notes.push(seam_note(job, "left", -column.edge)) }
-  if column.to == job.room.perimeter() {
-    notes.push(seam_note(job, "right", column.edge + job.paper.width - column.to))
+  if column.from == 0 { notes.push(end_note(job, "left", -column.edge)) }
+  if column.to == job.width_of(column.run) {
+    notes.push(end_note(job, "right", column.edge + job.paper.width - column.to))
   }
 
   notes
 }
 
-fn seam_note(job: Job, side: Str, excess: Int) -> Text {
-  if not job.units.can_show(excess) { return "Its {side} edge is the finishing seam." }
-  "Trim {job.units.show(excess)} off its {side} side at the finishing seam."
+fn end_note(job: Job, side: Str, excess: Int) -> Text {
+  is_seam = job.room.is_all_papered()
+  end = if is_seam { "the finishing seam" } else { "the corner" }
+  if job.units.can_show(excess) {
+    return "Trim {job.units.show(excess)} off its {side} side at {end}."
+  }
+
+  if is_seam { "Its {side} edge is {end}." } else { "Its {side} edge is at {end}." }
 }

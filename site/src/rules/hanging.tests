@@ -1,11 +1,11 @@
-import ./helpers { random_job, reads_as, two_walls, uneven_job }
+import ./helpers { partly_papered, random_job, reads_as, two_walls, uneven_job }
 import ./room { Opening, OpeningKind }
 import ./scale { mm }
 
-fn job_for(seed: Int, is_on_grid: Bool) -> Job {
+fn job_for(seed: Int, is_on_grid: Bool, is_whole: Bool) -> Job {
   var job = if is_on_grid { random_job(seed) } else { uneven_job(seed) }
   for index in 0..job.room.walls.size { job.room.walls[index].name = "{index}" }
-  job
+  if is_whole { job } else { partly_papered(job, seed) }
 }
 
 fn read_distance(text: Str) -> Int {
@@ -37,7 +37,7 @@ test "each strip is hung once, from its own roll, at its own length and place" (
   seed: Int,
   is_on_grid: Bool,
 ) {
-  job = job_for(seed, is_on_grid)
+  job = job_for(seed, is_on_grid, each(true, false))
   planned = Plan(job)
   order = steps(planned, [])
   expect order.map(step => step.strip) == planned.strips.map(strip => strip.number)
@@ -46,7 +46,7 @@ test "each strip is hung once, from its own roll, at its own length and place" (
     expect step.roll == cut.roll and reads_as(step.length, cut.strip.length)
     column = cut.strip.column
     error = if column.from == 0 { 0 } else { rounding(job) }
-    expect job.from_seam(read_place(job, step.place) - error) == column.from
+    expect job.from_origin(column.run, read_place(job, step.place) - error) == column.from
   }
 }
 
@@ -58,12 +58,14 @@ test "a strip goes against one that's already up and matches it, or else to a pl
   seed: Int,
   is_on_grid: Bool,
 ) {
-  planned = Plan(job_for(seed, is_on_grid))
+  planned = Plan(job_for(seed, is_on_grid, each(true, false)))
   for i, step in steps(planned, []) {
     strip = planned.strips[i]
 
     // Two strips that meet at the seam aren't counted, since distances start again there.
-    beside = planned.strips[..i].filter(other => share_a_height(other, strip))
+    beside = planned.strips[..i].filter(
+      other => other.column.run == strip.column.run and share_a_height(other, strip)
+    )
     can_follow = beside.filter_map(other => {
       if other.column.to == strip.column.from { return "right of strip {other.number}" }
       if strip.column.to == other.column.from { "left of strip {other.number}" } else { none }
@@ -80,44 +82,49 @@ test "a strip goes against one that's already up and matches it, or else to a pl
   }
 }
 
-test "what's trimmed off at the seam leaves just the width that the wall needs" (
+test "what's trimmed off at the seam or a run's end leaves just the width that the wall needs" (
   seed: Int,
   is_on_grid: Bool,
 ) {
-  planned = Plan(job_for(seed, is_on_grid))
+  planned = Plan(job_for(seed, is_on_grid, each(true, false)))
+  (end, edge) = if planned.job.room.is_all_papered() {
+    ("the finishing seam", "the finishing seam")
+  } else {
+    ("the corner", "at the corner")
+  }
+
   for i, step in steps(planned, []) {
     column = planned.strips[i].column
-    for (side, excess, is_at_seam) in [
+    for (side, excess, is_at_end) in [
       ("left", column.from - column.edge, column.from == 0),
       (
         "right",
         column.edge + planned.job.paper.width - column.to,
-        column.to == planned.job.room.perimeter(),
+        column.to == planned.job.width_of(column.run),
       ),
     ] {
-      trimmed = figures(step.how, "Trim ", " off its {side} side")
+      trimmed = figures(step.how, "Trim ", " off its {side} side at {end}.")
       expect trimmed.size == (if excess > 0 { 1 } else { 0 })
         and trimmed.all(it => reads_as(it, excess))
-      expect step.how.contains("Its {side} edge is the finishing seam.")
-        == (is_at_seam and excess == 0)
+      expect step.how.contains("Its {side} edge is {edge}.") == (is_at_end and excess == 0)
     }
   }
 }
 
 test "each corner and each opening that a strip meets is mentioned" (seed: Int, is_on_grid: Bool) {
-  job = job_for(seed, is_on_grid)
+  job = job_for(seed, is_on_grid, each(true, false))
   planned = Plan(job)
   for i, step in steps(planned, []) {
     strip = planned.strips[i]
     var corners = List<(Int, Str)>(), trims = List<Text>(), start = 0
     for wall in job.room.walls {
-      corner = job.from_seam(start + wall.width)
+      corner = job.from_origin(strip.column.run, start + wall.width)
       if strip.column.from < corner < strip.column.to {
         corners.push((corner - strip.column.edge, wall.corner.name))
       }
 
       for opening in wall.openings {
-        left = job.from_seam(start + opening.left)
+        left = job.from_origin(strip.column.run, start + opening.left)
         laps = [left, left - job.room.perimeter()]
         is_met = job.room.has_space_for(wall, opening)
           and laps.any(at => at < strip.column.to and strip.column.from < at + opening.width)
@@ -140,14 +147,15 @@ test "a strip that's placed as its row says has its motif and its corners where 
   seed: Int,
   is_on_grid: Bool,
 ) {
-  job = job_for(seed, is_on_grid)
+  job = job_for(seed, is_on_grid, each(true, false))
   planned = Plan(job)
   for i, step in steps(planned, []) {
     is_trimmed = step.place.ends_with(", once trimmed")
     trimmed = figures(step.how, "Trim ", " off its left side").sum(read_distance) - rounding(job)
     given = read_place(job, step.place) - if is_trimmed { 0 } else { rounding(job) }
     roll_edge = if is_trimmed { given - trimmed } else { given }
-    expect job.from_seam(roll_edge) == planned.strips[i].column.edge.floor_mod(job.room.perimeter())
+    expect job.from_origin(planned.strips[i].column.run, roll_edge)
+      == planned.strips[i].column.edge.floor_mod(job.room.perimeter())
 
     for note in step.how.split_text(". ") {
       distance = figures(note, " corner ", " from its left edge").first() else continue
@@ -158,12 +166,12 @@ test "a strip that's placed as its row says has its motif and its corners where 
 }
 
 test "a strip is flagged just when a sliver is part of it" (seed: Int, is_on_grid: Bool) {
-  job = job_for(seed, is_on_grid)
+  job = job_for(seed, is_on_grid, true)
   (planned, found) = (Plan(job), slivers.find_slivers(job))
   order = steps(planned, found)
   for i, strip in planned.strips {
     expect order[i].has_sliver == found.any(sliver => {
-      strip.column.from <= job.from_seam(sliver.left(job)) < strip.column.to
+      strip.column.from <= job.from_origin(0, sliver.left(job)) < strip.column.to
         and max(strip.bottom, sliver.obstacle.bottom) < min(strip.top, sliver.obstacle.top)
     })
   }

@@ -48,10 +48,17 @@ pub fn Job.seam_position(self) -> Int { @room.position_of(@seam) }
 // A motif that's above the ceiling, because the ceiling was lowered, is at the ceiling.
 pub fn Job.motif_level(self) -> Int { min(@motif_height, @room.height) }
 
-// How far a position is to the right of the finishing seam.
-pub fn Job.from_seam(self, position: Int) -> Int {
-  (position - @seam_position()).floor_mod(@room.perimeter())
+// The position that a run's strips are measured from. That's its left end, or else the seam.
+pub fn Job.origin(self, run: Size) -> Int {
+  if @room.is_all_papered() { @seam_position() } else { @runs()[run].left(@room) }
 }
+
+// How far a position is to the right of that.
+pub fn Job.from_origin(self, run: Size, position: Int) -> Int {
+  (position - @origin(run)).floor_mod(@room.perimeter())
+}
+
+pub fn Job.width_of(self, run: Size) -> Int { @runs()[run].width(@room) }
 
 // The Start stops at its run's ends.
 pub fn Job.with_start(self, run: Size, position: Int) -> Job {

@@ -1,7 +1,7 @@
-// Divides the room into columns, each as wide as the roll, outward from the starting strip.
+// Divides a run into columns, each as wide as the roll, outward from the starting strip.
 //
-// Here the ring of walls is cut open at the finishing seam, and distances run to the right from
-// that cut. So the seam is at both 0 and the perimeter, and every join in between has to match.
+// Distances are from the run's left end, and every join between its ends has to match. If every
+// wall is papered, the ring is cut open at the finishing seam, which is then both of those ends.
 import ./paper { Paper }
 import ./room { Distance, longest_lap }
 
@@ -9,11 +9,12 @@ pub type StepCount = Int where -longest_lap <= it <= longest_lap
 
 // The place where one width of the roll hangs.
 pub data Column {
+  run: Size,
   // The starting column's step is 0. Those to its right count up, and those to its left down.
   step: StepCount,
-  // Where the roll's left edge falls. For the first column, that may be beyond the seam.
+  // Where the roll's left edge falls. For the first column, that may be beyond the run's end.
   edge: Distance,
-  // The stretch of wall that it covers. The seam makes the first and the last one narrower.
+  // The stretch of wall that it covers. The run's ends make the first and the last one narrower.
   from: Distance,
   to: Distance,
   // A height at which this column shows the center of a motif.
@@ -40,15 +41,21 @@ pub spec fn joins_perfectly(paper: Paper, left: Column, right: Column) -> Bool {
     and patterns_match(paper, left.motif_height, right.motif_height)
 }
 
-// Lays the columns from left to right, so that a motif is centered `motif_at` from the seam and
+// Lays the columns from left to right, so that a motif is centered `motif_at` along the run and
 // `motif_height` up the wall.
-pub fn lay_columns(paper: Paper, perimeter: Int, motif_at: Int, motif_height: Int) -> List<Column> {
-  require 0 <= motif_at < perimeter
+pub fn lay_columns(
+  paper: Paper,
+  run: Size,
+  width: Int,
+  motif_at: Int,
+  motif_height: Int,
+) -> List<Column> {
+  require 0 <= motif_at <= width and width > 0
 
-  // The columns go all the way round, and each is a real piece of the roll's width.
-  claim result.size > 0 and result[0].from == 0 and result[result.size - 1].to == perimeter
+  // The columns go from end to end, and each is a real piece of the roll's width.
+  claim result.size > 0 and result[0].from == 0 and result[result.size - 1].to == width
   claim every column in result {
-    column.edge <= column.from < column.to <= column.edge + paper.width
+    column.run == run and column.edge <= column.from < column.to <= column.edge + paper.width
   }
 
   claim every i in 1..result.size { joins_perfectly(paper, result[i - 1], result[i]) }
@@ -63,8 +70,11 @@ pub fn lay_columns(paper: Paper, perimeter: Int, motif_at: Int, motif_height: In
     every earlier in 0..later { result[earlier].to <= result[later].from }
   }
 
-  // The motif is just where it was asked for.
-  claim result[0].step <= 0 <= result[result.size - 1].step
+  // The motif is just where it was asked for. If it's split along the roll's edges, and is at the
+  // run's right end, the column at step 0 would be wholly past that.
+  claim result[0].step <= 0
+  claim result[result.size - 1].step
+    >= if motif_at == width and paper.motif_place == :edge { -1 } else { 0 }
   claim every column in result {
     if column.step == 0 {
       column.edge + paper.motif_inset() == motif_at and column.motif_height == motif_height
@@ -81,13 +91,14 @@ pub fn lay_columns(paper: Paper, perimeter: Int, motif_at: Int, motif_height: In
   start = motif_at - paper.motif_inset()
   var step = (-start).floor_div(paper.width)
   var columns = List<Column>()
-  while start + step * paper.width < perimeter {
+  while start + step * paper.width < width {
     edge = start + step * paper.width
     columns.push(Column {
+      run,
       step,
       edge,
       from: max(edge, 0),
-      to: min(edge + paper.width, perimeter),
+      to: min(edge + paper.width, width),
       motif_height: if step % 2 == 0 { motif_height } else { motif_height - paper.stagger() },
     })
 

@@ -11,12 +11,12 @@ const half_drop = Paper {
 
 // Gives a column's step, and then its edge, its two sides and its motif's height in millimeters.
 fn figures(column: Column) -> (Int, Int, Int, Int, Int) {
-  Column { step, edge, from, to, motif_height } = column
+  Column { step, edge, from, to, motif_height, .. } = column
   (step, whole_mm(edge), whole_mm(from), whole_mm(to), whole_mm(motif_height))
 }
 
 test "columns spread both ways from the motif, and are cut short at the seam" {
-  expect lay_columns(half_drop, 1700 * mm, 900 * mm, 1500 * mm).map(figures) == [
+  expect lay_columns(half_drop, 0, 1700 * mm, 900 * mm, 1500 * mm).map(figures) == [
     (-2, -350, 0, 150, 1500),
     (-1, 150, 150, 650, 1200),
     (0, 650, 650, 1150, 1500),
@@ -26,13 +26,13 @@ test "columns spread both ways from the motif, and are cut short at the seam" {
 }
 
 test "a motif on the roll's edge puts a join at the chosen place" {
-  columns = lay_columns(Paper { ..half_drop, motif_place: :edge }, 1000 * mm, 500 * mm, 0)
+  columns = lay_columns(Paper { ..half_drop, motif_place: :edge }, 0, 1000 * mm, 500 * mm, 0)
   expect columns.map(column => (column.step, column.from, column.to))
     == [(-1, 0, 500 * mm), (0, 500 * mm, 1000 * mm)]
 }
 
 test "a room that's narrower than the roll has one column" {
-  expect lay_columns(half_drop, 100 * mm, 50 * mm, 0).map(column => (column.from, column.to))
+  expect lay_columns(half_drop, 0, 100 * mm, 50 * mm, 0).map(column => (column.from, column.to))
     == [(0, 100 * mm)]
 }
 

@@ -6,13 +6,15 @@ import ./layout { Column }
 import ./measured
 import ./paper { Paper }
 import ./room { Hole, Room }
+import ./runs { Run }
 import ./strips { Strip }
 
 part proofs/plan
 
 pub type Plan {
   pub readonly job: Job,
-  // From left to right, starting at the finishing seam.
+  pub readonly runs: List<Run>,
+  // A run at a time, from left to right. With every wall papered, they start at the finishing seam.
   pub readonly columns: List<Column>,
   // In the hanging order.
   pub readonly strips: List<Strip>,
@@ -22,16 +24,23 @@ pub type Plan {
   // The job was too large to settle, so there may be a list that takes fewer rolls.
   pub readonly may_take_fewer: Bool,
 }
+  // The runs are those that her papered walls form. Each has its own Start, and each strip is in
+  // one.
+  claim measured.are_runs(@job.room, @runs) and @runs.size == @job.starts.size
+  claim every i, run in @runs { measured.is_in_run(run, @job.starts[i].spot.wall) }
+  claim every strip in @strips { strip.column.run < @runs.size }
   // Neighboring strips match everywhere except at the finishing seam, where distances start again.
   claim every left in @strips {
     every right in @strips {
-      if left.column.to == right.column.from { strips_match(@job.paper, left, right) }
+      if are_neighbors(left.column, right.column) { strips_match(@job.paper, left, right) }
     }
   }
-  // The one line on the walls where they may not match is the seam that she chose.
-  claim misses_only_at_seam(@job, @strips)
-  // The main motif is centered where she put it, and every strip carries on that one pattern.
-  claim every strip in @strips { keeps_to_motif(@job, strip) }
+  // The one line on the walls where they may not match is the seam that she chose, and there's none
+  // if any wall is left out.
+  claim misses_only_at_seam(@job, @runs, @strips)
+  // Each run's main motif is centered where she put it, and all of them are at one height. Every
+  // strip carries on its run's pattern.
+  claim every strip in @strips { keeps_to_motif(@job, @runs[strip.column.run], strip) }
   // It's at a height that the wall has, even if the ceiling has been lowered since.
   claim every column in @columns {
     if column.step == 0 { 0 <= column.motif_height <= @job.room.height }
@@ -42,7 +51,7 @@ pub type Plan {
   }
   // No drop is pieced together from two shorter strips, with a join across the wall.
   claim every strip in @strips {
-    strips.is_whole_drop(@job.room.height, holes_from_seam(@job), strip)
+    strips.is_whole_drop(@job.room.height, holes_by_run(@job)[strip.column.run], strip)
   }
   claim if @cuts is some(cuts) {
     is_permutation(cuts.map(cut => cut.strip), @strips) and cutting.can_be_cut(@job.paper, cuts)
@@ -75,55 +84,69 @@ pub type Plan {
       }
     }
   }
-  // No wall is left bare.
-  claim every x in 0..@job.room.perimeter() {
-    any column in @columns { column.from <= x < column.to }
-  }
+  // No papered wall is left bare.
+  claim span_every_run(@job.room, @runs, @columns)
   claim every column in @columns {
-    strips.is_papered(@job.room.height, column, holes_from_seam(@job), @strips)
+    strips.is_papered(@job.room.height, column, holes_by_run(@job)[column.run], @strips)
   }
   // That holds for each tick of the walls as she measured them, whatever holes were found.
-  claim leaves_nothing_bare(@job, @strips)
-  // No wall is papered twice: no two strips overlap, and all of them are within one lap of the
-  // room.
+  claim leaves_nothing_bare(@job, @runs, @strips)
+  // No wall is papered twice: no two strips overlap, and all of them are within their own runs.
   claim strips.are_apart(@strips)
   claim every strip in @strips {
-    0 <= strip.column.from < strip.column.to <= measured.whole_way_round(@job.room)
+    0
+        <= strip.column.from
+        < strip.column.to
+        <= measured.run_width(@job.room, @runs[strip.column.run])
       and 0 <= strip.bottom < strip.top <= @job.room.height
   }
+  // That too holds for each tick of the walls, even if the two strips are in different runs.
+  claim covers_nothing_twice(@job, @runs, @strips)
+  // A wall that she left out gets no paper.
+  claim spares_walls_left_out(@job, @runs, @strips)
+
+spec fn are_neighbors(left: Column, right: Column) -> Bool {
+  left.run == right.run and left.to == right.from
+}
+
+spec fn span_every_run(room: Room, runs: [Run], columns: [Column]) -> Bool {
+  every i, run in runs {
+    every x in 0..measured.run_width(room, run) {
+      any column in columns { column.run == i and column.from <= x < column.to }
+    }
+  }
+}
 
 // Once it's hung and trimmed, the strip covers the square tick `along` this wall and `up` it.
-spec fn covers(job: Job, strip: Strip, wall: Size, along: Int, up: Int) -> Bool {
-  is_over(job, strip, wall, along) and strip.bottom <= up < strip.top
+spec fn covers(job: Job, runs: [Run], strip: Strip, wall: Size, along: Int, up: Int) -> Bool {
+  is_over(job, runs, strip, wall, along) and strip.bottom <= up < strip.top
 }
 
-spec fn is_over(job: Job, strip: Strip, wall: Size, along: Int) -> Bool {
-  strip.column.from <= measured.past_seam(job, wall, along) < strip.column.to
+spec fn is_over(job: Job, runs: [Run], strip: Strip, wall: Size, along: Int) -> Bool {
+  column = strip.column
+  column.from <= measured.past_left_end(job, runs[column.run], wall, along) < column.to
 }
 
-spec fn leaves_nothing_bare(job: Job, hung: [Strip]) -> Bool {
+spec fn leaves_nothing_bare(job: Job, runs: [Run], hung: [Strip]) -> Bool {
   every index, wall in job.room.walls {
     every along in 0..wall.width {
       every up in 0..job.room.height {
-        measured.is_in_opening(job.room, wall, along, up)
-          or any strip in hung { covers(job, strip, index, along, up) }
+        not wall.is_papered
+          or measured.is_in_opening(job.room, wall, along, up)
+          or any strip in hung { covers(job, runs, strip, index, along, up) }
       }
     }
   }
 }
 
-// Wherever two strips lie side by side, they match, unless that line is the chosen seam. One
-// tick to the left of a wall's left end is the end of the wall before it.
-spec fn misses_only_at_seam(job: Job, hung: [Strip]) -> Bool {
+spec fn covers_nothing_twice(job: Job, runs: [Run], hung: [Strip]) -> Bool {
   every index, wall in job.room.walls {
     every along in 0..wall.width {
-      every left in hung {
-        every right in hung {
-          if is_over(job, left, index, along - 1) and is_over(job, right, index, along) {
-            left.column == right.column
-              or strips_match(job.paper, left, right)
-              or measured.way_round(job.room, index, along)
-                == measured.way_to_spot(job.room, job.seam)
+      every up in 0..job.room.height {
+        every later in 0..hung.size {
+          every earlier in 0..later {
+            not (covers(job, runs, hung[earlier], index, along, up)
+              and covers(job, runs, hung[later], index, along, up))
           }
         }
       }
@@ -131,17 +154,57 @@ spec fn misses_only_at_seam(job: Job, hung: [Strip]) -> Bool {
   }
 }
 
-// A strip's own motif is `step` whole widths from the main one, and level with it. In a half drop,
-// it's half a repeat lower at each odd step. The strip that hangs at the main motif is at step 0.
-spec fn keeps_to_motif(job: Job, strip: Strip) -> Bool {
+spec fn spares_walls_left_out(job: Job, runs: [Run], hung: [Strip]) -> Bool {
+  every index, wall in job.room.walls {
+    every along in 0..wall.width {
+      every strip in hung {
+        if is_over(job, runs, strip, index, along) { wall.is_papered }
+      }
+    }
+  }
+}
+
+// Wherever two strips lie side by side, they match, unless that line is the chosen seam. One
+// tick to the left of a wall's left end is the end of the wall before it.
+spec fn misses_only_at_seam(job: Job, runs: [Run], hung: [Strip]) -> Bool {
+  every index, wall in job.room.walls {
+    every along in 0..wall.width {
+      every left in hung {
+        every right in hung {
+          if is_over(job, runs, left, index, along - 1)
+              and is_over(job, runs, right, index, along) {
+            left.column == right.column
+              or strips_match(job.paper, left, right)
+              or is_at_seam(job, index, along)
+          }
+        }
+      }
+    }
+  }
+}
+
+spec fn is_at_seam(job: Job, wall: Size, along: Int) -> Bool {
+  measured.is_all_papered(job.room)
+    and measured.way_round(job.room, wall, along) == measured.way_to_spot(job.room, job.seam)
+}
+
+// A strip's own motif is `step` whole widths from its run's main one, and level with it. In a half
+// drop, it's half a repeat lower at each odd step. The strip that hangs at the main motif is at
+// step 0. That's only in doubt at a run's right end, which no strip goes past.
+spec fn keeps_to_motif(job: Job, run: Run, strip: Strip) -> Bool {
   (paper, column) = (job.paper, strip.column)
-  main_motif = measured.past_seam(job, 0, measured.way_to_spot(job.room, job.starts[0].spot))
+  main_motif = way_to_motif(job, run, column.run)
   own_motif = if paper.motif_place == :edge { column.edge } else { column.edge + paper.width / 2 }
   drop = if paper.matching == :half_drop and column.step % 2 != 0 { paper.repeat / 2 } else { 0 }
   rise = strips.hung_motif_height(paper, strip) + drop - min(job.motif_height, job.room.height)
   own_motif == main_motif + column.step * paper.width
-    and (column.step == 0) == (column.from <= main_motif < column.to)
+    and (main_motif == measured.run_width(job.room, run)
+      or (column.step == 0) == (column.from <= main_motif < column.to))
     and (paper.matching == :free or rise.floor_mod(paper.repeat) == 0)
+}
+
+spec fn way_to_motif(job: Job, run: Run, index: Size) -> Int {
+  measured.past_left_end(job, run, 0, measured.way_to_spot(job.room, job.starts[index].spot))
 }
 
 // This goes by how each strip is cut, and not by where its column meant the pattern to be.
@@ -168,23 +231,20 @@ pub fn Plan.new(job: Job) -> Plan {
   claim never panics
   claim terminates
 
-  columns = columns_for(job)
-  holes = holes_from_seam(job)
+  (runs, columns, holes) = (job.runs(), all_columns(job), holes_by_run(job))
   all_strips = strips.plan_strips(job.paper, job.room.height, columns, holes)
   prove every left in all_strips {
     every right in all_strips {
-      if left.column.to == right.column.from { strips_match(job.paper, left, right) }
+      if are_neighbors(left.column, right.column) { strips_match(job.paper, left, right) }
     }
   } by {
     match_carries_over(job.paper, left, right)
   }
 
-  proof seam_is_only_miss(job, all_strips)
-  proof walls_are_papered(job, columns, holes, all_strips)
-
   quick = cutting.plan_cuts(job.paper, all_strips) catch _ {
     return Plan {
       job,
+      runs,
       columns,
       strips: all_strips,
       cuts: none,
@@ -195,34 +255,45 @@ pub fn Plan.new(job: Job) -> Plan {
 
   Settled { cuts, is_fewest } = cutting.with_fewest_rolls(job.paper, all_strips, quick)
   rolls_to_buy = cutting.rolls_used(cuts)
-  Plan { job, columns, strips: all_strips, cuts, rolls_to_buy, may_take_fewer: not is_fewest }
+  Plan { job, runs, columns, strips: all_strips, cuts, rolls_to_buy, may_take_fewer: not is_fewest }
 }
 
-pub fn columns_for(job: Job) -> List<Column> {
-  motif_at = job.from_seam(job.motif_position(0))
-  layout.lay_columns(job.paper, job.room.perimeter(), motif_at, job.motif_level())
+pub fn columns_for(job: Job, run: Size) -> List<Column> {
+  motif_at = job.from_origin(run, job.motif_position(run))
+  layout.lay_columns(job.paper, run, job.width_of(run), motif_at, job.motif_level())
 }
 
-// Each opening is listed a second time, one lap further on. So one that the seam passes through is
-// found at both ends of the run.
-pub fn holes_from_seam(job: Job) -> List<Hole> {
+fn all_columns(job: Job) -> List<Column> {
+  var columns = List<Column>()
+  for run in 0..job.starts.size { columns.append(columns_for(job, run)) }
+  columns
+}
+
+// The openings as they lie from each run's origin.
+pub fn holes_by_run(job: Job) -> List<List<Hole>> {
+  List.filled_by(job.starts.size, run => holes_from(job.room, job.origin(run)))
+}
+
+// Each opening is listed a second time, one lap further on. So it's found by a run that goes on
+// past the last wall, and one that the seam passes through is found at both ends of the ring.
+fn holes_from(room: Room, origin: Int) -> List<Hole> {
+  proved require 0 <= origin < room.perimeter()
   claim never panics
-  claim every hole in result { is_lap_of_opening(job, hole) }
+  claim every hole in result { is_lap_of_opening(room, origin, hole) }
 
-  shifts = [-job.seam_position(), job.room.perimeter() - job.seam_position()]
-  job.room.holes().flat_map(hole => shifts.map(shift => {
+  shifts = [-origin, room.perimeter() - origin]
+  room.holes().flat_map(hole => shifts.map(shift => {
     Hole { ..hole, left: hole.left + shift, right: hole.right + shift }
   }))
 }
 
-// The hole is an opening that was measured, as it lies from the seam on the first lap or the
+// The hole is an opening that was measured, as it lies from the origin on the first lap or the
 // second.
-spec fn is_lap_of_opening(job: Job, hole: Hole) -> Bool {
-  hole.wall < job.room.walls.size and any opening in job.room.walls[hole.wall].openings {
-    left = measured.way_round(job.room, hole.wall, opening.left)
-      - measured.way_to_spot(job.room, job.seam)
-    measured.fits(job.room, job.room.walls[hole.wall], opening)
-      and (hole.left == left or hole.left == left + measured.whole_way_round(job.room))
+spec fn is_lap_of_opening(room: Room, origin: Int, hole: Hole) -> Bool {
+  hole.wall < room.walls.size and any opening in room.walls[hole.wall].openings {
+    left = measured.way_round(room, hole.wall, opening.left) - origin
+    measured.fits(room, room.walls[hole.wall], opening)
+      and (hole.left == left or hole.left == left + measured.whole_way_round(room))
       and hole.right == hole.left + opening.width
       and hole.bottom == opening.bottom
       and hole.top == hole.bottom + opening.height

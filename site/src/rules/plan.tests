@@ -1,7 +1,8 @@
 import ./examples
 import ./advice
-import ./helpers { random_job, two_walls, uneven_job, whole_mm }
-import ./room { Spot }
+import ./hanging
+import ./helpers { keeping, partly_papered, random_job, two_walls, uneven_job, whole_mm }
+import ./room { Spot, Wall }
 import ./scale { mm }
 import ./starts { Start }
 import ./slivers
@@ -46,7 +47,7 @@ test "following the list works, wherever in the pattern the rolls begin" (
   seed: Int,
   first_motif: u16,
 ) {
-  plan = Plan(random_job(seed))
+  plan = Plan(each(random_job(seed), partly_papered(random_job(seed), seed)))
   paper = plan.job.paper
   var roll = 0, unrolled = 0
   for cut in plan.cuts else panic("these rolls are long enough") {
@@ -73,7 +74,7 @@ test "following the list works, wherever in the pattern the rolls begin" (
 test "each point of bare wall is under just one strip" (seed: Int) {
   plan = Plan(random_job(seed))
   room = plan.job.room
-  var x = plan.job.from_seam(0)
+  var x = plan.job.from_origin(0, 0)
   for wall in room.walls {
     for along in (25 * mm)..wall.width by 50 * mm {
       from_seam = (x + along) % room.perimeter()
@@ -94,38 +95,85 @@ test "each point of bare wall is under just one strip" (seed: Int) {
 }
 
 test "no strip is hung where one opening takes up its whole width" (seed: Int) {
-  plan = Plan(each(random_job(seed), uneven_job(seed)))
+  plan = Plan(each(random_job(seed), uneven_job(seed), partly_papered(random_job(seed), seed)))
   var start = 0
   for wall in plan.job.room.walls {
     for opening in wall.openings.filter(it => plan.job.room.has_space_for(wall, it)) {
-      left = plan.job.from_seam(start + opening.left)
-      for at in [left, left - plan.job.room.perimeter()] {
-        within =
-          plan.strips.filter(it => at <= it.column.from and it.column.to <= at + opening.width)
-        expect within.all(
-          it => it.top <= opening.bottom or opening.bottom + opening.height <= it.bottom
+      within = plan.strips.filter(it => {
+        left = plan.job.from_origin(it.column.run, start + opening.left)
+        [left, left - plan.job.room.perimeter()].any(
+          at => at <= it.column.from and it.column.to <= at + opening.width
         )
-      }
+      })
+
+      expect within.all(
+        it => it.top <= opening.bottom or opening.bottom + opening.height <= it.bottom
+      )
     }
 
     start += wall.width
   }
 }
 
+test "two alcoves each start at their own motif, and their numbers carry on" {
+  plan = Plan(keeping(examples.sitting_room(), [1, 5]).with_start(1, 6660 * mm))
+  expect plan.strips.map(it => (it.number, it.column.run, whole_mm(it.column.from)))
+    == [(1, 0, 275), (2, 0, 805), (3, 0, 0), (4, 1, 0), (5, 1, 465), (6, 1, 995)]
+}
+
+test "a split motif at a run's right end starts with the strip to the left of it" {
+  var job = keeping(two_walls(0), [0]).with_start(0, 2000 * mm)
+  job.paper.motif_place = :edge
+  expect Plan(job).strips.map(it => whole_mm(it.column.from)) == [1500, 1000, 500, 0]
+}
+
+// A run's strips are those of a ring that has just its walls, with the seam at its left end.
+test "each run is papered as if she had faked a ring of it" (seed: Int) {
+  job = partly_papered(each(random_job(seed), uneven_job(seed)), seed)
+  if job.room.is_all_papered() { return }
+  hung = Plan(job).strips
+  expect hung.map(it => it.column.run).is_sorted()
+  for i, run in job.runs() {
+    (indexes, motif) = (run.walls(job.room), job.starts[i].spot)
+    wall = indexes.find(motif.wall) else panic("the Start is in its run")
+
+    // In a ring, the right end would be the left one.
+    if motif.wall == run.last and motif.along >= job.room.walls[run.last].width { continue }
+    ring = Job {
+      ..job,
+      room: Room { ..job.room, walls: indexes.map(index => job.room.walls[index]) },
+      starts: [Start { spot: Spot { ..motif, wall } }],
+      seam: Spot { wall: 0, along: 0 },
+    }
+
+    expect hung.filter(it => it.column.run == i).map(it => Strip { ..it, number: 0 })
+      == Plan(ring).strips
+        .map(it => Strip { ..it, number: 0, column: Column { ..it.column, run: i } })
+  }
+}
+
+test "measuring the walls that are left out again changes no strip and no roll" (
+  seed: Int,
+  other: Wall,
+) {
+  job = partly_papered(each(random_job(seed), uneven_job(seed)), seed)
+  var changed = copy job
+  for edit wall in changed.room.walls {
+    if not wall.is_papered { (wall.width, wall.openings) = (other.width, other.openings) }
+  }
+
+  (before, after) = (Plan(job), Plan(changed))
+  expect after.strips == before.strips and after.cuts == before.cuts
+  expect hanging.steps(after, []) == hanging.steps(before, [])
+}
+
 // The same room, measured from its second wall.
 fn turned(job: Job) -> Job {
-  walls = job.room.walls
+  (walls, motif) = (job.room.walls, job.starts[0].spot)
   Job {
     ..job,
     room: Room { ..job.room, walls: walls[1..] + walls[..1] },
-    starts: [
-      Start {
-        spot: Spot {
-          ..job.starts[0].spot,
-          wall: (job.starts[0].spot.wall - 1).floor_mod(walls.size),
-        },
-      },
-    ],
+    starts: [Start { spot: Spot { ..motif, wall: (motif.wall - 1).floor_mod(walls.size) } }],
     seam: Spot { ..job.seam, wall: (job.seam.wall - 1).floor_mod(walls.size) },
   }
 }
@@ -134,8 +182,10 @@ test "it doesn't matter which wall she measures first" (seed: Int) {
   job = each(random_job(seed), uneven_job(seed))
   other = turned(job)
   expect Plan(other).cuts == Plan(job).cuts
-  expect slivers.find_slivers(other).map(it => (other.from_seam(it.left(other)), it.width)).sorted()
-    == slivers.find_slivers(job).map(it => (job.from_seam(it.left(job)), it.width)).sorted()
+  expect slivers.find_slivers(other)
+      .map(it => (other.from_origin(0, it.left(other)), it.width))
+      .sorted()
+    == slivers.find_slivers(job).map(it => (job.from_origin(0, it.left(job)), it.width)).sorted()
   expect advice.seam_showing(other) == advice.seam_showing(job)
   expect advice.hideouts(other.room).map(it => it.showing)
     == advice.hideouts(job.room).map(it => it.showing)

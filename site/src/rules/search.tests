@@ -12,7 +12,7 @@ const straight = Paper {
 }
 
 fn strip_of(number: Int, length: Int, to_motif: Int) -> Strip {
-  column = Column { step: 0, edge: 0, from: 0, to: 500 * mm, motif_height: 0 }
+  column = Column { run: 0, step: 0, edge: 0, from: 0, to: 500 * mm, motif_height: 0 }
   Strip { number, column, bottom: 0, top: length, length, to_motif }
 }
 

@@ -33,7 +33,7 @@ pub fn Sliver.left(self, job: Job) -> Int {
 
 // They're listed from left to right. A piece that's part of a taller one isn't listed again.
 pub fn find_slivers(job: Job) -> List<Sliver> {
-  (columns, holes) = (plan.columns_for(job), job.room.holes())
+  (columns, holes) = (plan.columns_for(job, 0), job.room.holes())
   obstacles = corners(job) + frames(job, holes) + seam_sides(job)
   var found = Map<(Int, Int), List<Sliver>>()
   for obstacle in obstacles.sorted_by(it => it.bottom - it.top) {
@@ -53,8 +53,8 @@ pub fn find_slivers(job: Job) -> List<Sliver> {
 fn sliver_at(job: Job, columns: [Column], obstacle: Obstacle) -> Sliver? {
   // Seen from the left, the seam is at the far end of the run.
   at = match obstacle.side {
-    :left => job.from_seam(obstacle.position - 1) + 1
-    :right => job.from_seam(obstacle.position)
+    :left => job.from_origin(0, obstacle.position - 1) + 1
+    :right => job.from_origin(0, obstacle.position)
   }
 
   inside = if obstacle.side == :left { at - 1 } else { at }

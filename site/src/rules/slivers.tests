@@ -125,7 +125,7 @@ test "a sliver between a corner and the seam is put down to the corner" {
 test "the slivers at corners are those that a tape measure finds" (seed: Int) {
   job = random_job(seed)
   perimeter = job.room.perimeter()
-  joins = plan.columns_for(job).map(column => (job.seam_position() + column.from) % perimeter)
+  joins = plan.columns_for(job, 0).map(column => (job.seam_position() + column.from) % perimeter)
   var measured = List<(Int, Int)>(), start = 0
   for wall in job.room.walls {
     end = start + wall.width
@@ -186,7 +186,7 @@ fn lines_on(job: Job, index: Int) -> List<(Cause, Int, Side, Int, Int)> {
 // Paper ends at a frame, so a piece between there and a corner is as awkward as one at a join.
 fn measure_pieces(job: Job) -> List<Piece> {
   perimeter = job.room.perimeter()
-  joins = Set.of(plan.columns_for(job).map(it => (job.seam_position() + it.from) % perimeter))
+  joins = Set.of(plan.columns_for(job, 0).map(it => (job.seam_position() + it.from) % perimeter))
   gaps = List.filled_by(max(job.sliver_width - 1, 0) / (mm / 2), i => (i + 1) * mm / 2)
   var pieces = List<Piece>(), start = 0
   for index, wall in job.room.walls {
@@ -241,8 +241,8 @@ test "the slivers at corners, frames and the seam are those that a tape measure 
     (left, width) = (sliver.left(job), sliver.width)
     piece = Piece { left, width, cause, side, wall, bottom, top }
     expect measured.has(piece) and slivers.count(it => marks(job, it, piece)) == 1
-    expect sliver.column.from <= job.from_seam(left)
-      and job.from_seam(left) + width <= sliver.column.to
+    expect sliver.column.from <= job.from_origin(0, left)
+      and job.from_origin(0, left) + width <= sliver.column.to
   }
 }
 

@@ -1,6 +1,6 @@
 // Turns columns into the strips that are cut and hung. A column usually takes one strip, but one
 // that lies wholly within a window's width takes a short strip above it and another below.
-// Distances run from the finishing seam, as they do in layout.stet.
+// Distances are from the left end of a run, as they do in layout.stet.
 import ./layout { Column }
 import ./paper { Paper, PaperLength }
 import ./room { Hole, Offset }
@@ -63,36 +63,50 @@ pub spec fn are_apart(strips: [Strip]) -> Bool {
 }
 
 pub spec fn are_side_by_side(one: Column, other: Column) -> Bool {
-  one.to <= other.from or other.to <= one.from
+  one.run != other.run or one.to <= other.from or other.to <= one.from
 }
 
-// Returns the strips in the order in which they're hung: from the starting column rightward to the
-// seam, and then leftward to it. So each goes up against one that's already on the wall.
-pub fn plan_strips(paper: Paper, height: Offset, columns: [Column], holes: [Hole]) -> List<Strip> {
+// Returns the strips in the order in which they're hung: a run at a time, from its starting column
+// rightward, and then leftward. So each goes up against one that's already on the wall. `holes` has
+// a list for each run.
+pub fn plan_strips(
+  paper: Paper,
+  height: Offset,
+  columns: [Column],
+  holes: [List<Hole>],
+) -> List<Strip> {
   proved require every later in 0..columns.size {
     every earlier in 0..later { are_side_by_side(columns[earlier], columns[later]) }
   }
 
-  proved require every hole in holes { hole.bottom < hole.top }
+  proved require every column in columns { column.run < holes.size }
+  proved require every own in holes {
+    every hole in own { hole.bottom < hole.top }
+  }
+
   claim are_apart(result)
   claim every strip in result { 0 <= strip.bottom and strip.top <= height }
-  claim every strip in result { is_whole_drop(height, holes, strip) }
+  claim every strip in result { is_whole_drop(height, holes[strip.column.run], strip) }
   claim every i, strip in result { strip.number == i + 1 }
   claim every strip in result {
     columns.has(strip.column) and is_true_to_column(paper, strip)
   }
 
-  claim every column in columns { is_papered(height, column, holes, result) }
+  claim every column in columns { is_papered(height, column, holes[column.run], result) }
 
-  in_order = columns.sorted_by(column => (column.step < 0, column.step.abs()))
+  in_order = columns.sorted_by(column => (column.run, column.step < 0, column.step.abs()))
   var strips = List<Strip>()
   for done, column in in_order {
-    invariant every earlier in in_order[..done] { is_papered(height, earlier, holes, strips) }
+    invariant every earlier in in_order[..done] {
+      is_papered(height, earlier, holes[earlier.run], strips)
+    }
+
     invariant every strip in strips {
       every later in done..in_order.size { are_side_by_side(strip.column, in_order[later]) }
     }
 
-    strips.append(strips_for(paper, strips.size + 1, column, spans_to_paper(height, column, holes)))
+    spans = spans_to_paper(height, column, holes[column.run])
+    strips.append(strips_for(paper, strips.size + 1, column, spans))
   }
 
   strips
@@ -100,7 +114,7 @@ pub fn plan_strips(paper: Paper, height: Offset, columns: [Column], holes: [Hole
 
 // How much of an upright line at `x` is on the wall, and not in an opening or along its frame.
 pub fn wall_height_at(height: Offset, x: Int, holes: [Hole]) -> Int {
-  line = Column { step: 0, edge: x, from: x, to: x, motif_height: 0 }
+  line = Column { run: 0, step: 0, edge: x, from: x, to: x, motif_height: 0 }
   spans_to_paper(height, line, holes).sum(span => span.top - span.bottom)
 }
 

@@ -10,12 +10,12 @@ const half_drop = Paper {
 }
 
 // There are four columns, from 0, 500, 1000 and 1500 mm, and the third is the starting one.
-fn strips_around(holes: [Hole]) -> List<Strip> {
+fn strips_around(holes: List<Hole>) -> List<Strip> {
   plan_strips(
     half_drop,
     2400 * mm,
-    layout.lay_columns(half_drop, 2000 * mm, 1250 * mm, 1500 * mm),
-    holes,
+    layout.lay_columns(half_drop, 0, 2000 * mm, 1250 * mm, 1500 * mm),
+    [holes],
   )
 }
 

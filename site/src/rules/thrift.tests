@@ -173,7 +173,7 @@ test "the search finds the fewest on a job that's worked out by hand" {
     trim: 50 * mm,
   }
 
-  column = Column { step: 0, edge: 0, from: 0, to: 500 * mm, motif_height: 0 }
+  column = Column { run: 0, step: 0, edge: 0, from: 0, to: 500 * mm, motif_height: 0 }
   long = Strip { number: 1, column, bottom: 0, top: 2900 * mm, length: 3000 * mm, to_motif: 0 }
   short = Strip { ..long, top: 1900 * mm, length: 2000 * mm }
   expect fewest_rolls(paper, [short, short, long, long]) == 2

@@ -12,7 +12,7 @@ pub fn place_strips(plan: Plan) -> List<Placed> {
   plan.strips.flat_map(strip => {
     column = strip.column
     width = column.to - column.from
-    left_edges(plan.job.seam_position() + column.from, width, perimeter).map(left => Placed {
+    left_edges(plan.job.origin(column.run) + column.from, width, perimeter).map(left => Placed {
       strip,
       left,
       width,

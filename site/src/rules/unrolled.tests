@@ -1,4 +1,4 @@
-import ./helpers { random_job, two_walls, uneven_job }
+import ./helpers { partly_papered, random_job, two_walls, uneven_job }
 import ./scale { mm }
 
 test "a strip that wraps past the last wall shows at both ends" {
@@ -15,15 +15,15 @@ test "a strip that the seam cuts short keeps its pattern where the whole width w
 }
 
 test "the picture has all of each strip, where it hangs and with its own pattern" (seed: Int) {
-  job = each(random_job(seed), uneven_job(seed))
+  job = each(random_job(seed), uneven_job(seed), partly_papered(uneven_job(seed), seed))
   (planned, perimeter) = (Plan(job), job.room.perimeter())
   picture = place_strips(planned)
   for strip in planned.strips {
     (column, parts) = (strip.column, picture.filter(it => it.strip == strip))
     expect parts.sum(it => it.visible_part(perimeter).1) == column.to - column.from
     for part in parts {
-      expect job.from_seam(part.left) == column.from
-      from_main = part.motif_position - job.motif_position(0)
+      expect job.from_origin(column.run, part.left) == column.from
+      from_main = part.motif_position - job.motif_position(column.run)
       expect (from_main - column.step * job.paper.width) % perimeter == 0
       expect (part.motif_height - column.motif_height) % job.paper.period() == 0
     }
