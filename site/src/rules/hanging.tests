@@ -166,12 +166,12 @@ test "a strip that's placed as its row says has its motif and its corners where 
 }
 
 test "a strip is flagged just when a sliver is part of it" (seed: Int, is_on_grid: Bool) {
-  job = job_for(seed, is_on_grid, true)
+  job = job_for(seed, is_on_grid, each(true, false))
   (planned, found) = (Plan(job), slivers.find_slivers(job))
   order = steps(planned, found)
   for i, strip in planned.strips {
     expect order[i].has_sliver == found.any(sliver => {
-      strip.column.from <= job.from_origin(0, sliver.left(job)) < strip.column.to
+      strip.column.from <= job.from_origin(strip.column.run, sliver.left(job)) < strip.column.to
         and max(strip.bottom, sliver.obstacle.bottom) < min(strip.top, sliver.obstacle.top)
     })
   }

@@ -3,6 +3,7 @@ import ./job { Job }
 import ./layout { Column }
 import ./plan
 import ./room { Corner, Hole, OpeningKind }
+import ./runs { Run }
 
 pub type Cause = corner(Corner) | frame(OpeningKind) | seam
 pub type Side = left | right
@@ -31,13 +32,22 @@ pub fn Sliver.left(self, job: Job) -> Int {
   left.floor_mod(job.room.perimeter())
 }
 
-// They're listed from left to right. A piece that's part of a taller one isn't listed again.
+// They're listed from left to right.
 pub fn find_slivers(job: Job) -> List<Sliver> {
-  (columns, holes) = (plan.columns_for(job, 0), job.room.holes())
-  obstacles = corners(job) + frames(job, holes) + seam_sides(job)
+  List
+    .filled_by(job.starts.size, run => slivers_in(job, run))
+    .flat_map(slivers => slivers)
+    .sorted_by(sliver => sliver.left(job))
+}
+
+// A piece that's part of a taller one isn't listed again.
+pub fn slivers_in(job: Job, run: Size) -> List<Sliver> {
+  (columns, walls) = (plan.columns_for(job, run), job.runs()[run])
+  holes = job.room.holes().filter(hole => walls.has(hole.wall))
+  obstacles = corners(job, walls) + frames(job, holes) + seam_sides(job)
   var found = Map<(Int, Int), List<Sliver>>()
   for obstacle in obstacles.sorted_by(it => it.bottom - it.top) {
-    sliver = sliver_at(job, columns, obstacle) else continue
+    sliver = sliver_at(job, run, columns, obstacle) else continue
     if is_in_opening(job, holes, sliver) { continue }
     edit taller = found.get_or_insert((sliver.left(job), sliver.width), [])
     if taller.any(it => it.obstacle.bottom <= obstacle.bottom and obstacle.top <= it.obstacle.top) {
@@ -47,30 +57,40 @@ pub fn find_slivers(job: Job) -> List<Sliver> {
     taller.push(sliver)
   }
 
-  found.values().flat_map(slivers => slivers).sorted_by(sliver => sliver.left(job))
+  found.values().flat_map(slivers => slivers)
 }
 
-fn sliver_at(job: Job, columns: [Column], obstacle: Obstacle) -> Sliver? {
+fn sliver_at(job: Job, run: Size, columns: [Column], obstacle: Obstacle) -> Sliver? {
   // Seen from the left, the seam is at the far end of the run.
   at = match obstacle.side {
-    :left => job.from_origin(0, obstacle.position - 1) + 1
-    :right => job.from_origin(0, obstacle.position)
+    :left => job.from_origin(run, obstacle.position - 1) + 1
+    :right => job.from_origin(run, obstacle.position)
   }
 
-  inside = if obstacle.side == :left { at - 1 } else { at }
+  // There's no paper beside a frame that's right at the end of a run.
+  (inside, run_width) =
+    (if obstacle.side == :left { at - 1 } else { at }, columns[columns.size - 1].to)
+  if inside >= run_width { return none }
   column = columns[columns.partition_point(column => column.to <= inside)]
-  var width = if obstacle.side == :left { at - column.from } else { column.to - at }
+  far_side = if obstacle.side == :left { column.from } else { column.to }
+  var width = (far_side - at).abs()
+
+  // A run's end isn't a join, though the finishing seam is.
+  is_join = job.room.is_all_papered() or 0 < far_side < run_width
 
   // A frame that's close to a corner leaves a ribbon between them, wherever the joins fall.
-  if obstacle.cause is :frame(_) and obstacle.reach > 0 { width = min(width, obstacle.reach) }
+  is_ribbon = obstacle.cause is :frame(_) and obstacle.reach > 0
+  if is_ribbon { width = min(width, obstacle.reach) }
 
   // If the wall ends before the column does, it's for the next corner to report.
-  if width < job.sliver_width and width <= obstacle.reach {
+  if (is_join or is_ribbon) and width < job.sliver_width and width <= obstacle.reach {
     return Sliver { obstacle, column, width }
   }
 
   // A join right on an outside corner leaves nothing to wrap round it, and would soon fray.
-  is_on_corner = obstacle.cause == :corner(:outside) and at == column.from
+  is_on_corner = obstacle.cause == :corner(:outside)
+    and at == column.from
+    and (job.room.is_all_papered() or at > 0)
   if is_on_corner and job.sliver_width > 0 { Sliver { obstacle, column, width: 0 } } else { none }
 }
 
@@ -85,9 +105,10 @@ fn is_in_opening(job: Job, holes: [Hole], sliver: Sliver) -> Bool {
   })
 }
 
-fn corners(job: Job) -> List<Obstacle> {
+fn corners(job: Job, run: Run) -> List<Obstacle> {
   var found = List<Obstacle>()
   for index, wall in job.room.walls {
+    if not run.has(index) { continue }
     before = job.room.walls[(index - 1).floor_mod(job.room.walls.size)]
     start = job.room.start_of(index)
     end = (start + wall.width) % job.room.perimeter()
@@ -118,6 +139,7 @@ fn frames(job: Job, holes: [Hole]) -> List<Obstacle> {
 }
 
 fn seam_sides(job: Job) -> List<Obstacle> {
+  if not job.room.is_all_papered() { return [] }
   position = job.seam_position()
   spot = job.room.spot_at(position)
   rest_of_wall = job.room.walls[spot.wall].width - spot.along

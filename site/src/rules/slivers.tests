@@ -1,7 +1,8 @@
-import ./helpers { random_job, two_walls, uneven_job, whole_mm }
+import ./helpers { keeping, partly_papered, random_job, two_walls, uneven_job, whole_mm }
 import ./job { SliverWidth }
 import ./room { Opening }
 import ./scale { mm }
+import ./paper
 
 // Gives each sliver's cause, the position of its left edge, and its width, in millimeters.
 fn found_in(job: Job) -> List<(Cause, Int, Int)> {
@@ -121,6 +122,28 @@ test "a sliver between a corner and the seam is put down to the corner" {
   expect found_in(job) == [(:corner(:outside), 2000, 50)]
 }
 
+test "a run's ends aren't joins, and a wall that's left out has no slivers" {
+  var job = two_walls(0)
+  (job.room.walls[0].corner, job.room.walls[1].corner) = (:outside, :outside)
+  expect found_in(job).size == 2 and found_in(keeping(job, [0])).is_empty()
+  expect found_in(keeping(two_walls(30), [0])) == [(:corner(:inside), 0, 30)]
+
+  // One strip covers all of a wall of 5 cm, until a join is put on it.
+  job.room.walls[0].width = 50 * mm
+  narrow = keeping(job, [0]).with_start(0, 25 * mm)
+  expect found_in(narrow).is_empty()
+  expect found_in(Job { ..narrow, paper: paper.Paper { ..job.paper, motif_place: :edge } }).size
+    == 2
+}
+
+test "a frame that's right at a run's end leaves no sliver there, but one that's close does" {
+  var job = keeping(two_walls(0), [1])
+  (job.room.walls[1].openings[0].left, job.room.walls[1].openings[0].width) = (0, 1700 * mm)
+  expect found_in(job).is_empty()
+  job.room.walls[1].openings[0].width = 1660 * mm
+  expect found_in(job) == [(:frame(:door), 3660, 40)]
+}
+
 // This walks along each wall a millimeter at a time, in from both of its ends.
 test "the slivers at corners are those that a tape measure finds" (seed: Int) {
   job = random_job(seed)
@@ -173,7 +196,7 @@ fn lines_on(job: Job, index: Int) -> List<(Cause, Int, Side, Int, Int)> {
     lines.push((:frame(opening.kind), right, :right, opening.bottom, top))
   }
 
-  if job.seam.wall == index {
+  if job.seam.wall == index and walls.all(it => it.is_papered) {
     for side in Side.all {
       lines.push((:seam, min(job.seam.along, wall.width), side, 0, height))
     }
@@ -186,11 +209,18 @@ fn lines_on(job: Job, index: Int) -> List<(Cause, Int, Side, Int, Int)> {
 // Paper ends at a frame, so a piece between there and a corner is as awkward as one at a join.
 fn measure_pieces(job: Job) -> List<Piece> {
   perimeter = job.room.perimeter()
-  joins = Set.of(plan.columns_for(job, 0).map(it => (job.seam_position() + it.from) % perimeter))
+  is_whole = job.room.walls.all(wall => wall.is_papered)
+  joins = Set.of(
+    plan.Plan(job).columns
+      .filter(it => is_whole or it.from > 0)
+      .map(it => (job.origin(it.run) + it.from) % perimeter)
+  )
+
   gaps = List.filled_by(max(job.sliver_width - 1, 0) / (mm / 2), i => (i + 1) * mm / 2)
   var pieces = List<Piece>(), start = 0
   for index, wall in job.room.walls {
     for (cause, along, side, bottom, top) in lines_on(job, index) {
+      if not wall.is_papered { continue }
       found = gaps.first_where(gap => {
         reached = if side == :left { along - gap } else { along + gap }
         is_in_corner = cause is :frame(_) and (reached == 0 or reached == wall.width)
@@ -229,7 +259,7 @@ test "the slivers at corners, frames and the seam are those that a tape measure 
   sliver_width: SliverWidth,
 ) {
   room = if is_on_grid { random_job(seed) } else { uneven_job(seed) }
-  job = Job { ..room, sliver_width }
+  job = Job { ..each(room, partly_papered(room, seed)), sliver_width }
   (measured, slivers) = (measure_pieces(job), find_slivers(job))
   expect slivers.map(sliver => sliver.left(job)).is_sorted()
 
@@ -241,8 +271,8 @@ test "the slivers at corners, frames and the seam are those that a tape measure 
     (left, width) = (sliver.left(job), sliver.width)
     piece = Piece { left, width, cause, side, wall, bottom, top }
     expect measured.has(piece) and slivers.count(it => marks(job, it, piece)) == 1
-    expect sliver.column.from <= job.from_origin(0, left)
-      and job.from_origin(0, left) + width <= sliver.column.to
+    expect sliver.column.from <= job.from_origin(sliver.column.run, left)
+      and job.from_origin(sliver.column.run, left) + width <= sliver.column.to
   }
 }
 
