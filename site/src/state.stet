@@ -13,7 +13,7 @@ import ./rules/slivers
 const snap_pixels = 5.0
 
 // A drag began at (x, y) in the window. `job` is what it would leave if it ended now.
-data Drag { handle: Handle, pointer: Int, x: F64, y: F64, job: Job }
+data Drag { run: Size, handle: Handle, pointer: Int, x: F64, y: F64, job: Job }
 
 live store = storage.slot("job", examples.sitting_room(), on.outside_change: start_afresh())
 
@@ -67,21 +67,35 @@ fn start_afresh() {
   @drag = none
 }
 
-pub fn grab(handle: Handle, event: PointerEvent) {
+pub fn grab(run: Size, handle: Handle, event: PointerEvent) {
   // On a Mac, a press with Ctrl opens a menu, and is never let go.
   if event.button != 0 or event.ctrl or @drag is not none { return }
-  @drag = Drag { handle, pointer: event.id, x: event.client_x, y: event.client_y, job: @saved_job }
+  @drag = Drag {
+    run,
+    handle,
+    pointer: event.id,
+    x: event.client_x,
+    y: event.client_y,
+    job: @saved_job,
+  }
 }
 
 // The event has to come from the element that the unrolled room fills.
 pub fn drag_to(event: PointerEvent) {
-  some(Drag { handle, pointer, x, y, .. }) = @drag else return
+  some(Drag { run, handle, pointer, x, y, .. }) = @drag else return
   if pointer != event.id { return }
   per_pixel = in_mm(@saved_job.room.perimeter()) / event.width
   right = millimeters((event.client_x - x) * per_pixel)
   up = millimeters((y - event.client_y) * per_pixel)
   pull = if event.alt { 0 } else { millimeters(snap_pixels * per_pixel) }
-  @drag = Drag { handle, pointer, x, y, job: moves.moved(@saved_job, handle, right, up, pull) }
+  @drag = Drag {
+    run,
+    handle,
+    pointer,
+    x,
+    y,
+    job: moves.moved(@saved_job, run, handle, right, up, pull),
+  }
 }
 
 // A drag moves things by whole millimeters.

@@ -26,25 +26,23 @@ fn focus_on(room: Room, hole: Hole) -> Focus {
   Focus { name: name_of(room, hole), position: hole.center() }
 }
 
-fn focus_on_own_wall(job: Job) -> Focus {
-  Focus {
-    name: job.room.name_of(job.starts[0].spot.wall),
-    position: job.room.middle_of(job.starts[0].spot.wall),
-  }
+fn focus_on_own_wall(job: Job, run: Size) -> Focus {
+  wall = job.starts[run].spot.wall
+  Focus { name: job.room.name_of(wall), position: job.runs()[run].middle_of(job.room, wall) }
 }
 
-// The fireplaces, then the windows, and then the wall that the motif is on now.
-pub fn focuses(job: Job) -> List<Focus> {
-  features = job.room.holes().filter(hole => hole.kind != :door)
+// The run's fireplaces, then its windows, and then the wall that its motif is on now.
+pub fn focuses(job: Job, run: Size) -> List<Focus> {
+  features = job.runs()[run].holes(job.room).filter(hole => hole.kind != :door)
   features.sorted_by(hole => hole.kind != :fireplace).map(hole => focus_on(job.room, hole))
-    + [focus_on_own_wall(job)]
+    + [focus_on_own_wall(job, run)]
 }
 
-// What the motif seems to be aimed at: the opening that it's over, or else its wall. If there are
-// several, one that it's centered on comes first.
-pub fn nearest_focus(job: Job) -> Focus {
-  (position, own_wall) = (job.motif_position(0), focus_on_own_wall(job))
-  in_line = job.room.holes().filter(hole => hole.left <= position <= hole.right)
+// What a run's motif seems to be aimed at: the opening that it's over, or else its wall. If there
+// are several, one that it's centered on comes first.
+pub fn nearest_focus(job: Job, run: Size) -> Focus {
+  (position, own_wall) = (job.motif_position(run), focus_on_own_wall(job, run))
+  in_line = job.runs()[run].holes(job.room).filter(hole => hole.left <= position <= hole.right)
   hole = in_line.min_by(hole => not is_at(position, hole.center())) else return own_wall
   if is_at(position, own_wall.position) and not is_at(position, hole.center()) {
     own_wall
@@ -87,20 +85,29 @@ fn frames_to_hide_by(room: Room) -> List<Hole> {
   holes + at_end.map(hole => Hole { ..hole, left: hole.left - perimeter, right: 0 })
 }
 
-// Sliding every strip this far to the right leaves this many slivers.
+// Sliding every strip of a run this far to the right leaves this many slivers in it.
 pub data Slide { right: Int, slivers: Int }
 
 const slide_step = 5 * mm
 
+// How many steps to try to the left, and to the right. Half a width each way reaches every
+// arrangement of the joins. What a run's end cuts off one way is made up the other.
+fn steps_to_try(job: Job, run: Size) -> (Int, Int) {
+  half = job.paper.width / 2 / slide_step + 1
+  if job.room.is_all_papered() { return (half, half) }
+  along = job.from_origin(run, job.motif_position(run))
+  (left, right) = (along / slide_step, (job.width_of(run) - along) / slide_step)
+  (min(left, max(half, 2 * half - right)), min(right, max(half, 2 * half - left)))
+}
+
 // Finds the shortest slide that leaves the fewest slivers, if that's fewer than there are now.
-// Half a width each way reaches every arrangement of the joins.
-pub fn best_slide(job: Job) -> Slide? {
-  count_now = slivers.find_slivers(job).size
+pub fn best_slide(job: Job, run: Size) -> Slide? {
+  count_now = slivers.slivers_in(job, run).size
   if count_now == 0 { return none }
-  most_steps = job.paper.width / 2 / slide_step + 1
-  slides = List.filled_by(2 * most_steps + 1, i => {
-    right = (i - most_steps) * slide_step
-    Slide { right, slivers: slivers.find_slivers(slid(job, right)).size }
+  (leftward, rightward) = steps_to_try(job, run)
+  slides = List.filled_by(leftward + rightward + 1, i => {
+    right = (i - leftward) * slide_step
+    Slide { right, slivers: slivers.slivers_in(slid(job, run, right), run).size }
   })
 
   // No wall is measured or plumbed exactly, so a slide is judged by the steps beside it too.
@@ -114,4 +121,6 @@ pub fn best_slide(job: Job) -> Slide? {
   best
 }
 
-pub fn slid(job: Job, right: Int) -> Job { job.with_start(0, job.motif_position(0) + right) }
+pub fn slid(job: Job, run: Size, right: Int) -> Job {
+  job.with_start(run, job.motif_position(run) + right)
+}

@@ -5,6 +5,7 @@ import ./cutting_order
 import ./examples
 import ./floor
 import ./hanging
+import ./helpers
 import ./job { Job }
 import ./moves { Handle }
 import ./paper { Paper }
@@ -21,15 +22,17 @@ fn work_out(job: Job) {
   expect hanging.steps(planned, found).size == listed
   expect cutting_order.rolls(planned).sum(roll => roll.cuts.size) == listed
   expect unrolled.place_strips(planned).size >= planned.strips.size
-  expect (advice.focuses(job) + [advice.nearest_focus(job)]).all(
-    it => 0 <= it.position < job.room.perimeter()
-  )
   expect advice.hideouts(job.room).all(it => 0 <= it.showing <= job.room.height)
   expect 0 <= advice.seam_showing(job) <= job.room.height
   expect floor.gap(job.room) <= job.room.perimeter()
-  if advice.best_slide(job) is some(slide) { expect slide.slivers < found.size }
-  for handle in Handle.all {
-    expect moves.moved(job, handle, -1_000_000 * mm, 1_000_000 * mm, 50 * mm).room == job.room
+  for i, run in job.runs() {
+    expect (advice.focuses(job, i) + [advice.nearest_focus(job, i)]).all(
+      it => run.left(job.room) <= it.position < run.right(job.room)
+    )
+    if advice.best_slide(job, i) is some(slide) { expect slide.slivers < found.size }
+    for handle in Handle.all {
+      expect moves.moved(job, i, handle, -1_000_000 * mm, 1_000_000 * mm, 50 * mm).room == job.room
+    }
   }
 }
 
@@ -41,11 +44,18 @@ test "any job that a file can hold is worked out" (
   motif_height: Offset,
 ) {
   set_time_limit(120s)
+  start = Start { spot: Spot { ..motif, wall: motif.wall % room.walls.size } }
+  var papered = copy room
+  is_whole = each(true, false)
+  for index in 0..room.walls.size {
+    if is_whole or index == start.spot.wall { papered.walls[index].is_papered = true }
+  }
+
   work_out(Job {
     name: "",
-    room: Room { ..room, walls: room.walls.map(wall => Wall { ..wall, is_papered: true }) },
+    room: papered,
     paper,
-    starts: [Start { spot: Spot { ..motif, wall: motif.wall % room.walls.size } }],
+    starts: starts.settle(papered, [start]),
     motif_height,
     seam: Spot { ..seam, wall: seam.wall % room.walls.size },
   })
@@ -66,7 +76,7 @@ test "the largest room is worked out, in the narrowest paper" {
   var job = examples.bare_room()
   job.room.walls = List.filled(room.max_walls, Wall { name: "", width: 20_000 * mm, openings })
   (job.room.height, job.paper.width) = (6000 * mm, 200 * mm)
-  work_out(job)
+  work_out(each(job, helpers.keeping(job, List.filled_by(12, i => 2 * i))))
 }
 
 test "a room that's all doorway needs no paper" {

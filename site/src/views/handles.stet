@@ -20,7 +20,7 @@ pub view StartingStrip(plan: Plan) {
         class="starting-strip"
         style.left="{across(room, left)}%"
         style.width="{across(room, width)}%"
-        on.pointerdown={state.grab(:strip, event)}
+        on.pointerdown={state.grab(0, :strip, event)}
       ></div>
     }
   </div>
@@ -32,7 +32,7 @@ pub view StartingStrip(plan: Plan) {
     title="Drag the main motif"
     style.left="{across(room, job.motif_position(0))}%"
     style.bottom="{upward(room, job.motif_level())}%"
-    on.pointerdown={state.grab(:motif, event)}
+    on.pointerdown={state.grab(0, :motif, event)}
   ></div>
 }
 
@@ -42,7 +42,7 @@ pub view Seam(plan: Plan) {
   <div
     class="seam"
     style.left="{across(plan.job.room, position)}%"
-    on.pointerdown={state.grab(:seam, event)}
+    on.pointerdown={state.grab(0, :seam, event)}
   ></div>
   <Flag handle={:seam} label="Finishing seam" plan={plan} position={position}>"Finish"</Flag>
 }
@@ -60,7 +60,7 @@ view Flag(handle: Handle, label: Str, plan: Plan, position: Int, children: view(
     aria-valuenow={in_mm(position)}
     aria-valuetext={plan.job.describe(position)}
     style.left="{across(plan.job.room, position)}%"
-    on.pointerdown={state.grab(handle, event)}
+    on.pointerdown={state.grab(0, handle, event)}
     on.keydown={nudge(handle, event)}
   >
     <Icon name={icons.move_horizontal}/>
@@ -80,5 +80,5 @@ fn nudge(handle: Handle, event: KeyEvent) {
   }
 
   event.prevent_default()
-  state.set_job(moves.nudged(state.saved_job, handle, right, up))
+  state.set_job(moves.nudged(state.saved_job, 0, handle, right, up))
 }

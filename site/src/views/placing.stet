@@ -23,7 +23,7 @@ fn sideways(job: Job, right: Int) -> Text {
 }
 
 view MotifPanel(job: Job) {
-  aim = advice.nearest_focus(job)
+  aim = advice.nearest_focus(job, 0)
   off_center = moves.way_to(job.room, aim.position, job.motif_position(0))
   wall_width = job.room.walls[job.starts[0].spot.wall].width
 
@@ -38,7 +38,7 @@ view MotifPanel(job: Job) {
       " Drag the yellow strip to slide it, or the ring to raise it."
     </p>
     <div class="choices">
-      for i, focus in advice.focuses(job) key i {
+      for i, focus in advice.focuses(job, 0) key i {
         <button
           class="plain choice"
           aria-pressed={advice.is_at(job.motif_position(0), focus.position)}
@@ -147,7 +147,7 @@ pub fn describe_sliver(job: Job, sliver: Sliver) -> Text {
 }
 
 view SliverPanel(job: Job) {
-  live slide = advice.best_slide(state.saved_job)
+  live slide = advice.best_slide(state.saved_job, 0)
 
   <section>
     <h2 class="keyed key-sliver">"Slivers"</h2>
@@ -160,7 +160,7 @@ view SliverPanel(job: Job) {
       if @slide is some(best) {
         <button
           disabled={state.held is not none}
-          on.click={state.set_job(advice.slid(state.saved_job, best.right))}
+          on.click={state.set_job(advice.slid(state.saved_job, 0, best.right))}
         >
           "Slide {sideways(job, best.right)} to leave "
           if best.slivers == 0 { "none" } else { "{best.slivers}" }

@@ -153,7 +153,7 @@ test "each opening has a name of its own, which is used wherever it's mentioned"
   named = name_openings(job)
   expect Set.of(named.map(it => it.name)).size == named.size
 
-  focuses = advice.focuses(job).filter(it => not it.name.starts_with("Wall"))
+  focuses = advice.focuses(job, 0).filter(it => not it.name.starts_with("Wall"))
   expect focuses.map(it => (it.name, it.position)).sorted()
     == named.filter(it => it.kind != :door).map(it => (it.name, (it.left + it.right) / 2)).sorted()
 
@@ -166,8 +166,8 @@ test "each opening has a name of its own, which is used wherever it's mentioned"
 
   for opening in named {
     middle = (opening.left + opening.right) / 2
-    expect advice.nearest_focus(job.with_motif(0, middle, 0)).position == middle
-    aim = advice.nearest_focus(job.with_motif(0, opening.left, 0))
+    expect advice.nearest_focus(job.with_motif(0, middle, 0), 0).position == middle
+    aim = advice.nearest_focus(job.with_motif(0, opening.left, 0), 0)
     expect aim.name.starts_with("Wall")
       or named.any(it => (it.name, (it.left + it.right) / 2) == (aim.name, aim.position))
   }
