@@ -23,6 +23,14 @@ pub fn enter(tab: BrowserTab, field: Str, text: Str) {
   tab.press("enter")
 }
 
+// Ticks or unticks "Paper this wall" for each of these, in turn.
+pub fn toggle_walls(tab: BrowserTab, names: [Str]) {
+  for name in names {
+    tab.click("Measure {name}")
+    tab.click("Paper this wall")
+  }
+}
+
 // Opens a file that has this text.
 pub fn open_text(tab: BrowserTab, text: Str) {
   tab.add_file("job.json", "application/json", text.bytes)

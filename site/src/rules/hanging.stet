@@ -34,7 +34,7 @@ pub fn steps(plan: Plan, slivers: [Sliver]) -> List<Step> {
 }
 
 fn place_of(job: Job, column: Column) -> Text {
-  place = job.describe(job.origin(column.run) + column.from)
+  place = job.describe(job.room.spot_at(job.origin(column.run) + column.from))
   if column.edge < column.from { "{place}, once trimmed" } else { place }
 }
 

@@ -43,6 +43,9 @@ pub fn Job.motif_position(self, run: Size) -> Int {
   @runs()[run].position_of(@room, @starts[run].spot)
 }
 
+// At the corner between two of a run's walls, it's on the one to the right.
+pub fn Job.motif_spot(self, run: Size) -> Spot { @runs()[run].spot_at(@room, @motif_position(run)) }
+
 pub fn Job.seam_position(self) -> Int { @room.position_of(@seam) }
 
 // A motif that's above the ceiling, because the ceiling was lowered, is at the ceiling.
@@ -86,8 +89,7 @@ pub fn Job.with_seam(self, position: Int) -> Job {
 }
 
 // Gives a place such as "49 cm along Chimney breast".
-pub fn Job.describe(self, position: Int) -> Text {
-  spot = @room.spot_at(position)
+pub fn Job.describe(self, spot: Spot) -> Text {
   "{@units.show(spot.along)} along {@room.name_of(spot.wall)}"
 }
 

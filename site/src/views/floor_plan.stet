@@ -23,9 +23,19 @@ fn coordinates(point: floor.Point) -> Text { "{in_mm(point.x)} {in_mm(point.y)}"
 
 pub view FloorPlan(job: Job) {
   room = job.room
+  points = floor.outline(room)
 
   <svg viewBox={view_box(room)} role="img" aria-label="The room from above">
-    <polyline points={floor.outline(room).map(coordinates).join(" ")}/>
+    <polyline points={points.map(coordinates).join(" ")}/>
+    for index, wall in room.walls key index {
+      if wall.is_papered {
+        <path
+          class="papered-wall"
+          d="M{coordinates(points[index])}L{coordinates(points[index + 1])}"
+        />
+      }
+    }
+
     for i, hole in room.holes() key i {
       start = room.start_of(hole.wall)
       from = floor.point_on(room, hole.wall, hole.left - start)
@@ -33,8 +43,14 @@ pub view FloorPlan(job: Job) {
       <path class="mark-{hole.kind.name}" d="M{coordinates(from)}L{coordinates(to)}"/>
     }
 
-    <Dot point={floor.point_at(room, job.seam_position())} class="key-seam"/>
-    <Dot point={floor.point_at(room, job.motif_position(0))} class="key-start"/>
+    if room.is_all_papered() {
+      <Dot point={floor.point_at(room, job.seam_position())} class="key-seam"/>
+    }
+
+    for run in 0..job.starts.size {
+      spot = job.motif_spot(run)
+      <Dot point={floor.point_on(room, spot.wall, spot.along)} class="key-start"/>
+    }
   </svg>
   if room.walls.size >= 4 and floor.gap(room) > noticeable_gap {
     <p class="gap">

@@ -44,5 +44,8 @@
   font-weight: 700;
 }
 
+/* Two runs' flags may overlap. */
+.flag:focus { z-index: 2 }
+
 .flag-strip { top: calc(100% - 0.6rem); background: var(--start); color: #2b2522 }
 .flag-seam { bottom: calc(100% + 0.3rem); background: var(--seam); color: #fff }

@@ -29,9 +29,9 @@ pub view PrintHeading(plan: Plan) {
         "{units.show(job.room.height)} high, and {units.show_long(job.room.perimeter())} round."
       </dd>
       <dt>"Main motif"</dt>
-      <dd>"{job.describe(job.motif_position(0))}, and {units.show(job.motif_level())} up."</dd>
+      <dd>"{job.describe(job.motif_spot(0))}, and {units.show(job.motif_level())} up."</dd>
       <dt>"Finishing seam"</dt>
-      <dd>"{job.describe(job.seam_position())}. {describe_mismatch(job)}"</dd>
+      <dd>"{job.describe(job.room.spot_at(job.seam_position()))}. {describe_mismatch(job)}"</dd>
       <dt>"Slivers"</dt>
       <dd>
         if state.current_slivers.is_empty() { "None" }

@@ -1,4 +1,5 @@
 .row { --gap: 0.35rem }
+.papering { justify-content: space-between }
 
 .opening-form { padding-top: 0.4rem; border-top: 1px solid var(--border) }
 .opening-form header { display: flex; justify-content: space-between; align-items: center }

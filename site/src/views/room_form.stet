@@ -60,7 +60,10 @@ view WallList(job: Job, chosen: Size) {
           on.click={workbench.measure_wall(index)}
         >
           <span>{job.room.name_of(index)}</span>
-          <small>{job.units.show(wall.width)}</small>
+          <small>
+            if not wall.is_papered { "Left out, " }
+            {job.units.show(wall.width)}
+          </small>
         </button>
       }
     </div>
@@ -84,6 +87,20 @@ view WallForm(job: Job, index: Size) {
 
   <section>
     <h2>{job.room.name_of(index)}</h2>
+    <div class="row papering">
+      <label>
+        <input
+          type="checkbox"
+          checked={wall.is_papered}
+          disabled={not job.can_do_without(index)}
+          on.change={state.set_job(state.saved_job.with_wall_papered(index, checked))}
+        />
+        "Paper this wall"
+      </label>
+      <button class="small" on.click={state.set_job(state.saved_job.with_only_wall_papered(index))}>
+        "Paper only this wall"
+      </button>
+    </div>
     <div class="fields">
       <label>
         "Wall's name"

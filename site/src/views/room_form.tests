@@ -1,7 +1,7 @@
 import json
 import random
 import test_tabs { BrowserTab, css, role }
-import ../pages { enter, open_small_room, rolls_to_buy, seam_of, start_of }
+import ../pages { enter, open_small_room, rolls_to_buy, seam_of, start_of, toggle_walls }
 import ../rules/job { Job }
 import ../rules/units { Units }
 
@@ -152,4 +152,34 @@ test "inches that add up to the wall's on the tape do so in the plan, in any ord
       expect Units.imperial.read(tab.value(field)) == Units.imperial.read(inches(length))
     }
   }
+}
+
+test "a wall that's left out keeps its measurements, and the seam comes back to its place" {
+  tab = open_small_room()
+  tab.click("Over the door")
+  toggle_walls(tab, ["B"])
+  expect not tab.is_checked("Paper this wall") and tab.value("Wall's width") == "170"
+  expect tab.texts(css(".choices small")) == ["200 cm", "Left out, 170 cm"]
+  expect tab.count(css(".strip")) == 4 and tab.count(css(".opening.door")) == 1
+  expect tab.count(css(".flag-seam, .seam, .seam-line, .dot")) == 1
+  expect tab.texts(css(".summary dl div")).last() == "Width to paper 2.00 m"
+  tab.click("Paper this wall")
+  expect seam_of(tab) == "75 cm along B" and tab.count(css(".seam-line")) == 1
+  expect tab.texts(css(".summary dl div")).last() == "Round the room 3.70 m"
+}
+
+test "the only papered wall can't be left out or removed, though any other can be chosen instead" {
+  tab = open_small_room()
+  tab.click("Measure B")
+  tab.press_in("Paper only this wall", "enter")
+  expect tab.is_disabled("Paper this wall") and tab.is_disabled("Remove this wall")
+  expect start_of(tab) == "85 cm along B"
+  tab.click("Choose A")
+  expect not tab.is_disabled("Paper this wall") and not tab.is_disabled("Remove this wall")
+  tab.click("Paper only this wall")
+  expect start_of(tab) == "100 cm along A"
+  tab.click("Undo")
+  expect not tab.is_checked("Paper this wall") and start_of(tab) == "85 cm along B"
+  tab.press_in("Paper this wall", "space")
+  expect seam_of(tab) == "0 cm along A"
 }

@@ -1,4 +1,4 @@
-// The papered walls, with their doors, windows and fireplaces. These views draw inside an SVG whose
+// The walls, with their doors, windows and fireplaces. These views draw inside an SVG whose
 // units are millimeters, with the ceiling at 0.
 import ../rules/plan { Plan }
 import ../rules/room { Hole, Room }
@@ -26,7 +26,10 @@ pub view Scene(plan: Plan, slivers: [Sliver]) {
     />
   }
 
-  <path class="seam-line" d="M{in_mm(plan.job.seam_position())} 0v{height}"/>
+  if room.is_all_papered() {
+    <path class="seam-line" d="M{in_mm(plan.job.seam_position())} 0v{height}"/>
+  }
+
   for i, hole in room.holes() key i {
     <svg
       class="opening {hole.kind.name}"

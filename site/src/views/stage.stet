@@ -1,8 +1,9 @@
 // The unrolled room. The scene is an SVG, and its labels are laid over it, so that they stay the
 // same size however long the room is.
 import page
+import ../rules/layout { Column }
 import ../rules/plan { Plan }
-import ../rules/room { Room }
+import ../rules/room { Room, Spot }
 import ../rules/scale { in_mm }
 import ../rules/unrolled
 import ../state
@@ -11,6 +12,8 @@ import ./scene { Scene }
 import ./workbench
 
 pub view Stage(plan: Plan) {
+  var last_starts: List<Spot> = []
+
   // On a narrow screen the room scrolls sideways, and follows whichever flag has just moved. The
   // start comes second, so that it's the one in view when the page opens.
   task follow_seam {
@@ -20,9 +23,13 @@ pub view Stage(plan: Plan) {
   }
 
   task follow_start {
-    restart on state.saved_job.starts[0].spot
+    restart on state.saved_job.starts
+    spots = state.saved_job.starts.map(start => start.spot)
+    moved = spots.find_where(spot => not @last_starts.has(spot))
+    @last_starts = spots
+    run = moved else return
     await next_draw()
-    bring_into_view(".flag-strip")
+    bring_into_view(".flag-strip[data-run=\"{run}\"]")
   }
 
   room = plan.job.room
@@ -45,8 +52,8 @@ pub view Stage(plan: Plan) {
         >
           <Scene plan={plan} slivers={state.current_slivers}/>
         </svg>
-        <Seam plan={plan}/>
-        <StartingStrip plan={plan}/>
+        if room.is_all_papered() { <Seam plan={plan}/> }
+        for run in 0..plan.runs.size { <StartingStrip plan={plan} run={run}/> }
         <StripNumbers plan={plan}/>
       </div>
       <WallLabels plan={plan}/>
@@ -68,12 +75,26 @@ pub fn across(room: Room, length: Int) -> F64 { 100.0 * F64(length) / F64(room.p
 // A height, as a percentage of the picture's.
 pub fn upward(room: Room, length: Int) -> F64 { 100.0 * F64(length) / F64(room.height) }
 
+// The numbers of two narrow strips would cover each other, at the seam or across a narrow wall
+// that's left out. This gives the column on the left of each such pair.
+fn crowded_columns(plan: Plan) -> List<Column> {
+  job = plan.job
+  List.filled_by(plan.runs.size, run => run).filter_map(run => {
+    last = try plan.columns.last_where(column => column.run == run)
+    next = (run + 1) % plan.runs.size
+    first = try plan.columns.first_where(column => column.run == next)
+    gap = (job.origin(next) - job.origin(run) - last.to).floor_mod(job.room.perimeter())
+    if last.to - last.from + 2 * gap + first.to < job.paper.width { last } else { none }
+  })
+}
+
 view StripNumbers(plan: Plan) {
   room = plan.job.room
-
-  // The numbers of two narrow strips at the seam would cover each other.
-  (first, last) = (plan.columns[0], plan.columns[plan.columns.size - 1])
-  is_crowded = first.to + last.to - last.from < plan.job.paper.width
+  crowded = crowded_columns(plan)
+  firsts = List.filled_by(
+    plan.runs.size,
+    run => plan.strips.first_where(it => it.column.run == run)?.number,
+  )
 
   for i, placed in unrolled.place_strips(plan) key i {
     (middle, width) = placed.visible_part(room.perimeter())
@@ -82,8 +103,8 @@ view StripNumbers(plan: Plan) {
     if 2 * width < placed.width { continue }
     <span
       class="strip-number"
-      class.first={placed.strip.number == 1}
-      class.lowered={is_crowded and placed.strip.column == last}
+      class.first={placed.strip.number == firsts[placed.strip.column.run]}
+      class.lowered={crowded.has(placed.strip.column)}
       style.left="{across(room, middle)}%"
       style.top="{upward(room, room.height - placed.strip.top)}%"
     >

@@ -1,6 +1,6 @@
 import test_tabs { BrowserTab, css }
 import ../pages { open_with }
-import ../rules/helpers { two_walls }
+import ../rules/helpers { keeping, two_walls }
 import ../rules/room { Opening }
 import ../rules/scale { mm }
 
@@ -47,4 +47,17 @@ test "the handles and the numbers are on the things that they stand for" {
   // A number sits a few pixels below the top of its strip, which for this one is the sill.
   (across, down) = place_of(tab, css(".strip-number", text: "2"))
   expect (across - 1250.0).abs() < 5.0 and 1500.0 < down < 1550.0
+}
+
+test "a start at the right end of the last wall is at the right of the picture" {
+  var job = keeping(two_walls(0), [1]).with_start(0, 3700 * mm)
+  job.paper.motif_place = each(:middle, :edge)
+  tab = open_with(job)
+  expect tab.attribute("Starting strip", "aria-valuetext") == "170 cm along B"
+  for target in [css(".motif"), css(".flag-strip")] {
+    expect (place_of(tab, target).0 - 3700.0).abs() < 5.0
+  }
+
+  middle = if job.paper.motif_place == :edge { 3450.0 } else { 3575.0 }
+  expect (place_of(tab, css(".starting-strip")).0 - middle).abs() < 5.0
 }

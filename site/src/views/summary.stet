@@ -22,7 +22,12 @@ pub view Summary(plan: Plan) {
     <dl>
       <div><dt>"Strips"</dt><dd>"{plan.strips.size}"</dd></div>
       <div><dt>"Slivers"</dt><dd>"{state.current_slivers.size}"</dd></div>
-      <div><dt>"Round the room"</dt><dd>{job.units.show_long(job.room.perimeter())}</dd></div>
+      <div>
+        <dt>
+          if job.room.is_all_papered() { "Round the room" } else { "Width to paper" }
+        </dt>
+        <dd>{job.units.show_long(job.room.width_to_paper())}</dd>
+      </div>
     </dl>
     <FloorPlan job={job}/>
   </aside>
