@@ -2,7 +2,7 @@
 import extra/data_table { Query }
 import ../rules/hanging { Step }
 
-pub view HangingOrder(steps: List<Step>) {
+pub view HangingOrder(steps: List<Step>, has_seam: Bool) {
   live columns = [
     data_table.column("strip", "Strip", sortable: false, cell_class: "card-top"),
     data_table.column("roll", "From roll", sortable: false),
@@ -19,7 +19,12 @@ pub view HangingOrder(steps: List<Step>) {
   <section class="worksheet hanging" aria-label="Hanging order">
     <h2>"Hanging order"</h2>
     <p>
-      "Work to the right from the starting strip until you reach the finishing seam, and then go back and work to the left. "
+      if has_seam {
+        "Work to the right from the starting strip until you reach the finishing seam, and then go back and work to the left. "
+      } else {
+        "Begin each run of walls at a plumb line. Work to the right from its starting strip until you reach its end, and then go back and work to the left. "
+      }
+
       "Distances are from the left end of each wall."
     </p>
     <data_table.Table

@@ -1,6 +1,11 @@
 p { color: var(--muted-foreground); font-size: 0.88rem }
 
-/* This keeps its height, so that the page doesn't jump about during a drag. */
+.run { display: grid; gap: 0.7rem; min-width: 0 }
+.run + .run { padding-top: 0.7rem; border-top: 1px solid var(--border) }
+.run h3 { margin: 0 0 -0.5rem; font-size: 0.95rem }
+
+/* These keep their height, so that the page doesn't jump about during a drag. */
+.motif-status { min-height: 2.8em }
 #motif-status { min-height: 4.2em }
 
 .seam-report { display: flex; align-items: start; gap: 0.75rem }

@@ -13,7 +13,14 @@ import ./length_field { LengthField }
 pub view Placing() {
   <div class="panels">
     <MotifPanel job={state.current_job}/>
-    <SeamPanel plan={state.current_plan}/>
+    <section>
+      <h2 class="keyed key-seam">"Finishing seam"</h2>
+      if state.current_job.room.is_all_papered() {
+        <SeamChoices plan={state.current_plan}/>
+      } else {
+        <p id="seam-status">{no_seam}</p>
+      }
+    </section>
     <SliverPanel job={state.current_job}/>
   </div>
 }
@@ -22,48 +29,82 @@ fn sideways(job: Job, right: Int) -> Text {
   "{job.units.show(right.abs())} {if right < 0 { "left" } else { "right" }}"
 }
 
-view MotifPanel(job: Job) {
-  aim = advice.nearest_focus(job, 0)
-  off_center = moves.way_to(job.room, aim.position, job.motif_position(0))
-  wall_width = job.room.walls[job.starts[0].spot.wall].width
+// What's said of one run. It's only named if there are others.
+view RunGroup(job: Job, run: Size, children: view()) {
+  name: Text? = if job.starts.size > 1 { job.runs()[run].name(job.room) } else { none }
 
+  <div class="run" role="group" aria-label={name}>
+    if name is some(walls) { <h3>{walls}</h3> }
+    children()
+  </div>
+}
+
+fn describe_motif(job: Job, run: Size) -> Text {
+  (aim, position) = (advice.nearest_focus(job, run), job.motif_position(run))
+  if advice.is_at(position, aim.position) { return "It's centered on {aim.name}." }
+  "It's {sideways(job, moves.way_to(job.room, aim.position, position))} of the middle of {aim.name}."
+}
+
+view MotifPanel(job: Job) {
   <section>
     <h2 class="keyed key-start">"Main motif"</h2>
-    <p id="motif-status">
-      if advice.is_at(job.motif_position(0), aim.position) {
-        "It's centered on {aim.name}."
-      } else {
-        "It's {sideways(job, off_center)} of the middle of {aim.name}."
-      }
-      " Drag the yellow strip to slide it, or the ring to raise it."
-    </p>
-    <div class="choices">
-      for i, focus in advice.focuses(job, 0) key i {
-        <button
-          class="plain choice"
-          aria-pressed={advice.is_at(job.motif_position(0), focus.position)}
-          on.click={state.change(it => it.starts[0].spot = it.room.spot_at(focus.position))}
-        >
-          "Center on {focus.name}"
-        </button>
-      }
-    </div>
-    <div class="fields">
-      <LengthField
-        label="Along its wall"
-        length={min(job.starts[0].spot.along, wall_width)}
-        limits={Limits { least: 0, most: wall_width }}
-        on.change={state.change(it => it.starts[0].spot.along = value)}
-      />
-      <LengthField
-        label="Up the wall"
-        length={job.motif_level()}
-        limits={Limits { least: 0, most: job.room.height }}
-        on.change={state.change(it => it.motif_height = value)}
-      />
-    </div>
+    for run in 0..job.starts.size {
+      <RunGroup job={job} run={run}><RunMotif job={job} run={run}/></RunGroup>
+    }
+
+    if job.starts.size > 1 {
+      <div class="run">
+        <h3>"Every run"</h3>
+        <p>"Drag a yellow strip to slide its run, or any ring to raise them all."</p>
+        <div class="fields"><HeightField job={job}/></div>
+      </div>
+    }
   </section>
 }
+
+view RunMotif(job: Job, run: Size) {
+  start = job.starts.get(run) else return
+  wall_width = job.room.walls[start.spot.wall].width
+  is_only = job.starts.size == 1
+
+  <p id={if is_only { "motif-status" } else { none }} class="motif-status">
+    {describe_motif(job, run)}
+    if is_only {
+      " Drag the yellow strip to slide it, or the ring to raise it."
+    }
+  </p>
+  <div class="choices">
+    for i, focus in advice.focuses(job, run) key i {
+      <button
+        class="plain choice"
+        aria-pressed={advice.is_at(job.motif_position(run), focus.position)}
+        on.click={state.set_job(state.saved_job.with_start(run, focus.position))}
+      >
+        "Center on {focus.name}"
+      </button>
+    }
+  </div>
+  <div class="fields">
+    <LengthField
+      label="Along its wall"
+      length={min(start.spot.along, wall_width)}
+      limits={Limits { least: 0, most: wall_width }}
+      on.change={state.change(it => it.starts[run].spot.along = value)}
+    />
+    if is_only { <HeightField job={job}/> }
+  </div>
+}
+
+view HeightField(job: Job) {
+  <LengthField
+    label="Up the wall"
+    length={job.motif_level()}
+    limits={Limits { least: 0, most: job.room.height }}
+    on.change={state.change(it => it.motif_height = value)}
+  />
+}
+
+pub const no_seam = "There's no finishing seam, since the paper doesn't meet itself."
 
 pub fn describe_mismatch(job: Job) -> Text {
   miss = layout.mismatch(job.paper, job.room.perimeter())
@@ -77,31 +118,28 @@ pub fn describe_mismatch(job: Job) -> Text {
   }
 }
 
-view SeamPanel(plan: Plan) {
+view SeamChoices(plan: Plan) {
   job = plan.job
 
-  <section>
-    <h2 class="keyed key-seam">"Finishing seam"</h2>
-    <div class="seam-report">
-      <SeamCloseUp plan={plan}/>
-      <p id="seam-status">
-        "{describe_mismatch(job)} The seam is {job.units.show(advice.seam_showing(job))} long here."
-      </p>
-    </div>
-    <div class="choices">
-      for i, hideout in advice.hideouts(job.room) key i {
-        <button
-          class="plain choice hideout"
-          aria-label={hideout.name}
-          aria-pressed={advice.is_at(job.seam_position(), hideout.position)}
-          on.click={state.set_job(state.saved_job.with_seam(hideout.position))}
-        >
-          <span>{hideout.name}</span>
-          <small>{job.units.show(hideout.showing)}</small>
-        </button>
-      }
-    </div>
-  </section>
+  <div class="seam-report">
+    <SeamCloseUp plan={plan}/>
+    <p id="seam-status">
+      "{describe_mismatch(job)} The seam is {job.units.show(advice.seam_showing(job))} long here."
+    </p>
+  </div>
+  <div class="choices">
+    for i, hideout in advice.hideouts(job.room) key i {
+      <button
+        class="plain choice hideout"
+        aria-label={hideout.name}
+        aria-pressed={advice.is_at(job.seam_position(), hideout.position)}
+        on.click={state.set_job(state.saved_job.with_seam(hideout.position))}
+      >
+        <span>{hideout.name}</span>
+        <small>{job.units.show(hideout.showing)}</small>
+      </button>
+    }
+  </div>
 }
 
 // The paper just below the ceiling, on both sides of the seam, which is at 0.
@@ -147,27 +185,43 @@ pub fn describe_sliver(job: Job, sliver: Sliver) -> Text {
 }
 
 view SliverPanel(job: Job) {
-  live slide = advice.best_slide(state.saved_job, 0)
+  live slides =
+    List.filled_by(state.saved_job.starts.size, run => advice.best_slide(state.saved_job, run))
+
+  places = if job.room.is_all_papered() {
+    "a corner, a frame or the seam"
+  } else {
+    "a corner or a frame"
+  }
 
   <section>
     <h2 class="keyed key-sliver">"Slivers"</h2>
     if state.current_slivers.is_empty() {
-      <p>"There are none. No strip leaves a narrow piece at a corner, a frame or the seam."</p>
-    } else {
-      <ul class="slivers">
-        for i, sliver in state.current_slivers key i { <li>{describe_sliver(job, sliver)}</li> }
-      </ul>
-      if @slide is some(best) {
-        <button
-          disabled={state.held is not none}
-          on.click={state.set_job(advice.slid(state.saved_job, 0, best.right))}
-        >
-          "Slide {sideways(job, best.right)} to leave "
-          if best.slivers == 0 { "none" } else { "{best.slivers}" }
-        </button>
-      } else if state.held is none {
-        <p>"Sliding the strips won't safely leave fewer. Moving the seam might."</p>
-      }
+      <p>"There are none. No strip leaves a narrow piece at {places}."</p>
+    }
+
+    for run, slide in @slides key run {
+      own = state.current_slivers.filter(sliver => sliver.column.run == run)
+      if own.is_empty() { continue }
+      <RunGroup job={job} run={run}>
+        <ul class="slivers">
+          for i, sliver in own key i { <li>{describe_sliver(job, sliver)}</li> }
+        </ul>
+        if slide is some(best) {
+          <button
+            disabled={state.held is not none}
+            on.click={state.set_job(advice.slid(state.saved_job, run, best.right))}
+          >
+            "Slide {sideways(job, best.right)} to leave "
+            if best.slivers == 0 { "none" } else { "{best.slivers}" }
+          </button>
+        } else if state.held is none {
+          <p>
+            "Sliding the strips won't safely leave fewer."
+            if job.room.is_all_papered() { " Moving the seam might." }
+          </p>
+        }
+      </RunGroup>
     }
 
     <div class="fields">

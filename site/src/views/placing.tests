@@ -1,8 +1,8 @@
 import random
-import test_tabs { css, open_tab, role }
+import test_tabs { css, in_row, open_tab, role }
 import ../pages { open_small_room, open_with, seam_of, start_of }
 import ../rules/examples
-import ../rules/helpers { two_walls }
+import ../rules/helpers { keeping, two_walls }
 import ../rules/room { Opening, OpeningKind }
 import ../rules/scale { mm }
 
@@ -192,4 +192,29 @@ test "of two windows one above the other, the motif is said to be on the one it'
     expect start_of(tab) == "{place} along Wall 1"
     expect tab.has_text(css("#motif-status"), "It's centered on {name} on Wall 1.")
   }
+}
+
+test "each run has its own sentence, buttons, slivers and slide, which leave the others alone" {
+  tab = open_with(keeping(examples.sitting_room(), [0, 3, 7]))
+  (breast, sofa) =
+    ("Starting strip for Chimney breast", "Starting strip for Sofa wall and Door wall")
+  expect tab.texts(css(".motif-status"))
+    == ["It's 36 cm left of the middle of the fireplace.", "It's centered on Sofa wall."]
+  expect tab.texts(css("#seam-status")) == [no_seam] and tab.count(css(".hideout")) == 0
+  expect tab.texts(css(`[aria-label="Chimney breast"] li`))
+    == ["7.5 cm by the outside corner at the left of Chimney breast"]
+  expect tab.count(css(`[aria-label="Sofa wall and Door wall"] li`)) == 3
+
+  tab.click(css(`[aria-label="Sofa wall and Door wall"] .slivers + button`))
+  expect tab.attribute(breast, "aria-valuetext") == "34 cm along Chimney breast"
+  expect tab.attribute(sofa, "aria-valuetext") == "184 cm along Sofa wall"
+  expect tab.count(css(".slivers li")) == 1
+  tab.click("Center on the fireplace")
+  expect tab.texts(css(".motif-status"))
+    == ["It's centered on the fireplace.", "It's 6 cm right of the middle of Sofa wall."]
+
+  // The height is shared.
+  tab.press_in(sofa, "shift+up")
+  tab.press_in(breast, "up")
+  expect tab.value("Up the wall") == "171"
 }

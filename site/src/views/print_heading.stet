@@ -1,8 +1,9 @@
 // The top of the printout. It says in words what the forms and panels say on the screen.
+import ../rules/job { Job }
 import ../rules/plan { Plan }
 import ../state
 import ./paper_form { describe_match }
-import ./placing { describe_mismatch, describe_sliver }
+import ./placing { describe_mismatch, describe_sliver, no_seam }
 
 pub view PrintHeading(plan: Plan) {
   job = plan.job
@@ -25,13 +26,27 @@ pub view PrintHeading(plan: Plan) {
         if paper.matching == :free { "." } else { ", with a repeat of {units.show(paper.repeat)}." }
       </dd>
       <dt>"Walls"</dt>
-      <dd>
-        "{units.show(job.room.height)} high, and {units.show_long(job.room.perimeter())} round."
-      </dd>
-      <dt>"Main motif"</dt>
-      <dd>"{job.describe(job.motif_spot(0))}, and {units.show(job.motif_level())} up."</dd>
-      <dt>"Finishing seam"</dt>
-      <dd>"{job.describe(job.room.spot_at(job.seam_position()))}. {describe_mismatch(job)}"</dd>
+      if job.room.is_all_papered() {
+        <dd>
+          "{units.show(job.room.height)} high, and {units.show_long(job.room.perimeter())} round."
+        </dd>
+        <dt>"Main motif"</dt>
+        <dd>{place_of_motif(job, 0)}</dd>
+        <dt>"Finishing seam"</dt>
+        <dd>"{job.describe(job.room.spot_at(job.seam_position()))}. {describe_mismatch(job)}"</dd>
+      } else {
+        <dd>"{units.show(job.room.height)} high."</dd>
+        <dt>"Width to paper"</dt>
+        <dd>"{units.show_long(job.room.width_to_paper())}."</dd>
+        for i, run in plan.runs key i {
+          <dt>"Run {i + 1}"</dt>
+          <dd>"{run.name(job.room)}. Its main motif is {place_of_motif(job, i)}"</dd>
+        }
+
+        <dt>"Finishing seam"</dt>
+        <dd>{no_seam}</dd>
+      }
+
       <dt>"Slivers"</dt>
       <dd>
         if state.current_slivers.is_empty() { "None" }
@@ -39,4 +54,8 @@ pub view PrintHeading(plan: Plan) {
       </dd>
     </dl>
   </header>
+}
+
+fn place_of_motif(job: Job, run: Size) -> Text {
+  "{job.describe(job.motif_spot(run))}, and {job.units.show(job.motif_level())} up."
 }

@@ -1,6 +1,7 @@
 import test_tabs { css }
 import ../pages { open_with }
-import ../rules/helpers { two_walls }
+import ../rules/examples
+import ../rules/helpers { keeping, two_walls }
 import ../rules/job { Job }
 
 with test_tabs
@@ -21,4 +22,23 @@ test "the printout has the job's facts, the picture and both orders, and none of
   expect tab.texts(css(".roll li")).size == 8 and tab.texts(css(".hanging tbody tr")).size == 8
   expect tab.is_visible(css(".walls")) and not tab.is_visible("Print")
   expect not tab.is_visible(css(".workbench"))
+}
+
+test "the printout gives each run's walls and its motif, and says that there's no seam" {
+  tab = open_with(keeping(examples.sitting_room(), [0, 1, 3, 7]))
+  tab.set_printing(true)
+  expect tab.texts(css(".print-heading dt, .print-heading dd"))[2..12] == [
+    "Walls",
+    "245 cm high.",
+    "Width to paper",
+    "9.34 m.",
+    "Run 1",
+    "Chimney breast. Its main motif is 34 cm along Chimney breast, and 160 cm up.",
+    "Run 2",
+    "Sofa wall, Door wall and Left alcove. Its main motif is 178 cm along Sofa wall, and 160 cm up.",
+    "Finishing seam",
+    "There's no finishing seam, since the paper doesn't meet itself.",
+  ]
+
+  expect not tab.has_text(css(".hanging"), "seam")
 }
