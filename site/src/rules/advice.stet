@@ -26,22 +26,49 @@ fn focus_on(room: Room, hole: Hole) -> Focus {
   Focus { name: name_of(room, hole), position: hole.center() }
 }
 
-fn focus_on_own_wall(job: Job, run: Size) -> Focus {
-  wall = job.starts[run].spot.wall
+fn focus_on_wall(job: Job, run: Size, wall: Size) -> Focus {
   Focus { name: job.room.name_of(wall), position: job.runs()[run].middle_of(job.room, wall) }
 }
 
-// The run's fireplaces, then its windows, and then the wall that its motif is on now.
+// The run's fireplaces, and then its windows.
+fn features(job: Job, run: Size) -> List<Focus> {
+  holes = job.runs()[run].holes(job.room).filter(hole => hole.kind != :door)
+  holes.sorted_by(hole => hole.kind != :fireplace).map(hole => focus_on(job.room, hole))
+}
+
+// Those, and then the wall that its motif is on now.
 pub fn focuses(job: Job, run: Size) -> List<Focus> {
-  features = job.runs()[run].holes(job.room).filter(hole => hole.kind != :door)
-  features.sorted_by(hole => hole.kind != :fireplace).map(hole => focus_on(job.room, hole))
-    + [focus_on_own_wall(job, run)]
+  features(job, run) + [focus_on_wall(job, run, job.starts[run].spot.wall)]
+}
+
+// Where the motif goes to center a join on this, unless that's past the run's end. A motif that's
+// split along the roll's edges is on a join already.
+pub fn motif_for_join(job: Job, run: Size, focus: Focus) -> Int? {
+  if job.paper.motif_place != :middle { return none }
+  position = focus.position + job.paper.width / 2
+  if job.room.is_all_papered() { return position % job.room.perimeter() }
+  if position <= job.runs()[run].right(job.room) { position } else { none }
+}
+
+// What the motif is placed to center a join on. That may be a narrow wall to the left of its own.
+pub fn focus_of_join(job: Job, run: Size) -> Focus? {
+  walls = job.runs()[run].walls(job.room).map(wall => focus_on_wall(job, run, wall))
+  (features(job, run) + walls).first_where(focus => {
+    motif_for_join(job, run, focus) is some(wanted) and is_at(job.motif_position(run), wanted)
+  })
+}
+
+// The seam passes through the starting strip's left half, so there's no join at that edge.
+pub fn is_join_cut_off(job: Job, run: Size) -> Bool {
+  (along, half) = (job.from_origin(run, job.motif_position(run)), job.paper.width / 2)
+  along < half and not is_at(along, half)
 }
 
 // What a run's motif seems to be aimed at: the opening that it's over, or else its wall. If there
 // are several, one that it's centered on comes first.
 pub fn nearest_focus(job: Job, run: Size) -> Focus {
-  (position, own_wall) = (job.motif_position(run), focus_on_own_wall(job, run))
+  (position, own_wall) =
+    (job.motif_position(run), focus_on_wall(job, run, job.starts[run].spot.wall))
   in_line = job.runs()[run].holes(job.room).filter(hole => hole.left <= position <= hole.right)
   hole = in_line.min_by(hole => not is_at(position, hole.center())) else return own_wall
   if is_at(position, own_wall.position) and not is_at(position, hole.center()) {

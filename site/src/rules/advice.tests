@@ -1,5 +1,6 @@
 import ./examples
 import ./helpers { keeping, partly_papered, random_job, two_walls, uneven_job, whole_mm }
+import ./plan
 
 test "the motif can be centered on a fireplace, a window or its own wall" {
   expect focuses(examples.sitting_room(), 0).map(focus => (focus.name, whole_mm(focus.position)))
@@ -104,5 +105,23 @@ test "a run's slide stays within it, leaves the slivers that it says, and moves 
     (before, after) = (slivers.find_slivers(job), slivers.find_slivers(slid(job, i, slide.right)))
     expect after.count(it => it.column.run == i) == slide.slivers and after.size < before.size
     expect after.filter(it => it.column.run != i) == before.filter(it => it.column.run != i)
+  }
+}
+
+test "centering a join puts a strip's edge on that middle, unless the seam is in the way" (
+  seed: Int,
+) {
+  job = each(uneven_job(seed), partly_papered(uneven_job(seed), seed))
+  for run in 0..job.starts.size {
+    for focus in focuses(job, run) {
+      joined = job.with_start(run, motif_for_join(job, run, focus) else continue)
+      expect focus_of_join(joined, run) is some(said) and is_at(said.position, focus.position)
+      if is_join_cut_off(joined, run) {
+        expect job.room.is_all_papered()
+      } else {
+        at = job.from_origin(run, focus.position)
+        expect plan.columns_for(joined, run).any(column => column.edge == at)
+      }
+    }
   }
 }

@@ -41,8 +41,21 @@ view RunGroup(job: Job, run: Size, children: view()) {
 
 fn describe_motif(job: Job, run: Size) -> Text {
   (aim, position) = (advice.nearest_focus(job, run), job.motif_position(run))
-  if advice.is_at(position, aim.position) { return "It's centered on {aim.name}." }
-  "It's {sideways(job, moves.way_to(job.room, aim.position, position))} of the middle of {aim.name}."
+  var sentences = List<Text>()
+  if advice.is_at(position, aim.position) { sentences.push("It's centered on {aim.name}.") }
+  if advice.focus_of_join(job, run) is some(focus) {
+    sentences.push(
+      if advice.is_join_cut_off(job, run) {
+        "A join would be centered on {focus.name}, but the finishing seam is in the way."
+      } else {
+        "A join is centered on {focus.name}."
+      }
+    )
+  }
+
+  if not sentences.is_empty() { return sentences.join(" ") }
+  off_center = moves.way_to(job.room, aim.position, position)
+  "It's {sideways(job, off_center)} of the middle of {aim.name}."
 }
 
 view MotifPanel(job: Job) {
@@ -73,15 +86,16 @@ view RunMotif(job: Job, run: Size) {
       " Drag the yellow strip to slide it, or the ring to raise it."
     }
   </p>
-  <div class="choices">
+  <div class="choices tall">
     for i, focus in advice.focuses(job, run) key i {
-      <button
-        class="plain choice"
-        aria-pressed={advice.is_at(job.motif_position(run), focus.position)}
-        on.click={state.set_job(state.saved_job.with_start(run, focus.position))}
-      >
+      <MotifChoice job={job} run={run} position={focus.position}>
         "Center on {focus.name}"
-      </button>
+      </MotifChoice>
+      if advice.motif_for_join(job, run, focus) is some(position) {
+        <MotifChoice job={job} run={run} position={position}>
+          "Center a join on {focus.name}"
+        </MotifChoice>
+      }
     }
   </div>
   <div class="fields">
@@ -93,6 +107,16 @@ view RunMotif(job: Job, run: Size) {
     />
     if is_only { <HeightField job={job}/> }
   </div>
+}
+
+view MotifChoice(job: Job, run: Size, position: Int, children: view()) {
+  <button
+    class="plain choice"
+    aria-pressed={advice.is_at(job.motif_position(run), position)}
+    on.click={state.set_job(state.saved_job.with_start(run, position))}
+  >
+    children()
+  </button>
 }
 
 view HeightField(job: Job) {

@@ -218,3 +218,57 @@ test "each run has its own sentence, buttons, slivers and slide, which leave the
   tab.press_in(breast, "up")
   expect tab.value("Up the wall") == "171"
 }
+
+test "a join can be centered where the motif is in the middle of the roll, and not otherwise" {
+  tab = open_with(two_walls(100))
+  tab.click("Center a join on A")
+  expect start_of(tab) == "125 cm along A"
+  expect tab.has_text(css("#motif-status"), "A join is centered on A.")
+  expect tab.attribute("Center a join on A", "aria-pressed") == "true"
+  expect tab.attribute("Center on A", "aria-pressed") == "false"
+  tab.click("Paper")
+  tab.type("The main motif is", "Split along the roll's edges")
+  tab.click("Motif & seam")
+  expect tab.is_visible("Center on A") and not tab.is_visible("Center a join on A")
+  expect tab.has_text(css("#motif-status"), "It's 25 cm right of the middle of A.")
+}
+
+test "a join isn't offered if the motif would be past the run's end, but may be right at it" {
+  var job = keeping(two_walls(0), [0])
+  job.room.walls[0].width = 499 * mm
+  expect not open_with(job).is_visible("Center a join on A")
+  job.room.walls[0].width = 500 * mm
+  tab = open_with(job.with_start(0, 0))
+  tab.click("Center a join on A")
+  expect start_of(tab) == "50 cm along A"
+  expect tab.has_text(css("#motif-status"), "A join is centered on A.")
+}
+
+test "a join is centered on a narrow wall, though that puts the motif on the next" {
+  tab = open_with(examples.sitting_room().with_start(0, 4400 * mm))
+  tab.click("Center a join on Left return")
+  expect start_of(tab) == "9.5 cm along Chimney breast"
+  expect tab.has_text(css("#motif-status"), "A join is centered on Left return.")
+}
+
+test "the page says both, if the motif is centered on one thing and a join on another" {
+  var job = two_walls(0)
+  job.room.walls[0].openings.push(Opening {
+    kind: :window,
+    left: 1000 * mm,
+    width: 500 * mm,
+    bottom: 0,
+    height: 900 * mm,
+  })
+
+  expect describe_motif(job, 0) == "It's centered on the window. A join is centered on A."
+}
+
+test "a join isn't said to be centered if the seam comes between it and the motif" {
+  expect [1000, 1100, 1250, 1251].map(at => describe_motif(two_walls(0).with_seam(at * mm), 0)) == [
+    "A join is centered on A.",
+    "A join would be centered on A, but the finishing seam is in the way.",
+    "A join would be centered on A, but the finishing seam is in the way.",
+    "A join is centered on A.",
+  ]
+}
