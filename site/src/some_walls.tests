@@ -1,0 +1,232 @@
+// Jobs in which only some walls are papered, entered as a decorator would and read back from the
+// page.
+import json
+import test_tabs { BrowserTab, css, in_row, open_blank_tab, open_tab }
+import ./pages { enter, open_text, open_with, rolls_to_buy, seam_of, start_of, toggle_walls }
+import ./rules/examples
+import ./rules/helpers { example_in_version_2, keeping }
+
+with test_tabs
+
+fn open_bare_room() -> BrowserTab {
+  tab = open_tab("/")
+  tab.click("New")
+  tab.click("Four bare walls")
+  tab
+}
+
+// Papers only Wall 1 of the bare room, at this width, with the motif centered on it.
+fn open_feature_wall(width: Str) -> BrowserTab {
+  tab = open_bare_room()
+  tab.click("Paper only this wall")
+  enter(tab, "Wall's width", width)
+  tab.click("Motif & seam")
+  tab.click("Center on Wall 1")
+  tab
+}
+
+fn lengths(tab: BrowserTab) -> List<Text> { tab.texts(css(".hanging td:nth-child(3)")) }
+fn places(tab: BrowserTab) -> List<Text> { tab.texts(css(".hanging td:nth-child(4)")) }
+fn notes(tab: BrowserTab) -> List<Text> { tab.texts(css(".hanging td:nth-child(5)")) }
+fn slivers(tab: BrowserTab) -> List<Text> { tab.texts(css(".slivers li")) }
+fn orders(tab: BrowserTab) -> List<Text> { tab.texts(css(".worksheet")) }
+
+fn cut_of(tab: BrowserTab, strip: Int) -> Text {
+  tab.texts(css(".roll li")).first_where(it => it.starts_with("Strip {strip} ")) else ""
+}
+
+fn are_all(lengths: [Text], count: Int, length: Str) -> Bool {
+  lengths.size == count and lengths.all(it => it == length)
+}
+
+test "a feature wall is trimmed at both corners, and the other walls don't matter" {
+  tab = open_bare_room()
+  tab.click("Paper only this wall")
+  expect are_all(lengths(tab), 9, "250 cm") and rolls_to_buy(tab) == "3"
+  expect tab.texts(css(".summary dl > div > *"))
+    == ["Strips", "9", "Slivers", "0", "Width to paper", "4.00 m"]
+  expect (places(tab)[0], places(tab)[4]) == ("173.5 cm along Wall 1", "385.5 cm along Wall 1")
+  expect notes(tab)[4].ends_with("Trim 38.5 cm off its right side at the corner.")
+  expect notes(tab)[8].ends_with("Trim 38.5 cm off its left side at the corner.")
+  expect tab.texts(css(".flag")) == ["Start"]
+  expect tab.is_disabled("Paper this wall") and tab.is_disabled("Remove this wall")
+
+  before = orders(tab)
+  tab.click("Choose Wall 2")
+  enter(tab, "Wall's width", "517")
+  tab.click("Add a door")
+  expect tab.count(css(".opening.door")) == 1 and orders(tab) == before
+}
+
+test "centering a join on a feature wall saves a roll and two slivers" {
+  tab = open_feature_wall("280")
+  expect lengths(tab).size == 7 and rolls_to_buy(tab) == "3"
+  expect slivers(tab) == [
+    "7.5 cm by the inside corner at the left of Wall 1",
+    "7.5 cm by the inside corner at the right of Wall 1",
+  ]
+
+  tab.click("Center a join on Wall 1")
+  expect tab.has_text(css("#motif-status"), "A join is centered on Wall 1.")
+  expect start_of(tab) == "166.5 cm along Wall 1" and places(tab)[0] == "140 cm along Wall 1"
+  expect lengths(tab).size == 6 and slivers(tab).is_empty() and rolls_to_buy(tab) == "2"
+  expect notes(tab)[2].ends_with("Trim 19 cm off its right side at the corner.")
+  expect notes(tab)[5].ends_with("Trim 19 cm off its left side at the corner.")
+}
+
+test "five whole widths between two outside corners need no trimming, and leave no sliver" {
+  tab = open_feature_wall("265")
+  for wall in ["Wall 1", "Wall 4"] {
+    tab.click("Measure {wall}")
+    tab.type("The corner at its right", "An outside corner, which sticks out")
+  }
+
+  expect lengths(tab).size == 5 and rolls_to_buy(tab) == "2"
+  expect not notes(tab).any(note => note.contains("Trim"))
+  expect tab.texts(css(".summary dd"))[1] == "0"
+}
+
+const left_start = "Starting strip for Left alcove"
+
+test "two alcoves each have a Start of their own, and share the motif's height" {
+  set_time_limit(120s)
+  tab = open_tab("/")
+  toggle_walls(tab, [
+    "Door wall", "Left return", "Chimney breast", "Right return", "Window wall", "Sofa wall",
+  ])
+
+  expect tab.texts(css(".flag")) == ["Start", "Start"]
+  expect are_all(lengths(tab), 6, "255 cm") and rolls_to_buy(tab) == "2"
+  expect (places(tab)[0], places(tab)[3])
+    == ("27.5 cm along Left alcove", "27.5 cm along Right alcove")
+  for strip in [1, 4] {
+    expect notes(tab)[strip - 1].starts_with("Hang to a plumb line")
+    expect cut_of(tab, strip).ends_with("Motif 26 cm down.")
+  }
+
+  before = places(tab)
+  tab.click("Motif & seam")
+  enter(tab, in_row("Right alcove", "Along its wall"), "20")
+  expect places(tab)
+    == before[..3] + [
+      "0 cm along Right alcove, once trimmed",
+      "46.5 cm along Right alcove",
+      "99.5 cm along Right alcove",
+    ]
+
+  enter(tab, "Up the wall", "170")
+  expect [1, 4].all(strip => cut_of(tab, strip).ends_with("Motif 16 cm down."))
+
+  settled = orders(tab)
+  tab.hover(left_start)
+  tab.pointer_down()
+  tab.hover("Starting strip for Right alcove")
+  tab.pointer_up()
+  expect tab.attribute(left_start, "aria-valuetext") == "108 cm along Left alcove"
+  tab.click("Undo")
+  expect orders(tab) == settled
+  tab.reload()
+  expect orders(tab) == settled
+  tab.click("Save")
+  other = open_tab("/", browser: "other")
+  open_text(other, tab.downloads()[0].text())
+  expect orders(other) == settled and other.texts(css(".flag")) == ["Start", "Start"]
+}
+
+test "two walls that take three rolls each take five together" {
+  tab = open_bare_room()
+  toggle_walls(tab, ["Wall 1", "Wall 3"])
+  expect are_all(lengths(tab), 14, "250 cm") and rolls_to_buy(tab) == "5"
+  expect (places(tab)[0], places(tab)[7]) == ("123.5 cm along Wall 2", "123.5 cm along Wall 4")
+  toggle_walls(tab, [each("Wall 2", "Wall 4")])
+  expect rolls_to_buy(tab) == "3"
+}
+
+test "a run goes on from the last wall to the first" {
+  tab = open_tab("/")
+  toggle_walls(tab, [
+    "Left alcove", "Left return", "Chimney breast", "Right return", "Right alcove", "Window wall",
+  ])
+
+  tab.click("Motif & seam")
+  expect start_of(tab) == "178 cm along Sofa wall"
+  expect are_all(lengths(tab), 14, "255 cm") and rolls_to_buy(tab) == "5"
+  expect [0, 10, 13].map(i => places(tab)[i]) == [
+    "151.5 cm along Sofa wall",
+    "325.5 cm along Door wall",
+    "0 cm along Sofa wall, once trimmed",
+  ]
+  expect notes(tab)[3].contains("It turns an inside corner 45.5 cm from its left edge.")
+  expect notes(tab)[10].ends_with("Trim 48.5 cm off its right side at the corner.")
+  expect notes(tab)[13].ends_with("Trim 7.5 cm off its left side at the corner.")
+  expect slivers(tab) == [
+    "7.5 cm by the inside corner at the left of Door wall",
+    "2.5 cm to the right of the door on Door wall",
+    "4.5 cm by the inside corner at the right of Door wall",
+  ]
+}
+
+test "the older Start is still known after Save and Open, and stays when the runs merge" {
+  first = open_bare_room()
+  toggle_walls(first, ["Wall 2", "Wall 4"])
+  expect lengths(first).size == 18 and rolls_to_buy(first) == "6"
+  expect places(first)[0] == "173.5 cm along Wall 1"
+  first.click("Save")
+
+  tab = open_tab("/", browser: "other")
+  open_text(tab, first.downloads()[0].text())
+  toggle_walls(tab, ["Wall 2"])
+  expect places(tab)[0] == "173.5 cm along Wall 3"
+  expect lengths(tab).size == 22 and rolls_to_buy(tab) == "8"
+  toggle_walls(tab, ["Wall 4"])
+  tab.click("Motif & seam")
+  expect lengths(tab).size == 27
+    and rolls_to_buy(tab) == "9"
+    and seam_of(tab) == "0 cm along Wall 1"
+  expect tab.has_text(css("#seam-status"), "The pattern misses by 22 cm sideways.")
+}
+
+test "a job that was saved before opens with every wall papered, and can have a join centered" {
+  tab = open_blank_tab()
+  is_in_file = each(false, true)
+  tab.store(
+    :local,
+    "job",
+    if is_in_file { json.encode(examples.bare_room()) } else { example_in_version_2 },
+  )
+  tab.visit("/")
+  if is_in_file { open_text(tab, example_in_version_2) }
+  expect tab.count(css(".papered-wall")) == 8
+    and lengths(tab).size == 30
+    and rolls_to_buy(tab) == "8"
+  tab.click("Center a join on the fireplace")
+  expect start_of(tab) == "96.5 cm along Chimney breast"
+  expect places(tab)[0] == "70 cm along Chimney breast"
+  expect tab.has_text(css("#motif-status"), "A join is centered on the fireplace.")
+  expect lengths(tab).size == 30 and slivers(tab).size == 6 and rolls_to_buy(tab) == "9"
+}
+
+test "on a phone, the runs fit, and the picture follows whichever Start moves" {
+  set_time_limit(120s)
+  tab = open_with(keeping(examples.sitting_room(), [1, 5, 6]))
+  tab.resize(360, 740)
+  tab.reload()
+  expect 0.0 < tab.bounding_box(left_start).x < 290.0
+  tab.click("Center on the window")
+  expect 0.0 < tab.bounding_box("Starting strip for Right alcove and Window wall").x < 290.0
+  tab.click("Center a join on Left alcove")
+  expect 0.0 < tab.bounding_box(left_start).x < 290.0
+  for name in ["Room", "Motif & seam"] {
+    tab.click(name)
+    expect not tab.overflows_horizontally(css("html"))
+  }
+}
+
+test "whatever is clicked in a job with several runs, the rolls to buy are the rolls listed" {
+  set_time_limit(120s)
+  tab = open_with(keeping(examples.sitting_room(), [0, 1, 3, 5, 7]))
+  tab.click(each("Room", "Motif & seam"))
+  tab.run_random_steps(40)
+  listed = tab.count(css(".roll"))
+  expect rolls_to_buy(tab) == "{listed}" or (listed == 0 and rolls_to_buy(tab) == "")
+}
