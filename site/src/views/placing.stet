@@ -59,7 +59,7 @@ fn describe_motif(job: Job, run: Size) -> Text {
 }
 
 view MotifPanel(job: Job) {
-  <section>
+  <section class.side-by-side={job.starts.size > 1}>
     <h2 class="keyed key-start">"Main motif"</h2>
     for run in 0..job.starts.size {
       <RunGroup job={job} run={run}><RunMotif job={job} run={run}/></RunGroup>
