@@ -57,7 +57,10 @@ view Page() {
       </div>
       if state.current_plan.cuts is not none {
         <CuttingList plan={state.current_plan}/>
-        <HangingOrder steps={hanging.steps(state.current_plan, state.current_slivers)} has_seam={job.room.is_all_papered()}/>
+        <HangingOrder
+          steps={hanging.steps(state.current_plan, state.current_slivers)}
+          has_seam={job.room.is_all_papered()}
+        />
       }
     </main>
     <toasts.ToastList/>

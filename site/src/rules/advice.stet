@@ -60,7 +60,7 @@ pub fn focus_of_join(job: Job, run: Size) -> Focus? {
 
 // The seam passes through the starting strip's left half, so there's no join at that edge.
 pub fn is_join_cut_off(job: Job, run: Size) -> Bool {
-  (along, half) = (job.from_origin(run, job.motif_position(run)), job.paper.width / 2)
+  (along, half) = (job.motif_distance(run), job.paper.width / 2)
   along < half and not is_at(along, half)
 }
 
@@ -122,7 +122,7 @@ const slide_step = 5 * mm
 fn steps_to_try(job: Job, run: Size) -> (Int, Int) {
   half = job.paper.width / 2 / slide_step + 1
   if job.room.is_all_papered() { return (half, half) }
-  along = job.from_origin(run, job.motif_position(run))
+  along = job.motif_distance(run)
   (left, right) = (along / slide_step, (job.width_of(run) - along) / slide_step)
   (min(left, max(half, 2 * half - right)), min(right, max(half, 2 * half - left)))
 }

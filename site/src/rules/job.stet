@@ -37,7 +37,14 @@ pub Job is Json {
   fn upgrade(take old: JobV2) -> Job { old.all_papered() }
 }
 
-pub fn Job.runs(self) -> List<Run> { runs_of(@room) }
+pub fn Job.runs(self) -> List<Run> {
+  claim measured.are_runs(@room, result) and result.size == @starts.size
+  claim every i, run in result {
+    @starts[i].spot.wall < @room.walls.size and measured.is_in_run(run, @starts[i].spot.wall)
+  }
+
+  runs_of(@room)
+}
 
 pub fn Job.motif_position(self, run: Size) -> Int {
   @runs()[run].position_of(@room, @starts[run].spot)
@@ -53,6 +60,9 @@ pub fn Job.motif_level(self) -> Int { min(@motif_height, @room.height) }
 
 // The position that a run's strips are measured from. That's its left end, or else the seam.
 pub fn Job.origin(self, run: Size) -> Int {
+  require run < @starts.size
+  claim 0 <= result < @room.perimeter() and result == measured.way_to_left_end(self, @runs()[run])
+
   if @room.is_all_papered() { @seam_position() } else { @runs()[run].left(@room) }
 }
 
@@ -61,7 +71,21 @@ pub fn Job.from_origin(self, run: Size, position: Int) -> Int {
   (position - @origin(run)).floor_mod(@room.perimeter())
 }
 
-pub fn Job.width_of(self, run: Size) -> Int { @runs()[run].width(@room) }
+pub fn Job.width_of(self, run: Size) -> Int {
+  require run < @starts.size
+  claim 0 < result <= @room.perimeter() and result == measured.run_width(@room, @runs()[run])
+
+  @runs()[run].width(@room)
+}
+
+// How far a run's motif is from its origin.
+pub fn Job.motif_distance(self, run: Size) -> Int {
+  require run < @starts.size
+  claim 0 <= result <= @width_of(run)
+  claim result == measured.way_to_motif(self, @runs()[run], @starts[run].spot)
+
+  @from_origin(run, @motif_position(run))
+}
 
 // The Start stops at its run's ends.
 pub fn Job.with_start(self, run: Size, position: Int) -> Job {

@@ -50,7 +50,7 @@ pub fn lay_columns(
   motif_at: Int,
   motif_height: Int,
 ) -> List<Column> {
-  require 0 <= motif_at <= width and width > 0
+  require 0 <= motif_at <= width and 0 < width <= longest_lap
 
   // The columns go from end to end, and each is a real piece of the roll's width.
   claim result.size > 0 and result[0].from == 0 and result[result.size - 1].to == width
@@ -79,6 +79,10 @@ pub fn lay_columns(
     if column.step == 0 {
       column.edge + paper.motif_inset() == motif_at and column.motif_height == motif_height
     }
+  }
+
+  claim every column in result {
+    motif_at == width or (column.step == 0) == (column.from <= motif_at < column.to)
   }
 
   // The others carry on from it, a whole width at each step, and are staggered at the odd ones.

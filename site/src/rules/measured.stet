@@ -113,3 +113,7 @@ pub spec fn run_width(room: Room, run: Run) -> Int {
   way = way_round(room, run.last, room.walls[run.last].width) - way_round(room, run.first, 0)
   if run.first <= run.last { way } else { way + whole_way_round(room) }
 }
+
+pub spec fn way_to_motif(job: Job, run: Run, spot: Spot) -> Int {
+  past_left_end(job, run, 0, way_to_spot(job.room, spot))
+}

@@ -29,6 +29,7 @@ pub type Plan {
   claim measured.are_runs(@job.room, @runs) and @runs.size == @job.starts.size
   claim every i, run in @runs { measured.is_in_run(run, @job.starts[i].spot.wall) }
   claim every strip in @strips { strip.column.run < @runs.size }
+  claim every column in @columns { column.run < @runs.size }
   // Neighboring strips match everywhere except at the finishing seam, where distances start again.
   claim every left in @strips {
     every right in @strips {
@@ -110,10 +111,12 @@ spec fn are_neighbors(left: Column, right: Column) -> Bool {
 }
 
 spec fn span_every_run(room: Room, runs: [Run], columns: [Column]) -> Bool {
-  every i, run in runs {
-    every x in 0..measured.run_width(room, run) {
-      any column in columns { column.run == i and column.from <= x < column.to }
-    }
+  every i, run in runs { spans_run(room, run, i, columns) }
+}
+
+spec fn spans_run(room: Room, run: Run, index: Int, columns: [Column]) -> Bool {
+  every x in 0..measured.run_width(room, run) {
+    any column in columns { column.run == index and column.from <= x < column.to }
   }
 }
 
@@ -193,7 +196,7 @@ spec fn is_at_seam(job: Job, wall: Size, along: Int) -> Bool {
 // step 0. That's only in doubt at a run's right end, which no strip goes past.
 spec fn keeps_to_motif(job: Job, run: Run, strip: Strip) -> Bool {
   (paper, column) = (job.paper, strip.column)
-  main_motif = way_to_motif(job, run, column.run)
+  main_motif = measured.way_to_motif(job, run, job.starts[column.run].spot)
   own_motif = if paper.motif_place == :edge { column.edge } else { column.edge + paper.width / 2 }
   drop = if paper.matching == :half_drop and column.step % 2 != 0 { paper.repeat / 2 } else { 0 }
   rise = strips.hung_motif_height(paper, strip) + drop - min(job.motif_height, job.room.height)
@@ -201,10 +204,6 @@ spec fn keeps_to_motif(job: Job, run: Run, strip: Strip) -> Bool {
     and (main_motif == measured.run_width(job.room, run)
       or (column.step == 0) == (column.from <= main_motif < column.to))
     and (paper.matching == :free or rise.floor_mod(paper.repeat) == 0)
-}
-
-spec fn way_to_motif(job: Job, run: Run, index: Size) -> Int {
-  measured.past_left_end(job, run, 0, measured.way_to_spot(job.room, job.starts[index].spot))
 }
 
 // This goes by how each strip is cut, and not by where its column meant the pattern to be.
@@ -241,6 +240,14 @@ pub fn Plan.new(job: Job) -> Plan {
     match_carries_over(job.paper, left, right)
   }
 
+  prove every strip in all_strips { keeps_to_motif(job, runs[strip.column.run], strip) } by {
+    motif_carries_over(job, runs[strip.column.run], strip)
+  }
+
+  proof seam_is_only_miss(job, runs, all_strips)
+  proof walls_are_papered(job, runs, columns, holes, all_strips)
+  proof strips_keep_to_runs(job, runs, all_strips)
+
   quick = cutting.plan_cuts(job.paper, all_strips) catch _ {
     return Plan {
       job,
@@ -259,18 +266,47 @@ pub fn Plan.new(job: Job) -> Plan {
 }
 
 pub fn columns_for(job: Job, run: Size) -> List<Column> {
-  motif_at = job.from_origin(run, job.motif_position(run))
-  layout.lay_columns(job.paper, run, job.width_of(run), motif_at, job.motif_level())
+  require run < job.starts.size
+  claim every column in result {
+    column.run == run and is_in_place(job, job.runs()[run], column)
+  }
+
+  claim are_in_line(job.paper, result)
+  claim spans_run(job.room, job.runs()[run], run, result)
+  claim never panics
+
+  layout.lay_columns(job.paper, run, job.width_of(run), job.motif_distance(run), job.motif_level())
 }
 
 fn all_columns(job: Job) -> List<Column> {
+  claim every column in result {
+    column.run < job.starts.size and is_in_place(job, job.runs()[column.run], column)
+  }
+
+  claim are_in_line(job.paper, result)
+  claim span_every_run(job.room, job.runs(), result)
+  claim never panics
+
   var columns = List<Column>()
-  for run in 0..job.starts.size { columns.append(columns_for(job, run)) }
+  for run in 0..job.starts.size {
+    invariant every column in columns {
+      column.run < run and is_in_place(job, job.runs()[column.run], column)
+    }
+
+    invariant are_in_line(job.paper, columns)
+    invariant every done in 0..run { spans_run(job.room, job.runs()[done], done, columns) }
+
+    columns.append(columns_for(job, run))
+  }
+
   columns
 }
 
 // The openings as they lie from each run's origin.
 pub fn holes_by_run(job: Job) -> List<List<Hole>> {
+  claim result.size == job.starts.size and are_laps(job, job.runs(), result)
+  claim never panics
+
   List.filled_by(job.starts.size, run => holes_from(job.room, job.origin(run)))
 }
 

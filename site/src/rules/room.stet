@@ -86,7 +86,13 @@ pub fn Room.name_of(self, wall: Size) -> Text {
 }
 
 // The position of a wall's left end.
-pub fn Room.start_of(self, wall: Size) -> Int { @walls[..wall].sum(before => before.width) }
+pub fn Room.start_of(self, wall: Size) -> Int {
+  require wall <= @walls.size
+  claim result == measured.way_round(self, wall, 0) and 0 <= result <= longest_lap
+  claim never panics
+
+  @walls[..wall].sum(before => before.width)
+}
 
 pub fn Room.middle_of(self, wall: Size) -> Int { @start_of(wall) + @walls[wall].width / 2 }
 

@@ -2,6 +2,7 @@
 //
 // A run may go on from the last wall to the first. Its positions then carry on past the perimeter,
 // so that they always grow from its left end to its right.
+import ./measured
 import ./room { Hole, Room, Spot }
 
 // The walls from `first` rightward to `last`.
@@ -9,10 +10,20 @@ pub data Run { first: Size, last: Size }
 
 // They're in the order of their leftmost walls' numbers, which is the order that they're hung in.
 pub fn runs_of(room: Room) -> List<Run> {
+  claim measured.are_runs(room, result)
+  claim never panics
+
   count = room.walls.size
   if room.is_all_papered() { return [Run { first: 0, last: count - 1 }] }
   var runs = List<Run>()
   for first, wall in room.walls {
+    invariant every run in runs { measured.is_run(room, run) and run.first < first }
+    invariant every done in 0..first {
+      if room.walls[done].is_papered {
+        (any run in runs { measured.is_in_run(run, done) }) or is_carried_round(room, done)
+      }
+    }
+
     before = room.walls[if first == 0 { count - 1 } else { first - 1 }]
     if wall.is_papered and not before.is_papered {
       runs.push(Run { first, last: last_of_run(room, first) })
@@ -22,7 +33,17 @@ pub fn runs_of(room: Room) -> List<Run> {
   runs
 }
 
+// The paper reaches this wall from the last one, so its run is found at the end.
+spec fn is_carried_round(room: Room, wall: Int) -> Bool {
+  room.walls[room.walls.size - 1].is_papered
+    and every index in 0..wall + 1 { room.walls[index].is_papered }
+}
+
 fn last_of_run(room: Room, first: Size) -> Size {
+  proved require first < room.walls.size and room.walls[first].is_papered
+  proved require not room.walls[if first == 0 { room.walls.size - 1 } else { first - 1 }].is_papered
+  claim measured.is_run(room, Run { first, last: result })
+
   for next in first + 1..room.walls.size {
     if not room.walls[next].is_papered { return next - 1 }
   }
@@ -78,6 +99,12 @@ pub fn Run.holes(self, room: Room) -> List<Hole> {
 
 // The spot has to be on one of the run's walls.
 pub fn Run.position_of(self, room: Room, spot: Spot) -> Int {
+  require spot.wall < room.walls.size
+  claim result.floor_mod(room.perimeter()) == measured.way_to_spot(room, spot)
+  claim if not room.is_all_papered() and measured.is_run(room, self) and @has(spot.wall) {
+    @left(room) <= result <= @right(room)
+  }
+
   if room.is_all_papered() { return room.position_of(spot) }
   room.start_of(spot.wall) + min(spot.along, room.walls[spot.wall].width) + @lap(room, spot.wall)
 }
