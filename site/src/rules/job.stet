@@ -87,22 +87,40 @@ pub fn Job.motif_distance(self, run: Size) -> Int {
   @from_origin(run, @motif_position(run))
 }
 
-// The Start stops at its run's ends.
 pub fn Job.with_start(self, run: Size, position: Int) -> Job {
+  require run < @starts.size
+  claim has_moved_start(self, result, run, position)
+  claim result == Job { ..self, starts: result.starts }
+
   var starts = copy @starts
   starts[run].spot = @runs()[run].spot_at(@room, position)
   Job { ..self, starts }
 }
 
 pub fn Job.with_motif(self, run: Size, position: Int, height: Int) -> Job {
-  claim if @room.is_all_papered() {
-    measured.way_to_spot(@room, result.starts[run].spot) == position.floor_mod(@room.perimeter())
-  }
-
+  require run < @starts.size
+  claim has_moved_start(self, result, run, position)
   claim if 0 <= height <= @room.height { result.motif_height == height }
   claim result == Job { ..self, starts: result.starts, motif_height: result.motif_height }
 
   Job { ..@with_start(run, position), motif_height: height.clamp(0, @room.height) }
+}
+
+// This run's Start is at the position, or has stopped at the run's end. No other has changed.
+spec fn has_moved_start(before: Job, after: Job, run: Size, position: Int) -> Bool {
+  (room, walls) = (before.room, before.runs()[run])
+  left = measured.way_round(room, walls.first, 0)
+  stop = if measured.is_all_papered(room) {
+    position
+  } else {
+    max(left, min(position, left + measured.run_width(room, walls)))
+  }
+
+  after.starts.size == before.starts.size
+    and (every i, start in before.starts { i == run or after.starts[i] == start })
+    and after.starts[run].spot.wall < room.walls.size
+    and measured.way_to_spot(room, after.starts[run].spot)
+      == stop.floor_mod(measured.whole_way_round(room))
 }
 
 pub fn Job.with_seam(self, position: Int) -> Job {
