@@ -240,9 +240,7 @@ pub fn Plan.new(job: Job) -> Plan {
     match_carries_over(job.paper, left, right)
   }
 
-  prove every strip in all_strips { keeps_to_motif(job, runs[strip.column.run], strip) } by {
-    motif_carries_over(job, runs[strip.column.run], strip)
-  }
+  prove every strip in all_strips { keeps_to_motif(job, runs[strip.column.run], strip) }
 
   proof seam_is_only_miss(job, runs, all_strips)
   proof walls_are_papered(job, runs, columns, holes, all_strips)

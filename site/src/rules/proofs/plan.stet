@@ -50,13 +50,6 @@ spec fn are_within_runs(room: Room, runs: [Run], hung: [Strip]) -> Bool {
   }
 }
 
-proof fn motif_carries_over(job: Job, run: Run, strip: Strip) {
-  require measured.is_run(job.room, run) and strip.column.run < job.starts.size
-  require job.starts[strip.column.run].spot.wall < job.room.walls.size
-  require is_in_place(job, run, strip.column) and strips.is_true_to_column(job.paper, strip)
-  claim keeps_to_motif(job, run, strip)
-}
-
 // Going right from a run's left end, its own walls come first, and then all the others.
 proof fn run_is_its_walls(job: Job, run: Run, wall: Size, along: Int) {
   require measured.is_run(job.room, run)
@@ -169,6 +162,7 @@ proof fn strips_keep_to_runs(job: Job, runs: [Run], hung: [Strip]) {
     run_is_its_walls(job, runs[strip.column.run], index, along)
   }
 
+  // Two strips that are over one place are in the same run, and no two of a run overlap.
   prove every index, wall in job.room.walls {
     every along in 0..wall.width {
       every one in hung {
