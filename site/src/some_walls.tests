@@ -230,3 +230,18 @@ test "whatever is clicked in a job with several runs, the rolls to buy are the r
   listed = tab.count(css(".roll"))
   expect rolls_to_buy(tab) == "{listed}" or (listed == 0 and rolls_to_buy(tab) == "")
 }
+
+test "Undo and Redo take runs away and bring them back, while their panels are showing" {
+  tab = open_tab("/")
+  toggle_walls(tab, ["Door wall", "Left return", "Right return"])
+  tab.click("Motif & seam")
+  before = tab.screen()
+  for count in [2, 1, 1] {
+    tab.click("Undo")
+    expect tab.count(css(".flag-strip")) == count and tab.count(css(".motif-status")) == count
+  }
+
+  expect seam_of(tab) == "68 cm along Door wall" and slivers(tab).size == 3
+  for _ in 0..3 { tab.click("Redo") }
+  expect tab.screen() == before
+}

@@ -1,6 +1,6 @@
 import json
 import ./examples
-import ./helpers { example_in_version_2, keeping }
+import ./helpers { example_in_version_2, keeping, partly_papered, uneven_job }
 
 test "a job that was saved before walls could be left out opens with every wall papered" {
   expect json.try_decode<Job>(example_in_version_2) == examples.sitting_room()
@@ -17,4 +17,9 @@ test "a saved job is refused unless it has a papered wall, and one Start in each
   )
 
   expect json.try_decode<Job>(good.replace(sound, damaged)) is none
+}
+
+test "a saved job keeps its papered walls, and each Start with its age" (seed: Int) {
+  job = partly_papered(uneven_job(seed), seed)
+  expect json.try_decode<Job>(json.encode(job)) == job
 }
