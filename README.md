@@ -31,8 +31,9 @@ It's written in Stet, whose pages are experimental. It has only been tried in Ch
 
 ## Papering only some of the walls
 
-- At least one wall stays papered, so the last one can't be left out or removed. A new wall is
-  papered if the one before it is. A wall that's left out keeps its measurements, and is drawn plain.
+- At least one wall stays papered, so the only one that is can't be left out or removed. A new wall
+  is papered if the one before it is. A wall that's left out keeps its measurements, and is drawn
+  plain.
 - Once any wall is left out, neighboring papered walls form a **run**, which may go on from the last
   wall to the first. The pattern carries round the corners within a run, and strips are trimmed at
   its ends. There's no finishing seam until every wall is papered again, when it's where it was.
@@ -42,7 +43,8 @@ It's written in Stet, whose pages are experimental. It has only been tried in Ch
 - Slivers are only found on papered walls. A run's end isn't a join, even if no trimming is needed.
 - While a wall is left out, "Round the room" is "Width to paper", which adds up the papered walls,
   and the printout gives each run's walls and where its motif is.
-- Jobs that were saved before walls could be left out open with every wall papered.
+- Jobs that were saved before walls could be left out open with every wall papered. An older copy of
+  the page can't read a job that this one saves.
 
 ### Each run's Start
 
@@ -107,11 +109,13 @@ defined from the measurements as you entered them, in [measured.stet](site/src/r
 which calls none of the planner's functions.
 
 - **Neighboring strips match in pattern everywhere except at the finishing seam that you chose.**
-  They meet at the roll's edges, and each is cut so that its motifs are level with its neighbor's,
-  or half a repeat off in a half drop, to the nearest tick.
-- **The main motif is centered where you put it,** and every strip carries on that one pattern, even
-  past an opening that reaches the ceiling. A free match has no height to keep to. If you lower the
-  ceiling past the motif, or shorten its wall, it's at the ceiling or at the wall's end.
+  If any wall is left out, there's no such exception. They meet at the roll's edges, and each is cut
+  so that its motifs are level with its neighbor's, or half a repeat off in a half drop, to the
+  nearest tick.
+- **Each run's main motif is centered where its Start is, and all are at one height.** A whole room
+  is one run. Every strip carries on its run's pattern, even past an opening that reaches the
+  ceiling. A free match has no height to keep to. If you lower the ceiling past the motif, or
+  shorten its wall, it's at the ceiling or at the wall's end.
 - **Every strip comes whole from one roll, with its trimming allowance at both ends.** None has to
   be wider than the roll. Each is in the cutting list once, at a place on the roll where the pattern
   is right for it, and no two share any paper. They fit wherever in the pattern a roll begins.
@@ -126,9 +130,10 @@ which calls none of the planner's functions.
   takes fewer rolls.** The list is the quick one, or else takes fewer than that. That the search's
   order takes as few as it worked out is checked on every call, and otherwise the job would be left
   unsettled.
-- **No wall is left bare.** Each point of it is under a strip, or in an opening that you measured
-  and that fits its wall.
-- **No wall is papered twice,** once the strips are trimmed.
+- **No papered wall is left bare.** Each point of it is under a strip, or in an opening that you
+  measured and that fits its wall.
+- **No wall is papered twice,** once the strips are trimmed, and **a wall that you leave out gets no
+  paper.**
 
 ### Where the proofs stop
 
@@ -141,8 +146,12 @@ checked at run time, when it's typed or a saved job is read.
 
 - **The printed cutting order.** On ten jobs, each figure is read back from the page, in both units,
   and compared with the plan. Another test cuts the rolls by the page alone.
+- **That measuring a left-out wall again changes no strip and no roll.** On generated rooms, those
+  walls get other widths and openings, and the strips and both orders have to be just the same.
+- **Which Starts are kept, dropped and made** as walls are papered, left out, added and removed.
+  They're compared with a slow model. That each run has one is checked on every change.
 - **The hanging order, the size of the mismatch, and where the picture has each strip,** on hundreds
-  of generated rooms.
+  of generated rooms. The order and the picture are tested with walls left out too.
 - **Finding slivers.** On generated rooms, they're compared with those found by walking out from
   each corner, frame and the seam, half a millimeter at a time.
 - **That no strip is wasted over an opening** that takes up its whole width.
@@ -150,15 +159,16 @@ checked at run time, when it's typed or a saved job is read.
   them, each with a chimney breast, a door and a window, and counts their fewest rolls by a search
   of its own. Others move the motif and the seam about.
 - **That typed lengths are exact,** and that jobs that were saved in millimeters keep them.
-- The suggestions, the openings' names, writing lengths, and all else that the page draws, saves and
-  does.
+- The suggestions, centering a join, the openings' names, writing lengths, and all else that the page
+  draws, saves and does.
 
 ## What it takes for granted
 
 - Nobody knows where in the pattern a roll begins, so one repeat of each is set aside. No spare roll
   is added for mistakes, so a roll may be planned to its last centimeter.
-- The walls form a closed ring and have one height. The pattern carries on round each corner, so the
-  small overlap that a crooked corner needs isn't counted. Nor is paper for a window's reveals.
+- The walls form a closed ring and have one height. The pattern carries on round each corner of a
+  run, and is trimmed right at its ends, so the small overlap that a crooked corner needs isn't
+  counted. Nor is paper for a window's reveals.
 - Every strip is cut at the roll's full width, and a piece that's trimmed off isn't used again. A
   strip is only made shorter where one opening takes up its whole width.
 - An opening that doesn't fit on its wall is pointed out and papered over.
@@ -174,10 +184,11 @@ checked at run time, when it's typed or a saved job is read.
 
 ## The code
 
-- site/src/rules has the types and plain functions, with no page in them. A `Job` is laid out in
-  columns (layout.stet), which become strips (strips.stet), which are cut from rolls (cutting.stet).
-  search.stet finds the fewest rolls, and job_v1.stet reads the jobs that were saved in millimeters.
-  The lemmas are in the proofs folder.
+- site/src/rules has the types and plain functions, with no page in them. A `Job`'s papered walls
+  form runs (runs.stet), each with a Start (starts.stet). Those are laid out in columns
+  (layout.stet), which become strips (strips.stet), which are cut from rolls (cutting.stet).
+  search.stet finds the fewest rolls, and job_v1.stet and job_v2.stet read the jobs that older pages
+  saved. The lemmas are in the proofs folder.
 - site/src/state.stet has the open job, its history and the drag that's under way.
 - site/src/views has the parts of the page, with their styles and tests beside them.
 
