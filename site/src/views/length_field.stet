@@ -1,16 +1,25 @@
 // A field for a measurement, which is taken when it's entered or left.
+import page
 import ../rules/room { Limits }
 import ../state
 
 // `on.change` only hears lengths that are within the limits.
 pub view LengthField(label: Str, length: Int, limits: Limits, hint: Str = "", on.change: Int) {
   var refused: Text? = none
+  var shown_refusal: Text? = none
   var draft: Text? = none
   live units = state.saved_job.units
 
   task start_afresh {
     restart on length
     (@refused, @draft) = (none, none)
+  }
+
+  // She may leave the field by pressing a button, which this message mustn't move until she lets go.
+  task show_refusal {
+    restart on @refused
+    while @shown_refusal != @refused and page.rect(":active") is not none { await sleep(50ms) }
+    @shown_refusal = @refused
   }
 
   fn enter(text: Str) {
@@ -43,7 +52,7 @@ pub view LengthField(label: Str, length: Int, limits: Limits, hint: Str = "", on
       />
       <span class="muted">{@units.symbol}</span>
     </span>
-    if @refused is some(text) {
+    if @shown_refusal is some(text) {
       <small class="danger" role="alert">
         if not text.is_empty() { "“{text}” won't do. " }
         "Enter {@units.number(limits.least)} to {@units.show(limits.most)}."

@@ -1,6 +1,6 @@
 import json
 import random
-import test_tabs { BrowserTab, css, role }
+import test_tabs { BrowserTab, css, role, wait }
 import ../pages { enter, open_small_room, rolls_to_buy, seam_of, start_of, toggle_walls }
 import ../rules/job { Job }
 import ../rules/units { Units }
@@ -182,4 +182,17 @@ test "the only papered wall can't be left out or removed, though any other can b
   expect not tab.is_checked("Paper this wall") and start_of(tab) == "85 cm along B"
   tab.press_in("Paper this wall", "space")
   expect seam_of(tab) == "0 cm along A"
+}
+
+test "a refusal that appears as a field is left doesn't move the button that she's pressing" {
+  tab = open_small_room()
+  tab.click("Measure B")
+
+  // Asking where the button is moves this test to Chromium.
+  expect tab.bounding_box("Add a window").width > 0.0
+  tab.type("Width", "-1")
+  tab.click("Add a window")
+  wait(1s)
+  expect tab.count(css(".opening.window")) == 1
+  expect tab.texts(role(:alert)) == ["“-1” won't do. Enter 5 to 2000 cm."]
 }
