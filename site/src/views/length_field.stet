@@ -15,7 +15,8 @@ pub view LengthField(label: Str, length: Int, limits: Limits, hint: Str = "", on
     (@refused, @draft) = (none, none)
   }
 
-  // She may leave the field by pressing a button, which this message mustn't move until she lets go.
+  // She may leave the field by pressing a button, which this message mustn't move until she lets
+  // go.
   task show_refusal {
     restart on @refused
     while @shown_refusal != @refused and page.rect(":active") is not none { await sleep(50ms) }
