@@ -83,10 +83,28 @@ It's written in Stet, whose pages are experimental. It has only been tried in Ch
   looks right. An opening that reaches the ceiling or a corner may not fit until you've typed its
   own lengths too.
 
+## Cutting in hanging order
+
+To work with one roll open at a time, tick **Cut in hanging order**, above the cutting list.
+
+- Strip 1 is cut first, then strip 2, and so on from run to run. Each comes from the open roll if it
+  fits there after its skip, even exactly. Otherwise it begins the next roll, and what's left of the
+  earlier one isn't used.
+- Ticking it changes no strip. Skips, the repeat that's set aside, what's left on each roll and the
+  refusal of rolls that are too short are worked out in the same way, ticked or not.
+- The rolls to buy, "From roll" and the printout follow this list. The cutting order says "The
+  strips are cut in the order that they're hung.", in print too. The checkbox isn't printed.
+- **It can take more rolls.** The page says "Fewer rolls may be possible." if the unticked list
+  takes fewer, or if the job is too large to settle. Untick the box to compare.
+- The choice is part of the job, so Undo, a reload, Save and Open keep it, and an example that's
+  been ticked is no longer untouched. New jobs, and those that were saved before, open unticked.
+- On a phone, each instruction in the hanging order has the full width of its card.
+
 ## The fewest rolls
 
-- The cutting list takes the fewest rolls that the rules for cutting allow, for the strips as you've
-  placed them. One repeat of each roll is still set aside, and the motif and the seam aren't moved.
+- Unless it's cut in hanging order, the cutting list takes the fewest rolls that the rules for
+  cutting allow, for the strips as you've placed them. One repeat of each roll is still set aside,
+  and the motif and the seam aren't moved.
 - Two quick orders are tried first, and the better one is kept unless a search saves a roll.
 - **The search has a limit of 12 million steps.** Strips of one length that start at one place in
   the pattern are one kind. Add 1 to the number of strips of each kind, multiply those together, and
