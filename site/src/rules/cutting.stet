@@ -162,7 +162,8 @@ fn longer_strips_need(paper: Paper, strips: [Strip], rolls: Int) -> Bool {
 
 pub fn rolls_used(cuts: [Cut]) -> Int { cuts.last()?.roll else 0 }
 
-fn cut_in_order(paper: Paper, strips: [Strip]) -> List<Cut> {
+// Each strip comes from the open roll if it fits there, and otherwise begins the next.
+pub fn cut_in_order(paper: Paper, strips: [Strip]) -> List<Cut> {
   proved require every strip in strips { 0 < strip.length <= paper.usable_length() }
   claim can_be_cut(paper, result) and never_overlap(result)
   claim uses_rolls(result, rolls_used(result))

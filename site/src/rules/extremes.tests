@@ -42,6 +42,7 @@ test "any job that a file can hold is worked out" (
   motif: Spot,
   seam: Spot,
   motif_height: Offset,
+  is_cut_in_hanging_order: Bool,
 ) {
   set_time_limit(120s)
   start = Start { spot: Spot { ..motif, wall: motif.wall % room.walls.size } }
@@ -58,6 +59,7 @@ test "any job that a file can hold is worked out" (
     starts: starts.settle(papered, [start]),
     motif_height,
     seam: Spot { ..seam, wall: seam.wall % room.walls.size },
+    is_cut_in_hanging_order,
   })
 }
 
@@ -76,7 +78,8 @@ test "the largest room is worked out, in the narrowest paper" {
   var job = examples.bare_room()
   job.room.walls = List.filled(room.max_walls, Wall { name: "", width: 20_000 * mm, openings })
   (job.room.height, job.paper.width) = (6000 * mm, 200 * mm)
-  work_out(each(job, helpers.keeping(job, List.filled_by(12, i => 2 * i))))
+  alternate = helpers.keeping(job, List.filled_by(12, i => 2 * i))
+  work_out(each(job, alternate, helpers.in_hanging_order(alternate)))
 }
 
 test "a room that's all doorway needs no paper" {
@@ -89,6 +92,6 @@ test "a room that's all doorway needs no paper" {
     seam: corner,
   }
 
-  work_out(job)
+  work_out(each(job, helpers.in_hanging_order(job)))
   expect Plan(job).rolls_to_buy == 0 and slivers.find_slivers(job).is_empty()
 }

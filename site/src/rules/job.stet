@@ -29,6 +29,8 @@ pub data Job {
   units: Units = :metric,
   design: Design = :pomegranate,
   colorway: Colorway = :forest,
+  // She keeps one roll open at a time, even if that takes more of them.
+  is_cut_in_hanging_order: Bool = false,
 } where has_one_for_each_run(room, starts) and seam.wall < room.walls.size
 
 pub Job is Json {

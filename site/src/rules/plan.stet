@@ -21,7 +21,7 @@ pub type Plan {
   // In the cutting order. It's none if some strip is too long for a roll.
   pub readonly cuts: List<Cut>?,
   pub readonly rolls_to_buy: Int,
-  // The job was too large to settle, so there may be a list that takes fewer rolls.
+  // The job was too large to settle, or cutting it in hanging order costs a roll or more.
   pub readonly may_take_fewer: Bool,
 }
   // The runs are those that her papered walls form. Each has its own Start, and each strip is in
@@ -219,8 +219,8 @@ spec fn strips_match(paper: Paper, left: Strip, right: Strip) -> Bool {
 pub fn Plan.new(job: Job) -> Plan {
   claim result.job == job
 
-  // The search only changes the quick list to save a roll.
-  claim if result.cuts is some(cuts) {
+  // Unless she has chosen the order, the search only changes the quick list to save a roll.
+  claim if not job.is_cut_in_hanging_order and result.cuts is some(cuts) {
     if cutting.plan_cuts(job.paper, result.strips) returns quick {
       cuts == quick or result.rolls_to_buy < cutting.rolls_used(quick)
     }
@@ -258,9 +258,17 @@ pub fn Plan.new(job: Job) -> Plan {
     }
   }
 
-  Settled { cuts, is_fewest } = cutting.with_fewest_rolls(job.paper, all_strips, quick)
+  // The best list is needed in hanging order too, to tell her if fewer rolls may do.
+  Settled { cuts: best, is_fewest } = cutting.with_fewest_rolls(job.paper, all_strips, quick)
+  cuts = if job.is_cut_in_hanging_order {
+    cutting.cut_in_order(job.paper, all_strips)
+  } else {
+    best
+  }
+
   rolls_to_buy = cutting.rolls_used(cuts)
-  Plan { job, runs, columns, strips: all_strips, cuts, rolls_to_buy, may_take_fewer: not is_fewest }
+  may_take_fewer = not is_fewest or rolls_to_buy > cutting.rolls_used(best)
+  Plan { job, runs, columns, strips: all_strips, cuts, rolls_to_buy, may_take_fewer }
 }
 
 pub fn columns_for(job: Job, run: Size) -> List<Column> {

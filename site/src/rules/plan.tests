@@ -1,7 +1,9 @@
 import ./examples
 import ./advice
 import ./hanging
-import ./helpers { keeping, partly_papered, random_job, two_walls, uneven_job, whole_mm }
+import ./helpers {
+  in_hanging_order, keeping, partly_papered, random_job, two_walls, uneven_job, whole_mm,
+}
 import ./room { Spot, Wall }
 import ./scale { mm }
 import ./starts { Start }
@@ -47,7 +49,8 @@ test "following the list works, wherever in the pattern the rolls begin" (
   seed: Int,
   first_motif: u16,
 ) {
-  plan = Plan(each(random_job(seed), partly_papered(random_job(seed), seed)))
+  job = each(random_job(seed), partly_papered(random_job(seed), seed))
+  plan = Plan(each(job, in_hanging_order(job)))
   paper = plan.job.paper
   var roll = 0, unrolled = 0
   for cut in plan.cuts else panic("these rolls are long enough") {
@@ -68,6 +71,38 @@ test "following the list works, wherever in the pattern the rolls begin" (
   }
 
   expect plan.rolls_to_buy == roll
+}
+
+// Cuts the strips by their numbers with one roll open, and unrolls a repeat at a time to find each
+// one's place in the pattern. Gives each strip's number, roll and skip.
+fn cut_by_hand(paper: Paper, hung: [Strip]) -> List<(Int, Int, Int)> {
+  is_free = paper.matching == :free
+  var cuts = List<(Int, Int, Int)>(), roll = 0, unrolled = 0, motif = 0
+  for number in 1..=hung.size {
+    strip = hung.first_where(it => it.number == number) else panic("each number has a strip")
+    while not is_free and motif - strip.to_motif < unrolled { motif += paper.repeat }
+    skip = if is_free { 0 } else { motif - strip.to_motif - unrolled }
+    if roll > 0 and unrolled + skip + strip.length <= paper.length {
+      cuts.push((number, roll, skip))
+      unrolled += skip + strip.length
+    } else {
+      roll += 1
+      cuts.push((number, roll, 0))
+      set_aside = if is_free { 0 } else { paper.repeat }
+      (unrolled, motif) = (set_aside + strip.length, set_aside + strip.to_motif)
+    }
+  }
+
+  cuts
+}
+
+test "in hanging order, the same strips are cut as she'd cut them with one roll open" (seed: Int) {
+  job = each(random_job(seed), uneven_job(seed), partly_papered(uneven_job(seed), seed))
+  (unticked, ticked) = (Plan(job), Plan(in_hanging_order(job)))
+  expect ticked.strips == unticked.strips and ticked.columns == unticked.columns
+  cuts = ticked.cuts else panic("these rolls are long enough")
+  expect cuts.map(cut => (cut.strip.number, cut.roll, cut.skip))
+    == cut_by_hand(job.paper, unticked.strips)
 }
 
 // This reads the walls as they were entered, and shares no arithmetic with the planner.

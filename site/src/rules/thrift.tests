@@ -2,7 +2,7 @@
 import random
 import ./cutting
 import ./examples
-import ./helpers { random_job, uneven_job }
+import ./helpers { in_hanging_order, random_job, uneven_job }
 import ./job { Job }
 import ./layout { Column }
 import ./paper { Paper }
@@ -140,6 +140,19 @@ test "an ordinary room takes the fewest wherever she puts the motif and the seam
   set_time_limit(120s)
   job = ordinary_room(seed).with_motif(0, Int(motif) * mm, 1500 * mm).with_seam(Int(seam) * mm)
   expect_fewest(Plan(job))
+}
+
+test "in hanging order, an ordinary room says that fewer may do just when they would" {
+  set_time_limit(120s)
+  var told = 0
+  for seed in 0..100 {
+    planned = Plan(in_hanging_order(ordinary_room(seed)))
+    fewest = fewest_rolls(planned.job.paper, planned.strips)
+    expect planned.may_take_fewer == (planned.rolls_to_buy > fewest)
+    if planned.may_take_fewer { told += 1 }
+  }
+
+  expect 0 < told < 100
 }
 
 // This is how README.md gives the limit.
