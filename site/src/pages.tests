@@ -1,6 +1,6 @@
 // What the page tests share.
 import json
-import test_tabs { BrowserTab, css, open_blank_tab }
+import test_tabs { BrowserTab, css, open_blank_tab, open_tab }
 import ./rules/helpers
 import ./rules/job { Job }
 
@@ -13,6 +13,13 @@ pub fn open_with(job: Job) -> BrowserTab {
 
 // See `two_walls` for its measurements. Its motif is 125 cm along wall A.
 pub fn open_small_room() -> BrowserTab { open_with(helpers.two_walls(0)) }
+
+pub fn open_bare_room() -> BrowserTab {
+  tab = open_tab("/")
+  tab.click("New")
+  tab.click("Four bare walls")
+  tab
+}
 
 pub fn start_of(tab: BrowserTab) -> Text? { tab.attribute("Starting strip", "aria-valuetext") }
 pub fn seam_of(tab: BrowserTab) -> Text? { tab.attribute("Finishing seam", "aria-valuetext") }

@@ -2,18 +2,13 @@
 // page.
 import json
 import test_tabs { BrowserTab, css, in_row, open_blank_tab, open_tab }
-import ./pages { enter, open_text, open_with, rolls_to_buy, seam_of, start_of, toggle_walls }
+import ./pages {
+  enter, open_bare_room, open_text, open_with, rolls_to_buy, seam_of, start_of, toggle_walls,
+}
 import ./rules/examples
 import ./rules/helpers { example_in_version_2, keeping }
 
 with test_tabs
-
-fn open_bare_room() -> BrowserTab {
-  tab = open_tab("/")
-  tab.click("New")
-  tab.click("Four bare walls")
-  tab
-}
 
 // Papers only Wall 1 of the bare room, at this width, with the motif centered on it.
 fn open_feature_wall(width: Str) -> BrowserTab {

@@ -1,3 +1,7 @@
+label { justify-self: start }
+
+@media print { label { display: none } }
+
 .rolls { display: grid; grid-template-columns: repeat(auto-fill, minmax(min(22rem, 100%), 1fr)); gap: 0.75rem }
 
 .roll { padding: 0.75rem 1rem; break-inside: avoid }

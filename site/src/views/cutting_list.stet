@@ -5,12 +5,22 @@ import ../rules/job { Job }
 import ../rules/paper { Paper }
 import ../rules/plan { Plan }
 import ../rules/scale { in_mm }
+import ../state
 
 pub view CuttingList(plan: Plan) {
   job = plan.job
 
   <section class="worksheet" aria-label="Cutting order">
     <h2>"Cutting order"</h2>
+    <label>
+      <input
+        type="checkbox"
+        checked={job.is_cut_in_hanging_order}
+        on.change={state.change(it => it.is_cut_in_hanging_order = checked)}
+      />
+      "Cut in hanging order"
+    </label>
+    if job.is_cut_in_hanging_order { <p>"The strips are cut in the order that they're hung."</p> }
     <p>
       "Each length includes {job.units.show(job.paper.trim)} for trimming at both ends. "
       if job.paper.matching != :free {
