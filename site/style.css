@@ -50,6 +50,12 @@ dialog.confirm h2 { margin-bottom: 1rem }
 .hanging td { height: auto; padding-block: 0.35rem }
 .hanging td:first-child { font-weight: 700 }
 
+/* Here the rows are cards, whose labels go above their cells, or beside them if there's a sliver. */
+@media screen and (width <= 48rem) {
+  .hanging td.wrap { flex-basis: 100%; padding-inline-start: 0 }
+  .hanging td.wrap::before { float: none; margin-inline: 0 }
+}
+
 .choices { display: grid; grid-auto-rows: max-content; gap: 0.25rem; max-height: 9.6rem; overflow-y: auto; padding: 2px; margin: -2px }
 
 .choice {

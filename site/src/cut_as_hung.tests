@@ -199,3 +199,11 @@ test "the list follows a drag" {
   tab.press("escape")
   expect tab.is_checked(box) and skips_on(tab, 1) == ["", "Skip 33 cm.", "Skip 1 cm."]
 }
+
+test "on a phone, the box is ticked by a tap, and nothing sticks out" {
+  tab = open_alcoves()
+  tab.resize(390, 800)
+  tab.tap(box)
+  expect tab.is_checked(box) and strips_on(tab, 1) == [1, 2, 3]
+  expect not tab.overflows_horizontally(css("html"))
+}

@@ -1,6 +1,7 @@
 import test_tabs { BrowserTab, css }
 import ../pages { open_with }
-import ../rules/helpers { two_walls }
+import ../rules/examples
+import ../rules/helpers { keeping, two_walls }
 import ../rules/room
 import ../rules/scale { mm }
 
@@ -66,4 +67,29 @@ test "a corner is measured from the strip's own edge, before the seam has trimme
   expect column_of(tab, 4).last() == "190 cm along A, once trimmed"
   expect column_of(tab, 5).last()
     == "Hang to the left of strip 7. It turns an inside corner 30 cm from its left edge, before trimming. Trim 20 cm off its left side at the finishing seam."
+}
+
+fn second_card(part: Str) -> Text { css(".hanging tbody tr:nth-child(2) {part}") }
+
+test "on a phone, an instruction has the full width of its card" {
+  tab = open_with(keeping(examples.sitting_room(), [1, 5]))
+  tab.resize(390, 800)
+  expect column_of(tab, 5)[1]
+    == "Hang to the right of strip 1. Trim 25.5 cm off its right side at the corner."
+  how = tab.bounding_box(second_card("td:last-child"))
+  expect how.width == tab.bounding_box(second_card("")).width
+
+  // A length takes one line below its label, and a line is 20 pixels high.
+  expect how.height <= tab.bounding_box(second_card("td:nth-child(3)")).height + 2.0 * 20.0
+  expect not tab.overflows_horizontally(css("html"))
+}
+
+// The cards are laid out another way once any of them has a badge.
+test "so does one with a sliver, which has no label beside it" {
+  tab = open_with(two_walls(30))
+  tab.resize(each(320, 390, 768), 800)
+  card = tab.bounding_box(second_card(""))
+  expect tab.bounding_box(second_card("td:last-child")).width == card.width
+  expect tab.bounding_box(second_card(".badge")).x <= card.x
+  expect not tab.overflows_horizontally(css("html"))
 }
