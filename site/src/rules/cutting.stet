@@ -53,6 +53,20 @@ pub spec fn never_overlap(cuts: [Cut]) -> Bool {
   }
 }
 
+// A roll is only begun for a strip that wouldn't fit on the open one after its skip.
+pub spec fn fills_each_roll(paper: Paper, cuts: [Cut]) -> Bool {
+  every i in 1..cuts.size {
+    cuts[i].roll == cuts[i - 1].roll or not fits_after(paper, cuts[i - 1], cuts[i].strip)
+  }
+}
+
+spec fn fits_after(paper: Paper, before: Cut, strip: Strip) -> Bool {
+  end = before.from + before.strip.length
+  if paper.matching == :free { return end + strip.length <= paper.length }
+  skip = (before.from + before.strip.to_motif - end - strip.to_motif).floor_mod(paper.repeat)
+  paper.repeat + end + skip + strip.length <= paper.length
+}
+
 spec fn is_cutting_list(paper: Paper, strips: [Strip], cuts: [Cut]) -> Bool {
   can_be_cut(paper, cuts)
     and never_overlap(cuts)
@@ -168,6 +182,7 @@ pub fn cut_in_order(paper: Paper, strips: [Strip]) -> List<Cut> {
   claim can_be_cut(paper, result) and never_overlap(result)
   claim uses_rolls(result, rolls_used(result))
   claim result.map(cut => cut.strip) == strips
+  claim fills_each_roll(paper, result)
 
   var cuts = List<Cut>()
   for strip in strips { cuts.push(next_cut(paper, cuts.last(), strip)) }

@@ -75,6 +75,19 @@ pub type Plan {
   claim if @cuts is not none and not @may_take_fewer {
     cutting.need_rolls(@job.paper, @strips, @rolls_to_buy)
   }
+  // In hanging order, the strips are cut by their numbers, each from the open roll if it fits
+  // there.
+  claim if @job.is_cut_in_hanging_order and @cuts is some(cuts) {
+    cuts.map(cut => cut.strip) == @strips and cutting.fills_each_roll(@job.paper, cuts)
+  }
+  // So as she hangs them, she never goes back to an earlier roll.
+  claim if @job.is_cut_in_hanging_order and @cuts is some(cuts) {
+    every one in cuts {
+      every other in cuts {
+        if one.strip.number < other.strip.number { one.roll <= other.roll }
+      }
+    }
+  }
   // Nobody is told to cut the same paper twice.
   claim if @cuts is some(cuts) { cutting.never_overlap(cuts) }
   // No roll runs out early, however far into it the first strip's place in the pattern comes.
@@ -269,6 +282,13 @@ pub fn Plan.new(job: Job) -> Plan {
   rolls_to_buy = cutting.rolls_used(cuts)
   may_take_fewer = not is_fewest or rolls_to_buy > cutting.rolls_used(best)
   Plan { job, runs, columns, strips: all_strips, cuts, rolls_to_buy, may_take_fewer }
+}
+
+// Ticking the box changes no strip: not its number, its length, or its place on the wall or in the
+// pattern.
+pub proof fn order_changes_no_strip(job: Job) {
+  claim Plan(Job { ..job, is_cut_in_hanging_order: true }).strips
+    == Plan(Job { ..job, is_cut_in_hanging_order: false }).strips
 }
 
 pub fn columns_for(job: Job, run: Size) -> List<Column> {
