@@ -43,8 +43,8 @@ It's written in Stet, whose pages are experimental. It has only been tried in Ch
 - Slivers are only found on papered walls. A run's end isn't a join, even if no trimming is needed.
 - While a wall is left out, "Round the room" is "Width to paper", which adds up the papered walls,
   and the printout gives each run's walls and where its motif is.
-- Jobs that were saved before walls could be left out open with every wall papered. An older copy of
-  the page can't read a job that this one saves.
+- Jobs that were saved before walls could be left out open with every wall papered. A copy of the
+  page from before then can't read a job that this one saves.
 
 ### Each run's Start
 
@@ -97,7 +97,8 @@ To work with one roll open at a time, tick **Cut in hanging order**, above the c
 - **It can take more rolls.** The page says "Fewer rolls may be possible." if the unticked list
   takes fewer, or if the job is too large to settle. Untick the box to compare.
 - The choice is part of the job, so Undo, a reload, Save and Open keep it, and an example that's
-  been ticked is no longer untouched. New jobs, and those that were saved before, open unticked.
+  been ticked is no longer untouched. New jobs, and those that were saved before, open unticked. A
+  copy of the page that has no such box drops the choice.
 - On a phone, each instruction in the hanging order has the full width of its card.
 
 ## The fewest rolls
@@ -145,9 +146,13 @@ which calls none of the planner's functions.
   listed under its own roll, no roll is listed empty, and what's said to be left on one isn't needed
   for a strip ([cutting_order.stet](site/src/rules/cutting_order.stet)).
 - **Unless the page says that fewer may be possible, no way of cutting your strips by these rules
-  takes fewer rolls.** The list is the quick one, or else takes fewer than that. That the search's
-  order takes as few as it worked out is checked on every call, and otherwise the job would be left
-  unsettled.
+  takes fewer rolls.** That holds in hanging order too. Otherwise the list is the quick one, or else
+  takes fewer than that. That the search's order takes as few as it worked out is checked on every
+  call, and otherwise the job would be left unsettled.
+- **In hanging order, the strips are cut by their numbers, and you never go back to an earlier
+  roll.** A roll is only begun for a strip that wouldn't fit on the open one after its skip.
+- **Ticking "Cut in hanging order" changes no strip.** Each keeps its number, its length, its place
+  on the wall and its place in the pattern (`order_changes_no_strip`).
 - **No papered wall is left bare.** Each point of it is under a strip, or in an opening that you
   measured and that fits its wall.
 - **No wall is papered twice,** once the strips are trimmed, and **a wall that you leave out gets no
@@ -175,7 +180,8 @@ checked at run time, when it's typed or a saved job is read.
 - **That no strip is wasted over an opening** that takes up its whole width.
 - **That ordinary rooms are settled,** with no word that fewer may be possible. A test has 1,000 of
   them, each with a chimney breast, a door and a window, and counts their fewest rolls by a search
-  of its own. Others move the motif and the seam about.
+  of its own. Others move the motif and the seam about. In hanging order, 100 of them have to say
+  that fewer may be possible just when they are.
 - **That typed lengths are exact,** and that jobs that were saved in millimeters keep them.
 - The suggestions, centering a join, the openings' names, writing lengths, and all else that the page
   draws, saves and does.
