@@ -122,33 +122,34 @@ To work with one roll open at a time, tick **Cut in hanging order**, above the c
 
 ### Proved
 
-These hold for every job that the page accepts, and making its plan never panics or loops forever.
-They're the claims on `Plan`, in [plan.stet](site/src/rules/plan.stet). Places on the walls are
-defined from the measurements as you entered them, in [measured.stet](site/src/rules/measured.stet),
-which calls none of the planner's functions.
+These hold for every job that the page accepts, and making its plan never crashes or loops forever.
+They're the claims in [plan.stet](site/src/rules/plan.stet). Places on the walls are defined from
+the job's measurements, in [measured.stet](site/src/rules/measured.stet), which calls none of the
+planner's functions.
 
 - **Neighboring strips match in pattern everywhere except at the finishing seam that you chose.**
-  If any wall is left out, there's no such exception. They meet at the roll's edges, and each is cut
-  so that its motifs are level with its neighbor's, or half a repeat off in a half drop, to the
-  nearest tick.
+  If any wall is left out, there's no seam, and they all match. They meet at the roll's edges, and
+  each is cut so that its motifs are level with its neighbor's, or half a repeat off in a half drop.
+  A free match has no motifs to line up.
 - **Each run's main motif is centered where its Start is, and all are at one height.** A whole room
   is one run. Every strip carries on its run's pattern, even past an opening that reaches the
-  ceiling. A free match has no height to keep to. If you lower the ceiling past the motif, or
-  shorten its wall, it's at the ceiling or at the wall's end.
+  ceiling. If you lower the ceiling past the motif, the motif comes down with it. If you shorten its
+  wall past it, it's at the wall's end.
 - **Every strip comes whole from one roll, with its trimming allowance at both ends.** None has to
   be wider than the roll. Each is in the cutting list once, at a place on the roll where the pattern
   is right for it, and no two share any paper. They fit wherever in the pattern a roll begins.
-  There's a list unless some strip is longer than a roll, less one repeat if the paper has a pattern
-  to match.
+- **The rolls are only called too short if some strip won't fit on one,** after a repeat is set
+  aside. A free match sets none aside.
 - **No drop is pieced together.** Each end of a strip is at the ceiling, at the baseboard, or at an
   opening that takes up its whole width.
 - **The number of rolls to buy is exactly the number that the cutting list uses.** Each cut is
   listed under its own roll, no roll is listed empty, and what's said to be left on one isn't needed
   for a strip ([cutting_order.stet](site/src/rules/cutting_order.stet)).
 - **Unless the page says that fewer may be possible, no way of cutting your strips by these rules
-  takes fewer rolls.** That holds in hanging order too. Otherwise the list is the quick one, or else
-  takes fewer than that. That the search's order takes as few as it worked out is checked on every
-  call, and otherwise the job would be left unsettled.
+  takes fewer rolls,** in hanging order or not. That the search's list takes as few as it expected
+  is checked on every call. If it didn't, the page would say that fewer may be possible.
+- **With "Cut in hanging order" unticked, the list never takes more rolls than either quick order.**
+  Ticked, it can take more.
 - **In hanging order, the strips are cut by their numbers, and you never go back to an earlier
   roll.** A roll is only begun for a strip that wouldn't fit on the open one after its skip.
 - **Ticking "Cut in hanging order" changes no strip.** Each keeps its number, its length, its place
@@ -160,10 +161,15 @@ which calls none of the planner's functions.
 
 ### Where the proofs stop
 
-They begin with the job and end with the plan's numbers, in ticks. Turning what you type or drag
-into the job is only tested, and so is turning the plan into words and pictures. A length that's
-shown has been rounded, by up to 0.5 mm, or 0.8 mm in inches. The limits on each measurement are
-checked at run time, when it's typed or a saved job is read.
+They begin with the job's lengths as they're kept, and end with the plan's numbers. Turning what you
+type or drag into the job is only tested, and so is turning the plan into words and pictures. The
+limits on each measurement are checked when it's typed or a saved job is read.
+
+- **A length that isn't whole millimeters or sixteenths may be rounded first,** and the proofs are
+  about the rounded one. That can cost rolls, with no warning. With a repeat of 20.1 in, a strip of
+  just five repeats comes out a hair too long, so a whole repeat is skipped after it.
+- A length that's shown has been rounded up or down, by as much as 0.5 mm, or 1/32 in. So the roll
+  that the page asks for, when yours is too short, may itself be a little too short.
 
 ### Only tested
 
