@@ -1,6 +1,6 @@
 // What the page tests share.
 import json
-import test_tabs { BrowserTab, css, open_blank_tab, open_tab }
+import test_tabs { BrowserTab, css, open_blank_tab, open_tab, wait }
 import ./rules/helpers
 import ./rules/job { Job }
 
@@ -30,6 +30,14 @@ pub fn enter(tab: BrowserTab, field: Str, text: Str) {
   tab.press("enter")
 }
 
+// Clicks with a pointer that stays where it was pressed, whatever moves under it.
+pub fn press_on(tab: BrowserTab, target: Str) {
+  tab.hover(target)
+  tab.pointer_down()
+  wait(100ms)
+  tab.pointer_up()
+}
+
 // Ticks or unticks "Paper this wall" for each of these, in turn.
 pub fn toggle_walls(tab: BrowserTab, names: [Str]) {
   for name in names {
@@ -45,3 +53,4 @@ pub fn open_text(tab: BrowserTab, text: Str) {
 }
 
 pub fn rolls_to_buy(tab: BrowserTab) -> Text { tab.texts(css(".to-buy strong")).join("") }
+pub fn wall_widths(tab: BrowserTab) -> List<Text> { tab.texts(css(".wall-label small")) }

@@ -1,0 +1,72 @@
+// Leaving a field without Enter, by a pointer that stays where it was pressed.
+import test_tabs { BrowserTab, css, open_tab, role }
+import ./pages { enter, open_bare_room, press_on, rolls_to_buy, start_of, wall_widths }
+
+with test_tabs
+
+test "the click that leaves one wall's width chooses the next wall" {
+  set_time_limit(120s)
+  (width, height, is_touch) = each((1400, 900, false), (1366, 700, false), (1024, 768, true))
+  tab = open_bare_room()
+  tab.resize(width, height)
+  tab.type("Wall's width", "520")
+  if is_touch { tab.tap("Choose Wall 2") } else { press_on(tab, "Choose Wall 2") }
+  enter(tab, "Wall's width", "350")
+  expect wall_widths(tab) == ["520 cm", "350 cm", "400 cm", "300 cm"]
+  expect tab.count(css(".roll li")) == 30 and rolls_to_buy(tab) == "10"
+}
+
+fn type_in_bare_room(field: Str, text: Str) -> BrowserTab {
+  tab = open_bare_room()
+  tab.resize(1400, 900)
+  tab.type(field, text)
+  tab
+}
+
+test "the click that leaves a width adds a door, in the middle of that width" {
+  tab = type_in_bare_room("Wall's width", "520")
+  press_on(tab, "Add a door")
+  expect tab.count(css(".opening.door")) == 1 and tab.value("From the left") == "217"
+}
+
+test "the click that leaves a width adds the next wall" {
+  tab = type_in_bare_room("Wall's width", "520")
+  press_on(tab, "Add the next wall")
+  expect wall_widths(tab) == ["520 cm", "200 cm", "300 cm", "400 cm", "300 cm"]
+}
+
+test "the click that leaves the height opens the Paper tab" {
+  tab = type_in_bare_room("Height to paper", "280")
+  press_on(tab, "Paper")
+  expect tab.is_visible("Roll width") and rolls_to_buy(tab) == "10"
+}
+
+test "a click that brings up a warning still chooses its wall" {
+  tab = open_tab("/")
+  tab.resize(1400, 900)
+  tab.click("Measure Window wall")
+  tab.type("Wall's width", "100")
+  press_on(tab, "Choose Sofa wall")
+  expect tab.attribute("Choose Sofa wall", "aria-pressed") == "true"
+  expect tab.texts(role(:alert))
+    == ["A window on Window wall runs past the corner, so it's left out of the plan."]
+}
+
+test "the drag that leaves a field keeps its length, and moves the flag" {
+  tab = open_tab("/")
+  tab.type("Up the wall", "150")
+  if each(true, false) {
+    tab.hover("Starting strip")
+    tab.pointer_down()
+    tab.point_at("Starting strip", 90.0, 10.0)
+    tab.pointer_up()
+  } else {
+    tab.finger_down("Starting strip", 30.0, 10.0)
+    tab.finger_move("Starting strip", 90.0, 10.0)
+    tab.finger_up()
+  }
+
+  expect start_of(tab) != "34 cm along Chimney breast"
+  tab.click("Undo")
+  expect start_of(tab) == "34 cm along Chimney breast" and tab.value("Up the wall") == "150"
+}
