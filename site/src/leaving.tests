@@ -1,6 +1,9 @@
 // Leaving a field without Enter, by a pointer that stays where it was pressed.
-import test_tabs { BrowserTab, css, open_tab, role }
+import json
+import random
+import test_tabs { BrowserTab, css, open_tab, role, wait }
 import ./pages { enter, open_bare_room, press_on, rolls_to_buy, start_of, wall_widths }
+import ./rules/examples
 
 with test_tabs
 
@@ -69,4 +72,77 @@ test "the drag that leaves a field keeps its length, and moves the flag" {
   expect start_of(tab) != "34 cm along Chimney breast"
   tab.click("Undo")
   expect start_of(tab) == "34 cm along Chimney breast" and tab.value("Up the wall") == "150"
+}
+
+// The fields and the controls that one of the tabs shows, in the example room.
+data Form { opener: Text, fields: List<Text>, controls: List<Text> }
+
+const forms: List<Form> = [
+  Form {
+    opener: "Measure Door wall",
+    fields: ["Height to paper", "Wall's width", "From the left", "Height", "Wall's name"],
+    controls: [
+      "Choose Left alcove", "Measure Sofa wall", "Add the next wall", "Remove this wall",
+      "Paper this wall", "Paper only this wall", "Add a window", "Remove the door", "Paper",
+    ],
+  },
+  Form {
+    opener: "Paper",
+    fields: ["Roll width", "Trimming allowance", "Pattern repeat"],
+    controls: ["European wide", "Fan", "Room", "Cut in hanging order"],
+  },
+  Form {
+    opener: "Motif & seam",
+    fields: ["Along its wall", "Up the wall", "Too narrow under"],
+    controls: ["Center on the fireplace", "Over the door", "Paper", "Cut in hanging order"],
+  },
+]
+
+// What a click can change: the job, and which tab and wall are chosen.
+fn outcome(tab: BrowserTab) -> (Text?, List<Text>) {
+  (tab.stored(:local, "job"), tab.texts(css("[aria-selected=true], [aria-pressed=true]")))
+}
+
+// Some of these lengths are refused, and some bring up a warning.
+test "leaving any field for any control does just what Enter and then a click do" {
+  set_time_limit(120s)
+  (form, is_touch) = (each(forms), each(false, true))
+  var rng = random.new(if is_touch { 1 } else { 2 })
+  tab = open_tab("/")
+  for control in form.controls {
+    (field, text) = (form.fields[rng.below(form.fields.size)], "{20 + rng.below(280)}")
+    (width, height) = [(1400, 900), (1024, 768), (390, 800)][rng.below(3)]
+    tab.resize(width, height)
+    var outcomes = List<(Text?, List<Text>)>()
+    for is_entered in [true, false] {
+      tab.store(:local, "job", json.encode(examples.sitting_room()))
+      tab.reload()
+      tab.click(form.opener)
+      tab.type(field, text)
+      if is_entered { tab.press("enter") }
+      if is_touch { tab.tap(control) } else { press_on(tab, control) }
+      outcomes.push(outcome(tab))
+    }
+
+    expect (field, text, control, outcomes[1]) == (field, text, control, outcomes[0])
+  }
+}
+
+test "whatever she's typed in whichever field, no control moves while she's pressing" {
+  set_time_limit(120s)
+  form = each(forms)
+  tab = open_tab("/")
+  tab.click(form.opener)
+  for field in form.fields {
+    for text in ["a long name for a little wall", "25", "130"] {
+      tab.type(field, text)
+      tab.hover(css(".to-buy"))
+      before = tab.bounding_boxes(css("button, input, select"))
+      tab.pointer_down()
+      wait(200ms)
+      expect (field, text, tab.bounding_boxes(css("button, input, select")))
+        == (field, text, before)
+      tab.pointer_up()
+    }
+  }
 }
