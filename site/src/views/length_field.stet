@@ -1,17 +1,18 @@
 // A field for a measurement, which is taken when it's entered or left.
 import page
-import ../rules/room { Limits }
+import ../rules/measure { Measure }
 import ../state
 
-// `on.change` only hears lengths that are within the limits.
-pub view LengthField(label: Str, length: Int, limits: Limits, hint: Str = "", on.change: Int) {
+pub view LengthField(measure: Measure, hint: Str = "") {
   var refused: Text? = none
   var shown_refusal: Text? = none
   var draft: Text? = none
   live units = state.saved_job.units
+  live length = measure.length_in(state.current_job)
+  live limits = measure.limits(state.current_job)
 
   task start_afresh {
-    restart on length
+    restart on @length
     (@refused, @draft) = (none, none)
   }
 
@@ -25,9 +26,9 @@ pub view LengthField(label: Str, length: Int, limits: Limits, hint: Str = "", on
 
   fn enter(text: Str) {
     @draft = none
-    if @units.read_within(text, limits) is some(entered) {
+    if @units.read_within(text, @limits) is some(entered) {
       @refused = none
-      on.change(entered)
+      state.change(it => measure.set(edit it, entered))
     } else {
       @refused = text.trim()
     }
@@ -39,13 +40,13 @@ pub view LengthField(label: Str, length: Int, limits: Limits, hint: Str = "", on
   }
 
   <label>
-    {label}
+    {measure.label()}
     <span class="input">
       <input
-        aria-label={label}
+        aria-label={measure.label()}
         inputmode={if @units == :metric { "decimal" } else { "text" }}
         autocomplete="off"
-        value={@draft else @units.number(length)}
+        value={@draft else @units.number(@length)}
         on.input={@draft = value}
         on.change={enter(value)}
         on.keyup.enter={finish_typing()}
@@ -56,7 +57,7 @@ pub view LengthField(label: Str, length: Int, limits: Limits, hint: Str = "", on
     if @shown_refusal is some(text) {
       <small class="danger" role="alert">
         if not text.is_empty() { "“{text}” won't do. " }
-        "Enter {@units.number(limits.least)} to {@units.show(limits.most)}."
+        "Enter {@units.number(@limits.least)} to {@units.show(@limits.most)}."
       </small>
     } else if not hint.is_empty() {
       <small>{hint}</small>

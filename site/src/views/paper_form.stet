@@ -52,26 +52,10 @@ view RollForm(job: Job) {
       }
     </div>
     <div class="fields">
-      <LengthField
-        label="Roll width"
-        length={job.paper.width}
-        limits={paper.roll_widths}
-        on.change={state.change(it => it.paper.width = value)}
-      />
-      <LengthField
-        label="Roll length"
-        length={job.paper.length}
-        limits={paper.roll_lengths}
-        on.change={state.change(it => it.paper.length = value)}
-      />
+      <LengthField measure={:roll_width}/>
+      <LengthField measure={:roll_length}/>
     </div>
-    <LengthField
-      label="Trimming allowance"
-      length={job.paper.trim}
-      limits={paper.trims}
-      hint="It's added at each end of every strip."
-      on.change={state.change(it => it.paper.trim = value)}
-    />
+    <LengthField measure={:trim} hint="It's added at each end of every strip."/>
   </section>
 }
 
@@ -93,11 +77,8 @@ view PatternForm(job: Job) {
     </label>
     if job.paper.matching != :free {
       <LengthField
-        label="Pattern repeat"
-        length={job.paper.repeat}
-        limits={paper.repeats}
+        measure={:repeat}
         hint="From one motif to the next, straight down the roll. If the label has two numbers, such as 64/32, it's the larger."
-        on.change={state.change(it => it.paper.repeat = value)}
       />
     }
     <label>

@@ -1,10 +1,9 @@
 // The three choices that make a room look right: the motif, the finishing seam and the slivers.
 import ../rules/advice
-import ../rules/job { Job, sliver_widths }
+import ../rules/job { Job }
 import ../rules/layout { Column }
 import ../rules/moves
 import ../rules/plan { Plan }
-import ../rules/room { Limits }
 import ../rules/scale { in_mm }
 import ../rules/slivers { Sliver }
 import ../state
@@ -69,15 +68,15 @@ view MotifPanel(job: Job) {
       <div class="run">
         <h3>"Every run"</h3>
         <p>"Drag a yellow strip to slide its run, or any ring to raise them all."</p>
-        <div class="fields"><HeightField job={job}/></div>
+        <div class="fields"><LengthField measure={:motif_height}/></div>
       </div>
     }
   </section>
 }
 
 view RunMotif(job: Job, run: Size) {
-  start = job.starts.get(run) else return
-  wall_width = job.room.walls[start.spot.wall].width
+  if run >= job.starts.size { return }
+
   is_only = job.starts.size == 1
 
   <p id={if is_only { "motif-status" } else { none }} class="motif-status">
@@ -99,13 +98,8 @@ view RunMotif(job: Job, run: Size) {
     }
   </div>
   <div class="fields">
-    <LengthField
-      label="Along its wall"
-      length={min(start.spot.along, wall_width)}
-      limits={Limits { least: 0, most: wall_width }}
-      on.change={state.change(it => it.starts[run].spot.along = value)}
-    />
-    if is_only { <HeightField job={job}/> }
+    <LengthField measure={:motif_along(run)}/>
+    if is_only { <LengthField measure={:motif_height}/> }
   </div>
 }
 
@@ -117,15 +111,6 @@ view MotifChoice(job: Job, run: Size, position: Int, children: view()) {
   >
     children()
   </button>
-}
-
-view HeightField(job: Job) {
-  <LengthField
-    label="Up the wall"
-    length={job.motif_level()}
-    limits={Limits { least: 0, most: job.room.height }}
-    on.change={state.change(it => it.motif_height = value)}
-  />
 }
 
 pub const no_seam = "There's no finishing seam, since the paper doesn't meet itself."
@@ -249,12 +234,7 @@ view SliverPanel(job: Job) {
     }
 
     <div class="fields">
-      <LengthField
-        label="Too narrow under"
-        length={job.sliver_width}
-        limits={sliver_widths}
-        on.change={state.change(it => it.sliver_width = value)}
-      />
+      <LengthField measure={:sliver_width}/>
     </div>
   </section>
 }

@@ -1,6 +1,7 @@
 // The room's measurements: its height, its walls, and the openings in the wall that's chosen.
 import icons { Icon }
 import ../rules/job { Job }
+import ../rules/measure { Dimension }
 import ../rules/room { Opening, OpeningKind }
 import ../rules/units { Units }
 import ../state
@@ -33,11 +34,8 @@ view WholeRoom(job: Job) {
       </select>
     </label>
     <LengthField
-      label="Height to paper"
-      length={job.room.height}
-      limits={room.room_heights}
+      measure={:room_height}
       hint="From the top of the baseboard to the ceiling, where that's greatest. Every other height is from the baseboard too."
-      on.change={state.change(it => it.room.height = value)}
     />
   </section>
 }
@@ -111,12 +109,7 @@ view WallForm(job: Job, index: Size) {
           on.change={state.change(it => it.room.walls[index].name = value.trim())}
         />
       </label>
-      <LengthField
-        label="Wall's width"
-        length={wall.width}
-        limits={room.wall_widths}
-        on.change={state.change(it => it.room.walls[index].width = value)}
-      />
+      <LengthField measure={:wall_width(index)}/>
     </div>
     <label>
       "The corner at its right"
@@ -149,10 +142,6 @@ view WallForm(job: Job, index: Size) {
 }
 
 view OpeningForm(wall: Size, at: Size, opening: Opening) {
-  fn replace_with(changed: Opening) {
-    state.change(it => it.room.walls[wall].openings[at] = changed)
-  }
-
   <div class="opening-form" role="group" aria-label="Opening {at + 1}">
     <header>
       <h3>{opening.kind.name}</h3>
@@ -165,30 +154,9 @@ view OpeningForm(wall: Size, at: Size, opening: Opening) {
       </button>
     </header>
     <div class="fields">
-      <LengthField
-        label="From the left"
-        length={opening.left}
-        limits={room.offsets}
-        on.change={replace_with(Opening { ..opening, left: value })}
-      />
-      <LengthField
-        label="Width"
-        length={opening.width}
-        limits={room.wall_widths}
-        on.change={replace_with(Opening { ..opening, width: value })}
-      />
-      <LengthField
-        label="From the bottom"
-        length={opening.bottom}
-        limits={room.offsets}
-        on.change={replace_with(Opening { ..opening, bottom: value })}
-      />
-      <LengthField
-        label="Height"
-        length={opening.height}
-        limits={room.wall_widths}
-        on.change={replace_with(Opening { ..opening, height: value })}
-      />
+      for dimension in Dimension.all {
+        <LengthField measure={:opening(wall, at, dimension)}/>
+      }
     </div>
   </div>
 }
