@@ -1,5 +1,6 @@
 // The things on the unrolled room that can be dragged, or moved by the arrow keys.
 import icons { Icon }
+import ../entry
 import ../rules/moves { Handle }
 import ../rules/plan { Plan }
 import ../rules/room { Room, Spot }
@@ -27,7 +28,7 @@ pub view StartingStrip(plan: Plan, run: Size) {
         class="starting-strip"
         style.left="{across(room, left)}%"
         style.width="{across(room, width)}%"
-        on.pointerdown={state.grab(run, :strip, event)}
+        on.pointerdown={grab(run, :strip, event)}
       ></div>
     }
   </div>
@@ -37,7 +38,7 @@ pub view StartingStrip(plan: Plan, run: Size) {
     title="Drag the main motif"
     style.left="{across(room, in_picture(room, spot))}%"
     style.bottom="{upward(room, job.motif_level())}%"
-    on.pointerdown={state.grab(run, :motif, event)}
+    on.pointerdown={grab(run, :motif, event)}
   ></div>
 }
 
@@ -49,7 +50,7 @@ pub view Seam(plan: Plan) {
   <div
     class="seam"
     style.left="{across(room, position)}%"
-    on.pointerdown={state.grab(0, :seam, event)}
+    on.pointerdown={grab(0, :seam, event)}
   ></div>
   <Flag run={0} handle={:seam} label="Finishing seam" plan={plan} spot={room.spot_at(position)}>
     "Finish"
@@ -75,12 +76,18 @@ view Flag(run: Size, handle: Handle, label: Str, plan: Plan, spot: Spot, childre
     aria-valuenow={in_mm(position)}
     aria-valuetext={plan.job.describe(spot)}
     style.left="{across(plan.job.room, position)}%"
-    on.pointerdown={state.grab(run, handle, event)}
+    on.pointerdown={grab(run, handle, event)}
     on.keydown={nudge(run, handle, event)}
   >
     <Icon name={icons.move_horizontal}/>
     children()
   </div>
+}
+
+// A drag starts from the job with her typing in it. A finger's drag never leaves the field.
+fn grab(run: Size, handle: Handle, event: PointerEvent) {
+  entry.enter()
+  state.grab(run, handle, event)
 }
 
 fn nudge(run: Size, handle: Handle, event: KeyEvent) {

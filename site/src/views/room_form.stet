@@ -5,7 +5,7 @@ import ../rules/measure { Dimension }
 import ../rules/room { Opening, OpeningKind }
 import ../rules/units { Units }
 import ../state
-import ./length_field { LengthField }
+import ./length_field { LengthField, TextBox }
 import ./workbench
 
 pub view RoomForm(job: Job, wall: Size) {
@@ -21,11 +21,7 @@ view WholeRoom(job: Job) {
     <h2>"The room"</h2>
     <label>
       "Name of the job"
-      <input
-        maxlength="60"
-        value={job.name}
-        on.change={state.change(it => it.name = value.trim())}
-      />
+      <TextBox field={:job_name} kept={job.name} maxlength="60"/>
     </label>
     <label>
       "Measure in"
@@ -102,11 +98,11 @@ view WallForm(job: Job, index: Size) {
     <div class="fields">
       <label>
         "Wall's name"
-        <input
+        <TextBox
+          field={:wall_name(index)}
+          kept={wall.name}
           maxlength="30"
           placeholder="Wall {index + 1}"
-          value={wall.name}
-          on.change={state.change(it => it.room.walls[index].name = value.trim())}
         />
       </label>
       <LengthField measure={:wall_width(index)}/>
