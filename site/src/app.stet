@@ -9,9 +9,11 @@ import ./views/hanging_order { HangingOrder }
 import ./views/print_heading { PrintHeading }
 import ./views/stage { Stage }
 import ./views/summary { Summary }
-import ./views/toolbar { Toolbar }
+import ./views/toolbar { BrowserPrinter, Printer, Toolbar }
 import ./views/wallpaper { Wallpaper }
 import ./views/workbench { Workbench }
+
+with Printer = BrowserPrinter {}
 
 type Shortcut = undo | redo | cancel_drag
 

@@ -4,6 +4,17 @@ import ../state
 import ./job_menu { JobMenu }
 import ./wallpaper { Motif }
 
+// A test can't see the browser's own dialog, so it provides this instead.
+pub port Printer {
+  print()
+}
+
+pub data BrowserPrinter {}
+
+pub BrowserPrinter is Printer {
+  fn print(self) { Window.print() }
+}
+
 pub view Toolbar() {
   <header class="toolbar">
     <svg class="logo" viewBox="-60 -60 120 120" aria-hidden="true">
@@ -33,7 +44,7 @@ pub view Toolbar() {
         <Icon name={icons.redo_2}/>
       </button>
       <JobMenu/>
-      <button class="primary" disabled={state.current_plan.cuts is none} on.click={Window.print()}>
+      <button class="primary" disabled={state.current_plan.cuts is none} on.click={Printer.print()}>
         <Icon name={icons.printer}/>"Print"
       </button>
     </div>

@@ -1,0 +1,72 @@
+// A length that's refused as its field is left.
+import test_tabs { BrowserTab, css, wait }
+import ./pages { enter, open_bare_room, press_on, rolls_to_buy }
+import ./views/toolbar { Printer }
+
+with test_tabs, Printer = QuietPrinter {}
+
+type QuietPrinter {}
+
+QuietPrinter is Printer {
+  fn print(self) {}
+}
+
+// The refusals that are wholly within a window of this size.
+fn in_view(tab: BrowserTab, width: Int, height: Int) -> List<Text> {
+  refusals = css("label [role=alert], .toast[data-kind=warning]")
+  wait(500ms)
+  texts = tab.texts(refusals)
+  if texts.is_empty() { return [] }
+  boxes = tab.bounding_boxes(refusals)
+  List.filled_by(texts.size, i => (texts[i], boxes[i])).filter_map(((text, box)) => {
+    is_across = 0.0 <= box.x and box.x + box.width <= F64(width)
+    if is_across and 0.0 <= box.y and box.y + box.height <= F64(height) { text } else { none }
+  })
+}
+
+fn is_told(shown: [Text], words: [Str]) -> Bool {
+  shown.any(text => words.all(word => text.contains(word)))
+}
+
+test "a height that's refused as she leaves by a tab is named, until she enters a good one" {
+  set_time_limit(120s)
+  width = each(1400, 390)
+  tab = open_bare_room()
+  tab.resize(width, 800)
+  tab.type("Height to paper", "3.1")
+  press_on(tab, "Paper")
+  words = ["Height to paper", "“3.1”", "240 cm"]
+  expect tab.is_visible("Roll width") and is_told(in_view(tab, width, 800), words)
+  wait(1m)
+  expect is_told(in_view(tab, width, 800), words)
+  tab.click("Motif & seam")
+  expect is_told(in_view(tab, width, 800), words)
+  tab.click("Room")
+  expect is_told(in_view(tab, width, 800), words)
+  enter(tab, "Height to paper", "310")
+  expect not tab.screen().contains("won't do") and rolls_to_buy(tab) == "14"
+}
+
+test "the click that brings up a refusal doesn't print, and the next one does" {
+  width = each(1400, 390)
+  tab = open_bare_room()
+  tab.resize(width, 800)
+  tab.type("Height to paper", "3.1")
+  press_on(tab, "Print")
+  expect is_told(in_view(tab, width, 800), ["“3.1”"]) and Printer.print.calls.is_empty()
+  press_on(tab, "Print")
+  expect Printer.print.calls.size == 1
+}
+
+test "a refused width names its own wall once another is chosen, and is dismissed by keyboard" {
+  tab = open_bare_room()
+  tab.type("Measure in", "Inches")
+  tab.type("Wall's width", `17'-6"`)
+  press_on(tab, "Choose Wall 2")
+  expect tab.value("Wall's width") == "118 1/8" and tab.count(css("label [role=alert]")) == 0
+  expect is_told(in_view(tab, 1280, 800), ["Wall 1's width", `“17'-6"”`, "157 1/2 in"])
+  tab.press("F8")
+  tab.press("enter")
+  tab.click("Choose Wall 1")
+  expect in_view(tab, 1280, 800).is_empty()
+}
