@@ -2,7 +2,7 @@
 import json
 import random
 import test_tabs { BrowserTab, css, open_tab, role, wait }
-import ./pages { enter, open_bare_room, press_on, rolls_to_buy, start_of, wall_widths }
+import ./pages { enter, forms, open_bare_room, press_on, rolls_to_buy, start_of, wall_widths }
 import ./rules/examples
 
 with test_tabs
@@ -73,30 +73,6 @@ test "the drag that leaves a field keeps its length, and moves the flag" {
   tab.click("Undo")
   expect start_of(tab) == "34 cm along Chimney breast" and tab.value("Up the wall") == "150"
 }
-
-// The fields and the controls that one of the tabs shows, in the example room.
-data Form { opener: Text, fields: List<Text>, controls: List<Text> }
-
-const forms: List<Form> = [
-  Form {
-    opener: "Measure Door wall",
-    fields: ["Height to paper", "Wall's width", "From the left", "Height", "Wall's name"],
-    controls: [
-      "Choose Left alcove", "Measure Sofa wall", "Add the next wall", "Remove this wall",
-      "Paper this wall", "Paper only this wall", "Add a window", "Remove the door", "Paper",
-    ],
-  },
-  Form {
-    opener: "Paper",
-    fields: ["Roll width", "Trimming allowance", "Pattern repeat"],
-    controls: ["European wide", "Fan", "Room", "Cut in hanging order"],
-  },
-  Form {
-    opener: "Motif & seam",
-    fields: ["Along its wall", "Up the wall", "Too narrow under"],
-    controls: ["Center on the fireplace", "Over the door", "Paper", "Cut in hanging order"],
-  },
-]
 
 // What a click can change: the job, and which tab and wall are chosen.
 fn outcome(tab: BrowserTab) -> (Text?, List<Text>) {

@@ -54,3 +54,27 @@ pub fn open_text(tab: BrowserTab, text: Str) {
 
 pub fn rolls_to_buy(tab: BrowserTab) -> Text { tab.texts(css(".to-buy strong")).join("") }
 pub fn wall_widths(tab: BrowserTab) -> List<Text> { tab.texts(css(".wall-label small")) }
+
+// The fields and the controls that one of the tabs shows, in the example room.
+pub data Form { opener: Text, fields: List<Text>, controls: List<Text> }
+
+pub const forms: List<Form> = [
+  Form {
+    opener: "Measure Door wall",
+    fields: ["Height to paper", "Wall's width", "From the left", "Height", "Wall's name"],
+    controls: [
+      "Choose Left alcove", "Measure Sofa wall", "Add the next wall", "Remove this wall",
+      "Paper this wall", "Paper only this wall", "Add a window", "Remove the door", "Paper",
+    ],
+  },
+  Form {
+    opener: "Paper",
+    fields: ["Roll width", "Trimming allowance", "Pattern repeat"],
+    controls: ["European wide", "Fan", "Room", "Cut in hanging order"],
+  },
+  Form {
+    opener: "Motif & seam",
+    fields: ["Along its wall", "Up the wall", "Too narrow under"],
+    controls: ["Center on the fireplace", "Over the door", "Paper", "Cut in hanging order"],
+  },
+]

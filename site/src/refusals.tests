@@ -1,6 +1,9 @@
 // A length that's refused as its field is left.
-import test_tabs { BrowserTab, css, wait }
-import ./pages { enter, open_bare_room, press_on, rolls_to_buy }
+import json
+import random
+import test_tabs { BrowserTab, css, open_tab, wait }
+import ./pages { enter, forms, open_bare_room, press_on, rolls_to_buy }
+import ./rules/examples
 import ./views/toolbar { Printer }
 
 with test_tabs, Printer = QuietPrinter {}
@@ -69,4 +72,38 @@ test "a refused width names its own wall once another is chosen, and is dismisse
   tab.press("enter")
   tab.click("Choose Wall 1")
   expect in_view(tab, 1280, 800).is_empty()
+}
+
+test "however she leaves a refused length, she sees that, and the length that stands" {
+  set_time_limit(120s)
+  (form, is_phone) = (each(forms), each(false, true))
+  (width, height) = if is_phone { (390, 600) } else { (1366, 700) }
+  fields = form.fields.filter(field => field != "Wall's name")
+  var rng = random.new(width)
+  tab = open_tab("/")
+  tab.resize(width, height)
+  for way in form.controls + ["Print", "the Tab key", "the wheel"] {
+    (field, text) = (fields[rng.below(fields.size)], ["oops", "99999", "-1"][rng.below(3)])
+    tab.store(:local, "job", json.encode(examples.sitting_room()))
+    tab.reload()
+    tab.click(form.opener)
+    tab.type(field, text)
+    match way {
+      "the Tab key" => tab.press("tab")
+      "the wheel" => {
+        tab.press("enter")
+        tab.scroll_by(field, 0.0, 900.0)
+      }
+      _ if is_phone => tab.tap(way)
+      else => press_on(tab, way)
+    }
+
+    // It's under a field that shows the length, or else it gives the length itself.
+    shown = in_view(tab, width, height)
+    is_seen = shown.any(it => it.starts_with("“{text}” won't do. "))
+      or is_told(shown, ["“{text}”", "which ", " cm"])
+    expect (field, way, is_seen) == (field, way, true)
+  }
+
+  expect Printer.print.calls.is_empty()
 }
