@@ -94,3 +94,51 @@ pub fn Measure.set(self, edit job: Job, length: Int) {
     :sliver_width => job.sliver_width = length
   }
 }
+
+// What it's called away from its field, such as "Wall 1's width".
+pub fn Measure.name_in(self, job: Job) -> Text {
+  match self {
+    :wall_width(wall) => "{job.room.name_of(wall)}'s width"
+    :opening(wall, at, _) => "“{@label()}” of {job.room.name_opening_at(wall, at)}"
+    :motif_along(run) => "“{@label()}” on {job.room.name_of(job.starts[run].spot.wall)}"
+    else => "“{@label()}”"
+  }
+}
+
+// The same measure once the job has changed, since walls, openings and runs are known by their
+// places in lists. It's none if what it measured has gone.
+pub fn Measure.after(self, before: Job, after: Job) -> Measure? {
+  (old_walls, new_walls) = (before.room.walls, after.room.walls)
+  match self {
+    :wall_width(wall) => :wall_width(try index_after(wall, old_walls, new_walls))
+    :opening(wall, at, dimension) => {
+      new_wall = try index_after(wall, old_walls, new_walls)
+      new_at = try index_after(at, old_walls[wall].openings, new_walls[new_wall].openings)
+      :opening(new_wall, new_at, dimension)
+    }
+    // A Start only goes to another wall by being moved, and then the room is as it was.
+    :motif_along(run) if before.room != after.room => {
+      wall = try index_after(before.starts[run].spot.wall, old_walls, new_walls)
+      :motif_along(try after.starts.find_where(start => start.spot.wall == wall))
+    }
+    else => self
+  }
+}
+
+// Undo doesn't say what it added or removed, so that's found by comparing the lists from both ends.
+pub fn index_after<T: Equal>(index: Size, before: [T], after: [T]) -> Size? {
+  require index < before.size
+  claim if result is some(found) { found < after.size }
+  claim if before.size == after.size { result == index }
+
+  if before.size == after.size { return index }
+  shorter = min(before.size, after.size)
+  var first = 0, last = 0
+  while first < shorter and before[first] == after[first] { first += 1 }
+  while first + last < shorter and before[before.size - 1 - last] == after[after.size - 1 - last] {
+    last += 1
+  }
+
+  if index < first { return index }
+  if index >= before.size - last { index + after.size - before.size } else { none }
+}

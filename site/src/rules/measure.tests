@@ -27,3 +27,36 @@ test "a length is kept in its own field, and changes no other" {
     expect other.length_in(after) - other.length_in(before) == if other == measure { mm } else { 0 }
   }
 }
+
+test "a measure stays with its own wall, opening or run as a wall is added or removed" {
+  job = keeping(examples.sitting_room(), [0, 3, 6])
+  index = each(0..job.room.walls.size)
+  for changed in [job.with_new_wall(index), job.without_wall(index)] {
+    names = all_measures(changed).map(measure => measure.name_in(changed))
+    for measure in all_measures(job) {
+      if measure.after(job, changed) is some(moved) {
+        expect moved.name_in(changed) == measure.name_in(job)
+        expect moved.length_in(changed) == measure.length_in(job)
+        expect moved.after(changed, job) == measure
+      } else {
+        expect not names.has(measure.name_in(job))
+      }
+    }
+  }
+}
+
+test "an opening's measure is named by its number, and moves up when one before it is removed" {
+  var before = examples.bare_room()
+  window = before.room.usual_opening(0, :window)
+  before.room.walls[0].openings = [0, 2000, 3000].map(left => Opening { ..window, left: left * mm })
+  widths = [0, 1, 2].map(at => Measure.opening(0, at, :width))
+  expect widths.map(measure => measure.name_in(before)) == [
+    "“Width” of window 1 on Wall 1",
+    "“Width” of window 2 on Wall 1",
+    "“Width” of a window that doesn't fit on Wall 1",
+  ]
+
+  var after = copy before
+  _ = after.room.walls[0].openings.remove(1)
+  expect widths.map(measure => measure.after(before, after)) == [widths[0], none, widths[1]]
+}

@@ -170,6 +170,15 @@ pub fn Room.name_opening(self, wall: Size, kind: OpeningKind, number: Int?) -> T
   "{which} on {@name_of(wall)}"
 }
 
+pub fn Room.name_opening_at(self, wall: Size, at: Size) -> Text {
+  (own, kind) = (@walls[wall], @walls[wall].openings[at].kind)
+  if @has_space_for(own, own.openings[at]) {
+    @name_opening(wall, kind, @number_of(own, at))
+  } else {
+    "a {kind.name} that doesn't fit on {@name_of(wall)}"
+  }
+}
+
 pub fn Hole.center(self) -> Int { (@left + @right) / 2 }
 
 pub fn Spot.after_adding(self, wall: Size) -> Spot {
