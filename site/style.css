@@ -77,6 +77,10 @@ dialog.confirm h2 { margin-bottom: 1rem }
 
 [role="tablist"] { margin-block: -0.5rem 0.9rem }
 
+/* A refusal's message stays, so a field that gets the focus is scrolled clear of it. */
+:root:has(.toast[data-kind="warning"]) { scroll-padding-bottom: 9rem }
+.toast { overflow-wrap: anywhere }
+
 @page { size: landscape; margin: 12mm }
 
 @media print {

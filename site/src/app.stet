@@ -7,6 +7,7 @@ import ./state
 import ./views/cutting_list { CuttingList }
 import ./views/hanging_order { HangingOrder }
 import ./views/print_heading { PrintHeading }
+import ./views/refusals { Refusals }
 import ./views/stage { Stage }
 import ./views/summary { Summary }
 import ./views/toolbar { BrowserPrinter, Printer, Toolbar }
@@ -65,6 +66,7 @@ view Page() {
         />
       }
     </main>
+    <Refusals/>
     <toasts.ToastList/>
     <dialog.ConfirmDialog/>
   </div>

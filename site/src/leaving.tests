@@ -74,6 +74,15 @@ test "the drag that leaves a field keeps its length, and moves the flag" {
   expect start_of(tab) == "34 cm along Chimney breast" and tab.value("Up the wall") == "150"
 }
 
+test "a length that's left for the list of units is in the units that it was typed in" {
+  tab = type_in_bare_room("Wall's width", "520")
+  press_on(tab, "Measure in")
+  expect wall_widths(tab)[0] == "520 cm"
+  tab.press("escape")
+  tab.type("Measure in", "Inches")
+  expect tab.value("Wall's width") == "204 3/4"
+}
+
 // What a click can change: the job, and which tab and wall are chosen.
 fn outcome(tab: BrowserTab) -> (Text?, List<Text>) {
   (tab.stored(:local, "job"), tab.texts(css("[aria-selected=true], [aria-pressed=true]")))

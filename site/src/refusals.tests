@@ -2,7 +2,7 @@
 import json
 import random
 import test_tabs { BrowserTab, css, open_tab, wait }
-import ./pages { enter, forms, open_bare_room, press_on, rolls_to_buy }
+import ./pages { enter, forms, open_bare_room, press_on, rolls_to_buy, wall_widths }
 import ./rules/examples
 import ./views/toolbar { Printer }
 
@@ -106,4 +106,81 @@ test "however she leaves a refused length, she sees that, and the length that st
   }
 
   expect Printer.print.calls.is_empty()
+}
+
+fn messages(tab: BrowserTab) -> List<Text> {
+  in_view(tab, 1280, 800).filter(text => text.contains(" for ")).map(text => text.cut('.').0)
+}
+
+test "a message follows its wall as others come and go, and says so if it's removed" {
+  set_time_limit(120s)
+  tab = open_bare_room()
+  tab.click("Choose Wall 2")
+  tab.type("Wall's width", "3")
+  press_on(tab, "Choose Wall 1")
+  tab.click("Add the next wall")
+  expect messages(tab) == ["“3” won't do for Wall 3's width, which is still 300 cm"]
+
+  // A good length for the wall that has taken its number doesn't answer it.
+  enter(tab, "Wall's width", "210")
+  tab.click("Undo")
+  tab.click("Undo")
+  tab.type("Measure in", "Inches")
+  expect messages(tab) == ["“3” won't do for Wall 2's width, which is still 118 1/8 in"]
+  tab.click("Remove this wall")
+  expect messages(tab)
+    == ["“3” wasn't kept for Wall 2's width, which was 118 1/8 in and has been removed"]
+  expect tab.count(css("label [role=alert]")) == 0
+  tab.click("OK")
+  expect messages(tab).is_empty()
+}
+
+test "each refused field has its own message, which isn't printed" {
+  tab = open_bare_room()
+  tab.type("Height to paper", "")
+  tab.type("Wall's width", "4")
+  press_on(tab, "Paper")
+  expect messages(tab).sorted() == [
+    "A blank won't do for “Height to paper”, which is still 240 cm",
+    "“4” won't do for Wall 1's width, which is still 400 cm",
+  ]
+
+  tab.set_printing(true)
+  expect not tab.is_visible(css(".toast"))
+}
+
+test "after Enter, a refusal that would be below the window is scrolled into view" {
+  tab = open_bare_room()
+  tab.resize(390, 600)
+  enter(tab, "Wall's width", "4")
+  expect in_view(tab, 390, 600) == ["“4” won't do. Enter 5 to 2000 cm."]
+}
+
+test "a refusal outlasts the click that left it, even if that changes its length" {
+  tab = open_bare_room()
+  tab.click("Paper")
+  tab.type("Roll length", "8.2")
+  press_on(tab, "American double roll")
+  expect tab.value("Roll length") == "823" and is_told(in_view(tab, 1280, 800), ["“8.2”"])
+}
+
+test "Print goes ahead on the click that leaves a good length, or by keyboard after a refusal" {
+  tab = open_bare_room()
+  tab.type("Height to paper", "310")
+  press_on(tab, "Print")
+  expect Printer.print.calls.size == 1 and rolls_to_buy(tab) == "14"
+  tab.type("Height to paper", "3.1")
+  press_on(tab, "Paper")
+  tab.press_in("Print", "enter")
+  expect Printer.print.calls.size == 2
+}
+
+test "if another tab removes the wall that she's typing for, she's told, and no other gets it" {
+  tab = open_bare_room()
+  tab.type("Wall's width", "520")
+  tab.store(:local, "job", json.encode(examples.bare_room().without_wall(0)))
+  tab.press("tab")
+  expect wall_widths(tab) == ["300 cm", "400 cm", "300 cm"]
+  expect messages(tab)
+    == ["“520” wasn't kept for Wall 1's width, which was 400 cm and has been removed"]
 }

@@ -2,6 +2,7 @@
 import ../entry { Field }
 import ../rules/measure { Measure }
 import ../state
+import ./refusals { ask_for }
 
 // `kept` is what the job has for this field.
 pub view TextBox(field: Field, kept: Str, ...input) {
@@ -15,16 +16,15 @@ pub view TextBox(field: Field, kept: Str, ...input) {
 }
 
 pub view LengthField(measure: Measure, hint: Str = "") {
-  task start_afresh {
-    restart on measure.length_in(state.saved_job)
-    _lasting = on_exit(() => entry.dismiss(measure))
-    await until false
+  // After Enter she's still in the field, so it's the page that moves to show her.
+  fn reveal_refusal() {
+    if entry.refusal_of(measure) is some(refusal) { Window.scroll_into_view("refusal-{refusal.id}") }
   }
 
   job = state.current_job
-  (units, limits) = (job.units, measure.limits(job))
+  (units, refusal) = (job.units, entry.refusal_of(measure))
 
-  <label>
+  <label id={if refusal is some(it) { "refusal-{it.id}" } else { none }} on.keydown.enter={reveal_refusal()}>
     {measure.label()}
     <span class="input">
       <TextBox
@@ -36,10 +36,10 @@ pub view LengthField(measure: Measure, hint: Str = "") {
       />
       <span class="muted">{units.symbol}</span>
     </span>
-    if entry.refused_in(measure) is some(text) {
+    if refusal?.text is some(text) {
       <small class="danger" role="alert">
         if not text.is_empty() { "“{text}” won't do. " }
-        "Enter {units.number(limits.least)} to {units.show(limits.most)}."
+        {ask_for(measure, job)}
       </small>
     } else if not hint.is_empty() {
       <small>{hint}</small>

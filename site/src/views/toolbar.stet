@@ -1,5 +1,6 @@
 // The page's title, and the buttons that act on the whole job.
 import icons { Icon }
+import ../entry
 import ../state
 import ./job_menu { JobMenu }
 import ./wallpaper { Motif }
@@ -13,6 +14,11 @@ pub data BrowserPrinter {}
 
 pub BrowserPrinter is Printer {
   fn print(self) { Window.print() }
+}
+
+// If this very click had a length refused, the printout would lack it before she knew.
+fn print() {
+  if not entry.mark_refusals_seen() { Printer.print() }
 }
 
 pub view Toolbar() {
@@ -44,7 +50,7 @@ pub view Toolbar() {
         <Icon name={icons.redo_2}/>
       </button>
       <JobMenu/>
-      <button class="primary" disabled={state.current_plan.cuts is none} on.click={Printer.print()}>
+      <button class="primary" disabled={state.current_plan.cuts is none} on.click={print()}>
         <Icon name={icons.printer}/>"Print"
       </button>
     </div>

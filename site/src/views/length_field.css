@@ -1,0 +1,1 @@
+label { scroll-margin-block: 1rem }
