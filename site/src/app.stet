@@ -2,6 +2,7 @@
 import widgets/dialog
 import widgets/shortcuts { Command }
 import widgets/toasts
+import ./entry
 import ./rules/hanging
 import ./state
 import ./views/cutting_list { CuttingList }
@@ -21,13 +22,14 @@ type Shortcut = undo | redo | cancel_drag
 live commands = [
   Command { id: Shortcut.undo, label: "Undo", keys: "mod+z" },
   Command { id: Shortcut.redo, label: "Redo", keys: "mod+shift+z" },
+  Command { id: Shortcut.redo, label: "Redo", keys: "mod+y" },
   Command { id: Shortcut.cancel_drag, label: "Cancel the drag", keys: "escape" },
 ]
 
 fn run(shortcut: Shortcut) {
   match shortcut {
-    :undo => state.undo_change()
-    :redo => state.redo_change()
+    :undo => entry.undo()
+    :redo => entry.redo()
     :cancel_drag => state.cancel_drag()
   }
 }
@@ -35,11 +37,17 @@ fn run(shortcut: Shortcut) {
 view Page() {
   var listener = shortcuts.Listener()
 
+  // The listener would leave Undo's and Redo's keys to a field, and so to the browser.
+  fn press(event: KeyEvent) {
+    key = KeyEvent { ..event, in_text_field: false }
+    if @listener.press(key, @commands) is some(shortcut) { run(shortcut) }
+  }
+
   job = state.saved_job
 
   <div
     class="planner colorway-{job.colorway.name}"
-    on.keydown={if @listener.press(event, @commands) is some(shortcut) { run(shortcut) }}
+    on.keydown={press(event)}
   >
     <Wallpaper paper={job.paper} design={job.design}/>
     <Toolbar/>

@@ -26,6 +26,8 @@ pub data Refusal {
 }
 
 var typing: Typing? = none
+// What Undo's keys took from the field that she's still in.
+var taken_back: Typing? = none
 var is_pressing = false
 var last_id = 0
 pub var refusals: List<Refusal> = []
@@ -43,11 +45,12 @@ pub fn refusal_of(measure: Measure) -> Refusal? {
 
 pub fn type_in(field: Field, text: Str) {
   if @typing?.field != field { enter() }
-  @typing = Typing { field, text }
+  (@typing, @taken_back) = (Typing { field, text }, none)
 }
 
 pub fn enter() {
   catch_up()
+  @taken_back = none
   some(Typing { field, text, .. }) = @typing.take() else return
   match field {
     :length(measure) => enter_length(measure, text)
@@ -68,7 +71,35 @@ fn enter_length(measure: Measure, text: Str) {
 
 pub fn leave() {
   if not @is_pressing { return enter() }
+  @taken_back = none
   if edit @typing is some(typing) { typing.is_left = true }
+}
+
+// The keys act on her typing if there is any, and otherwise as the buttons do.
+pub fn undo() {
+  @taken_back = @typing.take()
+  if @taken_back is none { state.undo_change() }
+}
+
+pub fn redo() {
+  if @typing is none { @typing = @taken_back.take() }
+  if @typing is none { state.redo_change() }
+}
+
+// A browser has one history of typing for all of a page's fields, which would put an old length
+// back in some other field. So the Undo and Redo in its own menus do as the keys do.
+task replace_browser_history {
+  window.on_beforeinput(event => {
+    match event.input_type {
+      "historyUndo" => undo()
+      "historyRedo" => redo()
+      else => return
+    }
+
+    event.prevent_default()
+  })
+
+  await until false
 }
 
 fn refuse(subject: Subject, text: Str, is_announced: Bool) {
@@ -100,6 +131,7 @@ fn catch_up() {
   if @known_job == state.saved_job { return }
   before = replace(edit @known_job, state.saved_job)
   @refusals = @refusals.filter_map(refusal => refusal.after(before, state.saved_job))
+  @taken_back = none
 
   // She's only still typing if it wasn't she who changed the job, but another tab or a slow file.
   open = @typing.take() else return
