@@ -184,3 +184,14 @@ test "if another tab removes the wall that she's typing for, she's told, and no 
   expect messages(tab)
     == ["“520” wasn't kept for Wall 1's width, which was 400 cm and has been removed"]
 }
+
+test "a reload keeps the length that she's typing, or else the browser asks first" {
+  (text, height, asked) = each(("310", "310", 0), ("3.1", "240", 1))
+  tab = open_bare_room()
+  press_on(tab, "Height to paper")
+  tab.type("Height to paper", text)
+  tab.reload()
+  tab.click("Room")
+  expect tab.value("Height to paper") == height
+  expect tab.browser_messages() == List.filled(asked, Text("Leave site?"))
+}
