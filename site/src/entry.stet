@@ -122,6 +122,17 @@ pub fn mark_refusals_seen() -> Bool {
   true
 }
 
+// A reload leaves the page without leaving the field. The browser asks first if that's prevented.
+task enter_before_unloading {
+  window.on_beforeunload(event => {
+    if @typing is none { return }
+    enter()
+    if mark_refusals_seen() { event.prevent_default() }
+  })
+
+  await until false
+}
+
 task follow_job {
   restart on state.saved_job
   catch_up()
