@@ -1,7 +1,7 @@
 // Rooms that are measured in inches, typed in as a decorator would and read back from the page.
 import json
 import test_tabs { BrowserTab, css, open_blank_tab, open_tab, role }
-import ./pages { enter, open_small_room, open_text, open_with, rolls_to_buy }
+import ./pages { enter, open_bare_room, open_small_room, open_text, open_with, rolls_to_buy }
 import ./rules/examples
 import ./rules/helpers { two_walls }
 import ./rules/job { Job }
@@ -224,4 +224,64 @@ test "a motif that was centered in whole millimeters is still said to be" {
   tab.visit("/")
   expect tab.has_text(css("#motif-status"), "It's centered on Wall 1.")
   expect tab.attribute("Center on Wall 1", "aria-pressed") == "true"
+}
+
+fn bare_room_in_inches() -> BrowserTab {
+  tab = open_bare_room()
+  tab.type("Measure in", "Inches")
+  tab
+}
+
+fn type_american_job(height: Str, repeat: Str) -> BrowserTab {
+  tab = bare_room_in_inches()
+  enter(tab, "Height to paper", height)
+  tab.click("Paper")
+  tab.click("American double roll")
+  enter(tab, "Trimming allowance", "2")
+  tab.type("Match", "Straight match")
+  enter(tab, "Pattern repeat", repeat)
+  tab
+}
+
+fn expect_seven_rolls(tab: BrowserTab, spare: Str) {
+  expect rolls_to_buy(tab) == "7" and skips(tab).is_empty()
+  expect tab.count(css(".roll li")) == 21 and tab.count(css(".roll li:nth-child(3)")) == 7
+  expect tab.texts(css(".spare")) == List.filled(7, Text("at least {spare} in left"))
+}
+
+test "a strip of just five repeats of 20.1 in needs no skip, ticked, reloaded or from a file" {
+  set_time_limit(120s)
+  tab = type_american_job("96.5", "20.1")
+  expect_seven_rolls(tab, "2 3/8")
+  tab.click("Cut in hanging order")
+  expect_seven_rolls(tab, "2 3/8")
+  tab.reload()
+  tab.click("Room")
+  tab.type("Measure in", "Centimeters")
+  tab.type("Measure in", "Inches")
+  expect_seven_rolls(tab, "2 3/8")
+  tab.click("Save")
+  other = open_tab("/", browser: "other")
+  open_text(other, tab.downloads()[0].text())
+  expect_seven_rolls(other, "2 3/8")
+}
+
+test "a strip of just eight repeats of 12.57 in needs no skip" {
+  set_time_limit(120s)
+  expect_seven_rolls(type_american_job("96.56", "12.57"), "9 3/4")
+}
+
+test "a strip that's a hundredth of an inch too long does need its skip" {
+  expect rolls_to_buy(type_american_job("96.51", "20.1")) == "11"
+}
+
+test "five widths of 27.6 in just cover a wall of 138" {
+  tab = bare_room_in_inches()
+  enter(tab, "Wall's width", "138")
+  tab.click("Paper only this wall")
+  tab.click("Paper")
+  enter(tab, "Roll width", "27.6")
+  expect tab.texts(css(".summary dd"))[..2] == ["5", "0"] and rolls_to_buy(tab) == "2"
+  expect how_to_hang(tab, 3).ends_with("Its right edge is at the corner.")
+  expect how_to_hang(tab, 5).ends_with("Its left edge is at the corner.")
 }
