@@ -1,6 +1,7 @@
 // Small jobs for the tests of the rules.
 import random
 import ./job { Job }
+import ./measure { Dimension, Measure }
 import ./paper { Match, MotifPlace, Paper }
 import ./room { Corner, Opening, OpeningKind, Room, Spot, Wall }
 import ./scale { in_mm, mm }
@@ -112,6 +113,22 @@ pub fn partly_papered(take job: Job, seed: Int) -> Job {
   }
 
   job
+}
+
+pub fn all_measures(job: Job) -> List<Measure> {
+  var all: List<Measure> = [
+    :room_height, :roll_width, :roll_length, :trim, :repeat, :motif_height, :sliver_width,
+  ]
+
+  for index, wall in job.room.walls {
+    all.push(:wall_width(index))
+    for at in 0..wall.openings.size {
+      for dimension in Dimension.all { all.push(:opening(index, at, dimension)) }
+    }
+  }
+
+  for run in 0..job.starts.size { all.push(:motif_along(run)) }
+  all
 }
 
 pub fn in_hanging_order(job: Job) -> Job { Job { ..job, is_cut_in_hanging_order: true } }
