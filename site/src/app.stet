@@ -45,10 +45,7 @@ view Page() {
 
   job = state.saved_job
 
-  <div
-    class="planner colorway-{job.colorway.name}"
-    on.keydown={press(event)}
-  >
+  <div class="planner colorway-{job.colorway.name}" on.keydown={press(event)}>
     <Wallpaper paper={job.paper} design={job.design}/>
     <Toolbar/>
     <main>

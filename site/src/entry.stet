@@ -26,6 +26,7 @@ pub data Refusal {
 }
 
 var typing: Typing? = none
+
 // What Undo's keys took from the field that she's still in.
 var taken_back: Typing? = none
 var is_pressing = false

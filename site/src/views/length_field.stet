@@ -18,13 +18,18 @@ pub view TextBox(field: Field, kept: Str, ...input) {
 pub view LengthField(measure: Measure, hint: Str = "") {
   // After Enter she's still in the field, so it's the page that moves to show her.
   fn reveal_refusal() {
-    if entry.refusal_of(measure) is some(refusal) { Window.scroll_into_view("refusal-{refusal.id}") }
+    if entry.refusal_of(measure) is some(refusal) {
+      Window.scroll_into_view("refusal-{refusal.id}")
+    }
   }
 
   job = state.current_job
   (units, refusal) = (job.units, entry.refusal_of(measure))
 
-  <label id={if refusal is some(it) { "refusal-{it.id}" } else { none }} on.keydown.enter={reveal_refusal()}>
+  <label
+    id={if refusal is some(it) { "refusal-{it.id}" } else { none }}
+    on.keydown.enter={reveal_refusal()}
+  >
     {measure.label()}
     <span class="input">
       <TextBox
