@@ -285,3 +285,36 @@ test "five widths of 27.6 in just cover a wall of 138" {
   expect how_to_hang(tab, 3).ends_with("Its right edge is at the corner.")
   expect how_to_hang(tab, 5).ends_with("Its left edge is at the corner.")
 }
+
+// This is what the page used to save for the room of five repeats, with a window up to the ceiling
+// that's 32.2 in from the bottom.
+const saved_in_hairs = """
+  \{"stet_version":3,"name":"New room","room":\{"height":392176,"walls":[
+  \{"name":"","width":640000,"corner":"inside","openings":[
+  \{"kind":"window","left":8000,"width":16000,"bottom":130861,"height":261315}],"is_papered":true},
+  \{"name":"","width":480000,"corner":"inside","openings":[],"is_papered":true},
+  \{"name":"","width":640000,"corner":"inside","openings":[],"is_papered":true},
+  \{"name":"","width":480000,"corner":"inside","openings":[],"is_papered":true}]},
+  "paper":\{"width":109728,"length":1316736,"repeat":81686,"matching":"straight","trim":8128,
+  "motif_place":"middle"},"starts":[\{"spot":\{"wall":2,"along":320000},"elders":0}],
+  "motif_height":256000,"seam":\{"wall":0,"along":0},"sliver_width":12800,"units":"imperial",
+  "design":"pomegranate","colorway":"forest","is_cut_in_hanging_order":false}
+  """
+
+test "a job that was saved with rounded hundredths keeps them, until they're typed again" {
+  tab = open_blank_tab()
+  tab.store(:local, "job", saved_in_hairs)
+  tab.visit("/")
+  expect rolls_to_buy(tab) == "11"
+  tab.click("Paper")
+  enter(tab, "Pattern repeat", "20.1")
+  expect rolls_to_buy(tab) == "7"
+
+  // The window still reaches the ceiling while only one of its lengths is exact.
+  tab.click("Room")
+  for (field, text) in [("From the bottom", "32.2"), ("Height", "64.3")] {
+    enter(tab, field, text)
+    room = stored_job(tab).room
+    expect room.walls[0].openings[0].bottom + room.walls[0].openings[0].height == room.height
+  }
+}

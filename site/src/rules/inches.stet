@@ -1,7 +1,8 @@
-// A length such as 32.1 in is rounded to a tick. So an opening that runs right to the corner or the
-// ceiling, by the tape, could come out a tick past it or a tick short of it.
+// A length such as 32 1/3 in is rounded to a tick, and an older page rounded 32.1 in to a hair. So
+// an opening that runs right to the corner or the ceiling, by the tape, could come out a hair past
+// it or a hair short of it.
 import ./room { Extent, Offset, Room }
-import ./scale { mm, sixteenth }
+import ./scale { hair, hundredth, is_whole, mm, sixteenth }
 
 // Makes each such opening end just where its wall does.
 pub fn with_flush_openings(take room: Room) -> Room {
@@ -20,20 +21,35 @@ pub fn with_flush_openings(take room: Room) -> Room {
 // Returns the offset and the size.
 fn flush(offset: Offset, size: Extent, space: Extent) -> (Offset, Extent) {
   claim never panics
-  claim if (offset + size - space).abs() <= 1 and not (is_whole(offset) and is_whole(size)) {
+
+  // The size gives way, or else the offset, unless that would take it past its own limit.
+  spec can_give = if not is_whole(size) {
+    space - offset >= 49 * mm
+  } else {
+    not is_whole(offset) and size <= space
+  }
+
+  claim if (offset + size - space).abs() <= hair and can_give {
     result.0 + result.1 == space
   } else {
     result == (offset, size)
   }
 
-  // It never changes whole millimeters or sixteenths, nor hides a real mistake in her measurements.
-  claim if offset % mm == 0 or offset % sixteenth == 0 { result.0 == offset }
-  claim if size % mm == 0 or size % sixteenth == 0 { result.1 == size }
-  claim (result.0 - offset).abs() + (result.1 - size).abs() <= 1
+  // It never changes whole millimeters, sixteenths or hundredths, nor hides a real mistake in her
+  // measurements.
+  claim if offset % mm == 0 or offset % sixteenth == 0 or offset % hundredth == 0 {
+    result.0 == offset
+  }
 
-  if (offset + size - space).abs() > 1 { return (offset, size) }
-  if not is_whole(size) { return (offset, space - offset) }
-  if is_whole(offset) { (offset, size) } else { (space - size, size) }
+  claim if size % mm == 0 or size % sixteenth == 0 or size % hundredth == 0 { result.1 == size }
+  claim 160 * ((result.0 - offset).abs() + (result.1 - size).abs()) <= mm
+
+  if (offset + size - space).abs() > hair { return (offset, size) }
+  if not is_whole(size) {
+    if Extent.of(space - offset) is some(rest) { return (offset, rest) }
+  } else if not is_whole(offset) and size <= space {
+    return (space - size, size)
+  }
+
+  (offset, size)
 }
-
-fn is_whole(length: Int) -> Bool { length % mm == 0 or length % sixteenth == 0 }

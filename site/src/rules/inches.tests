@@ -21,3 +21,14 @@ test "lengths that add up on the tape are flush, and read the same" {
 test "an opening of the least size stays that size" {
   expect flush(3, 49 * mm, 49 * mm + 2) == (2, 49 * mm)
 }
+
+test "an opening that an older page rounded stays flush when its wall is typed again exactly" {
+  for offset in 3200..3300 {
+    for size in 6300..6400 {
+      (left, space) = (typed(offset, 100), typed(offset + size, 100))
+      (old_left, old_space) = ((left + hair / 2) / hair * hair, (space + hair / 2) / hair * hair)
+      after = flush(old_left, old_space - old_left, space)
+      expect after.0 + after.1 == space
+    }
+  }
+}

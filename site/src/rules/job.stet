@@ -1,6 +1,6 @@
 // All that the decorator has measured and chosen. Everything else is worked out from this.
 import json { Json }
-import ./job_v2 { JobV2 }
+import ./job_v3 { JobV3 }
 import ./look { Colorway, Design }
 import ./measured
 import ./paper { Paper }
@@ -35,8 +35,8 @@ pub data Job {
 
 pub Job is Json {
   is_saved = true
-  version = 3
-  fn upgrade(take old: JobV2) -> Job { old.all_papered() }
+  version = 4
+  fn upgrade(take old: JobV3) -> Job { old.in_ticks() }
 }
 
 pub fn Job.runs(self) -> List<Run> {

@@ -2,11 +2,14 @@
 // so none of the types here can change.
 import json { Json }
 import ./job_v2 { JobV2, RoomV2, WallV2 }
+import ./job_v3 { OpeningV3, PaperV3, SpotV3 }
 import ./look { Colorway, Design }
-import ./paper { Match, MotifPlace, Paper }
-import ./room { Corner, Opening, OpeningKind, Spot }
-import ./scale { mm }
+import ./paper { Match, MotifPlace }
+import ./room { Corner, OpeningKind }
 import ./units { Units }
+
+// The next two versions kept lengths in hairs (job_v3.stet).
+const hairs_in_mm = 160
 
 type Extent = Int where 50 <= it <= 20_000
 type Offset = Int where 0 <= it <= 20_000
@@ -55,40 +58,43 @@ pub PaperV1 is Json
 pub JobV1 is Json
 
 // Each length stays the millimeters that it is, whatever was typed to give it.
-pub fn JobV1.in_ticks(self) -> JobV2 {
+pub fn JobV1.in_hairs(self) -> JobV2 {
   JobV2 {
     name: @name,
-    room: RoomV2 { height: @room.height * mm, walls: @room.walls.map(wall => wall.in_ticks()) },
-    paper: @paper.in_ticks(),
-    motif: Spot { wall: @motif.wall, along: @motif.along * mm },
-    motif_height: @motif_height * mm,
-    seam: Spot { wall: @seam.wall, along: @seam.along * mm },
-    sliver_width: @sliver_width * mm,
+    room: RoomV2 {
+      height: @room.height * hairs_in_mm,
+      walls: @room.walls.map(wall => wall.in_hairs()),
+    },
+    paper: @paper.in_hairs(),
+    motif: SpotV3 { wall: @motif.wall, along: @motif.along * hairs_in_mm },
+    motif_height: @motif_height * hairs_in_mm,
+    seam: SpotV3 { wall: @seam.wall, along: @seam.along * hairs_in_mm },
+    sliver_width: @sliver_width * hairs_in_mm,
     units: @units,
     design: @design,
     colorway: @colorway,
   }
 }
 
-fn WallV1.in_ticks(self) -> WallV2 {
-  openings = @openings.map(opening => Opening {
+fn WallV1.in_hairs(self) -> WallV2 {
+  openings = @openings.map(opening => OpeningV3 {
     kind: opening.kind,
-    left: opening.left * mm,
-    width: opening.width * mm,
-    bottom: opening.bottom * mm,
-    height: opening.height * mm,
+    left: opening.left * hairs_in_mm,
+    width: opening.width * hairs_in_mm,
+    bottom: opening.bottom * hairs_in_mm,
+    height: opening.height * hairs_in_mm,
   })
 
-  WallV2 { name: @name, width: @width * mm, corner: @corner, openings }
+  WallV2 { name: @name, width: @width * hairs_in_mm, corner: @corner, openings }
 }
 
-fn PaperV1.in_ticks(self) -> Paper {
-  Paper {
-    width: @width * mm,
-    length: @length * mm,
-    repeat: @repeat * mm,
+fn PaperV1.in_hairs(self) -> PaperV3 {
+  PaperV3 {
+    width: @width * hairs_in_mm,
+    length: @length * hairs_in_mm,
+    repeat: @repeat * hairs_in_mm,
     matching: @matching,
-    trim: @trim * mm,
+    trim: @trim * hairs_in_mm,
     motif_place: @motif_place,
   }
 }

@@ -1,6 +1,7 @@
 import json
 import ./examples
 import ./job { Job }
+import ./scale { mm }
 
 // This is the example room as the page used to save it, with no choice left at its default.
 const saved_example = """

@@ -1,20 +1,20 @@
 // A job as it was saved when every wall was papered. Browsers and files still hold these, so none
 // of the types here can change.
 import json { Json }
-import ./job { Job, SliverWidth }
 import ./job_v1 { JobV1 }
+import ./job_v3 {
+  Extent, JobV3, Offset, OpeningV3, PaperV3, RoomHeight, RoomV3, SliverWidth, SpotV3, StartV3,
+  WallV3,
+}
 import ./look { Colorway, Design }
-import ./paper { Paper }
-import ./room { Corner, Extent, Offset, Opening, Room, RoomHeight, Spot, Wall }
-import ./scale { mm }
-import ./starts { Start }
+import ./room { Corner }
 import ./units { Units }
 
 pub data WallV2 {
   name: Text,
   width: Extent,
   corner: Corner = :inside,
-  openings: List<Opening> = [],
+  openings: List<OpeningV3> = [],
 } where openings.size <= 8
 
 pub data RoomV2 { height: RoomHeight, walls: List<WallV2> } where 1 <= walls.size <= 24
@@ -22,11 +22,11 @@ pub data RoomV2 { height: RoomHeight, walls: List<WallV2> } where 1 <= walls.siz
 pub data JobV2 {
   name: Text,
   room: RoomV2,
-  paper: Paper,
-  motif: Spot,
+  paper: PaperV3,
+  motif: SpotV3,
   motif_height: Offset,
-  seam: Spot,
-  sliver_width: SliverWidth = 80 * mm,
+  seam: SpotV3,
+  sliver_width: SliverWidth = 12_800,
   units: Units = :metric,
   design: Design = :pomegranate,
   colorway: Colorway = :forest,
@@ -37,11 +37,11 @@ pub RoomV2 is Json
 
 pub JobV2 is Json {
   version = 2
-  fn upgrade(take old: JobV1) -> JobV2 { old.in_ticks() }
+  fn upgrade(take old: JobV1) -> JobV2 { old.in_hairs() }
 }
 
-pub fn JobV2.all_papered(self) -> Job {
-  walls = @room.walls.map(wall => Wall {
+pub fn JobV2.all_papered(self) -> JobV3 {
+  walls = @room.walls.map(wall => WallV3 {
     name: wall.name,
     width: wall.width,
     corner: wall.corner,
@@ -49,11 +49,11 @@ pub fn JobV2.all_papered(self) -> Job {
     is_papered: true,
   })
 
-  Job {
+  JobV3 {
     name: @name,
-    room: Room { height: @room.height, walls },
+    room: RoomV3 { height: @room.height, walls },
     paper: @paper,
-    starts: [Start { spot: @motif }],
+    starts: [StartV3 { spot: @motif }],
     motif_height: @motif_height,
     seam: @seam,
     sliver_width: @sliver_width,

@@ -1,6 +1,7 @@
 import json
 import ./examples
 import ./helpers { example_in_version_2, keeping, partly_papered, uneven_job }
+import ./job { Job }
 
 test "a job that was saved before walls could be left out opens with every wall papered" {
   expect json.try_decode<Job>(example_in_version_2) == examples.sitting_room()

@@ -1,6 +1,7 @@
 import ./examples
 import ./helpers { all_measures, keeping }
-import ./scale { mm }
+import ./scale { hair, hundredth, mm }
+import ./units { Units }
 
 test "a length is kept in its own field, and changes no other" {
   before = keeping(examples.sitting_room(), [1, 5])
@@ -43,4 +44,22 @@ test "an opening's measure is named by its number, and moves up when one before 
   var after = copy before
   _ = after.room.walls[0].openings.remove(1)
   expect widths.map(measure => measure.after(before, after)) == [widths[0], none, widths[1]]
+}
+
+// The page used to round what was typed to 1/160 mm, and then compare it with the limits.
+test "the same lengths are refused as before, and each of the others can be kept just as typed" {
+  job = examples.sitting_room()
+  measure = each(all_measures(job))
+  limits = measure.limits(job)
+  for limit in [limits.least, limits.most] {
+    for count in max(limit / hundredth - 9, 0)..limit / hundredth + 9 {
+      rounded = (count * hundredth + hair / 2) / hair * hair
+      is_allowed = limits.least <= rounded <= limits.most
+        or rounded == Units.imperial.read(Units.imperial.number(limit))
+      length = Units.imperial.read_within("{count / 100}.{(count % 100).zero_pad(2)}", limits)
+      expect length == if is_allowed { some(count * hundredth) } else { none }
+      var changed = copy job
+      if length is some(kept) { measure.set(edit changed, kept) }
+    }
+  }
 }

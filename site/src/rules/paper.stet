@@ -9,7 +9,7 @@ pub const repeats = Limits { least: 20 * mm, most: 3000 * mm }
 pub const trims = Limits { least: 0, most: 300 * mm }
 
 pub type RollWidth = Int where roll_widths.least <= it <= roll_widths.most + leeway
-pub type RollLength = Int where roll_lengths.least <= it <= roll_lengths.most
+pub type RollLength = Int where roll_lengths.least - leeway <= it <= roll_lengths.most
 pub type Repeat = Int where repeats.least <= it <= repeats.most + leeway
 pub type Trim = Int where trims.least <= it <= trims.most + leeway
 

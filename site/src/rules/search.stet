@@ -22,8 +22,8 @@ fn Kind.is_in(self, selection: Int) -> Bool { selection % (@place * (@count + 1)
 
 // How far the cutting has got is one number, of which less is better: the roll's number times
 // `roll_span`, plus the distance down that roll. The span is more than any roll and a skip.
-const roll_span = 1 << 24
-const unreached = 1 << 48
+const roll_span = 1 << 29
+const unreached = 1 << 51
 
 type Progress = Int where 0 <= it <= 2 * unreached
 

@@ -1,7 +1,7 @@
 // Writes lengths for people, and reads what they type.
 import json { Json }
 import ./room { Limits }
-import ./scale { foot, inch, mm, sixteenth }
+import ./scale { foot, hair, inch, is_whole, mm, sixteenth }
 
 pub table Units | label: Str    | symbol: Str {
   metric        | "Centimeters" | "cm"
@@ -81,11 +81,15 @@ fn part_of(amount: F64, unit: Int, last_unit: Int?) -> F64? {
   if last_unit is some(limit) and part >= F64(limit) { none } else { part }
 }
 
-// A limit is rounded when it's shown, so what's shown for it is let in too.
+// A limit is rounded when it's shown, so what's shown for it is let in too. So is whatever rounds
+// to either at the nearest hair, such as 39.37 in for a meter.
 pub fn Units.read_within(self, text: Str, limits: Limits) -> Int? {
   length = try @read(text)
   nearest = length.clamp(limits.least, limits.most)
-  if length == nearest or length == @read(@number(nearest)) { length } else { none }
+  if length == nearest { return length }
+  limit =
+    try [nearest, try @read(@number(nearest))].first_where(it => (it - length).abs() <= hair / 2)
+  if is_whole(length) { length } else { limit }
 }
 
 table ticks_in(word: Str) -> Int? {
