@@ -1,5 +1,5 @@
 import test_tabs { BrowserTab, css }
-import ../pages { open_with }
+import ../pages { enter, open_bare_room, open_with, rolls_to_buy }
 import ../rules/examples
 import ../rules/helpers { keeping, two_walls }
 import ../rules/room
@@ -92,4 +92,24 @@ test "so does one with a sliver, which has no label beside it" {
   expect tab.bounding_box(second_card("td:last-child")).width == card.width
   expect tab.bounding_box(second_card(".badge")).x <= card.x
   expect not tab.overflows_horizontally(css("html"))
+}
+
+// The join between strips 23 and 24 is 184.5 cm along Wall 1.
+test "a strip is hung to a plumb line if its join is in an archway, or along its side" {
+  plumb = "Hang to a plumb line, with 5 cm overlapping at the top."
+  (width, height, how) = each(
+    ("86", "240", plumb),
+    ("34.5", "240", plumb),
+    ("86", "198", "Hang to the left of strip 23."),
+  )
+
+  tab = open_bare_room()
+  tab.click("Add a door")
+  for (field, text) in [("Width", width), ("Height", height), ("From the left", "150")] {
+    enter(tab, field, text)
+  }
+
+  expect column_of(tab, 5)[23..25]
+    == ["{how} Trim round the door.", "Hang to the left of strip 24."]
+  expect column_of(tab, 1).size == 27 and rolls_to_buy(tab) == "9"
 }
