@@ -1,3 +1,4 @@
+import random
 import ./helpers { partly_papered, random_job, reads_as, two_walls, uneven_job }
 import ./room { Opening, OpeningKind }
 import ./scale { mm }
@@ -50,25 +51,61 @@ test "each strip is hung once, from its own roll, at its own length and place" (
   }
 }
 
-fn share_a_height(one: Strip, other: Strip) -> Bool {
-  max(one.bottom, other.bottom) < min(one.top, other.top)
+// Adds openings that go from the floor to the ceiling, some of them in two parts that don't line
+// up.
+fn with_archways(take job: Job, seed: Int) -> Job {
+  var rng = random.new(seed)
+  height = job.room.height
+  for edit wall in job.room.walls {
+    (left, width) = (50 * rng.below(20) * mm, (50 + 50 * rng.below(20)) * mm)
+    lower = if rng.below(2) == 0 { height } else { 1000 * mm }
+    wall.openings.push(Opening { kind: :door, left, width, bottom: 0, height: lower })
+    if lower < height {
+      upper = Opening { kind: :window, left, width, bottom: lower, height: height - lower }
+      wall.openings.push(Opening { ..upper, left: left + 50 * rng.below(3) * mm })
+    }
+  }
+
+  job
 }
 
-test "a strip goes against one that's already up and matches it, or else to a plumb line" (
+// Whether there's wall at this position and height, going by her measurements alone.
+fn has_wall_at(job: Job, position: Int, up: Int) -> Bool {
+  spot = job.room.spot_at(position)
+  wall = job.room.walls[spot.wall]
+  not wall.openings.any(opening => {
+    job.room.has_space_for(wall, opening)
+      and opening.left <= spot.along < opening.left + opening.width
+      and opening.bottom <= up < opening.bottom + opening.height
+  })
+}
+
+// Looks at both sides of the join, at every millimeter of the way up.
+fn touch(job: Job, left: Strip, right: Strip) -> Bool {
+  if left.column.to != right.column.from { return false }
+  join = job.origin(left.column.run) + left.column.to
+  for up in max(left.bottom, right.bottom)..min(left.top, right.top) by mm {
+    if has_wall_at(job, join - 1, up) and has_wall_at(job, join, up) { return true }
+  }
+
+  false
+}
+
+test "a strip goes against one that's already up and touches it, or else to a plumb line" (
   seed: Int,
   is_on_grid: Bool,
 ) {
-  planned = Plan(job_for(seed, is_on_grid, each(true, false)))
+  plain = job_for(seed, is_on_grid, each(true, false))
+  job = each(plain, with_archways(plain, seed))
+  planned = Plan(job)
   for i, step in steps(planned, []) {
     strip = planned.strips[i]
 
     // Two strips that meet at the seam aren't counted, since distances start again there.
-    beside = planned.strips[..i].filter(
-      other => other.column.run == strip.column.run and share_a_height(other, strip)
-    )
-    can_follow = beside.filter_map(other => {
-      if other.column.to == strip.column.from { return "right of strip {other.number}" }
-      if strip.column.to == other.column.from { "left of strip {other.number}" } else { none }
+    can_follow = planned.strips[..i].filter_map(other => {
+      if other.column.run != strip.column.run { return none }
+      if touch(job, other, strip) { return "right of strip {other.number}" }
+      if touch(job, strip, other) { "left of strip {other.number}" } else { none }
     })
 
     if can_follow.is_empty() {
