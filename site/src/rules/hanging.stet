@@ -18,7 +18,7 @@ pub fn steps(plan: Plan, slivers: [Sliver]) -> List<Step> {
   holes = holes_by_run(job)
   (plan.cuts else []).sorted_by(cut => cut.strip.number).map(cut => {
     strip = cut.strip
-    notes = [starting_note(plan, strip)]
+    notes = [starting_note(plan, holes[strip.column.run], strip)]
       + opening_notes(holes[strip.column.run], strip)
       + corner_notes(plan, strip)
       + end_notes(plan, strip)
@@ -44,15 +44,21 @@ fn is_part_of(sliver: Sliver, strip: Strip) -> Bool {
     and strip.bottom < sliver.obstacle.top
 }
 
-// A strip goes against one that's nearer the start, unless an opening leaves it none to touch.
-fn starting_note(plan: Plan, strip: Strip) -> Text {
+// A strip goes against one that's nearer the start, unless openings leave no part of their join
+// with paper on both sides.
+fn starting_note(plan: Plan, holes: [Hole], strip: Strip) -> Text {
   step = strip.column.step
+  join = if step > 0 { strip.column.from } else { strip.column.to }
   neighbor = plan.strips.first_where(other => {
     step != 0
       and other.column.run == strip.column.run
       and other.column.step == (if step > 0 { step - 1 } else { step + 1 })
-      and other.bottom < strip.top
-      and strip.bottom < other.top
+      and strips.has_wall_at(
+        join,
+        max(other.bottom, strip.bottom),
+        min(other.top, strip.top),
+        holes,
+      )
   })
 
   match neighbor {

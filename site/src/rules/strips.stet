@@ -114,8 +114,16 @@ pub fn plan_strips(
 
 // How much of an upright line at `x` is on the wall, and not in an opening or along its frame.
 pub fn wall_height_at(height: Offset, x: Int, holes: [Hole]) -> Int {
-  line = Column { run: 0, step: 0, edge: x, from: x, to: x, motif_height: 0 }
-  spans_to_paper(height, line, holes).sum(span => span.top - span.bottom)
+  spans_to_paper(height, line_at(x), holes).sum(span => span.top - span.bottom)
+}
+
+// Whether any of that line is, between these heights.
+pub fn has_wall_at(x: Int, bottom: Offset, top: Offset, holes: [Hole]) -> Bool {
+  spans_to_paper(top, line_at(x), holes).any(span => span.top > bottom)
+}
+
+fn line_at(x: Int) -> Column {
+  Column { run: 0, step: 0, edge: x, from: x, to: x, motif_height: 0 }
 }
 
 data Span { bottom: Offset, top: Offset }
