@@ -88,16 +88,12 @@ pub fn redo() {
 }
 
 // A browser has one history of typing for all of a page's fields, which would put an old length
-// back in some other field. So the Undo and Redo in its own menus do as the keys do.
-task replace_browser_history {
+// back in some other field. So the Undo in its own menus does as the keys do.
+task replace_browser_undo {
   window.on_beforeinput(event => {
-    match event.input_type {
-      "historyUndo" => undo()
-      "historyRedo" => redo()
-      else => return
-    }
-
+    if event.input_type != "historyUndo" { return }
     event.prevent_default()
+    undo()
   })
 
   await until false
