@@ -67,13 +67,32 @@ It's written in Stet, whose pages are experimental. It has only been tried in Ch
 - In a whole room, the finishing seam may lie between that middle and the motif. Then no join falls
   there, and the page says that the seam is in the way.
 
+## Typing
+
+A length that you type is either kept, in the field where you typed it, or you're told that it
+wasn't.
+
+- It's taken when you press Enter, leave the field, start a drag or reload. A click or a tap that
+  leaves a field takes it as you let go, and then acts on what you pressed. Names do the same.
+- A refusal shows under its field. Once that's out of view, a message also names the field, what you
+  typed and the length that stands. It stays until you dismiss it or enter a good length there. F8
+  takes the keyboard to it. It follows its wall or opening, and says so if that's removed.
+- A refusal that has only shown under its field also goes when you later change that length in
+  another way, as by a drag.
+- **Print** doesn't print on the click that brings up a refusal, and the browser asks before a
+  reload that does.
+- In a field with typing that you haven't entered, Ctrl+Z takes back all of that typing and nothing
+  else, and Ctrl+Shift+Z or Ctrl+Y straight afterward brings it back. While there's typing, those
+  two do nothing. Otherwise the keys do what the Undo and Redo buttons do.
+
 ## Lengths
 
-- A length that's typed in whole millimeters or whole sixteenths of an inch counts as exactly that,
-  also in a job that mixes the two. Middles and half drops are exact too, so a roll of 68.5 cm has
-  its joins on half millimeters.
-- Lengths are kept in ticks of 1/160 mm, and one such as 32.1 in is rounded to a tick. If that
-  leaves an opening a tick short of the corner or the ceiling, or a tick past it, it's made flush.
+- A length that's typed in whole millimeters, or whole sixteenths or hundredths of an inch, counts
+  as exactly that, in any mix. Middles and half drops are exact too, so a roll of 68.5 cm has its
+  joins on half millimeters.
+- **Anything finer, such as 32 1/3 in, may be rounded** to a tick of 1/4000 mm. If that
+  leaves an opening within 1/160 mm of the corner or the ceiling, it's made flush.
+- A limit may be typed as it's shown, or to within 1/320 mm, so 39.37 in will do for a meter.
 - Figures are shown to the nearest millimeter or sixteenth. Showing them, switching units, saving
   and opening change no length. A skip, a trim or a mismatch that would be shown as 0 isn't
   mentioned, and a motif that's within 1/32 in of a middle is said to be centered.
@@ -82,6 +101,14 @@ It's written in Stet, whose pages are experimental. It has only been tried in Ch
   typed as 104 in is still 2642 mm. To make such a job exact, type each length again, even where it
   looks right. An opening that reaches the ceiling or a corner may not fit until you've typed its
   own lengths too.
+- **So do jobs that were saved before hundredths were exact,** with each length to the 1/160 mm that
+  it was rounded to. A repeat of 20.1 in shows as 20 1/8 either way, and is exact once you type 20.1
+  again. A copy of the page from before then can't read a job that this one saves.
+
+## Hanging
+
+A strip is hung against another only if some part of their join has paper on both sides. If the
+whole join lies in openings, or along their sides, the strip is hung to a plumb line.
 
 ## Cutting in hanging order
 
@@ -165,9 +192,10 @@ They begin with the job's lengths as they're kept, and end with the plan's numbe
 type or drag into the job is only tested, and so is turning the plan into words and pictures. The
 limits on each measurement are checked when it's typed or a saved job is read.
 
-- **A length that isn't whole millimeters or sixteenths may be rounded first,** and the proofs are
-  about the rounded one. That can cost rolls, with no warning. With a repeat of 20.1 in, a strip of
-  just five repeats comes out a hair too long, so a whole repeat is skipped after it.
+- **A length that isn't whole millimeters, sixteenths or hundredths may be rounded first,** and the
+  proofs are about the rounded one. That can cost rolls, with no warning. With a repeat of 20 1/6
+  in, a strip of just six repeats comes out a little too long, so a whole repeat is skipped after
+  it. So can a length that an older page rounded, until it's typed again.
 - A length that's shown has been rounded up or down, by as much as 0.5 mm, or 1/32 in. So the roll
   that the page asks for, when yours is too short, may itself be a little too short.
 
@@ -188,7 +216,13 @@ limits on each measurement are checked when it's typed or a saved job is read.
   them, each with a chimney breast, a door and a window, and counts their fewest rolls by a search
   of its own. Others move the motif and the seam about. In hanging order, 100 of them have to say
   that fewer may be possible just when they are.
-- **That typed lengths are exact,** and that jobs that were saved in millimeters keep them.
+- **Which strip each one is hung against.** On generated rooms with archways, each join is looked at
+  from both sides, at every millimeter of its height.
+- **That typed lengths are exact.** Generated jobs are typed again in hundredths and in sixteenths,
+  and their plans have to be in exact proportion. Jobs that older pages saved keep their lengths.
+- **That typing is kept, or its refusal is seen.** In Chromium, fields are left for each kind of
+  control, by mouse and by touch, and have to give what Enter and a click do. The keys for Undo and
+  Redo are compared with a model.
 - The suggestions, centering a join, the openings' names, writing lengths, and all else that the page
   draws, saves and does.
 
@@ -217,9 +251,10 @@ limits on each measurement are checked when it's typed or a saved job is read.
 - site/src/rules has the types and plain functions, with no page in them. A `Job`'s papered walls
   form runs (runs.stet), each with a Start (starts.stet). Those are laid out in columns
   (layout.stet), which become strips (strips.stet), which are cut from rolls (cutting.stet).
-  search.stet finds the fewest rolls, and job_v1.stet and job_v2.stet read the jobs that older pages
-  saved. The lemmas are in the proofs folder.
+  search.stet finds the fewest rolls, and job_v1.stet to job_v3.stet read the jobs that older pages
+  saved. measure.stet names the lengths that can be typed. The lemmas are in the proofs folder.
 - site/src/state.stet has the open job, its history and the drag that's under way.
+- site/src/entry.stet has what's being typed, and the lengths that were refused.
 - site/src/views has the parts of the page, with their styles and tests beside them.
 
 It uses Stet's look, icons, tabs, menus, dialog, toasts, shortcuts, file button, data table and
