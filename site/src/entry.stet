@@ -176,10 +176,17 @@ fn Field.after(self, before: Job, after: Job) -> Field? {
 task follow_presses {
   window.on_pointerdown(_ => { _ = mark_refusals_seen() }, capture: true)
   window.on_keydown(_ => { _ = mark_refusals_seen() }, capture: true)
-  window.on_mousedown(event => @is_pressing = leads_to_click(event), capture: true)
+  window.on_mousedown(event => press(event), capture: true)
   window.on_mouseup(_ => let_go(), capture: true)
   window.on_dragstart(_ => let_go(), capture: true)
   await until false
+}
+
+fn press(event: MouseEvent) {
+  @is_pressing = leads_to_click(event)
+
+  // Not every browser moves the focus to a button, whose click may then take the field away.
+  if event.target?.as<Element>()?.closest("button") is not none { leave() }
 }
 
 // A press that opens a menu or a select's list has acted already, and may never be heard to end.
