@@ -1,5 +1,6 @@
 // Jobs that are cut in hanging order, entered as a decorator would and read back from the page.
 import test_tabs { BrowserTab, css, open_blank_tab, open_tab, role }
+import ./orders { CutLine, cut_lines_on, hanging_rows, left_on, skips_on, strips_on }
 import ./pages { enter, open_bare_room, open_text, open_with, rolls_to_buy, toggle_walls }
 import ./rules/examples
 import ./rules/helpers { alcoves_in_version_3, example_in_version_2, in_hanging_order, keeping }
@@ -17,21 +18,6 @@ fn ticked(tab: BrowserTab) -> BrowserTab {
 
 fn open_alcoves() -> BrowserTab { open_with(keeping(examples.sitting_room(), [1, 5])) }
 
-fn on_roll(tab: BrowserTab, roll: Int, part: Str) -> List<Text> {
-  tab.texts(css(".roll:nth-of-type({roll}) {part}"))
-}
-
-fn strips_on(tab: BrowserTab, roll: Int) -> List<Int> {
-  on_roll(tab, roll, "li b").map(it => it.replace("Strip ", "").to_int() else panic("it's a strip"))
-}
-
-fn skips_on(tab: BrowserTab, roll: Int) -> List<Text> {
-  on_roll(tab, roll, "li small").map(it => it.cut_text("Motif").0.trim())
-}
-
-fn left_on(tab: BrowserTab, roll: Int) -> Text { on_roll(tab, roll, ".spare")[0] }
-fn from_rolls(tab: BrowserTab) -> List<Text> { tab.texts(css(".hanging td:nth-child(2)")) }
-
 // The strips are cut by their numbers, and the rolls begin with these. "From roll" agrees.
 fn expect_rolls(tab: BrowserTab, firsts: [Int], last_strip: Int) {
   expect rolls_to_buy(tab) == "{firsts.size}" and tab.count(css(".roll")) == firsts.size
@@ -40,14 +26,15 @@ fn expect_rolls(tab: BrowserTab, firsts: [Int], last_strip: Int) {
     expect strips_on(tab, i + 1) == List.filled_by(next - first, later => first + later)
   }
 
-  expect from_rolls(tab) == List.filled_by(last_strip, i => "{firsts.count(it => it <= i + 1)}")
+  expect hanging_rows(tab).map(row => row.roll)
+    == List.filled_by(last_strip, i => firsts.count(it => it <= i + 1))
 }
 
 test "the bare room has three strips on each of nine rolls" {
   tab = ticked(open_bare_room())
   expect_rolls(tab, [1, 4, 7, 10, 13, 16, 19, 22, 25], 27)
-  expect skips_on(tab, 1) == ["", "Skip 38 cm.", "Skip 38 cm."]
-  expect skips_on(tab, 4) == ["", "Skip 6 cm.", "Skip 38 cm."]
+  expect skips_on(tab, 1) == ["", "38 cm", "38 cm"]
+  expect skips_on(tab, 4) == ["", "6 cm", "38 cm"]
   expect (left_on(tab, 1), left_on(tab, 4)) == ("at least 115 cm left", "at least 147 cm left")
 }
 
@@ -58,7 +45,7 @@ test "two alcoves take a roll each, and Undo, a reload, Save and Open keep the c
   tab.click(box)
   expect_rolls(tab, [1, 4], 6)
   for roll in 1..=2 {
-    expect skips_on(tab, roll) == ["", "Skip 33 cm.", "Skip 1 cm."]
+    expect skips_on(tab, roll) == ["", "33 cm", "1 cm"]
     expect left_on(tab, roll) == "at least 142 cm left"
   }
 
@@ -81,7 +68,7 @@ test "a roll goes on from one run to the next" {
   tab = ticked(open_bare_room())
   toggle_walls(tab, ["Wall 1", "Wall 3"])
   expect_rolls(tab, [1, 4, 7, 10, 13], 14)
-  expect skips_on(tab, 3) == ["", "Skip 38 cm.", "Skip 38 cm."]
+  expect skips_on(tab, 3) == ["", "38 cm", "38 cm"]
   expect left_on(tab, 5) == "at least 403 cm left"
 }
 
@@ -92,8 +79,9 @@ test "the short strips above and below a window are cut in their turn" {
   tab.click("Paper")
   tab.type("Match", "Straight match")
   expect_rolls(tab, [1, 7], 9)
-  expect on_roll(tab, 1, ".length") == [45, 88, 45, 88, 255, 255].map(it => "{it} cm")
-  expect skips_on(tab, 1)[1..] == [58, 1, 58, 1, 1].map(it => "Skip {it} cm.")
+  expect cut_lines_on(tab, 1).map(line => line.length)
+    == [45, 88, 45, 88, 255, 255].map(it => "{it} cm")
+  expect skips_on(tab, 1)[1..] == [58, 1, 58, 1, 1].map(it => "{it} cm")
   expect (left_on(tab, 1), left_on(tab, 2)) == ("at least 46 cm left", "at least 174 cm left")
 }
 
@@ -103,7 +91,7 @@ test "a short strip doesn't go back to an earlier roll that has room for it" {
   tab.type("Match", "Free match")
   expect_rolls(tab, [1, 5, 11, 15, 18, 21, 25, 28], 30)
   expect left_on(tab, 2) == "at least 62 cm left"
-  expect on_roll(tab, 6, "li")[1] == "Strip 22 57 cm"
+  expect cut_lines_on(tab, 6)[1] == CutLine { strip: 22, length: "57 cm", skip: none, motif: none }
 }
 
 test "an exact fit counts, and a millimeter less doesn't" {
@@ -142,7 +130,7 @@ test "the printout follows the list, and has the sentence but not the checkbox" 
   expect tab.is_visible(sentence) and not tab.is_visible(box)
   expect not tab.screen().contains(box) and not tab.has_text(css("body"), caveat)
   expect (strips_on(tab, 1), strips_on(tab, 2)) == ([1, 2, 3], [4, 5, 6])
-  expect from_rolls(tab) == ["1", "1", "1", "2", "2", "2"]
+  expect hanging_rows(tab).map(row => row.roll) == [1, 1, 1, 2, 2, 2]
 }
 
 test "where hanging order costs a roll, she's told that fewer may be possible" {
@@ -195,9 +183,9 @@ test "the list follows a drag" {
 
   // Before the drag, the third strip went back to the left of the first, and had a skip of 1 cm.
   expect_rolls(tab, [1, 4], 6)
-  expect skips_on(tab, 1) == ["", "Skip 33 cm.", "Skip 33 cm."]
+  expect skips_on(tab, 1) == ["", "33 cm", "33 cm"]
   tab.press("escape")
-  expect tab.is_checked(box) and skips_on(tab, 1) == ["", "Skip 33 cm.", "Skip 1 cm."]
+  expect tab.is_checked(box) and skips_on(tab, 1) == ["", "33 cm", "1 cm"]
 }
 
 test "on a phone, the box is ticked by a tap, and nothing sticks out" {

@@ -1,6 +1,7 @@
 // Rooms that are measured in inches, typed in as a decorator would and read back from the page.
 import json
 import test_tabs { BrowserTab, css, open_blank_tab, open_tab, role }
+import ./orders { all_skips, hanging_row, hanging_rows }
 import ./pages { enter, open_bare_room, open_small_room, open_text, open_with, rolls_to_buy }
 import ./rules/examples
 import ./rules/helpers { two_walls }
@@ -33,24 +34,12 @@ fn type_room(long: Str, short: Str, height: Str, roll_width: Str) -> BrowserTab 
 
 fn stored_job(tab: BrowserTab) -> Job { json.decode<Job>(tab.stored(:local, "job") else "") }
 
-fn place_of(tab: BrowserTab, strip: Int) -> Text {
-  tab.texts(css(".hanging td:nth-child(4)"))[strip - 1]
-}
-
-fn how_to_hang(tab: BrowserTab, strip: Int) -> Text {
-  tab.texts(css(".hanging td:nth-child(5)"))[strip - 1]
-}
-
-fn skips(tab: BrowserTab) -> List<Text> {
-  tab.texts(css(".roll li small")).filter_map(it => it.cut_text(" Motif").1.map(_ => it.cut('.').0))
-}
-
 fn expect_three_repeats(tab: BrowserTab) {
   expect tab.texts(css(".roll .length")) == List.filled(26, Text("108 in"))
-  expect skips(tab).is_empty() and rolls_to_buy(tab) == "9"
-  expect place_of(tab, 1) == "61 1/2 in along Wall 1"
-  expect place_of(tab, 23) == "115 1/2 in along Wall 4"
-  expect how_to_hang(tab, 23).contains("Trim 16 1/2 in off its right side")
+  expect all_skips(tab).is_empty() and rolls_to_buy(tab) == "9"
+  expect hanging_row(tab, 1).place == "61 1/2 in along Wall 1"
+  expect hanging_row(tab, 23).place == "115 1/2 in along Wall 4"
+  expect hanging_row(tab, 23).how.contains("Trim 16 1/2 in off its right side")
   expect tab.has_text(css("#seam-status"), "The pattern misses by 3 in sideways.")
 }
 
@@ -75,9 +64,9 @@ test "the last quarter inch of a room takes a strip, and a roll" {
   set_time_limit(120s)
   tab = type_room("153", "116", "97", "20 1/2")
   expect tab.texts(css(".roll .length")) == List.filled(28, Text("101 in"))
-  expect skips(tab) == List.filled(18, Text("Skip 7 in")) and rolls_to_buy(tab) == "10"
-  expect place_of(tab, 24) == "115 3/4 in along Wall 4"
-  expect how_to_hang(tab, 24).starts_with("Sliver")
+  expect all_skips(tab) == List.filled(18, Text("7 in")) and rolls_to_buy(tab) == "10"
+  expect hanging_row(tab, 24).place == "115 3/4 in along Wall 4"
+  expect hanging_row(tab, 24).how.starts_with("Sliver")
   expect tab.texts(css(".slivers li")).has("1/4 in by the inside corner at the right of Wall 4")
 }
 
@@ -197,7 +186,7 @@ test "an opening that reaches the ceiling in tenths of an inch fits, with no str
   enter(tab, "From the bottom", bottom)
   enter(tab, "Height", size)
   expect tab.count(role(:alert)) == 0
-  notes = tab.texts(css(".hanging td:nth-child(5)")).join(" ")
+  notes = hanging_rows(tab).map(row => row.how).join(" ")
   expect notes.contains("It goes below the door.") and not notes.contains("It goes above")
 }
 
@@ -210,9 +199,9 @@ test "she isn't told to skip, trim or mind a length that's shown as nothing" {
   (job.paper.repeat, job.paper.length) = (2539 * mm, 7617 * mm)
   job.seam.along = mm / 5
   tab = open_with(job)
-  expect skips(tab).is_empty() and tab.texts(css(".roll li")).size == 8
+  expect all_skips(tab).is_empty() and tab.texts(css(".roll li")).size == 8
   expect tab.texts(css(".spare"))[0] == "perhaps nothing left"
-  expect how_to_hang(tab, 8).ends_with("Its left edge is the finishing seam.")
+  expect hanging_row(tab, 8).how.ends_with("Its left edge is the finishing seam.")
   expect tab.has_text(css("#seam-status"), "By luck, the pattern meets itself.")
 }
 
@@ -244,7 +233,7 @@ fn type_american_job(height: Str, repeat: Str) -> BrowserTab {
 }
 
 fn expect_seven_rolls(tab: BrowserTab, spare: Str) {
-  expect rolls_to_buy(tab) == "7" and skips(tab).is_empty()
+  expect rolls_to_buy(tab) == "7" and all_skips(tab).is_empty()
   expect tab.count(css(".roll li")) == 21 and tab.count(css(".roll li:nth-child(3)")) == 7
   expect tab.texts(css(".spare")) == List.filled(7, Text("at least {spare} in left"))
 }
@@ -282,8 +271,8 @@ test "five widths of 27.6 in just cover a wall of 138" {
   tab.click("Paper")
   enter(tab, "Roll width", "27.6")
   expect tab.texts(css(".summary dd"))[..2] == ["5", "0"] and rolls_to_buy(tab) == "2"
-  expect how_to_hang(tab, 3).ends_with("Its right edge is at the corner.")
-  expect how_to_hang(tab, 5).ends_with("Its left edge is at the corner.")
+  expect hanging_row(tab, 3).how.ends_with("Its right edge is at the corner.")
+  expect hanging_row(tab, 5).how.ends_with("Its left edge is at the corner.")
 }
 
 // This is what the page used to save for the room of five repeats, with a window up to the ceiling

@@ -2,6 +2,7 @@
 // page.
 import json
 import test_tabs { BrowserTab, css, in_row, open_blank_tab, open_tab }
+import ./orders { cut_line, hanging_row, hanging_rows }
 import ./pages {
   enter, open_bare_room, open_text, open_with, rolls_to_buy, seam_of, start_of, toggle_walls,
 }
@@ -20,42 +21,36 @@ fn open_feature_wall(width: Str) -> BrowserTab {
   tab
 }
 
-fn lengths(tab: BrowserTab) -> List<Text> { tab.texts(css(".hanging td:nth-child(3)")) }
-fn places(tab: BrowserTab) -> List<Text> { tab.texts(css(".hanging td:nth-child(4)")) }
-fn notes(tab: BrowserTab) -> List<Text> { tab.texts(css(".hanging td:nth-child(5)")) }
 fn slivers(tab: BrowserTab) -> List<Text> { tab.texts(css(".slivers li")) }
-fn orders(tab: BrowserTab) -> List<Text> { tab.texts(css(".worksheet")) }
+fn worksheets(tab: BrowserTab) -> List<Text> { tab.texts(css(".worksheet")) }
 
-fn cut_of(tab: BrowserTab, strip: Int) -> Text {
-  tab.texts(css(".roll li")).first_where(it => it.starts_with("Strip {strip} ")) else ""
-}
-
-fn are_all(lengths: [Text], count: Int, length: Str) -> Bool {
-  lengths.size == count and lengths.all(it => it == length)
+fn hangs_only(tab: BrowserTab, count: Int, length: Str) -> Bool {
+  hanging_rows(tab).map(row => row.length) == List.filled(count, Text(length))
 }
 
 test "a feature wall is trimmed at both corners, and the other walls don't matter" {
   tab = open_bare_room()
   tab.click("Paper only this wall")
-  expect are_all(lengths(tab), 9, "250 cm") and rolls_to_buy(tab) == "3"
+  expect hangs_only(tab, 9, "250 cm") and rolls_to_buy(tab) == "3"
   expect tab.texts(css(".summary dl > div > *"))
     == ["Strips", "9", "Slivers", "0", "Width to paper", "4.00 m"]
-  expect (places(tab)[0], places(tab)[4]) == ("173.5 cm along Wall 1", "385.5 cm along Wall 1")
-  expect notes(tab)[4].ends_with("Trim 38.5 cm off its right side at the corner.")
-  expect notes(tab)[8].ends_with("Trim 38.5 cm off its left side at the corner.")
+  expect (hanging_row(tab, 1).place, hanging_row(tab, 5).place)
+    == ("173.5 cm along Wall 1", "385.5 cm along Wall 1")
+  expect hanging_row(tab, 5).how.ends_with("Trim 38.5 cm off its right side at the corner.")
+  expect hanging_row(tab, 9).how.ends_with("Trim 38.5 cm off its left side at the corner.")
   expect tab.texts(css(".flag")) == ["Start"]
   expect tab.is_disabled("Paper this wall") and tab.is_disabled("Remove this wall")
 
-  before = orders(tab)
+  before = worksheets(tab)
   tab.click("Choose Wall 2")
   enter(tab, "Wall's width", "517")
   tab.click("Add a door")
-  expect tab.count(css(".opening.door")) == 1 and orders(tab) == before
+  expect tab.count(css(".opening.door")) == 1 and worksheets(tab) == before
 }
 
 test "centering a join on a feature wall saves a roll and two slivers" {
   tab = open_feature_wall("280")
-  expect lengths(tab).size == 7 and rolls_to_buy(tab) == "3"
+  expect hanging_rows(tab).size == 7 and rolls_to_buy(tab) == "3"
   expect slivers(tab) == [
     "7.5 cm by the inside corner at the left of Wall 1",
     "7.5 cm by the inside corner at the right of Wall 1",
@@ -63,10 +58,11 @@ test "centering a join on a feature wall saves a roll and two slivers" {
 
   tab.click("Center a join on Wall 1")
   expect tab.has_text(css("#motif-status"), "A join is centered on Wall 1.")
-  expect start_of(tab) == "166.5 cm along Wall 1" and places(tab)[0] == "140 cm along Wall 1"
-  expect lengths(tab).size == 6 and slivers(tab).is_empty() and rolls_to_buy(tab) == "2"
-  expect notes(tab)[2].ends_with("Trim 19 cm off its right side at the corner.")
-  expect notes(tab)[5].ends_with("Trim 19 cm off its left side at the corner.")
+  expect start_of(tab) == "166.5 cm along Wall 1"
+    and hanging_row(tab, 1).place == "140 cm along Wall 1"
+  expect hanging_rows(tab).size == 6 and slivers(tab).is_empty() and rolls_to_buy(tab) == "2"
+  expect hanging_row(tab, 3).how.ends_with("Trim 19 cm off its right side at the corner.")
+  expect hanging_row(tab, 6).how.ends_with("Trim 19 cm off its left side at the corner.")
 }
 
 test "five whole widths between two outside corners need no trimming, and leave no sliver" {
@@ -76,8 +72,8 @@ test "five whole widths between two outside corners need no trimming, and leave 
     tab.type("The corner at its right", "An outside corner, which sticks out")
   }
 
-  expect lengths(tab).size == 5 and rolls_to_buy(tab) == "2"
-  expect not notes(tab).any(note => note.contains("Trim"))
+  expect hanging_rows(tab).size == 5 and rolls_to_buy(tab) == "2"
+  expect not hanging_rows(tab).any(row => row.how.contains("Trim"))
   expect tab.texts(css(".summary dd"))[1] == "0"
 }
 
@@ -91,18 +87,18 @@ test "two alcoves each have a Start of their own, and share the motif's height" 
   ])
 
   expect tab.texts(css(".flag")) == ["Start", "Start"]
-  expect are_all(lengths(tab), 6, "255 cm") and rolls_to_buy(tab) == "2"
-  expect (places(tab)[0], places(tab)[3])
+  expect hangs_only(tab, 6, "255 cm") and rolls_to_buy(tab) == "2"
+  expect (hanging_row(tab, 1).place, hanging_row(tab, 4).place)
     == ("27.5 cm along Left alcove", "27.5 cm along Right alcove")
   for strip in [1, 4] {
-    expect notes(tab)[strip - 1].starts_with("Hang to a plumb line")
-    expect cut_of(tab, strip).ends_with("Motif 26 cm down.")
+    expect hanging_row(tab, strip).how.starts_with("Hang to a plumb line")
+    expect cut_line(tab, strip).motif == "26 cm"
   }
 
-  before = places(tab)
+  before = hanging_rows(tab).map(row => row.place)
   tab.click("Motif & seam")
   enter(tab, in_row("Right alcove", "Along its wall"), "20")
-  expect places(tab)
+  expect hanging_rows(tab).map(row => row.place)
     == before[..3] + [
       "0 cm along Right alcove, once trimmed",
       "46.5 cm along Right alcove",
@@ -110,29 +106,30 @@ test "two alcoves each have a Start of their own, and share the motif's height" 
     ]
 
   enter(tab, "Up the wall", "170")
-  expect [1, 4].all(strip => cut_of(tab, strip).ends_with("Motif 16 cm down."))
+  expect [1, 4].all(strip => cut_line(tab, strip).motif == "16 cm")
 
-  settled = orders(tab)
+  settled = worksheets(tab)
   tab.hover(left_start)
   tab.pointer_down()
   tab.hover("Starting strip for Right alcove")
   tab.pointer_up()
   expect tab.attribute(left_start, "aria-valuetext") == "108 cm along Left alcove"
   tab.click("Undo")
-  expect orders(tab) == settled
+  expect worksheets(tab) == settled
   tab.reload()
-  expect orders(tab) == settled
+  expect worksheets(tab) == settled
   tab.click("Save")
   other = open_tab("/", browser: "other")
   open_text(other, tab.downloads()[0].text())
-  expect orders(other) == settled and other.texts(css(".flag")) == ["Start", "Start"]
+  expect worksheets(other) == settled and other.texts(css(".flag")) == ["Start", "Start"]
 }
 
 test "two walls that take three rolls each take five together" {
   tab = open_bare_room()
   toggle_walls(tab, ["Wall 1", "Wall 3"])
-  expect are_all(lengths(tab), 14, "250 cm") and rolls_to_buy(tab) == "5"
-  expect (places(tab)[0], places(tab)[7]) == ("123.5 cm along Wall 2", "123.5 cm along Wall 4")
+  expect hangs_only(tab, 14, "250 cm") and rolls_to_buy(tab) == "5"
+  expect (hanging_row(tab, 1).place, hanging_row(tab, 8).place)
+    == ("123.5 cm along Wall 2", "123.5 cm along Wall 4")
   toggle_walls(tab, [each("Wall 2", "Wall 4")])
   expect rolls_to_buy(tab) == "3"
 }
@@ -145,15 +142,15 @@ test "a run goes on from the last wall to the first" {
 
   tab.click("Motif & seam")
   expect start_of(tab) == "178 cm along Sofa wall"
-  expect are_all(lengths(tab), 14, "255 cm") and rolls_to_buy(tab) == "5"
-  expect [0, 10, 13].map(i => places(tab)[i]) == [
+  expect hangs_only(tab, 14, "255 cm") and rolls_to_buy(tab) == "5"
+  expect [1, 11, 14].map(strip => hanging_row(tab, strip).place) == [
     "151.5 cm along Sofa wall",
     "325.5 cm along Door wall",
     "0 cm along Sofa wall, once trimmed",
   ]
-  expect notes(tab)[3].contains("It turns an inside corner 45.5 cm from its left edge.")
-  expect notes(tab)[10].ends_with("Trim 48.5 cm off its right side at the corner.")
-  expect notes(tab)[13].ends_with("Trim 7.5 cm off its left side at the corner.")
+  expect hanging_row(tab, 4).how.contains("It turns an inside corner 45.5 cm from its left edge.")
+  expect hanging_row(tab, 11).how.ends_with("Trim 48.5 cm off its right side at the corner.")
+  expect hanging_row(tab, 14).how.ends_with("Trim 7.5 cm off its left side at the corner.")
   expect slivers(tab) == [
     "7.5 cm by the inside corner at the left of Door wall",
     "2.5 cm to the right of the door on Door wall",
@@ -164,18 +161,18 @@ test "a run goes on from the last wall to the first" {
 test "the older Start is still known after Save and Open, and stays when the runs merge" {
   first = open_bare_room()
   toggle_walls(first, ["Wall 2", "Wall 4"])
-  expect lengths(first).size == 18 and rolls_to_buy(first) == "6"
-  expect places(first)[0] == "173.5 cm along Wall 1"
+  expect hanging_rows(first).size == 18 and rolls_to_buy(first) == "6"
+  expect hanging_row(first, 1).place == "173.5 cm along Wall 1"
   first.click("Save")
 
   tab = open_tab("/", browser: "other")
   open_text(tab, first.downloads()[0].text())
   toggle_walls(tab, ["Wall 2"])
-  expect places(tab)[0] == "173.5 cm along Wall 3"
-  expect lengths(tab).size == 22 and rolls_to_buy(tab) == "8"
+  expect hanging_row(tab, 1).place == "173.5 cm along Wall 3"
+  expect hanging_rows(tab).size == 22 and rolls_to_buy(tab) == "8"
   toggle_walls(tab, ["Wall 4"])
   tab.click("Motif & seam")
-  expect lengths(tab).size == 27
+  expect hanging_rows(tab).size == 27
     and rolls_to_buy(tab) == "9"
     and seam_of(tab) == "0 cm along Wall 1"
   expect tab.has_text(css("#seam-status"), "The pattern misses by 22 cm sideways.")
@@ -192,13 +189,13 @@ test "a job that was saved before opens with every wall papered, and can have a 
   tab.visit("/")
   if is_in_file { open_text(tab, example_in_version_2) }
   expect tab.count(css(".papered-wall")) == 8
-    and lengths(tab).size == 30
+    and hanging_rows(tab).size == 30
     and rolls_to_buy(tab) == "8"
   tab.click("Center a join on the fireplace")
   expect start_of(tab) == "96.5 cm along Chimney breast"
-  expect places(tab)[0] == "70 cm along Chimney breast"
+  expect hanging_row(tab, 1).place == "70 cm along Chimney breast"
   expect tab.has_text(css("#motif-status"), "A join is centered on the fireplace.")
-  expect lengths(tab).size == 30 and slivers(tab).size == 6 and rolls_to_buy(tab) == "9"
+  expect hanging_rows(tab).size == 30 and slivers(tab).size == 6 and rolls_to_buy(tab) == "9"
 }
 
 test "on a phone, the runs fit, and the picture follows whichever Start moves" {

@@ -1,4 +1,5 @@
 import test_tabs { BrowserTab, css, open_tab, role }
+import ../orders { cut_lines_on, left_on }
 import ../pages { enter, open_small_room, open_with, rolls_to_buy }
 import ../rules/examples
 import ../rules/helpers { read_length, reads_as, two_walls, uneven_job }
@@ -63,27 +64,8 @@ test "a skip of a single millimeter is listed" {
     == "Strip 2 250.1 cm Skip 0.1 cm. Motif 11.7 cm down."
 }
 
-// A line of the cutting order, split into its figures.
-data Line { strip: Int, length: Text, skip: Text?, motif: Text? }
-
-fn read_line(text: Str) -> Line {
-  (start, motif) = text.cut_text(" Motif ")
-  (name_and_length, skip) = start.cut_text(" Skip ")
-  (number, length) = name_and_length.replace("Strip ", "").cut(' ')
-  Line {
-    strip: number.to_int() else panic("“{text}” has no strip"),
-    length: length else panic("“{text}” has no length"),
-    skip: skip.map(it => it.replace("cm.", "cm").replace("in.", "in")),
-    motif: motif.map(it => it.replace(" down.", "")),
-  }
-}
-
-fn lines_of(tab: BrowserTab, roll: Int) -> List<Line> {
-  tab.texts(css(".roll:nth-of-type({roll}) li")).map(text => read_line(text))
-}
-
 fn spare_of(tab: BrowserTab, roll: Int) -> Text {
-  text = tab.texts(css(".roll:nth-of-type({roll}) .spare"))[0]
+  text = left_on(tab, roll)
   if text == "perhaps nothing left" { return "0 cm" }
   text.replace("at least ", "").replace(" left", "")
 }
@@ -105,7 +87,7 @@ test "the printed cutting order has each figure of the plan that was proved" {
   var done = 0
   for roll in 1..=planned.rolls_to_buy {
     expect tab.attribute(css(".roll:nth-of-type({roll}) ol"), "start") == "{done + 1}"
-    for line in lines_of(tab, roll) {
+    for line in cut_lines_on(tab, roll) {
       cut = cuts[done]
       expect (roll, line.strip) == (cut.roll, cut.strip.number)
       expect reads_as(line.length, cut.strip.length)
@@ -129,7 +111,7 @@ test "cutting just as the page says keeps to the pattern, and leaves what it say
   rounding = in_mm(job.paper.stagger() % mm)
   tab = open_with(job)
   for roll in 1..=tab.count(css(".roll")) {
-    lines = lines_of(tab, roll)
+    lines = cut_lines_on(tab, roll)
 
     // At worst she unrolls a whole repeat to reach the place where the first strip starts.
     var unrolled = if lines[0].motif is none { 0.0 } else { repeat }

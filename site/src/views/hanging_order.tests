@@ -1,4 +1,5 @@
-import test_tabs { BrowserTab, css }
+import test_tabs { css }
+import ../orders { hanging_row, hanging_rows }
 import ../pages { enter, open_bare_room, open_with, rolls_to_buy }
 import ../rules/examples
 import ../rules/helpers { keeping, two_walls }
@@ -7,22 +8,18 @@ import ../rules/scale { mm }
 
 with test_tabs
 
-fn column_of(tab: BrowserTab, number: Int) -> List<Text> {
-  tab.texts(css(".hanging tbody td:nth-child({number})"))
-}
-
 // The joins are at 30, 530, 1030 and so on, and the door is from 2300 to 3200.
 test "the small room's hanging order, worked out by hand" {
-  tab = open_with(two_walls(30))
-  expect column_of(tab, 1) == ["1", "2", "3", "4", "5", "6", "7", "8", "9"]
-  expect column_of(tab, 2) == ["1", "1", "1", "3", "2", "2", "2", "3", "3"]
-  expect column_of(tab, 3)[2..5] == ["250 cm", "50 cm", "250 cm"]
-  expect column_of(tab, 4) == [
+  rows = hanging_rows(open_with(two_walls(30)))
+  expect rows.map(row => row.strip) == [1, 2, 3, 4, 5, 6, 7, 8, 9]
+  expect rows.map(row => row.roll) == [1, 1, 1, 3, 2, 2, 2, 3, 3]
+  expect rows[2..5].map(row => row.length) == ["250 cm", "50 cm", "250 cm"]
+  expect rows.map(row => row.place) == [
     "103 cm along A", "153 cm along A", "3 cm along B", "53 cm along B", "103 cm along B",
     "153 cm along B", "53 cm along A", "3 cm along A", "0 cm along A, once trimmed",
   ]
 
-  expect column_of(tab, 5) == [
+  expect rows.map(row => row.how) == [
     "Hang to a plumb line, with 5 cm overlapping at the top.",
     "Sliver Hang to the right of strip 1. It turns an inside corner 47 cm from its left edge.",
     "Hang to the right of strip 2. Trim round the door.",
@@ -45,7 +42,7 @@ test "a strip under a window follows the one under the window before it" {
     height: 1000 * mm,
   }
 
-  expect column_of(open_with(job), 5)[2..6] == [
+  expect hanging_rows(open_with(job))[2..6].map(row => row.how) == [
     "Hang to the right of strip 2. It goes above the window.",
     "Hang to the right of strip 2. It goes below the window.",
     "Hang to the right of strip 3. It goes above the window.",
@@ -58,14 +55,14 @@ test "a long order isn't cut off at the end of a page" {
   (job.room.walls[0].width, job.room.walls[1].width, job.paper.width) =
     (20_000 * mm, 20_000 * mm, 250 * mm)
   tab = open_with(job)
-  expect column_of(tab, 1).size == 161
+  expect hanging_rows(tab).size == 161
 }
 
 test "a corner is measured from the strip's own edge, before the seam has trimmed it" {
   // The last strip to the left runs from 1700, and is trimmed at 1900.
   tab = open_with(two_walls(0).with_seam(1900 * mm))
-  expect column_of(tab, 4).last() == "190 cm along A, once trimmed"
-  expect column_of(tab, 5).last()
+  expect hanging_rows(tab).last()?.place == "190 cm along A, once trimmed"
+  expect hanging_rows(tab).last()?.how
     == "Hang to the left of strip 7. It turns an inside corner 30 cm from its left edge, before trimming. Trim 20 cm off its left side at the finishing seam."
 }
 
@@ -74,7 +71,7 @@ fn second_card(part: Str) -> Text { css(".hanging tbody tr:nth-child(2) {part}")
 test "on a phone, an instruction has the full width of its card" {
   tab = open_with(keeping(examples.sitting_room(), [1, 5]))
   tab.resize(390, 800)
-  expect column_of(tab, 5)[1]
+  expect hanging_row(tab, 2).how
     == "Hang to the right of strip 1. Trim 25.5 cm off its right side at the corner."
   how = tab.bounding_box(second_card("td:last-child"))
   expect how.width == tab.bounding_box(second_card("")).width
@@ -109,7 +106,7 @@ test "a strip is hung to a plumb line if its join is in an archway, or along its
     enter(tab, field, text)
   }
 
-  expect column_of(tab, 5)[23..25]
+  expect hanging_rows(tab)[23..25].map(row => row.how)
     == ["{how} Trim round the door.", "Hang to the left of strip 24."]
-  expect column_of(tab, 1).size == 27 and rolls_to_buy(tab) == "9"
+  expect hanging_rows(tab).size == 27 and rolls_to_buy(tab) == "9"
 }

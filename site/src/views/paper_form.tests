@@ -1,4 +1,5 @@
 import test_tabs { BrowserTab, css }
+import ../orders { hanging_row }
 import ../pages { enter, open_small_room, open_with, rolls_to_buy }
 import ../rules/helpers { two_walls }
 import ../rules/paper { Paper }
@@ -58,7 +59,7 @@ test "a motif on the roll's edges stays where it is, and the joins move" {
   tab = open_paper()
   tab.type("The main motif is", "Split along the roll's edges")
   expect placing_of(tab, 1) == "translate(1250 300)"
-  expect tab.texts(css(".hanging td:nth-child(4)"))[0] == "125 cm along A"
+  expect hanging_row(tab, 1).place == "125 cm along A"
 }
 
 test "the design and its colors change nothing in the plan" {
@@ -82,7 +83,7 @@ test "a free match that starts at the roll's edge can be put back in the middle"
   tab.type("Match", "Free match")
   expect tab.is_visible("The main motif is")
   tab.type("The main motif is", "In the middle of the roll")
-  expect tab.texts(css(".hanging td:nth-child(4)"))[0] == "100 cm along A"
+  expect hanging_row(tab, 1).place == "100 cm along A"
 }
 
 test "whatever about the paper changes the plan has a field that shows" {
