@@ -1,5 +1,5 @@
 import test_tabs { css, open_blank_tab, open_tab, role }
-import ./pages { open_with, rolls_to_buy }
+import ./pages { open_stored, open_with, rolls_to_buy }
 import ./rules/helpers { random_job }
 
 with test_tabs
@@ -11,9 +11,7 @@ test "the first visit shows a sitting room, unrolled" {
 }
 
 test "a saved job that's damaged gives way to the example, and she's told" {
-  tab = open_blank_tab()
-  tab.store(:local, "job", `{"name":"Half a job"}`)
-  tab.visit("/")
+  tab = open_stored(`{"name":"Half a job"}`)
   expect tab.count(css(".wall-label")) == 8
   expect tab.texts(role(:alert))
     == ["The job that this browser kept couldn't be read, so this is the example room."]

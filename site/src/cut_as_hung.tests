@@ -1,7 +1,10 @@
 // Jobs that are cut in hanging order, entered as a decorator would and read back from the page.
-import test_tabs { BrowserTab, css, open_blank_tab, open_tab, role }
+import test_tabs { BrowserTab, css, open_tab, role }
 import ./orders { CutLine, cut_lines_on, hanging_rows, left_on, skips_on, strips_on }
-import ./pages { enter, open_bare_room, open_text, open_with, rolls_to_buy, toggle_walls }
+import ./pages {
+  enter, open_bare_room, open_stored, open_text, open_with, rolls_to_buy, save_and_open,
+  toggle_walls,
+}
 import ./rules/examples
 import ./rules/helpers { alcoves_in_version_3, example_in_version_2, in_hanging_order, keeping }
 
@@ -55,9 +58,7 @@ test "two alcoves take a roll each, and Undo, a reload, Save and Open keep the c
   expect tab.is_checked(box)
   tab.reload()
   expect tab.is_checked(box)
-  tab.click("Save")
-  other = open_tab("/", browser: "other")
-  open_text(other, tab.downloads()[0].text())
+  other = save_and_open(tab)
   expect other.is_checked(box)
   expect_rolls(other, [1, 4], 6)
   other.click(box)
@@ -158,9 +159,7 @@ test "a new job opens unticked, and so does one that was saved before" {
 }
 
 test "a job that the browser kept from before opens unticked" {
-  tab = open_blank_tab()
-  tab.store(:local, "job", alcoves_in_version_3)
-  tab.visit("/")
+  tab = open_stored(alcoves_in_version_3)
   expect strips_on(tab, 1) == [1, 4, 2] and not tab.is_checked(box)
 }
 

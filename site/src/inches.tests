@@ -1,8 +1,10 @@
 // Rooms that are measured in inches, typed in as a decorator would and read back from the page.
-import json
-import test_tabs { BrowserTab, css, open_blank_tab, open_tab, role }
+import test_tabs { BrowserTab, css, open_blank_tab, role }
 import ./orders { all_skips, hanging_row, hanging_rows }
-import ./pages { enter, open_bare_room, open_small_room, open_text, open_with, rolls_to_buy }
+import ./pages {
+  enter, open_bare_room_in_inches, open_small_room, open_stored, open_text, open_with, rolls_to_buy,
+  save_and_open, stored_job, stored_text,
+}
 import ./rules/examples
 import ./rules/helpers { two_walls }
 import ./rules/job { Job }
@@ -32,8 +34,6 @@ fn type_room(long: Str, short: Str, height: Str, roll_width: Str) -> BrowserTab 
   tab
 }
 
-fn stored_job(tab: BrowserTab) -> Job { json.decode<Job>(tab.stored(:local, "job") else "") }
-
 fn expect_three_repeats(tab: BrowserTab) {
   expect tab.texts(css(".roll .length")) == List.filled(26, Text("108 in"))
   expect all_skips(tab).is_empty() and rolls_to_buy(tab) == "9"
@@ -54,10 +54,7 @@ test "a strip of just three repeats needs no skip, after switching units, a relo
   expect_three_repeats(tab)
   tab.reload()
   expect_three_repeats(tab)
-  tab.click("Save")
-  other = open_tab("/", browser: "other")
-  open_text(other, tab.downloads()[0].text())
-  expect_three_repeats(other)
+  expect_three_repeats(save_and_open(tab))
 }
 
 test "the last quarter inch of a room takes a strip, and a roll" {
@@ -115,9 +112,7 @@ test "a job that was saved in whole millimeters keeps them, from the browser or 
 
 // Each of these already shows what she types, so a browser reports no change.
 test "a length that's typed over a rounded one counts, when it's entered or left" {
-  tab = open_blank_tab()
-  tab.store(:local, "job", saved_in_millimeters)
-  tab.visit("/")
+  tab = open_stored(saved_in_millimeters)
   key = each("enter", "tab")
   for (step, field, text) in [
     ("Room", "Height to paper", "104"),
@@ -129,9 +124,9 @@ test "a length that's typed over a rounded one counts, when it's entered or left
 
     // Asking where the field is moves this test to Chromium.
     expect tab.bounding_box(field).width > 0.0
-    before = tab.stored(:local, "job")
+    before = stored_text(tab)
     tab.press_in(field, key)
-    expect tab.stored(:local, "job") == before
+    expect stored_text(tab) == before
     tab.type(field, text)
     tab.press(key)
   }
@@ -215,14 +210,8 @@ test "a motif that was centered in whole millimeters is still said to be" {
   expect tab.attribute("Center on Wall 1", "aria-pressed") == "true"
 }
 
-fn bare_room_in_inches() -> BrowserTab {
-  tab = open_bare_room()
-  tab.type("Measure in", "Inches")
-  tab
-}
-
 fn type_american_job(height: Str, repeat: Str) -> BrowserTab {
-  tab = bare_room_in_inches()
+  tab = open_bare_room_in_inches()
   enter(tab, "Height to paper", height)
   tab.click("Paper")
   tab.click("American double roll")
@@ -249,10 +238,7 @@ test "a strip of just five repeats of 20.1 in needs no skip, ticked, reloaded or
   tab.type("Measure in", "Centimeters")
   tab.type("Measure in", "Inches")
   expect_seven_rolls(tab, "2 3/8")
-  tab.click("Save")
-  other = open_tab("/", browser: "other")
-  open_text(other, tab.downloads()[0].text())
-  expect_seven_rolls(other, "2 3/8")
+  expect_seven_rolls(save_and_open(tab), "2 3/8")
 }
 
 test "a strip of just eight repeats of 12.57 in needs no skip" {
@@ -265,7 +251,7 @@ test "a strip that's a hundredth of an inch too long does need its skip" {
 }
 
 test "five widths of 27.6 in just cover a wall of 138" {
-  tab = bare_room_in_inches()
+  tab = open_bare_room_in_inches()
   enter(tab, "Wall's width", "138")
   tab.click("Paper only this wall")
   tab.click("Paper")
@@ -291,9 +277,7 @@ const saved_in_hairs = """
   """
 
 test "a job that was saved with rounded hundredths keeps them, until they're typed again" {
-  tab = open_blank_tab()
-  tab.store(:local, "job", saved_in_hairs)
-  tab.visit("/")
+  tab = open_stored(saved_in_hairs)
   expect rolls_to_buy(tab) == "11"
   tab.click("Paper")
   enter(tab, "Pattern repeat", "20.1")

@@ -1,8 +1,10 @@
 // Leaving a field without Enter, by a pointer that stays where it was pressed.
-import json
 import random
 import test_tabs { BrowserTab, css, open_tab, role, wait }
-import ./pages { enter, forms, open_bare_room, press_on, rolls_to_buy, start_of, wall_widths }
+import ./pages {
+  enter, forms, open_bare_room, press_on, rolls_to_buy, start_of, store_job, stored_text,
+  wall_widths,
+}
 import ./rules/examples
 
 with test_tabs
@@ -85,7 +87,7 @@ test "a length that's left for the list of units is in the units that it was typ
 
 // What a click can change: the job, and which tab and wall are chosen.
 fn outcome(tab: BrowserTab) -> (Text?, List<Text>) {
-  (tab.stored(:local, "job"), tab.texts(css("[aria-selected=true], [aria-pressed=true]")))
+  (stored_text(tab), tab.texts(css("[aria-selected=true], [aria-pressed=true]")))
 }
 
 // Some of these lengths are refused, and some bring up a warning.
@@ -100,7 +102,7 @@ test "leaving any field for any control does just what Enter and then a click do
     tab.resize(width, height)
     var outcomes = List<(Text?, List<Text>)>()
     for is_entered in [true, false] {
-      tab.store(:local, "job", json.encode(examples.sitting_room()))
+      store_job(tab, examples.sitting_room())
       tab.reload()
       tab.click(form.opener)
       tab.type(field, text)

@@ -1,15 +1,19 @@
-// What the page tests share.
+// What the page tests share: opening a job, acting on the page, and reading it back. The readers of
+// the two orders are in orders.tests.
 import json
 import test_tabs { BrowserTab, css, open_blank_tab, open_tab, wait }
 import ./rules/helpers
 import ./rules/job { Job }
 
-pub fn open_with(job: Job) -> BrowserTab {
+// Opens the page in a browser that has kept this text as its job.
+pub fn open_stored(text: Str) -> BrowserTab {
   tab = open_blank_tab()
-  tab.store(:local, "job", json.encode(job))
+  tab.store(:local, "job", text)
   tab.visit("/")
   tab
 }
+
+pub fn open_with(job: Job) -> BrowserTab { open_stored(json.encode(job)) }
 
 // See `two_walls` for its measurements. Its motif is 125 cm along wall A.
 pub fn open_small_room() -> BrowserTab { open_with(helpers.two_walls(0)) }
@@ -21,8 +25,18 @@ pub fn open_bare_room() -> BrowserTab {
   tab
 }
 
-pub fn start_of(tab: BrowserTab) -> Text? { tab.attribute("Starting strip", "aria-valuetext") }
-pub fn seam_of(tab: BrowserTab) -> Text? { tab.attribute("Finishing seam", "aria-valuetext") }
+pub fn open_bare_room_in_inches() -> BrowserTab {
+  tab = open_bare_room()
+  tab.type("Measure in", "Inches")
+  tab
+}
+
+// What the browser keeps. It's none until the job is first changed.
+pub fn stored_text(tab: BrowserTab) -> Text? { tab.stored(:local, "job") }
+pub fn stored_job(tab: BrowserTab) -> Job { json.decode<Job>(stored_text(tab) else "") }
+
+// The page hears this as a change in another tab.
+pub fn store_job(tab: BrowserTab, job: Job) { tab.store(:local, "job", json.encode(job)) }
 
 // Types in a field, and presses Enter.
 pub fn enter(tab: BrowserTab, field: Str, text: Str) {
@@ -52,7 +66,23 @@ pub fn open_text(tab: BrowserTab, text: Str) {
   tab.type(css("input[type=file]"), "job.json")
 }
 
+// Opens the file that this tab saved last, in a browser that has never seen the job.
+pub fn open_download(tab: BrowserTab) -> BrowserTab {
+  file = tab.downloads().last() else panic("nothing was saved")
+  other = open_tab("/", browser: "other")
+  open_text(other, file.text())
+  other
+}
+
+pub fn save_and_open(tab: BrowserTab) -> BrowserTab {
+  tab.click("Save")
+  open_download(tab)
+}
+
+pub fn start_of(tab: BrowserTab) -> Text? { tab.attribute("Starting strip", "aria-valuetext") }
+pub fn seam_of(tab: BrowserTab) -> Text? { tab.attribute("Finishing seam", "aria-valuetext") }
 pub fn rolls_to_buy(tab: BrowserTab) -> Text { tab.texts(css(".to-buy strong")).join("") }
+pub fn wall_names(tab: BrowserTab) -> List<Text> { tab.texts(css(".wall-label b")) }
 pub fn wall_widths(tab: BrowserTab) -> List<Text> { tab.texts(css(".wall-label small")) }
 
 // The fields and the controls that one of the tabs shows, in the example room.

@@ -1,8 +1,10 @@
 // A length that's refused as its field is left.
-import json
 import random
 import test_tabs { BrowserTab, css, open_tab, wait }
-import ./pages { enter, forms, open_bare_room, press_on, rolls_to_buy, wall_widths }
+import ./pages {
+  enter, forms, open_bare_room, open_bare_room_in_inches, press_on, rolls_to_buy, store_job,
+  wall_widths,
+}
 import ./rules/examples
 import ./views/toolbar { Printer }
 
@@ -62,8 +64,7 @@ test "the click that brings up a refusal doesn't print, and the next one does" {
 }
 
 test "a refused width names its own wall once another is chosen, and is dismissed by keyboard" {
-  tab = open_bare_room()
-  tab.type("Measure in", "Inches")
+  tab = open_bare_room_in_inches()
   tab.type("Wall's width", `17'-6"`)
   press_on(tab, "Choose Wall 2")
   expect tab.value("Wall's width") == "118 1/8" and tab.count(css("label [role=alert]")) == 0
@@ -84,7 +85,7 @@ test "however she leaves a refused length, she sees that, and the length that st
   tab.resize(width, height)
   for way in form.controls + ["Print", "the Tab key", "the wheel"] {
     (field, text) = (fields[rng.below(fields.size)], ["oops", "99999", "-1"][rng.below(3)])
-    tab.store(:local, "job", json.encode(examples.sitting_room()))
+    store_job(tab, examples.sitting_room())
     tab.reload()
     tab.click(form.opener)
     tab.type(field, text)
@@ -178,7 +179,7 @@ test "Print goes ahead on the click that leaves a good length, or by keyboard af
 test "if another tab removes the wall that she's typing for, she's told, and no other gets it" {
   tab = open_bare_room()
   tab.type("Wall's width", "520")
-  tab.store(:local, "job", json.encode(examples.bare_room().without_wall(0)))
+  store_job(tab, examples.bare_room().without_wall(0))
   tab.press("tab")
   expect wall_widths(tab) == ["300 cm", "400 cm", "300 cm"]
   expect messages(tab)

@@ -4,7 +4,8 @@ import json
 import test_tabs { BrowserTab, css, in_row, open_blank_tab, open_tab }
 import ./orders { cut_line, hanging_row, hanging_rows }
 import ./pages {
-  enter, open_bare_room, open_text, open_with, rolls_to_buy, seam_of, start_of, toggle_walls,
+  enter, open_bare_room, open_text, open_with, rolls_to_buy, save_and_open, seam_of, start_of,
+  toggle_walls,
 }
 import ./rules/examples
 import ./rules/helpers { example_in_version_2, keeping }
@@ -118,9 +119,7 @@ test "two alcoves each have a Start of their own, and share the motif's height" 
   expect worksheets(tab) == settled
   tab.reload()
   expect worksheets(tab) == settled
-  tab.click("Save")
-  other = open_tab("/", browser: "other")
-  open_text(other, tab.downloads()[0].text())
+  other = save_and_open(tab)
   expect worksheets(other) == settled and other.texts(css(".flag")) == ["Start", "Start"]
 }
 
@@ -163,10 +162,8 @@ test "the older Start is still known after Save and Open, and stays when the run
   toggle_walls(first, ["Wall 2", "Wall 4"])
   expect hanging_rows(first).size == 18 and rolls_to_buy(first) == "6"
   expect hanging_row(first, 1).place == "173.5 cm along Wall 1"
-  first.click("Save")
 
-  tab = open_tab("/", browser: "other")
-  open_text(tab, first.downloads()[0].text())
+  tab = save_and_open(first)
   toggle_walls(tab, ["Wall 2"])
   expect hanging_row(tab, 1).place == "173.5 cm along Wall 3"
   expect hanging_rows(tab).size == 22 and rolls_to_buy(tab) == "8"

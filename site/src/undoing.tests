@@ -1,10 +1,8 @@
 // The keys for Undo and Redo, in a field.
-import json
 import random
 import test_tabs { BrowserTab, css }
-import ./pages { enter, open_bare_room, open_with, press_on, rolls_to_buy, wall_widths }
+import ./pages { enter, open_bare_room, open_with, press_on, rolls_to_buy, stored_job, wall_widths }
 import ./rules/examples
-import ./rules/job { Job }
 
 with test_tabs
 
@@ -62,7 +60,7 @@ fn Model.redo(edit self) {
 }
 
 fn kept(tab: BrowserTab) -> List<Text> {
-  job = json.decode<Job>(tab.stored(:local, "job") else "")
+  job = stored_job(tab)
   wall = job.room.walls[0]
   [job.name, job.units.number(job.room.height), wall.name, job.units.number(wall.width)]
 }

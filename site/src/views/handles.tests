@@ -1,5 +1,5 @@
 import test_tabs { BrowserTab, css, open_tab }
-import ../pages { enter, open_small_room, open_with, seam_of, start_of }
+import ../pages { enter, open_small_room, open_with, seam_of, start_of, stored_text }
 import ../rules/helpers { two_walls }
 import ../rules/scale { mm }
 
@@ -28,7 +28,7 @@ test "the starting strip follows the pointer, snaps to the middle, and is one st
   hold_near_middle(tab)
   expect start_of(tab) == "100 cm along A"
   tab.pointer_up()
-  expect (tab.stored(:local, "job") else "").contains(`"motif_height":` + "{1500 * mm}")
+  expect (stored_text(tab) else "").contains(`"motif_height":` + "{1500 * mm}")
   tab.click("Undo")
   expect start_of(tab) == "125 cm along A" and tab.is_disabled("Undo")
   tab.press("ctrl+shift+z")

@@ -1,6 +1,8 @@
 import json
-import test_tabs { BrowserTab, css, open_tab, role }
-import ../pages { enter, open_small_room, open_text, rolls_to_buy }
+import test_tabs { css, open_tab, role }
+import ../pages {
+  enter, open_small_room, open_text, rolls_to_buy, save_and_open, stored_text, wall_names,
+}
 import ../rules/helpers { two_walls }
 import ../rules/scale { mm }
 
@@ -13,16 +15,13 @@ test "a new room is ready to be measured, and Undo brings back the old one" {
   tab.click("Replace")
   expect tab.value("Wall's width") == "400" and rolls_to_buy(tab) == "9"
   tab.click("Undo")
-  expect tab.texts(css(".wall-label b")) == ["A", "B"]
+  expect wall_names(tab) == ["A", "B"]
 }
 
 test "a job that's saved opens in another browser" {
   tab = open_small_room()
-  tab.click("Save")
-  file = tab.downloads()[0]
-  other = open_tab("/", browser: "other")
-  open_text(other, file.text())
-  expect file.name == "Wallpaper.json"
+  other = save_and_open(tab)
+  expect tab.downloads()[0].name == "Wallpaper.json"
   expect other.texts(css(".roll li")) == tab.texts(css(".roll li"))
 }
 
@@ -46,25 +45,23 @@ test "a measured room isn't lost to New and a reload" {
   tab.click("New")
   tab.click("Four bare walls")
   tab.reload()
-  expect tab.texts(css(".wall-label b")) == ["A", "B"]
+  expect wall_names(tab) == ["A", "B"]
 }
 
 type Deed = measure | save | new_room | example | open_file | reload
-
-fn stored_job(tab: BrowserTab) -> Text { tab.stored(:local, "job") else "" }
 
 // She never agrees to lose anything. Undo doesn't count, since its history doesn't last.
 test "whatever she does, her latest work is in the browser or in a file" {
   set_time_limit(120s)
   deeds = [Deed.save, each(Deed.all), :measure, each(Deed.new_room, :example, :open_file)]
   tab = open_small_room()
-  var work = stored_job(tab)
+  var work = stored_text(tab)
   for i, deed in deeds {
     match deed {
       :measure => {
         tab.click("Room")
         enter(tab, "Height to paper", "{250 + i}")
-        work = stored_job(tab)
+        work = stored_text(tab)
       }
       :save => tab.click("Save")
       :new_room | :example => {
@@ -76,14 +73,14 @@ test "whatever she does, her latest work is in the browser or in a file" {
     }
 
     if tab.count(role(:dialog)) > 0 { tab.press("escape") }
-    expect stored_job(tab) == work or tab.downloads().any(file => file.text() == work)
+    expect stored_text(tab) == work or tab.downloads().any(file => file.text() == work)
   }
 }
 
 test "she's only asked about a job that can't be had again" {
   tab = open_tab("/")
   open_text(tab, json.encode(two_walls(0)))
-  expect tab.texts(css(".wall-label b")) == ["A", "B"]
+  expect wall_names(tab) == ["A", "B"]
   tab.click("New")
   tab.click("Four bare walls")
   enter(tab, "Wall's width", "410")

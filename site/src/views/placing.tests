@@ -1,5 +1,5 @@
 import random
-import test_tabs { css, in_row, open_tab, role }
+import test_tabs { css, open_tab, role }
 import ../pages { open_small_room, open_with, seam_of, start_of }
 import ../rules/examples
 import ../rules/helpers { keeping, two_walls }

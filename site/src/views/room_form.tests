@@ -1,13 +1,12 @@
-import json
 import random
 import test_tabs { BrowserTab, css, role, wait }
-import ../pages { enter, open_small_room, rolls_to_buy, seam_of, start_of, toggle_walls }
-import ../rules/job { Job }
+import ../pages {
+  enter, open_small_room, rolls_to_buy, seam_of, start_of, stored_job, toggle_walls, wall_names,
+  wall_widths,
+}
 import ../rules/units { Units }
 
 with test_tabs
-
-fn wall_names(tab: BrowserTab) -> List<Text> { tab.texts(css(".wall-label b")) }
 
 test "a wider wall and a higher ceiling take more rolls" {
   tab = open_small_room()
@@ -53,7 +52,7 @@ test "a width that's typed but not entered goes to its own wall when another is 
   tab.click("Measure A")
   tab.type("Wall's width", "210")
   tab.click("Choose B")
-  expect tab.texts(css(".wall-label small")) == ["210 cm", "170 cm"]
+  expect wall_widths(tab) == ["210 cm", "170 cm"]
 }
 
 test "a window is drawn where it's measured" {
@@ -139,7 +138,7 @@ test "inches that add up to the wall's on the tape do so in the plan, in any ord
     rng.shuffle(edit typed)
     for (field, length) in typed { enter(tab, field, inches(length)) }
 
-    room = json.decode<Job>(tab.stored(:local, "job") else "").room
+    room = stored_job(tab).room
     window = room.walls[0].openings[0]
     if is_upright {
       expect window.bottom + window.height == room.height
