@@ -1,12 +1,9 @@
 // Jobs that are cut in hanging order, entered as a decorator would and read back from the page.
 import test_tabs { BrowserTab, css, open_tab, role }
 import ./orders { CutLine, cut_lines_on, hanging_rows, left_on, skips_on, strips_on }
-import ./pages {
-  enter, open_bare_room, open_stored, open_text, open_with, rolls_to_buy, save_and_open,
-  toggle_walls,
-}
+import ./pages { enter, open_bare_room, open_with, rolls_to_buy, save_and_open, toggle_walls }
 import ./rules/examples
-import ./rules/helpers { alcoves_in_version_3, example_in_version_2, in_hanging_order, keeping }
+import ./rules/helpers { in_hanging_order, keeping }
 
 with test_tabs
 
@@ -144,23 +141,12 @@ test "where hanging order costs a roll, she's told that fewer may be possible" {
   expect tab.is_visible(css(".print-heading p", text: caveat))
 }
 
-test "a new job opens unticked, and so does one that was saved before" {
+test "a new job opens unticked" {
   tab = ticked(open_alcoves())
-  way = each("Four bare walls", "The example room", example_in_version_2, alcoves_in_version_3)
-  if way.contains("stet_version") {
-    open_text(tab, way)
-  } else {
-    tab.click("New")
-    tab.click(way)
-  }
-
+  tab.click("New")
+  tab.click(each("Four bare walls", "The example room"))
   tab.click("Replace")
   expect not tab.is_checked(box) and not tab.is_visible(sentence)
-}
-
-test "a job that the browser kept from before opens unticked" {
-  tab = open_stored(alcoves_in_version_3)
-  expect strips_on(tab, 1) == [1, 4, 2] and not tab.is_checked(box)
 }
 
 test "the box is ticked and undone by keyboard, and keeps the focus" {

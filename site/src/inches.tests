@@ -1,9 +1,9 @@
 // Rooms that are measured in inches, typed in as a decorator would and read back from the page.
-import test_tabs { BrowserTab, css, open_blank_tab, role }
+import test_tabs { BrowserTab, css, role }
 import ./orders { all_skips, hanging_row, hanging_rows }
 import ./pages {
-  enter, open_bare_room_in_inches, open_small_room, open_stored, open_text, open_with, rolls_to_buy,
-  save_and_open, stored_job, stored_text,
+  enter, open_bare_room_in_inches, open_small_room, open_with, rolls_to_buy, save_and_open,
+  stored_job,
 }
 import ./rules/examples
 import ./rules/helpers { two_walls }
@@ -79,61 +79,6 @@ test "three strips of 9 ft use up an American double roll exactly" {
   expect rolls_to_buy(tab) == "7"
 }
 
-// This is what the page used to save for the room of three repeats.
-const saved_in_millimeters = """
-  \{"name":"New room","room":\{"height":2642,"walls":[
-  \{"name":"","width":3658,"corner":"inside","openings":[]},
-  \{"name":"","width":3048,"corner":"inside","openings":[]},
-  \{"name":"","width":3658,"corner":"inside","openings":[]},
-  \{"name":"","width":3048,"corner":"inside","openings":[]}]},
-  "paper":\{"width":533,"length":10058,"repeat":914,"matching":"straight","trim":51,
-  "motif_place":"middle"},"motif":\{"wall":0,"along":1829},"motif_height":1600,
-  "seam":\{"wall":0,"along":0},"sliver_width":80,"units":"imperial","design":"pomegranate",
-  "colorway":"forest"}
-  """
-
-test "a job that was saved in whole millimeters keeps them, from the browser or a file" {
-  tab = open_blank_tab()
-  is_in_file = each(false, true)
-  if not is_in_file { tab.store(:local, "job", saved_in_millimeters) }
-  tab.visit("/")
-  if is_in_file { open_text(tab, saved_in_millimeters) }
-  expect rolls_to_buy(tab) == "13" and tab.texts(css(".roll .length"))[0] == "108 1/16 in"
-
-  // This saves it again, in ticks.
-  tab.click("Room")
-  tab.type("Measure in", "Centimeters")
-  tab.reload()
-  tab.click("Room")
-  expect tab.value("Height to paper") == "264.2" and rolls_to_buy(tab) == "13"
-  tab.click("Paper")
-  expect (tab.value("Trimming allowance"), tab.value("Pattern repeat")) == ("5.1", "91.4")
-}
-
-// Each of these already shows what she types, so a browser reports no change.
-test "a length that's typed over a rounded one counts, when it's entered or left" {
-  tab = open_stored(saved_in_millimeters)
-  key = each("enter", "tab")
-  for (step, field, text) in [
-    ("Room", "Height to paper", "104"),
-    ("Paper", "Trimming allowance", "2"),
-    ("Paper", "Pattern repeat", "36"),
-  ] {
-    tab.click(step)
-    expect tab.value(field) == text
-
-    // Asking where the field is moves this test to Chromium.
-    expect tab.bounding_box(field).width > 0.0
-    before = stored_text(tab)
-    tab.press_in(field, key)
-    expect stored_text(tab) == before
-    tab.type(field, text)
-    tab.press(key)
-  }
-
-  expect rolls_to_buy(tab) == "9"
-}
-
 test "a length that's finer than its field shows isn't replaced by what's shown" {
   tab = open_small_room()
   tab.click("Room")
@@ -200,16 +145,6 @@ test "she isn't told to skip, trim or mind a length that's shown as nothing" {
   expect tab.has_text(css("#seam-status"), "By luck, the pattern meets itself.")
 }
 
-// The middle of a wall of 3657 mm used to be rounded down.
-test "a motif that was centered in whole millimeters is still said to be" {
-  tab = open_blank_tab()
-  text = saved_in_millimeters.replace("3658", "3657").replace("1829", "1828")
-  tab.store(:local, "job", text.replace("imperial", each("imperial", "metric")))
-  tab.visit("/")
-  expect tab.has_text(css("#motif-status"), "It's centered on Wall 1.")
-  expect tab.attribute("Center on Wall 1", "aria-pressed") == "true"
-}
-
 fn type_american_job(height: Str, repeat: Str) -> BrowserTab {
   tab = open_bare_room_in_inches()
   enter(tab, "Height to paper", height)
@@ -259,35 +194,4 @@ test "five widths of 27.6 in just cover a wall of 138" {
   expect tab.texts(css(".summary dd"))[..2] == ["5", "0"] and rolls_to_buy(tab) == "2"
   expect hanging_row(tab, 3).how.ends_with("Its right edge is at the corner.")
   expect hanging_row(tab, 5).how.ends_with("Its left edge is at the corner.")
-}
-
-// This is what the page used to save for the room of five repeats, with a window up to the ceiling
-// that's 32.2 in from the bottom.
-const saved_in_hairs = """
-  \{"stet_version":3,"name":"New room","room":\{"height":392176,"walls":[
-  \{"name":"","width":640000,"corner":"inside","openings":[
-  \{"kind":"window","left":8000,"width":16000,"bottom":130861,"height":261315}],"is_papered":true},
-  \{"name":"","width":480000,"corner":"inside","openings":[],"is_papered":true},
-  \{"name":"","width":640000,"corner":"inside","openings":[],"is_papered":true},
-  \{"name":"","width":480000,"corner":"inside","openings":[],"is_papered":true}]},
-  "paper":\{"width":109728,"length":1316736,"repeat":81686,"matching":"straight","trim":8128,
-  "motif_place":"middle"},"starts":[\{"spot":\{"wall":2,"along":320000},"elders":0}],
-  "motif_height":256000,"seam":\{"wall":0,"along":0},"sliver_width":12800,"units":"imperial",
-  "design":"pomegranate","colorway":"forest","is_cut_in_hanging_order":false}
-  """
-
-test "a job that was saved with rounded hundredths keeps them, until they're typed again" {
-  tab = open_stored(saved_in_hairs)
-  expect rolls_to_buy(tab) == "11"
-  tab.click("Paper")
-  enter(tab, "Pattern repeat", "20.1")
-  expect rolls_to_buy(tab) == "7"
-
-  // The window still reaches the ceiling while only one of its lengths is exact.
-  tab.click("Room")
-  for (field, text) in [("From the bottom", "32.2"), ("Height", "64.3")] {
-    enter(tab, field, text)
-    room = stored_job(tab).room
-    expect room.walls[0].openings[0].bottom + room.walls[0].openings[0].height == room.height
-  }
 }

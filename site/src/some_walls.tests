@@ -1,14 +1,12 @@
 // Jobs in which only some walls are papered, entered as a decorator would and read back from the
 // page.
-import json
-import test_tabs { BrowserTab, css, in_row, open_blank_tab, open_tab }
+import test_tabs { BrowserTab, css, in_row, open_tab }
 import ./orders { cut_line, hanging_row, hanging_rows }
 import ./pages {
-  enter, open_bare_room, open_text, open_with, rolls_to_buy, save_and_open, seam_of, start_of,
-  toggle_walls,
+  enter, open_bare_room, open_with, rolls_to_buy, save_and_open, seam_of, start_of, toggle_walls,
 }
 import ./rules/examples
-import ./rules/helpers { example_in_version_2, keeping }
+import ./rules/helpers { keeping }
 
 with test_tabs
 
@@ -173,26 +171,6 @@ test "the older Start is still known after Save and Open, and stays when the run
     and rolls_to_buy(tab) == "9"
     and seam_of(tab) == "0 cm along Wall 1"
   expect tab.has_text(css("#seam-status"), "The pattern misses by 22 cm sideways.")
-}
-
-test "a job that was saved before opens with every wall papered, and can have a join centered" {
-  tab = open_blank_tab()
-  is_in_file = each(false, true)
-  tab.store(
-    :local,
-    "job",
-    if is_in_file { json.encode(examples.bare_room()) } else { example_in_version_2 },
-  )
-  tab.visit("/")
-  if is_in_file { open_text(tab, example_in_version_2) }
-  expect tab.count(css(".papered-wall")) == 8
-    and hanging_rows(tab).size == 30
-    and rolls_to_buy(tab) == "8"
-  tab.click("Center a join on the fireplace")
-  expect start_of(tab) == "96.5 cm along Chimney breast"
-  expect hanging_row(tab, 1).place == "70 cm along Chimney breast"
-  expect tab.has_text(css("#motif-status"), "A join is centered on the fireplace.")
-  expect hanging_rows(tab).size == 30 and slivers(tab).size == 6 and rolls_to_buy(tab) == "9"
 }
 
 test "on a phone, the runs fit, and the picture follows whichever Start moves" {

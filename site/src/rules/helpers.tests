@@ -133,48 +133,6 @@ pub fn all_measures(job: Job) -> List<Measure> {
 
 pub fn in_hanging_order(job: Job) -> Job { Job { ..job, is_cut_in_hanging_order: true } }
 
-// The example room, just as the page saved it before walls could be left out.
-pub const example_in_version_2 = """
-  \{"stet_version":2,"name":"Sitting room","room":\{"height":392000,"walls":[
-  \{"name":"Door wall","width":528000,"corner":"inside","openings":[
-  \{"kind":"door","left":40000,"width":137600,"bottom":0,"height":316800}]},
-  \{"name":"Left alcove","width":172800,"corner":"inside","openings":[]},
-  \{"name":"Left return","width":54400,"corner":"outside","openings":[]},
-  \{"name":"Chimney breast","width":224000,"corner":"outside","openings":[
-  \{"kind":"fireplace","left":30400,"width":163200,"bottom":0,"height":163200}]},
-  \{"name":"Right return","width":54400,"corner":"inside","openings":[]},
-  \{"name":"Right alcove","width":172800,"corner":"inside","openings":[]},
-  \{"name":"Window wall","width":528000,"corner":"inside","openings":[
-  \{"kind":"window","left":152000,"width":240000,"bottom":124800,"height":211200}]},
-  \{"name":"Sofa wall","width":569600,"corner":"inside","openings":[]}]},
-  "paper":\{"width":84800,"length":1608000,"repeat":102400,"matching":"half_drop","trim":8000,
-  "motif_place":"middle"},"motif":\{"wall":3,"along":54400},"motif_height":256000,
-  "seam":\{"wall":0,"along":108800},"sliver_width":12800,"units":"metric","design":"pomegranate",
-  "colorway":"forest"}
-  """
-
-// Its two alcoves, just as the page saved them before strips could be cut in hanging order.
-pub const alcoves_in_version_3 = """
-  \{"stet_version":3,"name":"Sitting room","room":\{"height":392000,"walls":[
-  \{"name":"Door wall","width":528000,"corner":"inside","openings":[
-  \{"kind":"door","left":40000,"width":137600,"bottom":0,"height":316800}],"is_papered":false},
-  \{"name":"Left alcove","width":172800,"corner":"inside","openings":[],"is_papered":true},
-  \{"name":"Left return","width":54400,"corner":"outside","openings":[],"is_papered":false},
-  \{"name":"Chimney breast","width":224000,"corner":"outside","openings":[
-  \{"kind":"fireplace","left":30400,"width":163200,"bottom":0,"height":163200}],"is_papered":false},
-  \{"name":"Right return","width":54400,"corner":"inside","openings":[],"is_papered":false},
-  \{"name":"Right alcove","width":172800,"corner":"inside","openings":[],"is_papered":true},
-  \{"name":"Window wall","width":528000,"corner":"inside","openings":[
-  \{"kind":"window","left":152000,"width":240000,"bottom":124800,"height":211200}],
-  "is_papered":false},
-  \{"name":"Sofa wall","width":569600,"corner":"inside","openings":[],"is_papered":false}]},
-  "paper":\{"width":84800,"length":1608000,"repeat":102400,"matching":"half_drop","trim":8000,
-  "motif_place":"middle"},"starts":[\{"spot":\{"wall":1,"along":86400},"elders":0},
-  \{"spot":\{"wall":5,"along":86400},"elders":1}],"motif_height":256000,
-  "seam":\{"wall":0,"along":108800},"sliver_width":12800,"units":"metric","design":"pomegranate",
-  "colorway":"forest"}
-  """
-
 // For comparing a list of lengths with figures that were worked out by hand.
 pub fn whole_mm(length: Int) -> Int {
   if length % mm == 0 { length / mm } else { panic("{in_mm(length)} mm isn't whole") }

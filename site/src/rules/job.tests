@@ -1,6 +1,6 @@
 import json
 import ./examples
-import ./helpers { alcoves_in_version_3, in_hanging_order, keeping, two_walls }
+import ./helpers { in_hanging_order, keeping, partly_papered, two_walls, uneven_job }
 import ./scale { mm }
 
 test "the motif and the seam stay on their walls as others come and go" {
@@ -16,9 +16,29 @@ test "what was on a wall that's removed goes to the corner where it was" {
   expect two_walls(0).with_seam(2750 * mm).without_wall(1).seam_position() == 0
 }
 
-test "a job that was saved before isn't cut in hanging order, and one that is stays so" {
-  alcoves = keeping(examples.sitting_room(), [1, 5])
-  expect json.try_decode<Job>(alcoves_in_version_3) == alcoves
-  expect not alcoves.is_cut_in_hanging_order
-  expect json.try_decode<Job>(json.encode(in_hanging_order(alcoves))) == in_hanging_order(alcoves)
+test "a job that's saved now opens as it was, and isn't taken for one in millimeters" (job: Job) {
+  expect json.try_decode<Job>(json.encode(job)) == job
+}
+
+test "a saved job is refused unless it has a papered wall, and one Start in each run" {
+  good = json.encode(keeping(examples.bare_room(), [0, 2]))
+  expect json.try_decode<Job>(good) is not none
+  (sound, damaged) = each(
+    (`"is_papered":true`, `"is_papered":false`),
+    (`"is_papered":false`, `"is_papered":true`),
+    (`"wall":2`, `"wall":0`),
+    (`"wall":2`, `"wall":1`),
+  )
+
+  expect json.try_decode<Job>(good.replace(sound, damaged)) is none
+}
+
+test "a saved job keeps its papered walls, and each Start with its age" (seed: Int) {
+  job = partly_papered(uneven_job(seed), seed)
+  expect json.try_decode<Job>(json.encode(job)) == job
+}
+
+test "a saved job that's cut in hanging order stays so" {
+  job = in_hanging_order(keeping(examples.sitting_room(), [1, 5]))
+  expect json.try_decode<Job>(json.encode(job)) == job
 }
