@@ -8,7 +8,6 @@ import ./room { Spot, Wall }
 import ./scale { mm }
 import ./starts { Start }
 import ./slivers
-import ./units { Units }
 
 test "a small room, worked out by hand" {
   // There are eight columns. Only the one from 2500 to 3000 is wholly over the door.
@@ -241,42 +240,4 @@ test "the mismatch that's reported is the one between the strips at the seam" (s
     == if paper.matching == :free { 0 } else { (gap - widths * paper.width).abs() }
   expect miss.vertical
     == if paper.matching == :half_drop and not is_level { paper.repeat / 2 } else { 0 }
-}
-
-// Types a length's number of millimeters as that many sixteenths of an inch.
-fn retyped(length: Int) -> Int {
-  count = whole_mm(length)
-  Units.imperial.read("{count / 16} {count % 16}/16") else panic("it's a length")
-}
-
-fn in_sixteenths(take job: Job) -> Job {
-  for edit wall in job.room.walls {
-    wall.width = retyped(wall.width)
-    for edit it in wall.openings {
-      (it.left, it.width) = (retyped(it.left), retyped(it.width))
-      (it.bottom, it.height) = (retyped(it.bottom), retyped(it.height))
-    }
-  }
-
-  edit paper = job.paper
-  (paper.width, paper.length) = (retyped(paper.width), retyped(paper.length))
-  (paper.repeat, paper.trim) = (retyped(paper.repeat), retyped(paper.trim))
-  (job.room.height, job.motif_height) = (retyped(job.room.height), retyped(job.motif_height))
-  (job.starts[0].spot.along, job.seam.along) =
-    (retyped(job.starts[0].spot.along), retyped(job.seam.along))
-  job
-}
-
-fn scaled_cuts(job: Job, scale: Int) -> List<(Int, Int, List<Int>)> {
-  (Plan(job).cuts else panic("these rolls are long enough")).map(cut => {
-    Strip { number, column, bottom, length, to_motif, .. } = cut.strip
-    lengths: List<Int> = [column.edge, column.from, column.to, bottom, length, to_motif, cut.from]
-    (number, cut.roll, lengths.map(it => scale * it))
-  })
-}
-
-// A sixteenth is 127/80 mm, so this is the same room at that scale. Any rounding would show.
-test "the same figures give the same plan in sixteenths as in millimeters" (seed: Int) {
-  job = each(random_job(seed), uneven_job(seed))
-  expect scaled_cuts(in_sixteenths(job), 80) == scaled_cuts(job, 127)
 }

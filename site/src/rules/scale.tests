@@ -1,32 +1,53 @@
 import ./helpers { all_measures, partly_papered, random_job, uneven_job, whole_mm }
 import ./job { Job }
 import ./plan { Plan }
+import ./strips { Strip }
 import ./units { Units }
 
-// The same job with each of its millimeters made `step` ten-thousandths of an inch, and typed so.
-fn enlarged(job: Job, step: Int) -> Job {
+fn read_inches(text: Str) -> Int { Units.imperial.read(text) else panic("it's a length") }
+
+fn decimal(ten_thousandths: Int) -> Text {
+  "{ten_thousandths / 10_000}.{(ten_thousandths % 10_000).zero_pad(4)}"
+}
+
+fn fraction(sixteenths: Int) -> Text { "{sixteenths / 16} {sixteenths % 16}/16" }
+
+// The same job in inches. `write` gives what's typed in place of so many millimeters.
+fn retyped(job: Job, write: fn(Int) -> Text) -> Job {
   var larger = copy job
   for measure in all_measures(job) {
-    measure.set(edit larger, typed(whole_mm(measure.length_in(job)) * step))
+    measure.set(edit larger, read_inches(write(whole_mm(measure.length_in(job)))))
   }
 
-  larger.seam.along = typed(whole_mm(job.seam.along) * step)
+  // The seam has no field, and a Start may be further along than its field shows.
+  larger.seam.along = read_inches(write(whole_mm(job.seam.along)))
+  for i, start in job.starts {
+    larger.starts[i].spot.along = read_inches(write(whole_mm(start.spot.along)))
+  }
+
   larger
 }
 
-fn typed(count: Int) -> Int {
-  Units.imperial.read("{count / 10_000}.{(count % 10_000).zero_pad(4)}") else panic("it's a length")
-}
-
-// Every length that the plan gives for its strips and its rolls.
-fn lengths_of(plan: Plan) -> List<Int> {
-  (plan.cuts else panic("these rolls are long enough")).flat_map(cut => {
-    (strip, column) = (cut.strip, cut.strip.column)
-    [cut.from, cut.skip, strip.length, strip.to_motif, strip.bottom, column.edge, column.to]
+// Each cut's strip and roll, with every length that the plan gives for it, times `scale`.
+fn scaled_cuts(plan: Plan, scale: Int) -> List<(Int, Int, List<Int>)> {
+  (plan.cuts else panic("these rolls are long enough")).map(cut => {
+    Strip { number, column, bottom, length, to_motif, .. } = cut.strip
+    lengths: List<Int> = [
+      column.edge,
+      column.from,
+      column.to,
+      bottom,
+      length,
+      to_motif,
+      cut.from,
+      cut.skip,
+    ]
+    (number, cut.roll, lengths.map(it => scale * it))
   })
 }
 
-// Any rounding, of a length or of its half, would break the proportion.
+// Each millimeter becomes `step` ten-thousandths of an inch. Any rounding, of a length or of its
+// half, would break the proportion.
 test "a job in hundredths or sixteenths of an inch has the plan of one in millimeters, to scale" (
   seed: Int,
   is_on_grid: Bool,
@@ -38,14 +59,20 @@ test "a job in hundredths or sixteenths of an inch has the plan of one in millim
   // A Start that the page centered may be on a half millimeter.
   for edit start in job.starts { start.spot.along -= start.spot.along % mm }
 
-  (small, large) = (Plan(job), Plan(enlarged(job, step)))
+  (small, large) = (Plan(job), Plan(retyped(job, count => decimal(count * step))))
   expect large.rolls_to_buy == small.rolls_to_buy
-  expect lengths_of(large).map(it => it * 100_000) == lengths_of(small).map(it => it * step * 254)
+  expect scaled_cuts(large, 100_000) == scaled_cuts(small, step * 254)
+}
+
+// A sixteenth is 127/80 mm, so this is the same room at that scale.
+test "the same figures give the same plan in fractions of an inch as in millimeters" (seed: Int) {
+  job = each(random_job(seed), uneven_job(seed))
+  expect scaled_cuts(Plan(retyped(job, fraction)), 80) == scaled_cuts(Plan(job), 127)
 }
 
 // Fifty hundredths of an inch are eight sixteenths, and five hundred are 127 mm.
 test "hundredths of an inch are exact beside the other two, and so is half of any" (count: u16) {
-  length = typed(100 * Int(count))
+  length = read_inches(decimal(100 * Int(count)))
   expect 500 * length == 127 * mm * Int(count) and 50 * length == 8 * sixteenth * Int(count)
   expect length % 2 == 0 and mm % 2 == 0 and sixteenth % 2 == 0
 }
