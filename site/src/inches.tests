@@ -195,3 +195,31 @@ test "five widths of 27.6 in just cover a wall of 138" {
   expect hanging_row(tab, 3).how.ends_with("Its right edge is at the corner.")
   expect hanging_row(tab, 5).how.ends_with("Its left edge is at the corner.")
 }
+
+test "the shortest roll can be typed as 39.37 in, though it's too short to print a plan for" {
+  tab = open_bare_room_in_inches()
+  tab.click("Paper")
+  enter(tab, "Roll length", "39.36")
+  expect tab.texts(role(:alert)) == ["“39.36” won't do. Enter 39 3/8 to 3937 in."]
+  enter(tab, "Roll length", "39.37")
+  expect stored_job(tab).paper.length == 3937 * inch / 100 and tab.is_disabled("Print")
+  expect tab.texts(role(:alert)) == [
+    "These rolls are too short. A strip has to come whole from one roll, which takes a roll of 123 5/8 in.",
+  ]
+
+  tab.set_printing(true)
+  expect tab.texts(css(".print-heading h2")) == ["New room: the rolls are too short"]
+}
+
+test "a window that reaches the ceiling in thirds of an inch fits, with no strip above it" {
+  tab = open_bare_room_in_inches()
+  enter(tab, "Height to paper", "96")
+  tab.click("Add a window")
+  enter(tab, "From the bottom", "32 1/3")
+  enter(tab, "Height", "63 2/3")
+  rows = hanging_rows(tab)
+  expect tab.count(role(:alert)) == 0 and rows.size == 27 and rolls_to_buy(tab) == "9"
+  expect (rows[22].length, rows[22].how)
+    == ("36 1/4 in", "Hang to the left of strip 22. It goes below the window.")
+  expect not rows.any(row => row.how.contains("It goes above"))
+}

@@ -1,9 +1,10 @@
 // Leaving a field without Enter, by a pointer that stays where it was pressed.
 import random
 import test_tabs { BrowserTab, css, open_tab, role, wait }
+import ./orders { hanging_rows }
 import ./pages {
-  enter, forms, open_bare_room, press_on, rolls_to_buy, start_of, store_job, stored_text,
-  wall_widths,
+  enter, forms, open_bare_room, open_download, press_on, rolls_to_buy, start_of, store_job,
+  stored_text, wall_widths,
 }
 import ./rules/examples
 
@@ -44,6 +45,34 @@ test "the click that leaves the height opens the Paper tab" {
   tab = type_in_bare_room("Height to paper", "280")
   press_on(tab, "Paper")
   expect tab.is_visible("Roll width") and rolls_to_buy(tab) == "10"
+}
+
+test "the click that leaves a width saves a file that has it" {
+  tab = type_in_bare_room("Wall's width", "520")
+  press_on(tab, "Save")
+  other = open_download(tab)
+  expect wall_widths(other)[0] == "520 cm"
+  expect hanging_rows(other).size == 29 and rolls_to_buy(other) == "10"
+}
+
+test "a width that's left for New is work that she's asked about, and Cancel keeps it" {
+  tab = type_in_bare_room("Wall's width", "520")
+  press_on(tab, "New")
+  press_on(tab, "The example room")
+  expect tab.has_text(role(:dialog), "Replace this job?")
+  press_on(tab, "Cancel")
+  expect wall_widths(tab)[0] == "520 cm" and rolls_to_buy(tab) == "10"
+}
+
+test "the click on Undo that leaves a width takes back that width, and Redo brings it back" {
+  tab = type_in_bare_room("Height to paper", "310")
+  tab.press("enter")
+  tab.type("Wall's width", "520")
+  press_on(tab, "Undo")
+  expect (tab.value("Height to paper"), tab.value("Wall's width")) == ("310", "400")
+  expect wall_widths(tab)[0] == "400 cm" and rolls_to_buy(tab) == "14"
+  press_on(tab, "Redo")
+  expect wall_widths(tab)[0] == "520 cm" and rolls_to_buy(tab) == "15"
 }
 
 test "a click that brings up a warning still chooses its wall" {

@@ -136,6 +136,17 @@ test "a message follows its wall as others come and go, and says so if it's remo
   expect messages(tab).is_empty()
 }
 
+test "a width that's refused by the click that removes its door is said not to have been kept" {
+  tab = open_tab("/")
+  tab.click("Measure Door wall")
+  tab.type("Width", "2")
+  press_on(tab, "Remove the door")
+  expect tab.count(css(".opening.door")) == 0
+  expect tab.is_visible(
+    "“2” wasn't kept for “Width” of the door on Door wall, which was 86 cm and has been removed."
+  )
+}
+
 test "each refused field has its own message, which isn't printed" {
   tab = open_bare_room()
   tab.type("Height to paper", "")

@@ -155,6 +155,23 @@ test "a run goes on from the last wall to the first" {
   ]
 }
 
+test "an archway on the first wall is found by a run that comes to it from the last" {
+  tab = open_bare_room()
+  tab.click("Choose Wall 4")
+  tab.click("Paper only this wall")
+  toggle_walls(tab, ["Wall 1"])
+  tab.click("Add a door")
+  for (field, text) in [("Width", "86"), ("Height", "240"), ("From the left", "100")] {
+    enter(tab, field, text)
+  }
+
+  expect hanging_rows(tab).size == 14 and rolls_to_buy(tab) == "5"
+  expect hanging_row(tab, 6).how == "Hang to the right of strip 5. Trim round the door."
+  expect hanging_row(tab, 7).place == "141.5 cm along Wall 1"
+  expect hanging_row(tab, 7).how
+    == "Hang to a plumb line, with 5 cm overlapping at the top. Trim round the door."
+}
+
 test "the older Start is still known after Save and Open, and stays when the runs merge" {
   first = open_bare_room()
   toggle_walls(first, ["Wall 2", "Wall 4"])

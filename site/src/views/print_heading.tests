@@ -1,5 +1,5 @@
 import test_tabs { css }
-import ../pages { open_with }
+import ../pages { open_bare_room, open_with }
 import ../rules/examples
 import ../rules/helpers { keeping, two_walls }
 import ../rules/job { Job }
@@ -41,4 +41,16 @@ test "the printout gives each run's walls and its motif, and says that there's n
   ]
 
   expect not tab.has_text(css(".hanging"), "seam")
+}
+
+test "the printout of a free match gives no repeat, and no mismatch" {
+  tab = open_bare_room()
+  tab.click("Paper")
+  tab.type("Match", "Free match")
+  tab.set_printing(true)
+  facts = tab.texts(css(".print-heading dt, .print-heading dd"))
+  expect tab.texts(css(".print-heading h2")) == ["New room: buy 7 rolls"]
+  expect facts[..2] == ["Paper", "53 cm × 10.05 m. Free match."]
+  expect facts[6..8]
+    == ["Finishing seam", "0 cm along Wall 1. A free match has no motif to line up."]
 }
