@@ -8,7 +8,7 @@ import ./state
 import ./views/cutting_list { CuttingList }
 import ./views/hanging_order { HangingOrder }
 import ./views/print_heading { PrintHeading }
-import ./views/refusals { Refusals }
+import ./views/refusal_messages { RefusalMessages }
 import ./views/stage { Stage }
 import ./views/summary { Summary }
 import ./views/toolbar { BrowserPrinter, Printer, Toolbar }
@@ -71,7 +71,7 @@ view Page() {
         />
       }
     </main>
-    <Refusals/>
+    <RefusalMessages/>
     <toasts.ToastList/>
     <dialog.ConfirmDialog/>
   </div>

@@ -1,9 +1,10 @@
-// What she's typing in a field, until it's entered, and the lengths that were refused.
+// What she's typing in a field, until it's entered.
 //
 // Entering it can resize the picture or bring up a message, and so move everything below. If that
 // happened as a button went down, it would come up somewhere else. So a press that leaves a field
 // enters it only as it's let go, which is still before its click acts.
 import browser
+import ./refusals
 import ./rules/job { Job }
 import ./rules/measure { Measure, index_after }
 import ./state
@@ -12,36 +13,17 @@ pub type Field = length(Measure) | job_name | wall_name(wall: Size)
 
 data Typing { field: Field, text: Text, is_left: Bool = false }
 
-// What a length was typed for. That may have been removed since, even by the click that left it.
-pub type Subject = standing(Measure) | gone(name: Text, length: Int)
-
-pub data Refusal {
-  key id: Int,
-  subject: Subject,
-  text: Text,
-  // She hasn't begun another press or key since, so she may not have seen it.
-  is_new: Bool = true,
-  // Its field has been out of view, so it has a message of its own from now on.
-  is_announced: Bool = false,
-}
-
 var typing: Typing? = none
 
 // What Undo's keys took from the field that she's still in.
 var taken_back: Typing? = none
 var is_pressing = false
-var last_id = 0
-pub var refusals: List<Refusal> = []
 
 // The job whose walls, openings and runs the typing and the refusals are numbered by.
 pub var known_job: Job = state.saved_job
 
 pub fn typed_in(field: Field) -> Text? {
   if @typing is some(typing) and typing.field == field { typing.text } else { none }
-}
-
-pub fn refusal_of(measure: Measure) -> Refusal? {
-  @refusals.first_where(refusal => refusal.subject == :standing(measure))
 }
 
 pub fn type_in(field: Field, text: Str) {
@@ -61,12 +43,11 @@ pub fn enter() {
 }
 
 fn enter_length(measure: Measure, text: Str) {
-  is_announced = refusal_of(measure)?.is_announced == true
-  @refusals.retain(refusal => refusal.subject != :standing(measure))
   if @known_job.units.read_within(text, measure.limits(@known_job)) is some(length) {
+    refusals.withdraw(measure)
     state.change(it => measure.set(edit it, length))
   } else {
-    refuse(:standing(measure), text, is_announced)
+    refusals.refuse(measure, text)
   }
 }
 
@@ -99,32 +80,13 @@ task replace_browser_undo {
   await until false
 }
 
-fn refuse(subject: Subject, text: Str, is_announced: Bool) {
-  @last_id += 1
-  @refusals.push(Refusal { id: @last_id, subject, text: text.trim(), is_announced })
-}
-
-pub fn announce(id: Int) {
-  for edit refusal in @refusals {
-    if refusal.id == id { refusal.is_announced = true }
-  }
-}
-
-pub fn dismiss(id: Int) { @refusals.retain(refusal => refusal.id != id) }
-
-// Returns true if there was one that she may not have seen.
-pub fn mark_refusals_seen() -> Bool {
-  if not @refusals.any(refusal => refusal.is_new) { return false }
-  for edit refusal in @refusals { refusal.is_new = false }
-  true
-}
-
 // A reload leaves the page without leaving the field. The browser asks first if that's prevented.
 task enter_before_unloading {
   window.on_beforeunload(event => {
     if @typing is none { return }
     enter()
-    if mark_refusals_seen() { event.prevent_default() }
+    if refusals.is_any_new() { event.prevent_default() }
+    refusals.mark_seen()
   })
 
   await until false
@@ -138,7 +100,7 @@ task follow_job {
 fn catch_up() {
   if @known_job == state.saved_job { return }
   before = replace(edit @known_job, state.saved_job)
-  @refusals = @refusals.filter_map(refusal => refusal.after(before, state.saved_job))
+  refusals.follow(before, @known_job)
   @taken_back = none
 
   // She's only still typing if it wasn't she who changed the job, but another tab or a slow file.
@@ -146,22 +108,8 @@ fn catch_up() {
   if open.field.after(before, @known_job) is some(field) {
     @typing = Typing { ..open, field }
   } else if open.field is :length(measure) {
-    refuse(gone(measure, before), open.text, true)
+    refusals.refuse_as_gone(measure, before, open.text)
   }
-}
-
-fn gone(measure: Measure, job: Job) -> Subject {
-  :gone(measure.name_in(job), measure.length_in(job))
-}
-
-// One that she has seen under its field is done with once that length changes, as by a drag.
-fn Refusal.after(self, before: Job, after: Job) -> Refusal? {
-  :standing(measure) = @subject else return self
-  moved = measure.after(before, after)
-    else return Refusal { ..self, subject: gone(measure, before), is_announced: true }
-  has_changed = moved.length_in(after) != measure.length_in(before)
-  if has_changed and not @is_new and not @is_announced { return none }
-  Refusal { ..self, subject: :standing(moved) }
 }
 
 fn Field.after(self, before: Job, after: Job) -> Field? {
@@ -174,8 +122,6 @@ fn Field.after(self, before: Job, after: Job) -> Field? {
 
 // A tap sends the mouse's events too, once the finger is up, and it's those that move the focus.
 task follow_presses {
-  window.on_pointerdown(_ => { _ = mark_refusals_seen() }, capture: true)
-  window.on_keydown(_ => { _ = mark_refusals_seen() }, capture: true)
   window.on_mousedown(event => press(event), capture: true)
   window.on_mouseup(_ => let_go(), capture: true)
   window.on_dragstart(_ => let_go(), capture: true)

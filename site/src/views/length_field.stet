@@ -1,8 +1,9 @@
 // The fields that she types in. What's typed is taken when it's entered or left (entry.stet).
 import ../entry { Field }
+import ../refusals
 import ../rules/measure { Measure }
 import ../state
-import ./refusals { ask_for }
+import ./refusal_messages { ask_for }
 
 // `kept` is what the job has for this field.
 pub view TextBox(field: Field, kept: Str, ...input) {
@@ -18,13 +19,13 @@ pub view TextBox(field: Field, kept: Str, ...input) {
 pub view LengthField(measure: Measure, hint: Str = "") {
   // After Enter she's still in the field, so it's the page that moves to show her.
   fn reveal_refusal() {
-    if entry.refusal_of(measure) is some(refusal) {
+    if refusals.of(measure) is some(refusal) {
       Window.scroll_into_view("refusal-{refusal.id}")
     }
   }
 
   job = state.current_job
-  (units, refusal) = (job.units, entry.refusal_of(measure))
+  (units, refusal) = (job.units, refusals.of(measure))
 
   <label
     id={if refusal is some(it) { "refusal-{it.id}" } else { none }}

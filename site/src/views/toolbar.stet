@@ -1,6 +1,6 @@
 // The page's title, and the buttons that act on the whole job.
 import icons { Icon }
-import ../entry
+import ../refusals
 import ../state
 import ./job_menu { JobMenu }
 import ./wallpaper { Motif }
@@ -18,7 +18,7 @@ pub BrowserPrinter is Printer {
 
 // If this very click had a length refused, the printout would lack it before she knew.
 fn print() {
-  if not entry.mark_refusals_seen() { Printer.print() }
+  if refusals.is_any_new() { refusals.mark_seen() } else { Printer.print() }
 }
 
 pub view Toolbar() {

@@ -1,12 +1,13 @@
 // A refusal is shown under its field. Once that's out of view, it gets a message of its own too.
 import page { Rect }
 import widgets/toasts
-import ../entry { Refusal }
+import ../entry
+import ../refusals { Refusal }
 import ../rules/job { Job }
 import ../rules/measure { Measure }
 
-pub view Refusals() {
-  for refusal in entry.refusals { <Announcement refusal={refusal}/> }
+pub view RefusalMessages() {
+  for refusal in refusals.all { <Announcement refusal={refusal}/> }
 }
 
 view Announcement(refusal: Refusal) {
@@ -16,7 +17,7 @@ view Announcement(refusal: Refusal) {
     run while not refusal.is_announced
     await next_draw()
     await page.watch_rect("#refusal-{refusal.id}", field => if not is_in_view(field) {
-      entry.announce(refusal.id)
+      refusals.announce(refusal.id)
     })
   }
 
@@ -25,7 +26,7 @@ view Announcement(refusal: Refusal) {
     run while refusal.is_announced
     restart on @message
     _ = await toasts.show_with_button(@message, "OK", kind: :warning, duration: 0s)
-    entry.dismiss(refusal.id)
+    refusals.dismiss(refusal.id)
   }
 }
 
