@@ -2,9 +2,9 @@
 import widgets/dialog
 import widgets/shortcuts { Command }
 import widgets/toasts
-import ./entry
 import ./rules/hanging
 import ./state
+import ./undo_keys
 import ./views/cutting_list { CuttingList }
 import ./views/hanging_order { HangingOrder }
 import ./views/print_heading { PrintHeading }
@@ -28,8 +28,8 @@ live commands = [
 
 fn run(shortcut: Shortcut) {
   match shortcut {
-    :undo => entry.undo()
-    :redo => entry.redo()
+    :undo => undo_keys.undo()
+    :redo => undo_keys.redo()
     :cancel_drag => state.cancel_drag()
   }
 }

@@ -1,27 +1,14 @@
-// The fields that she types in. What's typed is taken when it's entered or left (entry.stet).
-import ../entry { Field }
+// The field for one length, with its label, its unit and any refusal.
 import ../refusals
 import ../rules/measure { Measure }
 import ../state
 import ./refusal_messages { ask_for }
-
-// `kept` is what the job has for this field.
-pub view TextBox(field: Field, kept: Str, ...input) {
-  <input
-    value={entry.typed_in(field) else kept}
-    on.input={entry.type_in(field, value)}
-    on.keydown.enter={entry.enter()}
-    on.blur={entry.leave()}
-    ...
-  />
-}
+import ./text_box { TextBox }
 
 pub view LengthField(measure: Measure, hint: Str = "") {
   // After Enter she's still in the field, so it's the page that moves to show her.
   fn reveal_refusal() {
-    if refusals.of(measure) is some(refusal) {
-      Window.scroll_into_view("refusal-{refusal.id}")
-    }
+    if refusals.of(measure) is some(refusal) { Window.scroll_into_view("refusal-{refusal.id}") }
   }
 
   job = state.current_job

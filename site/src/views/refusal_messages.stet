@@ -1,7 +1,7 @@
 // A refusal is shown under its field. Once that's out of view, it gets a message of its own too.
 import page { Rect }
 import widgets/toasts
-import ../entry
+import ../numbering
 import ../refusals { Refusal }
 import ../rules/job { Job }
 import ../rules/measure { Measure }
@@ -11,7 +11,7 @@ pub view RefusalMessages() {
 }
 
 view Announcement(refusal: Refusal) {
-  live message = describe(refusal, entry.known_job)
+  live message = describe(refusal, numbering.numbered_job)
 
   task watch_field {
     run while not refusal.is_announced

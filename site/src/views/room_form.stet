@@ -5,7 +5,8 @@ import ../rules/measure { Dimension }
 import ../rules/room { Opening, OpeningKind }
 import ../rules/units { Units }
 import ../state
-import ./length_field { LengthField, TextBox }
+import ./length_field { LengthField }
+import ./text_box { TextBox }
 import ./workbench
 
 pub view RoomForm(job: Job, wall: Size) {

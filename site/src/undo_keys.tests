@@ -31,7 +31,7 @@ test "Ctrl+Z in a field takes back the last measurement, or else just what's bei
 
 const fields: List<Text> = ["Name of the job", "Height to paper", "Wall's name", "Wall's width"]
 
-// What the ticket says of these four fields. Each job is what it holds for them.
+// README.md's rules for the keys, in these four fields. Each job is what it holds for them.
 data Model {
   jobs: List<List<Text>>,
   now: Size = 0,
