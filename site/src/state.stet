@@ -2,7 +2,7 @@
 import storage
 import extra/undo
 import ./rules/examples
-import ./rules/inches
+import ./rules/rounding
 import ./rules/job { Job }
 import ./rules/moves { Handle }
 import ./rules/plan { Plan }
@@ -43,7 +43,7 @@ pub fn change(make_change: fn(edit Job)) {
   make_change(edit job)
 
   // Only measuring does this, so that switching units or choosing a paper changes no length.
-  if job.room != @saved_job.room { job.room = inches.with_flush_openings(job.room) }
+  if job.room != @saved_job.room { job.room = rounding.with_flush_openings(job.room) }
 
   set_job(job)
 }

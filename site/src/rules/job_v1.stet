@@ -1,5 +1,10 @@
 // A job as it was saved when lengths were whole millimeters. Browsers and files still hold these,
 // so none of the types here can change.
+//
+// An old job is brought up to date one version at a time: JobV1, JobV2, JobV3 and then Job. Each
+// file turns its version into the next, and the next names it as what to upgrade from, so they
+// import each other. Version 2 saved spots, openings and paper just as version 3 did, so it has no
+// types of its own for those. That's why `in_hairs` makes a SpotV3, an OpeningV3 and a PaperV3.
 import json { Json }
 import ./job_v2 { JobV2, RoomV2, WallV2 }
 import ./job_v3 { OpeningV3, PaperV3, SpotV3 }

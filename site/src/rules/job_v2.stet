@@ -1,5 +1,6 @@
 // A job as it was saved when every wall was papered. Browsers and files still hold these, so none
-// of the types here can change.
+// of the types here can change. Only its walls and its one motif differ from version 3, so it uses
+// that one's types for the rest. job_v1.stet tells how the versions lead to each other.
 import json { Json }
 import ./job_v1 { JobV1 }
 import ./job_v3 {

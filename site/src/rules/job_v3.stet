@@ -1,14 +1,17 @@
 // A job as it was saved when lengths were in hairs, of 1/160 mm. Browsers and files still hold
-// these, so none of the types here can change.
+// these, so none of the types here can change. Version 2 uses most of them too, and job_v1.stet
+// tells how the versions lead to each other.
 import json { Json }
 import ./job { Job }
 import ./job_v2 { JobV2 }
 import ./look { Colorway, Design }
 import ./paper { Match, MotifPlace, Paper }
 import ./room { Corner, Opening, OpeningKind, Room, Spot, Wall }
-import ./scale { hair }
+import ./scale { mm }
 import ./starts { Start, has_one_for_each_run }
 import ./units { Units }
+
+pub const hair = mm / 160
 
 pub type Extent = Int where 7840 <= it <= 3_200_000
 pub type Offset = Int where 0 <= it <= 3_200_000

@@ -5,9 +5,9 @@ import ./room { Limits, Opening }
 
 pub table Dimension | label: Str        | limits: Limits {
   left              | "From the left"   | room.offsets
-  width             | "Width"           | room.wall_widths
+  width             | "Width"           | room.extents
   bottom            | "From the bottom" | room.offsets
-  height            | "Height"          | room.wall_widths
+  height            | "Height"          | room.extents
 }
 
 pub type Measure =
@@ -40,7 +40,7 @@ pub fn Measure.label(self) -> Str {
 pub fn Measure.limits(self, job: Job) -> Limits {
   match self {
     :room_height => room.room_heights
-    :wall_width(_) => room.wall_widths
+    :wall_width(_) => room.extents
     :opening(_, _, dimension) => dimension.limits
     :roll_width => paper.roll_widths
     :roll_length => paper.roll_lengths

@@ -1,6 +1,7 @@
 import ./examples
 import ./helpers { all_measures, keeping }
-import ./scale { hair, hundredth, mm }
+import ./job_v3 { hair }
+import ./scale { hundredth, mm }
 import ./units { Units }
 
 test "a length is kept in its own field, and changes no other" {

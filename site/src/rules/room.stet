@@ -9,21 +9,25 @@ import ./scale { mm }
 // The lengths that a measurement may have. The page's fields refuse any other.
 pub data Limits { least: Int, most: Int }
 
-// A limit is shown to the nearest sixteenth, and can be typed as it's shown. Where that's just
-// outside the limit, its type has this much to spare.
+// `Units.read_within` keeps two kinds of length that are just outside a limit. One is the limit as
+// it's shown, to the nearest sixteenth, such as 236 1/4 in for a height of 6 m. The other is an
+// exact length that's all but on the limit, such as 39.37 in for a roll of 1 m. At each limit where
+// either can happen, the type has this much to spare.
 pub const leeway = mm
 
 pub const max_walls = 24
 pub const max_openings = 8
 pub const room_heights = Limits { least: 300 * mm, most: 6000 * mm }
-pub const wall_widths = Limits { least: 50 * mm, most: 20_000 * mm }
 pub const offsets = Limits { least: 0, most: 20_000 * mm }
 
+// For a wall's width, and for an opening's width and height.
+pub const extents = Limits { least: 50 * mm, most: 20_000 * mm }
+
 pub type RoomHeight = Int where room_heights.least <= it <= room_heights.most + leeway
-pub type Extent = Int where wall_widths.least - leeway <= it <= wall_widths.most
+pub type Extent = Int where extents.least - leeway <= it <= extents.most
 pub type Offset = Int where offsets.least <= it <= offsets.most
 
-pub const longest_lap = max_walls * wall_widths.most
+pub const longest_lap = max_walls * extents.most
 
 // Anything that a plan measures, in either direction, is within two laps of the largest room.
 pub type Distance = Int where -2 * longest_lap <= it <= 2 * longest_lap

@@ -7,13 +7,5 @@ pub const sixteenth = inch / 16
 pub const hundredth = inch / 100
 pub const foot = 12 * inch
 
-// Older pages rounded each length to this, which is 1/160 mm.
-pub const hair = mm / 160
-
-// Whole millimeters, sixteenths or hundredths count as just what was typed.
-pub fn is_whole(length: Int) -> Bool {
-  length % mm == 0 or length % sixteenth == 0 or length % hundredth == 0
-}
-
 // Pictures are drawn in millimeters.
 pub fn in_mm(length: Int) -> F64 { F64(length) / F64(mm) }

@@ -1,7 +1,8 @@
 // Writes lengths for people, and reads what they type.
 import json { Json }
 import ./room { Limits }
-import ./scale { foot, hair, inch, is_whole, mm, sixteenth }
+import ./rounding
+import ./scale { foot, inch, mm, sixteenth }
 
 pub table Units | label: Str    | symbol: Str {
   metric        | "Centimeters" | "cm"
@@ -81,15 +82,14 @@ fn part_of(amount: F64, unit: Int, last_unit: Int?) -> F64? {
   if last_unit is some(limit) and part >= F64(limit) { none } else { part }
 }
 
-// A limit is rounded when it's shown, so what's shown for it is let in too. So is whatever rounds
-// to either at the nearest hair, such as 39.37 in for a meter.
+// Reads a length, or gives none if it's outside the limits. A limit is rounded when it's shown, so
+// she may type either the limit itself or what's shown for it.
 pub fn Units.read_within(self, text: Str, limits: Limits) -> Int? {
   length = try @read(text)
-  nearest = length.clamp(limits.least, limits.most)
-  if length == nearest { return length }
-  limit =
-    try [nearest, try @read(@number(nearest))].first_where(it => (it - length).abs() <= hair / 2)
-  if is_whole(length) { length } else { limit }
+  if limits.least <= length <= limits.most { return length }
+  limit = if length < limits.least { limits.least } else { limits.most }
+  as_shown = try @read(@number(limit))
+  rounding.at_limit(length, limit) else rounding.at_limit(length, as_shown)
 }
 
 table ticks_in(word: Str) -> Int? {

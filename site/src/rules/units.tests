@@ -89,7 +89,7 @@ test "a length between two marks is shown as the nearer" (units: Units, length: 
   expect shown % mark == 0 and (shown - length).abs() <= mark / 2
 }
 
-test "a length that's within half a hair of a limit is let in" {
+test "a length that's within 1/320 mm of a limit is let in" {
   limits = Limits { least: 1000 * mm, most: 2400 * mm }
   expect Units.imperial.read_within("39.37", limits) == 3937 * inch / 100
   expect Units.metric.read_within("240.0003", limits) == 2400 * mm

@@ -1,3 +1,4 @@
+import ./job_v3 { hair }
 import ./units { Units }
 
 fn typed(count: Int, parts: Int) -> Int {
