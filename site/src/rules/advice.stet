@@ -1,10 +1,10 @@
 // What an experienced decorator would suggest: what to center on, where to finish, and how far to
 // slide the strips to be rid of slivers.
+import ./cutouts { Cutout, cutouts_from, wall_height_at }
 import ./job { Job }
 import ./room { Hole, Room }
 import ./scale { mm, sixteenth }
 import ./slivers
-import ./strips
 
 // Something to center the motif on, such as "the fireplace".
 pub data Focus { name: Text, position: Int }
@@ -84,7 +84,7 @@ pub data Hideout { name: Text, position: Int, showing: Int }
 // Doors and windows, and inside corners, with the shortest seam first. A fireplace is what people
 // look at, and a join on an outside corner frays, so neither is offered.
 pub fn hideouts(room: Room) -> List<Hideout> {
-  holes = frames_to_hide_by(room)
+  cutouts = cutouts_from(room, 0)
   var places = room.holes()
     .filter(hole => hole.kind != :fireplace)
     .map(hole => ("Over {name_of(room, hole)}", hole.center()))
@@ -96,20 +96,19 @@ pub fn hideouts(room: Room) -> List<Hideout> {
 
   places
     .map(((name, position)) => {
-      Hideout { name, position, showing: strips.wall_height_at(room.height, position, holes) }
+      Hideout { name, position, showing: showing_at(room, position, cutouts) }
     })
     .sorted_by(hideout => hideout.showing)
 }
 
 pub fn seam_showing(job: Job) -> Int {
-  strips.wall_height_at(job.room.height, job.seam_position(), frames_to_hide_by(job.room))
+  showing_at(job.room, job.seam_position(), cutouts_from(job.room, 0))
 }
 
-// A frame at the very end of the last wall is also at position 0, where the first wall begins.
-fn frames_to_hide_by(room: Room) -> List<Hole> {
-  (holes, perimeter) = (room.holes(), room.perimeter())
-  at_end = holes.filter(hole => hole.right == perimeter)
-  holes + at_end.map(hole => Hole { ..hole, left: hole.left - perimeter, right: 0 })
+// The cutouts are measured from position 0. That corner itself is looked at a lap further on, where
+// it has the last wall's frames beside it as well as the first's.
+fn showing_at(room: Room, position: Int, cutouts: [Cutout]) -> Int {
+  wall_height_at(room.height, if position == 0 { room.perimeter() } else { position }, cutouts)
 }
 
 // Sliding every strip of a run this far to the right leaves this many slivers in it.

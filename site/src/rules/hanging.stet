@@ -1,9 +1,9 @@
 // The instructions for hanging each strip.
 import fields
+import ./cutouts { Cutout, cutouts_by_run, has_wall_at }
 import ./job { Job }
 import ./layout { Column }
-import ./plan { Plan, holes_by_run }
-import ./room { Hole }
+import ./plan { Plan }
 import ./slivers { Sliver }
 import ./strips { Strip }
 
@@ -15,11 +15,11 @@ pub Step is fields.Fields
 // There are none if the strips can't be cut.
 pub fn steps(plan: Plan, slivers: [Sliver]) -> List<Step> {
   job = plan.job
-  holes = holes_by_run(job)
+  cutouts = cutouts_by_run(job)
   (plan.cuts else []).sorted_by(cut => cut.strip.number).map(cut => {
     strip = cut.strip
-    notes = [starting_note(plan, holes[strip.column.run], strip)]
-      + opening_notes(holes[strip.column.run], strip)
+    notes = [starting_note(plan, cutouts[strip.column.run], strip)]
+      + opening_notes(cutouts[strip.column.run], strip)
       + corner_notes(plan, strip)
       + end_notes(plan, strip)
     Step {
@@ -46,19 +46,14 @@ fn is_part_of(sliver: Sliver, strip: Strip) -> Bool {
 
 // A strip goes against one that's nearer the start, unless openings leave no part of their join
 // with paper on both sides.
-fn starting_note(plan: Plan, holes: [Hole], strip: Strip) -> Text {
+fn starting_note(plan: Plan, cutouts: [Cutout], strip: Strip) -> Text {
   step = strip.column.step
   join = if step > 0 { strip.column.from } else { strip.column.to }
   neighbor = plan.strips.first_where(other => {
     step != 0
       and other.column.run == strip.column.run
       and other.column.step == (if step > 0 { step - 1 } else { step + 1 })
-      and strips.has_wall_at(
-        join,
-        max(other.bottom, strip.bottom),
-        min(other.top, strip.top),
-        holes,
-      )
+      and has_wall_at(join, max(other.bottom, strip.bottom), min(other.top, strip.top), cutouts)
   })
 
   match neighbor {
@@ -70,16 +65,16 @@ fn starting_note(plan: Plan, holes: [Hole], strip: Strip) -> Text {
   }
 }
 
-fn opening_notes(holes: [Hole], strip: Strip) -> List<Text> {
+fn opening_notes(cutouts: [Cutout], strip: Strip) -> List<Text> {
   column = strip.column
-  holes.filter_map(hole => {
-    if hole.right <= column.from or column.to <= hole.left { return none }
-    if hole.bottom < strip.top and strip.bottom < hole.top {
-      return "Trim round the {hole.kind.name}."
+  cutouts.filter_map(cutout => {
+    if cutout.to <= column.from or column.to <= cutout.from { return none }
+    if cutout.bottom < strip.top and strip.bottom < cutout.top {
+      return "Trim round the {cutout.kind.name}."
     }
 
-    if hole.top == strip.bottom { return "It goes above the {hole.kind.name}." }
-    if hole.bottom == strip.top { "It goes below the {hole.kind.name}." } else { none }
+    if cutout.top == strip.bottom { return "It goes above the {cutout.kind.name}." }
+    if cutout.bottom == strip.top { "It goes below the {cutout.kind.name}." } else { none }
   })
 }
 

@@ -70,7 +70,7 @@ fn with_archways(take job: Job, seed: Int) -> Job {
 }
 
 // Whether there's wall at this position and height, going by her measurements alone.
-fn has_wall_at(job: Job, position: Int, up: Int) -> Bool {
+fn is_on_wall(job: Job, position: Int, up: Int) -> Bool {
   spot = job.room.spot_at(position)
   wall = job.room.walls[spot.wall]
   not wall.openings.any(opening => {
@@ -85,7 +85,7 @@ fn touch(job: Job, left: Strip, right: Strip) -> Bool {
   if left.column.to != right.column.from { return false }
   join = job.origin(left.column.run) + left.column.to
   for up in max(left.bottom, right.bottom)..min(left.top, right.top) by mm {
-    if has_wall_at(job, join - 1, up) and has_wall_at(job, join, up) { return true }
+    if is_on_wall(job, join - 1, up) and is_on_wall(job, join, up) { return true }
   }
 
   false

@@ -1,11 +1,12 @@
 // A whole job, worked out. The page's rules are the claims on Plan, and every strip that it draws
 // or lists comes from one.
+import ./cutouts { Cutout, are_laps, cutouts_by_run, is_lap_of_opening }
 import ./cutting { Cut, Settled }
 import ./job { Job }
 import ./layout { Column }
 import ./measured
 import ./paper { Paper }
-import ./room { Hole, Room }
+import ./room { Room }
 import ./runs { Run }
 import ./strips { Strip }
 
@@ -52,7 +53,7 @@ pub type Plan {
   }
   // No drop is pieced together from two shorter strips, with a join across the wall.
   claim every strip in @strips {
-    strips.is_whole_drop(@job.room.height, holes_by_run(@job)[strip.column.run], strip)
+    strips.is_whole_drop(@job.room.height, cutouts_by_run(@job)[strip.column.run], strip)
   }
   claim if @cuts is some(cuts) {
     is_permutation(cuts.map(cut => cut.strip), @strips) and cutting.can_be_cut(@job.paper, cuts)
@@ -101,9 +102,9 @@ pub type Plan {
   // No papered wall is left bare.
   claim span_every_run(@job.room, @runs, @columns)
   claim every column in @columns {
-    strips.is_papered(@job.room.height, column, holes_by_run(@job)[column.run], @strips)
+    strips.is_papered(@job.room.height, column, cutouts_by_run(@job)[column.run], @strips)
   }
-  // That holds for each tick of the walls as she measured them, whatever holes were found.
+  // That holds for each tick of the walls as she measured them, whatever cutouts were found.
   claim leaves_nothing_bare(@job, @runs, @strips)
   // No wall is papered twice: no two strips overlap, and all of them are within their own runs.
   claim strips.are_apart(@strips)
@@ -243,8 +244,8 @@ pub fn Plan.new(job: Job) -> Plan {
   claim never panics
   claim terminates
 
-  (runs, columns, holes) = (job.runs(), all_columns(job), holes_by_run(job))
-  all_strips = strips.plan_strips(job.paper, job.room.height, columns, holes)
+  (runs, columns, cutouts) = (job.runs(), all_columns(job), cutouts_by_run(job))
+  all_strips = strips.plan_strips(job.paper, job.room.height, columns, cutouts)
   prove every left in all_strips {
     every right in all_strips {
       if are_neighbors(left.column, right.column) { strips_match(job.paper, left, right) }
@@ -256,7 +257,7 @@ pub fn Plan.new(job: Job) -> Plan {
   prove every strip in all_strips { keeps_to_motif(job, runs[strip.column.run], strip) }
 
   proof seam_is_only_miss(job, runs, all_strips)
-  proof walls_are_papered(job, runs, columns, holes, all_strips)
+  proof walls_are_papered(job, runs, columns, cutouts, all_strips)
   proof strips_keep_to_runs(job, runs, all_strips)
 
   quick = cutting.plan_cuts(job.paper, all_strips) catch _ {
@@ -326,38 +327,4 @@ fn all_columns(job: Job) -> List<Column> {
   }
 
   columns
-}
-
-// The openings as they lie from each run's origin.
-pub fn holes_by_run(job: Job) -> List<List<Hole>> {
-  claim result.size == job.starts.size and are_laps(job, job.runs(), result)
-  claim never panics
-
-  List.filled_by(job.starts.size, run => holes_from(job.room, job.origin(run)))
-}
-
-// Each opening is listed a second time, one lap further on. So it's found by a run that goes on
-// past the last wall, and one that the seam passes through is found at both ends of the ring.
-fn holes_from(room: Room, origin: Int) -> List<Hole> {
-  proved require 0 <= origin < room.perimeter()
-  claim never panics
-  claim every hole in result { is_lap_of_opening(room, origin, hole) }
-
-  shifts = [-origin, room.perimeter() - origin]
-  room.holes().flat_map(hole => shifts.map(shift => {
-    Hole { ..hole, left: hole.left + shift, right: hole.right + shift }
-  }))
-}
-
-// The hole is an opening that was measured, as it lies from the origin on the first lap or the
-// second.
-spec fn is_lap_of_opening(room: Room, origin: Int, hole: Hole) -> Bool {
-  hole.wall < room.walls.size and any opening in room.walls[hole.wall].openings {
-    left = measured.way_round(room, hole.wall, opening.left) - origin
-    measured.fits(room, room.walls[hole.wall], opening)
-      and (hole.left == left or hole.left == left + measured.whole_way_round(room))
-      and hole.right == hole.left + opening.width
-      and hole.bottom == opening.bottom
-      and hole.top == hole.bottom + opening.height
-  }
 }

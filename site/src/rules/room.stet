@@ -53,7 +53,8 @@ pub data Room { height: RoomHeight, walls: List<Wall> } where 1 <= walls.size <=
 // A place on a wall. Unlike a position, it stays where it is when another wall is measured again.
 pub data Spot { wall: Size, along: Offset }
 
-// An opening as it lies in the unrolled room, where `left` and `right` are positions.
+// An opening as it lies in the unrolled room, where `left` and `right` are positions. On a second
+// lap, those carry on past the perimeter.
 pub data Hole {
   kind: OpeningKind,
   wall: Size,
@@ -153,6 +154,13 @@ pub fn Room.holes(self) -> List<Hole> {
   }
 
   holes
+}
+
+// Each hole is followed by itself one lap further on. That's how anything that goes on past the
+// last wall finds the openings of the first.
+pub fn Room.holes_on_two_laps(self) -> List<Hole> {
+  lap = @perimeter()
+  @holes().flat_map(hole => [hole, Hole { ..hole, left: hole.left + lap, right: hole.right + lap }])
 }
 
 // Openings are numbered from the left. A tie goes to the lower, and then to the one entered first.

@@ -91,10 +91,8 @@ pub fn Run.middle_of(self, room: Room, wall: Size) -> Int {
 }
 
 pub fn Run.holes(self, room: Room) -> List<Hole> {
-  room.holes().filter(hole => @has(hole.wall)).map(hole => {
-    lap = @lap(room, hole.wall)
-    Hole { ..hole, left: hole.left + lap, right: hole.right + lap }
-  })
+  (left, right) = (@left(room), @right(room))
+  room.holes_on_two_laps().filter(hole => left <= hole.left and hole.right <= right)
 }
 
 // The spot has to be on one of the run's walls.

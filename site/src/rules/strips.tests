@@ -10,21 +10,21 @@ const half_drop = Paper {
 }
 
 // There are four columns, from 0, 500, 1000 and 1500 mm, and the third is the starting one.
-fn strips_around(holes: List<Hole>) -> List<Strip> {
+fn strips_around(cutouts: List<Cutout>) -> List<Strip> {
   plan_strips(
     half_drop,
     2400 * mm,
     layout.lay_columns(half_drop, 0, 2000 * mm, 1250 * mm, 1500 * mm),
-    [holes],
+    [cutouts],
   )
 }
 
-fn hole(left: Int, right: Int, bottom: Int, top: Int) -> Hole {
-  Hole {
+fn cutout(from: Int, to: Int, bottom: Int, top: Int) -> Cutout {
+  Cutout {
     kind: :window,
     wall: 0,
-    left: left * mm,
-    right: right * mm,
+    from: from * mm,
+    to: to * mm,
     bottom: bottom * mm,
     top: top * mm,
   }
@@ -48,24 +48,24 @@ test "a strip has its allowance at both ends, and starts at its own place in the
 }
 
 test "a column within a window has a short strip above it, and then one below" {
-  strips = strips_around([hole(1000, 1500, 900, 2000)])
+  strips = strips_around([cutout(1000, 1500, 900, 2000)])
   expect heights_at(1000, strips) == [(2000, 2400), (0, 900)]
   expect (strips[1].length, strips[1].to_motif) == (1000 * mm, 50 * mm)
 }
 
 test "a column with even a millimeter of wall beside the window takes a whole strip" {
-  expect heights_at(1000, strips_around([hole(1001, 1500, 900, 2000)])) == [(0, 2400)]
-  expect heights_at(1000, strips_around([hole(1000, 1499, 900, 2000)])) == [(0, 2400)]
+  expect heights_at(1000, strips_around([cutout(1001, 1500, 900, 2000)])) == [(0, 2400)]
+  expect heights_at(1000, strips_around([cutout(1000, 1499, 900, 2000)])) == [(0, 2400)]
 }
 
 test "a door needs nothing below it, and a full-height opening needs nothing at all" {
-  expect heights_at(500, strips_around([hole(400, 1200, 0, 2000)])) == [(2000, 2400)]
-  expect heights_at(500, strips_around([hole(400, 1200, 0, 2400)])).is_empty()
+  expect heights_at(500, strips_around([cutout(400, 1200, 0, 2000)])) == [(2000, 2400)]
+  expect heights_at(500, strips_around([cutout(400, 1200, 0, 2400)])).is_empty()
 }
 
 test "openings may be stacked, or overlap" {
-  stacked = [hole(400, 1200, 0, 1000), hole(400, 1200, 1500, 2000)]
+  stacked = [cutout(400, 1200, 0, 1000), cutout(400, 1200, 1500, 2000)]
   expect heights_at(500, strips_around(stacked)) == [(2000, 2400), (1000, 1500)]
-  nested = [hole(400, 1200, 800, 1000), hole(400, 1200, 500, 2000)]
+  nested = [cutout(400, 1200, 800, 1000), cutout(400, 1200, 500, 2000)]
   expect heights_at(500, strips_around(nested)) == [(2000, 2400), (0, 500)]
 }

@@ -34,14 +34,6 @@ spec fn are_in_line(paper: Paper, columns: [Column]) -> Bool {
     }
 }
 
-spec fn are_laps(job: Job, runs: [Run], holes: [List<Hole>]) -> Bool {
-  every i, run in runs {
-    every hole in holes[i] {
-      is_lap_of_opening(job.room, measured.way_to_left_end(job, run), hole)
-    }
-  }
-}
-
 spec fn are_within_runs(room: Room, runs: [Run], hung: [Strip]) -> Bool {
   every strip in hung {
     column = strip.column
@@ -70,7 +62,7 @@ proof fn place_is_papered(
   job: Job,
   runs: [Run],
   columns: [Column],
-  holes: [List<Hole>],
+  cutouts: [List<Cutout>],
   hung: [Strip],
   wall: Size,
   along: Int,
@@ -79,10 +71,11 @@ proof fn place_is_papered(
   require wall < job.room.walls.size and 0 <= along < job.room.walls[wall].width
   require 0 <= up < job.room.height
   require measured.are_runs(job.room, runs) and span_every_run(job.room, runs, columns)
-  require holes.size == runs.size and are_laps(job, runs, holes)
+  require cutouts.size == runs.size and are_laps(job, runs, cutouts)
   require are_within_runs(job.room, runs, hung)
   require every column in columns {
-    column.run < holes.size and strips.is_papered(job.room.height, column, holes[column.run], hung)
+    column.run < cutouts.size
+      and strips.is_papered(job.room.height, column, cutouts[column.run], hung)
   }
 
   claim not job.room.walls[wall].is_papered
@@ -96,24 +89,31 @@ proof fn place_is_papered(
     }
   } by {
     run_is_its_walls(job, run, wall, along)
-    prove every hole in holes[i] {
-      if hole.left <= measured.past_left_end(job, run, wall, along) < hole.right
-          and hole.bottom <= up < hole.top {
+    prove every cutout in cutouts[i] {
+      if cutout.from <= measured.past_left_end(job, run, wall, along) < cutout.to
+          and cutout.bottom <= up < cutout.top {
         measured.is_in_opening(job.room, job.room.walls[wall], along, up)
       }
     } by {
-      hole_is_own_opening(job, run, hole, wall, along, up)
+      cutout_is_own_opening(job, run, cutout, wall, along, up)
     }
   }
 }
 
-// Walls don't overlap, so a hole that's here, on either lap, is an opening of this very wall.
-proof fn hole_is_own_opening(job: Job, run: Run, hole: Hole, wall: Size, along: Int, up: Int) {
+// Walls don't overlap, so a cutout that's here, on either lap, is an opening of this very wall.
+proof fn cutout_is_own_opening(
+  job: Job,
+  run: Run,
+  cutout: Cutout,
+  wall: Size,
+  along: Int,
+  up: Int,
+) {
   require wall < job.room.walls.size and 0 <= along < job.room.walls[wall].width
   require run.first < job.room.walls.size
-  require is_lap_of_opening(job.room, measured.way_to_left_end(job, run), hole)
-  claim if hole.left <= measured.past_left_end(job, run, wall, along) < hole.right
-      and hole.bottom <= up < hole.top {
+  require is_lap_of_opening(job.room, measured.way_to_left_end(job, run), cutout)
+  claim if cutout.from <= measured.past_left_end(job, run, wall, along) < cutout.to
+      and cutout.bottom <= up < cutout.top {
     measured.is_in_opening(job.room, job.room.walls[wall], along, up)
   }
 }
@@ -122,14 +122,15 @@ proof fn walls_are_papered(
   job: Job,
   runs: [Run],
   columns: [Column],
-  holes: [List<Hole>],
+  cutouts: [List<Cutout>],
   hung: [Strip],
 ) {
   require measured.are_runs(job.room, runs) and span_every_run(job.room, runs, columns)
-  require holes.size == runs.size and are_laps(job, runs, holes)
+  require cutouts.size == runs.size and are_laps(job, runs, cutouts)
   require are_within_runs(job.room, runs, hung)
   require every column in columns {
-    column.run < holes.size and strips.is_papered(job.room.height, column, holes[column.run], hung)
+    column.run < cutouts.size
+      and strips.is_papered(job.room.height, column, cutouts[column.run], hung)
   }
 
   claim leaves_nothing_bare(job, runs, hung)
@@ -143,7 +144,7 @@ proof fn walls_are_papered(
       }
     }
   } by {
-    place_is_papered(job, runs, columns, holes, hung, index, along, up)
+    place_is_papered(job, runs, columns, cutouts, hung, index, along, up)
   }
 }
 
