@@ -61,37 +61,32 @@ pub fn slivers_in(job: Job, run: Size) -> List<Sliver> {
 }
 
 fn sliver_at(job: Job, run: Size, columns: [Column], obstacle: Obstacle) -> Sliver? {
-  // Seen from the left, the seam is at the far end of the run.
-  at = match obstacle.side {
-    :left => job.from_origin(run, obstacle.position - 1) + 1
-    :right => job.from_origin(run, obstacle.position)
-  }
+  // A frame or the seam that's right in a corner has none of its wall on that side.
+  if obstacle.reach == 0 { return none }
 
-  // There's no paper beside a frame that's right at the end of a run.
-  (inside, run_width) =
-    (if obstacle.side == :left { at - 1 } else { at }, columns[columns.size - 1].to)
-  if inside >= run_width { return none }
-  column = columns[columns.partition_point(column => column.to <= inside)]
-  far_side = if obstacle.side == :left { column.from } else { column.to }
-  var width = (far_side - at).abs()
+  // Seen from the left, the seam is at the far end of the run, so this goes by the tick beside it.
+  is_left = obstacle.side == :left
+  beside = job.from_origin(run, if is_left { obstacle.position - 1 } else { obstacle.position })
+  column = columns[columns.partition_point(column => column.to <= beside)]
+  (at, far_side) = if is_left { (beside + 1, column.from) } else { (beside, column.to) }
+  to_far_side = (far_side - at).abs()
 
-  // A run's end isn't a join, though the finishing seam is.
-  is_join = job.room.is_all_papered() or 0 < far_side < run_width
-
-  // A frame that's close to a corner leaves a ribbon between them, wherever the joins fall.
-  is_ribbon = obstacle.cause is :frame(_) and obstacle.reach > 0
-  if is_ribbon { width = min(width, obstacle.reach) }
-
-  // If the wall ends before the column does, it's for the next corner to report.
-  if (is_join or is_ribbon) and width < job.sliver_width and width <= obstacle.reach {
-    return Sliver { obstacle, column, width }
+  // A frame that's close to a corner leaves a ribbon between them, wherever the joins fall. Any
+  // other piece has to end at a join on this wall, or it's for the next corner to report.
+  width = min(to_far_side, obstacle.reach)
+  if width < job.sliver_width {
+    ends_at_join = to_far_side <= obstacle.reach and is_join(job, columns, far_side)
+    if obstacle.cause is :frame(_) or ends_at_join { return Sliver { obstacle, column, width } }
   }
 
   // A join right on an outside corner leaves nothing to wrap round it, and would soon fray.
-  is_on_corner = obstacle.cause == :corner(:outside)
-    and at == column.from
-    and (job.room.is_all_papered() or at > 0)
-  if is_on_corner and job.sliver_width > 0 { Sliver { obstacle, column, width: 0 } } else { none }
+  frays = obstacle.cause == :corner(:outside) and at == column.from and is_join(job, columns, at)
+  if frays and job.sliver_width > 0 { Sliver { obstacle, column, width: 0 } } else { none }
+}
+
+// Whether two strips meet at this side of a column. A run's ends aren't joins, but the seam is.
+fn is_join(job: Job, columns: [Column], side: Int) -> Bool {
+  0 < side < columns[columns.size - 1].to or job.room.is_all_papered()
 }
 
 // No paper hangs there, as when the seam is hidden in an archway that goes up to the ceiling.
