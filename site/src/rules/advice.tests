@@ -1,6 +1,6 @@
+import ./columns { columns_for }
 import ./examples
 import ./helpers { keeping, partly_papered, random_job, two_walls, uneven_job, whole_mm }
-import ./plan
 
 test "the motif can be centered on a fireplace, a window or its own wall" {
   expect focuses(examples.sitting_room(), 0).map(focus => (focus.name, whole_mm(focus.position)))
@@ -120,7 +120,7 @@ test "centering a join puts a strip's edge on that middle, unless the seam is in
         expect job.room.is_all_papered()
       } else {
         at = job.from_origin(run, focus.position)
-        expect plan.columns_for(joined, run).any(column => column.edge == at)
+        expect columns_for(joined, run).any(column => column.edge == at)
       }
     }
   }

@@ -41,6 +41,14 @@ pub spec fn joins_perfectly(paper: Paper, left: Column, right: Column) -> Bool {
     and patterns_match(paper, left.motif_height, right.motif_height)
 }
 
+pub spec fn are_neighbors(left: Column, right: Column) -> Bool {
+  left.run == right.run and left.to == right.from
+}
+
+pub spec fn are_side_by_side(one: Column, other: Column) -> Bool {
+  one.run != other.run or one.to <= other.from or other.to <= one.from
+}
+
 // Lays the columns from left to right, so that a motif is centered `motif_at` along the run and
 // `motif_height` up the wall.
 pub fn lay_columns(

@@ -1,3 +1,4 @@
+import ./columns { columns_for }
 import ./examples
 import ./helpers { keeping, partly_papered, two_walls, uneven_job }
 import ./plan
@@ -30,7 +31,7 @@ test "the seam snaps to corners and frames, and goes round from one end to the o
 }
 
 fn main_motif_height(job: Job) -> Int {
-  start = plan.columns_for(job, 0).first_where(it => it.step == 0) else panic("there's always one")
+  start = columns_for(job, 0).first_where(it => it.step == 0) else panic("there's always one")
   start.motif_height
 }
 

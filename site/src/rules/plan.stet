@@ -1,9 +1,10 @@
 // A whole job, worked out. The page's rules are the claims on Plan, and every strip that it draws
 // or lists comes from one.
+import ./columns { all_columns, span_every_run }
 import ./cutouts { Cutout, are_laps, cutouts_by_run, is_lap_of_opening }
 import ./cutting { Cut, Settled }
 import ./job { Job }
-import ./layout { Column }
+import ./layout { Column, are_neighbors }
 import ./measured
 import ./paper { Paper }
 import ./room { Room }
@@ -119,20 +120,6 @@ pub type Plan {
   claim covers_nothing_twice(@job, @runs, @strips)
   // A wall that she left out gets no paper.
   claim spares_walls_left_out(@job, @runs, @strips)
-
-spec fn are_neighbors(left: Column, right: Column) -> Bool {
-  left.run == right.run and left.to == right.from
-}
-
-spec fn span_every_run(room: Room, runs: [Run], columns: [Column]) -> Bool {
-  every i, run in runs { spans_run(room, run, i, columns) }
-}
-
-spec fn spans_run(room: Room, run: Run, index: Int, columns: [Column]) -> Bool {
-  every x in 0..measured.run_width(room, run) {
-    any column in columns { column.run == index and column.from <= x < column.to }
-  }
-}
 
 // Once it's hung and trimmed, the strip covers the square tick `along` this wall and `up` it.
 spec fn covers(job: Job, runs: [Run], strip: Strip, wall: Size, along: Int, up: Int) -> Bool {
@@ -290,41 +277,4 @@ pub fn Plan.new(job: Job) -> Plan {
 pub proof fn order_changes_no_strip(job: Job) {
   claim Plan(Job { ..job, is_cut_in_hanging_order: true }).strips
     == Plan(Job { ..job, is_cut_in_hanging_order: false }).strips
-}
-
-pub fn columns_for(job: Job, run: Size) -> List<Column> {
-  require run < job.starts.size
-  claim every column in result {
-    column.run == run and is_in_place(job, job.runs()[run], column)
-  }
-
-  claim are_in_line(job.paper, result)
-  claim spans_run(job.room, job.runs()[run], run, result)
-  claim never panics
-
-  layout.lay_columns(job.paper, run, job.width_of(run), job.motif_distance(run), job.motif_level())
-}
-
-fn all_columns(job: Job) -> List<Column> {
-  claim every column in result {
-    column.run < job.starts.size and is_in_place(job, job.runs()[column.run], column)
-  }
-
-  claim are_in_line(job.paper, result)
-  claim span_every_run(job.room, job.runs(), result)
-  claim never panics
-
-  var columns = List<Column>()
-  for run in 0..job.starts.size {
-    invariant every column in columns {
-      column.run < run and is_in_place(job, job.runs()[column.run], column)
-    }
-
-    invariant are_in_line(job.paper, columns)
-    invariant every done in 0..run { spans_run(job.room, job.runs()[done], done, columns) }
-
-    columns.append(columns_for(job, run))
-  }
-
-  columns
 }

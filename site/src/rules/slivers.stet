@@ -1,7 +1,7 @@
 // Finds the places where a strip leaves a piece that's too narrow to hang well.
+import ./columns { columns_for }
 import ./job { Job }
 import ./layout { Column }
-import ./plan
 import ./room { Corner, Hole, OpeningKind }
 import ./runs { Run }
 
@@ -42,7 +42,7 @@ pub fn find_slivers(job: Job) -> List<Sliver> {
 
 // A piece that's part of a taller one isn't listed again.
 pub fn slivers_in(job: Job, run: Size) -> List<Sliver> {
-  (columns, walls) = (plan.columns_for(job, run), job.runs()[run])
+  (columns, walls) = (columns_for(job, run), job.runs()[run])
   holes = job.room.holes().filter(hole => walls.has(hole.wall))
   obstacles = corners(job, walls) + frames(job, holes) + seam_sides(job)
   var found = Map<(Int, Int), List<Sliver>>()

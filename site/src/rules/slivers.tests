@@ -1,8 +1,9 @@
 import ./helpers { keeping, partly_papered, random_job, two_walls, uneven_job, whole_mm }
 import ./job { SliverWidth }
+import ./paper
+import ./plan
 import ./room { Opening }
 import ./scale { mm }
-import ./paper
 
 // Gives each sliver's cause, the position of its left edge, and its width, in millimeters.
 fn found_in(job: Job) -> List<(Cause, Int, Int)> {
@@ -148,7 +149,7 @@ test "a frame that's right at a run's end leaves no sliver there, but one that's
 test "the slivers at corners are those that a tape measure finds" (seed: Int) {
   job = random_job(seed)
   perimeter = job.room.perimeter()
-  joins = plan.columns_for(job, 0).map(column => (job.seam_position() + column.from) % perimeter)
+  joins = columns_for(job, 0).map(column => (job.seam_position() + column.from) % perimeter)
   var measured = List<(Int, Int)>(), start = 0
   for wall in job.room.walls {
     end = start + wall.width

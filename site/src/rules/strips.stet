@@ -2,7 +2,7 @@
 // that lies wholly within a window's width takes a short strip above it and another below.
 // Distances are from the left end of a run, as they are in layout.stet.
 import ./cutouts { Cutout, Span, is_open, spans_to_paper }
-import ./layout { Column }
+import ./layout { Column, are_side_by_side }
 import ./paper { Paper, PaperLength }
 import ./room { Offset }
 
@@ -55,10 +55,6 @@ pub spec fn are_apart(strips: [Strip]) -> Bool {
         or strips[later].top <= strips[earlier].bottom
     }
   }
-}
-
-pub spec fn are_side_by_side(one: Column, other: Column) -> Bool {
-  one.run != other.run or one.to <= other.from or other.to <= one.from
 }
 
 // Returns the strips in the order in which they're hung: a run at a time, from its starting column

@@ -9,31 +9,6 @@ proof fn match_carries_over(paper: Paper, left: Strip, right: Strip) {
   }
 }
 
-// The column is within its run, and has the pattern where that run's Start puts it.
-spec fn is_in_place(job: Job, run: Run, column: Column) -> Bool {
-  (paper, width) = (job.paper, measured.run_width(job.room, run))
-  motif = measured.way_to_motif(job, run, job.starts[column.run].spot)
-  drop = if column.step % 2 == 0 { 0 } else { paper.stagger() }
-  0 <= column.from < column.to <= width
-    and column.edge <= column.from
-    and column.to <= column.edge + paper.width
-    and column.edge + paper.motif_inset() == motif + column.step * paper.width
-    and (motif == width or (column.step == 0) == (column.from <= motif < column.to))
-    and column.motif_height == job.motif_level() - drop
-}
-
-// No two columns overlap, and those that meet match.
-spec fn are_in_line(paper: Paper, columns: [Column]) -> Bool {
-  (every later in 0..columns.size {
-    every earlier in 0..later { strips.are_side_by_side(columns[earlier], columns[later]) }
-  })
-    and every left in columns {
-      every right in columns {
-        if are_neighbors(left, right) { layout.joins_perfectly(paper, left, right) }
-      }
-    }
-}
-
 spec fn are_within_runs(room: Room, runs: [Run], hung: [Strip]) -> Bool {
   every strip in hung {
     column = strip.column
@@ -217,7 +192,7 @@ proof fn seam_is_only_miss(job: Job, runs: [Run], hung: [Strip]) {
   require measured.are_runs(job.room, runs) and are_within_runs(job.room, runs, hung)
   require every left in hung {
     every right in hung {
-      (left.column == right.column or strips.are_side_by_side(left.column, right.column))
+      (left.column == right.column or layout.are_side_by_side(left.column, right.column))
         and (not are_neighbors(left.column, right.column) or strips_match(job.paper, left, right))
     }
   }
