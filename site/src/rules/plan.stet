@@ -1,5 +1,5 @@
-// A whole job, worked out. The page's rules are the claims on Plan, and every strip that it draws
-// or lists comes from one.
+// A whole job, worked out. Every strip that the page draws or lists comes from a Plan, so its
+// claims are the page's promises. The lemmas that prove them are in proofs/plan.stet.
 import ./columns { all_columns, span_every_run }
 import ./cutouts { Cutout, are_laps, cutouts_by_run, is_lap_of_opening }
 import ./cutting { Cut, Settled }
@@ -27,20 +27,31 @@ pub type Plan {
   pub readonly may_take_fewer: Bool,
 }
   // The runs are those that her papered walls form. Each has its own Start, and each strip is in
-  // one.
+  // one. This comes first only because the other claims look up a strip's run.
   claim measured.are_runs(@job.room, @runs) and @runs.size == @job.starts.size
   claim every i, run in @runs { measured.is_in_run(run, @job.starts[i].spot.wall) }
   claim every strip in @strips { strip.column.run < @runs.size }
   claim every column in @columns { column.run < @runs.size }
-  // Neighboring strips match everywhere except at the finishing seam, where distances start again.
-  claim every left in @strips {
-    every right in @strips {
-      if are_neighbors(left.column, right.column) { strips_match(@job.paper, left, right) }
-    }
-  }
-  // The one line on the walls where they may not match is the seam that she chose, and there's none
-  // if any wall is left out.
+
+  // THE BRIEF'S THREE RULES
+
+  // 1. Neighboring strips match everywhere except at the finishing seam that she chose. There's
+  // none if any wall is left out.
   claim misses_only_at_seam(@job, @runs, @strips)
+
+  // 2. Every strip comes whole from one roll, with its trimming allowance.
+  claim every strip in @strips {
+    strip.length == strip.top - strip.bottom + 2 * @job.paper.trim
+  }
+  claim if @cuts is some(cuts) {
+    is_permutation(cuts.map(cut => cut.strip), @strips) and cutting.can_be_cut(@job.paper, cuts)
+  }
+
+  // 3. The rolls to buy are exactly those that the cutting list uses.
+  claim if @cuts is some(cuts) { cutting.uses_rolls(cuts, @rolls_to_buy) }
+
+  // WHAT ELSE IS PROMISED OF THE WALLS
+
   // Each run's main motif is centered where she put it, and all of them are at one height. Every
   // strip carries on its run's pattern.
   claim every strip in @strips { keeps_to_motif(@job, @runs[strip.column.run], strip) }
@@ -48,31 +59,38 @@ pub type Plan {
   claim every column in @columns {
     if column.step == 0 { 0 <= column.motif_height <= @job.room.height }
   }
-  // Every strip has its trimming allowance, and comes whole from one roll.
-  claim every strip in @strips {
-    strip.length == strip.top - strip.bottom + 2 * @job.paper.trim
-  }
+  // No papered wall is left bare or papered twice, and a wall that she left out gets no paper.
+  claim leaves_nothing_bare(@job, @runs, @strips)
+  claim covers_nothing_twice(@job, @runs, @strips)
+  claim spares_walls_left_out(@job, @runs, @strips)
   // No drop is pieced together from two shorter strips, with a join across the wall.
   claim every strip in @strips {
     strips.is_whole_drop(@job.room.height, cutouts_by_run(@job)[strip.column.run], strip)
   }
-  claim if @cuts is some(cuts) {
-    is_permutation(cuts.map(cut => cut.strip), @strips) and cutting.can_be_cut(@job.paper, cuts)
-  }
-  claim (@cuts is none) == @strips.any(strip => strip.length > @job.paper.usable_length())
-  // That's only when a strip is longer than the label's length, less a repeat if there's a match.
-  claim (@cuts is none) == any strip in @strips {
-    set_aside = if @job.paper.matching == :free { 0 } else { @job.paper.repeat }
-    strip.length > @job.paper.length - set_aside
-  }
-  // No strip has to cover more wall than the roll is wide, and no two have the same number.
+  // No strip has to cover more wall than the roll is wide.
   claim every strip in @strips {
     column = strip.column
     column.edge <= column.from and column.to <= column.edge + @job.paper.width
   }
-  claim every i, strip in @strips { strip.number == i + 1 }
-  // The rolls to buy are exactly those that the cutting list uses.
-  claim if @cuts is some(cuts) { cutting.uses_rolls(cuts, @rolls_to_buy) }
+
+  // WHAT ELSE IS PROMISED OF THE ROLLS
+
+  // They're too short just when a strip is longer than the label's length, less a repeat if there's
+  // a match.
+  claim (@cuts is none) == any strip in @strips {
+    set_aside = if @job.paper.matching == :free { 0 } else { @job.paper.repeat }
+    strip.length > @job.paper.length - set_aside
+  }
+  // Nobody is told to cut the same paper twice.
+  claim if @cuts is some(cuts) { cutting.never_overlap(cuts) }
+  // No roll runs out early, however far into it the first strip's place in the pattern comes.
+  claim if @cuts is some(cuts) {
+    every cut in cuts {
+      every unrolled in 0..(if @job.paper.matching == :free { 1 } else { @job.paper.repeat }) {
+        unrolled + cut.from + cut.strip.length <= @job.paper.length
+      }
+    }
+  }
   // Unless she's told that fewer may be possible, no way of cutting these strips takes fewer.
   claim if @cuts is not none and not @may_take_fewer {
     cutting.need_rolls(@job.paper, @strips, @rolls_to_buy)
@@ -90,24 +108,24 @@ pub type Plan {
       }
     }
   }
-  // Nobody is told to cut the same paper twice.
-  claim if @cuts is some(cuts) { cutting.never_overlap(cuts) }
-  // No roll runs out early, however far into it the first strip's place in the pattern comes.
-  claim if @cuts is some(cuts) {
-    every cut in cuts {
-      every unrolled in 0..(if @job.paper.matching == :free { 1 } else { @job.paper.repeat }) {
-        unrolled + cut.from + cut.strip.length <= @job.paper.length
-      }
+
+  // THE STEPS TOWARD THOSE PROMISES, in terms of runs and columns and not of her walls
+
+  // No two strips have the same number.
+  claim every i, strip in @strips { strip.number == i + 1 }
+  // Strips that meet within a run match. Distances start again at the seam, so it isn't such a
+  // join.
+  claim every left in @strips {
+    every right in @strips {
+      if are_neighbors(left.column, right.column) { strips_match(@job.paper, left, right) }
     }
   }
-  // No papered wall is left bare.
+  // The columns span each run, and each is papered wherever no opening takes up its whole width.
   claim span_every_run(@job.room, @runs, @columns)
   claim every column in @columns {
     strips.is_papered(@job.room.height, column, cutouts_by_run(@job)[column.run], @strips)
   }
-  // That holds for each tick of the walls as she measured them, whatever cutouts were found.
-  claim leaves_nothing_bare(@job, @runs, @strips)
-  // No wall is papered twice: no two strips overlap, and all of them are within their own runs.
+  // No two strips overlap, and all of them are within their own runs.
   claim strips.are_apart(@strips)
   claim every strip in @strips {
     0
@@ -116,19 +134,54 @@ pub type Plan {
         <= measured.run_width(@job.room, @runs[strip.column.run])
       and 0 <= strip.bottom < strip.top <= @job.room.height
   }
-  // That too holds for each tick of the walls, even if the two strips are in different runs.
-  claim covers_nothing_twice(@job, @runs, @strips)
-  // A wall that she left out gets no paper.
-  claim spares_walls_left_out(@job, @runs, @strips)
 
-// Once it's hung and trimmed, the strip covers the square tick `along` this wall and `up` it.
-spec fn covers(job: Job, runs: [Run], strip: Strip, wall: Size, along: Int, up: Int) -> Bool {
-  is_over(job, runs, strip, wall, along) and strip.bottom <= up < strip.top
+// Wherever two strips lie side by side, they match, unless that line is the chosen seam. One
+// tick to the left of a wall's left end is the end of the wall before it.
+spec fn misses_only_at_seam(job: Job, runs: [Run], hung: [Strip]) -> Bool {
+  every index, wall in job.room.walls {
+    every along in 0..wall.width {
+      every left in hung {
+        every right in hung {
+          if is_over(job, runs, left, index, along - 1)
+              and is_over(job, runs, right, index, along) {
+            left.column == right.column
+              or strips_match(job.paper, left, right)
+              or is_at_seam(job, index, along)
+          }
+        }
+      }
+    }
+  }
 }
 
-spec fn is_over(job: Job, runs: [Run], strip: Strip, wall: Size, along: Int) -> Bool {
-  column = strip.column
-  column.from <= measured.past_left_end(job, runs[column.run], wall, along) < column.to
+spec fn is_at_seam(job: Job, wall: Size, along: Int) -> Bool {
+  measured.is_all_papered(job.room)
+    and measured.way_round(job.room, wall, along) == measured.way_to_spot(job.room, job.seam)
+}
+
+// This goes by how each strip is cut, and not by where its column meant the pattern to be.
+spec fn strips_match(paper: Paper, left: Strip, right: Strip) -> Bool {
+  right.column.edge == left.column.edge + paper.width
+    and layout.patterns_match(
+      paper,
+      strips.hung_motif_height(paper, left),
+      strips.hung_motif_height(paper, right),
+    )
+}
+
+// A strip's own motif is `step` whole widths from its run's main one, and level with it. In a half
+// drop, it's half a repeat lower at each odd step. The strip that hangs at the main motif is at
+// step 0. That's only in doubt at a run's right end, which no strip goes past.
+spec fn keeps_to_motif(job: Job, run: Run, strip: Strip) -> Bool {
+  (paper, column) = (job.paper, strip.column)
+  main_motif = measured.way_to_motif(job, run, job.starts[column.run].spot)
+  own_motif = if paper.motif_place == :edge { column.edge } else { column.edge + paper.width / 2 }
+  drop = if paper.matching == :half_drop and column.step % 2 != 0 { paper.repeat / 2 } else { 0 }
+  rise = strips.hung_motif_height(paper, strip) + drop - min(job.motif_height, job.room.height)
+  own_motif == main_motif + column.step * paper.width
+    and (main_motif == measured.run_width(job.room, run)
+      or (column.step == 0) == (column.from <= main_motif < column.to))
+    and (paper.matching == :free or rise.floor_mod(paper.repeat) == 0)
 }
 
 spec fn leaves_nothing_bare(job: Job, runs: [Run], hung: [Strip]) -> Bool {
@@ -168,53 +221,14 @@ spec fn spares_walls_left_out(job: Job, runs: [Run], hung: [Strip]) -> Bool {
   }
 }
 
-// Wherever two strips lie side by side, they match, unless that line is the chosen seam. One
-// tick to the left of a wall's left end is the end of the wall before it.
-spec fn misses_only_at_seam(job: Job, runs: [Run], hung: [Strip]) -> Bool {
-  every index, wall in job.room.walls {
-    every along in 0..wall.width {
-      every left in hung {
-        every right in hung {
-          if is_over(job, runs, left, index, along - 1)
-              and is_over(job, runs, right, index, along) {
-            left.column == right.column
-              or strips_match(job.paper, left, right)
-              or is_at_seam(job, index, along)
-          }
-        }
-      }
-    }
-  }
+// Once it's hung and trimmed, the strip covers the square tick `along` this wall and `up` it.
+spec fn covers(job: Job, runs: [Run], strip: Strip, wall: Size, along: Int, up: Int) -> Bool {
+  is_over(job, runs, strip, wall, along) and strip.bottom <= up < strip.top
 }
 
-spec fn is_at_seam(job: Job, wall: Size, along: Int) -> Bool {
-  measured.is_all_papered(job.room)
-    and measured.way_round(job.room, wall, along) == measured.way_to_spot(job.room, job.seam)
-}
-
-// A strip's own motif is `step` whole widths from its run's main one, and level with it. In a half
-// drop, it's half a repeat lower at each odd step. The strip that hangs at the main motif is at
-// step 0. That's only in doubt at a run's right end, which no strip goes past.
-spec fn keeps_to_motif(job: Job, run: Run, strip: Strip) -> Bool {
-  (paper, column) = (job.paper, strip.column)
-  main_motif = measured.way_to_motif(job, run, job.starts[column.run].spot)
-  own_motif = if paper.motif_place == :edge { column.edge } else { column.edge + paper.width / 2 }
-  drop = if paper.matching == :half_drop and column.step % 2 != 0 { paper.repeat / 2 } else { 0 }
-  rise = strips.hung_motif_height(paper, strip) + drop - min(job.motif_height, job.room.height)
-  own_motif == main_motif + column.step * paper.width
-    and (main_motif == measured.run_width(job.room, run)
-      or (column.step == 0) == (column.from <= main_motif < column.to))
-    and (paper.matching == :free or rise.floor_mod(paper.repeat) == 0)
-}
-
-// This goes by how each strip is cut, and not by where its column meant the pattern to be.
-spec fn strips_match(paper: Paper, left: Strip, right: Strip) -> Bool {
-  right.column.edge == left.column.edge + paper.width
-    and layout.patterns_match(
-      paper,
-      strips.hung_motif_height(paper, left),
-      strips.hung_motif_height(paper, right),
-    )
+spec fn is_over(job: Job, runs: [Run], strip: Strip, wall: Size, along: Int) -> Bool {
+  column = strip.column
+  column.from <= measured.past_left_end(job, runs[column.run], wall, along) < column.to
 }
 
 pub fn Plan.new(job: Job) -> Plan {
