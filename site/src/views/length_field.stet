@@ -2,8 +2,8 @@
 import ../refusals
 import ../rules/measure { Measure }
 import ../state
-import ./refusal_messages { ask_for }
 import ./text_box { TextBox }
+import ./words { ask_for }
 
 pub view LengthField(measure: Measure, hint: Str = "") {
   // After Enter she's still in the field, so it's the page that moves to show her.

@@ -6,17 +6,12 @@ import ../rules/scale { foot, inch, mm }
 import ../state
 import ./length_field { LengthField }
 import ./wallpaper { Motif }
+import ./words { describe_match }
 
 table UsualRoll | label: Str             | width: RollWidth | length: RollLength {
   european      | "European standard"    | 530 * mm         | 10_050 * mm
   wide          | "European wide"        | 700 * mm         | 10_050 * mm
   american      | "American double roll" | 27 * inch        | 27 * foot
-}
-
-pub table describe_match(matching: Match) -> Str {
-  :straight  => "Straight match"
-  :half_drop => "Half drop"
-  :free      => "Free match"
 }
 
 table explain_match(matching: Match) -> Str {

@@ -5,9 +5,9 @@ import ../rules/layout { Column }
 import ../rules/moves
 import ../rules/plan { Plan }
 import ../rules/scale { in_mm }
-import ../rules/slivers { Sliver }
 import ../state
 import ./length_field { LengthField }
+import ./words { describe_mismatch, describe_sliver, no_seam }
 
 pub view Placing() {
   <div class="panels">
@@ -113,20 +113,6 @@ view MotifChoice(job: Job, run: Size, position: Int, children: view()) {
   </button>
 }
 
-pub const no_seam = "There's no finishing seam, since the paper doesn't meet itself."
-
-pub fn describe_mismatch(job: Job) -> Text {
-  miss = layout.mismatch(job.paper, job.room.perimeter())
-  (across, up) = (job.units.show(miss.sideways), job.units.show(miss.vertical))
-  match (job.units.can_show(miss.sideways), job.units.can_show(miss.vertical)) {
-    _ if job.paper.matching == :free => "A free match has no motif to line up."
-    (false, false) => "By luck, the pattern meets itself."
-    (true, false) => "The pattern misses by {across} sideways."
-    (false, true) => "The pattern misses by {up} in height."
-    (true, true) => "The pattern misses by {across} sideways and {up} in height."
-  }
-}
-
 view SeamChoices(plan: Plan) {
   job = plan.job
 
@@ -176,21 +162,6 @@ view SeamSide(job: Job, column: Column, seam: Int, left: F64) {
     width={in_mm(job.paper.width)}
     height={in_mm(2 * job.paper.width)}
   />
-}
-
-pub fn describe_sliver(job: Job, sliver: Sliver) -> Text {
-  obstacle = sliver.obstacle
-  (width, wall) = (job.units.show(sliver.width), job.room.name_of(obstacle.wall))
-  end = if obstacle.side == :left { "right" } else { "left" }
-  match obstacle.cause {
-    :corner(_) if sliver.width == 0 => "A join right on the outside corner at the left of {wall}"
-    :corner(corner) => "{width} by the {corner.name} corner at the {end} of {wall}"
-    :frame(kind) => {
-      opening = job.room.name_opening(obstacle.wall, kind, obstacle.number)
-      "{width} to the {obstacle.side.name} of {opening}"
-    }
-    :seam => "{width} to the {obstacle.side.name} of the finishing seam"
-  }
 }
 
 view SliverPanel(job: Job) {

@@ -5,6 +5,7 @@ import ../rules/examples
 import ../rules/helpers { keeping, two_walls }
 import ../rules/room { Opening, OpeningKind }
 import ../rules/scale { mm }
+import ../rules/slivers
 
 with test_tabs
 

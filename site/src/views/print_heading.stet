@@ -2,8 +2,7 @@
 import ../rules/job { Job }
 import ../rules/plan { Plan }
 import ../state
-import ./paper_form { describe_match }
-import ./placing { describe_mismatch, describe_sliver, no_seam }
+import ./words { describe_match, describe_mismatch, describe_sliver, fewer_rolls, no_seam }
 
 pub view PrintHeading(plan: Plan) {
   job = plan.job
@@ -18,7 +17,7 @@ pub view PrintHeading(plan: Plan) {
         "buy {plan.rolls_to_buy.with_noun("roll", "rolls")}"
       }
     </h2>
-    if plan.may_take_fewer { <p>"Fewer rolls may be possible."</p> }
+    if plan.may_take_fewer { <p>{fewer_rolls}</p> }
     <dl>
       <dt>"Paper"</dt>
       <dd>

@@ -4,7 +4,7 @@ import widgets/toasts
 import ../numbering
 import ../refusals { Refusal }
 import ../rules/job { Job }
-import ../rules/measure { Measure }
+import ./words { ask_for }
 
 pub view RefusalMessages() {
   for refusal in refusals.all { <Announcement refusal={refusal}/> }
@@ -47,9 +47,4 @@ fn describe(refusal: Refusal, job: Job) -> Text {
       "{typed} wasn't kept for {name}, which was {job.units.show(length)} and has been removed."
     }
   }
-}
-
-pub fn ask_for(measure: Measure, job: Job) -> Text {
-  limits = measure.limits(job)
-  "Enter {job.units.number(limits.least)} to {job.units.show(limits.most)}."
 }

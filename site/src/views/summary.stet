@@ -2,6 +2,7 @@
 import ../rules/plan { Plan }
 import ../state
 import ./floor_plan { FloorPlan }
+import ./words { fewer_rolls }
 
 pub view Summary(plan: Plan) {
   job = plan.job
@@ -15,7 +16,7 @@ pub view Summary(plan: Plan) {
           <strong>"{plan.rolls_to_buy}"</strong>
           if plan.rolls_to_buy == 1 { " roll to buy" } else { " rolls to buy" }
         </p>
-        if plan.may_take_fewer { <p class="caveat">"Fewer rolls may be possible."</p> }
+        if plan.may_take_fewer { <p class="caveat">{fewer_rolls}</p> }
       </div>
     }
 
