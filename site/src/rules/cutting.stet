@@ -10,8 +10,13 @@ part proofs/cutting
 // `skip` is the waste just before this strip, which brings the pattern round to the right place.
 pub data Cut { strip: Strip, roll: Int, from: PaperLength, skip: Int }
 
-// A strip is this long, which is more than a roll can be relied on to give.
-pub data RollTooShort { needed: Int }
+// Some strip is longer than a roll can be relied on to give.
+pub data RollTooShort {}
+
+// The shortest roll that each of the strips would come whole from.
+pub fn roll_needed(paper: Paper, strips: [Strip]) -> Int {
+  paper.lead_in() + (strips.map(strip => strip.length).max() else panic("there's a strip"))
+}
 
 pub fn Cut.end(self) -> Int { @from + @strip.length }
 
@@ -116,9 +121,7 @@ pub fn plan_cuts(paper: Paper, strips: [Strip]) -> List<Cut> {
     }
   }
 
-  if strips.any(strip => strip.length > paper.usable_length()) {
-    fail RollTooShort { needed: strips.map(strip => strip.length).max() else panic("it's one") }
-  }
+  if strips.any(strip => strip.length > paper.usable_length()) { fail RollTooShort {} }
 
   longest_first = cut_in_order(paper, thrifty_order(paper, strips, :longest))
   closest_first = cut_in_order(paper, thrifty_order(paper, strips, :closest))

@@ -54,7 +54,8 @@ test "a free match uses the whole roll" {
 
 test "a strip is never pieced together from two rolls" {
   expect cut_up(straight, [(9400, 0)]) == [(1, 1, 0)]
-  expect cut_up(straight, [(500, 0), (9401, 0)]) fails RollTooShort { needed: 9401 * mm }
+  expect cut_up(straight, [(500, 0), (9401, 0)]) fails RollTooShort {}
+  expect roll_needed(straight, strips_of([(500, 0), (9401, 0)])) == 10_001 * mm
 }
 
 test "no strips need no rolls" { expect rolls_used(plan_cuts(straight, [])) == 0 }

@@ -1,4 +1,5 @@
 // The answer: how many rolls to buy.
+import ../rules/cutting
 import ../rules/plan { Plan }
 import ../state
 import ./floor_plan { FloorPlan }
@@ -35,7 +36,6 @@ pub view Summary(plan: Plan) {
 }
 
 fn describe_shortage(plan: Plan) -> Text {
-  (paper, units) = (plan.job.paper, plan.job.units)
-  longest = plan.strips.map(strip => strip.length).max() else panic("some strip is too long")
-  "These rolls are too short. A strip has to come whole from one roll, which takes a roll of {units.show(longest + paper.lead_in())}."
+  needed = plan.job.units.show(cutting.roll_needed(plan.job.paper, plan.strips))
+  "These rolls are too short. A strip has to come whole from one roll, which takes a roll of {needed}."
 }
