@@ -1,5 +1,6 @@
 // Where the strips fall in the picture of the unrolled room, which starts at the first wall.
 import ./plan { Plan }
+import ./room { Room }
 import ./strips { Strip }
 
 // A strip with its left edge at position `left`, and a motif centered at the other two numbers.
@@ -33,3 +34,9 @@ pub fn Placed.visible_part(self, perimeter: Int) -> (Int, Int) {
   (left, right) = (max(@left, 0), min(@left + @width, perimeter))
   ((left + right) / 2, right - left)
 }
+
+// A position or a width, as a percentage of the picture's width.
+pub fn across(room: Room, length: Int) -> F64 { 100.0 * F64(length) / F64(room.perimeter()) }
+
+// A height, as a percentage of the picture's.
+pub fn upward(room: Room, length: Int) -> F64 { 100.0 * F64(length) / F64(room.height) }

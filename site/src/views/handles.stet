@@ -5,9 +5,8 @@ import ../rules/moves { Handle }
 import ../rules/plan { Plan }
 import ../rules/room { Room, Spot }
 import ../rules/scale { in_mm }
-import ../rules/unrolled
+import ../rules/unrolled { across, upward }
 import ../state
-import ./stage { across, upward }
 
 pub view StartingStrip(plan: Plan, run: Size) {
   job = plan.job

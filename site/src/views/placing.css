@@ -12,8 +12,6 @@ p { color: var(--muted-foreground); font-size: 0.88rem }
 #motif-status { min-height: 4.2em }
 
 .seam-report { display: flex; align-items: start; gap: 0.75rem }
-.seam-report svg { flex: none; width: 7.5rem; border-radius: 0.4rem }
-.seam-report path { stroke: var(--seam); stroke-dasharray: 4 4; vector-effect: non-scaling-stroke }
 
 .slivers { max-height: 10rem; margin: 0; padding-inline-start: 1.1rem; overflow-y: auto; font-size: 0.88rem }
 .slivers li::marker { color: var(--sliver) }

@@ -3,9 +3,9 @@
 import page
 import ../rules/layout { Column }
 import ../rules/plan { Plan }
-import ../rules/room { Room, Spot }
+import ../rules/room { Spot }
 import ../rules/scale { in_mm }
-import ../rules/unrolled
+import ../rules/unrolled { across, upward }
 import ../state
 import ./handles { Seam, StartingStrip }
 import ./scene { Scene }
@@ -68,12 +68,6 @@ fn bring_into_view(selector: Str) {
   left = flag.x + flag.width - stage.x - frame.width / 2.0
   Window.scroll("scroller", left.to_int_clamped(0, 1_000_000), 0)
 }
-
-// A position or a width, as a percentage of the picture's width.
-pub fn across(room: Room, length: Int) -> F64 { 100.0 * F64(length) / F64(room.perimeter()) }
-
-// A height, as a percentage of the picture's.
-pub fn upward(room: Room, length: Int) -> F64 { 100.0 * F64(length) / F64(room.height) }
 
 // The numbers of two narrow strips would cover each other, at the seam or across a narrow wall
 // that's left out. This gives the column on the left of each such pair.
